@@ -1,0 +1,54 @@
+// What a capture holds: a snapshot of an accessibility tree, and the batches of changes after it.
+
+pub type Id = u32
+
+// A role's kind decides what the node's text means, and how the node gets its name.
+pub type Kind = container | content | control | field
+
+// A role's position in this table is its code in a file, so add new ones at the end.
+pub table Role   | kind: Kind {
+  window         | :container
+  dialog         | :container
+  group          | :container
+  list           | :container
+  text           | :content
+  heading        | :content
+  image          | :content
+  button         | :control
+  link           | :control
+  checkbox       | :control
+  radio_button   | :control
+  menu_item      | :control
+  tab            | :control
+  text_field     | :field
+  password_field | :field
+  combo_box      | :field
+  slider         | :field
+}
+
+pub data State { is_hidden: Bool = false, is_disabled: Bool = false, is_focusable: Bool = false }
+
+pub type Content = shown(Text) | withheld
+
+pub data Node {
+  id: Id,
+  role: Role,
+  state: State = State {},
+  content: Content = :shown(""),
+  children: List<Id> = [],
+  labels: List<Id> = [],
+}
+
+pub type Property =
+  | role(Role)
+  | state(State)
+  | content(Content)
+  | children(List<Id>)
+  | labels(List<Id>)
+
+pub type Change = put(Node) | remove(Id) | set(Id, Property) | focus(Id?)
+
+pub data Snapshot { root: Id, focus: Id? = none, nodes: List<Node> }
+
+// Moment 0 is the snapshot, and moment n is the state after the nth batch.
+pub data Capture { snapshot: Snapshot, batches: List<List<Change>> = [] }

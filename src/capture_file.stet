@@ -1,0 +1,188 @@
+// Reads and writes the binary format that FORMAT.md describes.
+import crc
+import cursor { Cursor }
+import leb128
+import ./capture { Capture, Change, Content, Id, Node, Role, Snapshot, State }
+
+const magic = "AXSN"
+const version: u8 = 1
+
+pub type HeaderError = not_a_capture | unknown_version
+
+// No message quotes the file's bytes, since they could be part of a password.
+pub table Damage | message: Str {
+  cut_short      | "it's cut short"
+  huge_count     | "a count is too large"
+  wrong_checksum | "its checksum is wrong"
+  extra_bytes    | "it has bytes left over"
+  not_utf8       | "a text isn't UTF-8"
+  unknown_code   | "it has an unknown code"
+}
+
+// `moment` is 0 for the snapshot, and `offset` is where the record starts in the file.
+pub data DamagedRecord { moment: Int, offset: Int, damage: Damage }
+
+pub fn decode(file: [u8]) -> Capture fails HeaderError | DamagedRecord {
+  if not file.starts_with(magic) { fail HeaderError.not_a_capture }
+  if file.get(magic.size) != version { fail HeaderError.unknown_version }
+
+  var input = cursor.new(file)
+  _ = input.bytes(magic.size + 1) catch _ { panic("the header was just read") }
+  snapshot = read_record(edit input, 0, body => read_snapshot(edit body))
+  var batches = List<List<Change>>()
+  while not input.is_at_end() {
+    batches.push(read_record(edit input, batches.size + 1, body => read_batch(edit body)))
+  }
+
+  Capture { snapshot, batches }
+}
+
+// Returns a capture file that has this snapshot and no batches.
+pub fn encode(snapshot: Snapshot) -> List<u8> {
+  var body = List<u8>()
+  put_snapshot(edit body, snapshot)
+  var file = copy magic.bytes
+  file.push(version)
+  put_record(edit file, body)
+  file
+}
+
+// ## Reading
+
+fn read_record<T: Owned>(
+  edit input: Cursor,
+  moment: Int,
+  read_body: fn(edit Cursor) -> T fails cursor.Error | Damage,
+) -> T fails DamagedRecord {
+  offset = input.position()
+  {
+    bytes = input.length_prefixed()
+    if input.le32() != crc.crc32(0, bytes) { fail Damage.wrong_checksum }
+    var body = cursor.new(bytes)
+    value = read_body(edit body)
+    if not body.is_at_end() { fail Damage.extra_bytes }
+    value
+  } catch e {
+    damage: Damage = match e {
+      Damage(found) => found
+      cursor.Error(error) => if error.kind == :truncated { :cut_short } else { :huge_count }
+    }
+
+    fail DamagedRecord { moment, offset, damage }
+  }
+}
+
+fn read_snapshot(edit input: Cursor) -> Snapshot {
+  root = input.le32()
+  focus = read_focus(edit input)
+  var nodes = List<Node>()
+  for _ in 0..input.varint_size() { nodes.push(read_node(edit input)) }
+  Snapshot { root, focus, nodes }
+}
+
+fn read_batch(edit input: Cursor) -> List<Change> {
+  var changes = List<Change>()
+  for _ in 0..input.varint_size() { changes.push(read_change(edit input)) }
+  changes
+}
+
+fn read_change(edit input: Cursor) -> Change {
+  match input.u8() {
+    0 => :put(read_node(edit input))
+    1 => :remove(input.le32())
+    2 => :focus(read_focus(edit input))
+    3 => :set(input.le32(), :role(read_role(edit input)))
+    4 => :set(input.le32(), :state(read_state(edit input)))
+    5 => :set(input.le32(), :content(read_content(edit input)))
+    6 => :set(input.le32(), :children(read_ids(edit input)))
+    7 => :set(input.le32(), :labels(read_ids(edit input)))
+    else => fail Damage.unknown_code
+  }
+}
+
+fn read_node(edit input: Cursor) -> Node {
+  id = input.le32()
+  role = read_role(edit input)
+  state = read_state(edit input)
+  content = read_content(edit input)
+  children = read_ids(edit input)
+  Node { id, role, state, content, children, labels: read_ids(edit input) }
+}
+
+fn read_role(edit input: Cursor) -> Role { Role.all.get(input.u8()) else fail Damage.unknown_code }
+
+fn read_state(edit input: Cursor) -> State {
+  bits = input.u8()
+  if bits > 7 { fail Damage.unknown_code }
+  State { is_hidden: (bits & 1) != 0, is_disabled: (bits & 2) != 0, is_focusable: (bits & 4) != 0 }
+}
+
+fn read_content(edit input: Cursor) -> Content {
+  match input.u8() {
+    0 => :withheld
+    1 => :shown(input.length_prefixed().utf8() else fail Damage.not_utf8)
+    else => fail Damage.unknown_code
+  }
+}
+
+fn read_focus(edit input: Cursor) -> Id? {
+  match input.u8() {
+    0 => none
+    1 => input.le32()
+    else => fail Damage.unknown_code
+  }
+}
+
+fn read_ids(edit input: Cursor) -> List<Id> {
+  var ids = List<Id>()
+  for _ in 0..input.varint_size() { ids.push(input.le32()) }
+  ids
+}
+
+// ## Writing
+
+fn put_record(edit out: List<u8>, body: [u8]) {
+  cursor.put_length_prefixed(edit out, body)
+  out.put_le32(crc.crc32(0, body))
+}
+
+fn put_snapshot(edit out: List<u8>, snapshot: Snapshot) {
+  out.put_le32(snapshot.root)
+  put_focus(edit out, snapshot.focus)
+  leb128.put(edit out, u64(snapshot.nodes.size))
+  for node in snapshot.nodes { put_node(edit out, node) }
+}
+
+fn put_node(edit out: List<u8>, node: Node) {
+  out.put_le32(node.id)
+  out.push(u8(Int(node.role)))
+  out.push(state_byte(node.state))
+  put_content(edit out, node.content)
+  put_ids(edit out, node.children)
+  put_ids(edit out, node.labels)
+}
+
+fn state_byte(state: State) -> u8 {
+  u8(state.is_hidden) + 2 * u8(state.is_disabled) + 4 * u8(state.is_focusable)
+}
+
+fn put_content(edit out: List<u8>, content: Content) {
+  match content {
+    :withheld => out.push(0)
+    :shown(text) => {
+      out.push(1)
+      cursor.put_length_prefixed(edit out, text.bytes)
+    }
+  }
+}
+
+fn put_focus(edit out: List<u8>, focus: Id?) {
+  id = focus else return out.push(0)
+  out.push(1)
+  out.put_le32(id)
+}
+
+fn put_ids(edit out: List<u8>, ids: [Id]) {
+  leb128.put(edit out, u64(ids.size))
+  for id in ids { out.put_le32(id) }
+}
