@@ -52,3 +52,22 @@ pub data Snapshot { root: Id, focus: Id? = none, nodes: List<Node> }
 
 // Moment 0 is the snapshot, and moment n is the state after the nth batch.
 pub data Capture { snapshot: Snapshot, batches: List<List<Change>> = [] }
+
+pub fn Node.set(edit self, take property: Property) {
+  match take property {
+    :role(role) => @role = role
+    :state(state) => @state = state
+    :content(content) => @content = content
+    :children(children) => @children = children
+    :labels(labels) => @labels = labels
+  }
+}
+
+// Returns the node that the change adds, alters or removes.
+pub fn Change.target(self) -> Id? {
+  match self {
+    :put(node) => node.id
+    :remove(id) | :set(id, _) => id
+    :focus(_) => none
+  }
+}

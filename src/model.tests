@@ -1,0 +1,50 @@
+// A slow, obvious version of the rules. It uses the program's types, and none of its functions.
+import ./capture { Capture, Change, Id, Node, Snapshot }
+
+pub fn find(now: Snapshot, id: Id) -> Node? { now.nodes.first_where(node => node.id == id) }
+
+pub fn parent(now: Snapshot, id: Id) -> Node? {
+  now.nodes.first_where(node => node.children.has(id))
+}
+
+// Lists a node and all that's inside it, in document order.
+pub fn subtree(now: Snapshot, id: Id) -> List<Id> {
+  node = find(now, id) else panic("the tree is valid")
+  [id] + node.children.flat_map(child => subtree(now, child))
+}
+
+// Returns the state after a batch, or none if the batch is invalid.
+pub fn after(before: Snapshot, batch: [Change]) -> Snapshot? {
+  var now = before
+  for change in batch {
+    if change is :remove(id) | :set(id, _) {
+      is_added = batch.any(other => other is :put(node) and node.id == id)
+      if not is_added and find(before, id) is none { return none }
+    }
+
+    match change {
+      :put(added) => now.nodes = now.nodes.filter(node => node.id != added.id) + [added]
+      :remove(id) => now.nodes.retain(node => node.id != id)
+      :focus(focus) => now.focus = focus
+      :set(id, property) => for edit node in now.nodes {
+        if node.id != id { continue }
+        match property {
+          :role(role) => node.role = role
+          :state(state) => node.state = state
+          :content(content) => node.content = content
+          :children(children) => node.children = children
+          :labels(labels) => node.labels = labels
+        }
+      }
+    }
+  }
+
+  if is_tree(now) { now } else { none }
+}
+
+// The root and the children are the nodes, once each, and they can all be reached from the root.
+fn is_tree(now: Snapshot) -> Bool {
+  listed = [now.root] + now.nodes.flat_map(node => copy node.children)
+  listed.sorted() == now.nodes.map(node => node.id).sorted()
+    and subtree(now, now.root).size == now.nodes.size
+}
