@@ -71,3 +71,5 @@ pub fn Change.target(self) -> Id? {
     :focus(_) => none
   }
 }
+
+pub fn targets(batch: [Change]) -> Set<Id> { Set.of(batch.filter_map(change => change.target())) }

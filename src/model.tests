@@ -1,5 +1,5 @@
 // A slow, obvious version of the rules. It uses the program's types, and none of its functions.
-import ./capture { Capture, Change, Id, Node, Snapshot }
+import ./capture { Capture, Change, Content, Id, Node, Snapshot }
 
 pub fn find(now: Snapshot, id: Id) -> Node? { now.nodes.first_where(node => node.id == id) }
 
@@ -47,4 +47,37 @@ fn is_tree(now: Snapshot) -> Bool {
   listed = [now.root] + now.nodes.flat_map(node => copy node.children)
   listed.sorted() == now.nodes.map(node => node.id).sorted()
     and subtree(now, now.root).size == now.nodes.size
+}
+
+// Returns the state at each moment.
+pub fn moments(capture: Capture) -> List<Snapshot> {
+  var all: List<Snapshot> = [capture.snapshot]
+  for i, batch in capture.batches { all.push(after(all[i], batch) else all[i]) }
+  all
+}
+
+// Returns the nodes that are a password field, or inside one, at some moment.
+pub fn password_holders(capture: Capture) -> List<Id> {
+  moments(capture).flat_map(now => {
+    now.nodes.filter(node => node.role == :password_field).flat_map(node => subtree(now, node.id))
+  })
+}
+
+// Returns the capture that would have been recorded if these nodes had always had this content.
+pub fn retyped(take capture: Capture, ids: [Id], content: Content) -> Capture {
+  for edit node in capture.snapshot.nodes {
+    if ids.has(node.id) { node.content = content }
+  }
+
+  for edit batch in capture.batches {
+    for edit change in batch {
+      match edit change {
+        :put(node) => if ids.has(node.id) { node.content = content }
+        :set(id, :content(typed)) => if ids.has(id) { typed = content }
+        else => {}
+      }
+    }
+  }
+
+  capture
 }

@@ -1,0 +1,72 @@
+// Takes the passwords out of a capture as it's read, so that no later code has one to show.
+import graph
+import ./capture { Capture, Change, Id, Node, Snapshot, targets }
+import ./capture_file
+import ./tree { Tree }
+
+// This is the program's only way to read a capture. It fails if the snapshot isn't a tree.
+pub fn decode_without_passwords(file: [u8]) -> Capture {
+  capture = capture_file.decode(file)
+  without_text_of(capture, secret_ids(capture))
+}
+
+// Returns the nodes that are ever password fields, and those that are ever put inside one. Secrecy
+// can't depend on the moment, since "show password" changes a field's role and leaves its text.
+fn secret_ids(capture: Capture) -> Set<Id> {
+  contents = children_ever(capture)
+  graph.reachable(password_fields(capture), id => contents.get(id)?.keys() else [])
+}
+
+// Even a rejected batch counts here, since the application may go on to type a password there.
+fn password_fields(capture: Capture) -> List<Id> {
+  var fields = List<Id>()
+  for node in capture.snapshot.nodes {
+    if node.role == :password_field { fields.push(node.id) }
+  }
+
+  for batch in capture.batches {
+    for change in batch {
+      if change is :put(node) and node.role == :password_field { fields.push(node.id) }
+      if change is :set(id, :role(:password_field)) { fields.push(id) }
+    }
+  }
+
+  fields
+}
+
+// Returns the children that each node has at any moment. A rejected batch doesn't count here, or
+// one that tried to put a whole form inside its own password field would blank the form.
+fn children_ever(capture: Capture) -> Map<Id, Set<Id>> {
+  var tree = Tree(capture.snapshot), contents = Map<Id, Set<Id>>()
+  for node in capture.snapshot.nodes { note_children(edit contents, node) }
+  for batch in capture.batches {
+    tree.apply(batch) catch _ { continue }
+    for id in targets(batch) {
+      if tree.nodes.get(id) is some(node) { note_children(edit contents, node) }
+    }
+  }
+
+  contents
+}
+
+fn note_children(edit contents: Map<Id, Set<Id>>, node: Node) {
+  for child in node.children { contents.get_or_insert(node.id, Set()).add(child) }
+}
+
+fn without_text_of(capture: Capture, secrets: Set<Id>) -> Capture {
+  nodes = capture.snapshot.nodes.map(node => safe_node(node, secrets))
+  batches = capture.batches.map(batch => batch.map(change => safe_change(change, secrets)))
+  Capture { snapshot: Snapshot { ..capture.snapshot, nodes }, batches }
+}
+
+fn safe_node(node: Node, secrets: Set<Id>) -> Node {
+  if secrets.has(node.id) { Node { ..node, content: :withheld } } else { node }
+}
+
+fn safe_change(change: Change, secrets: Set<Id>) -> Change {
+  match change {
+    :put(node) => :put(safe_node(node, secrets))
+    :set(id, :content(_)) if secrets.has(id) => :set(id, :content(:withheld))
+    else => change
+  }
+}

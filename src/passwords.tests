@@ -1,0 +1,55 @@
+import ./model
+import ./recorder { file_of }
+import ./stories
+
+// 3 is inside the password field.
+const form = Snapshot {
+  root: 1,
+  nodes: [
+    Node { id: 1, role: :window, content: :shown("Sign in"), children: [2, 4, 5] },
+    Node { id: 2, role: :password_field, content: :shown("hunter2"), children: [3] },
+    Node { id: 3, role: :text, content: :shown("hunter2") },
+    Node { id: 4, role: :text_field, content: :shown("ann") },
+    Node { id: 5, role: :text, content: :shown("Welcome") },
+  ],
+}
+
+// Checks that the text of just these nodes is withheld, in the snapshot and in every batch.
+fn withholds(batches: List<List<Change>>, ids: [Id]) -> Bool {
+  capture = Capture { snapshot: form, batches }
+  decode_without_passwords(file_of(capture)) == model.retyped(capture, ids, :withheld)
+}
+
+test "a password field and what's inside it lose their text, and nothing else does" {
+  expect withholds(
+    [[:set(2, :content(:shown("hunter22"))), :set(4, :content(:shown("a")))]],
+    [2, 3],
+  )
+}
+
+test "a password stays secret while it's shown" {
+  expect withholds([[:set(2, :role(:text_field))], [:set(2, :content(:shown("hunter22")))]], [2, 3])
+}
+
+test "text that's typed before a field becomes a password field is secret" {
+  expect withholds([[], [:set(4, :role(:password_field))]], [2, 3, 4])
+}
+
+test "a password field counts even in a rejected batch" {
+  expect withholds([[:set(4, :role(:password_field)), :remove(1)]], [2, 3, 4])
+}
+
+test "text is secret if it's moved into a password field, or out of one" {
+  expect withholds([[:set(1, :children([2, 3, 4])), :set(2, :children([5]))]], [2, 3, 5])
+}
+
+test "a rejected batch puts nothing inside a password field" {
+  expect withholds([[:set(3, :children([1]))], [:set(2, :children([3, 5]))]], [2, 3])
+}
+
+test "what's read doesn't depend on the passwords" (seed: u64, password: Text) {
+  for capture in stories.captures(seed) {
+    other = model.retyped(capture, model.password_holders(capture), :shown(password))
+    expect decode_without_passwords(file_of(other)) == decode_without_passwords(file_of(capture))
+  }
+}
