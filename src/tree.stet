@@ -2,7 +2,7 @@
 //
 // A batch is worked out and judged in a draft beside the tree, which only changes once the draft
 // has passed. The work depends on what the batch touches, and not on the size of the tree.
-import ./capture { Change, Id, Node, Snapshot }
+import ./capture { Capture, Change, Id, Node, Snapshot }
 
 // Every node can be reached from the root in exactly one way. The focus and the label links may
 // name nodes that don't exist, since those are mistakes that this tool is meant to show.
@@ -23,6 +23,19 @@ pub type Rejection =
   | listed_twice(child: Id)
   | detached(Id)
   | cycle(Id)
+
+pub fn Rejection.message(self) -> Text {
+  match self {
+    :defined_twice(id) => "#{id} is defined twice"
+    :unknown_node(id) => "it changes #{id}, which doesn't exist"
+    :missing_root(id) => "the root, #{id}, doesn't exist"
+    :root_is_child(parent) => "#{parent} lists the root as its child"
+    :missing_child(parent, child) => "#{parent} lists the child #{child}, which doesn't exist"
+    :listed_twice(child) => "#{child} is listed as a child twice"
+    :detached(id) => "#{id} has no parent"
+    :cycle(id) => "#{id} is inside itself"
+  }
+}
 
 pub fn Tree.new(snapshot: Snapshot) -> Tree fails Rejection {
   var ids = Set<Id>()
@@ -50,6 +63,43 @@ pub fn Tree.apply(edit self, batch: [Change]) fails Rejection {
   commit(edit @nodes, take draft.nodes)
   commit(edit @parents, take draft.parents)
 }
+
+pub data Replay { tree: Tree, rejected_batches: Int }
+
+// Rebuilds the tree at a moment.
+pub fn replay(capture: Capture, moment: Size) -> Replay {
+  require moment <= capture.batches.size
+
+  var tree = Tree(capture.snapshot), rejected_batches = 0
+  for batch in capture.batches[..moment] {
+    tree.apply(batch) catch _ { rejected_batches += 1 }
+  }
+
+  Replay { tree, rejected_batches }
+}
+
+pub fn Tree.node(self, id: Id) -> read Node { @nodes.get(id) else panic("the node is in the tree") }
+
+// `parent` is the position of the parent's row.
+pub data Row { node: read Node, depth: Int, parent: Int? }
+
+// Lists the nodes in document order, which has each one before its children. It doesn't recurse,
+// since a capture can nest to any depth.
+pub fn Tree.rows(self) -> List<Row> {
+  var rows = List<Row>(), pending: List<Row> = [Row { node: @node(@root), depth: 0, parent: none }]
+  for position in 0..@nodes.size {
+    row = pending.pop() else panic("every node can be reached from the root")
+    for child in reverse row.node.children {
+      pending.push(Row { node: @node(child), depth: row.depth + 1, parent: position })
+    }
+
+    rows.push(row)
+  }
+
+  rows
+}
+
+// ## Drafts
 
 // How a batch would change a tree. An entry of none takes away the tree's entry.
 type Draft { focus: Id?, nodes: Map<Id, Node?> = Map(), parents: Map<Id, Id?> = Map() }

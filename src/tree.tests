@@ -72,6 +72,7 @@ test "batches are judged and applied as in the model" (seed: u64) {
 
       now = next else now
       expect tree.focus == now.focus
+      expect tree.rows().map(row => row.node.id) == model.subtree(now, now.root)
       expect tree.nodes == Map.of(now.nodes, node => (node.id, node))
       expect tree.parents
         == Map.of_pairs(now.nodes.flat_map(node => node.children.map(child => (child, node.id))))
