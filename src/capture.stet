@@ -73,3 +73,5 @@ pub fn Change.target(self) -> Id? {
 }
 
 pub fn targets(batch: [Change]) -> Set<Id> { Set.of(batch.filter_map(change => change.target())) }
+
+pub fn Role.is_control(self) -> Bool { @kind is :control | :field }

@@ -1,5 +1,5 @@
 // A slow, obvious version of the rules. It uses the program's types, and none of its functions.
-import ./capture { Capture, Change, Content, Id, Node, Snapshot }
+import ./capture { Capture, Change, Content, Id, Node, Role, Snapshot }
 
 pub fn find(now: Snapshot, id: Id) -> Node? { now.nodes.first_where(node => node.id == id) }
 
@@ -80,4 +80,29 @@ pub fn retyped(take capture: Capture, ids: [Id], content: Content) -> Capture {
   }
 
   capture
+}
+
+const fields: List<Role> = [:text_field, :password_field, :combo_box, :slider]
+const containers: List<Role> = [:window, :dialog, :group, :list]
+
+fn own_words(node: Node) -> List<Text> {
+  :shown(text) = node.content else return []
+  text.words().map(word => copy word)
+}
+
+fn inner_words(now: Snapshot, id: Id) -> List<Text> {
+  node = find(now, id) else return []
+  if fields.has(node.role) { return [] }
+  visible = node.children.filter(child => find(now, child)?.state.is_hidden == false)
+  own_words(node) + visible.flat_map(child => inner_words(now, child))
+}
+
+// Returns "" if the node has no name, and "?" if that depends on text that was withheld.
+pub fn name(now: Snapshot, node: Node) -> Text {
+  from_labels = node.labels.flat_map(label => inner_words(now, label))
+  if not from_labels.is_empty() { return from_labels.join(" ") }
+  if fields.has(node.role) { return "" }
+
+  words = if containers.has(node.role) { own_words(node) } else { inner_words(now, node.id) }
+  if words.is_empty() and node.content == :withheld { "?" } else { words.join(" ") }
 }

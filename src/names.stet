@@ -1,0 +1,91 @@
+// Works out what a screen reader calls each node.
+//
+// A node's *inner text* is its own text followed by that of its children, leaving out any that are
+// hidden. A field has none, since its text is a value and not a name. A label link gives its
+// target's inner text, and the target's own links aren't followed, so a circle of links is
+// harmless.
+import unicode
+import ./capture { Id, Node }
+import ./tree { Row }
+
+// `unknown` is for a node whose own text would have named it, but was withheld.
+pub type Name = spoken(Text) | unknown | missing
+
+// The inner text of every node in one tree. Each piece of text is stored once, in a passage, and a
+// node's inner text is a span of that. So a name takes time for its length, and not for the number
+// of nodes that it's drawn from.
+pub type Names { passages: List<Text>, spans: Map<Id, Span> }
+
+// Each word in a span has a space after it.
+data Span { passage: Int, start: Int, end: Int }
+
+pub fn Names.new(rows: [Row]) -> Names {
+  var passages = List<Text>(), spans = List<Span>()
+  for row in rows {
+    var passage = passages.size
+    if row.parent is some(parent) and lends_text(row.node, rows[parent].node) {
+      passage = spans[parent].passage
+    } else {
+      passages.push("")
+    }
+
+    start = passages[passage].size
+    for word in own_words(row.node) { passages[passage] += "{word} " }
+    spans.push(Span { passage, start, end: passages[passage].size })
+  }
+
+  // Going backward, each span is complete before it's used to stretch its parent's.
+  for position, row in reverse rows {
+    if row.parent is some(parent) and spans[parent].passage == spans[position].passage {
+      spans[parent].end = max(spans[parent].end, spans[position].end)
+    }
+  }
+
+  var by_id = Map<Id, Span>()
+  for position, row in rows { by_id[row.node.id] = spans[position] }
+  Names { passages, spans: by_id }
+}
+
+// Label links come first. If they give no text, a container has its title, a field has nothing, and
+// any other node has its inner text.
+pub fn Names.name(self, node: Node) -> Name {
+  var text = ""
+  for label in node.labels { text += @inner_text(label) }
+  if text.is_empty() {
+    text = if node.role.kind == :container {
+      own_words(node).join(" ")
+    } else {
+      @inner_text(node.id)
+    }
+  }
+
+  if not text.is_empty() { return :spoken(text.trim_suffix(" ")) }
+  if is_caption_withheld(node) { :unknown } else { :missing }
+}
+
+// A link to a node that doesn't exist gives no text.
+fn Names.inner_text(self, id: Id) -> Str {
+  span = @spans.get(id) else return ""
+  @passages[span.passage][span.start..span.end]
+}
+
+// Returns true if the child's inner text is part of its parent's.
+pub fn lends_text(child: Node, parent: Node) -> Bool {
+  not child.state.is_hidden and parent.role.kind != :field
+}
+
+// Returns the words that a node adds to its own inner text.
+pub fn own_words(node: Node) -> List<Str> {
+  if node.role.kind == :field { return [] }
+  :shown(text) = node.content else return []
+  unicode.words(text).filter(word => word.chars.any(is_audible))
+}
+
+pub fn is_caption_withheld(node: Node) -> Bool {
+  node.content == :withheld and node.role.kind != :field
+}
+
+// A zero-width space looks like a name to a program, but a listener hears nothing.
+fn is_audible(char: Char) -> Bool {
+  not char.is_unsafe_to_print() and not unicode.is_default_ignorable(char)
+}

@@ -1,0 +1,71 @@
+import ./capture { Snapshot, State }
+import ./model
+import ./stories
+import ./tree { Tree }
+
+const hidden = State { is_hidden: true }
+
+fn text(id: Id, words: Str) -> Node { Node { id, role: :text, content: :shown(words) } }
+
+// Puts the nodes that have no parent in a window, and returns the name of the first.
+fn first_name(nodes: List<Node>) -> Name {
+  top = nodes.map(node => node.id).filter(id => not nodes.any(node => node.children.has(id)))
+  built = Tree(Snapshot { root: 0, nodes: nodes + [Node { id: 0, role: :window, children: top }] })
+  Names(built.rows()).name(nodes[0])
+}
+
+test "label links come first, in their own order, even if they're hidden" {
+  button = Node { id: 1, role: :button, content: :shown("X"), labels: [3, 99, 2] }
+  expect first_name([button, text(2, "file"), Node { ..text(3, "Close"), state: hidden }])
+    == :spoken("Close file")
+}
+
+test "without a label that has text, a control is named by the visible text inside it" {
+  expect first_name([
+    Node { id: 1, role: :link, children: [2, 3, 4], labels: [5] },
+    text(2, " Read\n"),
+    Node { ..text(3, "no"), state: hidden },
+    text(4, "more"),
+    text(5, " "),
+  ]) == :spoken("Read more")
+}
+
+test "a field's value is never a name, even by way of a label around it" {
+  field = Node { id: 1, role: :text_field, content: :shown("ann"), children: [2], labels: [3] }
+  expect first_name([field, text(2, "ann"), Node { ..text(3, "Email"), children: [1] }])
+    == :spoken("Email")
+  expect first_name([Node { ..field, labels: [1] }, text(2, "ann")]) == :missing
+}
+
+test "circular links each give their target's text" {
+  first = Node { id: 1, role: :button, content: :shown("one"), labels: [2] }
+  second = Node { id: 2, role: :button, content: :shown("two"), labels: [1] }
+  expect first_name([first, second]) == :spoken("two")
+  expect first_name([second, first]) == :spoken("one")
+  expect first_name([Node { ..first, labels: [1, 2] }, second]) == :spoken("one two")
+  expect first_name([first, second].map(node => Node { ..node, content: :shown("") })) == :missing
+}
+
+test "text that can't be heard isn't a name" {
+  silent = each("", " \t", "\u{a0}", "\u{200b}", "\u{0}", "\u{feff} \u{200e}")
+  expect first_name([Node { id: 1, role: :button, content: :shown(silent) }]) == :missing
+}
+
+test "a withheld caption leaves the name unknown, but a withheld value doesn't" {
+  expect first_name([Node { id: 1, role: :button, content: :withheld }]) == :unknown
+  expect first_name([Node { id: 1, role: :password_field, content: :withheld }]) == :missing
+}
+
+test "every name is the model's" (seed: u64) {
+  for now in stories.captures(seed).flat_map(model.moments) {
+    built = Tree(now)
+    names = Names(built.rows())
+    for node in now.nodes {
+      expect names.name(node) == match model.name(now, node) {
+        "" => Name.missing
+        "?" => :unknown
+        else => :spoken(model.name(now, node))
+      }
+    }
+  }
+}
