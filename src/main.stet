@@ -12,6 +12,7 @@ import ./tree { Rejection, Tree, replay }
 // Nth batch of changes.
 type Command =
   | tree(capture: cli.File, View)  // print every node
+  | read(capture: cli.File, View)  // print the reading order, with each spoken name
 
 data View {
   at: Size?,  // the moment to show, if not the last
@@ -41,11 +42,14 @@ fn complain(exit_code: u8, message: Str) -> u8 {
 
 fn run(command: Command) -> u8 {
   match command {
-    :tree(file, view) => report.outline(tree_at(load(file), view.at), line => Console.print(line))
+    :tree(file, view) => report.outline(tree_at(load(file), view.at), print)
+    :read(file, view) => report.reading_order(tree_at(load(file), view.at), print)
   }
 
   0
 }
+
+fn print(line: Str) { Console.print(line) }
 
 fn load(file: cli.File) -> Capture {
   bytes = io.reader(file.path()).read_all() catch e { fail bad_input("{e}") }

@@ -69,6 +69,29 @@ test "tree prints any moment, and the last by default" with scenarios {
   })
 }
 
+test "read prints the reading order" with scenarios {
+  first = """
+    #1 window "Sign in"
+    #2 text "Email"
+    #3 text_field "Email", value "", focused
+    #5 password_field "Password", value (withheld)
+    #7 button "Go"
+
+    """
+  later = """
+    #1 window "Sign in"
+    #2 text "Email"
+    #3 text_field "Email", value "ann"
+    #5 text_field "Password", value (withheld)
+    #7 button (unnamed), disabled, focused
+
+    """
+  with_tool(() => {
+    expect run_command("read in --at 0") == CommandResult { stdout: first }
+    expect run_command("read in --at 3") == CommandResult { stdout: later, stderr: skipped }
+  })
+}
+
 test "bad input is refused with its reason" with scenarios {
   with_tool(() => {
     expect run_command("tree x") == refusal("\"x\": no such file or folder")

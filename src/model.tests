@@ -106,3 +106,24 @@ pub fn name(now: Snapshot, node: Node) -> Text {
   words = if containers.has(node.role) { own_words(node) } else { inner_words(now, node.id) }
   if words.is_empty() and node.content == :withheld { "?" } else { words.join(" ") }
 }
+
+const plain_controls: List<Role> = [:button, :link, :checkbox, :radio_button, :menu_item, :tab]
+
+fn is_control(node: Node) -> Bool { plain_controls.has(node.role) or fields.has(node.role) }
+
+fn ancestors(now: Snapshot, id: Id) -> List<Node> {
+  above = parent(now, id) else return []
+  [above] + ancestors(now, above.id)
+}
+
+fn is_hidden(now: Snapshot, node: Node) -> Bool {
+  node.state.is_hidden or ancestors(now, node.id).any(above => above.state.is_hidden)
+}
+
+pub fn reading_order(now: Snapshot) -> List<Id> {
+  subtree(now, now.root).filter(id => {
+    node = find(now, id) else panic("the tree is valid")
+    stands_alone = ancestors(now, id).all(above => containers.has(above.role))
+    not is_hidden(now, node) and (is_control(node) or (stands_alone and name(now, node) != ""))
+  })
+}

@@ -1,5 +1,6 @@
 // The wording of the reports. Each one passes its lines to `print`, since there may be very many.
 import ./capture { Content, Id, Node }
+import ./reading
 import ./tree { Tree }
 
 // A deeper node gives its depth as a number, so that the outline's size grows in step with the
@@ -23,6 +24,20 @@ pub fn outline<E>(tree: Tree, print: fn(Str) fails E) {
   if tree.focus is some(id) and not tree.nodes.has(id) {
     print("focus is on #{id}, which doesn't exist")
   }
+}
+
+// Prints what a screen reader would say, a line for each place that it stops.
+pub fn reading_order<E>(tree: Tree, print: fn(Str) fails E) {
+  reading.each_stop(tree, (node, name) => {
+    var line = "#{node.id} {node.role.name} " + match name {
+      :spoken(text) => quoted(text)
+      :unknown => "(withheld)"
+      :missing => "(unnamed)"
+    }
+
+    if node.role.kind == :field { line += ", value {content_text(node.content)}" }
+    print(line + spoken_state(tree, node))
+  })
 }
 
 fn spoken_state(tree: Tree, node: Node) -> Text {
