@@ -1,4 +1,5 @@
 // A slow, obvious version of the rules. It uses the program's types, and none of its functions.
+import ./audit { Fault }
 import ./capture { Capture, Change, Content, Id, Node, Role, Snapshot }
 
 pub fn find(now: Snapshot, id: Id) -> Node? { now.nodes.first_where(node => node.id == id) }
@@ -126,4 +127,23 @@ pub fn reading_order(now: Snapshot) -> List<Id> {
     stands_alone = ancestors(now, id).all(above => containers.has(above.role))
     not is_hidden(now, node) and (is_control(node) or (stands_alone and name(now, node) != ""))
   })
+}
+
+// Lists the unnamed controls by id, and then any stranded focus.
+pub fn faults(now: Snapshot) -> List<Fault> {
+  var found = now.nodes
+    .sorted_by(node => node.id)
+    .filter(node => is_control(node) and not is_hidden(now, node) and name(now, node) == "")
+    .map(node => Fault.unnamed(node.id, node.role))
+
+  id = now.focus else return found
+  match find(now, id) {
+    none => found.push(:stranded(id, :missing))
+    some(node) if is_hidden(now, node) => found.push(:stranded(id, :hidden))
+    some(node) if node.state.is_disabled => found.push(:stranded(id, :disabled))
+    some(node) if is_control(node) or node.state.is_focusable => {}
+    else => found.push(:stranded(id, :not_focusable))
+  }
+
+  found
 }

@@ -1,0 +1,64 @@
+import ./capture { Snapshot, State }
+import ./model
+import ./stories
+
+// A dialog has a focused field, which is labeled by a group outside it.
+const form = Snapshot {
+  root: 1,
+  focus: 3,
+  nodes: [
+    Node { id: 1, role: :window, children: [2, 4] },
+    Node { id: 2, role: :dialog, children: [3] },
+    Node { id: 3, role: :text_field, labels: [4] },
+    Node { id: 4, role: :group, children: [5] },
+    Node { id: 5, role: :text, content: :shown("Email") },
+  ],
+}
+
+const hidden = State { is_hidden: true }
+
+fn faults_after(batch: [Change]) -> List<Fault> {
+  var audit = Audit(Tree(form))
+  audit.apply(batch).began
+}
+
+test "each way to strand focus is found" {
+  expect faults_after([:remove(3), :set(2, :children([]))]) == [:stranded(3, :missing)]
+  expect faults_after([:set(2, :state(hidden))]) == [:stranded(3, :hidden)]
+  expect faults_after([:set(3, :state(State { is_disabled: true }))]) == [:stranded(3, :disabled)]
+  expect faults_after([:focus(1)]) == [:stranded(1, :not_focusable)]
+}
+
+test "focus that's moved on in the same batch isn't stranded" {
+  expect faults_after([:set(2, :state(hidden)), :focus(none)]) == []
+  expect faults_after([:focus(99), :focus(2), :set(2, :state(State { is_focusable: true }))]) == []
+}
+
+test "a control loses its name when something happens to its label" {
+  unnamed: List<Fault> = [:unnamed(3, :text_field)]
+  expect faults_after([:set(5, :content(:shown(" ")))]) == unnamed
+  expect faults_after([:set(5, :state(hidden))]) == unnamed
+  expect faults_after([:remove(4), :set(1, :children([2, 5]))]) == unnamed
+  expect faults_after([:set(4, :state(hidden))]) == []
+}
+
+test "a hidden control only needs a name once it's shown" {
+  var audit = Audit(Tree(form))
+  expect audit.apply([:focus(none), :set(2, :state(hidden)), :set(3, :labels([]))]) == Findings {}
+  expect audit.apply([:set(2, :state(State {}))]) == Findings { began: [:unnamed(3, :text_field)] }
+  expect audit.apply([:set(3, :labels([5]))]) == Findings { ended: [:unnamed(3, :text_field)] }
+}
+
+test "at every moment, the faults and what became of them are the model's" (seed: u64) {
+  for capture in stories.captures(seed, 50) {
+    expected = model.moments(capture).map(model.faults)
+    var audit = Audit(Tree(capture.snapshot))
+    expect audit.faults() == expected[0]
+    for i, batch in capture.batches {
+      findings = audit.apply(batch) catch _ { Findings {} }
+      expect audit.faults() == expected[i + 1]
+      expect findings.began == expected[i + 1].filter(fault => not expected[i].has(fault))
+      expect findings.ended == expected[i].filter(fault => not expected[i + 1].has(fault))
+    }
+  }
+}
