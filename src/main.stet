@@ -11,16 +11,23 @@ import ./tree { Rejection, Tree, replay }
 // Replays a capture of an accessibility tree. Moment 0 is its snapshot, and moment N follows its
 // Nth batch of changes.
 type Command =
-  | tree(capture: cli.File, View)  // print every node
-  | read(capture: cli.File, View)  // print the reading order, with each spoken name
+  | tree(capture: cli.File, View)    // print every node
+  | read(capture: cli.File, View)    // print the reading order, with each spoken name
+  | check(capture: cli.File, Check)  // find unnamed controls, stranded focus and invalid batches
 
 data View {
   at: Size?,  // the moment to show, if not the last
 }
 
+data Check {
+  at: Size?,  // list the faults of just this moment
+}
+
 Command is cli.Cli
 View is cli.Cli { at as "--at MOMENT" }
+Check is cli.Cli { at as "--at MOMENT" }
 
+const exit_problems_found: u8 = 1
 const exit_bad_input: u8 = 2
 
 // Ends the command with a message on standard error.
@@ -44,9 +51,19 @@ fn run(command: Command) -> u8 {
   match command {
     :tree(file, view) => report.outline(tree_at(load(file), view.at), print)
     :read(file, view) => report.reading_order(tree_at(load(file), view.at), print)
+    :check(file, options) => if not check(load(file), options.at) { return exit_problems_found }
   }
 
   0
+}
+
+// Returns true if there was nothing to report.
+fn check(capture: Capture, at: Size?) -> Bool {
+  if at is none {
+    report.history(capture, print)
+  } else {
+    report.faults(tree_at(capture, at), print)
+  }
 }
 
 fn print(line: Str) { Console.print(line) }

@@ -92,6 +92,51 @@ test "read prints the reading order" with scenarios {
   })
 }
 
+test "check tells when each fault begins and ends" with scenarios {
+  history = """
+    moment 2: batch rejected: #7 lists the child #8, which doesn't exist
+    moment 3: fault: #7 button has no name
+    moment 3: fault: focus is stranded on #7, which is disabled
+    moment 4: ended: #7 button has no name
+    moment 4: ended: focus is stranded on #7, which is disabled
+    moment 4: fault: focus is stranded on #7, which doesn't exist
+    3 faults and 1 rejected batch in 5 moments
+
+    """
+  with_tool(() => {
+    expect run_command("check in") == CommandResult { exit_code: 1, stdout: history }
+  })
+}
+
+test "check --at lists the faults of one moment" with scenarios {
+  faults =
+    "fault: #7 button has no name\nfault: focus is stranded on #7, which is disabled\n2 faults\n"
+  with_tool(() => {
+    expect run_command("check in --at 1") == CommandResult { stdout: "0 faults\n" }
+    expect run_command("check in --at 3")
+      == CommandResult { exit_code: 1, stdout: faults, stderr: skipped }
+  })
+}
+
+test "check succeeds only if there's no fault and no rejected batch" with scenarios {
+  with_tool(() => {
+    write_file("x", file_of(Capture { ..sign_in, batches: copy sign_in.batches[..1] }))
+    expect run_command("check x")
+      == CommandResult { stdout: "0 faults and 0 rejected batches in 2 moments\n" }
+
+    write_file("x", file_of(Capture { ..sign_in, batches: copy sign_in.batches[..2] }))
+    expect run_command("check x").exit_code == 1
+
+    write_file("x", file_of(Capture { snapshot: Snapshot { ..sign_in.snapshot, focus: 2 } }))
+    report = """
+      moment 0: fault: focus is stranded on #2, which can't take focus
+      1 fault and 0 rejected batches in 1 moment
+
+      """
+    expect run_command("check x") == CommandResult { exit_code: 1, stdout: report }
+  })
+}
+
 test "bad input is refused with its reason" with scenarios {
   with_tool(() => {
     expect run_command("tree x") == refusal("\"x\": no such file or folder")

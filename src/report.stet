@@ -1,5 +1,6 @@
 // The wording of the reports. Each one passes its lines to `print`, since there may be very many.
-import ./capture { Content, Id, Node }
+import ./audit { Audit, Fault }
+import ./capture { Capture, Content, Id, Node }
 import ./reading
 import ./tree { Tree }
 
@@ -38,6 +39,50 @@ pub fn reading_order<E>(tree: Tree, print: fn(Str) fails E) {
     if node.role.kind == :field { line += ", value {content_text(node.content)}" }
     print(line + spoken_state(tree, node))
   })
+}
+
+// Prints the faults of one moment, and returns true if there are none.
+pub fn faults<E>(take tree: Tree, print: fn(Str) fails E) -> Bool {
+  found = Audit(tree).faults()
+  for fault in found { print("fault: {fault_text(fault)}") }
+  print(found.size.with_noun("fault", "faults"))
+  found.is_empty()
+}
+
+// Prints when each fault begins and ends, and each batch that's rejected. Returns true if there was
+// nothing of either kind.
+pub fn history<E>(capture: Capture, print: fn(Str) fails E) -> Bool {
+  var audit = Audit(Tree(capture.snapshot)), fault_count = 0, rejected_count = 0
+  for fault in audit.faults() {
+    print("moment 0: fault: {fault_text(fault)}")
+    fault_count += 1
+  }
+
+  for index, batch in capture.batches {
+    moment = index + 1
+    findings = audit.apply(batch) catch reason {
+      print("moment {moment}: batch rejected: {reason.message()}")
+      rejected_count += 1
+      continue
+    }
+
+    for fault in findings.ended { print("moment {moment}: ended: {fault_text(fault)}") }
+    for fault in findings.began { print("moment {moment}: fault: {fault_text(fault)}") }
+    fault_count += findings.began.size
+  }
+
+  found = fault_count.with_noun("fault", "faults")
+  rejected = rejected_count.with_noun("rejected batch", "rejected batches")
+  moments = (capture.batches.size + 1).with_noun("moment", "moments")
+  print("{found} and {rejected} in {moments}")
+  fault_count == 0 and rejected_count == 0
+}
+
+fn fault_text(fault: Fault) -> Text {
+  match fault {
+    :unnamed(id, role) => "#{id} {role.name} has no name"
+    :stranded(id, why) => "focus is stranded on #{id}, which {why.message}"
+  }
 }
 
 fn spoken_state(tree: Tree, node: Node) -> Text {
