@@ -3,7 +3,7 @@
 // Naming every control again after every batch would take minutes on a long capture of a large
 // window. So this remembers which nodes are hidden and which have inner text, and looks again only
 // where a batch could have changed those.
-import ./capture { Change, Id, Node, Role, targets }
+import ./capture { Capture, Change, Id, Node, Role, targets }
 import ./names { is_caption_withheld, lends_text, own_words }
 import ./tree { Rejection, Tree }
 
@@ -49,6 +49,18 @@ pub fn Audit.faults(self) -> List<Fault> {
   var faults = @unnamed.keys().sorted().map(id => @unnamed[id])
   if @stranded is some(fault) { faults.push(fault) }
   faults
+}
+
+// A rejected batch doesn't make a faulty moment, since it leaves nothing in the tree to show.
+pub fn first_faulty_moment(capture: Capture) -> Size? {
+  var audit = Audit(Tree(capture.snapshot))
+  if not audit.faults().is_empty() { return 0 }
+  for index, batch in capture.batches {
+    findings = audit.apply(batch) catch _ { continue }
+    if not findings.began.is_empty() { return index + 1 }
+  }
+
+  none
 }
 
 // ## The rules

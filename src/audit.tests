@@ -52,6 +52,8 @@ test "a hidden control only needs a name once it's shown" {
 test "at every moment, the faults and what became of them are the model's" (seed: u64) {
   for capture in stories.captures(seed, 50) {
     expected = model.moments(capture).map(model.faults)
+    expect first_faulty_moment(capture) == expected.find_where(faults => not faults.is_empty())
+
     var audit = Audit(Tree(capture.snapshot))
     expect audit.faults() == expected[0]
     for i, batch in capture.batches {

@@ -2,6 +2,7 @@
 import cli
 import io
 import system
+import ./audit
 import ./capture { Capture }
 import ./capture_file { DamagedRecord, HeaderError }
 import ./passwords
@@ -14,6 +15,7 @@ type Command =
   | tree(capture: cli.File, View)    // print every node
   | read(capture: cli.File, View)    // print the reading order, with each spoken name
   | check(capture: cli.File, Check)  // find unnamed controls, stranded focus and invalid batches
+  | save(capture: cli.File, Save)    // save the first faulty moment as a snapshot
 
 data View {
   at: Size?,  // the moment to show, if not the last
@@ -23,12 +25,20 @@ data Check {
   at: Size?,  // list the faults of just this moment
 }
 
+data Save {
+  out: cli.File,  // where to write the snapshot
+  at: Size?,      // save this moment instead
+}
+
 Command is cli.Cli
 View is cli.Cli { at as "--at MOMENT" }
 Check is cli.Cli { at as "--at MOMENT" }
+Save is cli.Cli { out as "-o --out", at as "--at MOMENT" }
 
 const exit_problems_found: u8 = 1
+const exit_nothing_to_save: u8 = 1
 const exit_bad_input: u8 = 2
+const exit_not_saved: u8 = 3
 
 // Ends the command with a message on standard error.
 data Stop { exit_code: u8, message: Text }
@@ -52,6 +62,7 @@ fn run(command: Command) -> u8 {
     :tree(file, view) => report.outline(tree_at(load(file), view.at), print)
     :read(file, view) => report.reading_order(tree_at(load(file), view.at), print)
     :check(file, options) => if not check(load(file), options.at) { return exit_problems_found }
+    :save(file, options) => save(file, options)
   }
 
   0
@@ -65,6 +76,27 @@ fn check(capture: Capture, at: Size?) -> Bool {
     report.faults(tree_at(capture, at), print)
   }
 }
+
+fn save(file: cli.File, options: Save) {
+  // The capture is never saved over.
+  claim before io.save(_, _) { io.is_same_file returned false }
+
+  capture = load(file)
+  out = options.out.path()
+  is_capture = io.is_same_file(file.path(), out) catch e { fail not_saved(e) }
+  if is_capture { fail bad_input("--out is the capture itself") }
+
+  moment = options.at else audit.first_faulty_moment(capture) else fail Stop {
+    exit_code: exit_nothing_to_save,
+    message: "no moment has a fault, so nothing was saved",
+  }
+
+  bytes = capture_file.encode(tree_at(capture, moment).snapshot())
+  io.save(out, bytes) catch e { fail not_saved(e) }
+  print("saved moment {moment}")
+}
+
+fn not_saved(error: io.Error) -> Stop { Stop { exit_code: exit_not_saved, message: "{error}" } }
 
 fn print(line: Str) { Console.print(line) }
 
@@ -95,9 +127,8 @@ fn tree_at(capture: Capture, at: Size?) -> Tree {
 
   replayed = replay(capture, moment)
   if replayed.rejected_batches > 0 {
-    io.print_error(
-      "axsnap: skipped {replayed.rejected_batches.with_noun("invalid batch", "invalid batches")}"
-    )
+    count = replayed.rejected_batches.with_noun("invalid batch", "invalid batches")
+    io.print_error("axsnap: skipped {count}")
   }
 
   replayed.tree

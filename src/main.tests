@@ -1,7 +1,12 @@
 // These tests run the real main on a simulated machine.
-import server/scenarios { CommandResult, run_command, start_command, write_file }
+import server/scenarios {
+  CommandResult, check_all_or_nothing, check_concurrent, read_file, read_file_bytes, run_command,
+  start_command, write_file,
+}
 import ./capture { Node, Snapshot, State }
+import ./model
 import ./recorder { file_of }
+import ./stories
 
 const sign_in = Capture {
   snapshot: Snapshot {
@@ -134,6 +139,81 @@ test "check succeeds only if there's no fault and no rejected batch" with scenar
 
       """
     expect run_command("check x") == CommandResult { exit_code: 1, stdout: report }
+  })
+}
+
+test "save writes the first faulty moment, with no password in it" with scenarios {
+  with_tool(() => {
+    expect run_command("save in --out out")
+      == CommandResult { stdout: "saved moment 3\n", stderr: skipped }
+    expect read_file_bytes("out") is some(saved) and not saved.contains("hunter")
+    expect run_command("read out") == CommandResult { stdout: run_command("read in --at 3").stdout }
+
+    expect run_command("save in --out out --at 0") == CommandResult { stdout: "saved moment 0\n" }
+    expect run_command("tree out") == run_command("tree in --at 0")
+  })
+}
+
+test "a saved snapshot gives the reports of the moment that it came from" (seed: u64)
+    with scenarios {
+  with_tool(
+    () => for capture in stories.captures(seed, 2) {
+      write_file("x", file_of(capture))
+      moment = Int(seed % u64(capture.batches.size + 1))
+      expect run_command("save x --out out --at {moment}").exit_code == 0
+      for command in ["tree", "read", "check"] {
+        expect run_command("{command} out --at 0")
+          == CommandResult { ..run_command("{command} x --at {moment}"), stderr: "" }
+      }
+    }
+  )
+}
+
+test "no report or snapshot has a password" (seed: u64) with scenarios {
+  with_tool(
+    () => for story in stories.captures(seed, 2) {
+      write_file(
+        "x",
+        file_of(model.retyped(story, model.password_holders(story), :shown("hunter2"))),
+      )
+      at = "--at {seed % u64(story.batches.size + 1)}"
+      for command in ["tree x {at}", "read x {at}", "check x", "save x --out out {at}"] {
+        result = run_command(command)
+        expect not (result.stdout + result.stderr).contains("hunter2")
+      }
+
+      expect read_file_bytes("out") is some(saved) and not saved.contains("hunter2")
+    }
+  )
+}
+
+test "save writes nothing if there's no fault, or nowhere safe to write" with scenarios {
+  with_tool(() => {
+    write_file("x", file_of(Capture { ..sign_in, batches: copy sign_in.batches[..2] }))
+    expect run_command("save x --out out") == CommandResult {
+      exit_code: 1,
+      stderr: "axsnap: no moment has a fault, so nothing was saved\n",
+    }
+
+    expect read_file("out") is none
+
+    expect run_command("save in --out ./in") == refusal("--out is the capture itself")
+    expect read_file_bytes("in") == file_of(sign_in)
+    expect run_command("save in --out missing/out").exit_code == 3
+  })
+}
+
+test "whatever fails, a save leaves the old snapshot or the new one" with scenarios {
+  with_tool(() => {
+    expect run_command("save in --out out --at 0").exit_code == 0
+    check_all_or_nothing("save in --out out", reads: ["tree out"])
+  })
+}
+
+test "a command that runs during a save acts as if it ran before or after" with scenarios {
+  with_tool(() => {
+    expect run_command("save in --out out --at 0").exit_code == 0
+    check_concurrent("save in --out out", each("tree out", "save in --out out --at 1"))
   })
 }
 

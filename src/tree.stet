@@ -99,6 +99,10 @@ pub fn Tree.rows(self) -> List<Row> {
   rows
 }
 
+pub fn Tree.snapshot(self) -> Snapshot {
+  Snapshot { root: @root, focus: @focus, nodes: @rows().map(row => copy row.node) }
+}
+
 // ## Drafts
 
 // How a batch would change a tree. An entry of none takes away the tree's entry.
