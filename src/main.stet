@@ -38,7 +38,7 @@ Save is cli.Cli { out as "-o --out", at as "--at MOMENT" }
 const exit_problems_found: u8 = 1
 const exit_nothing_to_save: u8 = 1
 const exit_bad_input: u8 = 2
-const exit_not_saved: u8 = 3
+const exit_not_written: u8 = 3
 
 // Ends the command with a message on standard error.
 data Stop { exit_code: u8, message: Text }
@@ -58,32 +58,39 @@ fn complain(exit_code: u8, message: Str) -> u8 {
 }
 
 fn run(command: Command) -> u8 {
+  var exit_code: u8 = 0
+  io.with_stdout(add => exit_code = dispatch(command, line => add("{line}\n"))) catch io.Error(e) {
+    fail not_written(e)
+  }
+
+  exit_code
+}
+
+fn dispatch(command: Command, print: fn(Str) fails io.Error) -> u8 {
   match command {
     :tree(file, view) => report.outline(tree_at(load(file), view.at), print)
     :read(file, view) => report.reading_order(tree_at(load(file), view.at), print)
-    :check(file, options) => if not check(load(file), options.at) { return exit_problems_found }
+    :check(file, options) => {
+      is_clean = match options.at {
+        none => report.history(load(file), print)
+        some(moment) => report.faults(tree_at(load(file), moment), print)
+      }
+
+      if not is_clean { return exit_problems_found }
+    }
     :save(file, options) => save(file, options)
   }
 
   0
 }
 
-// Returns true if there was nothing to report.
-fn check(capture: Capture, at: Size?) -> Bool {
-  if at is none {
-    report.history(capture, print)
-  } else {
-    report.faults(tree_at(capture, at), print)
-  }
-}
-
 fn save(file: cli.File, options: Save) {
   // The capture is never saved over.
-  claim before io.save(_, _) { io.is_same_file returned false }
+  claim before io.save_or_print(_, _) { io.is_same_file returned false }
 
   capture = load(file)
   out = options.out.path()
-  is_capture = io.is_same_file(file.path(), out) catch e { fail not_saved(e) }
+  is_capture = io.is_same_file(file.path(), out) catch e { fail not_written(e) }
   if is_capture { fail bad_input("--out is the capture itself") }
 
   moment = options.at else audit.first_faulty_moment(capture) else fail Stop {
@@ -92,13 +99,13 @@ fn save(file: cli.File, options: Save) {
   }
 
   bytes = capture_file.encode(tree_at(capture, moment).snapshot())
-  io.save(out, bytes) catch e { fail not_saved(e) }
-  print("saved moment {moment}")
+  io.save_or_print(out, add => add(bytes)) catch e { fail not_written(e) }
+
+  // This stays off standard output, which `--out` may name.
+  io.print_error("axsnap: saved moment {moment}")
 }
 
-fn not_saved(error: io.Error) -> Stop { Stop { exit_code: exit_not_saved, message: "{error}" } }
-
-fn print(line: Str) { Console.print(line) }
+fn not_written(error: io.Error) -> Stop { Stop { exit_code: exit_not_written, message: "{error}" } }
 
 fn load(file: cli.File) -> Capture {
   bytes = io.reader(file.path()).read_all() catch e { fail bad_input("{e}") }

@@ -145,11 +145,12 @@ test "check succeeds only if there's no fault and no rejected batch" with scenar
 test "save writes the first faulty moment, with no password in it" with scenarios {
   with_tool(() => {
     expect run_command("save in --out out")
-      == CommandResult { stdout: "saved moment 3\n", stderr: skipped }
+      == CommandResult { stderr: skipped + "axsnap: saved moment 3\n" }
     expect read_file_bytes("out") is some(saved) and not saved.contains("hunter")
     expect run_command("read out") == CommandResult { stdout: run_command("read in --at 3").stdout }
 
-    expect run_command("save in --out out --at 0") == CommandResult { stdout: "saved moment 0\n" }
+    expect run_command("save in --out out --at 0")
+      == CommandResult { stderr: "axsnap: saved moment 0\n" }
     expect run_command("tree out") == run_command("tree in --at 0")
   })
 }

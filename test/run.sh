@@ -2,6 +2,8 @@
 # Tests the output and exit codes of the built program, $PROGRAM. It runs in an empty folder.
 set -eu
 
+examples=$(dirname "$0")/../examples
+
 # Runs a command, saves what it prints in the files out and err, and checks its exit code.
 expect_exit() {
   expected_code=$1
@@ -17,6 +19,29 @@ expect_exit() {
 expect_text() {
   grep -qF -- "$2" "$1" || { echo "expected '$2' in $1, but got: $(cat "$1")"; exit 1; }
 }
+
+# The example's file is what its script writes.
+python3 -B "$examples/sign_in.py" > in
+cmp in "$examples/sign_in.axs"
+
+expect_exit 1 "$PROGRAM" check in
+expect_text out 'moment 4: fault: #10 button has no name'
+expect_text out '2 faults and 1 rejected batch in 7 moments'
+
+expect_exit 0 "$PROGRAM" save in --out saved
+expect_text err 'saved moment 4'
+if grep -q hunter2 saved; then echo 'the password was saved'; exit 1; fi
+
+# A snapshot can go down a pipe.
+"$PROGRAM" save in --out /dev/stdout 2> err | cmp - saved
+
+# The capture isn't saved over, even by way of a link.
+ln -s in link
+expect_exit 2 "$PROGRAM" save in --out link
+cmp in "$examples/sign_in.axs"
+
+# A report that's lost isn't mistaken for one that found faults.
+if [ -w /dev/full ]; then expect_exit 3 sh -c '"$PROGRAM" check in > /dev/full'; fi
 
 expect_exit 2 "$PROGRAM" tree missing
 expect_text err 'no such file or folder'

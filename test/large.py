@@ -1,0 +1,60 @@
+#!/usr/bin/env python3
+"""Runs each command of the built program on large and awkward captures, and checks the answers."""
+import os
+import subprocess
+import sys
+import time
+
+sys.dont_write_bytecode = True
+sys.path.insert(0, os.path.join(os.path.dirname(os.path.abspath(__file__)), "..", "examples"))
+from recorder import HIDDEN, capture, focus, node, set_state, set_text
+
+SIZE = int(sys.argv[1]) if len(sys.argv) > 1 else 100_000
+
+
+def run(*args, exit_code=0):
+    start = time.monotonic()
+    done = subprocess.run([os.environ["PROGRAM"], *args], capture_output=True, timeout=60)
+    print(f"  {args[0]}: {time.monotonic() - start:.2f} s")
+    assert done.returncode == exit_code, (args, done.returncode, done.stderr)
+    assert b"hunter" not in done.stdout + done.stderr
+    return (done.stdout + done.stderr).decode().splitlines()
+
+
+def try_case(title, nodes, batches, stops, faults, first_faulty):
+    """`stops` is the length of the last moment's reading order."""
+    print(title)
+    with open("in", "wb") as file:
+        file.write(capture(0, None, nodes, batches))
+
+    assert len(run("tree", "in")) == len(nodes)
+    assert len(run("read", "in")) == stops
+    assert run("check", "in", exit_code=1)[-1].startswith(f"{faults:,} fault")
+    assert run("save", "in", "--out", "out") == [f"axsnap: saved moment {first_faulty}"]
+    assert run("read", "out") == run("read", "in", "--at", str(first_faulty))
+    with open("out", "rb") as file:
+        assert b"hunter" not in file.read()
+
+
+# Each row of this form is a group, a label and a password field. The user types in every row,
+# and then the last one is hidden with the focus still in it.
+rows = range(1, SIZE * 3, 3)
+nodes = [node(0, "window", "Form", children=rows)]
+for row in rows:
+    nodes.append(node(row, "group", children=[row + 1, row + 2]))
+    nodes.append(node(row + 1, "text", f"Row {row}"))
+    nodes.append(node(row + 2, "password_field", labels=[row + 1]))
+batches = [[focus(row + 2), set_text(row + 2, f"hunter{row}")] for row in rows]
+batches.append([set_state(rows[-1], HIDDEN)])
+try_case("a long session", nodes, batches, stops=2 * SIZE - 1, faults=1, first_faulty=SIZE + 1)
+
+# Each button is labeled by the next, and by the window around them all. Only one has any text.
+ring = range(1, SIZE + 1)
+nodes = [node(0, "window", children=ring)]
+nodes += [node(id, "button", "OK" * (id == SIZE), labels=[id % SIZE + 1, 0]) for id in ring]
+try_case("a ring of labels", nodes, [[set_text(SIZE, "")]], stops=SIZE, faults=SIZE, first_faulty=1)
+
+# Each link is inside the one before, and they're all named by the text at the bottom.
+nodes = [node(id, "link", children=[id + 1]) for id in range(SIZE)] + [node(SIZE, "text", "Go")]
+batches = [[set_text(SIZE, "")], [set_state(0, HIDDEN)], [set_state(0, 0), set_text(SIZE, "Go")]]
+try_case("a deep chain", nodes, batches, stops=SIZE, faults=SIZE, first_faulty=1)
