@@ -66,6 +66,9 @@ pub fn first_faulty_moment(capture: Capture) -> Size? {
 // ## The rules
 
 fn Audit.naming_fault(self, id: Id) -> Fault? {
+  // No arrangement of label links can make this hang.
+  claim terminates
+
   node = try @tree.nodes.get(id)
   if not node.role.is_control() or @hidden.has(id) or is_caption_withheld(node) { return none }
   if @with_text.has(id) or node.labels.any(label => @with_text.has(label)) { return none }

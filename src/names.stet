@@ -20,6 +20,8 @@ pub type Names { passages: List<Text>, spans: Map<Id, Span> }
 data Span { passage: Int, start: Int, end: Int }
 
 pub fn Names.new(rows: [Row]) -> Names {
+  claim terminates
+
   var passages = List<Text>(), spans = List<Span>()
   for row in rows {
     var passage = passages.size
@@ -49,6 +51,9 @@ pub fn Names.new(rows: [Row]) -> Names {
 // Label links come first. If they give no text, a container has its title, a field has nothing, and
 // any other node has its inner text.
 pub fn Names.name(self, node: Node) -> Name {
+  // No arrangement of label links can make this hang.
+  claim terminates
+
   var text = ""
   for label in node.labels { text += @inner_text(label) }
   if text.is_empty() {

@@ -6,32 +6,82 @@ import ./tree { Tree }
 
 // This is the program's only way to read a capture. It fails if the snapshot isn't a tree.
 pub fn decode_without_passwords(file: [u8]) -> Capture {
+  // If any part of the capture calls a node a password field, then no part has its text.
+  claim if succeeds {
+    every id: Id {
+      if is_ever_password_field(result, id) { has_no_text(result, id) }
+    }
+  }
+
   capture = capture_file.decode(file)
   without_text_of(capture, secret_ids(capture))
+}
+
+spec fn makes_password_field(change: Change, id: Id) -> Bool {
+  match change {
+    :put(node) => node.id == id and node.role == :password_field
+    :set(target, :role(role)) => target == id and role == :password_field
+    else => false
+  }
+}
+
+spec fn is_ever_password_field(capture: Capture, id: Id) -> Bool {
+  (any node in capture.snapshot.nodes { node.id == id and node.role == :password_field })
+    or any batch in capture.batches {
+      any change in batch { makes_password_field(change, id) }
+    }
+}
+
+spec fn gives_text(change: Change, id: Id) -> Bool {
+  match change {
+    :put(node) => node.id == id and node.content != :withheld
+    :set(target, :content(content)) => target == id and content != :withheld
+    else => false
+  }
+}
+
+spec fn has_no_text(capture: Capture, id: Id) -> Bool {
+  (every node in capture.snapshot.nodes {
+    if node.id == id { node.content == :withheld }
+  })
+    and every batch in capture.batches {
+      every change in batch { not gives_text(change, id) }
+    }
 }
 
 // Returns the nodes that are ever password fields, and those that are ever put inside one. Secrecy
 // can't depend on the moment, since "show password" changes a field's role and leaves its text.
 fn secret_ids(capture: Capture) -> Set<Id> {
+  claim if succeeds {
+    every id: Id {
+      if is_ever_password_field(capture, id) { result.has(id) }
+    }
+  }
+
   contents = children_ever(capture)
   graph.reachable(password_fields(capture), id => contents.get(id)?.keys() else [])
 }
 
 // Even a rejected batch counts here, since the application may go on to type a password there.
 fn password_fields(capture: Capture) -> List<Id> {
-  var fields = List<Id>()
-  for node in capture.snapshot.nodes {
-    if node.role == :password_field { fields.push(node.id) }
+  claim every id: Id {
+    if is_ever_password_field(capture, id) { result.has(id) }
   }
 
-  for batch in capture.batches {
-    for change in batch {
-      if change is :put(node) and node.role == :password_field { fields.push(node.id) }
-      if change is :set(id, :role(:password_field)) { fields.push(id) }
-    }
-  }
+  in_snapshot = capture.snapshot.nodes.filter_map(password_field_id)
+  in_snapshot + capture.batches.flat_map(batch => batch.filter_map(new_password_field_id))
+}
 
-  fields
+fn password_field_id(node: Node) -> Id? {
+  if node.role == :password_field { node.id } else { none }
+}
+
+fn new_password_field_id(change: Change) -> Id? {
+  match change {
+    :put(node) => password_field_id(node)
+    :set(id, :role(:password_field)) => id
+    else => none
+  }
 }
 
 // Returns the children that each node has at any moment. A rejected batch doesn't count here, or
@@ -54,6 +104,11 @@ fn note_children(edit contents: Map<Id, Set<Id>>, node: Node) {
 }
 
 fn without_text_of(capture: Capture, secrets: Set<Id>) -> Capture {
+  claim every id in secrets { has_no_text(result, id) }
+  claim every id: Id {
+    if is_ever_password_field(result, id) { is_ever_password_field(capture, id) }
+  }
+
   nodes = capture.snapshot.nodes.map(node => safe_node(node, secrets))
   batches = capture.batches.map(batch => batch.map(change => safe_change(change, secrets)))
   Capture { snapshot: Snapshot { ..capture.snapshot, nodes }, batches }

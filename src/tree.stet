@@ -86,6 +86,8 @@ pub data Row { node: read Node, depth: Int, parent: Int? }
 // Lists the nodes in document order, which has each one before its children. It doesn't recurse,
 // since a capture can nest to any depth.
 pub fn Tree.rows(self) -> List<Row> {
+  claim terminates
+
   var rows = List<Row>(), pending: List<Row> = [Row { node: @node(@root), depth: 0, parent: none }]
   for position in 0..@nodes.size {
     row = pending.pop() else panic("every node can be reached from the root")
