@@ -16,7 +16,7 @@ changes. A saved snapshot is a capture with no batches.
     role     = 1 byte, from the table below
     state    = 1 byte, the sum of 1 (hidden), 2 (disabled) and 4 (focusable)
 
-Ids and checksums have their lowest byte first. An id stands for the same node throughout a capture,
+Ids and checksums have their highest byte first. An id stands for the same node throughout a capture,
 even if that node is removed and put back. Children are listed in reading order. `labels` are the
 nodes whose text names this one. `hidden` covers all that's inside a node, so set it on the top one
 alone. A control can always take focus, and `focusable` lets any other node take it.

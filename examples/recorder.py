@@ -28,8 +28,8 @@ def set_children(id, children): return b"\x06" + _id(id) + _ids(children)
 def set_labels(id, labels): return b"\x07" + _id(id) + _ids(labels)
 
 
-def _record(body): return _count(len(body)) + body + struct.pack("<I", zlib.crc32(body))
-def _id(id): return struct.pack("<I", id)
+def _record(body): return _count(len(body)) + body + struct.pack(">I", zlib.crc32(body))
+def _id(id): return struct.pack(">I", id)
 def _ids(ids): return _list([_id(id) for id in ids])
 def _list(items): return _count(len(items)) + b"".join(items)
 def _focus(id): return b"\x00" if id is None else b"\x01" + _id(id)

@@ -47,6 +47,43 @@ pub fn encode(snapshot: Snapshot) -> List<u8> {
   file
 }
 
+// A saved snapshot reads back as it was.
+pub proof fn reads_back(snapshot: Snapshot) {
+  claim decode(encode(snapshot)) == Capture { snapshot }
+}
+
+// ## The bytes of a snapshot
+// Each writer claims to append these. Each reader claims that if they come next, it returns the
+// same value and moves past them.
+
+spec fn snapshot_bytes(snapshot: Snapshot) -> List<u8> {
+  id_bytes(snapshot.root) + focus_bytes(snapshot.focus) + nodes_bytes(snapshot.nodes)
+}
+
+spec fn nodes_bytes(nodes: [Node]) -> List<u8> {
+  leb128.encoding(nodes.size) + nodes.flat_map(node_bytes)
+}
+
+spec fn node_bytes(node: Node) -> List<u8> {
+  id_bytes(node.id)
+    + [u8(Int(node.role)), state_byte(node.state)]
+    + content_bytes(node.content)
+    + ids_bytes(node.children)
+    + ids_bytes(node.labels)
+}
+
+spec fn content_bytes(content: Content) -> List<u8> {
+  if content is :shown(text) { [1] + leb128.encoding(text.size) + text.bytes } else { [0] }
+}
+
+spec fn focus_bytes(focus: Id?) -> List<u8> {
+  if focus is some(id) { [1] + id_bytes(id) } else { [0] }
+}
+
+spec fn ids_bytes(ids: [Id]) -> List<u8> { leb128.encoding(ids.size) + ids.flat_map(id_bytes) }
+
+spec fn id_bytes(id: Id) -> List<u8> { big_endian_bytes(Int(id), 4) }
+
 // ## Reading
 
 fn read_record<T: Owned>(
@@ -57,7 +94,7 @@ fn read_record<T: Owned>(
   offset = input.position()
   {
     bytes = input.length_prefixed()
-    if input.le32() != crc.crc32(0, bytes) { fail Damage.wrong_checksum }
+    if input.be32() != crc.crc32(0, bytes) { fail Damage.wrong_checksum }
     var body = cursor.new(bytes)
     value = read_body(edit body)
     if not body.is_at_end() { fail Damage.extra_bytes }
@@ -73,11 +110,40 @@ fn read_record<T: Owned>(
 }
 
 fn read_snapshot(edit input: Cursor) -> Snapshot {
-  root = input.le32()
+  claim every snapshot: Snapshot {
+    if (old input.rest).starts_with(snapshot_bytes(snapshot)) {
+      succeeds and result == snapshot and old input.rest == snapshot_bytes(snapshot) + input.rest
+    }
+  }
+
+  root = input.be32()
   focus = read_focus(edit input)
+  Snapshot { root, focus, nodes: read_nodes(edit input) }
+}
+
+fn read_nodes(edit input: Cursor) -> List<Node> {
+  claim every wanted: List<Node> {
+    if (old input.rest).starts_with(nodes_bytes(wanted)) {
+      succeeds and result == wanted and old input.rest == nodes_bytes(wanted) + input.rest
+    }
+  }
+
+  count = input.varint_size()
   var nodes = List<Node>()
-  for _ in 0..input.varint_size() { nodes.push(read_node(edit input)) }
-  Snapshot { root, focus, nodes }
+  for i in 0..count {
+    invariant every wanted: List<Node> {
+      if (old input.rest).starts_with(nodes_bytes(wanted)) {
+        count == wanted.size
+          and nodes == wanted[..i]
+          and old input.rest
+            == leb128.encoding(count) + wanted[..i].flat_map(node_bytes) + input.rest
+      }
+    }
+
+    nodes.push(read_node(edit input))
+  }
+
+  nodes
 }
 
 fn read_batch(edit input: Cursor) -> List<Change> {
@@ -89,19 +155,25 @@ fn read_batch(edit input: Cursor) -> List<Change> {
 fn read_change(edit input: Cursor) -> Change {
   match input.u8() {
     0 => :put(read_node(edit input))
-    1 => :remove(input.le32())
+    1 => :remove(input.be32())
     2 => :focus(read_focus(edit input))
-    3 => :set(input.le32(), :role(read_role(edit input)))
-    4 => :set(input.le32(), :state(read_state(edit input)))
-    5 => :set(input.le32(), :content(read_content(edit input)))
-    6 => :set(input.le32(), :children(read_ids(edit input)))
-    7 => :set(input.le32(), :labels(read_ids(edit input)))
+    3 => :set(input.be32(), :role(read_role(edit input)))
+    4 => :set(input.be32(), :state(read_state(edit input)))
+    5 => :set(input.be32(), :content(read_content(edit input)))
+    6 => :set(input.be32(), :children(read_ids(edit input)))
+    7 => :set(input.be32(), :labels(read_ids(edit input)))
     else => fail Damage.unknown_code
   }
 }
 
 fn read_node(edit input: Cursor) -> Node {
-  id = input.le32()
+  claim every node: Node {
+    if (old input.rest).starts_with(node_bytes(node)) {
+      succeeds and result == node and old input.rest == node_bytes(node) + input.rest
+    }
+  }
+
+  id = input.be32()
   role = read_role(edit input)
   state = read_state(edit input)
   content = read_content(edit input)
@@ -118,6 +190,12 @@ fn read_state(edit input: Cursor) -> State {
 }
 
 fn read_content(edit input: Cursor) -> Content {
+  claim every content: Content {
+    if (old input.rest).starts_with(content_bytes(content)) {
+      succeeds and result == content and old input.rest == content_bytes(content) + input.rest
+    }
+  }
+
   match input.u8() {
     0 => :withheld
     1 => :shown(input.length_prefixed().utf8() else fail Damage.not_utf8)
@@ -126,16 +204,40 @@ fn read_content(edit input: Cursor) -> Content {
 }
 
 fn read_focus(edit input: Cursor) -> Id? {
+  claim every focus: Id? {
+    if (old input.rest).starts_with(focus_bytes(focus)) {
+      succeeds and result == focus and old input.rest == focus_bytes(focus) + input.rest
+    }
+  }
+
   match input.u8() {
     0 => none
-    1 => input.le32()
+    1 => input.be32()
     else => fail Damage.unknown_code
   }
 }
 
 fn read_ids(edit input: Cursor) -> List<Id> {
+  claim every wanted: List<Id> {
+    if (old input.rest).starts_with(ids_bytes(wanted)) {
+      succeeds and result == wanted and old input.rest == ids_bytes(wanted) + input.rest
+    }
+  }
+
+  count = input.varint_size()
   var ids = List<Id>()
-  for _ in 0..input.varint_size() { ids.push(input.le32()) }
+  for i in 0..count {
+    invariant every wanted: List<Id> {
+      if (old input.rest).starts_with(ids_bytes(wanted)) {
+        count == wanted.size
+          and ids == wanted[..i]
+          and old input.rest == leb128.encoding(count) + wanted[..i].flat_map(id_bytes) + input.rest
+      }
+    }
+
+    ids.push(input.be32())
+  }
+
   ids
 }
 
@@ -143,18 +245,32 @@ fn read_ids(edit input: Cursor) -> List<Id> {
 
 fn put_record(edit out: List<u8>, body: [u8]) {
   cursor.put_length_prefixed(edit out, body)
-  out.put_le32(crc.crc32(0, body))
+  out.put_be32(crc.crc32(0, body))
 }
 
 fn put_snapshot(edit out: List<u8>, snapshot: Snapshot) {
-  out.put_le32(snapshot.root)
+  claim out == old out + snapshot_bytes(snapshot)
+
+  out.put_be32(snapshot.root)
   put_focus(edit out, snapshot.focus)
-  leb128.put(edit out, u64(snapshot.nodes.size))
-  for node in snapshot.nodes { put_node(edit out, node) }
+  put_nodes(edit out, snapshot.nodes)
+}
+
+fn put_nodes(edit out: List<u8>, nodes: [Node]) {
+  claim out == old out + nodes_bytes(nodes)
+
+  leb128.put(edit out, u64(nodes.size))
+  for i, node in nodes {
+    invariant out == old out + leb128.encoding(nodes.size) + nodes[..i].flat_map(node_bytes)
+
+    put_node(edit out, node)
+  }
 }
 
 fn put_node(edit out: List<u8>, node: Node) {
-  out.put_le32(node.id)
+  claim out == old out + node_bytes(node)
+
+  out.put_be32(node.id)
   out.push(u8(Int(node.role)))
   out.push(state_byte(node.state))
   put_content(edit out, node.content)
@@ -167,6 +283,8 @@ fn state_byte(state: State) -> u8 {
 }
 
 fn put_content(edit out: List<u8>, content: Content) {
+  claim out == old out + content_bytes(content)
+
   match content {
     :withheld => out.push(0)
     :shown(text) => {
@@ -177,12 +295,20 @@ fn put_content(edit out: List<u8>, content: Content) {
 }
 
 fn put_focus(edit out: List<u8>, focus: Id?) {
+  claim out == old out + focus_bytes(focus)
+
   id = focus else return out.push(0)
   out.push(1)
-  out.put_le32(id)
+  out.put_be32(id)
 }
 
 fn put_ids(edit out: List<u8>, ids: [Id]) {
+  claim out == old out + ids_bytes(ids)
+
   leb128.put(edit out, u64(ids.size))
-  for id in ids { out.put_le32(id) }
+  for i, id in ids {
+    invariant out == old out + leb128.encoding(ids.size) + ids[..i].flat_map(id_bytes)
+
+    out.put_be32(id)
+  }
 }

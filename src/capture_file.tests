@@ -8,9 +8,9 @@ const small = Snapshot {
 
 test "a snapshot's bytes, worked by hand" {
   body: List<u8> = [
-    2, 1, 0, 0, 1, 2, 1, 0, 0, 1, 2, 1, 0, 0, 7, 0, 1, 2, 'G', 'o', 0, 1, 9, 0, 0, 0,
+    0, 0, 1, 2, 1, 0, 0, 1, 2, 1, 0, 0, 1, 2, 7, 0, 1, 2, 'G', 'o', 0, 1, 0, 0, 0, 9,
   ]
-  expect encode(small) == concat(["AXSN", [1, 26], body, crc.crc32(0, body).le_bytes()])
+  expect encode(small) == concat(["AXSN", [1, 26], body, crc.crc32(0, body).be_bytes()])
 }
 
 test "any capture reads back" (capture: Capture) { expect decode(file_of(capture)) == capture }

@@ -17,7 +17,7 @@ pub fn file_of(capture: Capture) -> List<u8> {
 }
 
 pub fn record(body: [u8]) -> List<u8> {
-  concat([count(body.size), body, crc.crc32(0, body).le_bytes()])
+  concat([count(body.size), body, crc.crc32(0, body).be_bytes()])
 }
 
 fn change(value: Change) -> List<u8> {
@@ -60,7 +60,7 @@ fn focus(value: Id?) -> List<u8> {
 
 fn tagged(tag: u8, rest: [u8]) -> List<u8> { concat([[tag], rest]) }
 
-fn id(value: Id) -> List<u8> { concat([value.le_bytes()]) }
+fn id(value: Id) -> List<u8> { concat([value.be_bytes()]) }
 
 fn list(items: [List<u8>]) -> List<u8> { count(items.size) + items.flat_map(item => copy item) }
 
