@@ -86,7 +86,9 @@ fn dispatch(command: Command, print: fn(Str) fails io.Error) -> u8 {
 
 fn save(file: cli.File, options: Save) {
   // The capture is never saved over.
-  claim before io.save_or_print(_, _) { io.is_same_file returned false }
+  claim before io.save_or_print(target, _) {
+    target is some(path) and io.is_same_file(file.path(), path) returned false
+  }
 
   capture = load(file)
   out = options.out.path()

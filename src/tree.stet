@@ -2,7 +2,7 @@
 //
 // A batch is worked out and judged in a draft beside the tree, which only changes once the draft
 // has passed. The work depends on what the batch touches, and not on the size of the tree.
-import ./capture { Capture, Change, Id, Node, Snapshot }
+import ./capture { Capture, Change, Id, Node, Property, Snapshot }
 
 // Every node can be reached from the root in exactly one way. The focus and the label links may
 // name nodes that don't exist, since those are mistakes that this tool is meant to show.
@@ -52,16 +52,59 @@ pub fn Tree.apply(edit self, batch: [Change]) fails Rejection {
   // A rejected batch leaves the tree untouched.
   claim if fails { identical(self, old self) }
 
+  // An accepted one has the effect of all its changes, in order, and no other.
+  claim if succeeds {
+    @root == old @root and @focus == focus_after(old @focus, batch) and every id: Id {
+      @nodes.get(id) == node_after(id, (old @nodes).get(id), batch)
+    }
+  }
+
   var draft = Draft { focus: @focus }
-  for change in batch { draft.record(self, change) }
+  for done, change in batch {
+    invariant draft.focus == focus_after(@focus, batch[..done])
+    invariant every id: Id {
+      edited(@nodes, draft.nodes, id) == node_after(id, @nodes.get(id), batch[..done])
+    }
+
+    draft.record(self, change)
+  }
 
   draft.check_targets(self, batch)
   draft.link_children(self)
   draft.check_attached(self)
 
   @focus = draft.focus
-  commit(edit @nodes, take draft.nodes)
-  commit(edit @parents, take draft.parents)
+  commit(edit @nodes, draft.nodes)
+  commit(edit @parents, draft.parents)
+}
+
+spec fn focus_after(start: Id?, changes: [Change]) -> Id? {
+  last = changes.last() else return start
+  if last is :focus(focus) { focus } else { focus_after(start, changes[..changes.size - 1]) }
+}
+
+spec fn node_after(id: Id, start: Node?, changes: [Change]) -> Node? {
+  last = changes.last() else return start
+  node_after_one(id, node_after(id, start, changes[..changes.size - 1]), last)
+}
+
+spec fn node_after_one(id: Id, before: Node?, change: Change) -> Node? {
+  match change {
+    :put(node) if node.id == id => node
+    :remove(target) if target == id => none
+    :set(target, property) if target == id => with_property(try before, property)
+    else => before
+  }
+}
+
+spec fn with_property(node: Node, property: Property) -> Node {
+  match property {
+    :role(role) => Node { ..node, role }
+    :state(state) => Node { ..node, state }
+    :content(content) => Node { ..node, content }
+    :children(children) => Node { ..node, children }
+    :labels(labels) => Node { ..node, labels }
+  }
 }
 
 pub data Replay { tree: Tree, rejected_batches: Int }
@@ -110,9 +153,15 @@ pub fn Tree.snapshot(self) -> Snapshot {
 // How a batch would change a tree. An entry of none takes away the tree's entry.
 type Draft { focus: Id?, nodes: Map<Id, Node?> = Map(), parents: Map<Id, Id?> = Map() }
 
-fn commit<T: Owned>(edit entries: Map<Id, T>, take edits: Map<Id, T?>) {
-  for (id, entry) in take edits.into_list() {
-    if take entry is some(value) { entries[id] = value } else { _ = entries.swap_remove(id) }
+spec fn edited<T: Copy>(entries: Map<Id, T>, edits: Map<Id, T?>, id: Id) -> T? {
+  if edits.get(id) is some(entry) { entry } else { entries.get(id) }
+}
+
+fn commit<T: Owned + Copy + Equal>(edit entries: Map<Id, T>, edits: Map<Id, T?>) {
+  claim every id: Id { identical(entries.get(id), edited(old entries, edits, id)) }
+
+  for id, entry in edits {
+    if entry is some(value) { entries[id] = value } else { _ = entries.swap_remove(id) }
   }
 }
 
@@ -126,6 +175,11 @@ fn Draft.parent(self, tree: Tree, id: Id) -> Id? {
 
 // This can't fail, since nothing is judged until the whole batch has been recorded.
 fn Draft.record(edit self, tree: Tree, change: Change) {
+  claim @focus == if change is :focus(focus) { focus } else { old @focus }
+  claim every id: Id {
+    edited(tree.nodes, @nodes, id) == node_after_one(id, edited(tree.nodes, old @nodes, id), change)
+  }
+
   match change {
     :put(node) => @nodes[node.id] = node
     :remove(id) => if @has(tree, id) { @nodes[id] = none }
