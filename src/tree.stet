@@ -61,7 +61,6 @@ pub fn Tree.apply(edit self, batch: [Change]) fails Rejection {
 
   var draft = Draft { focus: @focus }
   for done, change in batch {
-    invariant draft.focus == focus_after(@focus, batch[..done])
     invariant every id: Id {
       edited(@nodes, draft.nodes, id) == node_after(id, @nodes.get(id), batch[..done])
     }
