@@ -26,3 +26,26 @@
 7. Saving never destroys my capture, or leaves half a snapshot.
 
 ## Other rules
+- A later change in a batch wins. Setting a property of a node before the batch adds it, or after the
+  batch removes it, has no effect and isn't an error.
+- Focus or a label link that names a missing node never makes a batch invalid. Such a link gives no
+  text.
+- A snapshot that isn't a tree, or that defines an id twice, makes the whole file unreadable.
+- A damaged batch makes the whole file unreadable, since it might have marked a password field. The
+  message gives its offset, and the bytes before that are a valid capture.
+- A label counts even if it's hidden, but a hidden node inside it doesn't.
+- A name's white space is collapsed, and a word with only invisible characters is dropped.
+- Nothing inside a field is part of the name of the field, or of a label around it.
+- Withheld text adds nothing to another node's name. A button or other captioned control whose own
+  text is withheld is read as `(withheld)`, and isn't called unnamed.
+- A password field's text is withheld even if it's empty, so a report doesn't say whether one was
+  typed.
+- The reading order has every visible control, and every other visible node that has a name. Inside
+  anything but a container, it has only the controls.
+- Disabled controls are read, and need names. Being disabled doesn't pass to a node's children.
+- If an unnamed control changes its role, or stranded focus changes its node or its reason, `check`
+  reports that one fault ended and another began.
+- Captured text is printed in quotes, with line breaks and control characters escaped.
+- `tree` stops indenting at 40 levels, and gives a deeper node's depth as a number.
+- A command that shows or saves one moment says on standard error how many invalid batches it skipped
+  to get there. `save` replaces an existing file, unless that's the capture.
