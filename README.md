@@ -73,4 +73,4 @@ moment's faults and the first faulty moment. Also tested: that no report or snap
 that a saved snapshot gives its moment's reports, that damaged files are refused, and that a crash or
 a power loss during `save` leaves the old file or the new one.
 
-A capture with 300,000 nodes and 100,000 batches takes about half a second for any command.
+A capture with 300,000 nodes and 100,000 batches takes about half a second and 200 MB.

@@ -6,10 +6,10 @@ import ./tree { Tree }
 
 // This is the program's only way to read a capture. It fails if the snapshot isn't a tree.
 pub fn decode_without_passwords(file: [u8]) -> Capture {
-  // If any part of the capture calls a node a password field, then no part has its text.
+  // If any part of the file calls a node a password field, then no part of the result has its text.
   claim if succeeds {
     every id: Id {
-      if is_ever_password_field(result, id) { has_no_text(result, id) }
+      if is_ever_password_field(capture_file.decode(file), id) { has_no_text(result, id) }
     }
   }
 
@@ -105,9 +105,6 @@ fn note_children(edit contents: Map<Id, Set<Id>>, node: Node) {
 
 fn without_text_of(capture: Capture, secrets: Set<Id>) -> Capture {
   claim every id in secrets { has_no_text(result, id) }
-  claim every id: Id {
-    if is_ever_password_field(result, id) { is_ever_password_field(capture, id) }
-  }
 
   nodes = capture.snapshot.nodes.map(node => safe_node(node, secrets))
   batches = capture.batches.map(batch => batch.map(change => safe_change(change, secrets)))
