@@ -155,6 +155,46 @@ test "save writes the first faulty moment, with no password in it" with scenario
   })
 }
 
+// A sign-in window whose one child is the focused password field #3, the first of `nodes`.
+fn password_form(nodes: List<Node>) -> Snapshot {
+  window = Node { id: 1, role: :window, content: :shown("Sign in"), children: [3] }
+  Snapshot { root: 1, focus: 3, nodes: [window] + nodes }
+}
+
+const password = Node { id: 3, role: :password_field, content: :shown("hunter6"), children: [4] }
+const inner_label = Node { id: 4, role: :text, content: :shown("Password") }
+
+test "a password field is named by a label inside it" with scenarios {
+  snapshot = password_form([Node { ..password, labels: [4] }, inner_label])
+  order = """
+    #1 window "Sign in"
+    #3 password_field (withheld), value (withheld), focused
+
+    """
+  with_tool(() => {
+    write_file("x", file_of(Capture { snapshot }))
+    expect run_command("check x")
+      == CommandResult { stdout: "0 faults and 0 rejected batches in 1 moment\n" }
+    expect run_command("read x") == CommandResult { stdout: order }
+
+    write_file("x", file_of(Capture { snapshot, batches: [[], [:focus(9)]] }))
+    expect run_command("save x --out out") == CommandResult { stderr: "axsnap: saved moment 2\n" }
+  })
+}
+
+test "a password field with no label is unnamed, whatever is inside it" with scenarios {
+  snapshot = password_form([password, Node { ..inner_label, content: password.content }])
+  history = """
+    moment 0: fault: #3 password_field has no name
+    1 fault and 0 rejected batches in 1 moment
+
+    """
+  with_tool(() => {
+    write_file("x", file_of(Capture { snapshot }))
+    expect run_command("check x") == CommandResult { exit_code: 1, stdout: history }
+  })
+}
+
 test "a saved snapshot gives the reports of the moment that it came from" (seed: u64)
     with scenarios {
   with_tool(
