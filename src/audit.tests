@@ -64,3 +64,16 @@ test "at every moment, the faults and what became of them are the model's" (seed
     }
   }
 }
+
+test "whichever texts are withheld, no moment gains a fault" (seed: u64) {
+  for capture in stories.captures(seed, 50) {
+    withheld = model.retyped(capture, stories.some_ids(seed), :withheld)
+    var before = Audit(Tree(capture.snapshot)), after = Audit(Tree(withheld.snapshot))
+    expect after.faults().all(fault => before.faults().has(fault))
+    for i, batch in capture.batches {
+      _ = before.apply(batch) catch _ { continue }
+      _ = after.apply(withheld.batches[i])
+      expect after.faults().all(fault => before.faults().has(fault))
+    }
+  }
+}

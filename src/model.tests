@@ -98,14 +98,23 @@ fn inner_words(now: Snapshot, id: Id) -> List<Text> {
   own_words(node) + visible.flat_map(child => inner_words(now, child))
 }
 
-// Returns "" if the node has no name, and "?" if that depends on text that was withheld.
-pub fn name(now: Snapshot, node: Node) -> Text {
+fn name_words(now: Snapshot, node: Node) -> List<Text> {
   from_labels = node.labels.flat_map(label => inner_words(now, label))
-  if not from_labels.is_empty() { return from_labels.join(" ") }
-  if fields.has(node.role) { return "" }
+  if not from_labels.is_empty() { return from_labels }
+  if containers.has(node.role) { own_words(node) } else { inner_words(now, node.id) }
+}
 
-  words = if containers.has(node.role) { own_words(node) } else { inner_words(now, node.id) }
-  if words.is_empty() and node.content == :withheld { "?" } else { words.join(" ") }
+fn with_guessed_text(node: Node) -> Node {
+  if node.content == :withheld { Node { ..node, content: :shown("guess") } } else { node }
+}
+
+// Returns "" if the node has no name, and "?" if it has no words but withheld text could give some.
+pub fn name(now: Snapshot, node: Node) -> Text {
+  words = name_words(now, node)
+  if not words.is_empty() { return words.join(" ") }
+
+  guessed = Snapshot { ..now, nodes: now.nodes.map(with_guessed_text) }
+  if name_words(guessed, with_guessed_text(node)).is_empty() { "" } else { "?" }
 }
 
 const plain_controls: List<Role> = [:button, :link, :checkbox, :radio_button, :menu_item, :tab]

@@ -69,3 +69,16 @@ test "every name is the model's" (seed: u64) {
     }
   }
 }
+
+test "whichever texts are withheld, a node that had a name still has one" (seed: u64) {
+  for capture in stories.captures(seed) {
+    withheld = model.moments(model.retyped(capture, stories.some_ids(seed), :withheld))
+    for moment, now in model.moments(capture) {
+      before = Names(Tree(now).rows())
+      after = Names(Tree(withheld[moment]).rows())
+      for i, node in now.nodes {
+        expect before.name(node) == :missing or after.name(withheld[moment].nodes[i]) != :missing
+      }
+    }
+  }
+}

@@ -11,6 +11,12 @@ pub fn captures(seed: u64, count: Size = 20) -> List<Capture> {
   List.filled_by(count, _ => story(edit rng))
 }
 
+// Returns about half of the ids that the captures use.
+pub fn some_ids(seed: u64) -> List<Id> {
+  var rng = random.new(seed)
+  List.filled_by(id_count, id => Id(id)).filter(_ => rng.below(2) == 0)
+}
+
 fn story(edit rng: random.Rng) -> Capture {
   var now = Snapshot { root: 0, nodes: [Node { id: 0, role: :window }] }
   for _ in 0..rng.below(10) { now = model.after(now, addition(edit rng, now)) else now }
