@@ -24,6 +24,7 @@
    need for the capture.
 6. A damaged file is refused, and is never shown as some other tree.
 7. Saving never destroys my capture, or leaves half a snapshot.
+8. Withholding text never makes a named control count as unnamed.
 
 ## Other rules
 - A later change in a batch wins. Setting a property of a node before the batch adds it, or after the
@@ -36,8 +37,8 @@
 - A label counts even if it's hidden, but a hidden node inside it doesn't.
 - A name's white space is collapsed, and a word with only invisible characters is dropped.
 - Nothing inside a field is part of the name of the field, or of a label around it.
-- Withheld text adds nothing to another node's name. A button or other captioned control whose own
-  text is withheld is read as `(withheld)`, and isn't called unnamed.
+- Withheld text adds no words to a name. So a button with a withheld label is read by its own
+  caption, if that has words.
 - A password field's text is withheld even if it's empty, so a report doesn't say whether one was
   typed.
 - The reading order has every visible control, and every other visible node that has a name. Inside

@@ -48,7 +48,9 @@ and [examples/sign_in.py](examples/sign_in.py) made the example.
   goes on with the next batch.
 - **Names.** A node is named by the text of the nodes that it links to as labels, with the visible
   text inside them. If they give none, it's named by its own text and the visible text inside it.
-  But a container only has its title, and a field's value is never a name.
+  But a container only has its title, and a field's value is never a name. A name that gets no
+  words, but would draw on text that axsnap or the recorder withheld, is `(withheld)`, which counts
+  as a name.
 - **Faults.** A control is *unnamed* if it's visible and has no name. Focus is *stranded* if it's on a
   node that's missing, hidden, disabled or unable to take focus.
 - **Passwords.** The text of a password field, and of all that's inside it, is dropped as the capture
@@ -70,7 +72,8 @@ Proved, for every input:
 
 Tested against a slow, plain model, on generated captures: rejections, names, the reading order, each
 moment's faults and the first faulty moment. Also tested: that no report or snapshot has a password,
-that a saved snapshot gives its moment's reports, that damaged files are refused, and that a crash or
-a power loss during `save` leaves the old file or the new one.
+that withholding text never takes a name away, that a saved snapshot gives its moment's reports, that
+damaged files are refused, and that a crash or a power loss during `save` leaves the old file or the
+new one.
 
 A capture with 300,000 nodes and 100,000 batches takes about half a second and 200 MB.

@@ -23,7 +23,7 @@ pub data Findings { ended: List<Fault> = [], began: List<Fault> = [] }
 pub type Audit {
   pub readonly tree: Tree,
   hidden: Set<Id> = Set(),                // hidden themselves, or inside a node that is
-  with_text: Set<Id> = Set(),             // the nodes that have inner text
+  with_text: Set<Id> = Set(),             // the nodes whose inner text has words, or is withheld
   label_users: Map<Id, Set<Id>> = Map(),  // the nodes that have ever linked to each label
   unnamed: Map<Id, Fault> = Map(),
   stranded: Fault? = none,
@@ -70,7 +70,7 @@ fn Audit.naming_fault(self, id: Id) -> Fault? {
   claim terminates
 
   node = try @tree.nodes.get(id)
-  if not node.role.is_control() or @hidden.has(id) or is_caption_withheld(node) { return none }
+  if not node.role.is_control() or @hidden.has(id) { return none }
   if @with_text.has(id) or node.labels.any(label => @with_text.has(label)) { return none }
   :unnamed(id, node.role)
 }
@@ -156,7 +156,8 @@ fn Audit.gather_text(edit self, order: [Id], touched: Set<Id>, edit suspects: Se
 }
 
 fn Audit.has_inner_text(self, node: Node) -> Bool {
-  not own_words(node).is_empty()
+  is_caption_withheld(node)
+    or not own_words(node).is_empty()
     or node.children.any(child => @with_text.has(child) and lends_text(@tree.node(child), node))
 }
 

@@ -8,7 +8,7 @@ import unicode
 import ./capture { Id, Node }
 import ./tree { Row }
 
-// `unknown` is for a node whose own text would have named it, but was withheld.
+// `unknown` is for a name that has no words, but would draw on a text that was withheld.
 pub type Name = spoken(Text) | unknown | missing
 
 // The inner text of every node in one tree. Each piece of text is stored once, in a passage, and a
@@ -16,8 +16,8 @@ pub type Name = spoken(Text) | unknown | missing
 // of nodes that it's drawn from.
 pub type Names { passages: List<Text>, spans: Map<Id, Span> }
 
-// Each word in a span has a space after it.
-data Span { passage: Int, start: Int, end: Int }
+// Each word in a span has a space after it. Withheld text has no words, and only sets the flag.
+data Span { passage: Int, start: Int, end: Int, has_withheld: Bool }
 
 pub fn Names.new(rows: [Row]) -> Names {
   claim terminates
@@ -33,13 +33,15 @@ pub fn Names.new(rows: [Row]) -> Names {
 
     start = passages[passage].size
     for word in own_words(row.node) { passages[passage] += "{word} " }
-    spans.push(Span { passage, start, end: passages[passage].size })
+    has_withheld = is_caption_withheld(row.node)
+    spans.push(Span { passage, start, end: passages[passage].size, has_withheld })
   }
 
   // Going backward, each span is complete before it's used to stretch its parent's.
   for position, row in reverse rows {
     if row.parent is some(parent) and spans[parent].passage == spans[position].passage {
       spans[parent].end = max(spans[parent].end, spans[position].end)
+      if spans[position].has_withheld { spans[parent].has_withheld = true }
     }
   }
 
@@ -48,8 +50,8 @@ pub fn Names.new(rows: [Row]) -> Names {
   Names { passages, spans: by_id }
 }
 
-// Label links come first. If they give no text, a container has its title, a field has nothing, and
-// any other node has its inner text.
+// Label links come first. If they give no words, a container has its title, a field has nothing,
+// and any other node has its inner text.
 pub fn Names.name(self, node: Node) -> Name {
   // No arrangement of label links can make this hang.
   claim terminates
@@ -65,8 +67,16 @@ pub fn Names.name(self, node: Node) -> Name {
   }
 
   if not text.is_empty() { return :spoken(text.trim_suffix(" ")) }
-  if is_caption_withheld(node) { :unknown } else { :missing }
+  if @draws_on_withheld(node) { :unknown } else { :missing }
 }
+
+fn Names.draws_on_withheld(self, node: Node) -> Bool {
+  if node.labels.any(label => @has_withheld(label)) { return true }
+  if node.role.kind == :container { is_caption_withheld(node) } else { @has_withheld(node.id) }
+}
+
+// Returns true if some of the node's inner text was withheld.
+fn Names.has_withheld(self, id: Id) -> Bool { @spans.get(id) is some(span) and span.has_withheld }
 
 // A link to a node that doesn't exist gives no text.
 fn Names.inner_text(self, id: Id) -> Str {

@@ -1,4 +1,4 @@
-import ./capture { Snapshot, State }
+import ./capture { Role, Snapshot, State }
 import ./model
 import ./stories
 import ./tree { Tree }
@@ -54,6 +54,21 @@ test "text that can't be heard isn't a name" {
 test "a withheld caption leaves the name unknown, but a withheld value doesn't" {
   expect first_name([Node { id: 1, role: :button, content: :withheld }]) == :unknown
   expect first_name([Node { id: 1, role: :password_field, content: :withheld }]) == :missing
+}
+
+test "withheld text in a label or inside a control leaves its name unknown, unless it has words" {
+  secret = Node { id: 2, role: :text, content: :withheld }
+  button =
+    each(Node { id: 1, role: :button, labels: [2] }, Node { id: 1, role: :button, children: [2] })
+  expect first_name([button, secret]) == :unknown
+  expect first_name([Node { ..button, content: :shown("OK") }, secret]) == :spoken("OK")
+}
+
+test "withheld text names nothing where words wouldn't" {
+  secret = Node { id: 2, role: :text, content: :withheld }
+  holder = Node { id: 1, role: :button, children: [2] }
+  expect first_name([holder, Node { ..secret, state: hidden }]) == :missing
+  expect first_name([Node { ..holder, role: each(Role.group, :text_field) }, secret]) == :missing
 }
 
 test "every name is the model's" (seed: u64) {
