@@ -195,6 +195,69 @@ test "a password field with no label is unnamed, whatever is inside it" with sce
   })
 }
 
+test "a button with no caption is unnamed inside a password field" with scenarios {
+  nodes: List<Node> = [
+    Node { id: 1, role: :window, content: :shown("Sign in"), children: [2, 3] },
+    Node { id: 2, role: :text, content: :shown("Password") },
+    Node { ..password, children: [4, 5], labels: [2] },
+    Node { id: 4, role: :text },
+    Node { id: 5, role: :button, children: [6] },
+    Node { id: 6, role: :image },
+  ]
+  history = "moment 0: fault: #5 button has no name\n1 fault and 0 rejected batches in 1 moment\n"
+  outline = """
+    #1 window "Sign in"
+      #2 text "Password"
+      #3 password_field (withheld), labeled by #2, focused
+        #4 text (withheld)
+        #5 button
+          #6 image
+
+    """
+  with_tool(() => {
+    write_file("x", file_of(Capture { snapshot: Snapshot { root: 1, focus: 3, nodes } }))
+    expect run_command("check x") == CommandResult { exit_code: 1, stdout: history }
+    expect run_command("tree x") == CommandResult { stdout: outline }
+    expect run_command("read x").stdout.lines().last() == "#5 button (unnamed)"
+  })
+}
+
+test "a caption that's emptied inside a password field is found, and saved" with scenarios {
+  capture = Capture {
+    snapshot: password_form([
+      Node { ..password, children: [4, 5], labels: [4] },
+      inner_label,
+      Node { id: 5, role: :button, content: :shown("Show") },
+    ]),
+    batches: [
+      [:set(3, :content(:shown("hunter3"))), :set(5, :content(:shown("")))],
+      [:set(3, :content(:shown("hunter19"))), :set(5, :content(:shown("Hide")))],
+    ],
+  }
+
+  history = """
+    moment 1: fault: #5 button has no name
+    moment 2: ended: #5 button has no name
+    1 fault and 0 rejected batches in 3 moments
+
+    """
+  order = """
+    #1 window "Sign in"
+    #3 password_field (withheld), value (withheld), focused
+    #5 button (unnamed)
+
+    """
+  with_tool(() => {
+    write_file("x", file_of(capture))
+    expect run_command("check x") == CommandResult { exit_code: 1, stdout: history }
+    expect run_command("save x --out out") == CommandResult { stderr: "axsnap: saved moment 1\n" }
+    expect run_command("read out") == CommandResult { stdout: order }
+    expect read_file_bytes("out") is some(saved)
+      and not saved.contains("hunter")
+      and not saved.contains("Password")
+  })
+}
+
 test "a saved snapshot gives the reports of the moment that it came from" (seed: u64)
     with scenarios {
   with_tool(
