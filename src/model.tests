@@ -64,23 +64,62 @@ pub fn password_holders(capture: Capture) -> List<Id> {
   })
 }
 
-// Returns the capture that would have been recorded if these nodes had always had this content.
-pub fn retyped(take capture: Capture, ids: [Id], content: Content) -> Capture {
+// Returns the nodes that any part of the capture gives one of these roles, even a rejected batch.
+fn ever_given(capture: Capture, roles: [Role]) -> List<Id> {
+  var ids = capture.snapshot.nodes.filter(node => roles.has(node.role)).map(node => node.id)
+  for batch in capture.batches {
+    for change in batch {
+      if change is :put(node) and roles.has(node.role) { ids.push(node.id) }
+      if change is :set(id, :role(role)) and roles.has(role) { ids.push(id) }
+    }
+  }
+
+  ids
+}
+
+pub fn texts_and_fields(capture: Capture) -> List<Id> { ever_given(capture, fields + [:text]) }
+
+// Returns the capture that the commands should be given.
+pub fn without_passwords(capture: Capture) -> Capture {
+  nodes = moments(capture).flat_map(now => copy now.nodes)
+  var secrets = ever_given(capture, [:password_field])
+  while nodes.first_where(node => {
+    secrets.has(node.id) and node.children.any(child => not secrets.has(child))
+  }) is some(holder) {
+    secrets += holder.children
+  }
+
+  echoes = texts_and_fields(capture).filter(id => secrets.has(id))
+  retyped(retyped(capture, secrets, :withheld, keeps_empty: true), echoes, :withheld)
+}
+
+// Returns the capture that would have been recorded if these nodes had always had this content, or
+// with `keeps_empty`, had it whenever they weren't empty.
+pub fn retyped(
+  take capture: Capture,
+  ids: [Id],
+  content: Content,
+  keeps_empty: Bool = false,
+) -> Capture {
   for edit node in capture.snapshot.nodes {
-    if ids.has(node.id) { node.content = content }
+    if ids.has(node.id) { retype(edit node.content, content, keeps_empty) }
   }
 
   for edit batch in capture.batches {
     for edit change in batch {
       match edit change {
-        :put(node) => if ids.has(node.id) { node.content = content }
-        :set(id, :content(typed)) => if ids.has(id) { typed = content }
+        :put(node) => if ids.has(node.id) { retype(edit node.content, content, keeps_empty) }
+        :set(id, :content(typed)) => if ids.has(id) { retype(edit typed, content, keeps_empty) }
         else => {}
       }
     }
   }
 
   capture
+}
+
+fn retype(edit typed: Content, content: Content, keeps_empty: Bool) {
+  if not (keeps_empty and typed == :shown("")) { typed = content }
 }
 
 const fields: List<Role> = [:text_field, :password_field, :combo_box, :slider]

@@ -1,6 +1,6 @@
 // Takes the passwords out of a capture as it's read, so that no later code has one to show.
 import graph
-import ./capture { Capture, Change, Id, Node, Snapshot, targets }
+import ./capture { Capture, Change, Id, Node, Role, Snapshot, targets }
 import ./capture_file
 import ./tree { Tree }
 
@@ -13,23 +13,42 @@ pub fn decode_without_passwords(file: [u8]) -> Capture {
     }
   }
 
+  // Every empty text stays empty, unless some part of the file calls its node a text or a field.
+  claim if succeeds {
+    every id: Id {
+      is_ever_text_or_field(capture_file.decode(file), id)
+        or keeps_empty_texts(capture_file.decode(file), result, id)
+    }
+  }
+
   capture = capture_file.decode(file)
   without_text_of(capture, secret_ids(capture))
 }
 
-spec fn makes_password_field(change: Change, id: Id) -> Bool {
+spec fn gives_role(change: Change, id: Id, role: Role) -> Bool {
   match change {
-    :put(node) => node.id == id and node.role == :password_field
-    :set(target, :role(role)) => target == id and role == :password_field
+    :put(node) => node.id == id and node.role == role
+    :set(target, :role(given)) => target == id and given == role
     else => false
   }
 }
 
-spec fn is_ever_password_field(capture: Capture, id: Id) -> Bool {
-  (any node in capture.snapshot.nodes { node.id == id and node.role == :password_field })
+spec fn ever_has_role(capture: Capture, id: Id, role: Role) -> Bool {
+  (any node in capture.snapshot.nodes { node.id == id and node.role == role })
     or any batch in capture.batches {
-      any change in batch { makes_password_field(change, id) }
+      any change in batch { gives_role(change, id, role) }
     }
+}
+
+spec fn is_ever_password_field(capture: Capture, id: Id) -> Bool {
+  ever_has_role(capture, id, :password_field)
+}
+
+spec fn is_ever_text_or_field(capture: Capture, id: Id) -> Bool {
+  any role: Role {
+    role is :text | :text_field | :password_field | :combo_box | :slider
+      and ever_has_role(capture, id, role)
+  }
 }
 
 spec fn gives_text(change: Change, id: Id) -> Bool {
@@ -46,6 +65,25 @@ spec fn has_no_text(capture: Capture, id: Id) -> Bool {
   })
     and every batch in capture.batches {
       every change in batch { not gives_text(change, id) }
+    }
+}
+
+spec fn gives_empty_text(change: Change, id: Id) -> Bool {
+  match change {
+    :put(node) => node.id == id and node.content == :shown("")
+    :set(target, :content(content)) => target == id and content == :shown("")
+    else => false
+  }
+}
+
+spec fn keeps_empty_texts(before: Capture, after: Capture, id: Id) -> Bool {
+  (every i, node in before.snapshot.nodes {
+    if node.id == id and node.content == :shown("") { after.snapshot.nodes.get(i) == node }
+  })
+    and every i, batch in before.batches {
+      every j, change in batch {
+        if gives_empty_text(change, id) { after.batches.get(i)?.get(j) == change }
+      }
     }
 }
 

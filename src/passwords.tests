@@ -47,6 +47,12 @@ test "a rejected batch puts nothing inside a password field" {
   expect withholds([[:set(3, :children([1]))], [:set(2, :children([3, 5]))]], [2, 3])
 }
 
+test "what's withheld is just what the model withholds" (seed: u64) {
+  for capture in stories.captures(seed) {
+    expect decode_without_passwords(file_of(capture)) == model.without_passwords(capture)
+  }
+}
+
 test "what's read doesn't depend on the passwords" (seed: u64, password: Text) {
   for capture in stories.captures(seed) {
     other = model.retyped(capture, model.password_holders(capture), :shown(password))
