@@ -5,7 +5,7 @@
   node that any part of a capture calls a password field has its text withheld at every moment. So
   has whatever the snapshot or an accepted batch puts inside it.
 - **Does that hold if the only batch that calls it a password field is rejected?** We say yes, since
-  the application may still type a password there. It's the one trace that a rejected batch leaves.
+  the application may still type a password there.
 - **Is a rejected batch a faulty moment?** It's reported, but it isn't what `save` looks for, since
   the tree didn't change and a snapshot couldn't show the problem.
 - **Is it a fault for nothing to have focus?** We say no: that's how a capture says that the user
@@ -14,12 +14,13 @@
   text of the node that it points to, and that node's links aren't followed.
 
 ## Rules that must always hold
-1. What I typed in a password field never shows up in a report or a saved snapshot.
+1. What I typed in a password field never shows up in a report or a saved snapshot. Nor does either
+   say whether a password field, or a text node inside it, is empty.
 2. A batch counts whole or not at all. It's judged by the tree that it ends with, and a bad one
-   changes nothing.
+   changes nothing, except that the roles it gives still count in deciding what's withheld.
 3. Labels that point at each other never hang the command.
 4. Every unnamed control and every stranded focus is reported at the moment that it appears, and
-   nothing else is called a fault.
+   nothing else is called a fault. A control whose name is `(withheld)` isn't unnamed.
 5. A saved snapshot shows me the same tree, names and faults as the first faulty moment did, with no
    need for the capture.
 6. A damaged file is refused, and is never shown as some other tree.
@@ -39,8 +40,6 @@
 - Nothing inside a field is part of the name of the field, or of a label around it.
 - Withheld text adds no words to a name. So a button with a withheld label is read by its own
   caption, if that has words.
-- A password field's text is withheld even if it's empty, so a report doesn't say whether one was
-  typed.
 - The reading order has every visible control, and every other visible node that has a name. Inside
   anything but a container, it has only the controls.
 - Disabled controls are read, and need names. Being disabled doesn't pass to a node's children.

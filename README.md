@@ -56,24 +56,33 @@ and [examples/sign_in.py](examples/sign_in.py) made the example.
 - **Passwords.** The text of a password field, and of all that's inside it, is dropped as the capture
   is read. That covers every moment, even those when "show password" made it a plain field. A copy
   that the application put somewhere else isn't recognized, and the capture itself still has the text.
+- **Empty text inside a password field.** A capture can't say for sure which nodes echo what's typed.
+  So an exactly empty text there stays empty, in reports and saved snapshots, unless any part of the
+  capture, even a rejected batch, makes that node a `text` or a field. This has two limits. If a node
+  of another role, such as a heading, echoes the password, you can tell when that's empty. And a
+  control there isn't found to be unnamed if its caption is a space, or is in an empty `text` node.
 
 [NOTES.md](NOTES.md) has the finer points.
 
 ## How it's checked
 Proved, for every input:
 - If any part of a capture calls a node a password field, none of that node's text is in the capture
-  that the commands are given. Finding the nodes inside such a field is only tested.
-- A rejected batch changes neither the tree nor its faults. An accepted one has the effect of all its
-  changes, in order, on the nodes and the focus. Which batches to reject is only tested.
+  that the commands are given. A node that's found inside such a field keeps only its empty texts,
+  and not even those if it's ever a `text` or a field. Finding those nodes is only tested.
+- An empty text is still empty in that capture, unless its node is ever a `text` or a field.
+- Replaying a rejected batch changes neither the tree nor its faults, though the roles that it gives
+  count in what's withheld. An accepted one has the effect of all its changes, in order, on the nodes
+  and the focus. Which batches to reject is only tested.
 - Working out a name, or whether a control has one, always ends, whatever the label links are. That
   the walks up and down the tree during replay end is only tested.
 - The bytes of a snapshot read back as the same snapshot. That it's the right moment's is only tested.
 - `save` only writes after finding that its output isn't the capture.
 
-Tested against a slow, plain model, on generated captures: rejections, names, the reading order, each
-moment's faults and the first faulty moment. Also tested: that no report or snapshot has a password,
-that withholding text never takes a name away, that a saved snapshot gives its moment's reports, that
-damaged files are refused, and that a crash or a power loss during `save` leaves the old file or the
-new one.
+Tested against a slow, plain model, on generated captures: what's withheld, rejections, names, the
+reading order, each moment's faults and the first faulty moment. Also tested: that no report or
+snapshot has a password, that what's read doesn't depend on whether a password field or a text node
+inside it is empty, that withholding text never takes a name away, that a saved snapshot gives its
+moment's reports, that damaged files are refused, and that a crash or a power loss during `save`
+leaves the old file or the new one.
 
 A capture with 300,000 nodes and 100,000 batches takes about half a second and 200 MB.

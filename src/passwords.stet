@@ -1,6 +1,6 @@
 // Takes the passwords out of a capture as it's read, so that no later code has one to show.
 import graph
-import ./capture { Capture, Change, Id, Node, Role, Snapshot, targets }
+import ./capture { Capture, Change, Content, Id, Node, Role, Snapshot, targets }
 import ./capture_file
 import ./tree { Tree }
 
@@ -76,6 +76,17 @@ spec fn gives_empty_text(change: Change, id: Id) -> Bool {
   }
 }
 
+spec fn has_only_empty_text(capture: Capture, id: Id) -> Bool {
+  (every node in capture.snapshot.nodes {
+    if node.id == id { node.content == :withheld or node.content == :shown("") }
+  })
+    and every batch in capture.batches {
+      every change in batch {
+        if gives_text(change, id) { gives_empty_text(change, id) }
+      }
+    }
+}
+
 spec fn keeps_empty_texts(before: Capture, after: Capture, id: Id) -> Bool {
   (every i, node in before.snapshot.nodes {
     if node.id == id and node.content == :shown("") { after.snapshot.nodes.get(i) == node }
@@ -97,29 +108,26 @@ fn secret_ids(capture: Capture) -> Set<Id> {
   }
 
   contents = children_ever(capture)
-  graph.reachable(password_fields(capture), id => contents.get(id)?.keys() else [])
+  fields = ids_ever_given(capture, role => role == :password_field)
+  graph.reachable(fields, id => contents.get(id)?.keys() else [])
 }
 
-// Even a rejected batch counts here, since the application may go on to type a password there.
-fn password_fields(capture: Capture) -> List<Id> {
+// Returns the nodes that are ever given such a role. Even a rejected batch counts here, since the
+// application may go on to put a password there.
+fn ids_ever_given(capture: Capture, is_wanted: fn(Role) -> Bool) -> List<Id> {
   claim every id: Id {
-    if is_ever_password_field(capture, id) { result.has(id) }
+    result.has(id) == any role: Role { is_wanted(role) and ever_has_role(capture, id, role) }
   }
 
-  in_snapshot = capture.snapshot.nodes.filter_map(password_field_id)
-  in_snapshot + capture.batches.flat_map(batch => batch.filter_map(new_password_field_id))
-}
+  in_snapshot = capture.snapshot.nodes.filter_map(node => {
+    if is_wanted(node.role) { node.id } else { none }
+  })
 
-fn password_field_id(node: Node) -> Id? {
-  if node.role == :password_field { node.id } else { none }
-}
-
-fn new_password_field_id(change: Change) -> Id? {
-  match change {
-    :put(node) => password_field_id(node)
-    :set(id, :role(:password_field)) => id
+  in_snapshot + capture.batches.flat_map(batch => batch.filter_map(change => match change {
+    :put(node) if is_wanted(node.role) => node.id
+    :set(id, :role(role)) if is_wanted(role) => id
     else => none
-  }
+  }))
 }
 
 // Returns the children that each node has at any moment. A rejected batch doesn't count here, or
@@ -141,22 +149,39 @@ fn note_children(edit contents: Map<Id, Set<Id>>, node: Node) {
   for child in node.children { contents.get_or_insert(node.id, Set()).add(child) }
 }
 
-fn without_text_of(capture: Capture, secrets: Set<Id>) -> Capture {
-  claim every id in secrets { has_no_text(result, id) }
+// A capture can't say for sure which nodes echo what's typed, so this goes by their roles.
+fn may_echo(role: Role) -> Bool { role == :text or role.kind == :field }
 
+// `echoes` has those of `ids` that may echo a password, so that even being empty is a secret. The
+// others keep an empty text, or a control with no caption would pass for a named one.
+data Secrets { ids: Set<Id>, echoes: Set<Id> }
+
+fn Secrets.covers(self, id: Id, content: Content) -> Bool {
+  if content == :shown("") { @echoes.has(id) } else { @ids.has(id) }
+}
+
+fn without_text_of(capture: Capture, take ids: Set<Id>) -> Capture {
+  claim every id in ids {
+    if is_ever_text_or_field(capture, id) { has_no_text(result, id) }
+  }
+
+  claim every id in ids { has_only_empty_text(result, id) }
+
+  echoes = Set.of(ids_ever_given(capture, may_echo).filter(id => ids.has(id)))
+  secrets = Secrets { ids, echoes }
   nodes = capture.snapshot.nodes.map(node => safe_node(node, secrets))
   batches = capture.batches.map(batch => batch.map(change => safe_change(change, secrets)))
   Capture { snapshot: Snapshot { ..capture.snapshot, nodes }, batches }
 }
 
-fn safe_node(node: Node, secrets: Set<Id>) -> Node {
-  if secrets.has(node.id) { Node { ..node, content: :withheld } } else { node }
+fn safe_node(node: Node, secrets: Secrets) -> Node {
+  if secrets.covers(node.id, node.content) { Node { ..node, content: :withheld } } else { node }
 }
 
-fn safe_change(change: Change, secrets: Set<Id>) -> Change {
+fn safe_change(change: Change, secrets: Secrets) -> Change {
   match change {
     :put(node) => :put(safe_node(node, secrets))
-    :set(id, :content(_)) if secrets.has(id) => :set(id, :content(:withheld))
+    :set(id, :content(content)) if secrets.covers(id, content) => :set(id, :content(:withheld))
     else => change
   }
 }

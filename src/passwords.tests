@@ -47,15 +47,44 @@ test "a rejected batch puts nothing inside a password field" {
   expect withholds([[:set(3, :children([1]))], [:set(2, :children([3, 5]))]], [2, 3])
 }
 
+// Puts a button in the password field, and returns what's read as its caption.
+fn inner_caption(caption: Str, later: List<Change> = []) -> Content {
+  button = Node { id: 6, role: :button, content: :shown(caption) }
+  batches: List<List<Change>> = [[:put(button), :set(2, :children([3, 6]))], later]
+  capture = decode_without_passwords(file_of(Capture { snapshot: form, batches }))
+  tree.replay(capture, 1).tree.node(6).content
+}
+
+test "a caption inside a password field is withheld unless it's exactly empty" {
+  expect inner_caption("") == :shown("")
+  expect inner_caption("", [:set(6, :role(each(Role.heading, :image, :group)))]) == :shown("")
+  expect inner_caption(each(" ", "\u{200b}", "Show")) == :withheld
+}
+
+test "an empty text is withheld if even a rejected batch makes its node a text or a field" {
+  role = each(Role.text, :text_field, :password_field, :combo_box, :slider)
+  change = each(Change.set(6, :role(role)), :put(Node { id: 6, role }))
+  expect inner_caption("", [change]) == :withheld
+  expect inner_caption("", [change, :remove(1)]) == :withheld
+}
+
 test "what's withheld is just what the model withholds" (seed: u64) {
   for capture in stories.captures(seed) {
     expect decode_without_passwords(file_of(capture)) == model.without_passwords(capture)
   }
 }
 
-test "what's read doesn't depend on the passwords" (seed: u64, password: Text) {
+test "what's read doesn't depend on the passwords, or on whether they're empty" (
+  seed: u64,
+  password: Text,
+) {
   for capture in stories.captures(seed) {
-    other = model.retyped(capture, model.password_holders(capture), :shown(password))
-    expect decode_without_passwords(file_of(other)) == decode_without_passwords(file_of(capture))
+    holders = model.password_holders(capture)
+    echoes = model.texts_and_fields(capture).filter(id => holders.has(id))
+    recaptioned = model.retyped(capture, holders, :shown(password + " "), keeps_empty: true)
+    for typed in [password, ""] {
+      other = model.retyped(recaptioned, echoes, :shown(typed))
+      expect decode_without_passwords(file_of(other)) == decode_without_passwords(file_of(capture))
+    }
   }
 }
