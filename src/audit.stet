@@ -156,6 +156,9 @@ fn Audit.gather_text(edit self, order: [Id], touched: Set<Id>, edit suspects: Se
 }
 
 fn Audit.has_inner_text(self, node: Node) -> Bool {
+  // A field never has any, so typing in one needn't look through its children.
+  if node.role.kind == :field { return false }
+
   is_caption_withheld(node)
     or not own_words(node).is_empty()
     or node.children.any(child => @with_text.has(child) and lends_text(@tree.node(child), node))

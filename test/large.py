@@ -58,3 +58,12 @@ try_case("a ring of labels", nodes, [[set_text(SIZE, "")]], stops=SIZE, faults=S
 nodes = [node(id, "link", children=[id + 1]) for id in range(SIZE)] + [node(SIZE, "text", "Go")]
 batches = [[set_text(SIZE, "")], [set_state(0, HIDDEN)], [set_state(0, 0), set_text(SIZE, "Go")]]
 try_case("a deep chain", nodes, batches, stops=SIZE, faults=SIZE, first_faulty=1)
+
+# A password field holds its label and many buttons. Each button's caption changes, and then the
+# last one's is emptied.
+buttons = range(3, SIZE + 3)
+nodes = [node(0, "window", children=[1]), node(2, "text", "hunter2")]
+nodes += [node(1, "password_field", "hunter2", children=[2, *buttons], labels=[2])]
+nodes += [node(id, "button", "Show") for id in buttons]
+batches = [[set_text(id, f"hunter{id}")] for id in buttons] + [[set_text(buttons[-1], "")]]
+try_case("a crowded password field", nodes, batches, stops=SIZE + 1, faults=1, first_faulty=SIZE + 1)
