@@ -1,17 +1,7 @@
 # Notes
 
 ## Open questions about the spec
-- **Is a password still secret while "show password" makes its field a plain one?** We say yes. A
-  node that any part of a capture calls a password field has its text withheld at every moment. So
-  has whatever the snapshot or an accepted batch puts inside it.
-- **Does that hold if the only batch that calls it a password field is rejected?** We say yes, since
-  the application may still type a password there.
-- **Is a rejected batch a faulty moment?** It's reported, but it isn't what `save` looks for, since
-  the tree didn't change and a snapshot couldn't show the problem.
-- **Is it a fault for nothing to have focus?** We say no: that's how a capture says that the user
-  went to another window.
-- **Does a label's own label count?** We say no, as in the W3C's rules for names. A link gives the
-  text of the node that it points to, and that node's links aren't followed.
+None.
 
 ## Rules that must always hold
 1. What I typed in a password field never shows up in a report or a saved snapshot. Nor does either
@@ -28,6 +18,13 @@
 8. Withholding text never makes a named control count as unnamed.
 
 ## Other rules
+- A password stays secret while "show password" makes its field a plain one, and even if the only
+  batch that calls it a password field is rejected.
+- A node counts as inside a password field, at every moment, if the snapshot or an accepted batch
+  makes it a child of one, or of another node that counts.
+- A rejected batch is reported, but it isn't a faulty moment for `save`.
+- It isn't a fault for nothing to have focus.
+- Label links are followed one step, so a label's own labels don't count.
 - A later change in a batch wins. Setting a property of a node before the batch adds it, or after the
   batch removes it, has no effect and isn't an error.
 - Focus or a label link that names a missing node never makes a batch invalid. Such a link gives no
