@@ -54,8 +54,9 @@ and [examples/sign_in.py](examples/sign_in.py) made the example.
 - **Faults.** A control is *unnamed* if it's visible and has no name. Focus is *stranded* if it's on a
   node that's missing, hidden, disabled or unable to take focus.
 - **Passwords.** The text of a password field, and of all that's inside it, is dropped as the capture
-  is read. That covers every moment, even those when "show password" made it a plain field. A copy
-  that the application put somewhere else isn't recognized, and the capture itself still has the text.
+  is read, apart from the empty texts below. That covers every moment, even those when "show
+  password" made it a plain field. A copy that the application put somewhere else isn't recognized,
+  and the capture itself still has the text.
 - **Empty text inside a password field.** A capture can't say for sure which nodes echo what's typed.
   So an exactly empty text there stays empty, in reports and saved snapshots, unless any part of the
   capture, even a rejected batch, makes that node a `text` or a field. This has two limits. If a node
