@@ -125,9 +125,18 @@ fn retype(edit typed: Content, content: Content, keeps_empty: Bool) {
 const fields: List<Role> = [:text_field, :password_field, :combo_box, :slider]
 const containers: List<Role> = [:window, :dialog, :group, :list]
 
+// These are all the characters of their kinds that the drawn captures have.
+pub const spaces = " \t\n\r\u{85}\u{a0}\u{2003}\u{2028}\u{3000}"
+pub const invisibles = "\u{0}\u{1b}\u{7f}\u{ad}\u{200b}\u{200d}\u{202e}\u{3164}\u{fe0f}\u{feff}"
+
 fn own_words(node: Node) -> List<Text> {
   :shown(text) = node.content else return []
-  text.words().map(word => copy word)
+  var words: List<Text> = [""]
+  for char in text.chars {
+    if spaces.chars.has(char) { words.push("") } else { words[words.size - 1].push_char(char) }
+  }
+
+  words.filter(word => word.chars.any(char => not invisibles.chars.has(char)))
 }
 
 fn inner_words(now: Snapshot, id: Id) -> List<Text> {

@@ -1,3 +1,4 @@
+import ./audit { Audit, Fault }
 import ./capture { Id, Snapshot, State }
 import ./model
 import ./stories
@@ -26,4 +27,34 @@ test "the order is the model's" (seed: u64) {
   for now in stories.captures(seed).flat_map(model.moments) {
     expect order(now) == model.reading_order(now)
   }
+}
+
+fn read_as_unnamed(snapshot: Snapshot) -> List<Id> {
+  var ids = List<Id>()
+  each_stop(Tree(snapshot), (node, name) => if name == :missing { ids.push(node.id) })
+  ids.sorted()
+}
+
+fn reported_as_unnamed(snapshot: Snapshot) -> List<Id> {
+  Audit(Tree(snapshot))
+    .faults()
+    .filter_map(fault => if fault is :unnamed(id, _) { id } else { none })
+}
+
+test "read and check call the same controls unnamed" (seed: u64) {
+  for now in stories.captures(seed).flat_map(model.moments) {
+    expect read_as_unnamed(now) == reported_as_unnamed(now)
+  }
+}
+
+test "read and check agree on any text, as a caption, a label or a child" (words: Text) {
+  nodes: List<Node> = [
+    Node { id: 1, role: :window, children: [2, 3, 4] },
+    Node { id: 2, role: :button, content: :shown(words) },
+    Node { id: 3, role: :text_field, labels: [5] },
+    Node { id: 4, role: :link, children: [5] },
+    Node { id: 5, role: :text, content: :shown(words) },
+  ]
+  snapshot = Snapshot { root: 1, nodes }
+  expect read_as_unnamed(snapshot) == reported_as_unnamed(snapshot)
 }

@@ -5,6 +5,7 @@ import ./model
 
 const id_count = 12
 const texts: List<Text> = ["", "", "", " \n", "a", "b", " c  d "]
+const letters = "é名🔑\u{301}\"\\"
 
 pub fn captures(seed: u64, count: Size = 20) -> List<Capture> {
   var rng = random.new(seed)
@@ -109,5 +110,17 @@ fn any_state(edit rng: random.Rng) -> State {
 }
 
 fn any_content(edit rng: random.Rng) -> Content {
-  if rng.below(20) == 0 { :withheld } else { :shown(texts[rng.below(texts.size)]) }
+  if rng.below(20) == 0 { return :withheld }
+  if rng.below(3) == 0 { :shown(odd_text(edit rng)) } else { :shown(texts[rng.below(texts.size)]) }
+}
+
+// Mixes characters that aren't plain ASCII. About half of these texts can't be heard.
+fn odd_text(edit rng: random.Rng) -> Text {
+  var text = ""
+  for _ in 0..=rng.below(4) {
+    chars = [model.spaces, model.invisibles, model.invisibles, letters][rng.below(4)].char_list()
+    text.push_char(chars[rng.below(chars.size)])
+  }
+
+  text
 }
