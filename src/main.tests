@@ -273,6 +273,41 @@ test "a saved snapshot gives the reports of the moment that it came from" (seed:
   )
 }
 
+fn first_faulty(capture: Capture) -> Int? {
+  model.moments(model.without_passwords(capture))
+    .find_where(now => not model.faults(now).is_empty())
+}
+
+// Most drawn captures are faulty from the start, so this picks one of each kind: with no fault,
+// faulty at once, and faulty as late as can be found.
+fn varied_captures(seed: u64) -> List<Capture> {
+  sorted = stories.captures(seed, 12).sorted_by(capture => first_faulty(capture) else -1)
+  [sorted[0], sorted[sorted.size / 2], sorted[sorted.size - 1]]
+}
+
+test "without --at, save writes the model's first faulty moment, or nothing" (seed: u64)
+    with scenarios {
+  with_tool(
+    () => for capture in varied_captures(seed) {
+      write_file("x", file_of(capture))
+      write_file("out", "earlier")
+      result = run_command("save x --out out")
+      moment = first_faulty(capture) else {
+        expect result.exit_code == 1 and read_file("out") == "earlier"
+        continue
+      }
+
+      expect result.exit_code == 0 and result.stderr.ends_with("axsnap: saved moment {moment}\n")
+
+      now = model.moments(model.without_passwords(capture))[moment]
+      nodes = model.subtree(now, now.root).filter_map(id => model.find(now, id))
+      expect read_file_bytes("out") == file_of(Capture { snapshot: Snapshot { ..now, nodes } })
+      expect run_command("check out --at 0")
+        == CommandResult { ..run_command("check x --at {moment}"), stderr: "" }
+    }
+  )
+}
+
 test "no report or snapshot has a password" (seed: u64) with scenarios {
   with_tool(
     () => for story in stories.captures(seed, 2) {
