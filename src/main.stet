@@ -9,6 +9,12 @@ import ./passwords
 import ./report
 import ./tree { Rejection, Tree, replay }
 
+// Every command, even one that's added later, can only read a file by way of `load`. That gives it
+// the capture with the passwords taken out, and never the file's bytes.
+claim never uses files except [load, io.is_same_file, io.save_or_print]
+claim never uses Stdin except [load]
+claim never uses capture_file.decode except [passwords.decode_without_passwords]
+
 // Replays a capture of an accessibility tree. Moment 0 is its snapshot, and moment N follows its
 // Nth batch of changes.
 type Command =
@@ -110,6 +116,17 @@ fn save(file: cli.File, options: Save) {
 fn not_written(error: io.Error) -> Stop { Stop { exit_code: exit_not_written, message: "{error}" } }
 
 fn load(file: cli.File) -> Capture {
+  // The result is the file's capture with its passwords taken out, and nothing is printed or saved.
+  claim if succeeds {
+    any io.Reader.read_all returned contents {
+      result == passwords.decode_without_passwords(contents)
+    }
+  }
+
+  claim never uses files except [files.read]
+  claim never uses Stdout
+  claim never uses Log
+
   bytes = io.reader(file.path()).read_all() catch e { fail bad_input("{e}") }
   passwords.decode_without_passwords(bytes) catch e {
     match e {

@@ -379,6 +379,20 @@ test "bad input is refused with its reason" with scenarios {
   })
 }
 
+test "a damaged file prints no report, and its refusal has no password" with scenarios {
+  whole = file_of(sign_in)
+  with_tool(
+    () => for at in 0..whole.size {
+      var damaged = copy whole
+      damaged[at] ^= 0x80
+      write_file("x", damaged)
+      result = run_command(["tree x", "read x", "check x", "save x --out out"][at % 4])
+      expect result.exit_code == 2 and result.stdout == "" and not result.stderr.contains("hunter")
+      expect read_file_bytes("out") is none
+    }
+  )
+}
+
 test "a reader that goes away ends the tool with 141" with scenarios {
   with_tool(() => {
     process = start_command("tree in")
