@@ -2,7 +2,8 @@
 //
 // A batch is worked out and judged in a draft beside the tree, which only changes once the draft
 // has passed. The work depends on what the batch touches, and not on the size of the tree.
-import ./capture { Capture, Change, Id, Node, Property, Snapshot }
+import ./capture { Capture, Change, Id, Node, Snapshot }
+import ./scene { Scene }
 
 // Every node can be reached from the root in exactly one way. The focus and the label links may
 // name nodes that don't exist, since those are mistakes that this tool is meant to show.
@@ -11,7 +12,11 @@ pub type Tree {
   pub readonly focus: Id? = none,
   pub readonly nodes: Map<Id, Node> = Map(),
   pub readonly parents: Map<Id, Id> = Map(),
+  pub readonly scene: ProofOnly<Scene>,
 }
+  // `scene` is this tree as claims see it.
+  claim @scene.root == @root and @scene.focus == @focus
+  claim every id: Id { @nodes.get(id) == @scene.nodes.get(id) }
 
 // Why a snapshot or a batch is invalid.
 pub type Rejection =
@@ -43,7 +48,12 @@ pub fn Tree.new(snapshot: Snapshot) -> Tree fails Rejection {
     if not ids.add(node.id) { fail Rejection.defined_twice(node.id) }
   }
 
-  var tree = Tree { root: snapshot.root, focus: snapshot.focus }
+  var tree = Tree {
+    root: snapshot.root,
+    focus: snapshot.focus,
+    scene: proof_only(Scene { root: snapshot.root, focus: snapshot.focus, nodes: SpecMap() }),
+  }
+
   tree.apply(snapshot.nodes.map(node => Change.put(node)))
   tree
 }
@@ -53,17 +63,11 @@ pub fn Tree.apply(edit self, batch: [Change]) fails Rejection {
   claim if fails { identical(self, old self) }
 
   // An accepted one has the effect of all its changes, in order, and no other.
-  claim if succeeds {
-    @root == old @root and @focus == focus_after(old @focus, batch) and every id: Id {
-      @nodes.get(id) == node_after(id, (old @nodes).get(id), batch)
-    }
-  }
+  claim if succeeds { identical(@scene, (old @scene).after(batch)) }
 
-  var draft = Draft { focus: @focus }
+  var draft = Draft { focus: @focus, scene: @scene }
   for done, change in batch {
-    invariant every id: Id {
-      edited(@nodes, draft.nodes, id) == node_after(id, @nodes.get(id), batch[..done])
-    }
+    invariant draft.shows_scene(self) and identical(draft.scene, @scene.after(batch[..done]))
 
     draft.record(self, change)
   }
@@ -75,35 +79,7 @@ pub fn Tree.apply(edit self, batch: [Change]) fails Rejection {
   @focus = draft.focus
   commit(edit @nodes, draft.nodes)
   commit(edit @parents, draft.parents)
-}
-
-spec fn focus_after(start: Id?, changes: [Change]) -> Id? {
-  last = changes.last() else return start
-  if last is :focus(focus) { focus } else { focus_after(start, changes[..changes.size - 1]) }
-}
-
-spec fn node_after(id: Id, start: Node?, changes: [Change]) -> Node? {
-  last = changes.last() else return start
-  node_after_one(id, node_after(id, start, changes[..changes.size - 1]), last)
-}
-
-spec fn node_after_one(id: Id, before: Node?, change: Change) -> Node? {
-  match change {
-    :put(node) if node.id == id => node
-    :remove(target) if target == id => none
-    :set(target, property) if target == id => with_property(try before, property)
-    else => before
-  }
-}
-
-spec fn with_property(node: Node, property: Property) -> Node {
-  match property {
-    :role(role) => Node { ..node, role }
-    :state(state) => Node { ..node, state }
-    :content(content) => Node { ..node, content }
-    :children(children) => Node { ..node, children }
-    :labels(labels) => Node { ..node, labels }
-  }
+  @scene = draft.scene
 }
 
 pub data Replay { tree: Tree, rejected_batches: Int }
@@ -150,7 +126,19 @@ pub fn Tree.snapshot(self) -> Snapshot {
 // ## Drafts
 
 // How a batch would change a tree. An entry of none takes away the tree's entry.
-type Draft { focus: Id?, nodes: Map<Id, Node?> = Map(), parents: Map<Id, Id?> = Map() }
+type Draft {
+  focus: Id?,
+  nodes: Map<Id, Node?> = Map(),
+  parents: Map<Id, Id?> = Map(),
+  scene: ProofOnly<Scene>,
+}
+
+// The draft's scene is the tree's, with the draft's entries laid over it.
+spec fn Draft.shows_scene(self, tree: Tree) -> Bool {
+  @scene.root == tree.root
+    and @scene.focus == @focus
+    and every id: Id { @scene.nodes.get(id) == edited(tree.nodes, @nodes, id) }
+}
 
 spec fn edited<T: Copy>(entries: Map<Id, T>, edits: Map<Id, T?>, id: Id) -> T? {
   if edits.get(id) is some(entry) { entry } else { entries.get(id) }
@@ -174,11 +162,10 @@ fn Draft.parent(self, tree: Tree, id: Id) -> Id? {
 
 // This can't fail, since nothing is judged until the whole batch has been recorded.
 fn Draft.record(edit self, tree: Tree, change: Change) {
-  claim @focus == if change is :focus(focus) { focus } else { old @focus }
-  claim every id: Id {
-    edited(tree.nodes, @nodes, id) == node_after_one(id, edited(tree.nodes, old @nodes, id), change)
-  }
+  proved require @shows_scene(tree)
+  claim @shows_scene(tree) and identical(@scene, (old @scene).after_one(change))
 
+  @scene = proof_only(@scene.after_one(change))
   match change {
     :put(node) => @nodes[node.id] = node
     :remove(id) => if @has(tree, id) { @nodes[id] = none }

@@ -16,7 +16,9 @@ const form = Snapshot {
 fn rejection(batch: [Change]) -> Rejection? {
   var tree = Tree(form)
   tree.apply(batch) catch reason {
-    expect tree == Tree(form)
+    before = Tree(form)
+    expect (tree.root, tree.focus) == (before.root, before.focus)
+    expect tree.nodes == before.nodes and tree.parents == before.parents
     return reason
   }
 

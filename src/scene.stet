@@ -1,0 +1,94 @@
+// What a capture says about each of its moments, in the plainest terms. Claims are stated with
+// these definitions. None of them is ever run, and none calls the code that replays a capture.
+part proofs/scene
+
+import ./capture { Capture, Change, Id, Node, Property, Snapshot }
+
+// The nodes and the focus at one moment, or partway through a batch. It needn't be a tree.
+pub spec data Scene { root: Id, focus: Id?, nodes: SpecMap<Id, Node> }
+
+// ## Changes
+
+// The scene after all of these changes, in order.
+pub spec fn Scene.after(self, changes: [Change]) -> Scene {
+  claim result.root == @root
+
+  last = changes.last() else return self
+  @after(changes[..changes.size - 1]).after_one(last)
+}
+
+pub spec fn Scene.after_one(self, change: Change) -> Scene {
+  match change {
+    :put(node) => Scene { ..self, nodes: @nodes.with_entry(node.id, node) }
+    :remove(id) => Scene { ..self, nodes: @nodes.without(id) }
+    :focus(focus) => Scene { ..self, focus }
+    :set(id, property) => {
+      node = @nodes.get(id) else return self
+      Scene { ..self, nodes: @nodes.with_entry(id, with_property(node, property)) }
+    }
+  }
+}
+
+spec fn with_property(node: Node, property: Property) -> Node {
+  match property {
+    :role(role) => Node { ..node, role }
+    :state(state) => Node { ..node, state }
+    :content(content) => Node { ..node, content }
+    :children(children) => Node { ..node, children }
+    :labels(labels) => Node { ..node, labels }
+  }
+}
+
+// ## Trees
+
+pub spec fn Scene.lists(self, parent: Id, child: Id) -> Bool {
+  @nodes.get(parent) is some(node) and node.children.has(child)
+}
+
+// The first node that lists this one. In a tree, it's the only one.
+pub spec fn Scene.parent(self, id: Id) -> Id? {
+  opaque
+
+  claim if result is some(parent) { @lists(parent, id) }
+  claim every parent: Id {
+    if @lists(parent, id) { result is not none }
+  }
+
+  @nodes.keys()[try @nodes.keys().find_where(parent => @lists(parent, id))]
+}
+
+// The number of steps from parent to parent that lead to the root, or none if they never do.
+pub spec fn Scene.depth(self, id: Id) -> Int? {
+  opaque
+
+  claim if result is some(steps) { 0 <= steps <= @nodes.size() }
+
+  @steps_to_root(id, @nodes.size())
+}
+
+spec fn Scene.steps_to_root(self, id: Id, limit: Int) -> Int? {
+  decreases max(limit, 0)
+  claim if result is some(steps) { 0 <= steps <= max(limit, 0) }
+
+  if id == @root { return 0 }
+  if limit <= 0 { return none }
+  1 + try @steps_to_root(try @parent(id), limit - 1)
+}
+
+// The root exists, every listed child exists, and every node is reached from the root in exactly
+// one way.
+pub spec fn Scene.is_tree(self) -> Bool {
+  @nodes.has(@root)
+    and (every id: Id {
+      if @nodes.get(id) is some(node) {
+        node.id == id and node.children.all_distinct(child => child) and @depth(id) is not none
+      }
+    })
+    and every parent: Id {
+      every child: Id {
+        if @lists(parent, child) {
+          @nodes.has(child) and child != @root and @parent(child) == parent
+        }
+      }
+    }
+}
