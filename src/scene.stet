@@ -7,6 +7,41 @@ import ./capture { Capture, Change, Id, Node, Property, Snapshot }
 // The nodes and the focus at one moment, or partway through a batch. It needn't be a tree.
 pub spec data Scene { root: Id, focus: Id?, nodes: SpecMap<Id, Node> }
 
+// ## Moments
+
+pub spec fn Scene.of(snapshot: Snapshot) -> Scene {
+  empty = Scene { root: snapshot.root, focus: snapshot.focus, nodes: SpecMap() }
+  empty.after(snapshot.nodes.map(node => Change.put(node)))
+}
+
+pub spec fn is_valid(snapshot: Snapshot) -> Bool {
+  snapshot.nodes.all_distinct(node => node.id) and Scene.of(snapshot).is_tree()
+}
+
+// A batch is judged by the scene that it ends with, and it can only change nodes that are known.
+pub spec fn Scene.accepts(self, batch: [Change]) -> Bool {
+  @after(batch).is_tree() and every change in batch {
+    if change is :remove(id) | :set(id, _) { @nodes.has(id) or adds(batch, id) }
+  }
+}
+
+pub spec fn adds(batch: [Change], id: Id) -> Bool {
+  any change in batch { change is :put(node) and node.id == id }
+}
+
+pub spec fn touches(batch: [Change], id: Id) -> Bool {
+  any change in batch { change.target() == id }
+}
+
+// The scene at a moment. A batch that isn't accepted leaves it as it was.
+pub spec fn Scene.at(capture: Capture, moment: Int) -> Scene {
+  decreases max(moment, 0)
+
+  batch = capture.batches.get(moment - 1) else return Scene.of(capture.snapshot)
+  before = Scene.at(capture, moment - 1)
+  if before.accepts(batch) { before.after(batch) } else { before }
+}
+
 // ## Changes
 
 // The scene after all of these changes, in order.

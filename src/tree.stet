@@ -3,7 +3,7 @@
 // A batch is worked out and judged in a draft beside the tree, which only changes once the draft
 // has passed. The work depends on what the batch touches, and not on the size of the tree.
 import ./capture { Capture, Change, Id, Node, Snapshot }
-import ./scene { Scene }
+import ./scene { Scene, adds, is_valid, touches }
 
 // Every node can be reached from the root in exactly one way. The focus and the label links may
 // name nodes that don't exist, since those are mistakes that this tool is meant to show.
@@ -17,6 +17,9 @@ pub type Tree {
   // `scene` is this tree as claims see it.
   claim @scene.root == @root and @scene.focus == @focus
   claim every id: Id { @nodes.get(id) == @scene.nodes.get(id) }
+  // It's always a tree, and `parents` is right.
+  claim @scene.is_tree()
+  claim every id: Id { @parents.get(id) == @scene.parent(id) }
 
 // Why a snapshot or a batch is invalid.
 pub type Rejection =
@@ -43,31 +46,75 @@ pub fn Rejection.message(self) -> Text {
 }
 
 pub fn Tree.new(snapshot: Snapshot) -> Tree fails Rejection {
+  // A snapshot is refused just if it isn't a tree, or defines an id twice.
+  claim succeeds == is_valid(snapshot)
+  claim if succeeds { identical(result.scene, Scene.of(snapshot)) }
+  claim terminates
+
   var ids = Set<Id>()
-  for node in snapshot.nodes {
+  for done, node in snapshot.nodes {
+    invariant snapshot.nodes[..done].all_distinct(earlier => earlier.id)
+    invariant every id: Id {
+      ids.has(id) == any earlier in snapshot.nodes[..done] { earlier.id == id }
+    }
+
     if not ids.add(node.id) { fail Rejection.defined_twice(node.id) }
   }
 
-  var tree = Tree {
-    root: snapshot.root,
-    focus: snapshot.focus,
-    scene: proof_only(Scene { root: snapshot.root, focus: snapshot.focus, nodes: SpecMap() }),
+  proof Scene { root: snapshot.root, focus: snapshot.focus, nodes: SpecMap() }.after_puts(
+    snapshot.nodes
+  )
+  if not ids.has(snapshot.root) { fail Rejection.missing_root(snapshot.root) }
+
+  // The snapshot's own root replaces this one.
+  var tree = Tree.bare(snapshot.root, snapshot.focus)
+  batch = snapshot.nodes.map(node => Change.put(node))
+  spec built = tree.scene.after(batch)
+  proof {
+    tree.scene.after_puts(snapshot.nodes)
+    prove built.is_like(Scene.of(snapshot))
+    if built.is_tree() { Scene.of(snapshot).is_tree_like(built) }
+    if Scene.of(snapshot).is_tree() { built.is_tree_like(Scene.of(snapshot)) }
   }
 
-  tree.apply(snapshot.nodes.map(node => Change.put(node)))
+  tree.apply(batch)
+  prove every id: Id { Scene.of(snapshot).parent(id) == built.parent(id) }
+  tree.scene = proof_only(Scene.of(snapshot))
   tree
 }
 
+// Returns a tree that has only a root.
+fn Tree.bare(root: Id, focus: Id?) -> Tree {
+  claim result.root == root and result.focus == focus
+  claim every id: Id { result.nodes.has(id) == (id == root) }
+
+  node = Node { id: root, role: :window }
+  spec scene = Scene { root, focus, nodes: SpecMap<Id, Node>().with_entry(root, node) }
+  proof scene.depth_follows_parent(root)
+  var nodes = Map<Id, Node>()
+  nodes[root] = node
+  Tree { root, focus, nodes, scene: proof_only(scene) }
+}
+
 pub fn Tree.apply(edit self, batch: [Change]) fails Rejection {
+  // A batch is rejected just if it's invalid.
+  claim succeeds == (old @scene).accepts(batch)
+
   // A rejected batch leaves the tree untouched.
   claim if fails { identical(self, old self) }
 
   // An accepted one has the effect of all its changes, in order, and no other.
   claim if succeeds { identical(@scene, (old @scene).after(batch)) }
+  claim terminates
 
   var draft = Draft { focus: @focus, scene: @scene }
   for done, change in batch {
     invariant draft.shows_scene(self) and identical(draft.scene, @scene.after(batch[..done]))
+    invariant draft.parents.is_empty()
+    invariant every id: Id {
+      draft.nodes.has(id)
+        == (adds(batch[..done], id) or (@nodes.has(id) and touches(batch[..done], id)))
+    }
 
     draft.record(self, change)
   }
@@ -87,9 +134,14 @@ pub data Replay { tree: Tree, rejected_batches: Int }
 // Rebuilds the tree at a moment.
 pub fn replay(capture: Capture, moment: Size) -> Replay {
   require moment <= capture.batches.size
+  claim succeeds == is_valid(capture.snapshot)
+  claim if succeeds { identical(result.tree.scene, Scene.at(capture, moment)) }
+  claim terminates
 
   var tree = Tree(capture.snapshot), rejected_batches = 0
-  for batch in capture.batches[..moment] {
+  for done, batch in capture.batches[..moment] {
+    invariant identical(tree.scene, Scene.at(capture, done))
+
     tree.apply(batch) catch _ { rejected_batches += 1 }
   }
 
@@ -137,7 +189,10 @@ type Draft {
 spec fn Draft.shows_scene(self, tree: Tree) -> Bool {
   @scene.root == tree.root
     and @scene.focus == @focus
-    and every id: Id { @scene.nodes.get(id) == edited(tree.nodes, @nodes, id) }
+    and (every id: Id { @scene.nodes.get(id) == edited(tree.nodes, @nodes, id) })
+    and every id: Id {
+      if @scene.nodes.get(id) is some(node) { node.id == id }
+    }
 }
 
 spec fn edited<T: Copy>(entries: Map<Id, T>, edits: Map<Id, T?>, id: Id) -> T? {
@@ -164,6 +219,12 @@ fn Draft.parent(self, tree: Tree, id: Id) -> Id? {
 fn Draft.record(edit self, tree: Tree, change: Change) {
   proved require @shows_scene(tree)
   claim @shows_scene(tree) and identical(@scene, (old @scene).after_one(change))
+  claim identical(@parents, old @parents)
+  claim every id: Id {
+    @nodes.has(id)
+      == ((old @nodes).has(id)
+        or (change.target() == id and (change is :put(_) or tree.nodes.has(id))))
+  }
 
   @scene = proof_only(@scene.after_one(change))
   match change {
@@ -186,17 +247,105 @@ fn Draft.check_targets(self, tree: Tree, batch: [Change]) {
   if not @has(tree, tree.root) { fail Rejection.missing_root(tree.root) }
 }
 
+// The draft's parents are right, and no node that it changed has a child that it shouldn't.
+spec fn Draft.is_linked(self, tree: Tree) -> Bool {
+  (every id: Id { edited(tree.parents, @parents, id) == @scene.parent(id) })
+    and (every parent: Id {
+      every child: Id {
+        if @scene.lists(parent, child) { @scene.parent(child) == parent }
+      }
+    })
+    and every id: Id {
+      if @nodes.has(id) { has_fit_children(@scene, id) }
+    }
+}
+
+spec fn has_fit_children(scene: Scene, id: Id) -> Bool {
+  if scene.nodes.get(id) is some(node) { are_fit_children(scene, node.children) } else { true }
+}
+
+spec fn are_fit_children(scene: Scene, children: [Id]) -> Bool {
+  children.all_distinct(child => child)
+    and every child in children { child != scene.root and scene.nodes.has(child) }
+}
+
 // Works out the new parents. The changed nodes first let go of all their old children, so that a
 // child can move from one to another in either order.
 fn Draft.link_children(edit self, tree: Tree) {
+  proved require @shows_scene(tree), @parents.is_empty()
+  claim identical(self, Draft { ..old self, parents: @parents })
+  claim if succeeds { @is_linked(tree) } else { not @scene.is_tree() }
+
   for id, _ in @nodes {
+    invariant every child: Id {
+      edited(tree.parents, @parents, child)
+        == if tree.parents.get(child) is some(parent)
+            and @nodes.has(parent)
+            and not _rest.has(parent) {
+              none
+            } else {
+              tree.parents.get(child)
+            }
+    }
+
     before = tree.nodes.get(id) else continue
-    for child in before.children { @parents[child] = none }
+    spec earlier = @parents
+    for done, child in before.children {
+      invariant every other: Id {
+        edited(tree.parents, @parents, other)
+          == if before.children[..done].has(other) {
+            none
+          } else {
+            edited(tree.parents, earlier, other)
+          }
+      }
+
+      @parents[child] = none
+    }
+
+    prove every child: Id {
+      before.children.has(child) == (tree.parents.get(child) == id)
+    } by {
+      prove tree.scene.lists(id, child) == before.children.has(child)
+    }
   }
 
   for parent, entry in @nodes {
+    invariant every above: Id {
+      every child: Id {
+        (edited(tree.parents, @parents, child) == above)
+          == (@scene.lists(above, child) and not _rest.has(above))
+      }
+    }
+
+    invariant every id: Id {
+      if @nodes.has(id) and not _rest.has(id) { has_fit_children(@scene, id) }
+    }
+
     node = entry else continue
-    for child in node.children {
+    spec earlier = @parents
+    prove @scene.nodes.get(parent) == node
+    for done, child in node.children {
+      invariant are_fit_children(@scene, node.children[..done])
+      invariant every other in node.children[..done] {
+        edited(tree.parents, earlier, other) is none
+      }
+
+      invariant every other: Id {
+        edited(tree.parents, @parents, other)
+          == if node.children[..done].has(other) {
+            parent
+          } else {
+            edited(tree.parents, earlier, other)
+          }
+      }
+
+      prove @scene.lists(parent, child)
+      prove if node.children[..done].has(child) { not node.children.all_distinct(each => each) }
+      prove if edited(tree.parents, earlier, child) is some(other) {
+        other != parent and @scene.lists(other, child)
+      }
+
       if child == tree.root { fail Rejection.root_is_child(parent) }
       if not @has(tree, child) { fail Rejection.missing_child(parent, child) }
       if @parent(tree, child) is not none { fail Rejection.listed_twice(child) }
@@ -204,13 +353,39 @@ fn Draft.link_children(edit self, tree: Tree) {
     }
   }
 
+  spec linked = @parents
+  prove every id: Id { edited(tree.parents, linked, id) == @scene.parent(id) } by {
+    if edited(tree.parents, linked, id) is some(parent) { prove @scene.lists(parent, id) }
+    if @scene.parent(id) is some(parent) { prove edited(tree.parents, linked, id) == parent }
+  }
+
   @parents.retain((child, parent) => parent != tree.parents.get(child))
+  prove every child: Id {
+    edited(tree.parents, @parents, child) == edited(tree.parents, linked, child)
+  }
 }
 
 // The tree was whole, so only a node that was added, moved or removed can have broken it.
 fn Draft.check_attached(self, tree: Tree) {
+  proved require @shows_scene(tree), @is_linked(tree), @scene.nodes.has(tree.root)
+  claim succeeds == @scene.is_tree()
+  claim terminates
+
+  proof @scene.depth_follows_parent(tree.root)
   var attached = Set.of([tree.root])
   for id, entry in @nodes {
+    invariant attached.has(tree.root)
+      and every other in attached { @scene.depth(other) is not none }
+    invariant every other: Id {
+      if @nodes.has(other) and not _rest.has(other) {
+        if @scene.nodes.has(other) {
+          tree.nodes.has(other) or @scene.depth(other) is not none
+        } else {
+          @scene.parent(other) is none
+        }
+      }
+    }
+
     if entry is none {
       if @parent(tree, id) is some(parent) { fail Rejection.missing_child(parent, id) }
     } else if not tree.nodes.has(id) {
@@ -219,14 +394,48 @@ fn Draft.check_attached(self, tree: Tree) {
   }
 
   for id, _ in @parents {
+    invariant attached.has(tree.root)
+      and every other in attached { @scene.depth(other) is not none }
+    invariant every other: Id {
+      if @parents.has(other) and not _rest.has(other) and @scene.nodes.has(other) {
+        @scene.depth(other) is not none
+      }
+    }
+
     if @has(tree, id) { @climb_to_root(tree, id, edit attached) }
+  }
+
+  prove every id: Id {
+    if @scene.nodes.has(id) { @scene.depth(id) is not none }
+  } by {
+    @scene.stays_attached(tree.scene, id)
+  }
+
+  prove every parent: Id {
+    every child: Id {
+      if @scene.lists(parent, child) and not @nodes.has(parent) { tree.scene.lists(parent, child) }
+    }
   }
 }
 
 // `attached` has the nodes that are known to lead to the root, so no path is climbed twice.
 fn Draft.climb_to_root(self, tree: Tree, start: Id, edit attached: Set<Id>) {
+  proved require every id: Id { edited(tree.parents, @parents, id) == @scene.parent(id) }
+  proved require attached.has(@scene.root), every id in attached { @scene.depth(id) is not none }
+  claim succeeds == (@scene.depth(start) is not none)
+  claim attached.has(@scene.root), every id in attached { @scene.depth(id) is not none }
+  claim terminates
+
   var path = Set<Id>(), id = start
   while not attached.has(id) {
+    invariant (@scene.depth(id) is none) == (@scene.depth(start) is none)
+    invariant if @scene.depth(id) is some(steps) {
+      every below in path { @scene.depth(below) is some(more) and more > steps }
+    }
+
+    decreases (1 << 32) - path.size
+
+    proof @scene.depth_follows_parent(id)
     if not path.add(id) { fail Rejection.cycle(id) }
     id = @parent(tree, id) else fail Rejection.detached(id)
   }

@@ -68,3 +68,69 @@ pub proof fn Scene.depth_follows_parent(self, id: Id) {
     }
   }
 }
+
+pub proof fn Scene.child_is_deeper(self, parent: Id, child: Id) {
+  require @is_tree(), @lists(parent, child)
+  claim @depth(parent) is some(steps) and @depth(child) == steps + 1
+
+  @depth_follows_parent(child)
+}
+
+// A node still leads to the root if it has the parent that it had in a tree, and so does each node
+// that isn't yet known to lead there.
+pub proof fn Scene.stays_attached(self, before: Scene, id: Id) {
+  require before.is_tree(), before.root == @root, @nodes.has(id)
+  require every other: Id {
+    if @nodes.has(other) and @depth(other) is none {
+      before.nodes.has(other) and @parent(other) == before.parent(other)
+    }
+  }
+
+  decreases before.depth(id) else 0
+  claim @depth(id) is not none
+
+  @depth_follows_parent(id)
+  before.depth_follows_parent(id)
+  if @depth(id) is none and before.parent(id) is some(parent) { @stays_attached(before, parent) }
+}
+
+pub spec fn Scene.is_like(self, other: Scene) -> Bool {
+  @root == other.root
+    and @focus == other.focus
+    and every id: Id { @nodes.get(id) == other.nodes.get(id) }
+}
+
+// The order in which the nodes were added doesn't matter.
+pub proof fn Scene.is_tree_like(self, other: Scene) {
+  require other.is_tree(), @is_like(other)
+  claim @is_tree()
+
+  prove every parent: Id {
+    every child: Id { @lists(parent, child) == other.lists(parent, child) }
+  }
+
+  prove every id: Id { @parent(id) == other.parent(id) }
+  prove every id: Id {
+    if @nodes.has(id) { @depth(id) is not none }
+  } by {
+    @stays_attached(other, id)
+  }
+}
+
+// Putting nodes leaves the last one with each id, and any others that were there.
+pub proof fn Scene.after_puts(self, nodes: [Node]) {
+  spec next = @after(nodes.map(node => Change.put(node)))
+
+  decreases nodes.size
+
+  claim next.focus == @focus
+  claim every id: Id {
+    if any node in nodes { node.id == id } {
+      next.nodes.get(id) is some(found) and found.id == id and nodes.has(found)
+    } else {
+      next.nodes.get(id) == @nodes.get(id)
+    }
+  }
+
+  if not nodes.is_empty() { @after_puts(nodes[..nodes.size - 1]) }
+}
