@@ -2,6 +2,8 @@
 //
 // A batch is worked out and judged in a draft beside the tree, which only changes once the draft
 // has passed. The work depends on what the batch touches, and not on the size of the tree.
+part proofs/tree
+
 import ./capture { Capture, Change, Id, Node, Snapshot }
 import ./scene { Scene, adds, is_valid, touches }
 
@@ -153,26 +155,99 @@ pub fn Tree.node(self, id: Id) -> read Node { @nodes.get(id) else panic("the nod
 // `parent` is the position of the parent's row.
 pub data Row { node: read Node, depth: Int, parent: Int? }
 
+// The row has a node of the scene, and points to the row of its parent, which is in `earlier`.
+pub spec fn Row.is_placed(self, scene: Scene, earlier: [Row]) -> Bool {
+  scene.nodes.get(@node.id) == @node
+    and scene.depth(@node.id) == @depth
+    and @depth <= earlier.size
+    and if @parent is some(parent) {
+      0 <= parent < earlier.size and scene.lists(earlier[parent].node.id, @node.id)
+    } else {
+      @node.id == scene.root
+    }
+}
+
+// All the rows after the one at `position` are inside it.
+pub spec fn is_open(rows: [Row], position: Int) -> Bool {
+  every i, row in rows {
+    if i > position { row.parent is some(parent) and parent >= position }
+  }
+}
+
+pub spec fn has_row(rows: [Row], id: Id) -> Bool {
+  any row in rows { row.node.id == id }
+}
+
+// No node comes twice, and only what's inside its parent comes between the two.
+pub spec fn are_nested(rows: [Row], scene: Scene) -> Bool {
+  rows.all_distinct(row => row.node.id) and every i, row in rows { row.follows(scene, rows[..i]) }
+}
+
+pub spec fn Row.follows(self, scene: Scene, earlier: [Row]) -> Bool {
+  @is_placed(scene, earlier) and is_open(earlier, @parent else -1)
+}
+
+pub spec fn are_rows_of(rows: [Row], scene: Scene) -> Bool {
+  are_nested(rows, scene) and every id: Id {
+    if scene.nodes.has(id) { has_row(rows, id) }
+  }
+}
+
 // Lists the nodes in document order, which has each one before its children. It doesn't recurse,
 // since a capture can nest to any depth.
 pub fn Tree.rows(self) -> List<Row> {
+  claim are_rows_of(result, @scene)
+  claim never panics
   claim terminates
 
+  proof @scene.depth_follows_parent(@root)
+  prove @nodes.get(@root) == @scene.nodes.get(@root) and @nodes.has(@root)
   var rows = List<Row>(), pending: List<Row> = [Row { node: @node(@root), depth: 0, parent: none }]
   for position in 0..@nodes.size {
+    invariant rows.size == position and is_partial_walk(@scene, rows, pending)
+
+    proof if pending.is_empty() { walk_is_whole(self, rows) }
+    spec waiting = pending
     row = pending.pop() else panic("every node can be reached from the root")
-    for child in reverse row.node.children {
+    spec others = pending
+    prove @scene.nodes.get(row.node.id) == row.node and row.depth <= position
+    for done, child in reverse row.node.children {
+      invariant are_pushed(@scene, pending, others, row, position, done)
+
+      prove @scene.lists(row.node.id, child)
+      proof @scene.child_is_deeper(row.node.id, child)
       pending.push(Row { node: @node(child), depth: row.depth + 1, parent: position })
     }
 
+    proof walk_goes_on(@scene, rows, waiting, pending)
     rows.push(row)
   }
 
+  proof pigeonhole(rows, row => row.node.id, @nodes.keys())
   rows
 }
 
 pub fn Tree.snapshot(self) -> Snapshot {
-  Snapshot { root: @root, focus: @focus, nodes: @rows().map(row => copy row.node) }
+  // The snapshot can be replayed by itself, and gives the same root, focus and nodes.
+  claim is_valid(result) and Scene.of(result).is_like(@scene)
+  claim terminates
+
+  rows = @rows()
+  snapshot = Snapshot { root: @root, focus: @focus, nodes: rows.map(row => copy row.node) }
+  proof {
+    prove every i, row in rows { @scene.nodes.get(row.node.id) == row.node } by {
+      prove row.follows(@scene, rows[..i])
+    }
+
+    Scene { root: @root, focus: @focus, nodes: SpecMap() }.after_puts(snapshot.nodes)
+    prove every id: Id {
+      has_row(rows, id) == any node in snapshot.nodes { node.id == id }
+    }
+
+    Scene.of(snapshot).is_tree_like(@scene)
+  }
+
+  snapshot
 }
 
 // ## Drafts

@@ -1,0 +1,109 @@
+// Why the walk in `Tree.rows` meets each node once.
+part of tree
+
+// `pending` has the nodes that have no row yet, but whose parents do. The latest parent's are last.
+spec fn is_partial_walk(scene: Scene, rows: [Row], pending: [Row]) -> Bool {
+  are_nested(rows, scene)
+    and pending.all_distinct(row => row.node.id)
+    and (every row in pending { row.follows(scene, rows) and not has_row(rows, row.node.id) })
+    and (every i, row in pending {
+      every j in 0..i { (pending[j].parent else -1) <= (row.parent else -1) }
+    })
+    and (if rows.is_empty() { pending.size == 1 } else { has_row(rows, scene.root) })
+    and every row in rows {
+      every child in row.node.children { has_row(rows, child) or has_row(pending, child) }
+    }
+}
+
+// `pending` is `others`, and then the row's children from the last back to the one at `first`.
+spec fn are_pushed(
+  scene: Scene,
+  pending: [Row],
+  others: [Row],
+  row: Row,
+  position: Int,
+  first: Int,
+) -> Bool {
+  0 <= first
+    and pending.size == others.size + row.node.children.size - first
+    and (every i, other in others { pending.get(i) == other })
+    and every i, pushed in pending {
+      if i >= others.size {
+        row.node.children.get(row.node.children.size - 1 - (i - others.size)) == pushed.node.id
+          and scene.nodes.get(pushed.node.id) == pushed.node
+          and scene.depth(pushed.node.id) == pushed.depth
+          and pushed.depth == row.depth + 1
+          and pushed.parent == position
+      }
+    }
+}
+
+proof fn walk_goes_on(scene: Scene, rows: [Row], waiting: [Row], pending: [Row]) {
+  require scene.is_tree(), is_partial_walk(scene, rows, waiting), not waiting.is_empty()
+  require are_pushed(
+    scene,
+    pending,
+    waiting[..waiting.size - 1],
+    waiting[waiting.size - 1],
+    rows.size,
+    0,
+  )
+  claim is_partial_walk(scene, rows + [waiting[waiting.size - 1]], pending)
+
+  kept = waiting.size - 1
+  top = waiting[kept]
+  next = rows + [top]
+  children = top.node.children
+  prove top.follows(scene, rows) and not has_row(rows, top.node.id)
+  prove every i in 0..kept { pending[i] == waiting[i] }
+  prove every i in kept..pending.size { scene.lists(top.node.id, pending[i].node.id) }
+  prove every id: Id {
+    has_row(next, id) == (has_row(rows, id) or id == top.node.id)
+  }
+
+  prove every i, row in rows { not scene.lists(top.node.id, row.node.id) } by {
+    prove row.follows(scene, rows[..i])
+  }
+
+  prove every row in waiting { not scene.lists(top.node.id, row.node.id) }
+  prove every i, row in next { row.follows(scene, next[..i]) } by { prove next[..i] == rows[..i] }
+  prove are_nested(next, scene)
+  prove pending.all_distinct(row => row.node.id)
+  prove every i in 0..kept { waiting[i].parent is not none }
+  prove every i in 0..kept {
+    pending[i].follows(scene, next) and not has_row(next, pending[i].node.id)
+  }
+
+  prove every i in kept..pending.size {
+    pending[i].follows(scene, next) and not has_row(next, pending[i].node.id)
+  }
+
+  prove every i, child in children { has_row(pending, child) } by {
+    prove pending[kept + children.size - 1 - i].node.id == child
+  }
+
+  prove every id: Id {
+    if has_row(waiting, id) { id == top.node.id or has_row(pending, id) }
+  }
+}
+
+// With nothing pending, every node has a row.
+proof fn walk_is_whole(tree: Tree, rows: [Row]) {
+  require is_partial_walk(tree.scene, rows, [])
+  claim tree.nodes.size <= rows.size
+
+  prove every id in tree.nodes.keys() { rows.map(row => row.node.id).has(id) } by {
+    walk_reaches(tree.scene, rows, id)
+  }
+
+  pigeonhole(tree.nodes.keys(), id => id, rows.map(row => row.node.id))
+}
+
+proof fn walk_reaches(scene: Scene, rows: [Row], id: Id) {
+  require scene.is_tree(), is_partial_walk(scene, rows, []), scene.nodes.has(id)
+  decreases scene.depth(id) else 0
+  claim has_row(rows, id)
+
+  scene.depth_follows_parent(id)
+  if scene.parent(id) is some(parent) { walk_reaches(scene, rows, parent) }
+}
