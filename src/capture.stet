@@ -72,6 +72,12 @@ pub fn Change.target(self) -> Id? {
   }
 }
 
-pub fn targets(batch: [Change]) -> Set<Id> { Set.of(batch.filter_map(change => change.target())) }
+pub fn targets(batch: [Change]) -> Set<Id> {
+  claim every id: Id {
+    result.has(id) == any change in batch { change.target() == id }
+  }
+
+  Set.of(batch.filter_map(change => change.target()))
+}
 
 pub fn Role.is_control(self) -> Bool { @kind is :control | :field }

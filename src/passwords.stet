@@ -1,7 +1,9 @@
 // Takes the passwords out of a capture as it's read, so that no later code has one to show.
-import graph
+part proofs/passwords
+
 import ./capture { Capture, Change, Content, Id, Node, Role, Snapshot, targets }
 import ./capture_file
+import ./scene { Scene, is_valid, touches }
 import ./tree { Tree }
 
 // This is the program's only way to read a capture. It fails if the snapshot isn't a tree.
@@ -21,8 +23,94 @@ pub fn decode_without_passwords(file: [u8]) -> Capture {
     }
   }
 
+  // Just the texts that the rules call secret are withheld, and nothing else is changed.
+  claim if succeeds { is_redacted(capture_file.decode(file), result) }
+
+  // Whatever those rules say, a node that's inside a password field at any moment keeps no text
+  // but empty ones, and not even those if it's ever a text or a field.
+  claim if succeeds {
+    every id: Id {
+      if is_ever_in_password_field(capture_file.decode(file), id) {
+        has_only_empty_text(result, id)
+          and (has_no_text(result, id) or not is_ever_text_or_field(capture_file.decode(file), id))
+      }
+    }
+  }
+
+  // No capture is refused unless it's damaged, or its snapshot is invalid.
+  claim if capture_file.decode(file) returns read { succeeds == is_valid(read.snapshot) }
+
   capture = capture_file.decode(file)
+  prove every id: Id {
+    if is_ever_in_password_field(capture, id) { is_secret(capture, id) }
+  } by {
+    all_inside_is_secret(capture, id)
+  }
+
   without_text_of(capture, secret_ids(capture))
+}
+
+spec fn is_redacted(before: Capture, after: Capture) -> Bool {
+  after.snapshot.root == before.snapshot.root
+    and after.snapshot.focus == before.snapshot.focus
+    and after.snapshot.nodes == before.snapshot.nodes.map(node => redacted_node(before, node))
+    and after.batches.size == before.batches.size
+    and every i, batch in before.batches {
+      after.batches[i].size == batch.size
+        and every j, change in batch { after.batches[i][j] == redacted_change(before, change) }
+    }
+}
+
+spec fn redacted_change(capture: Capture, change: Change) -> Change {
+  match change {
+    :put(node) => :put(redacted_node(capture, node))
+    :set(id, :content(content)) => :set(id, :content(redacted(capture, id, content)))
+    else => change
+  }
+}
+
+spec fn redacted_node(capture: Capture, node: Node) -> Node {
+  Node { ..node, content: redacted(capture, node.id, node.content) }
+}
+
+spec fn redacted(capture: Capture, id: Id, content: Content) -> Content {
+  is_harmless = content == :shown("") and not is_ever_text_or_field(capture, id)
+  if is_secret(capture, id) and not is_harmless { :withheld } else { content }
+}
+
+spec data Levels { count: Int }
+
+// A node is secret if it's ever a password field, or if at any moment it's a secret node's child.
+spec fn is_secret(capture: Capture, id: Id) -> Bool {
+  any levels: Levels { is_below_field(capture, id, levels.count) }
+}
+
+spec fn is_below_field(capture: Capture, id: Id, levels: Int) -> Bool {
+  decreases max(levels, 0)
+
+  if levels <= 0 { return is_ever_password_field(capture, id) }
+  any parent: Id {
+    ever_lists(capture, parent, id) and is_below_field(capture, parent, levels - 1)
+  }
+}
+
+spec fn ever_lists(capture: Capture, parent: Id, child: Id) -> Bool {
+  lists_by(capture, capture.batches.size, parent, child)
+}
+
+spec fn lists_by(capture: Capture, last: Int, parent: Id, child: Id) -> Bool {
+  any moment in 0..=last { Scene.at(capture, moment).lists(parent, child) }
+}
+
+spec fn is_ever_in_password_field(capture: Capture, id: Id) -> Bool {
+  any moment in 0..=capture.batches.size { is_in_password_field(Scene.at(capture, moment), id) }
+}
+
+spec fn is_in_password_field(scene: Scene, id: Id) -> Bool {
+  decreases scene.depth(id) else 0
+
+  if scene.nodes.get(id) is some(node) and node.role == :password_field { return true }
+  scene.step_up(id) is some(parent) and is_in_password_field(scene, parent)
 }
 
 spec fn gives_role(change: Change, id: Id, role: Role) -> Bool {
@@ -101,15 +189,50 @@ spec fn keeps_empty_texts(before: Capture, after: Capture, id: Id) -> Bool {
 // Returns the nodes that are ever password fields, and those that are ever put inside one. Secrecy
 // can't depend on the moment, since "show password" changes a field's role and leaves its text.
 fn secret_ids(capture: Capture) -> Set<Id> {
+  claim succeeds == is_valid(capture.snapshot)
   claim if succeeds {
-    every id: Id {
-      if is_ever_password_field(capture, id) { result.has(id) }
-    }
+    every id: Id { result.has(id) == is_secret(capture, id) }
   }
+
+  claim terminates
 
   contents = children_ever(capture)
   fields = ids_ever_given(capture, role => role == :password_field)
-  graph.reachable(fields, id => contents.get(id)?.keys() else [])
+  prove every id: Id { fields.has(id) == is_ever_password_field(capture, id) }
+  prove every id in fields { is_secret(capture, id) } by { field_is_secret(capture, id) }
+
+  // `found` is also the queue: the children of its first `done` nodes have been added.
+  var found = Set.of(fields), done = 0
+  while done < found.size {
+    invariant done >= 0
+    invariant every id in found { is_secret(capture, id) }
+    invariant every id in fields { found.has(id) }
+    invariant every i, parent in found.keys() {
+      every child: Id {
+        if i < done and ever_lists(capture, parent, child) { found.has(child) }
+      }
+    }
+
+    decreases (1 << 32) - done
+
+    parent = found.key_at(done)
+    prove every child: Id {
+      if ever_lists(capture, parent, child) { is_secret(capture, child) }
+    } by {
+      child_is_secret(capture, parent, child)
+    }
+
+    if contents.get(parent) is some(children) { found.add_all(children) }
+    done += 1
+  }
+
+  prove every id: Id {
+    if is_secret(capture, id) { found.has(id) }
+  } by {
+    secret_is_found(capture, found, id)
+  }
+
+  found
 }
 
 // Returns the nodes that are ever given such a role. Even a rejected batch counts here, since the
@@ -133,20 +256,76 @@ fn ids_ever_given(capture: Capture, is_wanted: fn(Role) -> Bool) -> List<Id> {
 // Returns the children that each node has at any moment. A rejected batch doesn't count here, or
 // one that tried to put a whole form inside its own password field would blank the form.
 fn children_ever(capture: Capture) -> Map<Id, Set<Id>> {
+  claim succeeds == is_valid(capture.snapshot)
+  claim if succeeds {
+    every parent: Id {
+      every child: Id {
+        is_noted(result, parent, child) == ever_lists(capture, parent, child)
+      }
+    }
+  }
+
   var tree = Tree(capture.snapshot), contents = Map<Id, Set<Id>>()
-  for node in capture.snapshot.nodes { note_children(edit contents, node) }
-  for batch in capture.batches {
+  for id, node in tree.nodes {
+    invariant every parent: Id {
+      every child: Id {
+        is_noted(contents, parent, child)
+          == (tree.scene.lists(parent, child) and not _rest.has(parent))
+      }
+    }
+
+    note_children(edit contents, id, node.children)
+  }
+
+  for done, batch in capture.batches {
+    invariant identical(tree.scene, Scene.at(capture, done))
+    invariant every parent: Id {
+      every child: Id {
+        is_noted(contents, parent, child) == lists_by(capture, done, parent, child)
+      }
+    }
+
+    spec before = tree.scene
+    prove every parent: Id {
+      every child: Id {
+        lists_by(capture, done + 1, parent, child)
+          == (lists_by(capture, done, parent, child)
+            or Scene.at(capture, done + 1).lists(parent, child))
+      }
+    }
+
     tree.apply(batch) catch _ { continue }
-    for id in targets(batch) {
-      if tree.nodes.get(id) is some(node) { note_children(edit contents, node) }
+    touched = targets(batch)
+    proof before.untouched_stay(batch)
+    for id in touched {
+      invariant every parent: Id {
+        every child: Id {
+          is_noted(contents, parent, child)
+            == (lists_by(capture, done, parent, child)
+              or (tree.scene.lists(parent, child) and not _rest.has(parent)))
+        }
+      }
+
+      if tree.nodes.get(id) is some(node) { note_children(edit contents, id, node.children) }
     }
   }
 
   contents
 }
 
-fn note_children(edit contents: Map<Id, Set<Id>>, node: Node) {
-  for child in node.children { contents.get_or_insert(node.id, Set()).add(child) }
+spec fn is_noted(contents: Map<Id, Set<Id>>, parent: Id, child: Id) -> Bool {
+  contents.get(parent) is some(children) and children.has(child)
+}
+
+fn note_children(edit contents: Map<Id, Set<Id>>, id: Id, children: [Id]) {
+  claim every parent: Id {
+    every child: Id {
+      is_noted(contents, parent, child)
+        == (is_noted(old contents, parent, child) or (parent == id and children.has(child)))
+    }
+  }
+
+  if not children.is_empty() { contents.get_or_insert(id, Set()).extend(children) }
 }
 
 // A capture can't say for sure which nodes echo what's typed, so this goes by their roles.
@@ -166,8 +345,13 @@ fn without_text_of(capture: Capture, take ids: Set<Id>) -> Capture {
   }
 
   claim every id in ids { has_only_empty_text(result, id) }
+  claim if every id: Id { ids.has(id) == is_secret(capture, id) } { is_redacted(capture, result) }
 
   echoes = Set.of(ids_ever_given(capture, may_echo).filter(id => ids.has(id)))
+  prove every id: Id {
+    echoes.has(id) == (ids.has(id) and is_ever_text_or_field(capture, id))
+  }
+
   secrets = Secrets { ids, echoes }
   nodes = capture.snapshot.nodes.map(node => safe_node(node, secrets))
   batches = capture.batches.map(batch => batch.map(change => safe_change(change, secrets)))

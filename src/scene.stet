@@ -101,6 +101,15 @@ pub spec fn Scene.depth(self, id: Id) -> Int? {
   @steps_to_root(id, @nodes.size())
 }
 
+// The parent of a node that leads to the root. Taking such steps has to end.
+pub spec fn Scene.step_up(self, id: Id) -> Id? {
+  claim if result is some(parent) { @depth(parent) is some(steps) and @depth(id) == steps + 1 } by {
+    @depth_follows_parent(id)
+  }
+
+  if id == @root or @depth(id) is none { none } else { @parent(id) }
+}
+
 spec fn Scene.steps_to_root(self, id: Id, limit: Int) -> Int? {
   decreases max(limit, 0)
   claim if result is some(steps) { 0 <= steps <= max(limit, 0) }

@@ -134,3 +134,12 @@ pub proof fn Scene.after_puts(self, nodes: [Node]) {
 
   if not nodes.is_empty() { @after_puts(nodes[..nodes.size - 1]) }
 }
+
+pub proof fn Scene.untouched_stay(self, batch: [Change]) {
+  decreases batch.size
+  claim every id: Id {
+    touches(batch, id) or @after(batch).nodes.get(id) == @nodes.get(id)
+  }
+
+  if not batch.is_empty() { @untouched_stay(batch[..batch.size - 1]) }
+}
