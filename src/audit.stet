@@ -20,8 +20,10 @@ pub table Stranding | message: Str {
 // What a batch did to the faults.
 pub data Findings { ended: List<Fault> = [], began: List<Fault> = [] }
 
-pub type Audit {
-  pub readonly tree: Tree,
+pub type Audit { pub readonly tree: Tree, memory: Memory }
+
+// What's been worked out about the tree.
+type Memory {
   hidden: Set<Id> = Set(),                // hidden themselves, or inside a node that is
   with_text: Set<Id> = Set(),             // the nodes whose inner text has words, or is withheld
   label_users: Map<Id, Set<Id>> = Map(),  // the nodes that have ever linked to each label
@@ -30,10 +32,9 @@ pub type Audit {
 }
 
 pub fn Audit.new(take tree: Tree) -> Audit {
-  everything = Set.of(tree.nodes.keys())
-  var audit = Audit { tree }
-  _ = audit.review(everything)
-  audit
+  var memory = Memory {}
+  _ = memory.review(tree, Set.of(tree.nodes.keys()))
+  Audit { tree, memory }
 }
 
 pub fn Audit.apply(edit self, batch: [Change]) -> Findings fails Rejection {
@@ -41,13 +42,13 @@ pub fn Audit.apply(edit self, batch: [Change]) -> Findings fails Rejection {
   claim if fails { identical(self, old self) }
 
   @tree.apply(batch)
-  @review(targets(batch))
+  @memory.review(@tree, targets(batch))
 }
 
 // Lists the unnamed controls by id, and then any stranded focus.
 pub fn Audit.faults(self) -> List<Fault> {
-  var faults = @unnamed.keys().sorted().map(id => @unnamed[id])
-  if @stranded is some(fault) { faults.push(fault) }
+  var faults = @memory.unnamed.keys().sorted().map(id => @memory.unnamed[id])
+  if @memory.stranded is some(fault) { faults.push(fault) }
   faults
 }
 
@@ -65,19 +66,19 @@ pub fn first_faulty_moment(capture: Capture) -> Size? {
 
 // ## The rules
 
-fn Audit.naming_fault(self, id: Id) -> Fault? {
+fn Memory.naming_fault(self, tree: Tree, id: Id) -> Fault? {
   // No arrangement of label links can make this hang.
   claim terminates
 
-  node = try @tree.nodes.get(id)
+  node = try tree.nodes.get(id)
   if not node.role.is_control() or @hidden.has(id) { return none }
   if @with_text.has(id) or node.labels.any(label => @with_text.has(label)) { return none }
   :unnamed(id, node.role)
 }
 
-fn Audit.focus_fault(self) -> Fault? {
-  id = try @tree.focus
-  node = @tree.nodes.get(id) else return :stranded(id, :missing)
+fn Memory.focus_fault(self, tree: Tree) -> Fault? {
+  id = try tree.focus
+  node = tree.nodes.get(id) else return :stranded(id, :missing)
   if @hidden.has(id) { return :stranded(id, :hidden) }
   if node.state.is_disabled { return :stranded(id, :disabled) }
   if node.role.is_control() or node.state.is_focusable {
@@ -90,10 +91,10 @@ fn Audit.focus_fault(self) -> Fault? {
 // ## Catching up with a batch
 
 // `touched` has the nodes that were added, altered or removed.
-fn Audit.review(edit self, touched: Set<Id>) -> Findings {
+fn Memory.review(edit self, tree: Tree, touched: Set<Id>) -> Findings {
   var suspects = copy touched
   for id in touched {
-    if @tree.nodes.get(id) is some(node) {
+    if tree.nodes.get(id) is some(node) {
       for label in node.labels { @label_users.get_or_insert(label, Set()).add(id) }
     } else {
       _ = set_member(edit @hidden, id, false)
@@ -101,13 +102,13 @@ fn Audit.review(edit self, touched: Set<Id>) -> Findings {
     }
   }
 
-  order = with_ancestors(@tree, touched)
+  order = with_ancestors(tree, touched)
   for id in order {
-    if touched.has(id) { @spread_hidden(id, edit suspects) }
+    if touched.has(id) { @spread_hidden(tree, id, edit suspects) }
   }
 
-  @gather_text(order, touched, edit suspects)
-  @judge(suspects)
+  @gather_text(tree, order, touched, edit suspects)
+  @judge(tree, suspects)
 }
 
 // Lists those of `ids` that are in the tree, and their ancestors, with each node after its parent.
@@ -130,11 +131,11 @@ fn with_ancestors(tree: Tree, ids: Set<Id>) -> List<Id> {
 
 // Updates `hidden` from `top` downward, as far as it changes. Its children are always checked,
 // since they may have just moved there.
-fn Audit.spread_hidden(edit self, top: Id, edit suspects: Set<Id>) {
+fn Memory.spread_hidden(edit self, tree: Tree, top: Id, edit suspects: Set<Id>) {
   var pending: List<Id> = [top]
   while pending.pop() is some(id) {
-    node = @tree.node(id)
-    is_inherited = @tree.parents.get(id) is some(parent) and @hidden.has(parent)
+    node = tree.node(id)
+    is_inherited = tree.parents.get(id) is some(parent) and @hidden.has(parent)
     has_changed = set_member(edit @hidden, id, is_inherited or node.state.is_hidden)
     if has_changed { suspects.add(id) }
     if has_changed or id == top { pending.extend(node.children) }
@@ -142,30 +143,36 @@ fn Audit.spread_hidden(edit self, top: Id, edit suspects: Set<Id>) {
 }
 
 // Updates `with_text` from the touched nodes upward, as far as it changes.
-fn Audit.gather_text(edit self, order: [Id], touched: Set<Id>, edit suspects: Set<Id>) {
+fn Memory.gather_text(
+  edit self,
+  tree: Tree,
+  order: [Id],
+  touched: Set<Id>,
+  edit suspects: Set<Id>,
+) {
   var stale = copy touched
   for id in reverse order {
     if not stale.has(id) { continue }
-    has_changed = @set_has_text(id, @has_inner_text(@tree.node(id)), edit suspects)
+    has_changed = @set_has_text(id, @has_inner_text(tree, tree.node(id)), edit suspects)
 
     // A touched node may have been hidden or shown, which changes what it lends to its parent.
-    if (has_changed or touched.has(id)) and @tree.parents.get(id) is some(parent) {
+    if (has_changed or touched.has(id)) and tree.parents.get(id) is some(parent) {
       stale.add(parent)
     }
   }
 }
 
-fn Audit.has_inner_text(self, node: Node) -> Bool {
+fn Memory.has_inner_text(self, tree: Tree, node: Node) -> Bool {
   // A field never has any, so typing in one needn't look through its children.
   if node.role.kind == :field { return false }
 
   is_caption_withheld(node)
     or not own_words(node).is_empty()
-    or node.children.any(child => @with_text.has(child) and lends_text(@tree.node(child), node))
+    or node.children.any(child => @with_text.has(child) and lends_text(tree.node(child), node))
 }
 
 // Returns true if that's a change, in which case the node and those that it labels become suspects.
-fn Audit.set_has_text(edit self, id: Id, has_text: Bool, edit suspects: Set<Id>) -> Bool {
+fn Memory.set_has_text(edit self, id: Id, has_text: Bool, edit suspects: Set<Id>) -> Bool {
   if not set_member(edit @with_text, id, has_text) { return false }
   suspects.add(id)
   if @label_users.get(id) is some(users) { suspects.add_all(users) }
@@ -177,15 +184,15 @@ fn set_member(edit ids: Set<Id>, id: Id, is_member: Bool) -> Bool {
   if is_member { ids.add(id) } else { ids.swap_remove(id) }
 }
 
-fn Audit.judge(edit self, suspects: Set<Id>) -> Findings {
+fn Memory.judge(edit self, tree: Tree, suspects: Set<Id>) -> Findings {
   var findings = Findings {}
   for id in suspects.keys().sorted() {
-    fault = @naming_fault(id)
+    fault = @naming_fault(tree, id)
     before = if fault is some(found) { @unnamed.put(id, found) } else { @unnamed.swap_remove(id) }
     findings.compare(before, fault)
   }
 
-  fault = @focus_fault()
+  fault = @focus_fault(tree)
   findings.compare(replace(edit @stranded, fault), fault)
   findings
 }
