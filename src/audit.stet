@@ -3,8 +3,12 @@
 // Naming every control again after every batch would take minutes on a long capture of a large
 // window. So this remembers which nodes are hidden and which have inner text, and looks again only
 // where a batch could have changed those.
+part proofs/audit
+
 import ./capture { Capture, Change, Id, Node, Role, targets }
 import ./names { is_caption_withheld, lends_text, own_words }
+import ./rules { has_fault, has_inner_text, has_own_text, is_field, is_hidden, is_marked_hidden }
+import ./scene { Scene }
 import ./tree { Rejection, Tree }
 
 pub type Fault = unnamed(Id, Role) | stranded(Id, Stranding)
@@ -21,6 +25,9 @@ pub table Stranding | message: Str {
 pub data Findings { ended: List<Fault> = [], began: List<Fault> = [] }
 
 pub type Audit { pub readonly tree: Tree, memory: Memory }
+  claim @memory.is_current(@tree.scene)
+  // After any run of batches, it knows of every fault in the tree, and of nothing else.
+  claim every fault: Fault { @memory.has(fault) == has_fault(@tree.scene, fault) }
 
 // What's been worked out about the tree.
 type Memory {
@@ -31,22 +38,56 @@ type Memory {
   stranded: Fault? = none,
 }
 
+spec fn Memory.has(self, fault: Fault) -> Bool {
+  if fault is :unnamed(id, _) { @unnamed.get(id) == fault } else { @stranded == fault }
+}
+
 pub fn Audit.new(take tree: Tree) -> Audit {
+  claim identical(result.tree, tree)
+  claim terminates
+
   var memory = Memory {}
   _ = memory.review(tree, Set.of(tree.nodes.keys()))
+  proof memory.knows_the_faults(tree.scene)
   Audit { tree, memory }
 }
 
 pub fn Audit.apply(edit self, batch: [Change]) -> Findings fails Rejection {
+  spec before = old @tree.scene
+
   // A rejected batch changes neither the tree nor its faults.
   claim if fails { identical(self, old self) }
+  claim succeeds == before.accepts(batch)
+  claim if succeeds { identical(@tree.scene, before.after(batch)) }
+
+  // A fault begins or ends at just the batch that makes it appear or go away.
+  claim if succeeds {
+    every fault: Fault {
+      result.began.has(fault) == (has_fault(@tree.scene, fault) and not has_fault(before, fault))
+        and result.ended.has(fault)
+          == (has_fault(before, fault) and not has_fault(@tree.scene, fault))
+    }
+  }
+
+  claim terminates
 
   @tree.apply(batch)
-  @memory.review(@tree, targets(batch))
+  touched = targets(batch)
+  proof {
+    before.untouched_stay(batch)
+    @memory.holds_elsewhere(before, @tree.scene, touched)
+  }
+
+  findings = @memory.review(@tree, touched)
+  proof @memory.knows_the_faults(@tree.scene)
+  findings
 }
 
 // Lists the unnamed controls by id, and then any stranded focus.
 pub fn Audit.faults(self) -> List<Fault> {
+  claim every fault: Fault { result.has(fault) == has_fault(@tree.scene, fault) }
+  claim terminates
+
   var faults = @memory.unnamed.keys().sorted().map(id => @memory.unnamed[id])
   if @memory.stranded is some(fault) { faults.push(fault) }
   faults
@@ -67,6 +108,8 @@ pub fn first_faulty_moment(capture: Capture) -> Size? {
 // ## The rules
 
 fn Memory.naming_fault(self, tree: Tree, id: Id) -> Fault? {
+  claim result == naming_verdict(@hidden, @with_text, tree.scene, id)
+
   // No arrangement of label links can make this hang.
   claim terminates
 
@@ -77,6 +120,8 @@ fn Memory.naming_fault(self, tree: Tree, id: Id) -> Fault? {
 }
 
 fn Memory.focus_fault(self, tree: Tree) -> Fault? {
+  claim result == focus_verdict(@hidden, tree.scene)
+
   id = try tree.focus
   node = tree.nodes.get(id) else return :stranded(id, :missing)
   if @hidden.has(id) { return :stranded(id, :hidden) }
@@ -92,18 +137,23 @@ fn Memory.focus_fault(self, tree: Tree) -> Fault? {
 
 // `touched` has the nodes that were added, altered or removed.
 fn Memory.review(edit self, tree: Tree, touched: Set<Id>) -> Findings {
-  var suspects = copy touched
-  for id in touched {
-    if tree.nodes.get(id) is some(node) {
-      for label in node.labels { @label_users.get_or_insert(label, Set()).add(id) }
-    } else {
-      _ = set_member(edit @hidden, id, false)
-      _ = @set_has_text(id, false, edit suspects)
-    }
-  }
+  proved require @is_current_except(tree.scene, touched)
+  claim @is_current(tree.scene) and result.tell(old self, self)
+  claim terminates
 
+  var suspects = copy touched
+  @take_stock(tree, touched, edit suspects)
   order = with_ancestors(tree, touched)
-  for id in order {
+  spec start = self
+  for done, id in order {
+    invariant identical(self, Memory { ..start, hidden: @hidden })
+      and @trusts_others(tree.scene, suspects)
+    invariant every other: Id {
+      hidden_fits(@hidden, tree.scene, other)
+        or is_due(order, done, touched, other)
+        or (tree.scene.parent(other) is some(parent) and is_due(order, done, touched, parent))
+    }
+
     if touched.has(id) { @spread_hidden(tree, id, edit suspects) }
   }
 
@@ -111,19 +161,87 @@ fn Memory.review(edit self, tree: Tree, touched: Set<Id>) -> Findings {
   @judge(tree, suspects)
 }
 
+// Notes the touched nodes' label links, and forgets the nodes that are gone.
+fn Memory.take_stock(edit self, tree: Tree, touched: Set<Id>, edit suspects: Set<Id>) {
+  proved require @is_current_except(tree.scene, touched), identical(suspects, touched)
+  claim @has_same_faults(old self) and @trusts_others(tree.scene, suspects)
+  claim every id: Id { labels_are_noted(@label_users, tree.scene, id) }
+  claim every id: Id {
+    is_gone = touched.has(id) and not tree.nodes.has(id)
+    @hidden.has(id) == ((old @hidden).has(id) and not is_gone)
+      and @with_text.has(id) == ((old @with_text).has(id) and not is_gone)
+  }
+
+  for id in touched {
+    invariant @has_same_faults(old self) and @trusts_others(tree.scene, suspects)
+    invariant every other in touched { suspects.has(other) }
+    invariant every other: Id {
+      _rest.has(other) or labels_are_noted(@label_users, tree.scene, other)
+    }
+
+    invariant every other: Id {
+      is_gone = touched.has(other) and not _rest.has(other) and not tree.nodes.has(other)
+      @hidden.has(other) == ((old @hidden).has(other) and not is_gone)
+        and @with_text.has(other) == ((old @with_text).has(other) and not is_gone)
+    }
+
+    if tree.nodes.get(id) is some(node) {
+      note_labels(edit @label_users, node)
+    } else {
+      _ = set_member(edit @hidden, id, false)
+      _ = @set_has_text(tree, id, false, edit suspects)
+    }
+  }
+}
+
+fn note_labels(edit label_users: Map<Id, Set<Id>>, node: Node) {
+  claim every label in node.labels { uses_label(label_users, node.id, label) }
+  claim every user: Id {
+    every label: Id {
+      if uses_label(old label_users, user, label) { uses_label(label_users, user, label) }
+    }
+  }
+
+  for label in node.labels { label_users.get_or_insert(label, Set()).add(node.id) }
+}
+
 // Lists those of `ids` that are in the tree, and their ancestors, with each node after its parent.
 fn with_ancestors(tree: Tree, ids: Set<Id>) -> List<Id> {
+  claim is_top_down(tree.scene, result)
+  claim every id in ids {
+    if tree.nodes.has(id) { result.has(id) }
+  }
+
+  claim terminates
+
   var order = List<Id>(), seen = Set<Id>()
   for start in ids {
+    invariant is_top_down(tree.scene, order)
+    invariant every id: Id { seen.has(id) == order.has(id) }
+    invariant every id in ids {
+      if tree.nodes.has(id) and not _rest.has(id) { seen.has(id) }
+    }
+
     if not tree.nodes.has(start) { continue }
     first = order.size
+    spec earlier = order
+    spec var chain: List<Id> = []
     var id = start
     while seen.add(id) {
+      invariant order == earlier + chain and tree.nodes.has(id)
+      invariant every other: Id { seen.has(other) == order.has(other) }
+      invariant is_chain(tree.scene, chain, id) and (chain.has(start) or id == start)
+      decreases tree.scene.depth(id) else 0
+
       order.push(id)
+      spec chain = chain + [id]
+      proof tree.scene.depth_follows_parent(id)
       id = tree.parents.get(id) else break
     }
 
     order[first..].reverse()
+    prove order == earlier + chain.reversed()
+    proof chain_goes_after(tree.scene, earlier, chain)
   }
 
   order
@@ -132,9 +250,41 @@ fn with_ancestors(tree: Tree, ids: Set<Id>) -> List<Id> {
 // Updates `hidden` from `top` downward, as far as it changes. Its children are always checked,
 // since they may have just moved there.
 fn Memory.spread_hidden(edit self, tree: Tree, top: Id, edit suspects: Set<Id>) {
+  proved require tree.nodes.has(top), @trusts_others(tree.scene, suspects)
+  claim identical(self, Memory { ..old self, hidden: @hidden })
+    and @trusts_others(tree.scene, suspects)
+  claim every id: Id {
+    if hidden_fits(old @hidden, tree.scene, id) or id == top or tree.scene.parent(id) == top {
+      hidden_fits(@hidden, tree.scene, id)
+    }
+  }
+
+  claim terminates
+
   var pending: List<Id> = [top]
   while pending.pop() is some(id) {
+    invariant identical(self, Memory { ..old self, hidden: @hidden })
+      and @trusts_others(tree.scene, suspects)
+    invariant every other in pending { tree.nodes.has(other) }
+    invariant every other: Id {
+      if hidden_fits(old @hidden, tree.scene, other)
+          or other == top
+          or tree.scene.parent(other) == top {
+        hidden_fits(@hidden, tree.scene, other)
+          or pending.has(other)
+          or (tree.scene.parent(other) == top and pending.has(top))
+      }
+    }
+
+    decreases pending.sum(other => subtree_size(tree.scene, other))
+
     node = tree.node(id)
+    proof tree.scene.depth_follows_parent(id)
+    prove every child: Id { node.children.has(child) == (tree.scene.parent(child) == id) } by {
+      prove tree.scene.lists(id, child) == node.children.has(child)
+    }
+
+    proof subtree_adds_up(tree.scene, id, node)
     is_inherited = tree.parents.get(id) is some(parent) and @hidden.has(parent)
     has_changed = set_member(edit @hidden, id, is_inherited or node.state.is_hidden)
     if has_changed { suspects.add(id) }
@@ -150,10 +300,40 @@ fn Memory.gather_text(
   touched: Set<Id>,
   edit suspects: Set<Id>,
 ) {
+  proved require is_top_down(tree.scene, order), @trusts_others(tree.scene, suspects)
+  proved require every id: Id {
+    text_fits(@with_text, tree.scene, id) or is_stale(tree.scene, order, touched, touched, id)
+  }
+
+  claim identical(self, Memory { ..old self, with_text: @with_text })
+    and @trusts_others(tree.scene, suspects)
+  claim every id: Id { text_fits(@with_text, tree.scene, id) }
+
   var stale = copy touched
-  for id in reverse order {
+  for left, id in reverse order {
+    invariant identical(self, Memory { ..old self, with_text: @with_text })
+      and @trusts_others(tree.scene, suspects)
+    invariant every other in touched { stale.has(other) }
+    invariant every other: Id {
+      text_fits(@with_text, tree.scene, other)
+        or is_stale(tree.scene, order[..left], touched, stale, other)
+    }
+
+    prove every other: Id {
+      order[..=left].has(other) == (order[..left].has(other) or other == id)
+    }
+
     if not stale.has(id) { continue }
-    has_changed = @set_has_text(id, @has_inner_text(tree, tree.node(id)), edit suspects)
+    proof tree.scene.depth_follows_parent(id)
+    spec before = @with_text
+    has_changed = @set_has_text(tree, id, @has_inner_text(tree, tree.node(id)), edit suspects)
+    prove text_fits(@with_text, tree.scene, id)
+    prove every other: Id {
+      if text_fits(before, tree.scene, other)
+          and not (has_changed and tree.scene.lists(other, id)) {
+        text_fits(@with_text, tree.scene, other)
+      }
+    }
 
     // A touched node may have been hidden or shown, which changes what it lends to its parent.
     if (has_changed or touched.has(id)) and tree.parents.get(id) is some(parent) {
@@ -163,6 +343,9 @@ fn Memory.gather_text(
 }
 
 fn Memory.has_inner_text(self, tree: Tree, node: Node) -> Bool {
+  proved require tree.nodes.get(node.id) == node
+  claim result == text_verdict(@with_text, tree.scene, node.id)
+
   // A field never has any, so typing in one needn't look through its children.
   if node.role.kind == :field { return false }
 
@@ -172,7 +355,23 @@ fn Memory.has_inner_text(self, tree: Tree, node: Node) -> Bool {
 }
 
 // Returns true if that's a change, in which case the node and those that it labels become suspects.
-fn Memory.set_has_text(edit self, id: Id, has_text: Bool, edit suspects: Set<Id>) -> Bool {
+fn Memory.set_has_text(
+  edit self,
+  _tree: Tree,
+  id: Id,
+  has_text: Bool,
+  edit suspects: Set<Id>,
+) -> Bool {
+  proved require @trusts_others(_tree.scene, suspects)
+  claim identical(self, Memory { ..old self, with_text: @with_text })
+    and @trusts_others(_tree.scene, suspects)
+  claim result == ((old @with_text).has(id) != has_text)
+  claim every other: Id {
+    @with_text.has(other) == if other == id { has_text } else { (old @with_text).has(other) }
+  }
+
+  claim every other in old suspects { suspects.has(other) }
+
   if not set_member(edit @with_text, id, has_text) { return false }
   suspects.add(id)
   if @label_users.get(id) is some(users) { suspects.add_all(users) }
@@ -181,12 +380,36 @@ fn Memory.set_has_text(edit self, id: Id, has_text: Bool, edit suspects: Set<Id>
 
 // Returns true if the set changed.
 fn set_member(edit ids: Set<Id>, id: Id, is_member: Bool) -> Bool {
+  claim result == ((old ids).has(id) != is_member)
+  claim every other: Id {
+    ids.has(other) == if other == id { is_member } else { (old ids).has(other) }
+  }
+
   if is_member { ids.add(id) } else { ids.swap_remove(id) }
 }
 
 fn Memory.judge(edit self, tree: Tree, suspects: Set<Id>) -> Findings {
+  proved require @trusts_others(tree.scene, suspects), @is_well_filed()
+  claim identical(self, Memory { ..old self, unnamed: @unnamed, stranded: @stranded })
+  claim every id: Id { @naming_fits(tree.scene, id) }
+  claim @stranded == focus_verdict(@hidden, tree.scene)
+  claim result.tell(old self, self)
+
   var findings = Findings {}
-  for id in suspects.keys().sorted() {
+  ids = suspects.keys().sorted()
+  for done, id in ids {
+    invariant identical(self, Memory { ..old self, unnamed: @unnamed })
+    invariant every other: Id {
+      @unnamed.get(other)
+        == if ids[..done].has(other) {
+          naming_verdict(@hidden, @with_text, tree.scene, other)
+        } else {
+          (old @unnamed).get(other)
+        }
+    }
+
+    invariant findings.tell(old self, self)
+
     fault = @naming_fault(tree, id)
     before = if fault is some(found) { @unnamed.put(id, found) } else { @unnamed.swap_remove(id) }
     findings.compare(before, fault)
@@ -198,6 +421,11 @@ fn Memory.judge(edit self, tree: Tree, suspects: Set<Id>) -> Findings {
 }
 
 fn Findings.compare(edit self, before: Fault?, after: Fault?) {
+  claim every fault: Fault {
+    @began.has(fault) == ((old @began).has(fault) or (after == fault and before != fault))
+      and @ended.has(fault) == ((old @ended).has(fault) or (before == fault and after != fault))
+  }
+
   if before == after { return }
   if before is some(fault) { @ended.push(fault) }
   if after is some(fault) { @began.push(fault) }

@@ -93,6 +93,10 @@ pub fn lends_text(child: Node, parent: Node) -> Bool {
 pub fn own_words(node: Node) -> List<Str> {
   if node.role.kind == :field { return [] }
   :shown(text) = node.content else return []
+  audible_words(text)
+}
+
+pub fn audible_words(text: Str) -> List<Str> {
   unicode.words(text).filter(word => word.chars.any(is_audible))
 }
 

@@ -150,7 +150,12 @@ pub fn replay(capture: Capture, moment: Size) -> Replay {
   Replay { tree, rejected_batches }
 }
 
-pub fn Tree.node(self, id: Id) -> read Node { @nodes.get(id) else panic("the node is in the tree") }
+pub fn Tree.node(self, id: Id) -> read Node {
+  // So no caller reaches the panic.
+  proved require @nodes.has(id)
+
+  @nodes.get(id) else panic("the node is in the tree")
+}
 
 // `parent` is the position of the parent's row.
 pub data Row { node: read Node, depth: Int, parent: Int? }

@@ -1,0 +1,299 @@
+// Why an audit's memory stays right.
+//
+// An entry *fits* if it follows from its node and from the entries of that node's neighbors. A
+// batch only unsettles the entries beside the nodes that it touches, and in a tree, if every entry
+// fits then every entry is right.
+part of audit
+
+spec fn hidden_fits(hidden: Set<Id>, scene: Scene, id: Id) -> Bool {
+  hidden.has(id)
+    == (is_marked_hidden(scene, id) or (scene.parent(id) is some(parent) and hidden.has(parent)))
+}
+
+spec fn text_verdict(with_text: Set<Id>, scene: Scene, id: Id) -> Bool {
+  scene.nodes.get(id) is some(node)
+    and not is_field(node.role)
+    and (has_own_text(node)
+      or any child in node.children { with_text.has(child) and not is_marked_hidden(scene, child) })
+}
+
+spec fn text_fits(with_text: Set<Id>, scene: Scene, id: Id) -> Bool {
+  with_text.has(id) == text_verdict(with_text, scene, id)
+}
+
+spec fn naming_verdict(hidden: Set<Id>, with_text: Set<Id>, scene: Scene, id: Id) -> Fault? {
+  node = try scene.nodes.get(id)
+  is_named = with_text.has(id) or any label in node.labels { with_text.has(label) }
+  if rules.is_control(node.role) and not hidden.has(id) and not is_named {
+    :unnamed(id, node.role)
+  } else {
+    none
+  }
+}
+
+spec fn Memory.naming_fits(self, scene: Scene, id: Id) -> Bool {
+  @unnamed.get(id) == naming_verdict(@hidden, @with_text, scene, id)
+}
+
+spec fn focus_verdict(hidden: Set<Id>, scene: Scene) -> Fault? {
+  id = try scene.focus
+  node = scene.nodes.get(id) else return :stranded(id, :missing)
+  if hidden.has(id) { return :stranded(id, :hidden) }
+  if node.state.is_disabled { return :stranded(id, :disabled) }
+  if rules.is_control(node.role) or node.state.is_focusable {
+    none
+  } else {
+    :stranded(id, :not_focusable)
+  }
+}
+
+spec fn uses_label(label_users: Map<Id, Set<Id>>, user: Id, label: Id) -> Bool {
+  label_users.get(label) is some(users) and users.has(user)
+}
+
+spec fn labels_are_noted(label_users: Map<Id, Set<Id>>, scene: Scene, id: Id) -> Bool {
+  if scene.nodes.get(id) is some(node) {
+    every label in node.labels { uses_label(label_users, id, label) }
+  } else {
+    true
+  }
+}
+
+spec fn Memory.is_current(self, scene: Scene) -> Bool {
+  (every id: Id { hidden_fits(@hidden, scene, id) })
+    and (every id: Id { text_fits(@with_text, scene, id) })
+    and (every id: Id { @naming_fits(scene, id) })
+    and (every id: Id { labels_are_noted(@label_users, scene, id) })
+    and @stranded == focus_verdict(@hidden, scene)
+}
+
+// ## Partway through a review
+
+spec fn Memory.is_current_except(self, scene: Scene, touched: Set<Id>) -> Bool {
+  @is_well_filed()
+    and @trusts_others(scene, touched)
+    and (every id: Id {
+      hidden_fits(@hidden, scene, id)
+        or touched.has(id)
+        or (scene.parent(id) is some(parent) and touched.has(parent))
+    })
+    and every id: Id {
+      text_fits(@with_text, scene, id)
+        or touched.has(id)
+        or any child: Id { scene.lists(id, child) and touched.has(child) }
+    }
+}
+
+// Each fault is where `Memory.has` looks for it.
+spec fn Memory.is_well_filed(self) -> Bool {
+  @stranded is not some(:unnamed(_, _)) and every id: Id {
+    if @unnamed.get(id) is some(fault) { fault is :unnamed(named, _) and named == id }
+  }
+}
+
+// Only the suspects need to be judged again.
+spec fn Memory.trusts_others(self, scene: Scene, suspects: Set<Id>) -> Bool {
+  every id: Id {
+    suspects.has(id) or (@naming_fits(scene, id) and labels_are_noted(@label_users, scene, id))
+  }
+}
+
+spec fn Memory.has_same_faults(self, other: Memory) -> Bool {
+  identical(@unnamed, other.unnamed) and @stranded == other.stranded
+}
+
+spec fn Findings.tell(self, before: Memory, after: Memory) -> Bool {
+  every fault: Fault {
+    @began.has(fault) == (after.has(fault) and not before.has(fault))
+      and @ended.has(fault) == (before.has(fault) and not after.has(fault))
+  }
+}
+
+// `spread_hidden` has yet to start from this node.
+spec fn is_due(order: [Id], done: Int, touched: Set<Id>, id: Id) -> Bool {
+  touched.has(id) and any i, other in order { i >= done and other == id }
+}
+
+// `gather_text` will look at this node, once it has got through `left`.
+spec fn is_stale(scene: Scene, left: [Id], touched: Set<Id>, stale: Set<Id>, id: Id) -> Bool {
+  (stale.has(id) and left.has(id)) or any child: Id {
+    scene.lists(id, child) and touched.has(child) and left.has(child)
+  }
+}
+
+spec fn is_top_down(scene: Scene, order: [Id]) -> Bool {
+  every i, id in order {
+    scene.nodes.has(id)
+      and if scene.parent(id) is some(parent) { order[..i].has(parent) } else { true }
+  }
+}
+
+// Each node is the parent of the one before, and `next` is the last one's.
+spec fn is_chain(scene: Scene, chain: [Id], next: Id?) -> Bool {
+  every i, id in chain {
+    scene.nodes.has(id)
+      and scene.parent(id) == (chain.get(i + 1) else next)
+      and (scene.depth(id) else 0)
+        > (if next is some(above) { scene.depth(above) else 0 } else { -1 })
+  }
+}
+
+proof fn chain_goes_after(scene: Scene, earlier: [Id], chain: [Id]) {
+  require is_top_down(scene, earlier)
+  require every i, id in chain {
+    scene.nodes.has(id)
+      and if scene.parent(id) is some(parent) {
+        chain.get(i + 1) == parent or earlier.has(parent)
+      } else {
+        true
+      }
+  }
+
+  claim is_top_down(scene, earlier + chain.reversed())
+
+  order = earlier + chain.reversed()
+  prove every i, id in order {
+    if scene.parent(id) is some(parent) { order[..i].has(parent) }
+  } by {
+    if i < earlier.size {
+      prove order[..i] == earlier[..i]
+    } else {
+      at = chain.size - 1 - (i - earlier.size)
+      prove id == chain[at]
+      if at + 1 < chain.size { prove order[..i][i - 1] == chain[at + 1] }
+      prove order[..i] == earlier + chain.reversed()[..i - earlier.size]
+    }
+  }
+}
+
+spec fn subtree_size(scene: Scene, id: Id) -> Int {
+  claim result >= 1
+
+  size_within(scene, id, scene.nodes.size() + 1 - (scene.depth(id) else 0))
+}
+
+spec fn size_within(scene: Scene, id: Id, levels: Int) -> Int {
+  decreases max(levels, 0)
+  claim result >= 1
+
+  node = scene.nodes.get(id) else return 1
+  if levels <= 0 {
+    1
+  } else {
+    1 + node.children.sum(child => size_within(scene, child, levels - 1))
+  }
+}
+
+proof fn subtree_adds_up(scene: Scene, id: Id, node: Node) {
+  require scene.is_tree(), scene.nodes.get(id) == node
+  claim subtree_size(scene, id) == 1 + node.children.sum(child => subtree_size(scene, child))
+
+  levels = scene.nodes.size() - (scene.depth(id) else 0)
+  prove every child in node.children {
+    subtree_size(scene, child) == size_within(scene, child, levels)
+  } by {
+    scene.child_is_deeper(id, child)
+  }
+
+  prove subtree_size(scene, id) == 1 + node.children.sum(child => size_within(scene, child, levels))
+}
+
+// ## A batch only unsettles what's beside it
+
+proof fn Memory.holds_elsewhere(self, before: Scene, after: Scene, touched: Set<Id>) {
+  require before.is_tree(), after.is_tree(), before.root == after.root, @is_current(before)
+  require every id: Id {
+    touched.has(id) or after.nodes.get(id) == before.nodes.get(id)
+  }
+
+  claim @is_current_except(after, touched)
+
+  prove every id: Id {
+    touched.has(id)
+      or (after.parent(id) is some(parent) and touched.has(parent))
+      or after.parent(id) == before.parent(id)
+  } by {
+    after.depth_follows_parent(id)
+    if after.parent(id) is some(parent) { prove before.lists(parent, id) }
+  }
+
+  prove @trusts_others(after, touched) by {
+    prove every id: Id { touched.has(id) or @naming_fits(after, id) } by {
+      prove @naming_fits(before, id)
+    }
+
+    prove every id: Id { touched.has(id) or labels_are_noted(@label_users, after, id) } by {
+      prove labels_are_noted(@label_users, before, id)
+    }
+  }
+
+  prove @is_well_filed() by {
+    prove every id: Id {
+      @unnamed.get(id) == naming_verdict(@hidden, @with_text, before, id)
+    }
+  }
+
+  prove every id: Id {
+    hidden_fits(@hidden, after, id)
+      or touched.has(id)
+      or (after.parent(id) is some(parent) and touched.has(parent))
+  } by {
+    prove hidden_fits(@hidden, before, id)
+  }
+
+  prove every id: Id {
+    text_fits(@with_text, after, id)
+      or touched.has(id)
+      or any child: Id { after.lists(id, child) and touched.has(child) }
+  } by {
+    prove text_fits(@with_text, before, id)
+    if after.nodes.get(id) is some(node) {
+      prove every child in node.children {
+        after.lists(id, child) and is_marked_hidden(after, child) == is_marked_hidden(before, child)
+      }
+    }
+  }
+}
+
+// ## If every entry fits, every entry is right
+
+proof fn hidden_is_right(hidden: Set<Id>, scene: Scene, id: Id) {
+  require scene.is_tree(), every other: Id { hidden_fits(hidden, scene, other) }
+  decreases scene.depth(id) else 0
+  claim hidden.has(id) == is_hidden(scene, id)
+
+  prove hidden_fits(hidden, scene, id) and scene.step_up(id) == scene.parent(id)
+
+  if scene.step_up(id) is some(parent) { hidden_is_right(hidden, scene, parent) }
+}
+
+proof fn text_is_right(with_text: Set<Id>, scene: Scene, id: Id) {
+  require scene.is_tree(), every other: Id { text_fits(with_text, scene, other) }
+  decreases scene.nodes.size() - (scene.depth(id) else 0)
+  claim with_text.has(id) == has_inner_text(scene, id)
+
+  prove text_fits(with_text, scene, id)
+  prove every child: Id { (scene.step_up(child) == id) == scene.lists(id, child) }
+  prove every child: Id {
+    if scene.step_up(child) == id { with_text.has(child) == has_inner_text(scene, child) }
+  } by {
+    text_is_right(with_text, scene, child)
+  }
+}
+
+proof fn Memory.knows_the_faults(self, scene: Scene) {
+  require scene.is_tree(), @is_current(scene)
+  claim every fault: Fault { @has(fault) == has_fault(scene, fault) }
+
+  prove every id: Id { @hidden.has(id) == is_hidden(scene, id) } by {
+    hidden_is_right(@hidden, scene, id)
+  }
+
+  prove every id: Id { @with_text.has(id) == has_inner_text(scene, id) } by {
+    text_is_right(@with_text, scene, id)
+  }
+
+  prove every id: Id {
+    @unnamed.get(id) == naming_verdict(@hidden, @with_text, scene, id)
+  }
+}

@@ -1,0 +1,82 @@
+// When a node has a name, and what counts as a fault, for claims to use. These look at one scene
+// afresh, and share nothing with the code but the splitting of a text into words.
+import ./audit { Fault, Stranding }
+import ./capture { Id, Node, Role }
+import ./names { audible_words }
+import ./scene { Scene }
+
+pub spec fn is_container(role: Role) -> Bool { role is :window | :dialog | :group | :list }
+
+pub spec fn is_field(role: Role) -> Bool {
+  role is :text_field | :password_field | :combo_box | :slider
+}
+
+pub spec fn is_control(role: Role) -> Bool {
+  is_field(role) or role is :button | :link | :checkbox | :radio_button | :menu_item | :tab
+}
+
+pub spec fn is_marked_hidden(scene: Scene, id: Id) -> Bool {
+  scene.nodes.get(id) is some(node) and node.state.is_hidden
+}
+
+pub spec fn is_hidden(scene: Scene, id: Id) -> Bool {
+  decreases scene.depth(id) else 0
+
+  is_marked_hidden(scene, id) or (scene.step_up(id) is some(parent) and is_hidden(scene, parent))
+}
+
+// ## Names
+
+// Text that was withheld counts, since it may have had words. A field's value never does.
+pub spec fn has_own_text(node: Node) -> Bool {
+  not is_field(node.role) and match node.content {
+    :shown(text) => not audible_words(text).is_empty()
+    :withheld => true
+  }
+}
+
+// The node has text, or so does something visible inside it that isn't in a field.
+pub spec fn has_inner_text(scene: Scene, id: Id) -> Bool {
+  decreases scene.nodes.size() - (scene.depth(id) else 0)
+
+  node = scene.nodes.get(id) else return false
+  if is_field(node.role) { return false }
+  has_own_text(node) or any child: Id {
+    scene.step_up(child) == id
+      and not is_marked_hidden(scene, child)
+      and has_inner_text(scene, child)
+  }
+}
+
+pub spec fn has_name(scene: Scene, node: Node) -> Bool {
+  (any label in node.labels { has_inner_text(scene, label) })
+    or if is_container(node.role) { has_own_text(node) } else { has_inner_text(scene, node.id) }
+}
+
+// ## Faults
+
+pub spec fn is_unnamed(scene: Scene, id: Id) -> Bool {
+  scene.nodes.get(id) is some(node)
+    and is_control(node.role)
+    and not is_hidden(scene, id)
+    and not has_name(scene, node)
+}
+
+// The first reason that this node shouldn't have focus, if there's any.
+pub spec fn stranding(scene: Scene, id: Id) -> Stranding? {
+  node = scene.nodes.get(id) else return :missing
+  if is_hidden(scene, id) { return :hidden }
+  if node.state.is_disabled { return :disabled }
+  if is_control(node.role) or node.state.is_focusable { none } else { :not_focusable }
+}
+
+pub spec fn has_fault(scene: Scene, fault: Fault) -> Bool {
+  match fault {
+    :unnamed(id, role) => is_unnamed(scene, id) and scene.nodes.get(id)?.role == role
+    :stranded(id, why) => scene.focus == id and stranding(scene, id) == why
+  }
+}
+
+pub spec fn is_faulty(scene: Scene) -> Bool {
+  any fault: Fault { has_fault(scene, fault) }
+}
