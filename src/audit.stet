@@ -7,8 +7,10 @@ part proofs/audit
 
 import ./capture { Capture, Change, Id, Node, Role, targets }
 import ./names { is_caption_withheld, lends_text, own_words }
-import ./rules { has_fault, has_inner_text, has_own_text, is_field, is_hidden, is_marked_hidden }
-import ./scene { Scene }
+import ./rules {
+  has_fault, has_inner_text, has_own_text, is_faulty, is_field, is_hidden, is_marked_hidden,
+}
+import ./scene { Scene, is_valid }
 import ./tree { Rejection, Tree }
 
 pub type Fault = unnamed(Id, Role) | stranded(Id, Stranding)
@@ -69,6 +71,10 @@ pub fn Audit.apply(edit self, batch: [Change]) -> Findings fails Rejection {
     }
   }
 
+  claim if succeeds and not is_faulty(before) {
+    result.began.is_empty() == not is_faulty(@tree.scene)
+  }
+
   claim terminates
 
   @tree.apply(batch)
@@ -80,12 +86,17 @@ pub fn Audit.apply(edit self, batch: [Change]) -> Findings fails Rejection {
 
   findings = @memory.review(@tree, touched)
   proof @memory.knows_the_faults(@tree.scene)
+  prove if findings.began.first() is some(fault) {
+    findings.began.has(fault) and has_fault(@tree.scene, fault)
+  }
+
   findings
 }
 
 // Lists the unnamed controls by id, and then any stranded focus.
 pub fn Audit.faults(self) -> List<Fault> {
   claim every fault: Fault { result.has(fault) == has_fault(@tree.scene, fault) }
+  claim result.is_empty() == not is_faulty(@tree.scene)
   claim terminates
 
   var faults = @memory.unnamed.keys().sorted().map(id => @memory.unnamed[id])
@@ -95,9 +106,23 @@ pub fn Audit.faults(self) -> List<Fault> {
 
 // A rejected batch doesn't make a faulty moment, since it leaves nothing in the tree to show.
 pub fn first_faulty_moment(capture: Capture) -> Size? {
+  claim succeeds == is_valid(capture.snapshot)
+  claim if succeeds {
+    if result is some(moment) {
+      rules.is_first_faulty(capture, moment)
+    } else {
+      rules.is_faultless_before(capture, capture.batches.size + 1)
+    }
+  }
+
+  claim terminates
+
   var audit = Audit(Tree(capture.snapshot))
   if not audit.faults().is_empty() { return 0 }
   for index, batch in capture.batches {
+    invariant identical(audit.tree.scene, Scene.at(capture, index))
+      and rules.is_faultless_before(capture, index + 1)
+
     findings = audit.apply(batch) catch _ { continue }
     if not findings.began.is_empty() { return index + 1 }
   }

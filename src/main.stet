@@ -3,10 +3,12 @@ import cli
 import io
 import system
 import ./audit
-import ./capture { Capture }
+import ./capture { Capture, Snapshot }
 import ./capture_file { DamagedRecord, HeaderError }
 import ./passwords
 import ./report
+import ./rules { is_faultless_before, is_first_faulty }
+import ./scene { Scene, is_valid }
 import ./tree { Rejection, Tree, replay }
 
 // Every command, even one that's added later, can only read a file by way of `load`. That gives it
@@ -14,6 +16,9 @@ import ./tree { Rejection, Tree, replay }
 claim never uses files except [load, io.is_same_file, io.save_or_print]
 claim never uses Stdin except [load]
 claim never uses capture_file.decode except [passwords.decode_without_passwords]
+
+// Only `save` writes a file, so its claims cover all that's written.
+claim never uses io.save_or_print except [save]
 
 // Replays a capture of an accessibility tree. Moment 0 is its snapshot, and moment N follows its
 // Nth batch of changes.
@@ -96,6 +101,24 @@ fn save(file: cli.File, options: Save) {
     target is some(path) and io.is_same_file(file.path(), path) returned false
   }
 
+  // What's saved is the moment that was asked for, or else the first faulty one.
+  claim before write_snapshot(_, snapshot) {
+    any load returned capture {
+      any moment: Size {
+        (if options.at is some(at) { moment == at } else { is_first_faulty(capture, moment) })
+          and shows_moment(snapshot, capture, moment)
+      }
+    }
+  }
+
+  claim never uses io.save_or_print except [write_snapshot]
+  claim if succeeds { write_snapshot returned _ }
+
+  // It never says that there's nothing to save if some moment has a fault.
+  claim if fails Stop(stop) and stop.exit_code == exit_nothing_to_save {
+    any load returned capture { is_faultless_before(capture, capture.batches.size + 1) }
+  }
+
   capture = load(file)
   out = options.out.path()
   is_capture = io.is_same_file(file.path(), out) catch e { fail not_written(e) }
@@ -106,11 +129,22 @@ fn save(file: cli.File, options: Save) {
     message: "no moment has a fault, so nothing was saved",
   }
 
-  bytes = capture_file.encode(tree_at(capture, moment).snapshot())
-  io.save_or_print(out, add => add(bytes)) catch e { fail not_written(e) }
+  write_snapshot(out, tree_at(capture, moment).snapshot())
 
   // This stays off standard output, which `--out` may name.
   io.print_error("axsnap: saved moment {moment}")
+}
+
+// The snapshot stands alone, and has that moment's root, focus and nodes.
+spec fn shows_moment(snapshot: Snapshot, capture: Capture, moment: Int) -> Bool {
+  moment <= capture.batches.size
+    and is_valid(snapshot)
+    and Scene.of(snapshot).is_like(Scene.at(capture, moment))
+}
+
+fn write_snapshot(out: Path, snapshot: Snapshot) {
+  bytes = capture_file.encode(snapshot)
+  io.save_or_print(out, add => add(bytes)) catch e { fail not_written(e) }
 }
 
 fn not_written(error: io.Error) -> Stop { Stop { exit_code: exit_not_written, message: "{error}" } }
@@ -145,6 +179,10 @@ fn bad_input(message: Str) -> Stop { Stop { exit_code: exit_bad_input, message }
 
 // With no moment, this gives the last one.
 fn tree_at(capture: Capture, at: Size?) -> Tree {
+  claim if succeeds {
+    identical(result.scene, Scene.at(capture, at else capture.batches.size))
+  }
+
   last = capture.batches.size
   moment = at else last
   if moment > last {

@@ -97,6 +97,9 @@ pub fn own_words(node: Node) -> List<Str> {
 }
 
 pub fn audible_words(text: Str) -> List<Str> {
+  claim never panics
+  claim terminates
+
   unicode.words(text).filter(word => word.chars.any(is_audible))
 }
 

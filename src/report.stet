@@ -2,6 +2,8 @@
 import ./audit { Audit, Fault }
 import ./capture { Capture, Content, Id, Node }
 import ./reading
+import ./rules { is_faultless_before, is_faulty }
+import ./scene { Scene }
 import ./tree { Tree }
 
 // A deeper node gives its depth as a number, so that the outline's size grows in step with the
@@ -43,6 +45,8 @@ pub fn reading_order<E>(tree: Tree, print: fn(Str) fails E) {
 
 // Prints the faults of one moment, and returns true if there are none.
 pub fn faults<E>(take tree: Tree, print: fn(Str) fails E) -> Bool {
+  claim if succeeds { result == not is_faulty(tree.scene) }
+
   found = Audit(tree).faults()
   for fault in found { print("fault: {fault_text(fault)}") }
   print(found.size.with_noun("fault", "faults"))
@@ -52,14 +56,31 @@ pub fn faults<E>(take tree: Tree, print: fn(Str) fails E) -> Bool {
 // Prints when each fault begins and ends, and each batch that's rejected. Returns true if there was
 // nothing of either kind.
 pub fn history<E>(capture: Capture, print: fn(Str) fails E) -> Bool {
+  spec last = capture.batches.size
+  claim if succeeds {
+    result == (is_faultless_before(capture, last + 1) and accepts_first(capture, last))
+  }
+
   var audit = Audit(Tree(capture.snapshot)), fault_count = 0, rejected_count = 0
-  for fault in audit.faults() {
+  for done, fault in audit.faults() {
+    invariant fault_count == done
+
     print("moment 0: fault: {fault_text(fault)}")
     fault_count += 1
   }
 
   for index, batch in capture.batches {
+    invariant identical(audit.tree.scene, Scene.at(capture, index))
+    invariant fault_count >= 0 and (fault_count == 0) == is_faultless_before(capture, index + 1)
+    invariant rejected_count >= 0 and (rejected_count == 0) == accepts_first(capture, index)
+
     moment = index + 1
+
+    // These two steps make the proof much quicker.
+    prove is_faultless_before(capture, moment + 1)
+      == (is_faultless_before(capture, moment) and not is_faulty(Scene.at(capture, moment)))
+    prove accepts_first(capture, moment)
+      == (accepts_first(capture, index) and audit.tree.scene.accepts(batch))
     findings = audit.apply(batch) catch reason {
       print("moment {moment}: batch rejected: {reason.message()}")
       rejected_count += 1
@@ -76,6 +97,10 @@ pub fn history<E>(capture: Capture, print: fn(Str) fails E) -> Bool {
   moments = (capture.batches.size + 1).with_noun("moment", "moments")
   print("{found} and {rejected} in {moments}")
   fault_count == 0 and rejected_count == 0
+}
+
+spec fn accepts_first(capture: Capture, count: Int) -> Bool {
+  every i, batch in capture.batches { i >= count or Scene.at(capture, i).accepts(batch) }
 }
 
 fn fault_text(fault: Fault) -> Text {

@@ -1,7 +1,7 @@
 // When a node has a name, and what counts as a fault, for claims to use. These look at one scene
 // afresh, and share nothing with the code but the splitting of a text into words.
 import ./audit { Fault, Stranding }
-import ./capture { Id, Node, Role }
+import ./capture { Capture, Id, Node, Role }
 import ./names { audible_words }
 import ./scene { Scene }
 
@@ -79,4 +79,14 @@ pub spec fn has_fault(scene: Scene, fault: Fault) -> Bool {
 
 pub spec fn is_faulty(scene: Scene) -> Bool {
   any fault: Fault { has_fault(scene, fault) }
+}
+
+pub spec fn is_faultless_before(capture: Capture, end: Int) -> Bool {
+  every moment in 0..end { not is_faulty(Scene.at(capture, moment)) }
+}
+
+pub spec fn is_first_faulty(capture: Capture, moment: Int) -> Bool {
+  0 <= moment <= capture.batches.size
+    and is_faulty(Scene.at(capture, moment))
+    and is_faultless_before(capture, moment)
 }
