@@ -7,11 +7,13 @@ const hidden = State { is_hidden: true }
 
 fn text(id: Id, words: Str) -> Node { Node { id, role: :text, content: :shown(words) } }
 
+fn names_of(built: Tree) -> Names { Names(built.rows(), built.scene) }
+
 // Puts the nodes that have no parent in a window, and returns the name of the first.
 fn first_name(nodes: List<Node>) -> Name {
   top = nodes.map(node => node.id).filter(id => not nodes.any(node => node.children.has(id)))
   built = Tree(Snapshot { root: 0, nodes: nodes + [Node { id: 0, role: :window, children: top }] })
-  Names(built.rows()).name(nodes[0])
+  names_of(built).name(nodes[0])
 }
 
 test "label links come first, in their own order, even if they're hidden" {
@@ -74,7 +76,7 @@ test "withheld text names nothing where words wouldn't" {
 test "every name is the model's" (seed: u64) {
   for now in stories.captures(seed).flat_map(model.moments) {
     built = Tree(now)
-    names = Names(built.rows())
+    names = names_of(built)
     for node in now.nodes {
       expect names.name(node) == match model.name(now, node) {
         "" => Name.missing
@@ -89,8 +91,8 @@ test "whichever texts are withheld, a node that had a name still has one" (seed:
   for capture in stories.captures(seed) {
     withheld = model.moments(model.retyped(capture, stories.some_ids(seed), :withheld))
     for moment, now in model.moments(capture) {
-      before = Names(Tree(now).rows())
-      after = Names(Tree(withheld[moment]).rows())
+      before = names_of(Tree(now))
+      after = names_of(Tree(withheld[moment]))
       for i, node in now.nodes {
         expect before.name(node) == :missing or after.name(withheld[moment].nodes[i]) != :missing
       }

@@ -10,7 +10,7 @@ data Context { is_hidden: Bool = false, is_read_whole: Bool = false }
 // container is read part by part. Inside any other node, the reader stops just for controls.
 pub fn each_stop<E>(tree: Tree, visit: fn(Node, Name) fails E) {
   rows = tree.rows()
-  names = Names(rows)
+  names = Names(rows, tree.scene)
   var contexts = List<Context>()
   for row in rows {
     node = row.node
