@@ -10,7 +10,7 @@ import unicode
 import ./capture { Id, Node }
 import ./rules { has_inner_text, has_name, has_own_text, is_field }
 import ./scene { Scene }
-import ./tree { Row, are_rows_of, has_row, is_open }
+import ./tree { Row, are_rows_of, has_row, is_inside, row_is_placed }
 
 // `unknown` is for a name that has no words, but would draw on a text that was withheld.
 pub type Name = spoken(Text) | unknown | missing

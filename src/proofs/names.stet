@@ -1,30 +1,6 @@
 // Why a node's span has some text just if the node has inner text.
 part of names
 
-proof fn row_is_placed(scene: Scene, rows: [Row], i: Int) {
-  require scene.is_tree(), are_rows_of(rows, scene), 0 <= i < rows.size
-  claim scene.nodes.get(rows[i].node.id) == rows[i].node
-  claim if rows[i].parent is some(parent) {
-    0 <= parent < i
-      and scene.nodes.get(rows[parent].node.id) == rows[parent].node
-      and scene.step_up(rows[i].node.id) == rows[parent].node.id
-      and is_inside(rows, parent, i)
-  } else {
-    scene.step_up(rows[i].node.id) is none
-  }
-
-  prove rows[i].follows(scene, rows[..i])
-
-  if rows[i].parent is some(parent) { prove rows[parent].follows(scene, rows[..parent]) }
-}
-
-// The rows after `top`, and before `end`, are all inside it.
-spec fn is_inside(rows: [Row], top: Int, end: Int) -> Bool {
-  every i, row in rows {
-    if top < i < end { row.parent is some(parent) and parent >= top }
-  }
-}
-
 spec fn row_has_text(scene: Scene, rows: [Row], i: Int) -> Bool {
   rows.get(i) is some(row) and has_inner_text(scene, row.node.id)
 }

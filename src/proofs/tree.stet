@@ -1,4 +1,4 @@
-// Why the walk in `Tree.rows` meets each node once.
+// Why the walk in `Tree.rows` meets each node once, and what follows from that.
 part of tree
 
 // `pending` has the nodes that have no row yet, but whose parents do. The latest parent's are last.
@@ -106,4 +106,30 @@ proof fn walk_reaches(scene: Scene, rows: [Row], id: Id) {
 
   scene.depth_follows_parent(id)
   if scene.parent(id) is some(parent) { walk_reaches(scene, rows, parent) }
+}
+
+// ## What the users of rows rely on
+
+pub proof fn row_is_placed(scene: Scene, rows: [Row], i: Int) {
+  require scene.is_tree(), are_rows_of(rows, scene), 0 <= i < rows.size
+  claim scene.nodes.get(rows[i].node.id) == rows[i].node
+  claim if rows[i].parent is some(parent) {
+    0 <= parent < i
+      and scene.nodes.get(rows[parent].node.id) == rows[parent].node
+      and scene.step_up(rows[i].node.id) == rows[parent].node.id
+      and is_inside(rows, parent, i)
+  } else {
+    scene.step_up(rows[i].node.id) is none
+  }
+
+  prove rows[i].follows(scene, rows[..i])
+
+  if rows[i].parent is some(parent) { prove rows[parent].follows(scene, rows[..parent]) }
+}
+
+// The rows after `top`, and before `end`, are all inside it.
+pub spec fn is_inside(rows: [Row], top: Int, end: Int) -> Bool {
+  every i, row in rows {
+    if top < i < end { row.parent is some(parent) and parent >= top }
+  }
 }
