@@ -1,8 +1,10 @@
 // Takes the passwords out of a capture as it's read, so that no later code has one to show.
-part proofs/passwords
+part proofs/passwords, proofs/retyping
 
+import ./audit { Fault }
 import ./capture { Capture, Change, Content, Id, Node, Role, Snapshot, targets }
 import ./capture_file
+import ./rules { has_fault }
 import ./scene { Scene, is_valid, touches }
 import ./tree { Tree }
 
@@ -37,6 +39,9 @@ pub fn decode_without_passwords(file: [u8]) -> Capture {
     }
   }
 
+  // That changes no batch's verdict, and no moment gains a fault by it.
+  claim if succeeds { adds_no_fault(capture_file.decode(file), result) }
+
   // No capture is refused unless it's damaged, or its snapshot is invalid.
   claim if capture_file.decode(file) returns read { succeeds == is_valid(read.snapshot) }
 
@@ -47,7 +52,21 @@ pub fn decode_without_passwords(file: [u8]) -> Capture {
     all_inside_is_secret(capture, id)
   }
 
-  without_text_of(capture, secret_ids(capture))
+  safe = without_text_of(capture, secret_ids(capture))
+  proof redacting_adds_no_fault(capture, safe)
+  safe
+}
+
+spec fn adds_no_fault(before: Capture, after: Capture) -> Bool {
+  (every i, batch in before.batches {
+    after.batches.get(i) is some(twin)
+      and Scene.at(after, i).accepts(twin) == Scene.at(before, i).accepts(batch)
+  })
+    and every moment in 0..=before.batches.size {
+      every fault: Fault {
+        if has_fault(Scene.at(after, moment), fault) { has_fault(Scene.at(before, moment), fault) }
+      }
+    }
 }
 
 spec fn is_redacted(before: Capture, after: Capture) -> Bool {
@@ -76,6 +95,45 @@ spec fn redacted_node(capture: Capture, node: Node) -> Node {
 spec fn redacted(capture: Capture, id: Id, content: Content) -> Content {
   is_harmless = content == :shown("") and not is_ever_text_or_field(capture, id)
   if is_secret(capture, id) and not is_harmless { :withheld } else { content }
+}
+
+// Which texts may be changed, and to what.
+spec type Retyping = withholding | secrets_of(Capture)
+
+spec fn Retyping.allows(self, id: Id, before: Content, after: Content) -> Bool {
+  before == after or match self {
+    :withholding => after == :withheld
+    :secrets_of(capture) => is_secret(capture, id)
+      and (is_ever_text_or_field(capture, id) or (before != :shown("") and after != :shown("")))
+  }
+}
+
+// The two captures are the same, but for the texts that this allows to differ.
+spec fn Retyping.gives(self, before: Capture, after: Capture) -> Bool {
+  after.snapshot.root == before.snapshot.root
+    and after.snapshot.focus == before.snapshot.focus
+    and after.snapshot.nodes.size == before.snapshot.nodes.size
+    and (every i, node in before.snapshot.nodes { @gives_node(node, after.snapshot.nodes[i]) })
+    and after.batches.size == before.batches.size
+    and every i, batch in before.batches { @gives_batch(batch, after.batches[i]) }
+}
+
+spec fn Retyping.gives_batch(self, before: [Change], after: [Change]) -> Bool {
+  after.size == before.size and every i, change in before { @gives_change(change, after[i]) }
+}
+
+spec fn Retyping.gives_change(self, before: Change, after: Change) -> Bool {
+  match before {
+    :put(node) => after is :put(twin) and @gives_node(node, twin)
+    :set(id, :content(content)) =>
+      after is :set(target, :content(typed)) and target == id and @allows(id, content, typed)
+    else => after == before
+  }
+}
+
+spec fn Retyping.gives_node(self, before: Node, after: Node) -> Bool {
+  after == Node { ..before, content: after.content }
+    and @allows(before.id, before.content, after.content)
 }
 
 spec data Levels { count: Int }

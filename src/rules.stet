@@ -1,5 +1,7 @@
 // When a node has a name, and what counts as a fault, for claims to use. These look at one scene
 // afresh, and share nothing with the code but the splitting of a text into words.
+part proofs/rules
+
 import ./audit { Fault, Stranding }
 import ./capture { Capture, Id, Node, Role }
 import ./names { audible_words }
@@ -89,4 +91,14 @@ pub spec fn is_first_faulty(capture: Capture, moment: Int) -> Bool {
   0 <= moment <= capture.batches.size
     and is_faulty(Scene.at(capture, moment))
     and is_faultless_before(capture, moment)
+}
+
+// A saved snapshot is like its moment, and so it has the same faults.
+pub proof fn like_scenes_have_same_faults(saved: Scene, original: Scene) {
+  require original.is_tree(), saved.is_like(original)
+  claim every fault: Fault { has_fault(saved, fault) == has_fault(original, fault) }
+
+  saved.is_tree_like(original)
+  more_text_adds_no_fault(saved, original)
+  more_text_adds_no_fault(original, saved)
 }

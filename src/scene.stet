@@ -136,3 +136,23 @@ pub spec fn Scene.is_tree(self) -> Bool {
       }
     }
 }
+
+// ## Comparing scenes
+
+// They only differ in the order in which their nodes were added.
+pub spec fn Scene.is_like(self, other: Scene) -> Bool {
+  @root == other.root
+    and @focus == other.focus
+    and every id: Id { @nodes.get(id) == other.nodes.get(id) }
+}
+
+// Their texts may differ too.
+pub spec fn Scene.has_shape_of(self, other: Scene) -> Bool {
+  @root == other.root and @focus == other.focus and every id: Id {
+    if @nodes.get(id) is some(node) {
+      other.nodes.get(id) is some(twin) and twin == Node { ..node, content: twin.content }
+    } else {
+      not other.nodes.has(id)
+    }
+  }
+}

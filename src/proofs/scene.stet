@@ -94,16 +94,11 @@ pub proof fn Scene.stays_attached(self, before: Scene, id: Id) {
   if @depth(id) is none and before.parent(id) is some(parent) { @stays_attached(before, parent) }
 }
 
-pub spec fn Scene.is_like(self, other: Scene) -> Bool {
-  @root == other.root
-    and @focus == other.focus
-    and every id: Id { @nodes.get(id) == other.nodes.get(id) }
-}
-
-// The order in which the nodes were added doesn't matter.
+// Neither the texts nor the order in which the nodes were added makes a scene a tree.
 pub proof fn Scene.is_tree_like(self, other: Scene) {
-  require other.is_tree(), @is_like(other)
+  require other.is_tree(), @has_shape_of(other)
   claim @is_tree()
+  claim every id: Id { @parent(id) == other.parent(id) }
 
   prove every parent: Id {
     every child: Id { @lists(parent, child) == other.lists(parent, child) }

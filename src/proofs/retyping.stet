@@ -1,0 +1,129 @@
+// Why a capture replays in the same way, whatever its texts are.
+part of passwords
+
+spec fn Retyping.gives_scene(self, before: Scene, after: Scene) -> Bool {
+  after.root == before.root and after.focus == before.focus and every id: Id {
+    if before.nodes.get(id) is some(node) {
+      node.id == id and after.nodes.get(id) is some(twin) and @gives_node(node, twin)
+    } else {
+      not after.nodes.has(id)
+    }
+  }
+}
+
+proof fn Retyping.survives_change(self, before: Scene, after: Scene, change: Change, twin: Change) {
+  require @gives_scene(before, after), @gives_change(change, twin)
+  claim @gives_scene(before.after_one(change), after.after_one(twin)) by { cases change }
+}
+
+proof fn Retyping.survives_batch(
+  self,
+  before: Scene,
+  after: Scene,
+  batch: [Change],
+  twin: [Change],
+) {
+  require @gives_scene(before, after), @gives_batch(batch, twin)
+  decreases batch.size
+  claim @gives_scene(before.after(batch), after.after(twin))
+
+  if not batch.is_empty() {
+    last = batch.size - 1
+    @survives_batch(before, after, batch[..last], twin[..last])
+    @survives_change(
+      before.after(batch[..last]),
+      after.after(twin[..last]),
+      batch[last],
+      twin[last],
+    )
+  }
+}
+
+proof fn Retyping.keeps_shape(self, before: Scene, after: Scene) {
+  require @gives_scene(before, after)
+  claim after.has_shape_of(before) and after.is_tree() == before.is_tree()
+
+  if before.is_tree() { after.is_tree_like(before) }
+  if after.is_tree() { before.is_tree_like(after) }
+}
+
+proof fn Retyping.keeps_verdict(
+  self,
+  before: Scene,
+  after: Scene,
+  batch: [Change],
+  twin: [Change],
+) {
+  require @gives_scene(before, after), @gives_batch(batch, twin)
+  claim after.accepts(twin) == before.accepts(batch)
+
+  @survives_batch(before, after, batch, twin)
+  @keeps_shape(before.after(batch), after.after(twin))
+  prove every id: Id { scene.adds(twin, id) == scene.adds(batch, id) }
+  prove every id: Id { after.nodes.has(id) == before.nodes.has(id) }
+}
+
+proof fn Retyping.survives_replay(self, before: Capture, after: Capture, moment: Int) {
+  require @gives(before, after)
+  decreases max(moment, 0)
+  claim @gives_scene(Scene.at(before, moment), Scene.at(after, moment))
+
+  if before.batches.get(moment - 1) is some(batch) {
+    earlier = moment - 1
+    @survives_replay(before, after, earlier)
+    @survives_batch(
+      Scene.at(before, earlier),
+      Scene.at(after, earlier),
+      batch,
+      after.batches[earlier],
+    )
+    @keeps_verdict(
+      Scene.at(before, earlier),
+      Scene.at(after, earlier),
+      batch,
+      after.batches[earlier],
+    )
+  } else {
+    empty = Scene { root: before.snapshot.root, focus: before.snapshot.focus, nodes: SpecMap() }
+    @survives_batch(
+      empty,
+      empty,
+      before.snapshot.nodes.map(node => Change.put(node)),
+      after.snapshot.nodes.map(node => Change.put(node)),
+    )
+  }
+}
+
+proof fn is_always_tree(capture: Capture, moment: Int) {
+  require is_valid(capture.snapshot)
+  decreases max(moment, 0)
+  claim Scene.at(capture, moment).is_tree()
+
+  if moment > 0 { is_always_tree(capture, moment - 1) }
+}
+
+proof fn redacting_adds_no_fault(before: Capture, after: Capture) {
+  require is_valid(before.snapshot), is_redacted(before, after)
+  claim adds_no_fault(before, after)
+
+  retyping = Retyping.withholding
+  prove every i, batch in before.batches { retyping.gives_batch(batch, after.batches[i]) }
+  prove retyping.gives(before, after)
+  prove every i, batch in before.batches {
+    Scene.at(after, i).accepts(after.batches[i]) == Scene.at(before, i).accepts(batch)
+  } by {
+    retyping.survives_replay(before, after, i)
+    retyping.keeps_verdict(Scene.at(before, i), Scene.at(after, i), batch, after.batches[i])
+  }
+
+  prove every moment in 0..=before.batches.size {
+    every fault: Fault {
+      if has_fault(Scene.at(after, moment), fault) { has_fault(Scene.at(before, moment), fault) }
+    }
+  } by {
+    is_always_tree(before, moment)
+    retyping.survives_replay(before, after, moment)
+    retyping.keeps_shape(Scene.at(before, moment), Scene.at(after, moment))
+    rules.more_text_adds_no_fault(Scene.at(before, moment), Scene.at(after, moment))
+  }
+}
