@@ -57,6 +57,25 @@ pub fn decode_without_passwords(file: [u8]) -> Capture {
   safe
 }
 
+// If other passwords had been typed, even empty ones, the commands would get the very same capture.
+pub proof fn passwords_leave_no_trace(file: [u8], other_file: [u8]) {
+  require capture_file.decode(file) returns _, capture_file.decode(other_file) returns _
+  require Retyping.secrets_of(capture_file.decode(file))
+    .gives(capture_file.decode(file), capture_file.decode(other_file))
+  claim decode_without_passwords(other_file) succeeds == decode_without_passwords(file) succeeds
+  claim if decode_without_passwords(file) returns safe {
+    decode_without_passwords(other_file) == safe
+  }
+
+  capture = capture_file.decode(file)
+  other = capture_file.decode(other_file)
+  Retyping.secrets_of(capture).keeps_validity(capture, other)
+  if decode_without_passwords(file) returns safe
+      and decode_without_passwords(other_file) returns other_safe {
+    redacting_leaves_no_trace(capture, other, safe, other_safe)
+  }
+}
+
 spec fn adds_no_fault(before: Capture, after: Capture) -> Bool {
   (every i, batch in before.batches {
     after.batches.get(i) is some(twin)

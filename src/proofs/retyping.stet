@@ -127,3 +127,108 @@ proof fn redacting_adds_no_fault(before: Capture, after: Capture) {
     rules.more_text_adds_no_fault(Scene.at(before, moment), Scene.at(after, moment))
   }
 }
+
+// ## The same nodes are secret, whatever the texts are
+
+proof fn Retyping.keeps_validity(self, before: Capture, after: Capture) {
+  require @gives(before, after)
+  claim is_valid(after.snapshot) == is_valid(before.snapshot)
+
+  @survives_replay(before, after, 0)
+  @keeps_shape(Scene.at(before, 0), Scene.at(after, 0))
+  prove every i, node in before.snapshot.nodes { after.snapshot.nodes[i].id == node.id }
+}
+
+proof fn Retyping.keeps_roles(self, before: Capture, after: Capture, id: Id, role: Role) {
+  require @gives(before, after)
+  claim ever_has_role(after, id, role) == ever_has_role(before, id, role)
+
+  prove every i, batch in before.batches {
+    (any change in batch { gives_role(change, id, role) })
+      == any twin in after.batches[i] { gives_role(twin, id, role) }
+  } by {
+    prove every j, change in batch {
+      gives_role(after.batches[i][j], id, role) == gives_role(change, id, role)
+    }
+  }
+}
+
+proof fn Retyping.keeps_children(self, before: Capture, after: Capture, parent: Id, child: Id) {
+  require @gives(before, after)
+  claim ever_lists(after, parent, child) == ever_lists(before, parent, child)
+
+  prove every moment in 0..=before.batches.size {
+    Scene.at(after, moment).lists(parent, child) == Scene.at(before, moment).lists(parent, child)
+  } by {
+    @survives_replay(before, after, moment)
+  }
+}
+
+proof fn Retyping.keeps_levels(self, before: Capture, after: Capture, levels: Int) {
+  require @gives(before, after)
+  decreases max(levels, 0)
+  claim every id: Id {
+    is_below_field(after, id, levels) == is_below_field(before, id, levels)
+  } by {
+    @keeps_roles(before, after, id, :password_field)
+    prove every parent: Id {
+      ever_lists(after, parent, id) == ever_lists(before, parent, id)
+    } by {
+      @keeps_children(before, after, parent, id)
+    }
+
+    if levels > 0 { @keeps_levels(before, after, levels - 1) }
+  }
+}
+
+proof fn Retyping.keeps_secrets(self, before: Capture, after: Capture, id: Id) {
+  require @gives(before, after)
+  claim is_secret(after, id) == is_secret(before, id)
+  claim is_ever_text_or_field(after, id) == is_ever_text_or_field(before, id)
+
+  prove every levels: Levels {
+    is_below_field(after, id, levels.count) == is_below_field(before, id, levels.count)
+  } by {
+    @keeps_levels(before, after, levels.count)
+  }
+
+  prove every role: Role {
+    ever_has_role(after, id, role) == ever_has_role(before, id, role)
+  } by {
+    @keeps_roles(before, after, id, role)
+  }
+}
+
+proof fn redacted_is_same(capture: Capture, other: Capture, change: Change, twin: Change) {
+  require Retyping.secrets_of(capture).gives(capture, other),
+    Retyping.secrets_of(capture).gives_change(change, twin)
+  claim redacted_change(other, twin) == redacted_change(capture, change)
+
+  if change.target() is some(id) {
+    Retyping.secrets_of(capture).keeps_secrets(capture, other, id)
+  }
+}
+
+proof fn redacting_leaves_no_trace(
+  capture: Capture,
+  other: Capture,
+  safe: Capture,
+  other_safe: Capture,
+) {
+  require Retyping.secrets_of(capture).gives(capture, other),
+    is_redacted(capture, safe),
+    is_redacted(other, other_safe)
+  claim other_safe == safe
+
+  prove every i, node in capture.snapshot.nodes {
+    other_safe.snapshot.nodes[i] == safe.snapshot.nodes[i]
+  } by {
+    redacted_is_same(capture, other, :put(node), :put(other.snapshot.nodes[i]))
+  }
+
+  prove every i, batch in capture.batches { other_safe.batches[i] == safe.batches[i] } by {
+    prove every j, change in batch { other_safe.batches[i][j] == safe.batches[i][j] } by {
+      redacted_is_same(capture, other, change, other.batches[i][j])
+    }
+  }
+}
