@@ -115,6 +115,7 @@ pub fn first_faulty_moment(capture: Capture) -> Size? {
     }
   }
 
+  claim never panics
   claim terminates
 
   var audit = Audit(Tree(capture.snapshot))

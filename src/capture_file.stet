@@ -23,6 +23,10 @@ pub table Damage | message: Str {
 pub data DamagedRecord { moment: Int, offset: Int, damage: Damage }
 
 pub fn decode(file: [u8]) -> Capture fails HeaderError | DamagedRecord {
+  // Whatever the bytes are, they're read or refused.
+  claim never panics
+  claim terminates
+
   if not file.starts_with(magic) { fail HeaderError.not_a_capture }
   if file.get(magic.size) != version { fail HeaderError.unknown_version }
 

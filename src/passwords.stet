@@ -44,6 +44,8 @@ pub fn decode_without_passwords(file: [u8]) -> Capture {
 
   // No capture is refused unless it's damaged, or its snapshot is invalid.
   claim if capture_file.decode(file) returns read { succeeds == is_valid(read.snapshot) }
+  claim never panics
+  claim terminates
 
   capture = capture_file.decode(file)
   prove every id: Id {

@@ -107,6 +107,7 @@ pub fn Tree.apply(edit self, batch: [Change]) fails Rejection {
 
   // An accepted one has the effect of all its changes, in order, and no other.
   claim if succeeds { identical(@scene, (old @scene).after(batch)) }
+  claim never panics
   claim terminates
 
   var draft = Draft { focus: @focus, scene: @scene }
@@ -138,6 +139,7 @@ pub fn replay(capture: Capture, moment: Size) -> Replay {
   require moment <= capture.batches.size
   claim succeeds == is_valid(capture.snapshot)
   claim if succeeds { identical(result.tree.scene, Scene.at(capture, moment)) }
+  claim never panics
   claim terminates
 
   var tree = Tree(capture.snapshot), rejected_batches = 0
@@ -235,6 +237,7 @@ pub fn Tree.rows(self) -> List<Row> {
 pub fn Tree.snapshot(self) -> Snapshot {
   // The snapshot can be replayed by itself, and gives the same root, focus and nodes.
   claim is_valid(result) and Scene.of(result).is_like(@scene)
+  claim never panics
   claim terminates
 
   rows = @rows()
