@@ -35,10 +35,10 @@ pub fn Names.new(rows: [Row], scene: ProofOnly<Scene>) -> Names {
 
   var passages = List<Text>(), spans = List<Span>()
   for position, row in rows {
+    // So far each span has just its node's own words, in the passage of the node that it lends to.
     invariant spans.size == position and are_laid_out(scene, rows, spans, passages)
 
     spec before = passages
-    proof row_is_placed(scene, rows, position)
     var passage = passages.size
     if row.parent is some(parent) and lends_text(row.node, rows[parent].node) {
       passage = spans[parent].passage
@@ -58,11 +58,10 @@ pub fn Names.new(rows: [Row], scene: ProofOnly<Scene>) -> Names {
   spec own = spans
   proof stretching_starts(scene, rows, spans, passages)
   for position, row in reverse rows {
+    // The rows from `position` on have passed their text up.
     invariant are_stretched(scene, rows, own, spans, position)
 
     spec before = spans
-    proof row_is_placed(scene, rows, position)
-    prove are_linked(scene, rows, own) and is_linked(scene, rows, own, position)
     if row.parent is some(parent) and spans[parent].passage == spans[position].passage {
       spans[parent].end = max(spans[parent].end, spans[position].end)
       if spans[position].has_withheld { spans[parent].has_withheld = true }
@@ -74,8 +73,6 @@ pub fn Names.new(rows: [Row], scene: ProofOnly<Scene>) -> Names {
   prove every i, span in spans { span.has_text() == has_inner_text(scene, rows[i].node.id) } by {
     span_is_complete(scene, rows, own, spans, 0, i)
   }
-
-  prove every i, row in rows { scene.nodes.has(row.node.id) } by { row_is_placed(scene, rows, i) }
 
   var by_id = Map<Id, Span>()
   for position, row in rows {

@@ -48,10 +48,6 @@ pub fn each_stop<E>(tree: Tree, visit: fn(Node, Name) fails E) {
     name = names.name(node)
     if node.role.is_control() or name != :missing { stop_at(node, name, visit) }
   }
-
-  prove every i, row in rows { tree.nodes.get(row.node.id) == row.node } by {
-    row_is_placed(tree.scene, rows, i)
-  }
 }
 
 spec fn is_visible_control(tree: Tree, id: Id) -> Bool {

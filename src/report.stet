@@ -76,11 +76,10 @@ pub fn history<E>(capture: Capture, print: fn(Str) fails E) -> Bool {
 
     moment = index + 1
 
-    // These two steps make the proof much quicker.
+    // This step makes the proof much quicker.
     prove is_faultless_before(capture, moment + 1)
       == (is_faultless_before(capture, moment) and not is_faulty(Scene.at(capture, moment)))
-    prove accepts_first(capture, moment)
-      == (accepts_first(capture, index) and audit.tree.scene.accepts(batch))
+
     findings = audit.apply(batch) catch reason {
       print("moment {moment}: batch rejected: {reason.message()}")
       rejected_count += 1

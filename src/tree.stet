@@ -143,9 +143,7 @@ pub fn replay(capture: Capture, moment: Size) -> Replay {
   claim terminates
 
   var tree = Tree(capture.snapshot), rejected_batches = 0
-  for done, batch in capture.batches[..moment] {
-    invariant identical(tree.scene, Scene.at(capture, done))
-
+  for batch in capture.batches[..moment] {
     tree.apply(batch) catch _ { rejected_batches += 1 }
   }
 
@@ -208,7 +206,6 @@ pub fn Tree.rows(self) -> List<Row> {
   claim terminates
 
   proof @scene.depth_follows_parent(@root)
-  prove @nodes.get(@root) == @scene.nodes.get(@root) and @nodes.has(@root)
   var rows = List<Row>(), pending: List<Row> = [Row { node: @node(@root), depth: 0, parent: none }]
   for position in 0..@nodes.size {
     invariant rows.size == position and is_partial_walk(@scene, rows, pending)
@@ -221,7 +218,6 @@ pub fn Tree.rows(self) -> List<Row> {
     for done, child in reverse row.node.children {
       invariant are_pushed(@scene, pending, others, row, position, done)
 
-      prove @scene.lists(row.node.id, child)
       proof @scene.child_is_deeper(row.node.id, child)
       pending.push(Row { node: @node(child), depth: row.depth + 1, parent: position })
     }
@@ -243,14 +239,9 @@ pub fn Tree.snapshot(self) -> Snapshot {
   rows = @rows()
   snapshot = Snapshot { root: @root, focus: @focus, nodes: rows.map(row => copy row.node) }
   proof {
-    prove every i, row in rows { @scene.nodes.get(row.node.id) == row.node } by {
-      prove row.follows(@scene, rows[..i])
-    }
+    prove every i, row in rows { @scene.nodes.get(row.node.id) == row.node }
 
     Scene { root: @root, focus: @focus, nodes: SpecMap() }.after_puts(snapshot.nodes)
-    prove every id: Id {
-      has_row(rows, id) == any node in snapshot.nodes { node.id == id }
-    }
 
     Scene.of(snapshot).is_tree_like(@scene)
   }

@@ -150,20 +150,6 @@ proof fn chain_goes_after(scene: Scene, earlier: [Id], chain: [Id]) {
   }
 
   claim is_top_down(scene, earlier + chain.reversed())
-
-  order = earlier + chain.reversed()
-  prove every i, id in order {
-    if scene.parent(id) is some(parent) { order[..i].has(parent) }
-  } by {
-    if i < earlier.size {
-      prove order[..i] == earlier[..i]
-    } else {
-      at = chain.size - 1 - (i - earlier.size)
-      prove id == chain[at]
-      if at + 1 < chain.size { prove order[..i][i - 1] == chain[at + 1] }
-      prove order[..i] == earlier + chain.reversed()[..i - earlier.size]
-    }
-  }
 }
 
 spec fn subtree_size(scene: Scene, id: Id) -> Int {
@@ -194,8 +180,6 @@ proof fn subtree_adds_up(scene: Scene, id: Id, node: Node) {
   } by {
     scene.child_is_deeper(id, child)
   }
-
-  prove subtree_size(scene, id) == 1 + node.children.sum(child => size_within(scene, child, levels))
 }
 
 // ## A batch only unsettles what's beside it
@@ -262,8 +246,6 @@ proof fn hidden_is_right(hidden: Set<Id>, scene: Scene, id: Id) {
   decreases scene.depth(id) else 0
   claim hidden.has(id) == is_hidden(scene, id)
 
-  prove hidden_fits(hidden, scene, id) and scene.step_up(id) == scene.parent(id)
-
   if scene.step_up(id) is some(parent) { hidden_is_right(hidden, scene, parent) }
 }
 
@@ -272,8 +254,6 @@ proof fn text_is_right(with_text: Set<Id>, scene: Scene, id: Id) {
   decreases scene.nodes.size() - (scene.depth(id) else 0)
   claim with_text.has(id) == has_inner_text(scene, id)
 
-  prove text_fits(with_text, scene, id)
-  prove every child: Id { (scene.step_up(child) == id) == scene.lists(id, child) }
   prove every child: Id {
     if scene.step_up(child) == id { with_text.has(child) == has_inner_text(scene, child) }
   } by {
@@ -291,9 +271,5 @@ proof fn Memory.knows_the_faults(self, scene: Scene) {
 
   prove every id: Id { @with_text.has(id) == has_inner_text(scene, id) } by {
     text_is_right(@with_text, scene, id)
-  }
-
-  prove every id: Id {
-    @unnamed.get(id) == naming_verdict(@hidden, @with_text, scene, id)
   }
 }

@@ -19,8 +19,6 @@ proof fn text_is_lent(scene: Scene, rows: [Row], i: Int) {
   claim if borrower(rows, i) is some(parent) and row_has_text(scene, rows, i) {
     row_has_text(scene, rows, parent)
   }
-
-  row_is_placed(scene, rows, i)
 }
 
 proof fn text_is_borrowed(scene: Scene, rows: [Row], i: Int) {
@@ -30,13 +28,6 @@ proof fn text_is_borrowed(scene: Scene, rows: [Row], i: Int) {
     row_has_text(scene, rows, i)
   require not has_own_text(rows[i].node)
   claim any j in i + 1..rows.size { borrower(rows, j) == i and row_has_text(scene, rows, j) }
-
-  row_is_placed(scene, rows, i)
-  prove any j in 0..rows.size {
-    scene.step_up(rows[j].node.id) == rows[i].node.id
-      and not rules.is_marked_hidden(scene, rows[j].node.id)
-      and row_has_text(scene, rows, j)
-  }
 
   prove every j in 0..rows.size {
     if scene.step_up(rows[j].node.id) == rows[i].node.id
@@ -94,9 +85,6 @@ proof fn text_is_passed_up(scene: Scene, rows: [Row], spans: [Span], top: Int, i
   decreases i
   claim row_has_text(scene, rows, top)
 
-  row_is_placed(scene, rows, i)
-  text_is_lent(scene, rows, i)
-  prove is_linked(scene, rows, spans, i)
   if i > top and borrower(rows, i) is some(parent) {
     text_is_passed_up(scene, rows, spans, top, parent)
   }
@@ -129,22 +117,9 @@ proof fn layout_goes_on(
   next = spans + [span]
   row_is_placed(scene, rows, last)
   text_is_lent(scene, rows, last)
-  prove every i, earlier in spans { 0 <= earlier.passage < before.size } by {
-    prove is_growing(scene, rows, spans, before, i)
-  }
 
-  if borrower(rows, last) is some(parent) { prove is_growing(scene, rows, spans, before, parent) }
-  prove is_linked(scene, rows, next, last)
-  prove every i in 0..last { is_linked(scene, rows, next, i) } by {
-    prove is_linked(scene, rows, spans, i)
-  }
-
-  prove are_linked(scene, rows, next)
-  prove is_growing(scene, rows, next, after, last)
   prove every i in 0..last { is_growing(scene, rows, next, after, i) } by {
-    prove is_growing(scene, rows, spans, before, i)
     if is_inside(rows, i, last + 1) {
-      prove is_inside(rows, i, last)
       if spans[i].passage == span.passage and span.start < span.end {
         text_is_passed_up(scene, rows, next, i, last)
       }
@@ -188,11 +163,6 @@ proof fn stretching_starts(scene: Scene, rows: [Row], spans: [Span], passages: [
     spans.size == rows.size,
     are_laid_out(scene, rows, spans, passages)
   claim are_stretched(scene, rows, spans, spans, rows.size)
-
-  prove every i in 0..rows.size { is_stretched(scene, rows, spans, spans, rows.size, i) } by {
-    text_is_lent(scene, rows, i)
-    prove is_linked(scene, rows, spans, i)
-  }
 }
 
 proof fn span_is_complete(
@@ -206,8 +176,6 @@ proof fn span_is_complete(
   require scene.is_tree(), are_rows_of(rows, scene), are_stretched(scene, rows, own, spans, done)
   require 0 <= i < rows.size, done <= i + 1
   claim spans[i].has_text() == row_has_text(scene, rows, i)
-
-  prove is_linked(scene, rows, own, i) and is_stretched(scene, rows, own, spans, done, i)
 
   if row_has_text(scene, rows, i) and not has_own_text(rows[i].node) {
     text_is_borrowed(scene, rows, i)
@@ -239,14 +207,6 @@ proof fn stretching_goes_on(
 
   claim are_stretched(scene, rows, own, after, at)
 
-  row_is_placed(scene, rows, at)
   text_is_lent(scene, rows, at)
   span_is_complete(scene, rows, own, before, at + 1, at)
-  prove is_linked(scene, rows, own, at) and is_stretched(scene, rows, own, before, at + 1, at)
-  prove every i in 0..rows.size { is_stretched(scene, rows, own, after, at, i) } by {
-    prove is_stretched(scene, rows, own, before, at + 1, i)
-    prove (rows[at].parent == i and before[i].passage == before[at].passage)
-      == (borrower(rows, at) == i)
-    cases borrower(rows, at) == i
-  }
 }

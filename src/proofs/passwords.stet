@@ -4,8 +4,6 @@ part of passwords
 proof fn field_is_secret(capture: Capture, id: Id) {
   require is_ever_password_field(capture, id)
   claim is_secret(capture, id)
-
-  secret_at(capture, id, Levels { count: 0 })
 }
 
 proof fn secret_at(capture: Capture, id: Id, levels: Levels) {
@@ -78,7 +76,6 @@ proof fn inside_is_secret(capture: Capture, moment: Int, id: Id) {
   scene = Scene.at(capture, moment)
   if has_role(scene, id, :password_field) {
     role_was_given(capture, moment, id, :password_field)
-    field_is_secret(capture, id)
   } else if scene.step_up(id) is some(parent) {
     inside_is_secret(capture, moment, parent)
     child_is_secret(capture, parent, id)

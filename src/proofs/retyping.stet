@@ -13,7 +13,7 @@ spec fn Retyping.gives_scene(self, before: Scene, after: Scene) -> Bool {
 
 proof fn Retyping.survives_change(self, before: Scene, after: Scene, change: Change, twin: Change) {
   require @gives_scene(before, after), @gives_change(change, twin)
-  claim @gives_scene(before.after_one(change), after.after_one(twin)) by { cases change }
+  claim @gives_scene(before.after_one(change), after.after_one(twin))
 }
 
 proof fn Retyping.survives_batch(
@@ -60,7 +60,6 @@ proof fn Retyping.keeps_verdict(
   @survives_batch(before, after, batch, twin)
   @keeps_shape(before.after(batch), after.after(twin))
   prove every id: Id { scene.adds(twin, id) == scene.adds(batch, id) }
-  prove every id: Id { after.nodes.has(id) == before.nodes.has(id) }
 }
 
 proof fn Retyping.survives_replay(self, before: Capture, after: Capture, moment: Int) {
@@ -71,12 +70,6 @@ proof fn Retyping.survives_replay(self, before: Capture, after: Capture, moment:
   if before.batches.get(moment - 1) is some(batch) {
     earlier = moment - 1
     @survives_replay(before, after, earlier)
-    @survives_batch(
-      Scene.at(before, earlier),
-      Scene.at(after, earlier),
-      batch,
-      after.batches[earlier],
-    )
     @keeps_verdict(
       Scene.at(before, earlier),
       Scene.at(after, earlier),
@@ -94,25 +87,15 @@ proof fn Retyping.survives_replay(self, before: Capture, after: Capture, moment:
   }
 }
 
-proof fn is_always_tree(capture: Capture, moment: Int) {
-  require is_valid(capture.snapshot)
-  decreases max(moment, 0)
-  claim Scene.at(capture, moment).is_tree()
-
-  if moment > 0 { is_always_tree(capture, moment - 1) }
-}
-
 proof fn redacting_adds_no_fault(before: Capture, after: Capture) {
   require is_valid(before.snapshot), is_redacted(before, after)
   claim adds_no_fault(before, after)
 
   retyping = Retyping.withholding
-  prove every i, batch in before.batches { retyping.gives_batch(batch, after.batches[i]) }
   prove retyping.gives(before, after)
   prove every i, batch in before.batches {
     Scene.at(after, i).accepts(after.batches[i]) == Scene.at(before, i).accepts(batch)
   } by {
-    retyping.survives_replay(before, after, i)
     retyping.keeps_verdict(Scene.at(before, i), Scene.at(after, i), batch, after.batches[i])
   }
 
@@ -121,9 +104,7 @@ proof fn redacting_adds_no_fault(before: Capture, after: Capture) {
       if has_fault(Scene.at(after, moment), fault) { has_fault(Scene.at(before, moment), fault) }
     }
   } by {
-    is_always_tree(before, moment)
     retyping.survives_replay(before, after, moment)
-    retyping.keeps_shape(Scene.at(before, moment), Scene.at(after, moment))
     rules.more_text_adds_no_fault(Scene.at(before, moment), Scene.at(after, moment))
   }
 }
@@ -136,21 +117,11 @@ proof fn Retyping.keeps_validity(self, before: Capture, after: Capture) {
 
   @survives_replay(before, after, 0)
   @keeps_shape(Scene.at(before, 0), Scene.at(after, 0))
-  prove every i, node in before.snapshot.nodes { after.snapshot.nodes[i].id == node.id }
 }
 
 proof fn Retyping.keeps_roles(self, before: Capture, after: Capture, id: Id, role: Role) {
   require @gives(before, after)
   claim ever_has_role(after, id, role) == ever_has_role(before, id, role)
-
-  prove every i, batch in before.batches {
-    (any change in batch { gives_role(change, id, role) })
-      == any twin in after.batches[i] { gives_role(twin, id, role) }
-  } by {
-    prove every j, change in batch {
-      gives_role(after.batches[i][j], id, role) == gives_role(change, id, role)
-    }
-  }
 }
 
 proof fn Retyping.keeps_children(self, before: Capture, after: Capture, parent: Id, child: Id) {
@@ -191,12 +162,6 @@ proof fn Retyping.keeps_secrets(self, before: Capture, after: Capture, id: Id) {
   } by {
     @keeps_levels(before, after, levels.count)
   }
-
-  prove every role: Role {
-    ever_has_role(after, id, role) == ever_has_role(before, id, role)
-  } by {
-    @keeps_roles(before, after, id, role)
-  }
 }
 
 proof fn redacted_is_same(capture: Capture, other: Capture, change: Change, twin: Change) {
@@ -224,11 +189,5 @@ proof fn redacting_leaves_no_trace(
     other_safe.snapshot.nodes[i] == safe.snapshot.nodes[i]
   } by {
     redacted_is_same(capture, other, :put(node), :put(other.snapshot.nodes[i]))
-  }
-
-  prove every i, batch in capture.batches { other_safe.batches[i] == safe.batches[i] } by {
-    prove every j, change in batch { other_safe.batches[i][j] == safe.batches[i][j] } by {
-      redacted_is_same(capture, other, change, other.batches[i][j])
-    }
   }
 }

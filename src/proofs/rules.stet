@@ -16,8 +16,6 @@ proof fn steps_are_same(before: Scene, after: Scene) {
   claim every id: Id { is_marked_hidden(after, id) == is_marked_hidden(before, id) }
 
   after.is_tree_like(before)
-  prove every id: Id { before.step_up(id) == before.parent(id) }
-  prove every id: Id { after.step_up(id) == after.parent(id) }
 }
 
 proof fn hidden_is_same(before: Scene, after: Scene, id: Id) {
@@ -58,10 +56,5 @@ pub proof fn more_text_adds_no_fault(before: Scene, after: Scene) {
     if has_inner_text(before, id) { has_inner_text(after, id) }
   } by {
     inner_text_is_kept(before, after, id)
-  }
-
-  prove every id: Id { stranding(after, id) == stranding(before, id) }
-  prove every id: Id {
-    if is_unnamed(after, id) { is_unnamed(before, id) }
   }
 }

@@ -25,10 +25,7 @@ proof fn Scene.way_up_is_counted(self, id: Id, limit: Int) {
   claim @steps_to_root(id, limit) == @way_up(id, limit).size
   claim every i, above in @way_up(id, limit) { @nodes.has(above) and @steps_to_root(above, i) == i }
 
-  if id != @root and @parent(id) is some(parent) {
-    @way_up_is_counted(parent, limit - 1)
-    @limit_is_ignored(parent, limit - 1, @way_up(parent, limit - 1).size)
-  }
+  if id != @root and @parent(id) is some(parent) { @way_up_is_counted(parent, limit - 1) }
 }
 
 // No way to the root has more steps than there are nodes.
@@ -57,9 +54,7 @@ pub proof fn Scene.depth_follows_parent(self, id: Id) {
   }
 
   size = @nodes.size()
-  unfold @depth(id)
   if id != @root and @parent(id) is some(parent) {
-    unfold @depth(parent)
     if @steps_to_root(parent, size) is not none {
       @steps_are_few(id, size + 1)
       @limit_is_ignored(id, size + 1, size)
@@ -90,7 +85,6 @@ pub proof fn Scene.stays_attached(self, before: Scene, id: Id) {
   claim @depth(id) is not none
 
   @depth_follows_parent(id)
-  before.depth_follows_parent(id)
   if @depth(id) is none and before.parent(id) is some(parent) { @stays_attached(before, parent) }
 }
 
@@ -100,11 +94,6 @@ pub proof fn Scene.is_tree_like(self, other: Scene) {
   claim @is_tree()
   claim every id: Id { @parent(id) == other.parent(id) }
 
-  prove every parent: Id {
-    every child: Id { @lists(parent, child) == other.lists(parent, child) }
-  }
-
-  prove every id: Id { @parent(id) == other.parent(id) }
   prove every id: Id {
     if @nodes.has(id) { @depth(id) is not none }
   } by {

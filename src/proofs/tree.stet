@@ -52,39 +52,13 @@ proof fn walk_goes_on(scene: Scene, rows: [Row], waiting: [Row], pending: [Row])
 
   kept = waiting.size - 1
   top = waiting[kept]
-  next = rows + [top]
-  children = top.node.children
-  prove top.follows(scene, rows) and not has_row(rows, top.node.id)
-  prove every i in 0..kept { pending[i] == waiting[i] }
   prove every i in kept..pending.size { scene.lists(top.node.id, pending[i].node.id) }
-  prove every id: Id {
-    has_row(next, id) == (has_row(rows, id) or id == top.node.id)
-  }
 
   prove every i, row in rows { not scene.lists(top.node.id, row.node.id) } by {
     prove row.follows(scene, rows[..i])
   }
 
   prove every row in waiting { not scene.lists(top.node.id, row.node.id) }
-  prove every i, row in next { row.follows(scene, next[..i]) } by { prove next[..i] == rows[..i] }
-  prove are_nested(next, scene)
-  prove pending.all_distinct(row => row.node.id)
-  prove every i in 0..kept { waiting[i].parent is not none }
-  prove every i in 0..kept {
-    pending[i].follows(scene, next) and not has_row(next, pending[i].node.id)
-  }
-
-  prove every i in kept..pending.size {
-    pending[i].follows(scene, next) and not has_row(next, pending[i].node.id)
-  }
-
-  prove every i, child in children { has_row(pending, child) } by {
-    prove pending[kept + children.size - 1 - i].node.id == child
-  }
-
-  prove every id: Id {
-    if has_row(waiting, id) { id == top.node.id or has_row(pending, id) }
-  }
 }
 
 // With nothing pending, every node has a row.
@@ -121,10 +95,6 @@ pub proof fn row_is_placed(scene: Scene, rows: [Row], i: Int) {
   } else {
     scene.step_up(rows[i].node.id) is none
   }
-
-  prove rows[i].follows(scene, rows[..i])
-
-  if rows[i].parent is some(parent) { prove rows[parent].follows(scene, rows[..parent]) }
 }
 
 // The rows after `top`, and before `end`, are all inside it.
