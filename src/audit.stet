@@ -46,6 +46,7 @@ spec fn Memory.has(self, fault: Fault) -> Bool {
 
 pub fn Audit.new(take tree: Tree) -> Audit {
   claim identical(result.tree, tree)
+  claim never panics
   claim terminates
 
   var memory = Memory {}
@@ -75,6 +76,7 @@ pub fn Audit.apply(edit self, batch: [Change]) -> Findings fails Rejection {
     result.began.is_empty() == not is_faulty(@tree.scene)
   }
 
+  claim never panics
   claim terminates
 
   @tree.apply(batch)
@@ -97,6 +99,7 @@ pub fn Audit.apply(edit self, batch: [Change]) -> Findings fails Rejection {
 pub fn Audit.faults(self) -> List<Fault> {
   claim every fault: Fault { result.has(fault) == has_fault(@tree.scene, fault) }
   claim result.is_empty() == not is_faulty(@tree.scene)
+  claim never panics
   claim terminates
 
   var faults = @memory.unnamed.keys().sorted().map(id => @memory.unnamed[id])
