@@ -66,24 +66,48 @@ and [examples/sign_in.py](examples/sign_in.py) made the example.
 [NOTES.md](NOTES.md) has the finer points.
 
 ## How it's checked
-Proved, for every input:
-- If any part of a capture calls a node a password field, none of that node's text is in the capture
-  that the commands are given. A node that's found inside such a field keeps only its empty texts,
-  and not even those if it's ever a `text` or a field. Finding those nodes is only tested.
-- An empty text is still empty in that capture, unless its node is ever a `text` or a field.
-- Replaying a rejected batch changes neither the tree nor its faults, though the roles that it gives
-  count in what's withheld. An accepted one has the effect of all its changes, in order, on the nodes
-  and the focus. Which batches to reject is only tested.
-- Working out a name, or whether a control has one, always ends, whatever the label links are. That
-  the walks up and down the tree during replay end is only tested.
-- The bytes of a snapshot read back as the same snapshot. That it's the right moment's is only tested.
-- `save` only writes after finding that its output isn't the capture.
+Claims are stated in terms that never run: [scene.stet](src/scene.stet) says what each moment is,
+[rules.stet](src/rules.stet) what a fault is, and [secrets.stet](src/secrets.stet) what's secret.
 
-Tested against a slow, plain model, on generated captures: what's withheld, rejections, names, the
-reading order, each moment's faults and the first faulty moment. Also tested: that no report or
-snapshot has a password, that what's read doesn't depend on whether a password field or a text node
-inside it is empty, that withholding text never takes a name away, that a saved snapshot gives its
-moment's reports, that damaged files are refused, and that a crash or a power loss during `save`
-leaves the old file or the new one.
+### Proved, for every input
+- **Batches.** A snapshot or a batch is rejected just if the rules above say so, and the tree is
+  always a tree. Replaying a rejected batch changes neither the tree nor its faults, though the roles
+  that it gives count in what's withheld. An accepted one has the effect of all its changes, in order.
+- **Passwords.** Exactly the texts that the rules above call secret are withheld, and nothing else in
+  the capture changes. So a node that's inside a password field at any moment keeps only its empty
+  texts, and not even those if it's ever a `text` or a field. Had those texts been different, the
+  commands would get the very same capture, within the limits on empty text that are given above.
+  Withholding them changes no batch's verdict, and gives no moment a new fault.
+- **Every command,** even one that's added later, can only read a file through the function that takes
+  the passwords out, and only `save` can write one. The build fails otherwise.
+- **Faults.** At each moment, `check` works from just the faults that the rules give, and finds each
+  one beginning and ending at the batch that causes it. It finds nothing just if no moment has a fault
+  and no batch is rejected, or with `--at`, if that moment has no fault.
+- **Names.** `read` stops at every visible control and at nothing that's hidden. The nodes that it
+  finds to have no name are just the controls that `check` calls unnamed.
+- **Saving.** Without `--at`, `save` picks the first faulty moment, and only says that there's none if
+  that's so. The snapshot is valid by itself, and has that moment's root, focus and nodes, and so its
+  faults. A snapshot's bytes read back as the same snapshot. `save` only writes after finding that its
+  output isn't the capture.
+- **No hangs.** Decoding, withholding, replay, the walk down a tree, finding faults and working out
+  names all end, whatever the file and its label links are. All but the last are also proved not to
+  panic. This sets no limit on time or memory.
+
+### Where the proofs stop
+- They start from the decoded capture. That the bytes are decoded as FORMAT.md says, and that damaged
+  files are refused with no text in the message, is only tested.
+- Which characters can be heard is decided by one function, which `read`, `check` and the claims
+  share. It's only tested, on a sample of spaces, invisible characters and letters.
+- They say whether a node has a name, but not which words. They don't cover the order of what's read
+  or reported, which nodes besides controls are read, or which reason a rejection gives.
+- They end at the values that are handed to the code that prints and writes. The wording, the exit
+  codes and getting a snapshot's bytes onto the disk are only tested.
+
+### Tested
+Against a slow, plain model, on generated captures that include invisible and non-ASCII text: what's
+withheld, rejections, names, the reading order, each moment's faults, and the bytes that `save` writes
+for the first faulty moment. Also tested: that no report, snapshot or refusal has a password, that
+withholding any texts never takes a name away, that a saved snapshot gives its moment's reports, and
+that a crash or a power loss during `save` leaves the old file or the new one.
 
 A capture with 300,000 nodes and 100,000 batches takes about half a second and 200 MB.
