@@ -48,6 +48,10 @@ batches = [[focus(row + 2), set_text(row + 2, f"hunter{row}")] for row in rows]
 batches.append([set_state(rows[-1], HIDDEN)])
 try_case("a long session", nodes, batches, stops=2 * SIZE - 1, faults=1, first_faulty=SIZE + 1)
 
+# The same form's title counts the seconds, and then the window gets the focus.
+batches = [[set_text(0, f"Form ({second})")] for second in range(SIZE)] + [[focus(0)]]
+try_case("a ticking title", nodes, batches, stops=2 * SIZE + 1, faults=1, first_faulty=SIZE + 1)
+
 # Each button is labeled by the next, and by the window around them all. Only one has any text.
 ring = range(1, SIZE + 1)
 nodes = [node(0, "window", children=ring)]
