@@ -158,17 +158,7 @@ fn children_ever(capture: Capture) -> Map<Id, Set<Id>> {
   }
 
   var tree = Tree(capture.snapshot), contents = Map<Id, Set<Id>>()
-  for id, node in tree.nodes {
-    invariant every parent: Id {
-      every child: Id {
-        is_noted(contents, parent, child)
-          == (tree.scene.lists(parent, child) and not _rest.has(parent))
-      }
-    }
-
-    note_children(edit contents, id, node.children)
-  }
-
+  note_parents(edit contents, tree, tree.parents.keys())
   for done, batch in capture.batches {
     invariant identical(tree.scene, Scene.at(capture, done))
     invariant every parent: Id {
@@ -177,7 +167,6 @@ fn children_ever(capture: Capture) -> Map<Id, Set<Id>> {
       }
     }
 
-    spec before = tree.scene
     prove every parent: Id {
       every child: Id {
         lists_by(capture, done + 1, parent, child)
@@ -186,20 +175,8 @@ fn children_ever(capture: Capture) -> Map<Id, Set<Id>> {
       }
     }
 
-    tree.apply(batch) catch _ { continue }
-    touched = targets(batch)
-    proof before.untouched_stay(batch)
-    for id in touched {
-      invariant every parent: Id {
-        every child: Id {
-          is_noted(contents, parent, child)
-            == (lists_by(capture, done, parent, child)
-              or (tree.scene.lists(parent, child) and not _rest.has(parent)))
-        }
-      }
-
-      if tree.nodes.get(id) is some(node) { note_children(edit contents, id, node.children) }
-    }
+    moved = tree.apply(batch) catch _ { continue }
+    note_parents(edit contents, tree, moved)
   }
 
   contents
@@ -209,15 +186,18 @@ spec fn is_noted(contents: Map<Id, Set<Id>>, parent: Id, child: Id) -> Bool {
   contents.get(parent) is some(children) and children.has(child)
 }
 
-fn note_children(edit contents: Map<Id, Set<Id>>, id: Id, children: [Id]) {
+fn note_parents(edit contents: Map<Id, Set<Id>>, tree: Tree, ids: [Id]) {
   claim every parent: Id {
     every child: Id {
       is_noted(contents, parent, child)
-        == (is_noted(old contents, parent, child) or (parent == id and children.has(child)))
+        == (is_noted(old contents, parent, child)
+          or (ids.has(child) and tree.scene.lists(parent, child)))
     }
   }
 
-  if not children.is_empty() { contents.get_or_insert(id, Set()).extend(children) }
+  for id in ids {
+    if tree.parents.get(id) is some(parent) { contents.get_or_insert(parent, Set()).add(id) }
+  }
 }
 
 // A capture can't say for sure which nodes echo what's typed, so this goes by their roles.

@@ -1,11 +1,12 @@
 // The tree at one moment, and how a batch changes it.
 //
-// A batch is worked out and judged in a draft beside the tree, which only changes once the draft
-// has passed. The work depends on what the batch touches, and not on the size of the tree.
+// The shape that a batch would give the tree is worked out and judged in a draft, and the tree only
+// changes once that has passed. The work depends on the size of the batch and the depth of what it
+// adds or moves, and not on how many nodes or children there are.
 part proofs/tree
 
 import ./capture { Capture, Change, Id, Node, Snapshot }
-import ./scene { Scene, adds, is_valid, touches }
+import ./scene { Scene, adds, is_valid }
 
 // Every node can be reached from the root in exactly one way. The focus and the label links may
 // name nodes that don't exist, since those are mistakes that this tool is meant to show.
@@ -98,7 +99,8 @@ fn Tree.bare(root: Id, focus: Id?) -> Tree {
   Tree { root, focus, nodes, scene: proof_only(scene) }
 }
 
-pub fn Tree.apply(edit self, batch: [Change]) fails Rejection {
+// Returns the nodes that were given a new parent.
+pub fn Tree.apply(edit self, batch: [Change]) -> ignorable List<Id> fails Rejection {
   // A batch is rejected just if it's invalid.
   claim succeeds == (old @scene).accepts(batch)
 
@@ -107,16 +109,21 @@ pub fn Tree.apply(edit self, batch: [Change]) fails Rejection {
 
   // An accepted one has the effect of all its changes, in order, and no other.
   claim if succeeds { identical(@scene, (old @scene).after(batch)) }
+  claim if succeeds {
+    every id: Id {
+      result.has(id) == (@scene.parent(id) is some(parent) and (old @scene).parent(id) != parent)
+    }
+  }
+
   claim never panics
   claim terminates
 
-  var draft = Draft { focus: @focus, scene: @scene }
+  var draft = Draft { scene: @scene }
   for done, change in batch {
     invariant draft.shows_scene(self) and identical(draft.scene, @scene.after(batch[..done]))
     invariant draft.parents.is_empty()
     invariant every id: Id {
-      draft.nodes.has(id)
-        == (adds(batch[..done], id) or (@nodes.has(id) and touches(batch[..done], id)))
+      @nodes.has(id) or draft.children.has(id) == adds(batch[..done], id)
     }
 
     draft.record(self, change)
@@ -126,10 +133,23 @@ pub fn Tree.apply(edit self, batch: [Change]) fails Rejection {
   draft.link_children(self)
   draft.check_attached(self)
 
-  @focus = draft.focus
-  commit(edit @nodes, draft.nodes)
-  commit(edit @parents, draft.parents)
+  moved = draft.commit_parents(edit @parents)
+  for done, change in batch {
+    invariant @focus == (old @scene).after(batch[..done]).focus
+    invariant every id: Id {
+      @nodes.get(id) == (old @scene).after(batch[..done]).nodes.get(id)
+    }
+
+    match change {
+      :put(node) => @nodes[node.id] = node
+      :remove(id) => _ = @nodes.swap_remove(id)
+      :set(id, property) => if edit @nodes.get(id) is some(node) { node.set(property) }
+      :focus(focus) => @focus = focus
+    }
+  }
+
   @scene = draft.scene
+  moved
 }
 
 pub data Replay { tree: Tree, rejected_batches: Int }
@@ -144,7 +164,7 @@ pub fn replay(capture: Capture, moment: Size) -> Replay {
 
   var tree = Tree(capture.snapshot), rejected_batches = 0
   for batch in capture.batches[..moment] {
-    tree.apply(batch) catch _ { rejected_batches += 1 }
+    _ = tree.apply(batch) catch _ { rejected_batches += 1 }
   }
 
   Replay { tree, rejected_batches }
@@ -251,42 +271,38 @@ pub fn Tree.snapshot(self) -> Snapshot {
 
 // ## Drafts
 
-// How a batch would change a tree. An entry of none takes away the tree's entry.
+// How a batch would change a tree's shape.
 type Draft {
-  focus: Id?,
-  nodes: Map<Id, Node?> = Map(),
-  parents: Map<Id, Id?> = Map(),
+  children: Map<Id, List<Id>?> = Map(),  // the lists that it gives, or none for a node it removes
+  parents: Map<Id, Id> = Map(),          // the parent of each child in those lists
   scene: ProofOnly<Scene>,
 }
 
-// The draft's scene is the tree's, with the draft's entries laid over it.
+// The draft's scene has the tree's shape, with the draft's lists laid over it.
 spec fn Draft.shows_scene(self, tree: Tree) -> Bool {
-  @scene.root == tree.root
-    and @scene.focus == @focus
-    and (every id: Id { @scene.nodes.get(id) == edited(tree.nodes, @nodes, id) })
-    and every id: Id {
-      if @scene.nodes.get(id) is some(node) { node.id == id }
+  @scene.root == tree.root and every id: Id {
+    if @scene.nodes.get(id) is some(node) {
+      node.id == id
+        and if @children.get(id) is some(entry) {
+          entry == node.children
+        } else {
+          tree.nodes.get(id) is some(before) and before.children == node.children
+        }
+    } else {
+      not @has(tree, id)
     }
-}
-
-spec fn edited<T: Copy>(entries: Map<Id, T>, edits: Map<Id, T?>, id: Id) -> T? {
-  if edits.get(id) is some(entry) { entry } else { entries.get(id) }
-}
-
-fn commit<T: Owned + Copy + Equal>(edit entries: Map<Id, T>, edits: Map<Id, T?>) {
-  claim every id: Id { identical(entries.get(id), edited(old entries, edits, id)) }
-
-  for id, entry in edits {
-    if entry is some(value) { entries[id] = value } else { _ = entries.swap_remove(id) }
   }
 }
 
 fn Draft.has(self, tree: Tree, id: Id) -> Bool {
-  if @nodes.get(id) is some(entry) { entry is not none } else { tree.nodes.has(id) }
+  if @children.get(id) is some(entry) { entry is not none } else { tree.nodes.has(id) }
 }
 
+// A node keeps its old parent unless that's removed, or given a new list of children.
 fn Draft.parent(self, tree: Tree, id: Id) -> Id? {
-  if @parents.get(id) is some(entry) { entry } else { tree.parents.get(id) }
+  if @parents.get(id) is some(parent) { return parent }
+  parent = try tree.parents.get(id)
+  if @children.has(parent) { none } else { parent }
 }
 
 // This can't fail, since nothing is judged until the whole batch has been recorded.
@@ -295,42 +311,40 @@ fn Draft.record(edit self, tree: Tree, change: Change) {
   claim @shows_scene(tree) and identical(@scene, (old @scene).after_one(change))
   claim identical(@parents, old @parents)
   claim every id: Id {
-    @nodes.has(id)
-      == ((old @nodes).has(id)
-        or (change.target() == id and (change is :put(_) or tree.nodes.has(id))))
+    tree.nodes.has(id)
+      or @children.has(id) == ((old @children).has(id) or (change is :put(node) and node.id == id))
   }
 
   @scene = proof_only(@scene.after_one(change))
   match change {
-    :put(node) => @nodes[node.id] = node
-    :remove(id) => if @has(tree, id) { @nodes[id] = none }
-    :set(id, property) => {
-      if not @nodes.has(id) and tree.nodes.get(id) is some(node) { @nodes[id] = node }
-      if edit @nodes.get(id) is some(some(node)) { node.set(property) }
-    }
-    :focus(focus) => @focus = focus
+    :put(node) => @children[node.id] = node.children
+    :remove(id) if @has(tree, id) => @children[id] = none
+    :set(id, :children(children)) if @has(tree, id) => @children[id] = children
+    else => {}
   }
 }
 
 // A change has to name a node that was in the tree, or that some part of the batch adds.
 fn Draft.check_targets(self, tree: Tree, batch: [Change]) {
   for change in batch {
-    if change.target() is some(id) and not @nodes.has(id) { fail Rejection.unknown_node(id) }
+    if change.target() is some(id) and not tree.nodes.has(id) and not @children.has(id) {
+      fail Rejection.unknown_node(id)
+    }
   }
 
   if not @has(tree, tree.root) { fail Rejection.missing_root(tree.root) }
 }
 
-// The draft's parents are right, and no node that it changed has a child that it shouldn't.
+// The draft's parents are right, and none of its lists has a child that it shouldn't.
 spec fn Draft.is_linked(self, tree: Tree) -> Bool {
-  (every id: Id { edited(tree.parents, @parents, id) == @scene.parent(id) })
+  (every id: Id { @parent(tree, id) == @scene.parent(id) })
     and (every parent: Id {
       every child: Id {
         if @scene.lists(parent, child) { @scene.parent(child) == parent }
       }
     })
     and every id: Id {
-      if @nodes.has(id) { has_fit_children(@scene, id) }
+      if @children.has(id) { has_fit_children(@scene, id) }
     }
 }
 
@@ -343,80 +357,36 @@ spec fn are_fit_children(scene: Scene, children: [Id]) -> Bool {
     and every child in children { child != scene.root and scene.nodes.has(child) }
 }
 
-// Works out the new parents. The changed nodes first let go of all their old children, so that a
-// child can move from one to another in either order.
+// Works out the parents of the children in the draft's lists.
 fn Draft.link_children(edit self, tree: Tree) {
   proved require @shows_scene(tree), @parents.is_empty()
   claim identical(self, Draft { ..old self, parents: @parents })
   claim if succeeds { @is_linked(tree) } else { not @scene.is_tree() }
 
-  for id, _ in @nodes {
-    invariant every child: Id {
-      edited(tree.parents, @parents, child)
-        == if tree.parents.get(child) is some(parent)
-            and @nodes.has(parent)
-            and not _rest.has(parent) {
-              none
-            } else {
-              tree.parents.get(child)
-            }
-    }
-
-    before = tree.nodes.get(id) else continue
-    spec earlier = @parents
-    for done, child in before.children {
-      invariant every other: Id {
-        edited(tree.parents, @parents, other)
-          == if before.children[..done].has(other) {
-            none
-          } else {
-            edited(tree.parents, earlier, other)
-          }
-      }
-
-      @parents[child] = none
-    }
-
-    prove every child: Id {
-      before.children.has(child) == (tree.parents.get(child) == id)
-    } by {
-      prove tree.scene.lists(id, child) == before.children.has(child)
-    }
-  }
-
-  for parent, entry in @nodes {
+  for parent, entry in @children {
     invariant every above: Id {
       every child: Id {
-        (edited(tree.parents, @parents, child) == above)
-          == (@scene.lists(above, child) and not _rest.has(above))
+        (@parent(tree, child) == above) == (@scene.lists(above, child) and not _rest.has(above))
       }
     }
 
     invariant every id: Id {
-      if @nodes.has(id) and not _rest.has(id) { has_fit_children(@scene, id) }
+      if @children.has(id) and not _rest.has(id) { has_fit_children(@scene, id) }
     }
 
-    node = entry else continue
-    spec earlier = @parents
-    prove @scene.nodes.get(parent) == node
-    for done, child in node.children {
-      invariant are_fit_children(@scene, node.children[..done])
-      invariant every other in node.children[..done] {
-        edited(tree.parents, earlier, other) is none
-      }
-
+    children = entry else continue
+    spec earlier = self
+    for done, child in children {
+      invariant are_fit_children(@scene, children[..done])
+      invariant every other in children[..done] { earlier.parent(tree, other) is none }
       invariant every other: Id {
-        edited(tree.parents, @parents, other)
-          == if node.children[..done].has(other) {
-            parent
-          } else {
-            edited(tree.parents, earlier, other)
-          }
+        @parent(tree, other)
+          == if children[..done].has(other) { parent } else { earlier.parent(tree, other) }
       }
 
       prove @scene.lists(parent, child)
-      prove if node.children[..done].has(child) { not node.children.all_distinct(each => each) }
-      prove if edited(tree.parents, earlier, child) is some(other) {
+      prove if children[..done].has(child) { not children.all_distinct(each => each) }
+      prove if earlier.parent(tree, child) is some(other) {
         other != parent and @scene.lists(other, child)
       }
 
@@ -427,15 +397,9 @@ fn Draft.link_children(edit self, tree: Tree) {
     }
   }
 
-  spec linked = @parents
-  prove every id: Id { edited(tree.parents, linked, id) == @scene.parent(id) } by {
-    if edited(tree.parents, linked, id) is some(parent) { prove @scene.lists(parent, id) }
-    if @scene.parent(id) is some(parent) { prove edited(tree.parents, linked, id) == parent }
-  }
-
-  @parents.retain((child, parent) => parent != tree.parents.get(child))
-  prove every child: Id {
-    edited(tree.parents, @parents, child) == edited(tree.parents, linked, child)
+  prove every id: Id { @parent(tree, id) == @scene.parent(id) } by {
+    if @parent(tree, id) is some(parent) { prove @scene.lists(parent, id) }
+    if @scene.parent(id) is some(parent) { prove @parent(tree, id) == parent }
   }
 }
 
@@ -447,11 +411,11 @@ fn Draft.check_attached(self, tree: Tree) {
 
   proof @scene.depth_follows_parent(tree.root)
   var attached = Set.of([tree.root])
-  for id, entry in @nodes {
+  for id, entry in @children {
     invariant attached.has(tree.root)
       and every other in attached { @scene.depth(other) is not none }
     invariant every other: Id {
-      if @nodes.has(other) and not _rest.has(other) {
+      if @children.has(other) and not _rest.has(other) {
         if @scene.nodes.has(other) {
           tree.nodes.has(other) or @scene.depth(other) is not none
         } else {
@@ -467,16 +431,26 @@ fn Draft.check_attached(self, tree: Tree) {
     }
   }
 
-  for id, _ in @parents {
+  // However long an old list is, this stops at the first child that the batch doesn't mention.
+  for id, _ in @children {
     invariant attached.has(tree.root)
       and every other in attached { @scene.depth(other) is not none }
-    invariant every other: Id {
-      if @parents.has(other) and not _rest.has(other) and @scene.nodes.has(other) {
-        @scene.depth(other) is not none
+    invariant every child: Id {
+      if tree.parents.get(child) is some(parent) and not _rest.has(parent) {
+        @has_placed(parent, child)
       }
     }
 
-    if @has(tree, id) { @climb_to_root(tree, id, edit attached) }
+    before = tree.nodes.get(id) else continue
+    for done, child in before.children {
+      invariant attached.has(tree.root)
+        and every other in attached { @scene.depth(other) is not none }
+      invariant every other in before.children[..done] { @has_placed(id, other) }
+
+      if @has(tree, child) and @parent(tree, child) != id {
+        @climb_to_root(tree, child, edit attached)
+      }
+    }
   }
 
   prove every id: Id {
@@ -487,14 +461,23 @@ fn Draft.check_attached(self, tree: Tree) {
 
   prove every parent: Id {
     every child: Id {
-      if @scene.lists(parent, child) and not @nodes.has(parent) { tree.scene.lists(parent, child) }
+      if @scene.lists(parent, child) and not @children.has(parent) {
+        tree.scene.lists(parent, child)
+      }
     }
   }
 }
 
+// The child is gone, or still has this parent, or leads to the root by way of another.
+spec fn Draft.has_placed(self, old_parent: Id, child: Id) -> Bool {
+  not @scene.nodes.has(child)
+    or @scene.parent(child) == old_parent
+    or @scene.depth(child) is not none
+}
+
 // `attached` has the nodes that are known to lead to the root, so no path is climbed twice.
 fn Draft.climb_to_root(self, tree: Tree, start: Id, edit attached: Set<Id>) {
-  proved require every id: Id { edited(tree.parents, @parents, id) == @scene.parent(id) }
+  proved require every id: Id { @parent(tree, id) == @scene.parent(id) }
   proved require attached.has(@scene.root), every id in attached { @scene.depth(id) is not none }
   claim succeeds == (@scene.depth(start) is not none)
   claim attached.has(@scene.root), every id in attached { @scene.depth(id) is not none }
@@ -516,3 +499,33 @@ fn Draft.climb_to_root(self, tree: Tree, start: Id, edit attached: Set<Id>) {
 
   attached.add_all(path)
 }
+
+// Brings a tree's parents up to date, and returns the nodes that were given a new one.
+fn Draft.commit_parents(self, edit parents: Map<Id, Id>) -> List<Id> {
+  claim every id: Id {
+    parents.get(id) == if @removes(id) { none } else { @parents.get(id) else (old parents).get(id) }
+  }
+
+  claim every id: Id {
+    result.has(id) == (@parents.has(id) and @parents.get(id) != (old parents).get(id))
+  }
+
+  var moved = List<Id>()
+  for child, parent in @parents {
+    invariant every id: Id {
+      is_done = @parents.has(id) and not _rest.has(id)
+      parents.get(id) == (if is_done { @parents.get(id) } else { (old parents).get(id) })
+        and moved.has(id) == (is_done and @parents.get(id) != (old parents).get(id))
+    }
+
+    if parents.put(child, parent) != parent { moved.push(child) }
+  }
+
+  for id, entry in @children {
+    if entry is none { _ = parents.swap_remove(id) }
+  }
+
+  moved
+}
+
+spec fn Draft.removes(self, id: Id) -> Bool { @children.get(id) is some(none) }
