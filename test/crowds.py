@@ -32,7 +32,7 @@ def form(holder_role, members):
 
 
 # Each crowd has a snapshot's nodes, and any batches that come before the case's own.
-fields = form("list", [node(id, "text_field", labels=[PANEL]) for id in MEMBERS])
+fields = form("list", [node(id, "text_field") for id in MEMBERS])
 hidden_rows = form("link", [node(id, "text", "Row", state=HIDDEN) for id in MEMBERS])
 secret_rows = form("password_field", [node(id, "text", "*") for id in MEMBERS])
 label_users = form("list", [node(id, "button", "OK", labels=[LABEL]) for id in MEMBERS])
@@ -44,7 +44,7 @@ CROWDS = {
     "buttons that are gone": (label_users, [clearing]),
 }
 
-# Each case is a batch and the one that undoes it. None of them hides or shows the crowd.
+# Each case is a batch and the one that undoes it. None of them hides, shows or renames the crowd.
 CASES = {}
 for name, id in {"window": WINDOW, "holder": HOLDER, "last child": LAST, "label": LABEL}.items():
     CASES[f"the {name}'s text"] = [set_text(id, "")], [set_text(id, "Text")]
