@@ -6,7 +6,8 @@
 part proofs/audit
 
 import ./capture { Capture, Change, Id, Node, Role, targets }
-import ./names { is_caption_withheld, lends_text, own_words }
+import ./lenders { Lenders }
+import ./names { is_caption_withheld, own_words }
 import ./rules {
   has_fault, has_inner_text, has_own_text, is_faulty, is_field, is_hidden, is_marked_hidden,
 }
@@ -35,7 +36,8 @@ pub type Audit { pub readonly tree: Tree, memory: Memory }
 type Memory {
   hidden: Set<Id> = Set(),                // hidden themselves, or inside a node that is
   with_text: Set<Id> = Set(),             // the nodes whose inner text has words, or is withheld
-  label_users: Map<Id, Set<Id>> = Map(),  // the nodes that have ever linked to each label
+  lenders: Lenders = Lenders(),           // those of them that aren't hidden from their parents
+  label_users: Map<Id, Set<Id>> = Map(),  // the nodes that link to each label, and some that did
   unnamed: Map<Id, Fault> = Map(),
   stranded: Fault? = none,
 }
@@ -79,8 +81,9 @@ pub fn Audit.apply(edit self, batch: [Change]) -> Findings fails Rejection {
   claim never panics
   claim terminates
 
-  @tree.apply(batch)
-  touched = targets(batch)
+  moved = @tree.apply(batch)
+  var touched = targets(batch)
+  touched.extend(moved)
   proof {
     before.untouched_stay(batch)
     @memory.holds_elsewhere(before, @tree.scene, touched)
@@ -164,7 +167,7 @@ fn Memory.focus_fault(self, tree: Tree) -> Fault? {
 
 // ## Catching up with a batch
 
-// `touched` has the nodes that were added, altered or removed.
+// `touched` has the nodes that were added, altered, moved or removed.
 fn Memory.review(edit self, tree: Tree, touched: Set<Id>) -> Findings {
   proved require @is_current_except(tree.scene, touched)
   claim @is_current(tree.scene) and result.tell(old self, self)
@@ -178,9 +181,7 @@ fn Memory.review(edit self, tree: Tree, touched: Set<Id>) -> Findings {
     invariant identical(self, Memory { ..start, hidden: @hidden })
       and @trusts_others(tree.scene, suspects)
     invariant every other: Id {
-      hidden_fits(@hidden, tree.scene, other)
-        or is_due(order, done, touched, other)
-        or (tree.scene.parent(other) is some(parent) and is_due(order, done, touched, parent))
+      hidden_fits(@hidden, tree.scene, other) or is_due(order, done, touched, other)
     }
 
     if touched.has(id) { @spread_hidden(tree, id, edit suspects) }
@@ -190,11 +191,11 @@ fn Memory.review(edit self, tree: Tree, touched: Set<Id>) -> Findings {
   @judge(tree, suspects)
 }
 
-// Notes the touched nodes' label links, and forgets the nodes that are gone.
+// Notes the touched nodes' label links and what they lend, and forgets the nodes that are gone.
 fn Memory.take_stock(edit self, tree: Tree, touched: Set<Id>, edit suspects: Set<Id>) {
   proved require @is_current_except(tree.scene, touched), identical(suspects, touched)
   claim @has_same_faults(old self) and @trusts_others(tree.scene, suspects)
-  claim every id: Id { labels_are_noted(@label_users, tree.scene, id) }
+  claim @knows_links(tree.scene)
   claim every id: Id {
     is_gone = touched.has(id) and not tree.nodes.has(id)
     @hidden.has(id) == ((old @hidden).has(id) and not is_gone)
@@ -209,6 +210,10 @@ fn Memory.take_stock(edit self, tree: Tree, touched: Set<Id>, edit suspects: Set
     }
 
     invariant every other: Id {
+      _rest.has(other) or lender_fits(@lenders, @with_text, tree.scene, other)
+    }
+
+    invariant every other: Id {
       is_gone = touched.has(other) and not _rest.has(other) and not tree.nodes.has(other)
       @hidden.has(other) == ((old @hidden).has(other) and not is_gone)
         and @with_text.has(other) == ((old @with_text).has(other) and not is_gone)
@@ -220,7 +225,20 @@ fn Memory.take_stock(edit self, tree: Tree, touched: Set<Id>, edit suspects: Set
       _ = set_member(edit @hidden, id, false)
       _ = @set_has_text(tree, id, false, edit suspects)
     }
+
+    @note_lender(tree, id)
   }
+}
+
+fn Memory.note_lender(edit self, tree: Tree, id: Id) {
+  claim identical(self, Memory { ..old self, lenders: @lenders })
+  claim lender_fits(@lenders, @with_text, tree.scene, id)
+  claim every other: Id {
+    other == id or @lenders.parents.get(other) == (old @lenders).parents.get(other)
+  }
+
+  lends = @with_text.has(id) and tree.nodes.get(id) is some(node) and not node.state.is_hidden
+  @lenders.set(id, if lends { tree.parents.get(id) } else { none })
 }
 
 fn note_labels(edit label_users: Map<Id, Set<Id>>, node: Node) {
@@ -276,14 +294,13 @@ fn with_ancestors(tree: Tree, ids: Set<Id>) -> List<Id> {
   order
 }
 
-// Updates `hidden` from `top` downward, as far as it changes. Its children are always checked,
-// since they may have just moved there.
+// Updates `hidden` from `top` downward, as far as it changes.
 fn Memory.spread_hidden(edit self, tree: Tree, top: Id, edit suspects: Set<Id>) {
   proved require tree.nodes.has(top), @trusts_others(tree.scene, suspects)
   claim identical(self, Memory { ..old self, hidden: @hidden })
     and @trusts_others(tree.scene, suspects)
   claim every id: Id {
-    if hidden_fits(old @hidden, tree.scene, id) or id == top or tree.scene.parent(id) == top {
+    if hidden_fits(old @hidden, tree.scene, id) or id == top {
       hidden_fits(@hidden, tree.scene, id)
     }
   }
@@ -296,12 +313,8 @@ fn Memory.spread_hidden(edit self, tree: Tree, top: Id, edit suspects: Set<Id>) 
       and @trusts_others(tree.scene, suspects)
     invariant every other in pending { tree.nodes.has(other) }
     invariant every other: Id {
-      if hidden_fits(old @hidden, tree.scene, other)
-          or other == top
-          or tree.scene.parent(other) == top {
-        hidden_fits(@hidden, tree.scene, other)
-          or pending.has(other)
-          or (tree.scene.parent(other) == top and pending.has(top))
+      if hidden_fits(old @hidden, tree.scene, other) or other == top {
+        hidden_fits(@hidden, tree.scene, other) or pending.has(other)
       }
     }
 
@@ -315,9 +328,10 @@ fn Memory.spread_hidden(edit self, tree: Tree, top: Id, edit suspects: Set<Id>) 
 
     proof subtree_adds_up(tree.scene, id, node)
     is_inherited = tree.parents.get(id) is some(parent) and @hidden.has(parent)
-    has_changed = set_member(edit @hidden, id, is_inherited or node.state.is_hidden)
-    if has_changed { suspects.add(id) }
-    if has_changed or id == top { pending.extend(node.children) }
+    if set_member(edit @hidden, id, is_inherited or node.state.is_hidden) {
+      suspects.add(id)
+      pending.extend(node.children)
+    }
   }
 }
 
@@ -334,14 +348,15 @@ fn Memory.gather_text(
     text_fits(@with_text, tree.scene, id) or is_stale(tree.scene, order, touched, touched, id)
   }
 
-  claim identical(self, Memory { ..old self, with_text: @with_text })
-    and @trusts_others(tree.scene, suspects)
+  proved require @knows_links(tree.scene)
+  claim identical(@hidden, old @hidden) and @has_same_faults(old self)
+  claim @trusts_others(tree.scene, suspects) and @knows_links(tree.scene)
   claim every id: Id { text_fits(@with_text, tree.scene, id) }
 
   var stale = copy touched
   for left, id in reverse order {
-    invariant identical(self, Memory { ..old self, with_text: @with_text })
-      and @trusts_others(tree.scene, suspects)
+    invariant identical(@hidden, old @hidden) and @has_same_faults(old self)
+    invariant @trusts_others(tree.scene, suspects) and @knows_links(tree.scene)
     invariant every other in touched { stale.has(other) }
     invariant every other: Id {
       text_fits(@with_text, tree.scene, other)
@@ -356,6 +371,7 @@ fn Memory.gather_text(
     proof tree.scene.depth_follows_parent(id)
     spec before = @with_text
     has_changed = @set_has_text(tree, id, @has_inner_text(tree, tree.node(id)), edit suspects)
+    if has_changed { @note_lender(tree, id) }
     prove text_fits(@with_text, tree.scene, id)
     prove every other: Id {
       if text_fits(before, tree.scene, other)
@@ -372,28 +388,30 @@ fn Memory.gather_text(
 }
 
 fn Memory.has_inner_text(self, tree: Tree, node: Node) -> Bool {
-  proved require tree.nodes.get(node.id) == node
+  proved require tree.nodes.get(node.id) == node, @knows_links(tree.scene)
   claim result == text_verdict(@with_text, tree.scene, node.id)
 
-  // A field never has any, so typing in one needn't look through its children.
   if node.role.kind == :field { return false }
-
-  is_caption_withheld(node)
-    or not own_words(node).is_empty()
-    or node.children.any(child => @with_text.has(child) and lends_text(tree.node(child), node))
+  @lenders.has_any_for(node.id) or is_caption_withheld(node) or not own_words(node).is_empty()
 }
 
 // Returns true if that's a change, in which case the node and those that it labels become suspects.
 fn Memory.set_has_text(
   edit self,
-  _tree: Tree,
+  tree: Tree,
   id: Id,
   has_text: Bool,
   edit suspects: Set<Id>,
 ) -> Bool {
-  proved require @trusts_others(_tree.scene, suspects)
-  claim identical(self, Memory { ..old self, with_text: @with_text })
-    and @trusts_others(_tree.scene, suspects)
+  proved require @trusts_others(tree.scene, suspects)
+  claim identical(self, Memory { ..old self, with_text: @with_text, label_users: @label_users })
+    and @trusts_others(tree.scene, suspects)
+  claim every other: Id {
+    if labels_are_noted(old @label_users, tree.scene, other) {
+      labels_are_noted(@label_users, tree.scene, other)
+    }
+  }
+
   claim result == ((old @with_text).has(id) != has_text)
   claim every other: Id {
     @with_text.has(other) == if other == id { has_text } else { (old @with_text).has(other) }
@@ -403,8 +421,21 @@ fn Memory.set_has_text(
 
   if not set_member(edit @with_text, id, has_text) { return false }
   suspects.add(id)
+  drop_past_users(edit @label_users, tree, id)
   if @label_users.get(id) is some(users) { suspects.add_all(users) }
   true
+}
+
+// Forgets the nodes that no longer link to the label, so that each of them is only met once.
+fn drop_past_users(edit label_users: Map<Id, Set<Id>>, tree: Tree, label: Id) {
+  claim every id: Id {
+    if labels_are_noted(old label_users, tree.scene, id) {
+      labels_are_noted(label_users, tree.scene, id)
+    }
+  }
+
+  edit users = label_users.get(label) else return
+  users.retain(user => tree.nodes.get(user) is some(node) and node.labels.has(label))
 }
 
 // Returns true if the set changed.

@@ -139,7 +139,7 @@ spec fn Names.has_words(self, id: Id) -> Bool {
 }
 
 // Returns true if the child's inner text is part of its parent's.
-pub fn lends_text(child: Node, parent: Node) -> Bool {
+fn lends_text(child: Node, parent: Node) -> Bool {
   not child.state.is_hidden and parent.role.kind != :field
 }
 

@@ -21,6 +21,11 @@ spec fn text_fits(with_text: Set<Id>, scene: Scene, id: Id) -> Bool {
   with_text.has(id) == text_verdict(with_text, scene, id)
 }
 
+spec fn lender_fits(lenders: Lenders, with_text: Set<Id>, scene: Scene, id: Id) -> Bool {
+  lenders.parents.get(id)
+    == if with_text.has(id) and not is_marked_hidden(scene, id) { scene.parent(id) } else { none }
+}
+
 spec fn naming_verdict(hidden: Set<Id>, with_text: Set<Id>, scene: Scene, id: Id) -> Fault? {
   node = try scene.nodes.get(id)
   is_named = with_text.has(id) or any label in node.labels { with_text.has(label) }
@@ -59,11 +64,17 @@ spec fn labels_are_noted(label_users: Map<Id, Set<Id>>, scene: Scene, id: Id) ->
   }
 }
 
+// It knows of each label link, and of each child that lends its text.
+spec fn Memory.knows_links(self, scene: Scene) -> Bool {
+  (every id: Id { labels_are_noted(@label_users, scene, id) })
+    and every id: Id { lender_fits(@lenders, @with_text, scene, id) }
+}
+
 spec fn Memory.is_current(self, scene: Scene) -> Bool {
   (every id: Id { hidden_fits(@hidden, scene, id) })
     and (every id: Id { text_fits(@with_text, scene, id) })
     and (every id: Id { @naming_fits(scene, id) })
-    and (every id: Id { labels_are_noted(@label_users, scene, id) })
+    and @knows_links(scene)
     and @stranded == focus_verdict(@hidden, scene)
 }
 
@@ -72,10 +83,9 @@ spec fn Memory.is_current(self, scene: Scene) -> Bool {
 spec fn Memory.is_current_except(self, scene: Scene, touched: Set<Id>) -> Bool {
   @is_well_filed()
     and @trusts_others(scene, touched)
+    and (every id: Id { hidden_fits(@hidden, scene, id) or touched.has(id) })
     and (every id: Id {
-      hidden_fits(@hidden, scene, id)
-        or touched.has(id)
-        or (scene.parent(id) is some(parent) and touched.has(parent))
+      lender_fits(@lenders, @with_text, scene, id) or touched.has(id)
     })
     and every id: Id {
       text_fits(@with_text, scene, id)
@@ -187,18 +197,15 @@ proof fn subtree_adds_up(scene: Scene, id: Id, node: Node) {
 proof fn Memory.holds_elsewhere(self, before: Scene, after: Scene, touched: Set<Id>) {
   require before.is_tree(), after.is_tree(), before.root == after.root, @is_current(before)
   require every id: Id {
-    touched.has(id) or after.nodes.get(id) == before.nodes.get(id)
+    touched.has(id)
+      or (after.nodes.get(id) == before.nodes.get(id)
+        and (after.parent(id) is none or after.parent(id) == before.parent(id)))
   }
 
   claim @is_current_except(after, touched)
 
-  prove every id: Id {
-    touched.has(id)
-      or (after.parent(id) is some(parent) and touched.has(parent))
-      or after.parent(id) == before.parent(id)
-  } by {
+  prove every id: Id { touched.has(id) or after.parent(id) == before.parent(id) } by {
     after.depth_follows_parent(id)
-    if after.parent(id) is some(parent) { prove before.lists(parent, id) }
   }
 
   prove @trusts_others(after, touched) by {
@@ -217,11 +224,7 @@ proof fn Memory.holds_elsewhere(self, before: Scene, after: Scene, touched: Set<
     }
   }
 
-  prove every id: Id {
-    hidden_fits(@hidden, after, id)
-      or touched.has(id)
-      or (after.parent(id) is some(parent) and touched.has(parent))
-  } by {
+  prove every id: Id { hidden_fits(@hidden, after, id) or touched.has(id) } by {
     prove hidden_fits(@hidden, before, id)
   }
 
