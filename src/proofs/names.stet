@@ -13,14 +13,6 @@ spec fn borrower(rows: [Row], i: Int) -> Int? {
   if row.node.state.is_hidden or is_field(above.node.role) { none } else { parent }
 }
 
-proof fn text_is_lent(scene: Scene, rows: [Row], i: Int) {
-  require scene.is_tree(), are_rows_of(rows, scene), 0 <= i < rows.size
-  claim if has_own_text(rows[i].node) { row_has_text(scene, rows, i) }
-  claim if borrower(rows, i) is some(parent) and row_has_text(scene, rows, i) {
-    row_has_text(scene, rows, parent)
-  }
-}
-
 proof fn text_is_borrowed(scene: Scene, rows: [Row], i: Int) {
   require scene.is_tree(),
     are_rows_of(rows, scene),
@@ -34,8 +26,6 @@ proof fn text_is_borrowed(scene: Scene, rows: [Row], i: Int) {
         and not rules.is_marked_hidden(scene, rows[j].node.id) {
       j > i and borrower(rows, j) == i
     }
-  } by {
-    row_is_placed(scene, rows, j)
   }
 }
 
@@ -115,8 +105,6 @@ proof fn layout_goes_on(
 
   last = spans.size
   next = spans + [span]
-  row_is_placed(scene, rows, last)
-  text_is_lent(scene, rows, last)
 
   prove every i in 0..last { is_growing(scene, rows, next, after, i) } by {
     if is_inside(rows, i, last + 1) {
@@ -207,6 +195,5 @@ proof fn stretching_goes_on(
 
   claim are_stretched(scene, rows, own, after, at)
 
-  text_is_lent(scene, rows, at)
   span_is_complete(scene, rows, own, before, at + 1, at)
 }

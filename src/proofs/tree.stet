@@ -52,13 +52,10 @@ proof fn walk_goes_on(scene: Scene, rows: [Row], waiting: [Row], pending: [Row])
 
   kept = waiting.size - 1
   top = waiting[kept]
-  prove every i in kept..pending.size { scene.lists(top.node.id, pending[i].node.id) }
 
   prove every i, row in rows { not scene.lists(top.node.id, row.node.id) } by {
     prove row.follows(scene, rows[..i])
   }
-
-  prove every row in waiting { not scene.lists(top.node.id, row.node.id) }
 }
 
 // With nothing pending, every node has a row.
