@@ -1,7 +1,20 @@
 # Notes
 
 ## Open questions about the spec
-None.
+1. **Should a rejected batch count in deciding what's inside a password field?** Today it doesn't, as
+   rule 2 says, and that can break rule 1. If a batch moves a text node into a password field and is
+   rejected for some other mistake, a password that a later batch puts in that node is printed and
+   saved. If it counted, one bad batch could withhold a whole form's text, and hide its faults.
+2. **Should `save` refuse to replace any file that has batches?** Today it only spares the file that
+   it read. So `cat a.axs | axsnap save /dev/stdin --out a.axs` replaces the capture with one moment
+   of it, despite rule 7, and a mistyped `--out` does that to another capture.
+3. **Should a damaged file's refusal give a byte offset?** Today it does, so that the file can be cut
+   there. But someone who knows the rest of the capture can work out from it how long a password is,
+   or that it's empty. The message could give just the batch's number.
+4. **Is a caption of only a placeholder or an icon a name?** Today the object replacement character
+   (U+FFFC), the blank braille pattern (U+2800) and an icon font's private-use characters all count
+   as words, so `check` passes a button that has nothing else. They could count as silent, as a
+   zero-width space does.
 
 ## Rules that must always hold
 1. What I typed in a password field never shows up in a report or a saved snapshot. Nor does either
@@ -22,7 +35,7 @@ None.
   batch that calls it a password field is rejected.
 - A node counts as inside a password field, at every moment, if the snapshot or an accepted batch
   makes it a child of one, or of another node that counts.
-- A rejected batch is reported, but it isn't a faulty moment for `save`.
+- A rejected batch is reported with just one of its reasons, and isn't a faulty moment for `save`.
 - It isn't a fault for nothing to have focus.
 - Label links are followed one step, so a label's own labels don't count.
 - A later change in a batch wins. Setting a property of a node before the batch adds it, or after the
@@ -45,4 +58,4 @@ None.
 - Captured text is printed in quotes, with line breaks and control characters escaped.
 - `tree` stops indenting at 40 levels, and gives a deeper node's depth as a number.
 - A command that shows or saves one moment says on standard error how many invalid batches it skipped
-  to get there. `save` replaces an existing file, unless that's the capture.
+  to get there.

@@ -55,13 +55,16 @@ and [examples/sign_in.py](examples/sign_in.py) made the example.
   node that's missing, hidden, disabled or unable to take focus.
 - **Passwords.** The text of a password field, and of all that's inside it, is dropped as the capture
   is read, apart from the empty texts below. That covers every moment, even those when "show
-  password" made it a plain field. A copy that the application put somewhere else isn't recognized,
-  and the capture itself still has the text.
+  password" made it a plain field. It also covers whatever is ever put in a node that's ever inside
+  one. A copy that the application put somewhere else isn't recognized, and nor is a node that only a
+  rejected batch puts inside the field. The capture itself still has the text.
 - **Empty text inside a password field.** A capture can't say for sure which nodes echo what's typed.
   So an exactly empty text there stays empty, in reports and saved snapshots, unless any part of the
   capture, even a rejected batch, makes that node a `text` or a field. This has two limits. If a node
   of another role, such as a heading, echoes the password, you can tell when that's empty. And a
   control there isn't found to be unnamed if its caption is a space, or is in an empty `text` node.
+- **Saving.** `save` replaces the file that `--out` names, unless that's the file that it read. It
+  can't tell which file a capture came from if that's piped in.
 
 [NOTES.md](NOTES.md) has the finer points.
 
@@ -88,7 +91,7 @@ Claims are stated in terms that never run: [scene.stet](src/scene.stet) says wha
 - **Saving.** Without `--at`, `save` picks the first faulty moment, and only says that there's none if
   that's so. The snapshot is valid by itself, and has that moment's root, focus and nodes, and so its
   faults. A snapshot's bytes read back as the same snapshot. `save` only writes after finding that its
-  output isn't the capture.
+  output isn't the file that it read.
 - **No hangs.** Decoding, withholding, replay, the walk down a tree, finding faults and working out
   names all end, whatever the file and its label links are. All but the last are also proved not to
   panic. This sets no limit on time or memory.
@@ -100,6 +103,7 @@ Claims are stated in terms that never run: [scene.stet](src/scene.stet) says wha
   share. It's only tested, on a sample of spaces, invisible characters and letters.
 - They say whether a node has a name, but not which words. They don't cover the order of what's read
   or reported, which nodes besides controls are read, or which reason a rejection gives.
+- That `tree`, `read` and `check` pass on the moment that you asked for is only tested.
 - They end at the values that are handed to the code that prints and writes. The wording, the exit
   codes and getting a snapshot's bytes onto the disk are only tested.
 
@@ -110,4 +114,10 @@ for the first faulty moment. Also tested: that no report, snapshot or refusal ha
 withholding any texts never takes a name away, that a saved snapshot gives its moment's reports, and
 that a crash or a power loss during `save` leaves the old file or the new one.
 
-A capture with 300,000 nodes and 100,000 batches takes about half a second and 200 MB.
+## Speed
+A capture with 300,000 nodes and 100,000 batches takes about half a second and 200 MB. A small batch
+is quick however many children or siblings its nodes have, which [a test](test/crowds.py) checks.
+
+A batch does take time for the depth of the nodes that it changes, and for their text and links. In
+`check` and `save`, it also takes time for each node that it hides or shows, or whose label it empties
+or fills. Hiding all of those 300,000 nodes takes about 65 ms each time.
