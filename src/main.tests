@@ -3,7 +3,7 @@ import server/scenarios {
   CommandResult, check_all_or_nothing, check_concurrent, read_file, read_file_bytes, run_command,
   start_command, write_file,
 }
-import ./capture { Node, Snapshot, State }
+import ./capture { Change, Node, Snapshot, State }
 import ./model
 import ./recorder { file_of }
 import ./stories
@@ -255,6 +255,59 @@ test "a caption that's emptied inside a password field is found, and saved" with
     expect read_file_bytes("out") is some(saved)
       and not saved.contains("hunter")
       and not saved.contains("Password")
+  })
+}
+
+test "a password isn't read out if the batch that put it in its field was rejected" with scenarios {
+  nodes: List<Node> = [
+    Node { id: 1, role: :window, content: :shown("Sign in"), children: [2, 3, 4] },
+    Node { id: 2, role: :text, content: :shown("Password") },
+    Node { id: 3, role: :password_field, content: :shown("h9"), labels: [2] },
+    Node { id: 4, role: :text },
+  ]
+  batches: List<List<Change>> = [
+    [:set(1, :children([2, 3, 99])), :set(3, :children([4])), :set(3, :content(:shown("hu3")))],
+    [:set(4, :content(:shown("hunter12")))],
+  ]
+  order = """
+    #1 window "Sign in"
+    #2 text "Password"
+    #3 password_field "Password", value (withheld), focused
+    #4 text (withheld)
+
+    """
+  with_tool(() => {
+    write_file("x", file_of(Capture { snapshot: Snapshot { root: 1, focus: 3, nodes }, batches }))
+    expect run_command("read x") == CommandResult { stdout: order, stderr: skipped }
+  })
+}
+
+test "a password isn't saved if the batch that added its field was rejected" with scenarios {
+  nodes: List<Node> = [
+    Node { id: 1, role: :window, content: :shown("Sign in"), children: [2, 5] },
+    Node { id: 2, role: :group, children: [4] },
+    Node { id: 4, role: :text, content: :shown("h5") },
+    Node { id: 5, role: :button, content: :shown("Go") },
+  ]
+  batches: List<List<Change>> = [
+    [:put(Node { ..password, children: [2] }), :set(1, :children([3, 5, 99]))],
+    [:set(4, :content(:shown("hunter4"))), :set(5, :content(:shown("")))],
+  ]
+  draft = Snapshot { root: 1, nodes: [Node { id: 1, role: :window, content: :shown("Draft 2") }] }
+  outline = """
+    #1 window "Sign in"
+      #2 group
+        #4 text (withheld)
+      #5 button
+
+    """
+  with_tool(() => {
+    write_file("x", file_of(Capture { snapshot: Snapshot { root: 1, nodes }, batches }))
+    write_file("out", file_of(Capture { snapshot: draft }))
+    expect run_command("save x --out out")
+      == CommandResult { stderr: skipped + "axsnap: saved moment 2\n" }
+    expect read_file_bytes("out") is some(saved) and not saved.contains("hunter")
+    expect run_command("tree out") == CommandResult { stdout: outline }
   })
 }
 
