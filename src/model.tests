@@ -79,14 +79,27 @@ fn ever_given(capture: Capture, roles: [Role]) -> List<Id> {
 
 pub fn texts_and_fields(capture: Capture) -> List<Id> { ever_given(capture, fields + [:text]) }
 
+// Returns every list of children in the capture with its parent, whatever became of its batch.
+fn child_lists(capture: Capture) -> List<(Id, List<Id>)> {
+  var lists = capture.snapshot.nodes.map(node => (node.id, copy node.children))
+  for batch in capture.batches {
+    for change in batch {
+      if change is :put(node) { lists.push((node.id, node.children)) }
+      if change is :set(id, :children(children)) { lists.push((id, children)) }
+    }
+  }
+
+  lists
+}
+
 // Returns the capture that the commands should be given.
 pub fn without_passwords(capture: Capture) -> Capture {
-  nodes = moments(capture).flat_map(now => copy now.nodes)
+  lists = child_lists(capture)
   var secrets = ever_given(capture, [:password_field])
-  while nodes.first_where(node => {
-    secrets.has(node.id) and node.children.any(child => not secrets.has(child))
-  }) is some(holder) {
-    secrets += holder.children
+  while lists.first_where(((holder, children)) => {
+    secrets.has(holder) and children.any(child => not secrets.has(child))
+  }) is some((_, inside)) {
+    secrets += inside
   }
 
   echoes = texts_and_fields(capture).filter(id => secrets.has(id))

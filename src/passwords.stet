@@ -28,11 +28,12 @@ pub fn decode_without_passwords(file: [u8]) -> Capture {
   // Just the texts that the rules call secret are withheld, and nothing else is changed.
   claim if succeeds { is_redacted(capture_file.decode(file), result) }
 
-  // Whatever those rules say, a node that's inside a password field at any moment keeps no text
-  // but empty ones, and not even those if it's ever a text or a field.
+  // Whatever those rules say, and whichever batches are rejected, a node that may have been inside
+  // a password field keeps no text but empty ones, and not even those if it's ever a text or a
+  // field.
   claim if succeeds {
     every id: Id {
-      if is_ever_in_password_field(capture_file.decode(file), id) {
+      if may_be_in_password_field(capture_file.decode(file), id) {
         has_only_empty_text(result, id)
           and (has_no_text(result, id) or not is_ever_text_or_field(capture_file.decode(file), id))
       }
@@ -49,7 +50,7 @@ pub fn decode_without_passwords(file: [u8]) -> Capture {
 
   capture = capture_file.decode(file)
   prove every id: Id {
-    if is_ever_in_password_field(capture, id) { is_secret(capture, id) }
+    if may_be_in_password_field(capture, id) { is_secret(capture, id) }
   } by {
     all_inside_is_secret(capture, id)
   }
@@ -180,6 +181,10 @@ fn children_ever(capture: Capture) -> Map<Id, Set<Id>> {
   }
 
   contents
+}
+
+spec fn lists_by(capture: Capture, last: Int, parent: Id, child: Id) -> Bool {
+  any moment in 0..=last { Scene.at(capture, moment).lists(parent, child) }
 }
 
 spec fn is_noted(contents: Map<Id, Set<Id>>, parent: Id, child: Id) -> Bool {

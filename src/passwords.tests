@@ -43,8 +43,17 @@ test "text is secret if it's moved into a password field, or out of one" {
   expect withholds([[:set(1, :children([2, 3, 4])), :set(2, :children([5]))]], [2, 3, 5])
 }
 
-test "a rejected batch puts nothing inside a password field" {
-  expect withholds([[:set(3, :children([1]))], [:set(2, :children([3, 5]))]], [2, 3])
+test "a list of children counts even if it's rejected, replaced or for a node that isn't there" {
+  listing = each(Change.set(2, :children([3, 5])), :put(Node { ..form.nodes[1], children: [3, 5] }))
+  expect withholds([[listing]], [2, 3, 5])
+  expect withholds([[listing, :set(2, :children([3]))]], [2, 3, 5])
+  expect withholds([[:set(9, :children([5]))], [:set(3, :children([9]))]], [2, 3, 5])
+}
+
+test "lists that run in a circle withhold all that they reach, if that starts at a password field" {
+  expect withholds([[:set(3, :children([1]))]], [1, 2, 3, 4, 5])
+  expect withholds([[:set(3, :children([2, 3]))]], [2, 3])
+  expect withholds([[:set(5, :children([1, 2]))]], [2, 3])
 }
 
 // Puts a button in the password field, and returns what's read as its caption.
@@ -71,6 +80,20 @@ test "an empty text is withheld if even a rejected batch makes its node a text o
 test "what's withheld is just what the model withholds" (seed: u64) {
   for capture in stories.captures(seed) {
     expect decode_without_passwords(file_of(capture)) == model.without_passwords(capture)
+  }
+}
+
+test "whichever batches are rejected, what's read doesn't depend on the passwords" (seed: u64) {
+  for story in stories.captures(seed, 50) {
+    // The application made each change, but one batch of the recording also has a mistake.
+    holders = model.password_holders(story)
+    for spoiled in 0..story.batches.size {
+      var capture = copy story
+      capture.batches[spoiled].push(:remove(99))
+      first = file_of(model.retyped(capture, holders, :shown("hunter2")))
+      second = file_of(model.retyped(capture, holders, :shown("swordfish")))
+      expect decode_without_passwords(first) == decode_without_passwords(second)
+    }
   }
 }
 

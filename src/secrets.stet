@@ -5,7 +5,7 @@ part of passwords
 
 spec data Levels { count: Int }
 
-// A node is secret if it's ever a password field, or if at any moment it's a secret node's child.
+// A node is secret if it's ever a password field, or if a secret node ever lists it as a child.
 spec fn is_secret(capture: Capture, id: Id) -> Bool {
   any levels: Levels { is_below_field(capture, id, levels.count) }
 }
@@ -20,15 +20,34 @@ spec fn is_below_field(capture: Capture, id: Id, levels: Int) -> Bool {
 }
 
 spec fn ever_lists(capture: Capture, parent: Id, child: Id) -> Bool {
-  lists_by(capture, capture.batches.size, parent, child)
+  (any node in capture.snapshot.nodes { node.id == parent and node.children.has(child) })
+    or any batch in capture.batches {
+      any change in batch { gives_child(change, parent, child) }
+    }
 }
 
-spec fn lists_by(capture: Capture, last: Int, parent: Id, child: Id) -> Bool {
-  any moment in 0..=last { Scene.at(capture, moment).lists(parent, child) }
+spec fn gives_child(change: Change, parent: Id, child: Id) -> Bool {
+  match change {
+    :put(node) => node.id == parent and node.children.has(child)
+    :set(target, :children(children)) => target == parent and children.has(child)
+    else => false
+  }
 }
 
-spec fn is_ever_in_password_field(capture: Capture, id: Id) -> Bool {
-  any moment in 0..=capture.batches.size { is_in_password_field(Scene.at(capture, moment), id) }
+// The node is in a password field at some moment, or would be after some of the capture's changes.
+// The application may have made any of them, whichever batches are rejected.
+spec fn may_be_in_password_field(capture: Capture, id: Id) -> Bool {
+  (any moment in 0..=capture.batches.size { is_in_password_field(Scene.at(capture, moment), id) })
+    or any changes: List<Change> {
+      are_from(capture, changes)
+        and is_in_password_field(Scene.of(capture.snapshot).after(changes), id)
+    }
+}
+
+spec fn are_from(capture: Capture, changes: [Change]) -> Bool {
+  every change in changes {
+    any batch in capture.batches { batch.has(change) }
+  }
 }
 
 spec fn is_in_password_field(scene: Scene, id: Id) -> Bool {

@@ -55,44 +55,61 @@ proof fn level_is_found(capture: Capture, ids: Set<Id>, levels: Int) {
   if levels > 0 { level_is_found(capture, ids, levels - 1) }
 }
 
-// ## What's inside a password field at one moment is secret
+// ## What may have been inside a password field is secret
 
 proof fn all_inside_is_secret(capture: Capture, id: Id) {
-  require is_ever_in_password_field(capture, id)
+  require may_be_in_password_field(capture, id)
   claim is_secret(capture, id)
 
   prove every moment in 0..=capture.batches.size {
     if is_in_password_field(Scene.at(capture, moment), id) { is_secret(capture, id) }
   } by {
-    inside_is_secret(capture, moment, id)
+    moment_is_made_of(capture, moment)
+    inside_is_secret(capture, Scene.at(capture, moment), id)
+  }
+
+  start = Scene.of(capture.snapshot)
+  moment_is_made_of(capture, 0)
+  prove every changes: List<Change> {
+    if are_from(capture, changes) and is_in_password_field(start.after(changes), id) {
+      is_secret(capture, id)
+    }
+  } by {
+    stays_made_of(capture, start, changes)
+    inside_is_secret(capture, start.after(changes), id)
   }
 }
 
-proof fn inside_is_secret(capture: Capture, moment: Int, id: Id) {
-  require 0 <= moment <= capture.batches.size, is_in_password_field(Scene.at(capture, moment), id)
-  decreases Scene.at(capture, moment).depth(id) else 0
+// Each role and each child in the scene comes from some part of the capture.
+spec fn is_made_of(capture: Capture, scene: Scene) -> Bool {
+  every id: Id {
+    if scene.nodes.get(id) is some(node) {
+      ever_has_role(capture, id, node.role)
+        and every child in node.children { ever_lists(capture, id, child) }
+    }
+  }
+}
+
+proof fn inside_is_secret(capture: Capture, scene: Scene, id: Id) {
+  require is_made_of(capture, scene), is_in_password_field(scene, id)
+  decreases scene.depth(id) else 0
   claim is_secret(capture, id)
 
-  scene = Scene.at(capture, moment)
-  if has_role(scene, id, :password_field) {
-    role_was_given(capture, moment, id, :password_field)
+  if scene.nodes.get(id)?.role == :password_field {
+    field_is_secret(capture, id)
   } else if scene.step_up(id) is some(parent) {
-    inside_is_secret(capture, moment, parent)
+    inside_is_secret(capture, scene, parent)
     child_is_secret(capture, parent, id)
   }
 }
 
-spec fn has_role(scene: Scene, id: Id, role: Role) -> Bool {
-  scene.nodes.get(id) is some(node) and node.role == role
-}
-
-proof fn role_was_given(capture: Capture, moment: Int, id: Id, role: Role) {
+proof fn moment_is_made_of(capture: Capture, moment: Int) {
   decreases max(moment, 0)
-  claim if has_role(Scene.at(capture, moment), id, role) { ever_has_role(capture, id, role) }
+  claim is_made_of(capture, Scene.at(capture, moment))
 
   if capture.batches.get(moment - 1) is some(batch) {
-    role_was_given(capture, moment - 1, id, role)
-    role_was_given_in(Scene.at(capture, moment - 1), batch, id, role)
+    moment_is_made_of(capture, moment - 1)
+    stays_made_of(capture, Scene.at(capture, moment - 1), batch)
   } else {
     Scene {
       root: capture.snapshot.root,
@@ -102,11 +119,10 @@ proof fn role_was_given(capture: Capture, moment: Int, id: Id, role: Role) {
   }
 }
 
-proof fn role_was_given_in(scene: Scene, batch: [Change], id: Id, role: Role) {
-  decreases batch.size
-  claim if has_role(scene.after(batch), id, role) {
-    has_role(scene, id, role) or any change in batch { gives_role(change, id, role) }
-  }
+proof fn stays_made_of(capture: Capture, scene: Scene, changes: [Change]) {
+  require is_made_of(capture, scene), are_from(capture, changes)
+  decreases changes.size
+  claim is_made_of(capture, scene.after(changes))
 
-  if not batch.is_empty() { role_was_given_in(scene, batch[..batch.size - 1], id, role) }
+  if not changes.is_empty() { stays_made_of(capture, scene, changes[..changes.size - 1]) }
 }

@@ -127,12 +127,6 @@ proof fn Retyping.keeps_roles(self, before: Capture, after: Capture, id: Id, rol
 proof fn Retyping.keeps_children(self, before: Capture, after: Capture, parent: Id, child: Id) {
   require @gives(before, after)
   claim ever_lists(after, parent, child) == ever_lists(before, parent, child)
-
-  prove every moment in 0..=before.batches.size {
-    Scene.at(after, moment).lists(parent, child) == Scene.at(before, moment).lists(parent, child)
-  } by {
-    @survives_replay(before, after, moment)
-  }
 }
 
 proof fn Retyping.keeps_levels(self, before: Capture, after: Capture, levels: Int) {
