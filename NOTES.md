@@ -1,26 +1,24 @@
 # Notes
 
 ## Open questions about the spec
-1. **Should a rejected batch count in deciding what's inside a password field?** Today it doesn't, as
-   rule 2 says, and that can break rule 1. If a batch moves a text node into a password field and is
-   rejected for some other mistake, a password that a later batch puts in that node is printed and
-   saved. If it counted, one bad batch could withhold a whole form's text, and hide its faults.
-2. **Should `save` refuse to replace any file that has batches?** Today it only spares the file that
+1. **Should `save` refuse to replace any file that has batches?** Today it only spares the file that
    it read. So `cat a.axs | axsnap save /dev/stdin --out a.axs` replaces the capture with one moment
    of it, despite rule 7, and a mistyped `--out` does that to another capture.
-3. **Should a damaged file's refusal give a byte offset?** Today it does, so that the file can be cut
+2. **Should a damaged file's refusal give a byte offset?** Today it does, so that the file can be cut
    there. But someone who knows the rest of the capture can work out from it how long a password is,
    or that it's empty. The message could give just the batch's number.
-4. **Is a caption of only a placeholder or an icon a name?** Today the object replacement character
+3. **Is a caption of only a placeholder or an icon a name?** Today the object replacement character
    (U+FFFC), the blank braille pattern (U+2800) and an icon font's private-use characters all count
    as words, so `check` passes a button that has nothing else. They could count as silent, as a
    zero-width space does.
 
 ## Rules that must always hold
-1. What I typed in a password field never shows up in a report or a saved snapshot. Nor does either
-   say whether a password field, or a text node inside it, is empty.
+1. What I typed in a password field never shows up in a report or a saved snapshot, whichever
+   batches were rejected. Nor does either say whether a password field, or a text node inside it, is
+   empty.
 2. A batch counts whole or not at all. It's judged by the tree that it ends with, and a bad one
-   changes nothing, except that the roles it gives still count in deciding what's withheld.
+   leaves the tree's shape, states and focus untouched. The roles and the lists of children that it
+   gives still count in deciding what's withheld, and in nothing else.
 3. Labels that point at each other never hang the command.
 4. Every unnamed control and every stranded focus is reported at the moment that it appears, and
    nothing else is called a fault. A control whose name is `(withheld)` isn't unnamed.
@@ -33,8 +31,9 @@
 ## Other rules
 - A password stays secret while "show password" makes its field a plain one, and even if the only
   batch that calls it a password field is rejected.
-- A node counts as inside a password field, at every moment, if the snapshot or an accepted batch
-  makes it a child of one, or of another node that counts.
+- A node counts as inside a password field, at every moment, if any list in the capture makes it a
+  child of one, or of another node that counts. That node needn't ever be in the tree, and the lists
+  may run in circles.
 - A rejected batch is reported with just one of its reasons, and isn't a faulty moment for `save`.
 - It isn't a fault for nothing to have focus.
 - Label links are followed one step, so a label's own labels don't count.

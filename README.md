@@ -56,8 +56,10 @@ and [examples/sign_in.py](examples/sign_in.py) made the example.
 - **Passwords.** The text of a password field, and of all that's inside it, is dropped as the capture
   is read, apart from the empty texts below. That covers every moment, even those when "show
   password" made it a plain field. It also covers whatever is ever put in a node that's ever inside
-  one. A copy that the application put somewhere else isn't recognized, and nor is a node that only a
-  rejected batch puts inside the field. The capture itself still has the text.
+  one. Every role and every list of children in the capture counts here, even in a rejected batch or
+  if a later change replaces it. So one bad batch can withhold a whole form, and hide some of its
+  unnamed controls, though `check` reports that batch. A copy that the application put somewhere else
+  isn't recognized. The capture itself still has the text.
 - **Empty text inside a password field.** A capture can't say for sure which nodes echo what's typed.
   So an exactly empty text there stays empty, in reports and saved snapshots, unless any part of the
   capture, even a rejected batch, makes that node a `text` or a field. This has two limits. If a node
@@ -75,12 +77,14 @@ Claims are stated in terms that never run: [scene.stet](src/scene.stet) says wha
 ### Proved, for every input
 - **Batches.** A snapshot or a batch is rejected just if the rules above say so, and the tree is
   always a tree. Replaying a rejected batch changes neither the tree nor its faults, though the roles
-  that it gives count in what's withheld. An accepted one has the effect of all its changes, in order.
+  and children that it gives count in what's withheld. An accepted one has the effect of all its
+  changes, in order.
 - **Passwords.** Exactly the texts that the rules above call secret are withheld, and nothing else in
-  the capture changes. So a node that's inside a password field at any moment keeps only its empty
-  texts, and not even those if it's ever a `text` or a field. Had those texts been different, the
-  commands would get the very same capture, within the limits on empty text that are given above.
-  Withholding them changes no batch's verdict, and gives no moment a new fault.
+  the capture changes. So a node that's inside a password field at any moment, or would be if other
+  batches were accepted, keeps only its empty texts, and not even those if it's ever a `text` or a
+  field. Had those texts been different, the commands would get the very same capture, within the
+  limits on empty text that are given above. Withholding them changes no batch's verdict, and gives
+  no moment a new fault.
 - **Every command,** even one that's added later, can only read a file through the function that takes
   the passwords out, and only `save` can write one. The build fails otherwise.
 - **Faults.** At each moment, `check` works from just the faults that the rules give, and finds each

@@ -49,6 +49,7 @@ pub fn decode_without_passwords(file: [u8]) -> Capture {
   claim terminates
 
   capture = capture_file.decode(file)
+  _ = Tree(capture.snapshot)  // This fails if the snapshot is invalid.
   prove every id: Id {
     if may_be_in_password_field(capture, id) { is_secret(capture, id) }
   } by {
@@ -82,11 +83,7 @@ pub proof fn passwords_leave_no_trace(file: [u8], other_file: [u8]) {
 // Returns the nodes that are ever password fields, and those that are ever put inside one. Secrecy
 // can't depend on the moment, since "show password" changes a field's role and leaves its text.
 fn secret_ids(capture: Capture) -> Set<Id> {
-  claim succeeds == is_valid(capture.snapshot)
-  claim if succeeds {
-    every id: Id { result.has(id) == is_secret(capture, id) }
-  }
-
+  claim every id: Id { result.has(id) == is_secret(capture, id) }
   claim terminates
 
   contents = children_ever(capture)
@@ -146,63 +143,69 @@ fn ids_ever_given(capture: Capture, is_wanted: fn(Role) -> Bool) -> List<Id> {
   }))
 }
 
-// Returns the children that each node has at any moment. A rejected batch doesn't count here, or
-// one that tried to put a whole form inside its own password field would blank the form.
+// Returns the children that each node is ever given. As with roles, even a rejected batch counts,
+// and so does a list that's replaced. So these needn't make a tree, and may run in circles.
 fn children_ever(capture: Capture) -> Map<Id, Set<Id>> {
-  claim succeeds == is_valid(capture.snapshot)
-  claim if succeeds {
-    every parent: Id {
-      every child: Id {
-        is_noted(result, parent, child) == ever_lists(capture, parent, child)
-      }
+  claim every parent: Id {
+    every child: Id {
+      is_noted(result, parent, child) == ever_lists(capture, parent, child)
     }
   }
 
-  var tree = Tree(capture.snapshot), contents = Map<Id, Set<Id>>()
-  note_parents(edit contents, tree, tree.parents.keys())
-  for done, batch in capture.batches {
-    invariant identical(tree.scene, Scene.at(capture, done))
+  var contents = Map<Id, Set<Id>>()
+  for done, node in capture.snapshot.nodes {
     invariant every parent: Id {
       every child: Id {
-        is_noted(contents, parent, child) == lists_by(capture, done, parent, child)
+        is_noted(contents, parent, child)
+          == nodes_list(capture.snapshot.nodes[..done], parent, child)
       }
     }
 
-    prove every parent: Id {
+    note_children(edit contents, node.id, node.children)
+  }
+
+  for index, batch in capture.batches {
+    invariant every parent: Id {
       every child: Id {
-        lists_by(capture, done + 1, parent, child)
-          == (lists_by(capture, done, parent, child)
-            or Scene.at(capture, done + 1).lists(parent, child))
+        is_noted(contents, parent, child)
+          == (nodes_list(capture.snapshot.nodes, parent, child)
+            or any earlier in capture.batches[..index] { changes_list(earlier, parent, child) })
       }
     }
 
-    moved = tree.apply(batch) catch _ { continue }
-    note_parents(edit contents, tree, moved)
+    spec before = contents
+    for done, change in batch {
+      invariant every parent: Id {
+        every child: Id {
+          is_noted(contents, parent, child)
+            == (is_noted(before, parent, child) or changes_list(batch[..done], parent, child))
+        }
+      }
+
+      match change {
+        :put(node) => note_children(edit contents, node.id, node.children)
+        :set(id, :children(children)) => note_children(edit contents, id, children)
+        else => {}
+      }
+    }
   }
 
   contents
-}
-
-spec fn lists_by(capture: Capture, last: Int, parent: Id, child: Id) -> Bool {
-  any moment in 0..=last { Scene.at(capture, moment).lists(parent, child) }
 }
 
 spec fn is_noted(contents: Map<Id, Set<Id>>, parent: Id, child: Id) -> Bool {
   contents.get(parent) is some(children) and children.has(child)
 }
 
-fn note_parents(edit contents: Map<Id, Set<Id>>, tree: Tree, ids: [Id]) {
+fn note_children(edit contents: Map<Id, Set<Id>>, id: Id, children: [Id]) {
   claim every parent: Id {
     every child: Id {
       is_noted(contents, parent, child)
-        == (is_noted(old contents, parent, child)
-          or (ids.has(child) and tree.scene.lists(parent, child)))
+        == (is_noted(old contents, parent, child) or (parent == id and children.has(child)))
     }
   }
 
-  for id in ids {
-    if tree.parents.get(id) is some(parent) { contents.get_or_insert(parent, Set()).add(id) }
-  }
+  if not children.is_empty() { contents.get_or_insert(id, Set()).extend(children) }
 }
 
 // A capture can't say for sure which nodes echo what's typed, so this goes by their roles.

@@ -20,17 +20,21 @@ spec fn is_below_field(capture: Capture, id: Id, levels: Int) -> Bool {
 }
 
 spec fn ever_lists(capture: Capture, parent: Id, child: Id) -> Bool {
-  (any node in capture.snapshot.nodes { node.id == parent and node.children.has(child) })
-    or any batch in capture.batches {
-      any change in batch { gives_child(change, parent, child) }
-    }
+  nodes_list(capture.snapshot.nodes, parent, child)
+    or any batch in capture.batches { changes_list(batch, parent, child) }
 }
 
-spec fn gives_child(change: Change, parent: Id, child: Id) -> Bool {
-  match change {
-    :put(node) => node.id == parent and node.children.has(child)
-    :set(target, :children(children)) => target == parent and children.has(child)
-    else => false
+spec fn nodes_list(nodes: [Node], parent: Id, child: Id) -> Bool {
+  any node in nodes { node.id == parent and node.children.has(child) }
+}
+
+spec fn changes_list(changes: [Change], parent: Id, child: Id) -> Bool {
+  any change in changes {
+    match change {
+      :put(node) => node.id == parent and node.children.has(child)
+      :set(target, :children(children)) => target == parent and children.has(child)
+      else => false
+    }
   }
 }
 

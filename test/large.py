@@ -7,7 +7,7 @@ import time
 
 sys.dont_write_bytecode = True
 sys.path.insert(0, os.path.join(os.path.dirname(os.path.abspath(__file__)), "..", "examples"))
-from recorder import HIDDEN, capture, focus, node, set_state, set_text
+from recorder import HIDDEN, capture, focus, node, set_children, set_state, set_text
 
 SIZE = int(sys.argv[1]) if len(sys.argv) > 1 else 100_000
 
@@ -21,17 +21,18 @@ def run(*args, exit_code=0):
     return (done.stdout + done.stderr).decode().splitlines()
 
 
-def try_case(title, nodes, batches, stops, faults, first_faulty):
-    """`stops` is the length of the last moment's reading order."""
+def try_case(title, nodes, batches, stops, faults, first_faulty, rejected=0):
+    """`stops` is the length of the last moment's reading order. No rejected batch follows a fault."""
     print(title)
     with open("in", "wb") as file:
         file.write(capture(0, None, nodes, batches))
 
-    assert len(run("tree", "in")) == len(nodes)
-    assert len(run("read", "in")) == stops
+    skipped = [f"axsnap: skipped {rejected:,} invalid batches"] if rejected else []
+    assert len(run("tree", "in")) == len(nodes) + len(skipped)
+    assert len(run("read", "in")) == stops + len(skipped)
     assert run("check", "in", exit_code=1)[-1].startswith(f"{faults:,} fault")
-    assert run("save", "in", "--out", "out") == [f"axsnap: saved moment {first_faulty}"]
-    assert run("read", "out") == run("read", "in", "--at", str(first_faulty))
+    assert run("save", "in", "--out", "out") == skipped + [f"axsnap: saved moment {first_faulty}"]
+    assert run("read", "out") + skipped == run("read", "in", "--at", str(first_faulty))
     with open("out", "rb") as file:
         assert b"hunter" not in file.read()
 
@@ -71,3 +72,12 @@ nodes += [node(1, "password_field", "hunter2", children=[2, *buttons], labels=[2
 nodes += [node(id, "button", "Show") for id in buttons]
 batches = [[set_text(id, f"hunter{id}")] for id in buttons] + [[set_text(buttons[-1], "")]]
 try_case("a crowded password field", nodes, batches, stops=SIZE + 1, faults=1, first_faulty=SIZE + 1)
+
+# Each rejected batch puts a text inside the one before, and the password field inside them all.
+# Then the password is typed in the last text, and the window gets the focus.
+texts = range(2, SIZE + 2)
+nodes = [node(0, "window", children=[1, *texts]), node(1, "password_field", labels=[2])]
+nodes += [node(id, "text") for id in texts]
+batches = [[set_children(id - 1, [id, 1])] for id in texts]
+batches.append([set_text(texts[-1], "hunter2"), focus(0)])
+try_case("circles of lists", nodes, batches, SIZE + 1, faults=1, first_faulty=SIZE + 1, rejected=SIZE)
