@@ -395,6 +395,35 @@ test "save writes nothing if there's no fault, or nowhere safe to write" with sc
   })
 }
 
+const inbox = Capture {
+  snapshot: Snapshot {
+    root: 1,
+    focus: 2,
+    nodes: [
+      Node { id: 1, role: :window, content: :shown("Inbox 4"), children: [2] },
+      Node { id: 2, role: :button, content: :shown("Send") },
+    ],
+  },
+  batches: [[:set(1, :content(:shown("Inbox 21"))), :set(2, :content(:shown("")))]],
+}
+
+const spared = refusal("--out holds a capture, so it wasn't replaced")
+
+test "save doesn't replace another capture, even one that's cut short" with scenarios {
+  whole = file_of(inbox)
+  history = "moment 1: fault: #2 button has no name\n1 fault and 0 rejected batches in 2 moments\n"
+  with_tool(() => {
+    write_file("x", whole)
+    write_file("a", whole)
+    expect run_command("save x --out a") == spared
+    expect run_command("check a") == CommandResult { exit_code: 1, stdout: history }
+
+    write_file("cut", whole[..whole.size - 6])
+    expect run_command("save x --out cut") == spared
+    expect read_file_bytes("cut") == whole[..whole.size - 6]
+  })
+}
+
 test "whatever fails, a save leaves the old snapshot or the new one" with scenarios {
   with_tool(() => {
     expect run_command("save in --out out --at 0").exit_code == 0

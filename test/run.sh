@@ -40,6 +40,11 @@ ln -s in link
 expect_exit 2 "$PROGRAM" save in --out link
 cmp in "$examples/sign_in.axs"
 
+# Nor if it's piped in, when save can't tell which file it came from.
+expect_exit 2 sh -c 'cat in | "$PROGRAM" save /dev/stdin --out in'
+expect_text err "axsnap: --out holds a capture, so it wasn't replaced"
+cmp in "$examples/sign_in.axs"
+
 # A report that's lost isn't mistaken for one that found faults.
 if [ -w /dev/full ]; then expect_exit 3 sh -c '"$PROGRAM" check in > /dev/full'; fi
 
