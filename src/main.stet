@@ -101,6 +101,14 @@ fn save(file: cli.File, options: Save) {
     target is some(path) and io.is_same_file(file.path(), path) returned false
   }
 
+  // Nor is any other. If `--out` is a regular file, then what it holds may be replaced.
+  claim before io.save_or_print(target, _) {
+    target is some(path)
+      and (found_no_file(path) or every contents: List<u8> {
+        if io.holds(path.display(), contents) { is_replaceable(contents) }
+      })
+  }
+
   // What's saved is the moment that was asked for, or else the first faulty one.
   claim before write_snapshot(_, snapshot) {
     any load returned capture {
@@ -133,6 +141,18 @@ fn save(file: cli.File, options: Save) {
 
   // This stays off standard output, which `--out` may name.
   io.print_error("axsnap: saved moment {moment}")
+}
+
+spec fn found_no_file(path: Path) -> Bool {
+  any io.stat(asked) returned stat { asked == path and stat?.kind != :file }
+}
+
+// It's some other kind of file, or it's a whole, valid snapshot with no batches.
+spec fn is_replaceable(contents: [u8]) -> Bool {
+  not contents.starts_with("AXSN")
+    or (capture_file.decode(contents) returns held
+      and is_valid(held.snapshot)
+      and held.batches.is_empty())
 }
 
 // The snapshot stands alone, and has that moment's root, focus and nodes.

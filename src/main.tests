@@ -1,4 +1,6 @@
 // These tests run the real main on a simulated machine.
+import file_details
+import random
 import server/scenarios {
   CommandResult, check_all_or_nothing, check_concurrent, read_file, read_file_bytes, run_command,
   start_command, write_file,
@@ -421,6 +423,70 @@ test "save doesn't replace another capture, even one that's cut short" with scen
     write_file("cut", whole[..whole.size - 6])
     expect run_command("save x --out cut") == spared
     expect read_file_bytes("cut") == whole[..whole.size - 6]
+  })
+}
+
+test "of the files that begin as a capture does, save only replaces a whole snapshot" (seed: u64)
+    with scenarios {
+  story = stories.captures(seed, 1)[0]
+  snapshot = file_of(Capture { snapshot: story.snapshot })
+  recording = file_of(Capture { ..story, batches: story.batches + [[]] })
+  var rng = random.new(seed), flipped = copy snapshot
+  flipped[4 + rng.below(snapshot.size - 4)] ^= 1 << rng.below(8)
+  kept: List<List<u8>> = [
+    recording,
+    copy recording[..snapshot.size + 1 + rng.below(recording.size - snapshot.size)],
+    copy snapshot[..4 + rng.below(snapshot.size - 4)],
+    flipped,
+    concat(["AXSN\u{2}", snapshot[5..]]),
+    file_of(Capture { snapshot: Snapshot { ..story.snapshot, root: 99 } }),
+  ]
+  replaced: List<List<u8>> = [snapshot, copy snapshot[..rng.below(4)], copy recording[1..]]
+  with_tool(() => {
+    for contents in kept {
+      write_file("out", contents)
+      expect run_command("save in --out out") == spared and read_file_bytes("out") == contents
+    }
+
+    expect run_command("save in --out new").exit_code == 0
+    for contents in replaced {
+      write_file("out", contents)
+      expect run_command("save in --out out").exit_code == 0
+      expect read_file_bytes("out") == read_file_bytes("new")
+    }
+  })
+}
+
+test "a capture at --out is refused after the input is read, and before a moment is picked"
+    with scenarios {
+  with_tool(() => {
+    expect run_command("save x --out in") == refusal("\"x\": no such file or folder")
+    write_file("x", file_of(Capture { snapshot: Snapshot { root: 1, nodes: [] } }))
+    expect run_command("save x --out in")
+      == refusal("the snapshot is invalid: the root, #1, doesn't exist")
+
+    write_file("x", file_of(Capture { snapshot: inbox.snapshot }))
+    expect run_command("save x --out x") == refusal("--out is the capture itself")
+    for at in ["", "--at 0", "--at 9"] { expect run_command("save x --out in {at}") == spared }
+    expect read_file_bytes("in") == file_of(sign_in)
+  })
+}
+
+test "save leaves a file that it can write but can't read" with scenarios {
+  with_tool(() => {
+    write_file("out", "notes")
+    set_mode("out", 0o200)
+    expect run_command("save in --out out")
+      == CommandResult { exit_code: 3, stderr: "axsnap: \"out\": permission denied\n" }
+
+    set_mode("out", 0o600)
+    expect read_file("out") == "notes"
+  })
+}
+
+fn set_mode(path: Path, mode: Int) {
+  scenarios.main_host().edit_disk(disk => {
+    with Fs, Disk, FileInfo, FileControl = edit disk { file_details.chmod(path, mode) }
   })
 }
 

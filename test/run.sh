@@ -45,6 +45,35 @@ expect_exit 2 sh -c 'cat in | "$PROGRAM" save /dev/stdin --out in'
 expect_text err "axsnap: --out holds a capture, so it wasn't replaced"
 cmp in "$examples/sign_in.axs"
 
+# Nor is another capture, by way of a link or of standard output.
+expect_exit 2 "$PROGRAM" save saved --out link
+expect_text err 'holds a capture'
+expect_exit 2 sh -c '"$PROGRAM" save saved --out /dev/stdout >> in'
+expect_text err 'holds a capture'
+cmp in "$examples/sign_in.axs"
+
+# A link to a snapshot is followed, and so is one to nothing.
+ln -s target to_target
+for moment in 0 4; do expect_exit 0 "$PROGRAM" save in --out to_target --at $moment; done
+cmp target saved
+
+# Pipes and devices are written to, and never read.
+mkfifo pipe
+timeout 60 cat pipe > piped &
+expect_exit 0 timeout 60 "$PROGRAM" save in --out pipe
+wait
+cmp piped saved
+expect_exit 0 "$PROGRAM" save in --out /dev/null
+
+# So is a file that the shell opened, even though that's only for writing.
+expect_exit 0 "$PROGRAM" save in --out /dev/stdout
+cmp out saved
+expect_exit 0 "$PROGRAM" save in --out /dev/fd/3 3> opened
+cmp opened saved
+echo notes > log
+"$PROGRAM" save in --out /dev/stdout 2> err >> log
+echo notes | cat - saved | cmp - log
+
 # A report that's lost isn't mistaken for one that found faults.
 if [ -w /dev/full ]; then expect_exit 3 sh -c '"$PROGRAM" check in > /dev/full'; fi
 
