@@ -1,13 +1,10 @@
 # Notes
 
 ## Open questions about the spec
-1. **Should `save` refuse to replace any file that has batches?** Today it only spares the file that
-   it read. So `cat a.axs | axsnap save /dev/stdin --out a.axs` replaces the capture with one moment
-   of it, despite rule 7, and a mistyped `--out` does that to another capture.
-2. **Should a damaged file's refusal give a byte offset?** Today it does, so that the file can be cut
+1. **Should a damaged file's refusal give a byte offset?** Today it does, so that the file can be cut
    there. But someone who knows the rest of the capture can work out from it how long a password is,
    or that it's empty. The message could give just the batch's number.
-3. **Is a caption of only a placeholder or an icon a name?** Today the object replacement character
+2. **Is a caption of only a placeholder or an icon a name?** Today the object replacement character
    (U+FFFC), the blank braille pattern (U+2800) and an icon font's private-use characters all count
    as words, so `check` passes a button that has nothing else. They could count as silent, as a
    zero-width space does.
@@ -25,7 +22,8 @@
 5. A saved snapshot shows me the same tree, names and faults as the first faulty moment did, with no
    need for the capture.
 6. A damaged file is refused, and is never shown as some other tree.
-7. Saving never destroys my capture, or leaves half a snapshot.
+7. `save` never replaces the file that it read, a capture that has batches, or a damaged one, and
+   never leaves half a snapshot. No message has any text from the file at `--out`.
 8. Withholding text never makes a named control count as unnamed.
 
 ## Other rules
@@ -58,3 +56,7 @@
 - `tree` stops indenting at 40 levels, and gives a deeper node's depth as a number.
 - A command that shows or saves one moment says on standard error how many invalid batches it skipped
   to get there.
+- `save` refuses a capture at `--out` once it has read its input, even if no moment has a fault or
+  `--at` is past the end. That includes a capture that standard output is appended to, if `--out` is
+  `/dev/stdout`.
+- A regular file at `--out` that can't be read is left alone, even if it's empty.

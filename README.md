@@ -36,7 +36,8 @@ Build it with `stet release -o out/axsnap`, and then try it on the example:
 | `save CAPTURE --out FILE` | Saves the first faulty moment as a snapshot, which every command can read | That moment |
 
 It exits with 1 if `check` found something or `save` found no fault, with 2 for a bad command line or
-capture, and with 3 if output couldn't be written.
+capture, or a capture at `--out`, and with 3 if output couldn't be written or the file at `--out`
+couldn't be read.
 
 [FORMAT.md](FORMAT.md) describes the file. [examples/recorder.py](examples/recorder.py) writes it,
 and [examples/sign_in.py](examples/sign_in.py) made the example.
@@ -65,8 +66,11 @@ and [examples/sign_in.py](examples/sign_in.py) made the example.
   capture, even a rejected batch, makes that node a `text` or a field. This has two limits. If a node
   of another role, such as a heading, echoes the password, you can tell when that's empty. And a
   control there isn't found to be unnamed if its caption is a space, or is in an empty `text` node.
-- **Saving.** `save` replaces the file that `--out` names, unless that's the file that it read. It
-  can't tell which file a capture came from if that's piped in.
+- **Saving.** `save` never replaces the file that it read. Nor does it replace a file that begins with
+  `AXSN`, or write through a link to one, unless that's a whole, valid snapshot with no batches. A
+  recording with no batches can't be told from a saved snapshot, so it can be replaced. So can any
+  other file that `save` can read, and pipes and devices are written to without being read. The file
+  is looked at once, before the moment is picked, so don't start recording to it during a `save`.
 
 [NOTES.md](NOTES.md) has the finer points.
 
@@ -86,7 +90,8 @@ Claims are stated in terms that never run: [scene.stet](src/scene.stet) says wha
   limits on empty text that are given above. Withholding them changes no batch's verdict, and gives
   no moment a new fault.
 - **Every command,** even one that's added later, can only read a file through the function that takes
-  the passwords out, and only `save` can write one. The build fails otherwise.
+  the passwords out, or the one that answers whether it holds a capture. Neither prints anything, and
+  only `save` can write a file. The build fails otherwise.
 - **Faults.** At each moment, `check` works from just the faults that the rules give, and finds each
   one beginning and ending at the batch that causes it. It finds nothing just if no moment has a fault
   and no batch is rejected, or with `--at`, if that moment has no fault.
@@ -95,7 +100,8 @@ Claims are stated in terms that never run: [scene.stet](src/scene.stet) says wha
 - **Saving.** Without `--at`, `save` picks the first faulty moment, and only says that there's none if
   that's so. The snapshot is valid by itself, and has that moment's root, focus and nodes, and so its
   faults. A snapshot's bytes read back as the same snapshot. `save` only writes after finding that its
-  output isn't the file that it read.
+  output isn't the file that it read, and isn't a capture that has batches, is damaged or invalid, or
+  has an unknown version. That supposes that no other program changes the file meanwhile.
 - **No hangs.** Decoding, withholding, replay, the walk down a tree, finding faults and working out
   names all end, whatever the file and its label links are. All but the last are also proved not to
   panic. This sets no limit on time or memory.
@@ -115,7 +121,8 @@ Claims are stated in terms that never run: [scene.stet](src/scene.stet) says wha
 Against a slow, plain model, on generated captures that include invisible and non-ASCII text: what's
 withheld, rejections, names, the reading order, each moment's faults, and the bytes that `save` writes
 for the first faulty moment. Also tested: that no report, snapshot or refusal has a password, that
-withholding any texts never takes a name away, that a saved snapshot gives its moment's reports, and
+withholding any texts never takes a name away, that a saved snapshot gives its moment's reports, that
+`save` does replace snapshots and other files, that no message has text from the file at `--out`, and
 that a crash or a power loss during `save` leaves the old file or the new one.
 
 ## Speed

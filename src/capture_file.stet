@@ -4,7 +4,7 @@ import cursor { Cursor }
 import leb128
 import ./capture { Capture, Change, Content, Id, Node, Role, Snapshot, State }
 
-const magic = "AXSN"
+pub const magic = "AXSN"
 const version: u8 = 1
 
 pub type HeaderError = not_a_capture | unknown_version

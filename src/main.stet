@@ -4,16 +4,16 @@ import io
 import system
 import ./audit
 import ./capture { Capture, Snapshot }
-import ./capture_file { DamagedRecord, HeaderError }
+import ./capture_file { DamagedRecord, HeaderError, magic }
 import ./passwords
 import ./report
 import ./rules { is_faultless_before, is_first_faulty }
 import ./scene { Scene, is_valid }
 import ./tree { Rejection, Tree, replay }
 
-// Every command, even one that's added later, can only read a file by way of `load`. That gives it
-// the capture with the passwords taken out, and never the file's bytes.
-claim never uses files except [load, io.is_same_file, io.save_or_print]
+// Every command, even one that's added later, can only read a file by way of `load`, which gives it
+// the capture with the passwords taken out, or `holds_capture`, which gives it just a yes or a no.
+claim never uses files except [load, holds_capture, io.is_same_file, io.save_or_print]
 claim never uses Stdin except [load]
 claim never uses capture_file.decode except [passwords.decode_without_passwords]
 
@@ -132,6 +132,11 @@ fn save(file: cli.File, options: Save) {
   is_capture = io.is_same_file(file.path(), out) catch e { fail not_written(e) }
   if is_capture { fail bad_input("--out is the capture itself") }
 
+  is_other_capture = holds_capture(out) catch e { fail not_written(e) }
+  if is_other_capture {
+    fail bad_input("--out holds a capture, so it wasn't replaced")
+  }
+
   moment = options.at else audit.first_faulty_moment(capture) else fail Stop {
     exit_code: exit_nothing_to_save,
     message: "no moment has a fault, so nothing was saved",
@@ -141,6 +146,30 @@ fn save(file: cli.File, options: Save) {
 
   // This stays off standard output, which `--out` may name.
   io.print_error("axsnap: saved moment {moment}")
+}
+
+// Returns true for a regular file that begins as a capture does, unless it's just a valid snapshot.
+fn holds_capture(path: Path) -> Bool fails io.Error {
+  claim every contents: List<u8> {
+    if succeeds and io.holds(path.display(), contents) {
+      result == not (found_no_file(path) or is_replaceable(contents))
+    }
+  }
+
+  // Nothing is printed or saved.
+  claim never uses files except [files.read]
+  claim never uses Stdout
+  claim never uses Log
+
+  if io.stat(path)?.kind != :file { return false }
+
+  // Any other kind of file may be huge, so this looks at its first bytes before reading it all.
+  file = io.open(path)
+  if file.read_exact(0, magic.size) != magic.bytes { return false }
+
+  contents = file.read_all()
+  held = passwords.decode_without_passwords(contents) catch _ { return true }
+  not held.batches.is_empty()
 }
 
 spec fn found_no_file(path: Path) -> Bool {

@@ -477,7 +477,7 @@ test "save leaves a file that it can write but can't read" with scenarios {
     write_file("out", "notes")
     set_mode("out", 0o200)
     expect run_command("save in --out out")
-      == CommandResult { exit_code: 3, stderr: "axsnap: \"out\": permission denied\n" }
+      == CommandResult { exit_code: 3, stderr: "axsnap: \"out\": access is denied\n" }
 
     set_mode("out", 0o600)
     expect read_file("out") == "notes"
