@@ -125,6 +125,44 @@ test "check --at lists the faults of one moment" with scenarios {
   })
 }
 
+test "a control with only an icon is unnamed" with scenarios {
+  nodes: List<Node> = [
+    Node { id: 1, role: :window, content: :shown("Doc 5"), children: [2, 3, 4] },
+    Node { id: 2, role: :button, content: :shown("\u{f013}") },
+    Node { id: 3, role: :link, content: :shown("\u{fffc}") },
+    Node { id: 4, role: :tab, content: :shown("\u{2800} \u{f0001}") },
+  ]
+  batch: List<Change> = [
+    :set(1, :content(:shown("Doc 15"))),
+    :set(2, :content(:shown("\u{f013} Settings"))),
+    :put(Node { id: 5, role: :button, content: :shown("Close"), labels: [3] }),
+    :put(Node { id: 6, role: :button, content: :shown("★") }),
+    :set(1, :children([2, 3, 4, 5, 6])),
+  ]
+  history = """
+    moment 0: fault: #2 button has no name
+    moment 0: fault: #3 link has no name
+    moment 0: fault: #4 tab has no name
+    moment 1: ended: #2 button has no name
+    3 faults and 0 rejected batches in 2 moments
+
+    """
+  order = """
+    #1 window "Doc 15"
+    #2 button "Settings"
+    #3 link (unnamed)
+    #4 tab (unnamed)
+    #5 button "Close"
+    #6 button "★"
+
+    """
+  with_tool(() => {
+    write_file("x", file_of(Capture { snapshot: Snapshot { root: 1, nodes }, batches: [batch] }))
+    expect run_command("check x") == CommandResult { exit_code: 1, stdout: history }
+    expect run_command("read x") == CommandResult { stdout: order }
+  })
+}
+
 test "check succeeds only if there's no fault and no rejected batch" with scenarios {
   with_tool(() => {
     write_file("x", file_of(Capture { ..sign_in, batches: copy sign_in.batches[..1] }))
