@@ -163,6 +163,22 @@ test "a control with only an icon is unnamed" with scenarios {
   })
 }
 
+test "an icon stays in the tree, in a field's value and in a saved snapshot" with scenarios {
+  nodes: List<Node> = [
+    Node { id: 1, role: :button, content: :shown("\u{f013}"), children: [2] },
+    Node { id: 2, role: :text_field, content: :shown("\u{fffc} \u{2800}") },
+  ]
+  file = file_of(Capture { snapshot: Snapshot { root: 1, nodes } })
+  with_tool(() => {
+    write_file("x", file)
+    expect run_command("tree x").stdout
+      == "#1 button \"\u{f013}\"\n  #2 text_field \"\u{fffc} \u{2800}\"\n"
+    expect run_command("read x").stdout
+      == "#1 button (unnamed)\n#2 text_field (unnamed), value \"\u{fffc} \u{2800}\"\n"
+    expect run_command("save x --out out").exit_code == 0 and read_file_bytes("out") == file
+  })
+}
+
 test "check succeeds only if there's no fault and no rejected batch" with scenarios {
   with_tool(() => {
     write_file("x", file_of(Capture { ..sign_in, batches: copy sign_in.batches[..1] }))

@@ -141,6 +141,7 @@ const containers: List<Role> = [:window, :dialog, :group, :list]
 // These are all the characters of their kinds that the drawn captures have.
 pub const spaces = " \t\n\r\u{85}\u{a0}\u{2003}\u{2028}\u{3000}"
 pub const invisibles = "\u{0}\u{1b}\u{7f}\u{ad}\u{200b}\u{200d}\u{202e}\u{3164}\u{fe0f}\u{feff}"
+pub const icons = "\u{2800}\u{e000}\u{f8ff}\u{fffc}\u{f0000}\u{ffffd}\u{100000}\u{10fffd}"
 
 fn own_words(node: Node) -> List<Text> {
   :shown(text) = node.content else return []
@@ -149,7 +150,7 @@ fn own_words(node: Node) -> List<Text> {
     if spaces.chars.has(char) { words.push("") } else { words[words.size - 1].push_char(char) }
   }
 
-  words.filter(word => word.chars.any(char => not invisibles.chars.has(char)))
+  words.filter(word => word.chars.any(char => not (invisibles + icons).chars.has(char)))
 }
 
 fn inner_words(now: Snapshot, id: Id) -> List<Text> {

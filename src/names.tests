@@ -53,6 +53,24 @@ test "text that can't be heard isn't a name" {
   expect first_name([Node { id: 1, role: :button, content: :shown(silent) }]) == :missing
 }
 
+// This goes by Unicode's tables, and not by the ranges that the code has.
+fn is_silent(char: Char) -> Bool {
+  char.is_space()
+    or unicode.is_default_ignorable(char)
+    or unicode.category(char) is :control | :private_use
+    or char is '\u{fffc}' | '\u{2800}'
+}
+
+test "every character is a word unless it's silent, and no word is cut up" {
+  for code in 0..=0x10ffff {
+    char = Char.of(u32(code)) else continue
+    expect audible_words("{char}").is_empty() == is_silent(char)
+
+    word = "{char}a{char}"
+    expect audible_words(word).join(" ") == if char.is_space() { "a" } else { word }
+  }
+}
+
 test "a withheld caption leaves the name unknown, but a withheld value doesn't" {
   expect first_name([Node { id: 1, role: :button, content: :withheld }]) == :unknown
   expect first_name([Node { id: 1, role: :password_field, content: :withheld }]) == :missing

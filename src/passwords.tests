@@ -67,7 +67,7 @@ fn inner_caption(caption: Str, later: List<Change> = []) -> Content {
 test "a caption inside a password field is withheld unless it's exactly empty" {
   expect inner_caption("") == :shown("")
   expect inner_caption("", [:set(6, :role(each(Role.heading, :image, :group)))]) == :shown("")
-  expect inner_caption(each(" ", "\u{200b}", "Show")) == :withheld
+  expect inner_caption(each(" ", "\u{200b}", "\u{f013}", "Show")) == :withheld
 }
 
 test "an empty text is withheld if even a rejected batch makes its node a text or a field" {

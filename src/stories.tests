@@ -5,7 +5,7 @@ import ./model
 
 const id_count = 12
 const texts: List<Text> = ["", "", "", " \n", "a", "b", " c  d "]
-const letters = "é名🔑\u{301}\"\\"
+const letters = "é名🔑★\u{2801}\u{301}\"\\"
 
 pub fn captures(seed: u64, count: Size = 20) -> List<Capture> {
   var rng = random.new(seed)
@@ -118,7 +118,7 @@ fn any_content(edit rng: random.Rng) -> Content {
 fn odd_text(edit rng: random.Rng) -> Text {
   var text = ""
   for _ in 0..=rng.below(4) {
-    chars = [model.spaces, model.invisibles, model.invisibles, letters][rng.below(4)].char_list()
+    chars = [model.spaces, model.invisibles, model.icons, letters][rng.below(4)].char_list()
     text.push_char(chars[rng.below(chars.size)])
   }
 
