@@ -4,10 +4,6 @@
 1. **Should a damaged file's refusal give a byte offset?** Today it does, so that the file can be cut
    there. But someone who knows the rest of the capture can work out from it how long a password is,
    or that it's empty. The message could give just the batch's number.
-2. **Is a caption of only a placeholder or an icon a name?** Today the object replacement character
-   (U+FFFC), the blank braille pattern (U+2800) and an icon font's private-use characters all count
-   as words, so `check` passes a button that has nothing else. They could count as silent, as a
-   zero-width space does.
 
 ## Rules that must always hold
 1. What I typed in a password field never shows up in a report or a saved snapshot, whichever
@@ -43,7 +39,8 @@
 - A damaged batch makes the whole file unreadable, since it might have marked a password field. The
   message gives its offset, and the bytes before that are a valid capture.
 - A label counts even if it's hidden, but a hidden node inside it doesn't.
-- A name's white space is collapsed, and a word with only invisible characters is dropped.
+- A name's white space is collapsed. A word that has any character that can be heard stays whole, with
+  its icons and other invisible characters.
 - Nothing inside a field is part of the name of the field, or of a label around it.
 - Withheld text adds no words to a name. So a button with a withheld label is read by its own
   caption, if that has words.

@@ -52,6 +52,10 @@ and [examples/sign_in.py](examples/sign_in.py) made the example.
   But a container only has its title, and a field's value is never a name. A name that gets no
   words, but would draw on text that axsnap or the recorder withheld, is `(withheld)`, which counts
   as a name.
+- **Icons.** A name leaves out any word that has only invisible characters, such as a zero-width space.
+  Icons count as invisible: U+FFFC, U+2800 and the private-use characters. So a control with only an
+  icon is unnamed, and a label with only an icon gives way to the control's own caption. Emoji, other
+  symbols and other braille patterns are words. `tree`, fields' values and saved snapshots keep icons.
 - **Faults.** A control is *unnamed* if it's visible and has no name. Focus is *stranded* if it's on a
   node that's missing, hidden, disabled or unable to take focus.
 - **Passwords.** The text of a password field, and of all that's inside it, is dropped as the capture
@@ -65,7 +69,8 @@ and [examples/sign_in.py](examples/sign_in.py) made the example.
   So an exactly empty text there stays empty, in reports and saved snapshots, unless any part of the
   capture, even a rejected batch, makes that node a `text` or a field. This has two limits. If a node
   of another role, such as a heading, echoes the password, you can tell when that's empty. And a
-  control there isn't found to be unnamed if its caption is a space, or is in an empty `text` node.
+  control there isn't found to be unnamed if its caption is a space or an icon, or is in an empty
+  `text` node.
 - **Saving.** `save` never replaces the file that it read. Nor does it replace a file that begins with
   `AXSN`, or write through a link to one, unless that's a whole, valid snapshot with no batches. A
   recording with no batches can't be told from a saved snapshot, so it can be replaced. So can any
@@ -110,7 +115,7 @@ Claims are stated in terms that never run: [scene.stet](src/scene.stet) says wha
 - They start from the decoded capture. That the bytes are decoded as FORMAT.md says, and that damaged
   files are refused with no text in the message, is only tested.
 - Which characters can be heard is decided by one function, which `read`, `check` and the claims
-  share. It's only tested, on a sample of spaces, invisible characters and letters.
+  share. It's only tested, though on every character.
 - They say whether a node has a name, but not which words. They don't cover the order of what's read
   or reported, which nodes besides controls are read, or which reason a rejection gives.
 - That `tree`, `read` and `check` pass on the moment that you asked for is only tested.
@@ -118,8 +123,8 @@ Claims are stated in terms that never run: [scene.stet](src/scene.stet) says wha
   codes and getting a snapshot's bytes onto the disk are only tested.
 
 ### Tested
-Against a slow, plain model, on generated captures that include invisible and non-ASCII text: what's
-withheld, rejections, names, the reading order, each moment's faults, and the bytes that `save` writes
+Against a slow, plain model, on generated captures that include icons, and invisible and non-ASCII text:
+what's withheld, rejections, names, the reading order, each moment's faults, and the bytes that `save` writes
 for the first faulty moment. Also tested: that no report, snapshot or refusal has a password, that
 withholding any texts never takes a name away, that a saved snapshot gives its moment's reports, that
 `save` does replace snapshots and other files, that no message has text from the file at `--out`, and

@@ -162,7 +162,17 @@ pub fn is_caption_withheld(node: Node) -> Bool {
   node.content == :withheld and node.role.kind != :field
 }
 
-// A zero-width space looks like a name to a program, but a listener hears nothing.
+// A zero-width space or an icon looks like a name to a program, but a listener hears nothing.
 fn is_audible(char: Char) -> Bool {
-  not char.is_unsafe_to_print() and not unicode.is_default_ignorable(char)
+  not char.is_unsafe_to_print() and not unicode.is_default_ignorable(char) and not is_icon(char)
+}
+
+fn is_icon(char: Char) -> Bool {
+  match char {
+    '\u{fffc}' => true  // stands for an embedded object
+    '\u{2800}' => true  // the blank braille pattern
+    // Icon fonts use the private-use characters.
+    '\u{e000}'..='\u{f8ff}' | '\u{f0000}'..='\u{ffffd}' | '\u{100000}'..='\u{10fffd}' => true
+    else => false
+  }
 }
