@@ -1,9 +1,7 @@
 # Notes
 
 ## Open questions about the spec
-1. **Should a damaged file's refusal give a byte offset?** Today it does, so that the file can be cut
-   there. But someone who knows the rest of the capture can work out from it how long a password is,
-   or that it's empty. The message could give just the batch's number.
+None.
 
 ## Rules that must always hold
 1. What I typed in a password field never shows up in a report or a saved snapshot, whichever

@@ -71,6 +71,8 @@ and [examples/sign_in.py](examples/sign_in.py) made the example.
   of another role, such as a heading, echoes the password, you can tell when that's empty. And a
   control there isn't found to be unnamed if its caption is a space or an icon, or is in an empty
   `text` node.
+- **Damaged files.** A damaged file is refused with the byte offset of its first damaged record. Take
+  care in passing that message on, since the offset can give away a password's length.
 - **Saving.** `save` never replaces the file that it read. Nor does it replace a file that begins with
   `AXSN`, or write through a link to one, unless that's a whole, valid snapshot with no batches. A
   recording with no batches can't be told from a saved snapshot, so it can be replaced. So can any
