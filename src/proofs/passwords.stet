@@ -64,7 +64,7 @@ proof fn all_inside_is_secret(capture: Capture, id: Id) {
   prove every moment in 0..=capture.batches.size {
     if is_in_password_field(Scene.at(capture, moment), id) { is_secret(capture, id) }
   } by {
-    moment_is_made_of(capture, moment)
+    moment_is_made_of(capture, moment)  // Replay makes up no role and no child.
     inside_is_secret(capture, Scene.at(capture, moment), id)
   }
 
@@ -76,7 +76,7 @@ proof fn all_inside_is_secret(capture: Capture, id: Id) {
     }
   } by {
     stays_made_of(capture, start, changes)
-    inside_is_secret(capture, start.after(changes), id)
+    inside_is_secret(capture, start.after(changes), id)  // This scene needn't be a tree.
   }
 }
 
@@ -96,7 +96,7 @@ proof fn inside_is_secret(capture: Capture, scene: Scene, id: Id) {
   claim is_secret(capture, id)
 
   if scene.nodes.get(id)?.role == :password_field {
-    field_is_secret(capture, id)
+    field_is_secret(capture, id)  // The climb from parent to parent ends here.
   } else if scene.step_up(id) is some(parent) {
     inside_is_secret(capture, scene, parent)
     child_is_secret(capture, parent, id)

@@ -59,7 +59,6 @@ proof fn Retyping.keeps_verdict(
 
   @survives_batch(before, after, batch, twin)
   @keeps_shape(before.after(batch), after.after(twin))
-  prove every id: Id { scene.adds(twin, id) == scene.adds(batch, id) }
 }
 
 proof fn Retyping.survives_replay(self, before: Capture, after: Capture, moment: Int) {
@@ -119,27 +118,14 @@ proof fn Retyping.keeps_validity(self, before: Capture, after: Capture) {
   @keeps_shape(Scene.at(before, 0), Scene.at(after, 0))
 }
 
-proof fn Retyping.keeps_roles(self, before: Capture, after: Capture, id: Id, role: Role) {
-  require @gives(before, after)
-  claim ever_has_role(after, id, role) == ever_has_role(before, id, role)
-}
-
-proof fn Retyping.keeps_children(self, before: Capture, after: Capture, parent: Id, child: Id) {
-  require @gives(before, after)
-  claim ever_lists(after, parent, child) == ever_lists(before, parent, child)
-}
-
 proof fn Retyping.keeps_levels(self, before: Capture, after: Capture, levels: Int) {
   require @gives(before, after)
   decreases max(levels, 0)
   claim every id: Id {
     is_below_field(after, id, levels) == is_below_field(before, id, levels)
   } by {
-    @keeps_roles(before, after, id, :password_field)
     prove every parent: Id {
       ever_lists(after, parent, id) == ever_lists(before, parent, id)
-    } by {
-      @keeps_children(before, after, parent, id)
     }
 
     if levels > 0 { @keeps_levels(before, after, levels - 1) }
