@@ -1,7 +1,9 @@
 # Notes
 
 ## Open questions about the spec
-None.
+1. **Should `check` say when a valid batch withholds a form?** A batch can list a whole form inside a
+   password field, and replace that list before it ends. The list counts, so the form is withheld
+   and some of its unnamed controls are hidden. But the batch is valid, so `check` doesn't report it.
 
 ## Rules that must always hold
 1. What I typed in a password field never shows up in a report or a saved snapshot, whichever

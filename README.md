@@ -63,8 +63,9 @@ and [examples/sign_in.py](examples/sign_in.py) made the example.
   password" made it a plain field. It also covers whatever is ever put in a node that's ever inside
   one. Every role and every list of children in the capture counts here, even in a rejected batch or
   if a later change replaces it. So one bad batch can withhold a whole form, and hide some of its
-  unnamed controls, though `check` reports that batch. A copy that the application put somewhere else
-  isn't recognized. The capture itself still has the text.
+  unnamed controls, though `check` reports that batch. A list that a valid batch gives and then
+  replaces can do the same, with no report. A copy that the application put somewhere else isn't
+  recognized. The capture itself still has the text.
 - **Empty text inside a password field.** A capture can't say for sure which nodes echo what's typed.
   So an exactly empty text there stays empty, in reports and saved snapshots, unless any part of the
   capture, even a rejected batch, makes that node a `text` or a field. This has two limits. If a node
@@ -125,12 +126,13 @@ Claims are stated in terms that never run: [scene.stet](src/scene.stet) says wha
   codes and getting a snapshot's bytes onto the disk are only tested.
 
 ### Tested
-Against a slow, plain model, on generated captures that include icons, and invisible and non-ASCII text:
-what's withheld, rejections, names, the reading order, each moment's faults, and the bytes that `save` writes
-for the first faulty moment. Also tested: that no report, snapshot or refusal has a password, that
-withholding any texts never takes a name away, that a saved snapshot gives its moment's reports, that
-`save` does replace snapshots and other files, that no message has text from the file at `--out`, and
-that a crash or a power loss during `save` leaves the old file or the new one.
+Against a slow, plain model, on generated captures that include icons, and invisible and non-ASCII
+text: what's withheld, rejections, names, the reading order, each moment's faults, and the bytes
+that `save` writes for the first faulty moment. Also tested: that no report, snapshot or refusal has
+a password, that withholding any texts never takes a name away, that a saved snapshot gives its
+moment's reports, that `save` does replace snapshots and other files, that no message has text from
+the file at `--out`, and that a crash or a power loss during `save` leaves the old file or the new
+one.
 
 ## Speed
 A capture with 300,000 nodes and 100,000 batches takes about half a second and 200 MB. A small batch
