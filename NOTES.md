@@ -1,26 +1,28 @@
 # Notes
 
 ## Open questions about the spec
-1. **Should `check` say when a valid batch withholds a form?** A batch can list a whole form inside a
-   password field, and replace that list before it ends. The list counts, so the form is withheld
-   and some of its unnamed controls are hidden. But the batch is valid, so `check` doesn't report it.
+None.
 
 ## Rules that must always hold
-1. What I typed in a password field never shows up in a report or a saved snapshot, whichever
-   batches were rejected. Nor does either say whether a password field, or a text node inside it, is
-   empty.
+1. What I typed in a password field never shows up in a report, a trace of focus or a saved
+   snapshot, whichever batches were rejected. Nor do they say whether a password field, or a text node
+   inside it, is empty.
 2. A batch counts whole or not at all. It's judged by the tree that it ends with, and a bad one
    leaves the tree's shape, states and focus untouched. The roles and the lists of children that it
    gives still count in deciding what's withheld, and in nothing else.
 3. Labels that point at each other never hang the command.
-4. Every unnamed control and every stranded focus is reported at the moment that it appears, and
-   nothing else is called a fault. A control whose name is `(withheld)` isn't unnamed.
-5. A saved snapshot shows me the same tree, names and faults as the first faulty moment did, with no
+4. Every unnamed control or open dialog, every stranded focus and every active dialog with nothing
+   focused is reported at the moment that it appears, and nothing else is called a fault, not even a
+   bad return. A node whose name is `(withheld)` isn't unnamed.
+5. A saved snapshot shows me the same tree, active dialog, names and faults as its moment did, with no
    need for the capture.
 6. A damaged file is refused, and is never shown as some other tree.
 7. `save` never replaces the file that it read, a capture that has batches, or a damaged one, and
    never leaves half a snapshot. No message has any text from the file at `--out`.
-8. Withholding text never makes a named control count as unnamed.
+8. Withholding text never makes a named control or dialog count as unnamed.
+9. At every moment, the trace's latest line on where focus is agrees with `check --at`: it gives the
+   same focus fault, or neither gives one.
+10. Modal dialogs change no answer for a capture that has no modal node.
 
 ## Other rules
 - A password stays secret while "show password" makes its field a plain one, and even if the only
@@ -29,7 +31,15 @@
   child of one, or of another node that counts. That node needn't ever be in the tree, and the lists
   may run in circles.
 - A rejected batch is reported with just one of its reasons, and isn't a faulty moment for `save`.
-- It isn't a fault for nothing to have focus.
+- It's only a fault for nothing to have focus while there's an active dialog.
+- An open dialog that's inside another comes later in `tree`'s order, so the outer one isn't active.
+- A dialog that's closed and opened again within one batch has stayed open, and keeps its opener.
+- A dialog's opener is the id that had focus, even if that focus was stranded or the node was missing.
+  Whether focus could go back to it is judged when the dialog closes, against the dialog that's active
+  then.
+- If several dialogs close at one moment, each can be a bad return.
+- `focus` prints no new line when the focused node only changes its name or its role.
+- A rejected batch doesn't change the exit code of `focus`.
 - Label links are followed one step, so a label's own labels don't count.
 - A later change in a batch wins. Setting a property of a node before the batch adds it, or after the
   batch removes it, has no effect and isn't an error.
@@ -45,10 +55,11 @@
 - Withheld text adds no words to a name. So a button with a withheld label is read by its own
   caption, if that has words.
 - The reading order has every visible control, and every other visible node that has a name. Inside
-  anything but a container, it has only the controls.
+  anything but a container, it has only the controls. What's around the active dialog doesn't count
+  here, so one that's inside a button is still read part by part.
 - Disabled controls are read, and need names. Being disabled doesn't pass to a node's children.
-- If an unnamed control changes its role, or stranded focus changes its node or its reason, `check`
-  reports that one fault ended and another began.
+- If an unnamed node changes its role, or a focus fault changes its node, its reason or its dialog,
+  `check` reports that one fault ended and another began.
 - Captured text is printed in quotes, with line breaks and control characters escaped.
 - `tree` stops indenting at 40 levels, and gives a deeper node's depth as a number.
 - A command that shows or saves one moment says on standard error how many invalid batches it skipped
