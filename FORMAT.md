@@ -14,12 +14,13 @@ changes. A saved snapshot is a capture with no batches.
     focus    = 0 if nothing has focus, or 1 and an id
     content  = 0 if the text was withheld, or 1, a count and that many bytes of UTF-8
     role     = 1 byte, from the table below
-    state    = 1 byte, the sum of 1 (hidden), 2 (disabled) and 4 (focusable)
+    state    = 1 byte, the sum of 1 (hidden), 2 (disabled), 4 (focusable) and 8 (modal)
 
 Ids and checksums have their highest byte first. An id stands for the same node throughout a capture,
 even if that node is removed and put back. Children are listed in reading order. `labels` are the
 nodes whose text names this one. `hidden` covers all that's inside a node, so set it on the top one
-alone. A control can always take focus, and `focusable` lets any other node take it.
+alone. A control can always take focus, and `focusable` lets any other node take it. Any node
+may be `modal`, but that only has an effect on a dialog.
 
 ## Roles
 | Kind | Roles | What the node's own text is |

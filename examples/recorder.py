@@ -4,7 +4,7 @@ import zlib
 
 ROLES = """window dialog group list text heading image button link checkbox radio_button menu_item
     tab text_field password_field combo_box slider""".split()
-HIDDEN, DISABLED, FOCUSABLE = 1, 2, 4
+HIDDEN, DISABLED, FOCUSABLE, MODAL = 1, 2, 4, 8
 
 
 def capture(root, focus, nodes, batches=()):

@@ -26,7 +26,12 @@ pub table Role   | kind: Kind {
   slider         | :field
 }
 
-pub data State { is_hidden: Bool = false, is_disabled: Bool = false, is_focusable: Bool = false }
+pub data State {
+  is_hidden: Bool = false,
+  is_disabled: Bool = false,
+  is_focusable: Bool = false,
+  is_modal: Bool = false,
+}
 
 pub type Content = shown(Text) | withheld
 

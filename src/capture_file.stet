@@ -189,8 +189,13 @@ fn read_role(edit input: Cursor) -> Role { Role.all.get(input.u8()) else fail Da
 
 fn read_state(edit input: Cursor) -> State {
   bits = input.u8()
-  if bits > 7 { fail Damage.unknown_code }
-  State { is_hidden: (bits & 1) != 0, is_disabled: (bits & 2) != 0, is_focusable: (bits & 4) != 0 }
+  if bits > 15 { fail Damage.unknown_code }
+  State {
+    is_hidden: (bits & 1) != 0,
+    is_disabled: (bits & 2) != 0,
+    is_focusable: (bits & 4) != 0,
+    is_modal: (bits & 8) != 0,
+  }
 }
 
 fn read_content(edit input: Cursor) -> Content {
@@ -283,7 +288,10 @@ fn put_node(edit out: List<u8>, node: Node) {
 }
 
 fn state_byte(state: State) -> u8 {
-  u8(state.is_hidden) + 2 * u8(state.is_disabled) + 4 * u8(state.is_focusable)
+  u8(state.is_hidden)
+    + 2 * u8(state.is_disabled)
+    + 4 * u8(state.is_focusable)
+    + 8 * u8(state.is_modal)
 }
 
 fn put_content(edit out: List<u8>, content: Content) {

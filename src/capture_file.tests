@@ -40,7 +40,8 @@ test damage_in_batch {
   [1, 8]                        => :unknown_code
   [1, 2, 2]                     => :unknown_code
   [1, 3, 1, 0, 0, 0, 17]        => :unknown_code
-  [1, 4, 1, 0, 0, 0, 8]         => :unknown_code
+  [1, 4, 1, 0, 0, 0, 15]        => none
+  [1, 4, 1, 0, 0, 0, 16]        => :unknown_code
   [1, 5, 1, 0, 0, 0, 2]         => :unknown_code
   [1, 5, 1, 0, 0, 0, 1, 1, 255] => :not_utf8
   [255, 255, 255, 255, 127]     => :cut_short

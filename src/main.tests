@@ -76,6 +76,17 @@ test "tree prints any moment, and the last by default" with scenarios {
   })
 }
 
+test "any node can be modal, in the tree and in a saved snapshot" with scenarios {
+  state = State { is_hidden: true, is_disabled: true, is_focusable: true, is_modal: true }
+  snapshot = Snapshot { root: 1, focus: 1, nodes: [Node { id: 1, role: :group, state }] }
+  file = file_of(Capture { snapshot })
+  with_tool(() => {
+    write_file("x", file)
+    expect run_command("tree x").stdout == "#1 group, hidden, focusable, modal, disabled, focused\n"
+    expect run_command("save x --out out").exit_code == 0 and read_file_bytes("out") == file
+  })
+}
+
 test "read prints the reading order" with scenarios {
   first = """
     #1 window "Sign in"

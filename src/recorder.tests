@@ -47,6 +47,7 @@ fn state(value: State) -> List<u8> {
   if value.is_hidden { sum += 1 }
   if value.is_disabled { sum += 2 }
   if value.is_focusable { sum += 4 }
+  if value.is_modal { sum += 8 }
   [sum]
 }
 

@@ -21,6 +21,7 @@ pub fn outline<E>(tree: Tree, print: fn(Str) fails E) {
     if not node.labels.is_empty() { line += ", labeled by {id_list(node.labels)}" }
     if node.state.is_hidden { line += ", hidden" }
     if node.state.is_focusable { line += ", focusable" }
+    if node.state.is_modal { line += ", modal" }
     print(line + spoken_state(tree, node))
   }
 
