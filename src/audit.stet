@@ -7,7 +7,7 @@ part proofs/audit
 
 import ./capture { Capture, Change, Id, Node, Role, targets }
 import ./lenders { Lenders }
-import ./names { is_caption_withheld, own_words }
+import ./names { has_caption }
 import ./rules {
   has_fault, has_inner_text, has_own_text, is_faulty, is_field, is_hidden, is_marked_hidden,
 }
@@ -98,7 +98,7 @@ pub fn Audit.apply(edit self, batch: [Change]) -> Findings fails Rejection {
   findings
 }
 
-// Lists the unnamed controls by id, and then any stranded focus.
+// Lists the unnamed controls and dialogs by id, and then any stranded focus.
 pub fn Audit.faults(self) -> List<Fault> {
   claim every fault: Fault { result.has(fault) == has_fault(@tree.scene, fault) }
   claim result.is_empty() == not is_faulty(@tree.scene)
@@ -146,9 +146,22 @@ fn Memory.naming_fault(self, tree: Tree, id: Id) -> Fault? {
   claim terminates
 
   node = try tree.nodes.get(id)
-  if not node.role.is_control() or @hidden.has(id) { return none }
-  if @with_text.has(id) or node.labels.any(label => @with_text.has(label)) { return none }
-  :unnamed(id, node.role)
+  needs_name = node.role.is_control() or node.is_modal_dialog()
+  if needs_name and not @hidden.has(id) and not @has_name(node) {
+    :unnamed(id, node.role)
+  } else {
+    none
+  }
+}
+
+fn Memory.has_name(self, node: Node) -> Bool {
+  names_itself = if node.role.kind == :container {
+    has_caption(node)
+  } else {
+    @with_text.has(node.id)
+  }
+
+  names_itself or node.labels.any(label => @with_text.has(label))
 }
 
 fn Memory.focus_fault(self, tree: Tree) -> Fault? {
@@ -392,7 +405,7 @@ fn Memory.has_inner_text(self, tree: Tree, node: Node) -> Bool {
   claim result == text_verdict(@with_text, tree.scene, node.id)
 
   if node.role.kind == :field { return false }
-  @lenders.has_any_for(node.id) or is_caption_withheld(node) or not own_words(node).is_empty()
+  @lenders.has_any_for(node.id) or has_caption(node)
 }
 
 // Returns true if that's a change, in which case the node and those that it labels become suspects.

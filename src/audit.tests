@@ -49,6 +49,22 @@ test "a hidden control only needs a name once it's shown" {
   expect audit.apply([:set(3, :labels([5]))]) == Findings { ended: [:unnamed(3, :text_field)] }
 }
 
+const modal = State { is_modal: true }
+
+test "an open dialog needs a title or a label, whatever text is inside it" {
+  unnamed: List<Fault> = [:unnamed(2, :dialog)]
+  opening = Change.set(2, :state(modal))
+  expect faults_after([opening]) == unnamed
+  expect faults_after([opening, :set(1, :children([2])), :set(2, :children([3, 4]))]) == unnamed
+  expect faults_after([opening, :set(2, :content(each(:shown("Log in"), :withheld)))]) == []
+  expect faults_after([opening, :set(2, :labels([4]))]) == []
+}
+
+test "only an open dialog needs a name" {
+  expect faults_after([:set(2, :state(State { ..modal, is_hidden: true })), :focus(none)]) == []
+  expect faults_after([:set(2, :state(modal)), :set(2, :role(:group))]) == []
+}
+
 test "at every moment, the faults and what became of them are the model's" (seed: u64) {
   for capture in stories.captures(seed, 50) {
     expected = model.moments(capture).map(model.faults)

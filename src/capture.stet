@@ -86,3 +86,5 @@ pub fn targets(batch: [Change]) -> Set<Id> {
 }
 
 pub fn Role.is_control(self) -> Bool { @kind is :control | :field }
+
+pub fn Node.is_modal_dialog(self) -> Bool { @role == :dialog and @state.is_modal }

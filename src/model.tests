@@ -192,6 +192,10 @@ fn is_hidden(now: Snapshot, node: Node) -> Bool {
   node.state.is_hidden or ancestors(now, node.id).any(above => above.state.is_hidden)
 }
 
+fn is_open_dialog(now: Snapshot, node: Node) -> Bool {
+  node.role == :dialog and node.state.is_modal and not is_hidden(now, node)
+}
+
 pub fn reading_order(now: Snapshot) -> List<Id> {
   subtree(now, now.root).filter(id => {
     node = find(now, id) else panic("the tree is valid")
@@ -200,11 +204,12 @@ pub fn reading_order(now: Snapshot) -> List<Id> {
   })
 }
 
-// Lists the unnamed controls by id, and then any stranded focus.
+// Lists the unnamed controls and dialogs by id, and then any stranded focus.
 pub fn faults(now: Snapshot) -> List<Fault> {
   var found = now.nodes
     .sorted_by(node => node.id)
-    .filter(node => is_control(node) and not is_hidden(now, node) and name(now, node) == "")
+    .filter(node => is_open_dialog(now, node) or (is_control(node) and not is_hidden(now, node)))
+    .filter(node => name(now, node) == "")
     .map(node => Fault.unnamed(node.id, node.role))
 
   id = now.focus else return found

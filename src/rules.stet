@@ -27,6 +27,15 @@ pub spec fn is_hidden(scene: Scene, id: Id) -> Bool {
   is_marked_hidden(scene, id) or (scene.step_up(id) is some(parent) and is_hidden(scene, parent))
 }
 
+// ## Dialogs
+
+pub spec fn is_open_dialog(scene: Scene, id: Id) -> Bool {
+  scene.nodes.get(id) is some(node)
+    and node.role == :dialog
+    and node.state.is_modal
+    and not is_hidden(scene, id)
+}
+
 // ## Names
 
 // Text that was withheld counts, since it may have had words. A field's value never does.
@@ -59,7 +68,7 @@ pub spec fn has_name(scene: Scene, node: Node) -> Bool {
 
 pub spec fn is_unnamed(scene: Scene, id: Id) -> Bool {
   scene.nodes.get(id) is some(node)
-    and is_control(node.role)
+    and (is_control(node.role) or is_open_dialog(scene, id))
     and not is_hidden(scene, id)
     and not has_name(scene, node)
 }

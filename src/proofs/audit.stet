@@ -28,12 +28,10 @@ spec fn lender_fits(lenders: Lenders, with_text: Set<Id>, scene: Scene, id: Id) 
 
 spec fn naming_verdict(hidden: Set<Id>, with_text: Set<Id>, scene: Scene, id: Id) -> Fault? {
   node = try scene.nodes.get(id)
-  is_named = with_text.has(id) or any label in node.labels { with_text.has(label) }
-  if rules.is_control(node.role) and not hidden.has(id) and not is_named {
-    :unnamed(id, node.role)
-  } else {
-    none
-  }
+  needs_name = rules.is_control(node.role) or node.is_modal_dialog()
+  names_itself = if node.role == :dialog { has_own_text(node) } else { with_text.has(id) }
+  is_named = names_itself or any label in node.labels { with_text.has(label) }
+  if needs_name and not hidden.has(id) and not is_named { :unnamed(id, node.role) } else { none }
 }
 
 spec fn Memory.naming_fits(self, scene: Scene, id: Id) -> Bool {
