@@ -5,6 +5,7 @@
 // where a batch could have changed those.
 part proofs/audit
 
+import ./ancestry { is_top_down, with_ancestors }
 import ./capture { Capture, Change, Id, Node, Role, targets }
 import ./lenders { Lenders }
 import ./names { has_caption }
@@ -263,48 +264,6 @@ fn note_labels(edit label_users: Map<Id, Set<Id>>, node: Node) {
   }
 
   for label in node.labels { label_users.get_or_insert(label, Set()).add(node.id) }
-}
-
-// Lists those of `ids` that are in the tree, and their ancestors, with each node after its parent.
-fn with_ancestors(tree: Tree, ids: Set<Id>) -> List<Id> {
-  claim is_top_down(tree.scene, result)
-  claim every id in ids {
-    if tree.nodes.has(id) { result.has(id) }
-  }
-
-  claim terminates
-
-  var order = List<Id>(), seen = Set<Id>()
-  for start in ids {
-    invariant is_top_down(tree.scene, order)
-    invariant every id: Id { seen.has(id) == order.has(id) }
-    invariant every id in ids {
-      if tree.nodes.has(id) and not _rest.has(id) { seen.has(id) }
-    }
-
-    if not tree.nodes.has(start) { continue }
-    first = order.size
-    spec earlier = order
-    spec var chain: List<Id> = []
-    var id = start
-    while seen.add(id) {
-      invariant order == earlier + chain and tree.nodes.has(id)
-      invariant every other: Id { seen.has(other) == order.has(other) }
-      invariant is_chain(tree.scene, chain, id) and (chain.has(start) or id == start)
-      decreases tree.scene.depth(id) else 0
-
-      order.push(id)
-      spec chain = chain + [id]
-      proof tree.scene.depth_follows_parent(id)
-      id = tree.parents.get(id) else break
-    }
-
-    order[first..].reverse()
-    prove order == earlier + chain.reversed()
-    proof chain_goes_after(tree.scene, earlier, chain)
-  }
-
-  order
 }
 
 // Updates `hidden` from `top` downward, as far as it changes.

@@ -129,37 +129,6 @@ spec fn is_stale(scene: Scene, left: [Id], touched: Set<Id>, stale: Set<Id>, id:
   }
 }
 
-spec fn is_top_down(scene: Scene, order: [Id]) -> Bool {
-  every i, id in order {
-    scene.nodes.has(id)
-      and if scene.parent(id) is some(parent) { order[..i].has(parent) } else { true }
-  }
-}
-
-// Each node is the parent of the one before, and `next` is the last one's.
-spec fn is_chain(scene: Scene, chain: [Id], next: Id?) -> Bool {
-  every i, id in chain {
-    scene.nodes.has(id)
-      and scene.parent(id) == (chain.get(i + 1) else next)
-      and (scene.depth(id) else 0)
-        > (if next is some(above) { scene.depth(above) else 0 } else { -1 })
-  }
-}
-
-proof fn chain_goes_after(scene: Scene, earlier: [Id], chain: [Id]) {
-  require is_top_down(scene, earlier)
-  require every i, id in chain {
-    scene.nodes.has(id)
-      and if scene.parent(id) is some(parent) {
-        chain.get(i + 1) == parent or earlier.has(parent)
-      } else {
-        true
-      }
-  }
-
-  claim is_top_down(scene, earlier + chain.reversed())
-}
-
 spec fn subtree_size(scene: Scene, id: Id) -> Int {
   claim result >= 1
 
