@@ -85,6 +85,22 @@ pub fn targets(batch: [Change]) -> Set<Id> {
   Set.of(batch.filter_map(change => change.target()))
 }
 
+// Returns the nodes that the batch changes, and those that it lists as children. Any other node is
+// as it was, and has the same place in the same parent.
+pub fn mentions(batch: [Change]) -> List<Id> {
+  var ids = List<Id>()
+  for change in batch {
+    if change.target() is some(id) { ids.push(id) }
+    match change {
+      :put(node) => ids.extend(node.children)
+      :set(_, :children(children)) => ids.extend(children)
+      else => {}
+    }
+  }
+
+  ids
+}
+
 pub fn Role.is_control(self) -> Bool { @kind is :control | :field }
 
 pub fn Node.is_modal_dialog(self) -> Bool { @role == :dialog and @state.is_modal }

@@ -110,6 +110,21 @@ test "read prints the reading order" with scenarios {
   })
 }
 
+test "read prints just the active dialog, which alone is called modal" with scenarios {
+  modal = State { is_modal: true, is_disabled: true }
+  nodes: List<Node> = [
+    Node { id: 1, role: :window, children: [2, 3] },
+    Node { id: 2, role: :dialog, state: modal, content: :shown("Delete") },
+    Node { id: 3, role: :dialog, state: modal, children: [4] },
+    Node { id: 4, role: :button, state: modal, labels: [2] },
+  ]
+  with_tool(() => {
+    write_file("x", file_of(Capture { snapshot: Snapshot { root: 1, focus: 3, nodes } }))
+    expect run_command("read x").stdout
+      == "#3 dialog (unnamed), modal, disabled, focused\n#4 button \"Delete\", disabled\n"
+  })
+}
+
 test "check tells when each fault begins and ends" with scenarios {
   history = """
     moment 2: batch rejected: #7 lists the child #8, which doesn't exist

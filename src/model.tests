@@ -196,10 +196,23 @@ fn is_open_dialog(now: Snapshot, node: Node) -> Bool {
   node.role == :dialog and node.state.is_modal and not is_hidden(now, node)
 }
 
+// Lists the open dialogs in document order.
+pub fn open_dialogs(now: Snapshot) -> List<Id> {
+  subtree(now, now.root).filter(id => find(now, id) is some(node) and is_open_dialog(now, node))
+}
+
+pub fn active_dialog(now: Snapshot) -> Id? { open_dialogs(now).last() }
+
+// Lists the active dialog and all that's inside it, or with no such dialog, the whole tree.
+pub fn in_reach(now: Snapshot) -> List<Id> { subtree(now, active_dialog(now) else now.root) }
+
 pub fn reading_order(now: Snapshot) -> List<Id> {
-  subtree(now, now.root).filter(id => {
+  ids = in_reach(now)
+  ids.filter(id => {
+    if id == active_dialog(now) { return true }
     node = find(now, id) else panic("the tree is valid")
-    stands_alone = ancestors(now, id).all(above => containers.has(above.role))
+    stands_alone =
+      ancestors(now, id).all(above => containers.has(above.role) or not ids.has(above.id))
     not is_hidden(now, node) and (is_control(node) or (stands_alone and name(now, node) != ""))
   })
 }

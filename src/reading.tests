@@ -23,6 +23,17 @@ test "the order follows the children, and skips what's hidden, silent or already
   expect order(Snapshot { root: 1, nodes }) == [7, 4, 6]
 }
 
+test "the active dialog is read part by part, even with no name and inside a button" {
+  nodes: List<Node> = [
+    Node { id: 1, role: :button, children: [2, 5] },
+    Node { id: 2, role: :dialog, state: State { is_modal: true }, children: [3, 4] },
+    Node { id: 3, role: :text, content: :shown("Sure?") },
+    Node { id: 4, role: :button },
+    Node { id: 5, role: :link },
+  ]
+  expect order(Snapshot { root: 1, nodes }) == [2, 3, 4]
+}
+
 test "the order is the model's" (seed: u64) {
   for now in stories.captures(seed).flat_map(model.moments) {
     expect order(now) == model.reading_order(now)
@@ -41,9 +52,10 @@ fn reported_as_unnamed(snapshot: Snapshot) -> List<Id> {
     .filter_map(fault => if fault is :unnamed(id, _) { id } else { none })
 }
 
-test "read and check call the same controls unnamed" (seed: u64) {
+test "of the nodes in reach, read and check call the same ones unnamed" (seed: u64) {
   for now in stories.captures(seed).flat_map(model.moments) {
-    expect read_as_unnamed(now) == reported_as_unnamed(now)
+    expect read_as_unnamed(now)
+      == reported_as_unnamed(now).filter(id => model.in_reach(now).has(id))
   }
 }
 

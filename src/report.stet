@@ -40,6 +40,9 @@ pub fn reading_order<E>(tree: Tree, print: fn(Str) fails E) {
     }
 
     if node.role.kind == :field { line += ", value {content_text(node.content)}" }
+
+    // The only open dialog that's read is the active one, since any inside it would come later.
+    if node.is_modal_dialog() { line += ", modal" }
     print(line + spoken_state(tree, node))
   })
 }

@@ -36,6 +36,15 @@ pub spec fn is_open_dialog(scene: Scene, id: Id) -> Bool {
     and not is_hidden(scene, id)
 }
 
+pub spec fn active_dialog(scene: Scene) -> Id? {
+  scene.subtree(scene.root).filter(id => is_open_dialog(scene, id)).last()
+}
+
+// While a dialog is active, all that's outside it is out of reach.
+pub spec fn is_in_reach(scene: Scene, id: Id) -> Bool {
+  if active_dialog(scene) is some(dialog) { scene.is_within(id, dialog) } else { true }
+}
+
 // ## Names
 
 // Text that was withheld counts, since it may have had words. A field's value never does.

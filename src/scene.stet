@@ -137,6 +137,26 @@ pub spec fn Scene.is_tree(self) -> Bool {
     }
 }
 
+// The node and all that's inside it, with each node before its children, and those in order.
+pub spec fn Scene.subtree(self, id: Id) -> [Id] {
+  @subtree_within(id, @nodes.size() - (@depth(id) else 0))
+}
+
+pub spec fn Scene.subtree_within(self, id: Id, levels: Int) -> [Id] {
+  decreases max(levels, 0)
+
+  node = @nodes.get(id) else return []
+  if levels <= 0 { return [id] }
+  [id] + node.children.flat_map(child => @subtree_within(child, levels - 1))
+}
+
+// The node is `top`, or is somewhere inside it.
+pub spec fn Scene.is_within(self, id: Id, top: Id) -> Bool {
+  decreases @depth(id) else 0
+
+  id == top or (@step_up(id) is some(parent) and @is_within(parent, top))
+}
+
 // ## Comparing scenes
 
 // They only differ in the order in which their nodes were added.

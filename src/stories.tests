@@ -23,10 +23,20 @@ fn story(edit rng: random.Rng) -> Capture {
   for _ in 0..rng.below(10) { now = model.after(now, addition(edit rng, now)) else now }
   now.focus = any_focus(edit rng)
 
+  // Open dialogs would be too rare by chance, so half of the captures go out of their way for them.
+  has_dialogs = rng.below(2) == 0
+  if has_dialogs {
+    for _ in 0..rng.below(4) { now = model.after(now, dialog_step(edit rng, now)) else now }
+  }
+
   var capture = Capture { snapshot: now }
   for _ in 0..rng.below(12) {
     var batch = List<Change>()
     for _ in 0..rng.below(4) { batch += step(edit rng, model.after(now, batch) else now) }
+    if has_dialogs {
+      batch += dialog_step(edit rng, model.after(now, batch) else now)
+    }
+
     if rng.below(3) == 0 { rng.shuffle(edit batch) }
     now = model.after(now, batch) else now
     capture.batches.push(batch)
@@ -49,6 +59,22 @@ fn step(edit rng: random.Rng, now: Snapshot) -> List<Change> {
     11 => [:put(Node { ..any_node(edit rng), id: node.id, children: node.children })]
     else => [careless_change(edit rng)]
   }
+}
+
+// Opens or closes a dialog, or focuses a node that exists, or does both or neither.
+fn dialog_step(edit rng: random.Rng, now: Snapshot) -> List<Change> {
+  id = pick(edit rng, now).id
+  var changes: List<Change> = match rng.below(4) {
+    0 | 1 => [
+      :set(id, :role(:dialog)),
+      :set(id, :state(State { is_modal: true, is_focusable: true })),
+    ]
+    2 => [:set(model.active_dialog(now) else id, :state(any_state(edit rng)))]
+    else => []
+  }
+
+  if rng.below(2) == 0 { changes.push(:focus(pick(edit rng, now).id)) }
+  changes
 }
 
 fn careless_change(edit rng: random.Rng) -> Change {
@@ -106,6 +132,7 @@ fn any_state(edit rng: random.Rng) -> State {
     is_hidden: rng.below(6) == 0,
     is_disabled: rng.below(6) == 0,
     is_focusable: rng.below(3) == 0,
+    is_modal: rng.below(4) == 0,
   }
 }
 
