@@ -3,6 +3,42 @@ import ./capture { Id }
 import ./scene { Scene }
 import ./tree { Tree }
 
+// Remembers which of the nodes that have been climbed past are inside `top`.
+pub type Enclosure { top: Id, known: Map<Id, Bool>, pub readonly scene: ProofOnly<Scene> }
+
+pub fn Enclosure.new(tree: Tree) -> Enclosure {
+  claim identical(result.scene, tree.scene)
+
+  Enclosure { top: tree.root, known: Map(), scene: tree.scene }
+}
+
+// The tree has changed, and `moved` has the nodes that were given a new parent.
+pub fn Enclosure.follow(edit self, tree: Tree, moved: [Id]) {
+  claim identical(@scene, tree.scene)
+
+  if moved.any(id => @known.has(id)) { @known = Map() }
+  @scene = tree.scene
+}
+
+pub fn Enclosure.is_within(edit self, tree: Tree, start: Id, top: Id) -> Bool {
+  proved require identical(@scene, tree.scene), tree.nodes.has(start)
+  claim result == tree.scene.is_within(start, top) and identical(@scene, tree.scene)
+  claim terminates
+
+  if top != @top { (@top, @known) = (top, Map()) }
+  var path = List<Id>(), id = start
+  while id != top and not @known.has(id) {
+    decreases tree.scene.depth(id) else 0
+
+    path.push(id)
+    id = tree.parents.get(id) else break
+  }
+
+  is_inside = id == top or @known.get(id) == true
+  for below in path { @known[below] = is_inside }
+  is_inside
+}
+
 // Lists those of `ids` that are in the tree, and their ancestors, with each node after its parent.
 pub fn with_ancestors(tree: Tree, ids: Set<Id>) -> List<Id> {
   claim is_top_down(tree.scene, result)

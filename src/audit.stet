@@ -7,6 +7,7 @@ part proofs/audit
 
 import ./ancestry { is_top_down, with_ancestors }
 import ./capture { Capture, Change, Id, Node, Role, targets }
+import ./dialogs { Dialogs }
 import ./lenders { Lenders }
 import ./names { has_caption }
 import ./rules {
@@ -15,21 +16,16 @@ import ./rules {
 import ./scene { Scene, is_valid }
 import ./tree { Rejection, Tree }
 
-pub type Fault = unnamed(Id, Role) | stranded(Id, Stranding)
+pub type Fault = unnamed(Id, Role) | stranded(Id, Stranding) | no_focus(dialog: Id)
 
 // Why the node that has focus shouldn't have it.
-pub table Stranding | message: Str {
-  missing           | "doesn't exist"
-  hidden            | "is hidden"
-  disabled          | "is disabled"
-  not_focusable     | "can't take focus"
-}
+pub type Stranding = missing | hidden | disabled | not_focusable | outside(dialog: Id)
 
 // What a batch did to the faults.
 pub data Findings { ended: List<Fault> = [], began: List<Fault> = [] }
 
-pub type Audit { pub readonly tree: Tree, memory: Memory }
-  claim @memory.is_current(@tree.scene)
+pub type Audit { pub readonly tree: Tree, dialogs: Dialogs, memory: Memory }
+  claim identical(@dialogs.scene, @tree.scene) and @memory.is_current(@tree.scene)
   // After any run of batches, it knows of every fault in the tree, and of nothing else.
   claim every fault: Fault { @memory.has(fault) == has_fault(@tree.scene, fault) }
 
@@ -40,11 +36,11 @@ type Memory {
   lenders: Lenders = Lenders(),           // those of them that aren't hidden from their parents
   label_users: Map<Id, Set<Id>> = Map(),  // the nodes that link to each label, and some that did
   unnamed: Map<Id, Fault> = Map(),
-  stranded: Fault? = none,
+  focus_fault: Fault? = none,
 }
 
 spec fn Memory.has(self, fault: Fault) -> Bool {
-  if fault is :unnamed(id, _) { @unnamed.get(id) == fault } else { @stranded == fault }
+  if fault is :unnamed(id, _) { @unnamed.get(id) == fault } else { @focus_fault == fault }
 }
 
 pub fn Audit.new(take tree: Tree) -> Audit {
@@ -52,10 +48,10 @@ pub fn Audit.new(take tree: Tree) -> Audit {
   claim never panics
   claim terminates
 
-  var memory = Memory {}
-  _ = memory.review(tree, Set.of(tree.nodes.keys()))
+  var memory = Memory {}, dialogs = Dialogs(tree)
+  _ = memory.review(tree, edit dialogs, Set.of(tree.nodes.keys()))
   proof memory.knows_the_faults(tree.scene)
-  Audit { tree, memory }
+  Audit { tree, dialogs, memory }
 }
 
 pub fn Audit.apply(edit self, batch: [Change]) -> Findings fails Rejection {
@@ -83,6 +79,7 @@ pub fn Audit.apply(edit self, batch: [Change]) -> Findings fails Rejection {
   claim terminates
 
   moved = @tree.apply(batch)
+  @dialogs.follow(@tree, batch, moved)
   var touched = targets(batch)
   touched.extend(moved)
   proof {
@@ -90,7 +87,7 @@ pub fn Audit.apply(edit self, batch: [Change]) -> Findings fails Rejection {
     @memory.holds_elsewhere(before, @tree.scene, touched)
   }
 
-  findings = @memory.review(@tree, touched)
+  findings = @memory.review(@tree, edit @dialogs, touched)
   proof @memory.knows_the_faults(@tree.scene)
   prove if findings.began.first() is some(fault) {
     findings.began.has(fault) and has_fault(@tree.scene, fault)
@@ -99,7 +96,7 @@ pub fn Audit.apply(edit self, batch: [Change]) -> Findings fails Rejection {
   findings
 }
 
-// Lists the unnamed controls and dialogs by id, and then any stranded focus.
+// Lists the unnamed controls and dialogs by id, and then any fault of the focus.
 pub fn Audit.faults(self) -> List<Fault> {
   claim every fault: Fault { result.has(fault) == has_fault(@tree.scene, fault) }
   claim result.is_empty() == not is_faulty(@tree.scene)
@@ -107,7 +104,7 @@ pub fn Audit.faults(self) -> List<Fault> {
   claim terminates
 
   var faults = @memory.unnamed.keys().sorted().map(id => @memory.unnamed[id])
-  if @memory.stranded is some(fault) { faults.push(fault) }
+  if @memory.focus_fault is some(fault) { faults.push(fault) }
   faults
 }
 
@@ -165,26 +162,33 @@ fn Memory.has_name(self, node: Node) -> Bool {
   names_itself or node.labels.any(label => @with_text.has(label))
 }
 
-fn Memory.focus_fault(self, tree: Tree) -> Fault? {
-  claim result == focus_verdict(@hidden, tree.scene)
+fn Memory.find_focus_fault(self, tree: Tree, edit dialogs: Dialogs) -> Fault? {
+  proved require identical(dialogs.scene, tree.scene)
+  claim result == focus_verdict(@hidden, tree.scene) and identical(dialogs.scene, tree.scene)
 
-  id = try tree.focus
-  node = tree.nodes.get(id) else return :stranded(id, :missing)
-  if @hidden.has(id) { return :stranded(id, :hidden) }
-  if node.state.is_disabled { return :stranded(id, :disabled) }
-  if node.role.is_control() or node.state.is_focusable {
-    none
-  } else {
-    :stranded(id, :not_focusable)
-  }
+  id = tree.focus else return :no_focus(try dialogs.active)
+  :stranded(id, try @stranding(tree, edit dialogs, id))
+}
+
+fn Memory.stranding(self, tree: Tree, edit dialogs: Dialogs, id: Id) -> Stranding? {
+  proved require identical(dialogs.scene, tree.scene)
+  claim result == stranding_verdict(@hidden, tree.scene, id)
+    and identical(dialogs.scene, tree.scene)
+
+  node = tree.nodes.get(id) else return :missing
+  if @hidden.has(id) { return :hidden }
+  if node.state.is_disabled { return :disabled }
+  if not node.role.is_control() and not node.state.is_focusable { return :not_focusable }
+  :outside(try dialogs.blocker(tree, id))
 }
 
 // ## Catching up with a batch
 
 // `touched` has the nodes that were added, altered, moved or removed.
-fn Memory.review(edit self, tree: Tree, touched: Set<Id>) -> Findings {
-  proved require @is_current_except(tree.scene, touched)
+fn Memory.review(edit self, tree: Tree, edit dialogs: Dialogs, touched: Set<Id>) -> Findings {
+  proved require @is_current_except(tree.scene, touched), identical(dialogs.scene, tree.scene)
   claim @is_current(tree.scene) and result.tell(old self, self)
+  claim identical(dialogs.scene, tree.scene)
   claim terminates
 
   var suspects = copy touched
@@ -202,7 +206,7 @@ fn Memory.review(edit self, tree: Tree, touched: Set<Id>) -> Findings {
   }
 
   @gather_text(tree, order, touched, edit suspects)
-  @judge(tree, suspects)
+  @judge(tree, edit dialogs, suspects)
 }
 
 // Notes the touched nodes' label links and what they lend, and forgets the nodes that are gone.
@@ -420,11 +424,13 @@ fn set_member(edit ids: Set<Id>, id: Id, is_member: Bool) -> Bool {
   if is_member { ids.add(id) } else { ids.swap_remove(id) }
 }
 
-fn Memory.judge(edit self, tree: Tree, suspects: Set<Id>) -> Findings {
+fn Memory.judge(edit self, tree: Tree, edit dialogs: Dialogs, suspects: Set<Id>) -> Findings {
   proved require @trusts_others(tree.scene, suspects), @is_well_filed()
-  claim identical(self, Memory { ..old self, unnamed: @unnamed, stranded: @stranded })
+  proved require identical(dialogs.scene, tree.scene)
+  claim identical(dialogs.scene, tree.scene)
+  claim identical(self, Memory { ..old self, unnamed: @unnamed, focus_fault: @focus_fault })
   claim every id: Id { @naming_fits(tree.scene, id) }
-  claim @stranded == focus_verdict(@hidden, tree.scene)
+  claim @focus_fault == focus_verdict(@hidden, tree.scene)
   claim result.tell(old self, self)
 
   var findings = Findings {}
@@ -447,8 +453,8 @@ fn Memory.judge(edit self, tree: Tree, suspects: Set<Id>) -> Findings {
     findings.compare(before, fault)
   }
 
-  fault = @focus_fault(tree)
-  findings.compare(replace(edit @stranded, fault), fault)
+  fault = @find_focus_fault(tree, edit dialogs)
+  findings.compare(replace(edit @focus_fault, fault), fault)
   findings
 }
 

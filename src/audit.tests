@@ -65,6 +65,16 @@ test "only an open dialog needs a name" {
   expect faults_after([:set(2, :state(modal)), :set(2, :role(:group))]) == []
 }
 
+test "focus has to be on or inside the active dialog, and the other reasons come first" {
+  opening: List<Change> = [:set(2, :state(modal)), :set(2, :labels([4]))]
+  leaving: List<Change> = [:set(2, :children([])), :set(1, :children([2, 3, 4]))]
+  expect faults_after(opening + [:focus(none)]) == [:no_focus(2)]
+  expect faults_after(opening + leaving) == [:stranded(3, :outside(2))]
+  expect faults_after(opening + [:focus(5)]) == [:stranded(5, :not_focusable)]
+  expect faults_after(opening + [:set(2, :state(State { ..modal, is_focusable: true })), :focus(2)])
+    == []
+}
+
 test "at every moment, the faults and what became of them are the model's" (seed: u64) {
   for capture in stories.captures(seed, 50) {
     expected = model.moments(capture).map(model.faults)

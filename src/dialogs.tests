@@ -18,8 +18,8 @@ const stack = Snapshot {
 
 fn active_after(batch: [Change]) -> Id? {
   var tree = Tree(stack), dialogs = Dialogs(tree)
-  tree.apply(batch)
-  dialogs.follow(tree, batch)
+  moved = tree.apply(batch)
+  dialogs.follow(tree, batch, moved)
   dialogs.active
 }
 
@@ -33,15 +33,21 @@ test "the active dialog is the open one that comes last in the tree" {
   expect active_after([:set(1, :state(hidden))]) is none
 }
 
-test "at every moment, the active dialog is the model's" (seed: u64) {
+test "at every moment, the active dialog and what's outside it are the model's" (seed: u64) {
   for capture in stories.captures(seed, 50) {
-    expected = model.moments(capture).map(model.active_dialog)
+    moments = model.moments(capture)
+    expected = moments.map(model.active_dialog)
     var tree = Tree(capture.snapshot), dialogs = Dialogs(tree)
     expect dialogs.active == expected[0]
     for i, batch in capture.batches {
-      tree.apply(batch) catch _ { continue }
-      dialogs.follow(tree, batch)
+      moved = tree.apply(batch) catch _ { continue }
+      dialogs.follow(tree, batch, moved)
       expect dialogs.active == expected[i + 1] and Dialogs(tree).active == expected[i + 1]
+
+      in_reach = model.in_reach(moments[i + 1])
+      for id, _ in tree.nodes {
+        expect dialogs.blocker(tree, id) == if in_reach.has(id) { none } else { expected[i + 1] }
+      }
     }
   }
 }

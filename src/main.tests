@@ -111,12 +111,12 @@ test "read prints the reading order" with scenarios {
 }
 
 test "read prints just the active dialog, which alone is called modal" with scenarios {
-  modal = State { is_modal: true, is_disabled: true }
+  state = State { is_modal: true, is_disabled: true }
   nodes: List<Node> = [
     Node { id: 1, role: :window, children: [2, 3] },
-    Node { id: 2, role: :dialog, state: modal, content: :shown("Delete") },
-    Node { id: 3, role: :dialog, state: modal, children: [4] },
-    Node { id: 4, role: :button, state: modal, labels: [2] },
+    Node { id: 2, role: :dialog, state, content: :shown("Delete") },
+    Node { id: 3, role: :dialog, state, children: [4] },
+    Node { id: 4, role: :button, state, labels: [2] },
   ]
   with_tool(() => {
     write_file("x", file_of(Capture { snapshot: Snapshot { root: 1, focus: 3, nodes } }))
@@ -148,6 +148,107 @@ test "check --at lists the faults of one moment" with scenarios {
     expect run_command("check in --at 1") == CommandResult { stdout: "0 faults\n" }
     expect run_command("check in --at 3")
       == CommandResult { exit_code: 1, stdout: faults, stderr: skipped }
+  })
+}
+
+const modal = State { is_modal: true }
+
+// A dialog opens with the focus left behind it, and closes with the focus going nowhere.
+const confirm = Capture {
+  snapshot: Snapshot {
+    root: 1,
+    focus: 2,
+    nodes: [
+      Node { id: 1, role: :window, content: :shown("W5"), children: [2, 3] },
+      Node { id: 2, role: :button, content: :shown("Delete") },
+      Node { id: 3, role: :text, content: :shown("Confirm") },
+    ],
+  },
+  batches: [
+    [
+      :put(Node { id: 4, role: :dialog, state: modal, children: [6, 5], labels: [3] }),
+      :put(Node { id: 6, role: :text, content: :shown("Sure?") }),
+      :put(Node { id: 5, role: :button, content: :shown("OK") }),
+      :set(1, :children([2, 3, 4])),
+    ],
+    [:focus(5)],
+    [:set(5, :content(:shown("Yes")))],
+    [:remove(4), :remove(5), :remove(6), :set(1, :children([2, 3])), :focus(none)],
+  ],
+}
+
+test "focus that's left behind a dialog is found, and saved" with scenarios {
+  history = """
+    moment 1: fault: focus is stranded on #2, which is outside dialog #4
+    moment 2: ended: focus is stranded on #2, which is outside dialog #4
+    1 fault and 0 rejected batches in 5 moments
+
+    """
+  order = """
+    #4 dialog "Confirm", modal
+    #6 text "Sure?"
+    #5 button "OK"
+
+    """
+  with_tool(() => {
+    write_file("x", file_of(confirm))
+    expect run_command("check x") == CommandResult { exit_code: 1, stdout: history }
+    expect run_command("save x --out out") == CommandResult { stderr: "axsnap: saved moment 1\n" }
+    expect run_command("read out") == CommandResult { stdout: order }
+  })
+}
+
+// Two dialogs are open from the start. They change places, and then close one by one.
+const two_dialogs = Capture {
+  snapshot: Snapshot {
+    root: 1,
+    nodes: [
+      Node { id: 1, role: :window, content: :shown("W53"), children: [9, 4, 2] },
+      Node { id: 9, role: :dialog, state: modal, content: :shown("Edit"), children: [8] },
+      Node { id: 8, role: :button, content: :shown("Save") },
+      Node { id: 4, role: :dialog, state: modal, children: [5] },
+      Node { id: 5, role: :button, content: :shown("OK") },
+      Node { id: 2, role: :button, state: modal },
+    ],
+  },
+  batches: [
+    [:set(1, :children([4, 9, 2]))],
+    [:focus(5)],
+    [:set(5, :state(State { is_disabled: true }))],
+    [:set(9, :state(State { ..modal, is_hidden: true })), :set(5, :state(State {}))],
+    [:set(4, :state(State {})), :focus(none)],
+  ],
+}
+
+test "check follows the active dialog as it changes" with scenarios {
+  history = """
+    moment 0: fault: #2 button has no name
+    moment 0: fault: #4 dialog has no name
+    moment 0: fault: nothing has focus in dialog #4
+    moment 1: ended: nothing has focus in dialog #4
+    moment 1: fault: nothing has focus in dialog #9
+    moment 2: ended: nothing has focus in dialog #9
+    moment 2: fault: focus is stranded on #5, which is outside dialog #9
+    moment 3: ended: focus is stranded on #5, which is outside dialog #9
+    moment 3: fault: focus is stranded on #5, which is disabled
+    moment 4: ended: focus is stranded on #5, which is disabled
+    moment 5: ended: #4 dialog has no name
+    6 faults and 0 rejected batches in 6 moments
+
+    """
+  outline = """
+    #1 window "W53"
+      #4 dialog, modal
+        #5 button "OK", focused
+      #9 dialog "Edit", hidden, modal
+        #8 button "Save"
+      #2 button, modal
+
+    """
+  with_tool(() => {
+    write_file("x", file_of(two_dialogs))
+    expect run_command("check x") == CommandResult { exit_code: 1, stdout: history }
+    expect run_command("tree x --at 4") == CommandResult { stdout: outline }
   })
 }
 

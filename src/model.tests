@@ -217,7 +217,7 @@ pub fn reading_order(now: Snapshot) -> List<Id> {
   })
 }
 
-// Lists the unnamed controls and dialogs by id, and then any stranded focus.
+// Lists the unnamed controls and dialogs by id, and then any fault of the focus.
 pub fn faults(now: Snapshot) -> List<Fault> {
   var found = now.nodes
     .sorted_by(node => node.id)
@@ -225,14 +225,21 @@ pub fn faults(now: Snapshot) -> List<Fault> {
     .filter(node => name(now, node) == "")
     .map(node => Fault.unnamed(node.id, node.role))
 
-  id = now.focus else return found
-  match find(now, id) {
-    none => found.push(:stranded(id, :missing))
-    some(node) if is_hidden(now, node) => found.push(:stranded(id, :hidden))
-    some(node) if node.state.is_disabled => found.push(:stranded(id, :disabled))
-    some(node) if is_control(node) or node.state.is_focusable => {}
-    else => found.push(:stranded(id, :not_focusable))
-  }
-
+  if focus_fault(now) is some(fault) { found.push(fault) }
   found
+}
+
+pub fn focus_fault(now: Snapshot) -> Fault? {
+  id = now.focus else return :no_focus(try active_dialog(now))
+  match find(now, id) {
+    none => :stranded(id, :missing)
+    some(node) if is_hidden(now, node) => :stranded(id, :hidden)
+    some(node) if node.state.is_disabled => :stranded(id, :disabled)
+    some(node) if not (is_control(node) or node.state.is_focusable) => :stranded(id, :not_focusable)
+    else => if in_reach(now).has(id) {
+      none
+    } else {
+      :stranded(id, :outside(try active_dialog(now)))
+    }
+  }
 }

@@ -1,5 +1,5 @@
 // The wording of the reports. Each one passes its lines to `print`, since there may be very many.
-import ./audit { Audit, Fault }
+import ./audit { Audit, Fault, Stranding }
 import ./capture { Capture, Content, Id, Node }
 import ./reading
 import ./rules { is_faultless_before, is_faulty }
@@ -109,7 +109,18 @@ spec fn accepts_first(capture: Capture, count: Int) -> Bool {
 fn fault_text(fault: Fault) -> Text {
   match fault {
     :unnamed(id, role) => "#{id} {role.name} has no name"
-    :stranded(id, why) => "focus is stranded on #{id}, which {why.message}"
+    :stranded(id, why) => "focus is stranded on #{id}, which {stranding_text(why)}"
+    :no_focus(dialog) => "nothing has focus in dialog #{dialog}"
+  }
+}
+
+fn stranding_text(why: Stranding) -> Text {
+  match why {
+    :missing => "doesn't exist"
+    :hidden => "is hidden"
+    :disabled => "is disabled"
+    :not_focusable => "can't take focus"
+    :outside(dialog) => "is outside dialog #{dialog}"
   }
 }
 

@@ -87,13 +87,15 @@ pub spec fn stranding(scene: Scene, id: Id) -> Stranding? {
   node = scene.nodes.get(id) else return :missing
   if is_hidden(scene, id) { return :hidden }
   if node.state.is_disabled { return :disabled }
-  if is_control(node.role) or node.state.is_focusable { none } else { :not_focusable }
+  if not is_control(node.role) and not node.state.is_focusable { return :not_focusable }
+  if is_in_reach(scene, id) { none } else { :outside(try active_dialog(scene)) }
 }
 
 pub spec fn has_fault(scene: Scene, fault: Fault) -> Bool {
   match fault {
     :unnamed(id, role) => is_unnamed(scene, id) and scene.nodes.get(id)?.role == role
     :stranded(id, why) => scene.focus == id and stranding(scene, id) == why
+    :no_focus(dialog) => scene.focus is none and active_dialog(scene) == dialog
   }
 }
 
@@ -111,10 +113,11 @@ pub spec fn is_first_faulty(capture: Capture, moment: Int) -> Bool {
     and is_faultless_before(capture, moment)
 }
 
-// A saved snapshot is like its moment, and so it has the same faults.
+// A saved snapshot is like its moment, and so it has the same active dialog and faults.
 pub proof fn like_scenes_have_same_faults(saved: Scene, original: Scene) {
   require original.is_tree(), saved.is_like(original)
   claim every fault: Fault { has_fault(saved, fault) == has_fault(original, fault) }
+  claim active_dialog(saved) == active_dialog(original)
 
   saved.is_tree_like(original)
   more_text_adds_no_fault(saved, original)

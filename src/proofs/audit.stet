@@ -39,15 +39,16 @@ spec fn Memory.naming_fits(self, scene: Scene, id: Id) -> Bool {
 }
 
 spec fn focus_verdict(hidden: Set<Id>, scene: Scene) -> Fault? {
-  id = try scene.focus
-  node = scene.nodes.get(id) else return :stranded(id, :missing)
-  if hidden.has(id) { return :stranded(id, :hidden) }
-  if node.state.is_disabled { return :stranded(id, :disabled) }
-  if rules.is_control(node.role) or node.state.is_focusable {
-    none
-  } else {
-    :stranded(id, :not_focusable)
-  }
+  id = scene.focus else return :no_focus(try rules.active_dialog(scene))
+  :stranded(id, try stranding_verdict(hidden, scene, id))
+}
+
+spec fn stranding_verdict(hidden: Set<Id>, scene: Scene, id: Id) -> Stranding? {
+  node = scene.nodes.get(id) else return :missing
+  if hidden.has(id) { return :hidden }
+  if node.state.is_disabled { return :disabled }
+  if not rules.is_control(node.role) and not node.state.is_focusable { return :not_focusable }
+  if rules.is_in_reach(scene, id) { none } else { :outside(try rules.active_dialog(scene)) }
 }
 
 spec fn uses_label(label_users: Map<Id, Set<Id>>, user: Id, label: Id) -> Bool {
@@ -73,7 +74,7 @@ spec fn Memory.is_current(self, scene: Scene) -> Bool {
     and (every id: Id { text_fits(@with_text, scene, id) })
     and (every id: Id { @naming_fits(scene, id) })
     and @knows_links(scene)
-    and @stranded == focus_verdict(@hidden, scene)
+    and @focus_fault == focus_verdict(@hidden, scene)
 }
 
 // ## Partway through a review
@@ -94,7 +95,7 @@ spec fn Memory.is_current_except(self, scene: Scene, touched: Set<Id>) -> Bool {
 
 // Each fault is where `Memory.has` looks for it.
 spec fn Memory.is_well_filed(self) -> Bool {
-  @stranded is not some(:unnamed(_, _)) and every id: Id {
+  @focus_fault is not some(:unnamed(_, _)) and every id: Id {
     if @unnamed.get(id) is some(fault) { fault is :unnamed(named, _) and named == id }
   }
 }
@@ -107,7 +108,7 @@ spec fn Memory.trusts_others(self, scene: Scene, suspects: Set<Id>) -> Bool {
 }
 
 spec fn Memory.has_same_faults(self, other: Memory) -> Bool {
-  identical(@unnamed, other.unnamed) and @stranded == other.stranded
+  identical(@unnamed, other.unnamed) and @focus_fault == other.focus_fault
 }
 
 spec fn Findings.tell(self, before: Memory, after: Memory) -> Bool {
