@@ -22,6 +22,8 @@ pub fn Leads.count(self, parent: Id) -> Int { @by_parent.get(parent)?.size else 
 
 pub fn Leads.last_goal(self, parent: Id) -> Id? { @by_parent.get(parent)?.last()?.value }
 
+pub fn Leads.goals(self, parent: Id) -> List<Id> { @by_parent.get(parent)?.values() else [] }
+
 // Forgets the leads of the nodes that a batch mentions. Returns the nodes whose leads now have to
 // be set, with each after its parent. There are none if the batch is far from any goal.
 pub fn Leads.unsettle(
