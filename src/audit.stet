@@ -12,6 +12,7 @@ import ./lenders { Lenders }
 import ./names { has_caption }
 import ./rules {
   has_fault, has_inner_text, has_own_text, is_faulty, is_field, is_hidden, is_marked_hidden,
+  is_open_dialog,
 }
 import ./scene { Scene, is_valid }
 import ./tree { Rejection, Tree }
@@ -21,13 +22,19 @@ pub type Fault = unnamed(Id, Role) | stranded(Id, Stranding) | no_focus(dialog: 
 // Why the node that has focus shouldn't have it.
 pub type Stranding = missing | hidden | disabled | not_focusable | outside(dialog: Id)
 
-// What a batch did to the faults.
-pub data Findings { ended: List<Fault> = [], began: List<Fault> = [] }
+// What a batch did to the faults and the dialogs.
+pub data Findings {
+  ended: List<Fault> = [],
+  began: List<Fault> = [],
+  closed: List<Id> = [],
+  opened: List<Id> = [],
+}
 
 pub type Audit { pub readonly tree: Tree, dialogs: Dialogs, memory: Memory }
   claim identical(@dialogs.scene, @tree.scene) and @memory.is_current(@tree.scene)
   // After any run of batches, it knows of every fault in the tree, and of nothing else.
   claim every fault: Fault { @memory.has(fault) == has_fault(@tree.scene, fault) }
+  claim every id: Id { @memory.open.has(id) == is_open_dialog(@tree.scene, id) }
 
 // What's been worked out about the tree.
 type Memory {
@@ -35,6 +42,7 @@ type Memory {
   with_text: Set<Id> = Set(),             // the nodes whose inner text has words, or is withheld
   lenders: Lenders = Lenders(),           // those of them that aren't hidden from their parents
   label_users: Map<Id, Set<Id>> = Map(),  // the nodes that link to each label, and some that did
+  open: Set<Id> = Set(),                  // the open dialogs
   unnamed: Map<Id, Fault> = Map(),
   focus_fault: Fault? = none,
 }
@@ -68,6 +76,13 @@ pub fn Audit.apply(edit self, batch: [Change]) -> Findings fails Rejection {
       result.began.has(fault) == (has_fault(@tree.scene, fault) and not has_fault(before, fault))
         and result.ended.has(fault)
           == (has_fault(before, fault) and not has_fault(@tree.scene, fault))
+    }
+  }
+
+  claim if succeeds {
+    every id: Id {
+      result.opened.has(id) == rules.opens(before, @tree.scene, id)
+        and result.closed.has(id) == rules.opens(@tree.scene, before, id)
     }
   }
 
@@ -106,6 +121,35 @@ pub fn Audit.faults(self) -> List<Fault> {
   var faults = @memory.unnamed.keys().sorted().map(id => @memory.unnamed[id])
   if @memory.focus_fault is some(fault) { faults.push(fault) }
   faults
+}
+
+pub fn Audit.focus_fault(self) -> Fault? {
+  claim every fault: Fault {
+    (result == fault) == (has_fault(@tree.scene, fault) and fault is not :unnamed(_, _))
+  }
+
+  @memory.focus_fault
+}
+
+// Returns why focus would be stranded on this node, if it would.
+pub fn Audit.stranding(edit self, id: Id) -> Stranding? {
+  claim result == rules.stranding(@tree.scene, id) and identical(@tree, old @tree)
+  claim terminates
+
+  @memory.stranding(@tree, edit @dialogs, id)
+}
+
+// Lists them by id.
+pub fn Audit.open_dialogs(self) -> List<Id> {
+  claim every id: Id { result.has(id) == is_open_dialog(@tree.scene, id) }
+
+  @memory.open.keys().sorted()
+}
+
+pub fn Audit.has_name(self, node: Node) -> Bool {
+  claim result == rules.has_name(@tree.scene, node)
+
+  @memory.has_name(node)
 }
 
 // A rejected batch doesn't make a faulty moment, since it leaves nothing in the tree to show.
@@ -428,7 +472,13 @@ fn Memory.judge(edit self, tree: Tree, edit dialogs: Dialogs, suspects: Set<Id>)
   proved require @trusts_others(tree.scene, suspects), @is_well_filed()
   proved require identical(dialogs.scene, tree.scene)
   claim identical(dialogs.scene, tree.scene)
-  claim identical(self, Memory { ..old self, unnamed: @unnamed, focus_fault: @focus_fault })
+  claim identical(self, Memory {
+    ..old self,
+    open: @open,
+    unnamed: @unnamed,
+    focus_fault: @focus_fault,
+  })
+
   claim every id: Id { @naming_fits(tree.scene, id) }
   claim @focus_fault == focus_verdict(@hidden, tree.scene)
   claim result.tell(old self, self)
@@ -436,7 +486,7 @@ fn Memory.judge(edit self, tree: Tree, edit dialogs: Dialogs, suspects: Set<Id>)
   var findings = Findings {}
   ids = suspects.keys().sorted()
   for done, id in ids {
-    invariant identical(self, Memory { ..old self, unnamed: @unnamed })
+    invariant identical(self, Memory { ..old self, open: @open, unnamed: @unnamed })
     invariant every other: Id {
       @unnamed.get(other)
         == if ids[..done].has(other) {
@@ -451,6 +501,11 @@ fn Memory.judge(edit self, tree: Tree, edit dialogs: Dialogs, suspects: Set<Id>)
     fault = @naming_fault(tree, id)
     before = if fault is some(found) { @unnamed.put(id, found) } else { @unnamed.swap_remove(id) }
     findings.compare(before, fault)
+
+    is_open = tree.nodes.get(id) is some(node) and node.is_modal_dialog() and not @hidden.has(id)
+    if set_member(edit @open, id, is_open) {
+      if is_open { findings.opened.push(id) } else { findings.closed.push(id) }
+    }
   }
 
   fault = @find_focus_fault(tree, edit dialogs)

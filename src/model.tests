@@ -1,6 +1,7 @@
 // A slow, obvious version of the rules. It uses the program's types, and none of its functions.
 import ./audit { Fault }
 import ./capture { Capture, Change, Content, Id, Node, Role, Snapshot }
+import ./tracer { BadReturn, Closing, Events, Whereabouts }
 
 pub fn find(now: Snapshot, id: Id) -> Node? { now.nodes.first_where(node => node.id == id) }
 
@@ -241,5 +242,33 @@ pub fn focus_fault(now: Snapshot) -> Fault? {
     } else {
       :stranded(id, :outside(try active_dialog(now)))
     }
+  }
+}
+
+fn whereabouts(now: Snapshot) -> Whereabouts {
+  Whereabouts { focus: now.focus, fault: focus_fault(now) }
+}
+
+// `earlier` has the moments before the dialog closed.
+fn bad_return(earlier: [Snapshot], now: Snapshot, dialog: Id) -> BadReturn? {
+  opener = earlier.last_where(then => not open_dialogs(then).has(dialog))?.focus
+  if opener is some(id) and now.focus != id and focus_fault(Snapshot { ..now, focus: id }) is none {
+    return :not_returned(id)
+  }
+
+  if now.focus is none { :dropped } else { none }
+}
+
+pub fn events(moments: [Snapshot], moment: Int) -> Events {
+  now = moments[moment]
+  open = open_dialogs(now).sorted()
+  before = moments.get(moment - 1) else return Events { opened: open, focus: whereabouts(now) }
+  was_open = open_dialogs(before).sorted()
+  Events {
+    closed: was_open
+      .filter(id => not open.has(id))
+      .map(dialog => Closing { dialog, bad_return: bad_return(moments[..moment], now, dialog) }),
+    opened: open.filter(id => not was_open.has(id)),
+    focus: if whereabouts(now) == whereabouts(before) { none } else { whereabouts(now) },
   }
 }

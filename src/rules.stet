@@ -6,6 +6,7 @@ import ./audit { Fault, Stranding }
 import ./capture { Capture, Id, Node, Role }
 import ./names { audible_words }
 import ./scene { Scene }
+import ./tracer { BadReturn }
 
 pub spec fn is_container(role: Role) -> Bool { role is :window | :dialog | :group | :list }
 
@@ -34,6 +35,11 @@ pub spec fn is_open_dialog(scene: Scene, id: Id) -> Bool {
     and node.role == :dialog
     and node.state.is_modal
     and not is_hidden(scene, id)
+}
+
+// With the scenes swapped, this says that the dialog closes.
+pub spec fn opens(before: Scene, after: Scene, id: Id) -> Bool {
+  is_open_dialog(after, id) and not is_open_dialog(before, id)
 }
 
 pub spec fn active_dialog(scene: Scene) -> Id? {
@@ -122,4 +128,17 @@ pub proof fn like_scenes_have_same_faults(saved: Scene, original: Scene) {
   saved.is_tree_like(original)
   more_text_adds_no_fault(saved, original)
   more_text_adds_no_fault(original, saved)
+}
+
+// ## Returns
+
+// The verdict on a dialog that has this opener, and has just closed.
+pub spec fn bad_return(scene: Scene, opener: Id?) -> BadReturn? {
+  if opener is some(id) and scene.focus != id and stranding(scene, id) is none {
+    :not_returned(id)
+  } else if scene.focus is none {
+    :dropped
+  } else {
+    none
+  }
 }
