@@ -25,7 +25,8 @@ claim never uses io.save_or_print except [save]
 type Command =
   | tree(capture: cli.File, View)    // print every node
   | read(capture: cli.File, View)    // print the reading order, with each spoken name
-  | check(capture: cli.File, Check)  // find unnamed controls, stranded focus and invalid batches
+  | check(capture: cli.File, Check)  // find missing names, lost focus and invalid batches
+  | focus(capture: cli.File)         // trace where focus goes, as modal dialogs open and close
   | save(capture: cli.File, Save)    // save the first faulty moment as a snapshot
 
 data View {
@@ -89,6 +90,7 @@ fn dispatch(command: Command, print: fn(Str) fails io.Error) -> u8 {
 
       if not is_clean { return exit_problems_found }
     }
+    :focus(file) => if not report.focus_trace(load(file), print) { return exit_problems_found }
     :save(file, options) => save(file, options)
   }
 

@@ -1,10 +1,12 @@
 // The wording of the reports. Each one passes its lines to `print`, since there may be very many.
 import ./audit { Audit, Fault, Stranding }
 import ./capture { Capture, Content, Id, Node }
+import ./names { Name }
 import ./reading
-import ./rules { is_faultless_before, is_faulty }
+import ./rules { is_faultless_before, is_faulty, returns_well_until }
 import ./scene { Scene }
-import ./tree { Tree }
+import ./tracer { BadReturn, Events, Tracer }
+import ./tree { Rejection, Tree }
 
 // A deeper node gives its depth as a number, so that the outline's size grows in step with the
 // tree.
@@ -33,12 +35,7 @@ pub fn outline<E>(tree: Tree, print: fn(Str) fails E) {
 // Prints what a screen reader would say, a line for each place that it stops.
 pub fn reading_order<E>(tree: Tree, print: fn(Str) fails E) {
   reading.each_stop(tree, (node, name) => {
-    var line = "#{node.id} {node.role.name} " + match name {
-      :spoken(text) => quoted(text)
-      :unknown => "(withheld)"
-      :missing => "(unnamed)"
-    }
-
+    var line = spoken_node(node, name)
     if node.role.kind == :field { line += ", value {content_text(node.content)}" }
 
     // The only open dialog that's read is the active one, since any inside it would come later.
@@ -85,7 +82,7 @@ pub fn history<E>(capture: Capture, print: fn(Str) fails E) -> Bool {
       == (is_faultless_before(capture, moment) and not is_faulty(Scene.at(capture, moment)))
 
     findings = audit.apply(batch) catch reason {
-      print("moment {moment}: batch rejected: {reason.message()}")
+      print(rejection_line(moment, reason))
       rejected_count += 1
       continue
     }
@@ -104,6 +101,74 @@ pub fn history<E>(capture: Capture, print: fn(Str) fails E) -> Bool {
 
 spec fn accepts_first(capture: Capture, count: Int) -> Bool {
   every i, batch in capture.batches { i >= count or Scene.at(capture, i).accepts(batch) }
+}
+
+// Prints when each dialog opens and closes, where the focus goes, and each batch that's rejected.
+// Returns true if there was no bad return.
+pub fn focus_trace<E>(capture: Capture, print: fn(Str) fails E) -> Bool {
+  claim if succeeds { result == returns_well_until(capture, capture.batches.size) }
+
+  var tracer = Tracer(Tree(capture.snapshot)), bad_count = 0
+  print_events(tracer, 0, tracer.first_events(), print)
+  for index, batch in capture.batches {
+    moment = index + 1
+    events = tracer.apply(batch) catch reason {
+      print(rejection_line(moment, reason))
+      continue
+    }
+
+    print_events(tracer, moment, events, print)
+    bad_count += events.closed.count(closing => closing.bad_return is not none)
+  }
+
+  found = bad_count.with_noun("bad return", "bad returns")
+  moments = (capture.batches.size + 1).with_noun("moment", "moments")
+  print("{found} in {moments}")
+  bad_count == 0
+}
+
+fn print_events<E>(tracer: Tracer, moment: Int, events: Events, print: fn(Str) fails E) {
+  for closing in events.closed {
+    print("moment {moment}: closed: #{closing.dialog} dialog{return_text(closing.bad_return)}")
+  }
+
+  for id in events.opened { print("moment {moment}: opened: {traced_node(tracer, id)}") }
+
+  whereabouts = events.focus else return
+  text = if whereabouts.fault is some(fault) {
+    fault_text(fault)
+  } else if whereabouts.focus is some(id) {
+    "focus on {traced_node(tracer, id)}"
+  } else {
+    "nothing has focus"
+  }
+
+  print("moment {moment}: {text}")
+}
+
+fn return_text(bad_return: BadReturn?) -> Text {
+  match bad_return {
+    some(:not_returned(opener)) => ", but focus didn't return to #{opener}"
+    some(:dropped) => ", but focus was dropped"
+    none => ""
+  }
+}
+
+fn traced_node(tracer: Tracer, id: Id) -> Text {
+  node = tracer.audit.tree.node(id)
+  spoken_node(node, tracer.name(node))
+}
+
+fn spoken_node(node: Node, name: Name) -> Text {
+  "#{node.id} {node.role.name} " + match name {
+    :spoken(text) => quoted(text)
+    :unknown => "(withheld)"
+    :missing => "(unnamed)"
+  }
+}
+
+fn rejection_line(moment: Int, reason: Rejection) -> Text {
+  "moment {moment}: batch rejected: {reason.message()}"
 }
 
 fn fault_text(fault: Fault) -> Text {

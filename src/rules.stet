@@ -142,3 +142,24 @@ pub spec fn bad_return(scene: Scene, opener: Id?) -> BadReturn? {
     none
   }
 }
+
+// The opener of a dialog that's open at this moment, if it has one.
+pub spec fn opener(capture: Capture, moment: Int, dialog: Id) -> Id? {
+  decreases max(moment, 0)
+
+  if moment <= 0 or not is_open_dialog(Scene.at(capture, moment), dialog) { return none }
+  before = Scene.at(capture, moment - 1)
+  if is_open_dialog(before, dialog) { opener(capture, moment - 1, dialog) } else { before.focus }
+}
+
+pub spec fn has_bad_return(capture: Capture, moment: Int) -> Bool {
+  now = Scene.at(capture, moment)
+  any dialog: Id {
+    opens(now, Scene.at(capture, moment - 1), dialog)
+      and bad_return(now, opener(capture, moment - 1, dialog)) is not none
+  }
+}
+
+pub spec fn returns_well_until(capture: Capture, last: Int) -> Bool {
+  every moment in 1..=last { not has_bad_return(capture, moment) }
+}
