@@ -12,7 +12,7 @@ import sys
 
 sys.dont_write_bytecode = True
 sys.path.insert(0, os.path.join(os.path.dirname(os.path.abspath(__file__)), "..", "examples"))
-from recorder import DISABLED, HIDDEN, capture, focus, node, put, remove
+from recorder import DISABLED, FOCUSABLE, HIDDEN, MODAL, capture, focus, node, put, remove
 from recorder import set_children, set_labels, set_role, set_state, set_text
 
 SIZE = 100_000
@@ -63,6 +63,56 @@ CASES["moving the holder"] = (
 )
 CASES["rejected batches"] = [remove(HOLDER)], [set_children(HOLDER, [])]
 
+# With dialogs, the holder can take focus, and the panel is open unless a case closes it.
+OPEN = MODAL | FOCUSABLE
+opening = [set_state(HOLDER, FOCUSABLE), set_role(PANEL, "dialog"), set_state(PANEL, OPEN)]
+holding = [set_role(HOLDER, "dialog"), set_state(HOLDER, OPEN), set_state(LAST, FOCUSABLE)]
+dialogs = form("list", [node(id, "dialog", "Alert", state=OPEN) for id in MEMBERS])
+DIALOG_CROWDS = {
+    "open dialogs": (dialogs, [opening]),
+    "fields in a dialog": (fields, [holding]),
+    "hidden rows beside a dialog": (hidden_rows, [opening]),
+    "withheld rows beside a dialog": (secret_rows, [opening + [set_role(HOLDER, "link")]]),
+}
+
+DIALOG_CASES = {
+    name: CASES[name]
+    for name in ["the window's text", "the holder's text", "moving the holder", "rejected batches"]
+}
+DIALOG_CASES["moving focus"] = [focus(MEMBERS[0])], [focus(MEMBERS[-1])]
+DIALOG_CASES["naming the holder by its last child"] = (
+    [set_labels(HOLDER, []), set_state(PANEL, 0), set_text(LAST, "Text"), focus(HOLDER)],
+    [set_text(LAST, ""), focus(None)],
+    [focus(HOLDER)],
+    [focus(None)],
+)
+for name, id in {"holder": HOLDER, "first child": MEMBERS[0], "last child": LAST}.items():
+    DIALOG_CASES[f"opening the {name}"] = (
+        [set_state(PANEL, 0), set_role(id, "dialog"), set_state(id, OPEN), focus(id)],
+        [set_state(id, FOCUSABLE), focus(MEMBERS[-1])],
+    )
+
+DIALOG_CASES["adding a dialog"] = (
+    [put(node(NEW, "dialog", labels=[LAST], state=OPEN)), set_children(LAST, [NEW]), focus(NEW)],
+    [remove(NEW), set_children(LAST, []), focus(HOLDER)],
+)
+
+# The holder is a dialog, whose links are each inside the one before. The deepest has the focus.
+links = [node(id, "link", children=[id + 1]) for id in MEMBERS[:-1]]
+links += [node(MEMBERS[-1], "link", "Go"), node(HOLDER, "group", children=[MEMBERS[0], LAST])]
+chain = links + [node(WINDOW, "window", children=[HOLDER]), node(LAST, "text", "Last")]
+DEEP_CROWDS = {"nested links in a dialog": (chain, [holding + [focus(MEMBERS[-1])]])}
+DEEP_CASES = {name: DIALOG_CASES[name] for name in ["the window's text", "moving focus"]}
+DEEP_CASES["adding to the last child"] = CASES["adding to the last child"]
+
+# `check` does all that `tree`, `read` and `save` do with a batch, and `focus` does all that `check`
+# does.
+TRIALS = [
+    ("check", CROWDS, CASES),
+    ("focus", DIALOG_CROWDS, DIALOG_CASES),
+    ("focus", DEEP_CROWDS, DEEP_CASES),
+]
+
 
 def file_with(start, batches):
     """Adds SIZE batches to a capture, by repeating these."""
@@ -70,17 +120,14 @@ def file_with(start, batches):
     return start + capture(0, None, [], batches)[len(empty):] * (SIZE // len(batches))
 
 
-def seconds_to_check(contents, limit):
-    """Returns the processor time that `check` takes, or None if it's stopped at the limit.
-
-    `check` does all that the other commands do with a batch, and more.
-    """
+def seconds_to_run(command, contents, limit):
+    """Returns the processor time that a command takes, or None if it's stopped at the limit."""
     with open("in", "wb") as file:
         file.write(contents)
 
     before = os.times().children_user
     done = subprocess.run(
-        [os.environ["PROGRAM"], "check", "in"],
+        [os.environ["PROGRAM"], command, "in"],
         capture_output=True,
         preexec_fn=lambda: resource.setrlimit(resource.RLIMIT_CPU, (limit, limit)),
     )
@@ -92,12 +139,13 @@ def seconds_to_check(contents, limit):
 
 
 slow_cases = []
-for crowd, (nodes, first_batches) in CROWDS.items():
-    start = capture(WINDOW, None, nodes, first_batches)
-    limit = 1 + math.ceil(10 * seconds_to_check(file_with(start, [[]]), limit=60))
-    for case, batches in CASES.items():
-        if seconds_to_check(file_with(start, batches), limit) is None:
-            slow_cases.append(f"{case}, with {SIZE:,} {crowd}: stopped after {limit} s")
+for command, crowds, cases in TRIALS:
+    for crowd, (nodes, first_batches) in crowds.items():
+        start = capture(WINDOW, None, nodes, first_batches)
+        limit = 1 + math.ceil(10 * seconds_to_run(command, file_with(start, [[]]), limit=60))
+        for case, batches in cases.items():
+            if seconds_to_run(command, file_with(start, batches), limit) is None:
+                slow_cases.append(f"{command}: {case}, with {SIZE:,} {crowd}: stopped after {limit} s")
 
 if slow_cases:
     sys.exit("\n".join(slow_cases))

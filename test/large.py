@@ -7,7 +7,7 @@ import time
 
 sys.dont_write_bytecode = True
 sys.path.insert(0, os.path.join(os.path.dirname(os.path.abspath(__file__)), "..", "examples"))
-from recorder import HIDDEN, capture, focus, node, set_children, set_state, set_text
+from recorder import FOCUSABLE, HIDDEN, MODAL, capture, focus, node, set_children, set_state, set_text
 
 SIZE = int(sys.argv[1]) if len(sys.argv) > 1 else 100_000
 
@@ -21,7 +21,7 @@ def run(*args, exit_code=0):
     return (done.stdout + done.stderr).decode().splitlines()
 
 
-def try_case(title, nodes, batches, stops, faults, first_faulty, rejected=0):
+def try_case(title, nodes, batches, stops, faults, first_faulty, rejected=0, bad_returns=0):
     """`stops` is the length of the last moment's reading order. No rejected batch follows a fault."""
     print(title)
     with open("in", "wb") as file:
@@ -31,6 +31,8 @@ def try_case(title, nodes, batches, stops, faults, first_faulty, rejected=0):
     assert len(run("tree", "in")) == len(nodes) + len(skipped)
     assert len(run("read", "in")) == stops + len(skipped)
     assert run("check", "in", exit_code=1)[-1].startswith(f"{faults:,} fault")
+    traced = run("focus", "in", exit_code=min(bad_returns, 1))
+    assert traced[-1].startswith(f"{bad_returns:,} bad return")
     assert run("save", "in", "--out", "out") == skipped + [f"axsnap: saved moment {first_faulty}"]
     assert run("read", "out") + skipped == run("read", "in", "--at", str(first_faulty))
     with open("out", "rb") as file:
@@ -81,3 +83,18 @@ nodes += [node(id, "text") for id in texts]
 batches = [[set_children(id - 1, [id, 1])] for id in texts]
 batches.append([set_text(texts[-1], "hunter2"), focus(0)])
 try_case("circles of lists", nodes, batches, SIZE + 1, faults=1, first_faulty=SIZE + 1, rejected=SIZE)
+
+# Each dialog opens in turn and takes the focus. Then they close in the same order, and drop it.
+dialogs = range(1, SIZE + 1)
+nodes = [node(0, "window", "Alerts", children=dialogs)]
+nodes += [node(id, "dialog", f"Alert {id}", state=FOCUSABLE) for id in dialogs]
+batches = [[set_state(id, FOCUSABLE | MODAL), focus(id)] for id in dialogs]
+batches += [[set_state(id, HIDDEN), focus(None)] for id in dialogs]
+try_case("many dialogs", nodes, batches, 1, faults=1, first_faulty=SIZE + 1, bad_returns=SIZE)
+
+# Each dialog is inside the one before, and they're all named by the button at the bottom. They all
+# close at once, and open again.
+nodes = [node(id, "dialog", children=[id + 1], labels=[0], state=MODAL) for id in range(SIZE)]
+nodes.append(node(SIZE, "button", "OK"))
+batches = [[set_state(0, HIDDEN)], [set_state(0, MODAL), focus(SIZE)]]
+try_case("nested dialogs", nodes, batches, stops=2, faults=1, first_faulty=0, bad_returns=SIZE)
