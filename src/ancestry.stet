@@ -5,6 +5,29 @@ import ./tree { Tree }
 
 // Remembers which of the nodes that have been climbed past are inside `top`.
 pub type Enclosure { top: Id, known: Map<Id, Bool>, pub readonly scene: ProofOnly<Scene> }
+  claim answers_fit(@scene, @top, @known)
+
+spec fn answer(top: Id, known: Map<Id, Bool>, id: Id) -> Bool? {
+  if id == top { true } else { known.get(id) }
+}
+
+// Each answer for a node in the tree is its parent's, or for the root, is no.
+spec fn answers_fit(scene: Scene, top: Id, known: Map<Id, Bool>) -> Bool {
+  every id: Id {
+    if known.has(id) and scene.nodes.has(id) {
+      known.get(id)
+        == if scene.parent(id) is some(parent) { answer(top, known, parent) } else { false }
+    }
+  }
+}
+
+proof fn answer_is_right(scene: Scene, top: Id, known: Map<Id, Bool>, id: Id) {
+  require scene.is_tree(), answers_fit(scene, top, known), scene.nodes.has(id)
+  decreases scene.depth(id) else 0
+  claim if answer(top, known, id) is some(is_inside) { is_inside == scene.is_within(id, top) }
+
+  if scene.step_up(id) is some(parent) { answer_is_right(scene, top, known, parent) }
+}
 
 pub fn Enclosure.new(tree: Tree) -> Enclosure {
   claim identical(result.scene, tree.scene)
@@ -12,8 +35,18 @@ pub fn Enclosure.new(tree: Tree) -> Enclosure {
   Enclosure { top: tree.root, known: Map(), scene: tree.scene }
 }
 
+// Every other node that's in the tree was there before, with the same parent.
+pub spec fn has_only_moved(before: Scene, after: Scene, moved: [Id]) -> Bool {
+  every id: Id {
+    if after.nodes.has(id) and not moved.has(id) {
+      before.nodes.has(id) and before.parent(id) == after.parent(id)
+    }
+  }
+}
+
 // The tree has changed, and `moved` has the nodes that were given a new parent.
 pub fn Enclosure.follow(edit self, tree: Tree, moved: [Id]) {
+  proved require has_only_moved(@scene, tree.scene, moved)
   claim identical(@scene, tree.scene)
 
   if moved.any(id => @known.has(id)) { @known = Map() }
@@ -28,14 +61,32 @@ pub fn Enclosure.is_within(edit self, tree: Tree, start: Id, top: Id) -> Bool {
   if top != @top { (@top, @known) = (top, Map()) }
   var path = List<Id>(), id = start
   while id != top and not @known.has(id) {
+    invariant tree.nodes.has(id) and (id == start or path.has(start))
+    invariant every below in path {
+      below != top
+        and not @known.has(below)
+        and tree.scene.parent(below) is some(parent)
+        and (parent == id or path.has(parent))
+    }
+
     decreases tree.scene.depth(id) else 0
 
+    proof tree.scene.depth_follows_parent(id)
     path.push(id)
     id = tree.parents.get(id) else break
   }
 
   is_inside = id == top or @known.get(id) == true
-  for below in path { @known[below] = is_inside }
+  spec earlier = @known
+  for done, below in path {
+    invariant every other: Id {
+      @known.get(other) == if path[..done].has(other) { is_inside } else { earlier.get(other) }
+    }
+
+    @known[below] = is_inside
+  }
+
+  proof answer_is_right(tree.scene, top, @known, start)
   is_inside
 }
 

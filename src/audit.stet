@@ -108,6 +108,12 @@ pub fn Audit.apply(edit self, batch: [Change]) -> Findings fails Rejection {
     findings.began.has(fault) and has_fault(@tree.scene, fault)
   }
 
+  prove if findings.began.is_empty() and not is_faulty(before) { not is_faulty(@tree.scene) } by {
+    prove every fault: Fault { not has_fault(@tree.scene, fault) } by {
+      prove not has_fault(before, fault) and not findings.began.has(fault)
+    }
+  }
+
   findings
 }
 
@@ -136,6 +142,7 @@ pub fn Audit.stranding(edit self, id: Id) -> Stranding? {
   claim result == rules.stranding(@tree.scene, id) and identical(@tree, old @tree)
   claim terminates
 
+  proof @memory.knows_the_faults(@tree.scene)
   @memory.stranding(@tree, edit @dialogs, id)
 }
 
@@ -149,6 +156,7 @@ pub fn Audit.open_dialogs(self) -> List<Id> {
 pub fn Audit.has_name(self, node: Node) -> Bool {
   claim result == rules.has_name(@tree.scene, node)
 
+  proof @memory.knows_the_faults(@tree.scene)
   @memory.has_name(node)
 }
 
@@ -496,6 +504,15 @@ fn Memory.judge(edit self, tree: Tree, edit dialogs: Dialogs, suspects: Set<Id>)
         }
     }
 
+    invariant every other: Id {
+      @open.has(other)
+        == if ids[..done].has(other) {
+          open_verdict(@hidden, tree.scene, other)
+        } else {
+          (old @open).has(other)
+        }
+    }
+
     invariant findings.tell(old self, self)
 
     fault = @naming_fault(tree, id)
@@ -514,6 +531,7 @@ fn Memory.judge(edit self, tree: Tree, edit dialogs: Dialogs, suspects: Set<Id>)
 }
 
 fn Findings.compare(edit self, before: Fault?, after: Fault?) {
+  claim identical(self, Findings { ..old self, began: @began, ended: @ended })
   claim every fault: Fault {
     @began.has(fault) == ((old @began).has(fault) or (after == fault and before != fault))
       and @ended.has(fault) == ((old @ended).has(fault) or (before == fault and after != fault))

@@ -85,11 +85,27 @@ pub fn targets(batch: [Change]) -> Set<Id> {
   Set.of(batch.filter_map(change => change.target()))
 }
 
+pub spec fn Change.mentions(self, id: Id) -> Bool {
+  @target() == id or match self {
+    :put(node) => node.children.has(id)
+    :set(_, :children(children)) => children.has(id)
+    else => false
+  }
+}
+
 // Returns the nodes that the batch changes, and those that it lists as children. Any other node is
 // as it was, and has the same place in the same parent.
 pub fn mentions(batch: [Change]) -> List<Id> {
+  claim every id: Id {
+    result.has(id) == any change in batch { change.mentions(id) }
+  }
+
   var ids = List<Id>()
-  for change in batch {
+  for done, change in batch {
+    invariant every id: Id {
+      ids.has(id) == any earlier in batch[..done] { earlier.mentions(id) }
+    }
+
     if change.target() is some(id) { ids.push(id) }
     match change {
       :put(node) => ids.extend(node.children)

@@ -2,10 +2,12 @@
 //
 // Each node that isn't marked as hidden leads its parent to the last modal dialog that it shows. So
 // a batch only has to be followed up to the root from the nodes that it mentions.
-import ./ancestry { Enclosure }
+part proofs/dialogs
+
+import ./ancestry { Enclosure, has_only_moved }
 import ./capture { Change, Id, Node, mentions }
-import ./leads { Leads }
-import ./rules { active_dialog, is_in_reach }
+import ./leads { Lead, Leads, is_last_goal }
+import ./rules { active_dialog, is_hidden, is_in_reach, is_open_dialog }
 import ./scene { Scene }
 import ./tree { Tree }
 
@@ -16,6 +18,10 @@ pub type Dialogs {
   pub readonly scene: ProofOnly<Scene>,
 }
   claim @active == active_dialog(@scene)
+  claim @scene.is_tree() and identical(@enclosure.scene, @scene)
+  claim every id: Id {
+    lead_fits(@leads.by_child, @scene, id) and is_placed(@leads.by_child, @scene, id)
+  }
 
 pub fn Dialogs.new(tree: Tree) -> Dialogs {
   claim identical(result.scene, tree.scene)
@@ -23,17 +29,31 @@ pub fn Dialogs.new(tree: Tree) -> Dialogs {
 
   var leads = Leads()
   modal = tree.nodes.filter_map((id, node) => if node.is_modal_dialog() { id } else { none })
+  prove every id: Id { modal.has(id) or lead_fits(leads.by_child, tree.scene, id) } by {
+    if tree.nodes.get(id) is some(node) { no_goal_among(leads.by_child, node.children) }
+  }
+
   active = catch_up(edit leads, tree, modal)
   Dialogs { active, leads, enclosure: Enclosure(tree), scene: tree.scene }
 }
 
 // The tree has just accepted the batch, which gave the nodes in `moved` a new parent.
 pub fn Dialogs.follow(edit self, tree: Tree, batch: [Change], moved: [Id]) {
-  proved require identical(tree.scene, @scene.after(batch))
+  proved require identical(tree.scene, @scene.after(batch)),
+    has_only_moved(@scene, tree.scene, moved)
   claim identical(@scene, tree.scene)
   claim terminates
 
-  @active = catch_up(edit @leads, tree, mentions(batch))
+  mentioned = mentions(batch)
+  prove every id: Id {
+    if not mentioned.has(id) {
+      lead_fits(@leads.by_child, tree.scene, id) and is_placed(@leads.by_child, tree.scene, id)
+    }
+  } by {
+    unmentioned_fits(@leads.by_child, @scene, batch, id)
+  }
+
+  @active = catch_up(edit @leads, tree, mentioned)
   @enclosure.follow(tree, moved)
   @scene = tree.scene
 }
@@ -51,13 +71,74 @@ pub fn Dialogs.blocker(edit self, tree: Tree, id: Id) -> Id? {
 
 // Returns the active dialog.
 fn catch_up(edit leads: Leads, tree: Tree, mentioned: [Id]) -> Id? {
+  proved require every id: Id {
+    mentioned.has(id)
+      or (lead_fits(leads.by_child, tree.scene, id) and is_placed(leads.by_child, tree.scene, id))
+  }
+
+  claim every id: Id {
+    lead_fits(leads.by_child, tree.scene, id) and is_placed(leads.by_child, tree.scene, id)
+  }
+
+  claim result == active_dialog(tree.scene)
+
   order = leads.unsettle(tree, mentioned, node => node.is_modal_dialog())
-  for id in reverse order { leads.set(tree, id, last_dialog(leads, tree.node(id))) }
-  last_dialog(leads, tree.node(tree.root))
+  prove every id: Id { is_placed(leads.by_child, tree.scene, id) }
+  prove every id: Id {
+    if not order.has(id) { lead_fits(leads.by_child, tree.scene, id) }
+  } by {
+    if tree.nodes.get(id) is some(node) {
+      if mentioned.has(id) {
+        last_goal_is_right(leads.by_child, tree.scene, node, none)
+      } else {
+        prove every child in node.children { not order.has(child) } by {
+          prove tree.scene.lists(id, child)
+        }
+
+        same_goals_among(old leads.by_child, leads.by_child, node.children)
+      }
+    }
+  }
+
+  for left, id in reverse order {
+    invariant every other: Id { is_placed(leads.by_child, tree.scene, other) }
+    invariant every other: Id {
+      lead_fits(leads.by_child, tree.scene, other) or order[..left].has(other)
+    }
+
+    prove every other: Id {
+      order[..=left].has(other) == (order[..left].has(other) or other == id)
+    }
+
+    spec before = leads.by_child
+    leads.set(tree, id, last_dialog(leads, tree, id))
+    proof tree.scene.depth_follows_parent(id)
+    prove every other: Id {
+      if tree.scene.parent(id) != other {
+        dialog_verdict(leads.by_child, tree.scene, other)
+          == dialog_verdict(before, tree.scene, other)
+      }
+    } by {
+      if tree.nodes.get(other) is some(node) {
+        prove not tree.scene.lists(other, id)
+        same_goals_among(before, leads.by_child, node.children)
+      }
+    }
+  }
+
+  proof verdict_is_right(leads.by_child, tree.scene, tree.root)
+  last_dialog(leads, tree, tree.root)
 }
 
 // What's inside a node comes after it.
-fn last_dialog(leads: Leads, node: Node) -> Id? {
+fn last_dialog(leads: Leads, tree: Tree, id: Id) -> Id? {
+  proved require tree.nodes.has(id),
+    every other: Id { is_placed(leads.by_child, tree.scene, other) }
+  claim result == dialog_verdict(leads.by_child, tree.scene, id)
+
+  node = tree.node(id)
   if node.state.is_hidden { return none }
-  leads.last_goal(node.id) else if node.is_modal_dialog() { node.id } else { none }
+  inner = leads.last_goal(id)
+  proof last_goal_is_right(leads.by_child, tree.scene, node, inner)
+  inner else if node.is_modal_dialog() { id } else { none }
 }

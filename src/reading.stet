@@ -51,6 +51,10 @@ pub fn each_stop<E>(tree: Tree, visit: fn(Node, Name) fails E) {
     is_reached = outer.is_in_reach or node.id == (active else tree.root)
     is_read_whole = outer.is_read_whole or (is_reached and node.role.kind != :container)
     contexts.push(Context { is_hidden, is_in_reach: is_reached, is_read_whole })
+    prove is_hidden == rules.is_hidden(tree.scene, node.id)
+      and is_reached == is_in_reach(tree.scene, node.id)
+    prove must_be_read(tree, node.id)
+      == (not is_hidden and is_reached and (node.role.is_control() or node.id == active))
     if is_hidden or not is_reached { continue }
     is_always_read = node.role.is_control() or node.id == active
     if outer.is_read_whole and not is_always_read { continue }

@@ -111,12 +111,21 @@ pub fn focus_trace<E>(capture: Capture, print: fn(Str) fails E) -> Bool {
   var tracer = Tracer(Tree(capture.snapshot)), bad_count = 0
   print_events(tracer, 0, tracer.first_events(), print)
   for index, batch in capture.batches {
+    invariant identical(tracer.audit.tree.scene, Scene.at(capture, index))
+    invariant every id: Id { tracer.openers.get(id) == rules.opener(capture, index, id) }
+    invariant bad_count >= 0 and (bad_count == 0) == returns_well_until(capture, index)
+
     moment = index + 1
+    prove returns_well_until(capture, moment)
+      == (returns_well_until(capture, index) and not rules.has_bad_return(capture, moment))
+
     events = tracer.apply(batch) catch reason {
       print(rejection_line(moment, reason))
       continue
     }
 
+    prove rules.has_bad_return(capture, moment)
+      == any closing in events.closed { closing.bad_return is not none }
     print_events(tracer, moment, events, print)
     bad_count += events.closed.count(closing => closing.bad_return is not none)
   }
@@ -128,6 +137,9 @@ pub fn focus_trace<E>(capture: Capture, print: fn(Str) fails E) -> Bool {
 }
 
 fn print_events<E>(tracer: Tracer, moment: Int, events: Events, print: fn(Str) fails E) {
+  proved require every id in events.opened { tracer.audit.tree.nodes.has(id) }
+  proved require events.focus is none or events.focus == tracer.whereabouts()
+
   for closing in events.closed {
     print("moment {moment}: closed: #{closing.dialog} dialog{return_text(closing.bad_return)}")
   }
@@ -155,6 +167,8 @@ fn return_text(bad_return: BadReturn?) -> Text {
 }
 
 fn traced_node(tracer: Tracer, id: Id) -> Text {
+  proved require tracer.audit.tree.nodes.has(id)
+
   node = tracer.audit.tree.node(id)
   spoken_node(node, tracer.name(node))
 }

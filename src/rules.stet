@@ -43,11 +43,17 @@ pub spec fn opens(before: Scene, after: Scene, id: Id) -> Bool {
 }
 
 pub spec fn active_dialog(scene: Scene) -> Id? {
+  opaque
+
+  claim if result is some(id) { is_open_dialog(scene, id) }
+
   scene.subtree(scene.root).filter(id => is_open_dialog(scene, id)).last()
 }
 
 // While a dialog is active, all that's outside it is out of reach.
 pub spec fn is_in_reach(scene: Scene, id: Id) -> Bool {
+  opaque
+
   if active_dialog(scene) is some(dialog) { scene.is_within(id, dialog) } else { true }
 }
 
@@ -105,6 +111,14 @@ pub spec fn has_fault(scene: Scene, fault: Fault) -> Bool {
   }
 }
 
+pub spec fn has_no_new_fault(before: Scene, after: Scene) -> Bool {
+  opaque
+
+  every fault: Fault {
+    if has_fault(after, fault) { has_fault(before, fault) }
+  }
+}
+
 pub spec fn is_faulty(scene: Scene) -> Bool {
   any fault: Fault { has_fault(scene, fault) }
 }
@@ -128,6 +142,7 @@ pub proof fn like_scenes_have_same_faults(saved: Scene, original: Scene) {
   saved.is_tree_like(original)
   more_text_adds_no_fault(saved, original)
   more_text_adds_no_fault(original, saved)
+  active_is_same(original, saved)
 }
 
 // ## Returns

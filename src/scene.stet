@@ -139,14 +139,17 @@ pub spec fn Scene.is_tree(self) -> Bool {
 
 // The node and all that's inside it, with each node before its children, and those in order.
 pub spec fn Scene.subtree(self, id: Id) -> [Id] {
-  @subtree_within(id, @nodes.size() - (@depth(id) else 0))
+  opaque
+
+  // A tree has no more levels than nodes, so this limit leaves nothing out.
+  @subtree_within(id, @nodes.size() + 1 - (@depth(id) else 0))
 }
 
-pub spec fn Scene.subtree_within(self, id: Id, levels: Int) -> [Id] {
+spec fn Scene.subtree_within(self, id: Id, levels: Int) -> [Id] {
   decreases max(levels, 0)
 
   node = @nodes.get(id) else return []
-  if levels <= 0 { return [id] }
+  if levels <= 0 { return [] }
   [id] + node.children.flat_map(child => @subtree_within(child, levels - 1))
 }
 

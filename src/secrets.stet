@@ -172,9 +172,7 @@ spec fn adds_no_fault(before: Capture, after: Capture) -> Bool {
       and Scene.at(after, i).accepts(twin) == Scene.at(before, i).accepts(batch)
   })
     and every moment in 0..=before.batches.size {
-      every fault: Fault {
-        if has_fault(Scene.at(after, moment), fault) { has_fault(Scene.at(before, moment), fault) }
-      }
+      rules.has_no_new_fault(Scene.at(before, moment), Scene.at(after, moment))
     }
 }
 

@@ -106,13 +106,25 @@ pub fn Tracer.apply(edit self, batch: [Change]) -> Events fails Rejection {
     closed.push(Closing { dialog, bad_return: judge_return(edit @audit, @openers.get(dialog)) })
   }
 
-  for dialog in findings.closed + findings.opened { _ = @openers.swap_remove(dialog) }
-  if earlier.focus is some(opener) {
-    for dialog in findings.opened { @openers[dialog] = opener }
-  }
+  set_openers(edit @openers, findings.closed, none)
+  set_openers(edit @openers, findings.opened, earlier.focus)
 
   now = @whereabouts()
   Events { closed, opened: findings.opened, focus: if now == earlier { none } else { now } }
+}
+
+fn set_openers(edit openers: Map<Id, Id>, dialogs: [Id], opener: Id?) {
+  claim every id: Id {
+    openers.get(id) == if dialogs.has(id) { opener } else { (old openers).get(id) }
+  }
+
+  for done, dialog in dialogs {
+    invariant every id: Id {
+      openers.get(id) == if dialogs[..done].has(id) { opener } else { (old openers).get(id) }
+    }
+
+    if opener is some(id) { openers[dialog] = id } else { _ = openers.swap_remove(dialog) }
+  }
 }
 
 fn judge_return(edit audit: Audit, opener: Id?) -> BadReturn? {

@@ -34,8 +34,13 @@ spec fn naming_verdict(hidden: Set<Id>, with_text: Set<Id>, scene: Scene, id: Id
   if needs_name and not hidden.has(id) and not is_named { :unnamed(id, node.role) } else { none }
 }
 
+spec fn open_verdict(hidden: Set<Id>, scene: Scene, id: Id) -> Bool {
+  scene.nodes.get(id) is some(node) and node.is_modal_dialog() and not hidden.has(id)
+}
+
 spec fn Memory.naming_fits(self, scene: Scene, id: Id) -> Bool {
   @unnamed.get(id) == naming_verdict(@hidden, @with_text, scene, id)
+    and @open.has(id) == open_verdict(@hidden, scene, id)
 }
 
 spec fn focus_verdict(hidden: Set<Id>, scene: Scene) -> Fault? {
@@ -108,10 +113,19 @@ spec fn Memory.trusts_others(self, scene: Scene, suspects: Set<Id>) -> Bool {
 }
 
 spec fn Memory.has_same_faults(self, other: Memory) -> Bool {
-  identical(@unnamed, other.unnamed) and @focus_fault == other.focus_fault
+  identical(@unnamed, other.unnamed)
+    and identical(@open, other.open)
+    and @focus_fault == other.focus_fault
 }
 
 spec fn Findings.tell(self, before: Memory, after: Memory) -> Bool {
+  @tell_faults(before, after) and every id: Id {
+    @opened.has(id) == (after.open.has(id) and not before.open.has(id))
+      and @closed.has(id) == (before.open.has(id) and not after.open.has(id))
+  }
+}
+
+spec fn Findings.tell_faults(self, before: Memory, after: Memory) -> Bool {
   every fault: Fault {
     @began.has(fault) == (after.has(fault) and not before.has(fault))
       and @ended.has(fault) == (before.has(fault) and not after.has(fault))
@@ -235,6 +249,9 @@ proof fn text_is_right(with_text: Set<Id>, scene: Scene, id: Id) {
 proof fn Memory.knows_the_faults(self, scene: Scene) {
   require scene.is_tree(), @is_current(scene)
   claim every fault: Fault { @has(fault) == has_fault(scene, fault) }
+  claim every id: Id { @open.has(id) == is_open_dialog(scene, id) }
+  claim every id: Id { @hidden.has(id) == is_hidden(scene, id) }
+  claim every id: Id { @with_text.has(id) == has_inner_text(scene, id) }
 
   prove every id: Id { @hidden.has(id) == is_hidden(scene, id) } by {
     hidden_is_right(@hidden, scene, id)

@@ -99,9 +99,7 @@ proof fn redacting_adds_no_fault(before: Capture, after: Capture) {
   }
 
   prove every moment in 0..=before.batches.size {
-    every fault: Fault {
-      if has_fault(Scene.at(after, moment), fault) { has_fault(Scene.at(before, moment), fault) }
-    }
+    rules.has_no_new_fault(Scene.at(before, moment), Scene.at(after, moment))
   } by {
     retyping.survives_replay(before, after, moment)
     rules.more_text_adds_no_fault(Scene.at(before, moment), Scene.at(after, moment))

@@ -42,11 +42,50 @@ proof fn inner_text_is_kept(before: Scene, after: Scene, id: Id) {
   }
 }
 
+proof fn within_is_same(before: Scene, after: Scene, id: Id, top: Id) {
+  require keeps_text(before, after)
+  decreases before.depth(id) else 0
+  claim after.is_within(id, top) == before.is_within(id, top)
+
+  steps_are_same(before, after)
+  if before.step_up(id) is some(parent) { within_is_same(before, after, parent, top) }
+}
+
+proof fn subtree_is_same(before: Scene, after: Scene, id: Id) {
+  require keeps_text(before, after)
+  decreases before.nodes.size() - (before.depth(id) else 0)
+  claim after.subtree(id) == before.subtree(id)
+
+  after.is_tree_like(before)
+  if before.nodes.get(id) is some(node) and after.nodes.get(id) is some(twin) {
+    before.subtree_unfolds(id, node)
+    after.subtree_unfolds(id, twin)
+    prove every child in node.children { after.subtree(child) == before.subtree(child) } by {
+      subtree_is_same(before, after, child)
+    }
+
+    flat_map_same(
+      twin.children,
+      child => after.subtree(child),
+      node.children,
+      child => before.subtree(child),
+    )
+  }
+}
+
+proof fn active_is_same(before: Scene, after: Scene) {
+  require keeps_text(before, after)
+  claim active_dialog(after) == active_dialog(before)
+
+  subtree_is_same(before, after, before.root)
+  prove every id: Id { is_open_dialog(after, id) == is_open_dialog(before, id) } by {
+    hidden_is_same(before, after, id)
+  }
+}
+
 pub proof fn more_text_adds_no_fault(before: Scene, after: Scene) {
   require keeps_text(before, after)
-  claim every fault: Fault {
-    if has_fault(after, fault) { has_fault(before, fault) }
-  }
+  claim has_no_new_fault(before, after)
 
   prove every id: Id { is_hidden(after, id) == is_hidden(before, id) } by {
     hidden_is_same(before, after, id)
@@ -56,5 +95,10 @@ pub proof fn more_text_adds_no_fault(before: Scene, after: Scene) {
     if has_inner_text(before, id) { has_inner_text(after, id) }
   } by {
     inner_text_is_kept(before, after, id)
+  }
+
+  active_is_same(before, after)
+  prove every id: Id { is_in_reach(after, id) == is_in_reach(before, id) } by {
+    if active_dialog(before) is some(dialog) { within_is_same(before, after, id, dialog) }
   }
 }

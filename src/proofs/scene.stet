@@ -127,3 +127,39 @@ pub proof fn Scene.untouched_stay(self, batch: [Change]) {
 
   if not batch.is_empty() { @untouched_stay(batch[..batch.size - 1]) }
 }
+
+// A list that has a node that the batch doesn't mention is the list that was there before.
+pub proof fn Scene.unmentioned_stay(self, batch: [Change], id: Id) {
+  require every change in batch { not change.mentions(id) }
+  decreases batch.size
+  claim @after(batch).nodes.get(id) == @nodes.get(id)
+  claim every parent: Id {
+    if @after(batch).nodes.get(parent) is some(node) and node.children.has(id) {
+      @nodes.get(parent) is some(earlier) and earlier.children == node.children
+    }
+  }
+
+  if not batch.is_empty() { @unmentioned_stay(batch[..batch.size - 1], id) }
+}
+
+pub proof fn Scene.subtree_unfolds(self, id: Id, node: Node) {
+  require @is_tree(), @nodes.get(id) == node
+  claim @subtree(id) == [id] + node.children.flat_map(child => @subtree(child))
+  claim every child in node.children { @step_up(child) == id and @nodes.has(child) }
+
+  levels = @nodes.size() - (@depth(id) else 0)
+  prove every child in node.children {
+    @step_up(child) == id
+      and @nodes.has(child)
+      and @subtree(child) == @subtree_within(child, levels)
+  } by {
+    @child_is_deeper(id, child)
+  }
+
+  flat_map_same(
+    node.children,
+    child => @subtree_within(child, levels),
+    node.children,
+    child => @subtree(child),
+  )
+}
