@@ -145,6 +145,15 @@ pub proof fn like_scenes_have_same_faults(saved: Scene, original: Scene) {
   active_is_same(original, saved)
 }
 
+// Where no node is modal, dialogs keep nothing out of reach, and give no fault.
+pub proof fn only_modal_nodes_matter(scene: Scene) {
+  require every id: Id { scene.nodes.get(id)?.state.is_modal != true }
+  claim every id: Id { not is_open_dialog(scene, id) and is_in_reach(scene, id) }
+  claim every id: Id {
+    not has_fault(scene, :no_focus(id)) and not has_fault(scene, :unnamed(id, :dialog))
+  }
+}
+
 // ## Returns
 
 // The verdict on a dialog that has this opener, and has just closed.

@@ -131,6 +131,10 @@ fn judge_return(edit audit: Audit, opener: Id?) -> BadReturn? {
   claim identical(audit.tree, old audit.tree)
   claim result == rules.bad_return(audit.tree.scene, opener)
 
+  // Giving the focus back is never blamed, and leaving it nowhere always is.
+  claim if opener is not none and audit.tree.focus == opener { result is none }
+  claim if audit.tree.focus is none { result is not none }
+
   if opener is some(id) and audit.tree.focus != id and audit.stranding(id) is none {
     return :not_returned(id)
   }
