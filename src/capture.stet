@@ -101,11 +101,7 @@ pub fn mentions(batch: [Change]) -> List<Id> {
   }
 
   var ids = List<Id>()
-  for done, change in batch {
-    invariant every id: Id {
-      ids.has(id) == any earlier in batch[..done] { earlier.mentions(id) }
-    }
-
+  for change in batch {
     if change.target() is some(id) { ids.push(id) }
     match change {
       :put(node) => ids.extend(node.children)

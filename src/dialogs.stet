@@ -83,7 +83,6 @@ fn catch_up(edit leads: Leads, tree: Tree, mentioned: [Id]) -> Id? {
   claim result == active_dialog(tree.scene)
 
   order = leads.unsettle(tree, mentioned, node => node.is_modal_dialog())
-  prove every id: Id { is_placed(leads.by_child, tree.scene, id) }
   prove every id: Id {
     if not order.has(id) { lead_fits(leads.by_child, tree.scene, id) }
   } by {
@@ -91,9 +90,7 @@ fn catch_up(edit leads: Leads, tree: Tree, mentioned: [Id]) -> Id? {
       if mentioned.has(id) {
         last_goal_is_right(leads.by_child, tree.scene, node, none)
       } else {
-        prove every child in node.children { not order.has(child) } by {
-          prove tree.scene.lists(id, child)
-        }
+        prove every child in node.children { not order.has(child) }
 
         same_goals_among(old leads.by_child, leads.by_child, node.children)
       }
@@ -101,13 +98,8 @@ fn catch_up(edit leads: Leads, tree: Tree, mentioned: [Id]) -> Id? {
   }
 
   for left, id in reverse order {
-    invariant every other: Id { is_placed(leads.by_child, tree.scene, other) }
     invariant every other: Id {
       lead_fits(leads.by_child, tree.scene, other) or order[..left].has(other)
-    }
-
-    prove every other: Id {
-      order[..=left].has(other) == (order[..left].has(other) or other == id)
     }
 
     spec before = leads.by_child

@@ -57,12 +57,8 @@ proof fn last_goal_is_right(by_child: Map<Id, Lead>, scene: Scene, node: Node, f
 
   prove every i, child in node.children {
     if by_child.get(child) is some(lead) { lead.parent == node.id and lead.position == i }
-  } by {
-    prove is_placed(by_child, scene, child) and scene.lists(node.id, child)
-    if by_child.get(child) is some(lead) { prove scene.lists(lead.parent, child) }
   }
 
-  if found is none { no_goal_among(by_child, node.children) }
   prove every child, last in by_child {
     if last.parent == node.id
         and every _, lead in by_child { lead.parent != node.id or lead.position <= last.position } {
@@ -85,20 +81,12 @@ proof fn unmentioned_fits(by_child: Map<Id, Lead>, before: Scene, batch: [Change
   claim lead_fits(by_child, after, id) and is_placed(by_child, after, id)
 
   before.unmentioned_stay(batch, id)
-  after.depth_follows_parent(id)
-  if by_child.get(id) is some(lead) and after.parent(id) is some(parent) {
-    prove before.lists(lead.parent, id) and before.lists(parent, id)
-  }
 }
 
 // ## If every lead fits, every lead is right
 
 spec fn last_open(scene: Scene, ids: [Id]) -> Id? {
   ids.filter(id => is_open_dialog(scene, id)).last()
-}
-
-proof fn last_open_of_join(scene: Scene, first: [Id], second: [Id]) {
-  claim last_open(scene, first + second) == (last_open(scene, second) else last_open(scene, first))
 }
 
 proof fn goals_are_right(by_child: Map<Id, Lead>, scene: Scene, children: [Id], is_shown: Bool) {
@@ -114,9 +102,6 @@ proof fn goals_are_right(by_child: Map<Id, Lead>, scene: Scene, children: [Id], 
   if children.last() is some(last) {
     others = children[..children.size - 1]
     goals_are_right(by_child, scene, others, is_shown)
-    prove children.flat_map(child => scene.subtree(child))
-      == others.flat_map(child => scene.subtree(child)) + scene.subtree(last)
-    last_open_of_join(scene, others.flat_map(child => scene.subtree(child)), scene.subtree(last))
   }
 }
 
@@ -136,10 +121,8 @@ proof fn verdict_is_right(by_child: Map<Id, Lead>, scene: Scene, id: Id) {
         == if is_shown { by_child.get(child)?.goal } else { none }
     } by {
       verdict_is_right(by_child, scene, child)
-      prove lead_fits(by_child, scene, child)
     }
 
     goals_are_right(by_child, scene, node.children, is_shown)
-    last_open_of_join(scene, [id], node.children.flat_map(child => scene.subtree(child)))
   }
 }

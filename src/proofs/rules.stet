@@ -63,13 +63,6 @@ proof fn subtree_is_same(before: Scene, after: Scene, id: Id) {
     prove every child in node.children { after.subtree(child) == before.subtree(child) } by {
       subtree_is_same(before, after, child)
     }
-
-    flat_map_same(
-      twin.children,
-      child => after.subtree(child),
-      node.children,
-      child => before.subtree(child),
-    )
   }
 }
 

@@ -152,14 +152,5 @@ pub proof fn Scene.subtree_unfolds(self, id: Id, node: Node) {
     @step_up(child) == id
       and @nodes.has(child)
       and @subtree(child) == @subtree_within(child, levels)
-  } by {
-    @child_is_deeper(id, child)
   }
-
-  flat_map_same(
-    node.children,
-    child => @subtree_within(child, levels),
-    node.children,
-    child => @subtree(child),
-  )
 }
