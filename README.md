@@ -33,11 +33,22 @@ Build it with `stet release -o out/axsnap`, and then try it on the example:
 | `tree CAPTURE` | Prints every node of the last moment | That moment |
 | `read CAPTURE` | Prints the last moment's reading order, with spoken names | That moment |
 | `check CAPTURE` | Says when each fault begins and ends, and which batches are rejected | That moment's faults |
+| `focus CAPTURE` | Traces where focus goes, as modal dialogs open and close | |
 | `save CAPTURE --out FILE` | Saves the first faulty moment as a snapshot, which every command can read | That moment |
 
-It exits with 1 if `check` found something or `save` found no fault, with 2 for a bad command line or
-capture, or a capture at `--out`, and with 3 if output couldn't be written or the file at `--out`
-couldn't be read.
+It exits with 1 if `check` found something, `focus` found a bad return or `save` found no fault, with
+2 for a bad command line or capture, or a capture at `--out`, and with 3 if output couldn't be written
+or the file at `--out` couldn't be read.
+
+Here's the trace of a modal dialog that leaves the focus behind it, and then doesn't give it back:
+
+    moment 0: focus on #2 button "Delete"
+    moment 1: opened: #4 dialog "Confirm"
+    moment 1: focus is stranded on #2, which is outside dialog #4
+    moment 2: focus on #5 button "OK"
+    moment 4: closed: #4 dialog, but focus didn't return to #2
+    moment 4: nothing has focus
+    1 bad return in 5 moments
 
 [FORMAT.md](FORMAT.md) describes the file. [examples/recorder.py](examples/recorder.py) writes it,
 and [examples/sign_in.py](examples/sign_in.py) made the example.
@@ -56,8 +67,19 @@ and [examples/sign_in.py](examples/sign_in.py) made the example.
   Icons count as invisible: U+FFFC, U+2800 and the private-use characters. So a control with only an
   icon is unnamed, and a label with only an icon gives way to the control's own caption. Emoji, other
   symbols and other braille patterns are words. `tree`, fields' values and saved snapshots keep icons.
-- **Faults.** A control is *unnamed* if it's visible and has no name. Focus is *stranded* if it's on a
-  node that's missing, hidden, disabled or unable to take focus.
+- **Dialogs.** A node is an *open* dialog while it's visible, modal and has the role `dialog`. The
+  *active* one is the open one that comes last in `tree`'s order. `read` reads just that, as if it were
+  the root, and always prints its line. Labels outside it still give names.
+- **Faults.** A visible control or an open dialog is *unnamed* if it has no name, even outside the
+  active dialog. Focus is *stranded* if it's on a node that's missing, hidden, disabled or unable to
+  take focus, or else is neither the active dialog nor inside it. It's also a fault for nothing to have
+  focus while a dialog is active.
+- **The trace.** At each moment, `focus` lists the dialogs that closed, and then those that opened. It
+  says where focus is at moment 0, and again whenever it moves or its fault begins, ends or changes.
+- **Returns.** A dialog's *opener* had focus at the moment before it last opened. One that has been
+  open since moment 0 has none. It's a *bad return* if the dialog closes and its opener doesn't have
+  focus, though focus there wouldn't be stranded, or else if nothing has focus. That isn't a fault, so
+  `check` and `save` ignore it.
 - **Passwords.** The text of a password field, and of all that's inside it, is dropped as the capture
   is read, apart from the empty texts below. That covers every moment, even those when "show
   password" made it a plain field. It also covers whatever is ever put in a node that's ever inside
@@ -84,7 +106,8 @@ and [examples/sign_in.py](examples/sign_in.py) made the example.
 
 ## How it's checked
 Claims are stated in terms that never run: [scene.stet](src/scene.stet) says what each moment is,
-[rules.stet](src/rules.stet) what a fault is, and [secrets.stet](src/secrets.stet) what's secret.
+[rules.stet](src/rules.stet) what a fault and a bad return are, and
+[secrets.stet](src/secrets.stet) what's secret.
 
 ### Proved, for every input
 - **Batches.** A snapshot or a batch is rejected just if the rules above say so, and the tree is
@@ -103,41 +126,55 @@ Claims are stated in terms that never run: [scene.stet](src/scene.stet) says wha
 - **Faults.** At each moment, `check` works from just the faults that the rules give, and finds each
   one beginning and ending at the batch that causes it. It finds nothing just if no moment has a fault
   and no batch is rejected, or with `--at`, if that moment has no fault.
-- **Names.** `read` stops at every visible control and at nothing that's hidden. The nodes that it
-  finds to have no name are just the controls that `check` calls unnamed.
+- **Dialogs.** `read`, `check`, `focus` and `save` all work from the active dialog that the rules give.
+  If no node is modal, then no dialog is open, none gives a fault, and `read` has the whole tree.
+- **Names.** `read` stops at the active dialog and every visible control in it, or with no such dialog,
+  at every visible control. It stops at nothing that's hidden, or outside the active dialog. Of its
+  stops, those that it finds to have no name are just those that `check` calls unnamed.
+- **The trace.** At each moment, `focus` finds just the dialogs that opened and closed, and judges each
+  return by the rules. It has news of the focus just if that has moved or its fault has changed, and
+  the fault is the one that `check` finds. It finds no bad return just if the capture has none.
 - **Saving.** Without `--at`, `save` picks the first faulty moment, and only says that there's none if
   that's so. The snapshot is valid by itself, and has that moment's root, focus and nodes, and so its
-  faults. A snapshot's bytes read back as the same snapshot. `save` only writes after finding that its
-  output isn't the file that it read, and isn't a capture that has batches, is damaged or invalid, or
-  has an unknown version. That supposes that no other program changes the file meanwhile.
-- **No hangs.** Decoding, withholding, replay, the walk down a tree, finding faults and working out
-  names all end, whatever the file and its label links are. All but the last are also proved not to
-  panic. This sets no limit on time or memory.
+  active dialog and its faults. A snapshot's bytes read back as the same snapshot. `save` only writes
+  after finding that its output isn't the file that it read, and isn't a capture that has batches, is
+  damaged or invalid, or has an unknown version. That supposes that no other program changes the file
+  meanwhile.
+- **No hangs.** Decoding, withholding, replay, the walk down a tree, finding faults, tracing focus and
+  working out names all end, whatever the file and its label links are. All but the last two are also
+  proved not to panic. This sets no limit on time or memory.
 
 ### Where the proofs stop
 - They start from the decoded capture. That the bytes are decoded as FORMAT.md says, and that damaged
   files are refused with no text in the message, is only tested.
 - Which characters can be heard is decided by one function, which `read`, `check` and the claims
   share. It's only tested, though on every character.
-- They say whether a node has a name, but not which words. They don't cover the order of what's read
-  or reported, which nodes besides controls are read, or which reason a rejection gives.
+- They say whether a node has a name, but not which words, and the trace's names are only tested. They
+  don't cover the order of what's read or reported, the counts in a last line, which other nodes are
+  read besides controls and the active dialog, or which reason a rejection gives.
+- That `tree` lists the nodes in the order by which the active dialog is chosen is only tested.
 - That `tree`, `read` and `check` pass on the moment that you asked for is only tested.
 - They end at the values that are handed to the code that prints and writes. The wording, the exit
   codes and getting a snapshot's bytes onto the disk are only tested.
 
 ### Tested
 Against a slow, plain model, on generated captures that include icons, and invisible and non-ASCII
-text: what's withheld, rejections, names, the reading order, each moment's faults, and the bytes
-that `save` writes for the first faulty moment. Also tested: that no report, snapshot or refusal has
-a password, that withholding any texts never takes a name away, that a saved snapshot gives its
-moment's reports, that `save` does replace snapshots and other files, that no message has text from
-the file at `--out`, and that a crash or a power loss during `save` leaves the old file or the new
-one.
+text: what's withheld, rejections, names, the reading order, each moment's active dialog and faults,
+the trace's events and names, and the bytes that `save` writes for the first faulty moment. Also
+tested: that the printed trace agrees with `check --at` at every moment, that no report, trace,
+snapshot or refusal has a password, that withholding any texts never takes a name away, that a saved
+snapshot gives its moment's reports, that `save` does replace snapshots and other files, that no
+message has text from the file at `--out`, and that a crash or a power loss during `save` leaves the
+old file or the new one.
 
 ## Speed
 A capture with 300,000 nodes and 100,000 batches takes about half a second and 200 MB. A small batch
-is quick however many children or siblings its nodes have, which [a test](test/crowds.py) checks.
+is quick however many children or siblings its nodes have, and however many dialogs are open, which
+[a test](test/crowds.py) checks. That goes for `focus` too, where a name takes time for its links and
+its length, and not for the number of nodes that it's drawn from.
 
 A batch does take time for the depth of the nodes that it changes, and for their text and links. In
-`check` and `save`, it also takes time for each node that it hides or shows, or whose label it empties
-or fills. Hiding all of those 300,000 nodes takes about 65 ms each time.
+`check`, `focus` and `save`, it also takes time for each node that it hides or shows, or whose label it
+empties or fills. Hiding all of those 300,000 nodes takes about 65 ms each time. A batch that changes
+the active dialog, or moves what's around the focus, can take time for the depth of the focused node,
+and one that closes a dialog for the depth of its opener.
