@@ -1,12 +1,15 @@
 # Notes
 
 ## Open questions about the spec
-None.
+- With `--partial`, a role or a child's id that was cut off can't count in what's withheld. So if
+  nothing else in the file makes a node a password field, or puts it in one, its text is shown, just as
+  when a file is cut between two batches. Is that enough for rule 1? The only sure way is to withhold
+  every text of such a file, which would leave little to look at, so I haven't.
 
 ## Rules that must always hold
 1. What I typed in a password field never shows up in a report, a trace of focus or a saved
-   snapshot, whichever batches were rejected. Nor do they say whether a password field, or a text node
-   inside it, is empty.
+   snapshot, whichever batches were rejected or left out. Nor do they say whether a password field, or
+   a text node inside it, is empty.
 2. A batch counts whole or not at all. It's judged by the tree that it ends with, and a bad one
    leaves the tree's shape, states and focus untouched. The roles and the lists of children that it
    gives still count in deciding what's withheld, and in nothing else.
@@ -16,17 +19,24 @@ None.
    bad return. A node whose name is `(withheld)` isn't unnamed.
 5. A saved snapshot shows me the same tree, active dialog, names and faults as its moment did, with no
    need for the capture.
-6. A damaged file is refused, and is never shown as some other tree.
+6. A damaged file is refused, and is never shown as some other tree. `--partial` only lets through a
+   file that ends partway through a batch, and shows no other damage.
 7. `save` never replaces the file that it read, a capture that has batches, or a damaged one, and
    never leaves half a snapshot. No message has any text from the file at `--out`.
 8. Withholding text never makes a named control or dialog count as unnamed.
 9. At every moment, the trace's latest line on where focus is agrees with `check --at`: it gives the
    same focus fault, or neither gives one.
 10. Modal dialogs change no answer for a capture that has no modal node.
+11. With `--partial`, each moment has the same nodes, states and focus as it would have had if the
+    recorder had finished. The unfinished batch is never applied.
+12. `--partial` changes no answer for a whole file, and without it an unfinished one is refused.
 
 ## Other rules
 - A password stays secret while "show password" makes its field a plain one, and even if the only
-  batch that calls it a password field is rejected.
+  batch that calls it a password field is rejected or unfinished.
+- Every role and every child's id that's whole in an unfinished batch counts in deciding what's
+  withheld, even if the rest of its change is missing. So `--partial` can withhold more than a copy
+  that's trimmed by hand does.
 - A node counts as inside a password field, at every moment, if any list in the capture makes it a
   child of one, or of another node that counts. That node needn't ever be in the tree, and the lists
   may run in circles.
@@ -48,6 +58,13 @@ None.
 - A snapshot that isn't a tree, or that defines an id twice, makes the whole file unreadable.
 - A damaged batch makes the whole file unreadable, since it might have marked a password field. The
   message gives its offset, and the bytes before that are a valid capture.
+- What there is of an unfinished batch has to be sound. It's refused, in the same words as without
+  `--partial`, if it has an unknown code, a text that isn't UTF-8 up to the cut, a list or a text
+  that's too long for its body, changes that end before or after its body does, or a wrong byte in its
+  checksum. A record's count that's damaged so as to run past the end of the file passes for a cut
+  only if what follows it has none of those.
+- The line on an unfinished batch comes first on standard error, whatever `--at` is, and even if the
+  command then fails. It isn't printed if the file is refused.
 - A label counts even if it's hidden, but a hidden node inside it doesn't.
 - A name's white space is collapsed. A word that has any character that can be heard stays whole, with
   its icons and other invisible characters.
@@ -66,5 +83,5 @@ None.
   to get there.
 - `save` refuses a capture at `--out` once it has read its input, even if no moment has a fault or
   `--at` is past the end. That includes a capture that standard output is appended to, if `--out` is
-  `/dev/stdout`.
+  `/dev/stdout`. `--partial` doesn't apply to that file, so one with an unfinished batch is kept too.
 - A regular file at `--out` that can't be read is left alone, even if it's empty.
