@@ -56,7 +56,18 @@ pub type Change = put(Node) | remove(Id) | set(Id, Property) | focus(Id?)
 pub data Snapshot { root: Id, focus: Id? = none, nodes: List<Node> }
 
 // Moment 0 is the snapshot, and moment n is the state after the nth batch.
-pub data Capture { snapshot: Snapshot, batches: List<List<Change>> = [] }
+pub data Capture {
+  snapshot: Snapshot,
+  batches: List<List<Change>> = [],
+  unfinished: Unfinished? = none,
+}
+
+// All that's kept of a batch that the file ends in. It can't be applied, and it has no text, but it
+// may be all that says where a password is.
+pub data Unfinished {
+  roles: List<(Id, Role)> = [],
+  listings: List<(Id, Id)> = [],  // Each is a parent and one of its children.
+}
 
 pub fn Node.set(edit self, take property: Property) {
   match take property {

@@ -1,8 +1,10 @@
 // Reads and writes the binary format that FORMAT.md describes.
+part unfinished
+
 import crc
 import cursor { Cursor }
 import leb128
-import ./capture { Capture, Change, Content, Id, Node, Role, Snapshot, State }
+import ./capture { Capture, Change, Content, Id, Node, Role, Snapshot, State, Unfinished }
 
 pub const magic = "AXSN"
 const version: u8 = 1
@@ -22,7 +24,8 @@ pub table Damage | message: Str {
 // `moment` is 0 for the snapshot, and `offset` is where the record starts in the file.
 pub data DamagedRecord { moment: Int, offset: Int, damage: Damage }
 
-pub fn decode(file: [u8]) -> Capture fails HeaderError | DamagedRecord {
+// With `is_partial`, the file may end partway through a batch.
+pub fn decode(file: [u8], is_partial: Bool = false) -> Capture fails HeaderError | DamagedRecord {
   // Whatever the bytes are, they're read or refused.
   claim never panics
   claim terminates
@@ -35,6 +38,10 @@ pub fn decode(file: [u8]) -> Capture fails HeaderError | DamagedRecord {
   snapshot = read_record(edit input, 0, body => read_snapshot(edit body))
   var batches = List<List<Change>>()
   while not input.is_at_end() {
+    if is_partial and read_unfinished(input.rest) is some(unfinished) {
+      return Capture { snapshot, batches, unfinished }
+    }
+
     batches.push(read_record(edit input, batches.size + 1, body => read_batch(edit body)))
   }
 

@@ -1,4 +1,6 @@
+import ./model
 import ./recorder { file_of, record }
+import ./stories
 
 const small = Snapshot {
   root: 258,
@@ -13,7 +15,10 @@ test "a snapshot's bytes, worked by hand" {
   expect encode(small) == concat(["AXSN", [1, 26], body, crc.crc32(0, body).be_bytes()])
 }
 
-test "any capture reads back" (capture: Capture) { expect decode(file_of(capture)) == capture }
+test "any capture reads back" (snapshot: Snapshot, batches: List<List<Change>>) {
+  capture = Capture { snapshot, batches }
+  expect decode(file_of(capture), is_partial: each(false, true)) == capture
+}
 
 test "any snapshot is written as FORMAT.md says" (snapshot: Snapshot) {
   expect encode(snapshot) == file_of(Capture { snapshot })
@@ -48,8 +53,8 @@ test damage_in_batch {
   [255, 255, 255, 255, 255, 255, 255, 255, 255, 1] => :huge_count
 }
 
-fn is_refused(file: [u8]) -> Bool {
-  _ = decode(file) catch _ { return true }
+fn is_refused(file: [u8], is_partial: Bool = false) -> Bool {
+  _ = decode(file, is_partial) catch _ { return true }
   false
 }
 
@@ -69,4 +74,100 @@ test "every flipped bit is noticed, and so is every cut but one between records"
 test "a body with a right checksum is read or refused, and never crashes" (body: List<u8>) {
   expect is_refused(concat(["AXSN\u{1}", record(body)])) or body.size >= 6
   expect damage_in_batch(body) != :wrong_checksum
+}
+
+// ## Unfinished batches
+
+test "a file that's cut anywhere is read up to its last whole batch" (seed: u64) {
+  for capture in stories.captures(seed, 3) {
+    file = file_of(capture)
+    for size in 0..=file.size {
+      if model.cut(capture, size) is some(expected) {
+        expect decode(file[..size], is_partial: true) == expected
+      } else {
+        expect is_refused(file[..size], is_partial: true)
+      }
+    }
+  }
+}
+
+test "a cut may be inside a count of several bytes, or inside a character" {
+  long = Node {
+    id: 2,
+    role: :text,
+    content: :shown("é名🔑".repeat(20)),
+    children: List.filled(130, 7),
+  }
+
+  capture = Capture { snapshot: small, batches: [[:put(long), :focus(none)]] }
+  file = file_of(capture)
+  for size in encode(small).size..=file.size {
+    expect decode(file[..size], is_partial: true) == model.cut(capture, size)
+  }
+}
+
+// Says whether a file that ends with these bytes after its snapshot has an unfinished batch. If it
+// hasn't, then it's refused just as it is without `is_partial`.
+fn is_unfinished(ending: [u8]) -> Bool {
+  file = concat([encode(small), ending])
+  capture = decode(file, is_partial: true) catch DamagedRecord(found) {
+    expect decode(file) fails DamagedRecord(same) and same == found
+    return false
+  }
+
+  capture.unfinished is not none
+}
+
+// Each row that's refused follows one that's much like it. The first byte is the body's size.
+test is_unfinished {
+  [128, 128]                                  => true
+  [128, 128, 128, 128, 128, 128, 128, 128, 2] => false
+  [99, 1, 7]                                  => true
+  [99, 1, 8]                                  => false
+  [99, 2, 2, 2]                               => false
+  [99, 2, 3, 0, 0, 0, 1, 16]                  => true
+  [99, 2, 3, 0, 0, 0, 1, 17]                  => false
+  [99, 2, 4, 0, 0, 0, 1, 15]                  => true
+  [99, 2, 4, 0, 0, 0, 1, 16]                  => false
+  [99, 2, 0, 0, 0, 0, 1, 7, 15]               => true
+  [99, 2, 0, 0, 0, 0, 1, 7, 16]               => false
+  [99, 2, 5, 0, 0, 0, 1, 0]                   => true
+  [99, 2, 5, 0, 0, 0, 1, 2]                   => false
+  [99, 2, 5, 0, 0, 0, 1, 1, 3, 'a', 0xc3]     => true
+  [99, 2, 5, 0, 0, 0, 1, 1, 2, 'a', 0xc3]     => false
+  [99, 2, 5, 0, 0, 0, 1, 1, 3, 255, 'a']      => false
+  [99, 2, 5, 0, 0, 0, 1, 1, 3, 'a', 255]      => false
+  [99, 1, 5, 0, 0, 0, 1, 1, 91]               => true
+  [99, 1, 5, 0, 0, 0, 1, 1, 92]               => false
+  [99, 1, 6, 0, 0, 0, 1, 23]                  => true
+  [99, 1, 6, 0, 0, 0, 1, 24]                  => false
+  [99, 1, 7, 0, 0, 0, 1, 23]                  => true
+  [99, 1, 7, 0, 0, 0, 1, 24]                  => false
+  [99, 49]                                    => true
+  [99, 50]                                    => false
+  [3, 1, 2, 0]                                => true
+  [4, 1, 2, 0]                                => false
+  [4, 1, 2, 0, 0]                             => false
+  [3, 1, 2, 1]                                => false
+  [1, 0, 0xd2, 0x02, 0xef]                    => true
+  [1, 0, 0xd2, 0x02, 0xee]                    => false
+  [1, 0, 0xd3]                                => false
+}
+
+test "a body that's damaged isn't unfinished, with or without its checksum" (body: List<u8>) {
+  whole = record(body)
+  expect not is_unfinished(whole)
+  expect is_unfinished(whole[..whole.size - each(1..=4)]) == (damage_in_batch(body) is none)
+}
+
+test "a count that's grown to run past the end of the file doesn't pass for a cut" (seed: u64) {
+  for capture in stories.captures(seed) {
+    file = file_of(capture)
+    for moment in 0..capture.batches.size {
+      start = file_of(Capture { ..capture, batches: copy capture.batches[..moment] }).size
+      var body = start
+      _ = leb128.read(file, edit body)
+      expect is_refused(concat([file[..start], [255, 255, 127], file[body..]]), is_partial: true)
+    }
+  }
 }

@@ -1,6 +1,7 @@
 // A slow, obvious version of the rules. It uses the program's types, and none of its functions.
 import ./audit { Fault }
-import ./capture { Capture, Change, Content, Id, Node, Role, Snapshot }
+import ./capture { Capture, Change, Content, Id, Node, Role, Snapshot, Unfinished }
+import ./recorder
 import ./tracer { BadReturn, Closing, Events, Whereabouts }
 
 pub fn find(now: Snapshot, id: Id) -> Node? { now.nodes.first_where(node => node.id == id) }
@@ -56,6 +57,58 @@ pub fn moments(capture: Capture) -> List<Snapshot> {
   var all: List<Snapshot> = [capture.snapshot]
   for i, batch in capture.batches { all.push(after(all[i], batch) else all[i]) }
   all
+}
+
+// Returns what `--partial` should find in the first `size` bytes of a capture's file, or none if
+// those end before its snapshot does.
+pub fn cut(capture: Capture, size: Int) -> Capture? {
+  var kept = Capture { snapshot: capture.snapshot }
+  var left = size - recorder.file_of(kept).size
+  if left < 0 { return none }
+  for batch in capture.batches {
+    if left == 0 { break }
+    record_size = recorder.batch_record(batch).size
+    if left < record_size {
+      return Capture { ..kept, unfinished: unfinished(batch, left) }
+    }
+
+    kept.batches.push(batch)
+    left -= record_size
+  }
+
+  kept
+}
+
+// Returns the roles and the children that are whole in the first `size` bytes of a batch's record.
+fn unfinished(batch: [Change], size: Int) -> Unfinished {
+  var found = Unfinished {}
+  var end =
+    recorder.batch_record(batch).size - 4 - batch.sum(change => recorder.change(change).size)
+  for change in batch {
+    start = end
+    end += recorder.change(change).size
+
+    // A role follows a tag and an id. Only a node's labels can follow a list of children.
+    role: Role? = match change {
+      :put(node) => node.role
+      :set(_, :role(given)) => given
+      else => none
+    }
+
+    (children, list_end) = match change {
+      :put(node) => (copy node.children, end - recorder.ids(node.labels).size)
+      :set(_, :children(given)) => (copy given, end)
+      else => (List<Id>(), end)
+    }
+
+    (:put(Node { id, .. }) | :set(id, _)) = change else continue
+    if role is some(given) and start + 6 <= size { found.roles.push((id, given)) }
+    for i, child in children {
+      if list_end - 4 * (children.size - 1 - i) <= size { found.listings.push((id, child)) }
+    }
+  }
+
+  found
 }
 
 // Returns the nodes that are a password field, or inside one, at some moment.

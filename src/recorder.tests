@@ -12,15 +12,16 @@ const role_names: List<Text> = [
 pub fn file_of(capture: Capture) -> List<u8> {
   snapshot = capture.snapshot
   body = concat([id(snapshot.root), focus(snapshot.focus), list(snapshot.nodes.map(node))])
-  batches = capture.batches.flat_map(changes => record(list(changes.map(change))))
-  concat(["AXSN\u{1}", record(body), batches])
+  concat(["AXSN\u{1}", record(body), capture.batches.flat_map(changes => batch_record(changes))])
 }
+
+pub fn batch_record(changes: [Change]) -> List<u8> { record(list(changes.map(change))) }
 
 pub fn record(body: [u8]) -> List<u8> {
   concat([count(body.size), body, crc.crc32(0, body).be_bytes()])
 }
 
-fn change(value: Change) -> List<u8> {
+pub fn change(value: Change) -> List<u8> {
   match value {
     :put(added) => tagged(0, node(added))
     :remove(target) => tagged(1, id(target))
@@ -28,14 +29,14 @@ fn change(value: Change) -> List<u8> {
     :set(target, :role(to)) => tagged(3, id(target) + role(to))
     :set(target, :state(to)) => tagged(4, id(target) + state(to))
     :set(target, :content(to)) => tagged(5, id(target) + content(to))
-    :set(target, :children(to)) => tagged(6, id(target) + list(to.map(id)))
-    :set(target, :labels(to)) => tagged(7, id(target) + list(to.map(id)))
+    :set(target, :children(to)) => tagged(6, id(target) + ids(to))
+    :set(target, :labels(to)) => tagged(7, id(target) + ids(to))
   }
 }
 
 fn node(value: Node) -> List<u8> {
   head = id(value.id) + role(value.role) + state(value.state) + content(value.content)
-  head + list(value.children.map(id)) + list(value.labels.map(id))
+  head + ids(value.children) + ids(value.labels)
 }
 
 fn role(value: Role) -> List<u8> {
@@ -62,6 +63,8 @@ fn focus(value: Id?) -> List<u8> {
 fn tagged(tag: u8, rest: [u8]) -> List<u8> { concat([[tag], rest]) }
 
 fn id(value: Id) -> List<u8> { concat([value.be_bytes()]) }
+
+pub fn ids(values: [Id]) -> List<u8> { list(values.map(id)) }
 
 fn list(items: [List<u8>]) -> List<u8> { count(items.size) + items.flat_map(item => copy item) }
 

@@ -1,0 +1,97 @@
+// Reads what there is of a batch that the file ends in. No checksum vouches for it, and a damaged
+// count can make any record seem to run past the end, so all that can be checked is.
+part of capture_file
+
+// `rest` is the file from the start of a batch's record. Returns none if that record is whole, or
+// has damage other than being cut short.
+fn read_unfinished(rest: [u8]) -> Unfinished? {
+  var input = cursor.new(rest)
+  size = input.varint_size() catch e {
+    return if e.kind == :truncated { Unfinished {} } else { none }
+  }
+
+  if input.remaining() >= size + 4 { return none }
+
+  body = input.rest.first_items(size)
+  checksum = input.rest[body.size..]
+  if not crc.crc32(0, body).be_bytes().starts_with(checksum) { return none }
+
+  var skimmer = Skimmer { input: cursor.new(body), missing: size - body.size }
+  skimmer.skim_batch() catch e {
+    is_at_cut = skimmer.missing > 0 and e is cursor.Error(error) and error.kind == :truncated
+    if not is_at_cut { return none }
+  }
+
+  skimmer.found
+}
+
+// Goes through a body that lacks its last `missing` bytes. It notes each role and each child as
+// soon as it's read, since the change that gives it may be the one that's cut.
+type Skimmer { input: Cursor, missing: Size, found: Unfinished = Unfinished {} }
+
+// How many more bytes the body was to have.
+fn Skimmer.room(self) -> Int { @input.remaining() + @missing }
+
+fn Skimmer.skim_batch(edit self) {
+  // The shortest change takes the focus away, in 2 bytes.
+  for _ in 0..@read_count(min_item_size: 2) { @skim_change() }
+  if @room() > 0 { fail Damage.extra_bytes }
+}
+
+fn Skimmer.skim_change(edit self) {
+  match @input.u8() {
+    0 => @skim_node()
+    1 => _ = @input.be32()
+    2 => _ = read_focus(edit @input)
+    3 => @note_role(@input.be32())
+    4 => _ = (@input.be32(), read_state(edit @input))
+    5 => {
+      _ = @input.be32()
+      @skip_content()
+    }
+    6 => @note_children(@input.be32())
+    7 => {
+      _ = @input.be32()
+      @skip_labels()
+    }
+    else => fail Damage.unknown_code
+  }
+}
+
+fn Skimmer.skim_node(edit self) {
+  id = @input.be32()
+  @note_role(id)
+  _ = read_state(edit @input)
+  @skip_content()
+  @note_children(id)
+  @skip_labels()
+}
+
+fn Skimmer.note_role(edit self, id: Id) { @found.roles.push((id, read_role(edit @input))) }
+
+fn Skimmer.note_children(edit self, parent: Id) {
+  for _ in 0..@read_count(min_item_size: 4) { @found.listings.push((parent, @input.be32())) }
+}
+
+fn Skimmer.skip_labels(edit self) { _ = @input.bytes(4 * @read_count(min_item_size: 4)) }
+
+fn Skimmer.skip_content(edit self) {
+  match @input.u8() {
+    0 => {}
+    1 => {
+      size = @read_count(min_item_size: 1)
+
+      // The cut may be inside a character.
+      text = @input.rest.slice(0, size) else @input.rest.trim_partial_char()
+      if text.utf8() is none { fail Damage.not_utf8 }
+      _ = @input.bytes(size)
+    }
+    else => fail Damage.unknown_code
+  }
+}
+
+fn Skimmer.read_count(edit self, min_item_size: u8) -> Size {
+  count = @input.varint_size()
+  if count * Int(min_item_size) > @room() { fail Damage.huge_count }
+  count
+}
