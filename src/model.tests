@@ -118,7 +118,8 @@ pub fn password_holders(capture: Capture) -> List<Id> {
   })
 }
 
-// Returns the nodes that any part of the capture gives one of these roles, even a rejected batch.
+// Returns the nodes that any part of the capture gives one of these roles, even a rejected or
+// unfinished batch.
 fn ever_given(capture: Capture, roles: [Role]) -> List<Id> {
   var ids = capture.snapshot.nodes.filter(node => roles.has(node.role)).map(node => node.id)
   for batch in capture.batches {
@@ -126,6 +127,10 @@ fn ever_given(capture: Capture, roles: [Role]) -> List<Id> {
       if change is :put(node) and roles.has(node.role) { ids.push(node.id) }
       if change is :set(id, :role(role)) and roles.has(role) { ids.push(id) }
     }
+  }
+
+  for (id, role) in (capture.unfinished else Unfinished {}).roles {
+    if roles.has(role) { ids.push(id) }
   }
 
   ids
@@ -143,6 +148,7 @@ fn child_lists(capture: Capture) -> List<(Id, List<Id>)> {
     }
   }
 
+  for (id, child) in (capture.unfinished else Unfinished {}).listings { lists.push((id, [child])) }
   lists
 }
 

@@ -9,46 +9,52 @@ import ./scene { Scene, is_valid, touches }
 import ./tree { Tree }
 
 // This is the program's only way to read a capture. It fails if the snapshot isn't a tree.
-pub fn decode_without_passwords(file: [u8]) -> Capture {
+pub fn decode_without_passwords(file: [u8], is_partial: Bool = false) -> Capture {
   // If any part of the file calls a node a password field, then no part of the result has its text.
   claim if succeeds {
     every id: Id {
-      if is_ever_password_field(capture_file.decode(file), id) { has_no_text(result, id) }
+      if is_ever_password_field(capture_file.decode(file, is_partial), id) {
+        has_no_text(result, id)
+      }
     }
   }
 
   // Every empty text stays empty, unless some part of the file calls its node a text or a field.
   claim if succeeds {
     every id: Id {
-      is_ever_text_or_field(capture_file.decode(file), id)
-        or keeps_empty_texts(capture_file.decode(file), result, id)
+      is_ever_text_or_field(capture_file.decode(file, is_partial), id)
+        or keeps_empty_texts(capture_file.decode(file, is_partial), result, id)
     }
   }
 
   // Just the texts that the rules call secret are withheld, and nothing else is changed.
-  claim if succeeds { is_redacted(capture_file.decode(file), result) }
+  claim if succeeds { is_redacted(capture_file.decode(file, is_partial), result) }
 
   // Whatever those rules say, and whichever batches are rejected, a node that may have been inside
   // a password field keeps no text but empty ones, and not even those if it's ever a text or a
   // field.
   claim if succeeds {
     every id: Id {
-      if may_be_in_password_field(capture_file.decode(file), id) {
+      if may_be_in_password_field(capture_file.decode(file, is_partial), id) {
         has_only_empty_text(result, id)
-          and (has_no_text(result, id) or not is_ever_text_or_field(capture_file.decode(file), id))
+          and (has_no_text(result, id)
+            or not is_ever_text_or_field(capture_file.decode(file, is_partial), id))
       }
     }
   }
 
   // That changes no batch's verdict, and no moment gains a fault by it.
-  claim if succeeds { adds_no_fault(capture_file.decode(file), result) }
+  claim if succeeds { adds_no_fault(capture_file.decode(file, is_partial), result) }
 
   // No capture is refused unless it's damaged, or its snapshot is invalid.
-  claim if capture_file.decode(file) returns read { succeeds == is_valid(read.snapshot) }
+  claim if capture_file.decode(file, is_partial) returns read {
+    succeeds == is_valid(read.snapshot)
+  }
+
   claim never panics
   claim terminates
 
-  capture = capture_file.decode(file)
+  capture = capture_file.decode(file, is_partial)
   _ = Tree(capture.snapshot)  // This fails if the snapshot is invalid.
   prove every id: Id {
     if may_be_in_password_field(capture, id) { is_secret(capture, id) }
@@ -62,20 +68,22 @@ pub fn decode_without_passwords(file: [u8]) -> Capture {
 }
 
 // If other passwords had been typed, even empty ones, the commands would get the very same capture.
-pub proof fn passwords_leave_no_trace(file: [u8], other_file: [u8]) {
-  require capture_file.decode(file) returns _, capture_file.decode(other_file) returns _
-  require Retyping.secrets_of(capture_file.decode(file))
-    .gives(capture_file.decode(file), capture_file.decode(other_file))
-  claim decode_without_passwords(other_file) succeeds == decode_without_passwords(file) succeeds
-  claim if decode_without_passwords(file) returns safe {
-    decode_without_passwords(other_file) == safe
+pub proof fn passwords_leave_no_trace(file: [u8], other_file: [u8], is_partial: Bool) {
+  require capture_file.decode(file, is_partial) returns _,
+    capture_file.decode(other_file, is_partial) returns _
+  require Retyping.secrets_of(capture_file.decode(file, is_partial))
+    .gives(capture_file.decode(file, is_partial), capture_file.decode(other_file, is_partial))
+  claim decode_without_passwords(other_file, is_partial) succeeds
+    == decode_without_passwords(file, is_partial) succeeds
+  claim if decode_without_passwords(file, is_partial) returns safe {
+    decode_without_passwords(other_file, is_partial) == safe
   }
 
-  capture = capture_file.decode(file)
-  other = capture_file.decode(other_file)
+  capture = capture_file.decode(file, is_partial)
+  other = capture_file.decode(other_file, is_partial)
   Retyping.secrets_of(capture).keeps_validity(capture, other)
-  if decode_without_passwords(file) returns safe
-      and decode_without_passwords(other_file) returns other_safe {
+  if decode_without_passwords(file, is_partial) returns safe
+      and decode_without_passwords(other_file, is_partial) returns other_safe {
     redacting_leaves_no_trace(capture, other, safe, other_safe)
   }
 }
@@ -125,8 +133,8 @@ fn secret_ids(capture: Capture) -> Set<Id> {
   found
 }
 
-// Returns the nodes that are ever given such a role. Even a rejected batch counts here, since the
-// application may go on to put a password there.
+// Returns the nodes that are ever given such a role. Even a rejected or unfinished batch counts
+// here, since the application may have a password there all the same.
 fn ids_ever_given(capture: Capture, is_wanted: fn(Role) -> Bool) -> List<Id> {
   claim every id: Id {
     result.has(id) == any role: Role { is_wanted(role) and ever_has_role(capture, id, role) }
@@ -136,15 +144,20 @@ fn ids_ever_given(capture: Capture, is_wanted: fn(Role) -> Bool) -> List<Id> {
     if is_wanted(node.role) { node.id } else { none }
   })
 
-  in_snapshot + capture.batches.flat_map(batch => batch.filter_map(change => match change {
+  in_batches = capture.batches.flat_map(batch => batch.filter_map(change => match change {
     :put(node) if is_wanted(node.role) => node.id
     :set(id, :role(role)) if is_wanted(role) => id
     else => none
   }))
+
+  unfinished = capture.unfinished else return in_snapshot + in_batches
+  in_snapshot + in_batches + unfinished.roles.filter_map(((id, role)) => {
+    if is_wanted(role) { id } else { none }
+  })
 }
 
-// Returns the children that each node is ever given. As with roles, even a rejected batch counts,
-// and so does a list that's replaced. So these needn't make a tree, and may run in circles.
+// Returns the children that each node is ever given. As with roles, any batch counts, and so does
+// a list that's replaced. So these needn't make a tree, and may run in circles.
 fn children_ever(capture: Capture) -> Map<Id, Set<Id>> {
   claim every parent: Id {
     every child: Id {
@@ -188,6 +201,10 @@ fn children_ever(capture: Capture) -> Map<Id, Set<Id>> {
         else => {}
       }
     }
+  }
+
+  if capture.unfinished is some(unfinished) {
+    for (parent, child) in unfinished.listings { note_children(edit contents, parent, [child]) }
   }
 
   contents
@@ -235,7 +252,11 @@ fn without_text_of(capture: Capture, take ids: Set<Id>) -> Capture {
   secrets = Secrets { ids, echoes }
   nodes = capture.snapshot.nodes.map(node => safe_node(node, secrets))
   batches = capture.batches.map(batch => batch.map(change => safe_change(change, secrets)))
-  Capture { snapshot: Snapshot { ..capture.snapshot, nodes }, batches }
+  Capture {
+    snapshot: Snapshot { ..capture.snapshot, nodes },
+    batches,
+    unfinished: capture.unfinished,
+  }
 }
 
 fn safe_node(node: Node, secrets: Secrets) -> Node {

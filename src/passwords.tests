@@ -111,3 +111,56 @@ test "what's read doesn't depend on the passwords, or on whether they're empty" 
     }
   }
 }
+
+// ## Unfinished batches
+
+// Returns the nodes whose text is withheld if the form's one batch lacks its last `missing` bytes,
+// of which 4 are its checksum.
+fn withheld_if_cut(batch: List<Change>, missing: Int) -> List<Id> {
+  file = file_of(Capture { snapshot: form, batches: [batch] })
+  capture = decode_without_passwords(file[..file.size - missing], is_partial: true)
+  expect capture.batches.is_empty()
+  capture.snapshot.nodes.filter(node => node.content == :withheld).map(node => node.id)
+}
+
+test "a password field counts in an unfinished batch, as soon as its role is there" {
+  batch: List<Change> = [:set(4, :role(:password_field)), :focus(4)]
+  expect withheld_if_cut(batch, each(1..=10)) == [2, 3, 4]
+  expect withheld_if_cut(batch, 11) == [2, 3]
+
+  field = Node { id: 4, role: :password_field, content: :shown("anna") }
+  expect withheld_if_cut([:put(field)], each(1..=13)) == [2, 3, 4]
+  expect withheld_if_cut([:put(field)], 14) == [2, 3]
+}
+
+test "a child counts in an unfinished batch, as soon as its id is there" {
+  listed = Change.set(2, :children([5, 4]))
+  expect withheld_if_cut([listed], 4) == [2, 3, 4, 5]
+  expect withheld_if_cut([listed], each(5..=8)) == [2, 3, 5]
+  expect withheld_if_cut([listed], 9) == [2, 3]
+
+  added = Change.put(Node { id: 9, role: :password_field, children: [5, 4], labels: [1] })
+  expect withheld_if_cut([added], each(1..=9)) == [2, 3, 4, 5]
+  expect withheld_if_cut([added], each(10..=13)) == [2, 3, 5]
+  expect withheld_if_cut([added], 14) == [2, 3]
+}
+
+test "wherever a file is cut, what's withheld is just what the model withholds" (seed: u64) {
+  for capture in stories.captures(seed, 2) {
+    file = file_of(capture)
+    for size in 0..=file.size {
+      expected = model.cut(capture, size) else continue
+      expect decode_without_passwords(file[..size], is_partial: true)
+        == model.without_passwords(expected)
+    }
+  }
+}
+
+test "a batch that only lacks its checksum withholds all that it would have" (seed: u64) {
+  for capture in stories.captures(seed).filter(story => not story.batches.is_empty()) {
+    file = file_of(capture)
+    whole = decode_without_passwords(file)
+    cut = decode_without_passwords(file[..file.size - 4], is_partial: true)
+    expect cut.snapshot == whole.snapshot and cut.batches == whole.batches[..whole.batches.size - 1]
+  }
+}

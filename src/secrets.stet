@@ -22,6 +22,7 @@ spec fn is_below_field(capture: Capture, id: Id, levels: Int) -> Bool {
 spec fn ever_lists(capture: Capture, parent: Id, child: Id) -> Bool {
   nodes_list(capture.snapshot.nodes, parent, child)
     or any batch in capture.batches { changes_list(batch, parent, child) }
+    or (capture.unfinished is some(unfinished) and unfinished.listings.has((parent, child)))
 }
 
 spec fn nodes_list(nodes: [Node], parent: Id, child: Id) -> Bool {
@@ -71,6 +72,7 @@ spec fn gives_role(change: Change, id: Id, role: Role) -> Bool {
 
 spec fn ever_has_role(capture: Capture, id: Id, role: Role) -> Bool {
   (any node in capture.snapshot.nodes { node.id == id and node.role == role })
+    or (capture.unfinished is some(unfinished) and unfinished.roles.has((id, role)))
     or any batch in capture.batches {
       any change in batch { gives_role(change, id, role) }
     }
@@ -93,6 +95,7 @@ spec fn is_redacted(before: Capture, after: Capture) -> Bool {
   after.snapshot.root == before.snapshot.root
     and after.snapshot.focus == before.snapshot.focus
     and after.snapshot.nodes == before.snapshot.nodes.map(node => redacted_node(before, node))
+    and after.unfinished == before.unfinished
     and after.batches.size == before.batches.size
     and every i, batch in before.batches {
       after.batches[i].size == batch.size
@@ -193,6 +196,7 @@ spec fn Retyping.gives(self, before: Capture, after: Capture) -> Bool {
     and after.snapshot.focus == before.snapshot.focus
     and after.snapshot.nodes.size == before.snapshot.nodes.size
     and (every i, node in before.snapshot.nodes { @gives_node(node, after.snapshot.nodes[i]) })
+    and after.unfinished == before.unfinished
     and after.batches.size == before.batches.size
     and every i, batch in before.batches { @gives_batch(batch, after.batches[i]) }
 }
