@@ -22,6 +22,11 @@ claim never uses io.save_or_print except [save]
 
 // Replays a capture of an accessibility tree. Moment 0 is its snapshot, and moment N follows its
 // Nth batch of changes.
+data Options {
+  partial: Bool,  // if the capture ends partway through a batch, leave that batch out
+  command: Command,
+}
+
 type Command =
   | tree(capture: cli.File, View)    // print every node
   | read(capture: cli.File, View)    // print the reading order, with each spoken name
@@ -42,7 +47,7 @@ data Save {
   at: Size?,      // save this moment instead
 }
 
-Command is cli.Cli
+Options is cli.Cli { command as "COMMAND" }
 View is cli.Cli { at as "--at MOMENT" }
 Check is cli.Cli { at as "--at MOMENT" }
 Save is cli.Cli { out as "-o --out", at as "--at MOMENT" }
@@ -56,8 +61,8 @@ const exit_not_written: u8 = 3
 data Stop { exit_code: u8, message: Text }
 
 fn main() -> u8 {
-  command = cli.read<Command>("axsnap") catch e { return cli.report(e) }
-  run(command) catch e {
+  options = cli.read<Options>("axsnap") catch e { return cli.report(e) }
+  run(options.command, options.partial) catch e {
     match e {
       Stop(stop) => complain(stop.exit_code, stop.message)
       Rejection(reason) => complain(exit_bad_input, "the snapshot is invalid: {reason.message()}")
@@ -69,35 +74,40 @@ fn complain(exit_code: u8, message: Str) -> u8 {
   io.report(exit_code, "axsnap: {system.unquoted_line(message)}")
 }
 
-fn run(command: Command) -> u8 {
+fn run(command: Command, is_partial: Bool) -> u8 {
   var exit_code: u8 = 0
-  io.with_stdout(add => exit_code = dispatch(command, line => add("{line}\n"))) catch io.Error(e) {
+  io.with_stdout(add => {
+    exit_code = dispatch(command, is_partial, line => add("{line}\n"))
+  }) catch io.Error(e) {
     fail not_written(e)
   }
 
   exit_code
 }
 
-fn dispatch(command: Command, print: fn(Str) fails io.Error) -> u8 {
+fn dispatch(command: Command, is_partial: Bool, print: fn(Str) fails io.Error) -> u8 {
   match command {
-    :tree(file, view) => report.outline(tree_at(load(file), view.at), print)
-    :read(file, view) => report.reading_order(tree_at(load(file), view.at), print)
+    :tree(file, view) => report.outline(tree_at(open(file, is_partial), view.at), print)
+    :read(file, view) => report.reading_order(tree_at(open(file, is_partial), view.at), print)
     :check(file, options) => {
+      capture = open(file, is_partial)
       is_clean = match options.at {
-        none => report.history(load(file), print)
-        some(moment) => report.faults(tree_at(load(file), moment), print)
+        none => report.history(capture, print)
+        some(moment) => report.faults(tree_at(capture, moment), print)
       }
 
       if not is_clean { return exit_problems_found }
     }
-    :focus(file) => if not report.focus_trace(load(file), print) { return exit_problems_found }
-    :save(file, options) => save(file, options)
+    :focus(file) => if not report.focus_trace(open(file, is_partial), print) {
+      return exit_problems_found
+    }
+    :save(file, options) => save(file, is_partial, options)
   }
 
   0
 }
 
-fn save(file: cli.File, options: Save) {
+fn save(file: cli.File, is_partial: Bool, options: Save) {
   // The capture is never saved over.
   claim before io.save_or_print(target, _) {
     target is some(path) and io.is_same_file(file.path(), path) returned false
@@ -129,7 +139,7 @@ fn save(file: cli.File, options: Save) {
     any load returned capture { is_faultless_before(capture, capture.batches.size + 1) }
   }
 
-  capture = load(file)
+  capture = open(file, is_partial)
   out = options.out.path()
   is_capture = io.is_same_file(file.path(), out) catch e { fail not_written(e) }
   if is_capture { fail bad_input("--out is the capture itself") }
@@ -200,11 +210,21 @@ fn write_snapshot(out: Path, snapshot: Snapshot) {
 
 fn not_written(error: io.Error) -> Stop { Stop { exit_code: exit_not_written, message: "{error}" } }
 
-fn load(file: cli.File) -> Capture {
+// Loads a capture, and says if a batch was left out.
+fn open(file: cli.File, is_partial: Bool) -> Capture {
+  capture = load(file, is_partial)
+  if capture.unfinished is not none {
+    io.print_error("axsnap: left out batch {capture.batches.size + 1}, which is unfinished")
+  }
+
+  capture
+}
+
+fn load(file: cli.File, is_partial: Bool) -> Capture {
   // The result is the file's capture with its passwords taken out, and nothing is printed or saved.
   claim if succeeds {
     any io.Reader.read_all returned contents {
-      result == passwords.decode_without_passwords(contents)
+      result == passwords.decode_without_passwords(contents, is_partial)
     }
   }
 
@@ -213,7 +233,7 @@ fn load(file: cli.File) -> Capture {
   claim never uses Log
 
   bytes = io.reader(file.path()).read_all() catch e { fail bad_input("{e}") }
-  passwords.decode_without_passwords(bytes) catch e {
+  passwords.decode_without_passwords(bytes, is_partial) catch e {
     match e {
       HeaderError(:not_a_capture) => fail bad_input("{file.text()} isn't a capture")
       HeaderError(:unknown_version) => fail bad_input("{file.text()} has an unknown format version")

@@ -853,6 +853,180 @@ test "a damaged file prints no report, and its refusal has no password" with sce
   )
 }
 
+// ## Captures that were cut off
+
+const mail = Capture {
+  snapshot: Snapshot {
+    root: 1,
+    focus: 2,
+    nodes: [
+      Node { id: 1, role: :window, content: :shown("Mail"), children: [2, 3, 4], labels: [48, 40] },
+      Node { id: 2, role: :button, content: :shown("Delete") },
+      Node { id: 3, role: :text_field, content: :shown("ann"), labels: [2] },
+      Node {
+        id: 4,
+        role: :dialog,
+        state: State { ..modal, is_hidden: true },
+        content: :shown("Confirm"),
+        children: [5],
+      },
+      Node { id: 5, role: :button },
+    ],
+  },
+  batches: [
+    [:set(4, :state(modal)), :focus(5), :set(1, :labels([52, 40]))],
+    [:set(4, :state(State { ..modal, is_hidden: true })), :focus(none), :set(1, :labels([44, 40]))],
+    [:focus(2), :set(1, :labels([49, 40]))],
+  ],
+}
+
+const commands: List<Text> = ["tree x", "read x", "check x", "focus x", "save x --out out"]
+
+fn left_out(batch: Int) -> Text { "axsnap: left out batch {batch}, which is unfinished\n" }
+
+test "--partial reads up to the last whole batch, wherever the next one is cut" with scenarios {
+  whole = file_of(mail)
+  history = """
+    moment 1: fault: #5 button has no name
+    moment 2: ended: #5 button has no name
+    1 fault and 0 rejected batches in 3 moments
+
+    """
+  order = """
+    #1 window "Mail"
+    #2 button "Delete"
+    #3 text_field "Delete", value "ann"
+
+    """
+  lines = """
+    moment 0: focus on #2 button "Delete"
+    moment 1: opened: #4 dialog "Confirm"
+    moment 1: focus on #5 button (unnamed)
+    0 bad returns in 2 moments
+
+    """
+  with_tool(() => {
+    write_file("x", whole[..182])
+    expect run_command("check x --partial")
+      == CommandResult { exit_code: 1, stdout: history, stderr: left_out(3) }
+    expect run_command("check x") == refusal("batch 3, from byte 178, is damaged: it's cut short")
+
+    write_file("x", whole[..200])  // Only the checksum is missing.
+    expect run_command("read x --partial") == CommandResult { stdout: order, stderr: left_out(3) }
+
+    write_file("x", whole[..151])  // There's just the count.
+    expect run_command("focus x --partial") == CommandResult { stdout: lines, stderr: left_out(2) }
+  })
+}
+
+test "an unfinished batch isn't a moment" with scenarios {
+  with_tool(() => {
+    write_file("x", file_of(mail)[..125])
+    expect run_command("tree x --partial --at 1") == CommandResult {
+      exit_code: 2,
+      stderr: left_out(1) + "axsnap: there's no moment 1: the last is 0\n",
+    }
+  })
+}
+
+test "save --partial writes an ordinary snapshot, and still spares a cut capture" with scenarios {
+  whole = file_of(mail)
+  with_tool(() => {
+    write_file("x", whole[..182])
+    expect run_command("save x --partial --out out")
+      == CommandResult { stderr: left_out(3) + "axsnap: saved moment 1\n" }
+    expect run_command("read out")
+      == CommandResult { stdout: "#4 dialog \"Confirm\", modal\n#5 button (unnamed), focused\n" }
+
+    write_file("cut", whole[..125])  // This has no whole batch.
+    expect run_command("save in --partial --out cut") == spared
+    expect read_file_bytes("cut") == whole[..125]
+  })
+}
+
+test "--partial still refuses a cut header or snapshot, and any other damage" with scenarios {
+  cut = copy file_of(mail)[..182]
+  with_tool(() => {
+    write_file("x", cut[..4])
+    expect run_command("read x --partial") == refusal("x has an unknown format version")
+    write_file("x", cut[..30])
+    expect run_command("read x --partial")
+      == refusal("the snapshot, from byte 5, is damaged: it's cut short")
+
+    write_file("x", concat([cut[..125], [9], cut[126..]]))
+    expect run_command("check x --partial")
+      == refusal("batch 1, from byte 118, is damaged: its checksum is wrong")
+
+    // The first batch's count now runs past the end of the file.
+    write_file("x", concat([cut[..118], [91], cut[119..]]))
+    expect run_command("check x --partial")
+      == refusal("batch 1, from byte 118, is damaged: it's cut short")
+  })
+}
+
+test "a password stays secret if only the unfinished batch says where it is" with scenarios {
+  nodes: List<Node> = [
+    Node { id: 1, role: :window, children: [2, 3] },
+    Node { id: 2, role: :text_field, content: :shown("hunter2"), labels: [3] },
+    Node { id: 3, role: :text, content: :shown("hunter2") },
+  ]
+  field = Node { id: 2, role: :password_field, content: :shown("hunter22"), children: [3, 4] }
+  whole =
+    file_of(Capture { snapshot: Snapshot { root: 1, focus: 2, nodes }, batches: [[:put(field)]] })
+  outline = """
+    #1 window
+      #2 text_field (withheld), labeled by #3, focused
+      #3 text (withheld)
+
+    """
+  with_tool(() => {
+    write_file("x", whole[..whole.size - 7])  // This is inside the last child's id.
+    expect run_command("tree x --partial") == CommandResult { stdout: outline, stderr: left_out(1) }
+    for command in commands {
+      result = run_command("{command} --partial")
+      expect not (result.stdout + result.stderr).contains("hunter")
+    }
+
+    expect run_command("save x --partial --out out --at 0").exit_code == 0
+    expect read_file_bytes("out") is some(saved) and not saved.contains("hunter")
+  })
+}
+
+test "--partial answers as for the whole batches, with the model's texts withheld" (seed: u64)
+    with scenarios {
+  story = stories.captures(seed, 1)[0]
+  whole = file_of(story)
+  start = file_of(Capture { snapshot: story.snapshot }).size
+  size = start + Int(seed % u64(whole.size - start + 1))
+  expected = model.cut(story, size) else panic("the snapshot is whole")
+  notice = if expected.unfinished is none { "" } else { left_out(expected.batches.size + 1) }
+  with_tool(
+    () => for command in commands {
+      write_file("x", file_of(model.without_passwords(expected)))
+      write_file("out", "")
+      plain = run_command(command)
+      saved = read_file_bytes("out")
+
+      write_file("x", whole[..size])
+      write_file("out", "")
+      expect run_command("{command} --partial")
+        == CommandResult { ..plain, stderr: notice + plain.stderr }
+      expect read_file_bytes("out") == saved
+    }
+  )
+}
+
+test "--partial changes nothing on a whole file, and is in every help" with scenarios {
+  with_tool(() => {
+    write_file("x", file_of(sign_in))
+    expect run_command("--help").stdout.contains("--partial")
+    for command in commands {
+      expect run_command("{command} --partial") == run_command(command)
+      expect run_command("{command} --help").stdout.contains("--partial")
+    }
+  })
+}
+
 test "a reader that goes away ends the tool with 141" with scenarios {
   with_tool(() => {
     process = start_command("tree in")
