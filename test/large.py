@@ -7,7 +7,7 @@ import time
 
 sys.dont_write_bytecode = True
 sys.path.insert(0, os.path.join(os.path.dirname(os.path.abspath(__file__)), "..", "examples"))
-from recorder import FOCUSABLE, HIDDEN, MODAL, capture, focus, node, set_children, set_state, set_text
+from recorder import FOCUSABLE, HIDDEN, MODAL, capture, focus, node, put, set_children, set_state, set_text
 
 SIZE = int(sys.argv[1]) if len(sys.argv) > 1 else 100_000
 
@@ -50,6 +50,23 @@ for row in rows:
 batches = [[focus(row + 2), set_text(row + 2, f"hunter{row}")] for row in rows]
 batches.append([set_state(rows[-1], HIDDEN)])
 try_case("a long session", nodes, batches, stops=2 * SIZE - 1, faults=1, first_faulty=SIZE + 1)
+
+# The same form's fields start as plain ones. The recorder is cut off in the checksum of the one batch
+# that makes them password fields.
+print("an unfinished batch")
+plain = [node(row + 2, "text_field", f"hunter{row}", labels=[row + 1]) for row in rows]
+plain += [each for index, each in enumerate(nodes) if index % 3 or index == 0]
+with open("in", "wb") as file:
+    file.write(capture(0, None, plain, batches + [[put(each) for each in nodes]])[:-1])
+
+left_out = f"axsnap: left out batch {SIZE + 2}, which is unfinished"
+assert len(run("tree", "in", "--partial")) == len(nodes) + 1
+assert len(run("read", "in", "--partial")) == 2 * SIZE
+assert run("check", "in", "--partial", exit_code=1)[-2:] == [
+    f"1 fault and 0 rejected batches in {SIZE + 2:,} moments", left_out]
+assert run("focus", "in", "--partial")[-2:] == [f"0 bad returns in {SIZE + 2:,} moments", left_out]
+assert run("save", "in", "--partial", "--out", "out") == [left_out, f"axsnap: saved moment {SIZE + 1}"]
+assert run("read", "out") + [left_out] == run("read", "in", "--partial")
 
 # The same form's title counts the seconds, and then the window gets the focus.
 batches = [[set_text(0, f"Form ({second})")] for second in range(SIZE)] + [[focus(0)]]
