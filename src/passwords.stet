@@ -204,7 +204,17 @@ fn children_ever(capture: Capture) -> Map<Id, Set<Id>> {
   }
 
   if capture.unfinished is some(unfinished) {
-    for (parent, child) in unfinished.listings { note_children(edit contents, parent, [child]) }
+    spec before = contents
+    for done, (id, listed) in unfinished.listings {
+      invariant every parent: Id {
+        every child: Id {
+          is_noted(contents, parent, child)
+            == (is_noted(before, parent, child) or unfinished.listings[..done].has((parent, child)))
+        }
+      }
+
+      note_children(edit contents, id, [listed])
+    }
   }
 
   contents
