@@ -1,5 +1,5 @@
 // Reads and writes the binary format that FORMAT.md describes.
-part unfinished
+part unfinished, proofs/cutting
 
 import crc
 import cursor { Cursor }
@@ -36,16 +36,8 @@ pub fn decode(file: [u8], is_partial: Bool = false) -> Capture fails HeaderError
   var input = cursor.new(file)
   _ = input.bytes(magic.size + 1) catch _ { panic("the header was just read") }
   snapshot = read_record(edit input, 0, body => read_snapshot(edit body))
-  var batches = List<List<Change>>()
-  while not input.is_at_end() {
-    if is_partial and read_unfinished(input.rest) is some(unfinished) {
-      return Capture { snapshot, batches, unfinished }
-    }
-
-    batches.push(read_record(edit input, batches.size + 1, body => read_batch(edit body)))
-  }
-
-  Capture { snapshot, batches }
+  (batches, unfinished) = read_batches(input, is_partial)
+  Capture { snapshot, batches, unfinished }
 }
 
 // Returns a capture file that has this snapshot and no batches.
@@ -61,6 +53,58 @@ pub fn encode(snapshot: Snapshot) -> List<u8> {
 // A saved snapshot reads back as it was.
 pub proof fn reads_back(snapshot: Snapshot) {
   claim decode(encode(snapshot)) == Capture { snapshot }
+}
+
+// Wherever a file is cut, it has the snapshot and the first batches that it would have had.
+pub proof fn cutting_keeps_batches(file: [u8], size: Size) {
+  require size <= file.size,
+    decode(file) returns _,
+    decode(file[..size], is_partial: true) returns _
+
+  spec whole = decode(file)
+  spec cut = decode(file[..size], is_partial: true)
+  claim cut.snapshot == whole.snapshot
+  claim every i, batch in cut.batches { whole.batches.get(i) == batch }
+
+  cutting_keeps_count(file[5..], size - 5)
+  next = 5 + record_end(file[5..])
+  prove file[..size][next..] == file[next..][..size - next]
+  cutting_keeps_records(file[next..], size - next)
+  records = whole_records(file[next..])
+  kept = whole_records(file[..size][next..])
+  prove whole.batches.size == records.size
+    and every i, batch in whole.batches { holds_batch(records[i], batch) }
+  prove cut.batches.size == kept.size
+    and every i, batch in cut.batches { holds_batch(kept[i], batch) }
+  prove every i, batch in cut.batches { whole.batches.get(i) == batch } by {
+    prove records[i] == kept[i]
+    holds_one_batch(records[i], batch, whole.batches[i])
+  }
+}
+
+// `is_partial` changes no answer, except by finding an unfinished batch in a file that's refused.
+pub proof fn partial_changes_nothing_else(file: [u8]) {
+  claim if decode(file) returns whole { decode(file, is_partial: true) == whole }
+  claim if decode(file, is_partial: true) returns capture {
+    decode(file) succeeds == (capture.unfinished is none)
+  }
+
+  if decode(file) returns whole {
+    records = whole_records(file[5 + record_end(file[5..])..])
+    prove whole.batches.size == records.size
+      and every i, batch in whole.batches { holds_batch(records[i], batch) }
+    prove every i, record in records { batch_in(record) is not none } by {
+      prove holds_batch(records[i], whole.batches[i])
+    }
+
+    if decode(file, is_partial: true) returns same {
+      prove same.batches.size == records.size
+        and every i, batch in same.batches { holds_batch(records[i], batch) }
+      prove every i, batch in whole.batches { same.batches[i] == batch } by {
+        holds_one_batch(records[i], batch, same.batches[i])
+      }
+    }
+  }
 }
 
 // ## The bytes of a snapshot
@@ -155,6 +199,39 @@ fn read_nodes(edit input: Cursor) -> List<Node> {
   }
 
   nodes
+}
+
+fn read_batches(start: Cursor, is_partial: Bool) -> (List<List<Change>>, Unfinished?)
+    fails DamagedRecord {
+  spec records = whole_records(start.rest)
+  spec ends_whole = after_records(start.rest).size == 0
+
+  // Each whole record gives a batch, and nothing else does.
+  claim if succeeds {
+    result.0.size == records.size and every i, batch in result.0 { holds_batch(records[i], batch) }
+  }
+
+  // Whatever follows those is an unfinished batch.
+  claim if succeeds {
+    (result.1 is none) == ends_whole and (is_partial or ends_whole)
+  }
+
+  claim if ends_whole and every record in records { batch_in(record) is not none } { succeeds }
+
+  var input = start, batches = List<List<Change>>()
+  while not input.is_at_end() {
+    invariant batches.size <= records.size and records[batches.size..] == whole_records(input.rest)
+    invariant after_records(input.rest) == after_records(start.rest)
+    invariant every i, batch in batches { holds_batch(records[i], batch) }
+
+    if is_partial and read_unfinished(input.rest) is some(unfinished) {
+      return (batches, unfinished)
+    }
+
+    batches.push(read_record(edit input, batches.size + 1, body => read_batch(edit body)))
+  }
+
+  (batches, none)
 }
 
 fn read_batch(edit input: Cursor) -> List<Change> {

@@ -5,6 +5,8 @@ part of capture_file
 // `rest` is the file from the start of a batch's record. Returns none if that record is whole, or
 // has damage other than being cut short.
 fn read_unfinished(rest: [u8]) -> Unfinished? {
+  claim if result is not none { not has_whole_record(rest) }
+
   var input = cursor.new(rest)
   size = input.varint_size() catch e {
     return if e.kind == :truncated { Unfinished {} } else { none }
