@@ -88,6 +88,33 @@ pub proof fn passwords_leave_no_trace(file: [u8], other_file: [u8], is_partial: 
   }
 }
 
+// Wherever a file is cut, each moment that's left is as it would have been, apart from its texts.
+pub proof fn cutting_keeps_moments(file: [u8], size: Size, moment: Size) {
+  require size <= file.size,
+    decode_without_passwords(file) returns _,
+    decode_without_passwords(file[..size], is_partial: true) returns _
+
+  spec whole = decode_without_passwords(file)
+  spec cut = decode_without_passwords(file[..size], is_partial: true)
+  claim cut.batches.size <= whole.batches.size
+  claim if moment <= cut.batches.size {
+    Scene.at(cut, moment).has_shape_of(Scene.at(whole, moment))
+  }
+
+  capture_file.cutting_keeps_batches(file, size)
+  recorded = capture_file.decode(file)
+  kept = capture_file.decode(file[..size], is_partial: true)
+  prove kept.batches.size <= recorded.batches.size by {
+    prove kept.batches.last() == recorded.batches.get(kept.batches.size - 1)
+  }
+
+  if moment <= cut.batches.size {
+    later_batches_change_nothing(kept, recorded, moment)
+    redacting_keeps_shape(recorded, whole, moment)
+    redacting_keeps_shape(kept, cut, moment)
+  }
+}
+
 // Returns the nodes that are ever password fields, and those that are ever put inside one. Secrecy
 // can't depend on the moment, since "show password" changes a field's role and leaves its text.
 fn secret_ids(capture: Capture) -> Set<Id> {

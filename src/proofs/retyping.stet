@@ -106,6 +106,26 @@ proof fn redacting_adds_no_fault(before: Capture, after: Capture) {
   }
 }
 
+proof fn redacting_keeps_shape(before: Capture, after: Capture, moment: Int) {
+  require is_redacted(before, after)
+  claim Scene.at(after, moment).has_shape_of(Scene.at(before, moment))
+
+  retyping = Retyping.withholding
+  prove retyping.gives(before, after)
+  retyping.survives_replay(before, after, moment)
+  retyping.keeps_shape(Scene.at(before, moment), Scene.at(after, moment))
+}
+
+proof fn later_batches_change_nothing(short: Capture, long: Capture, moment: Int) {
+  require short.snapshot == long.snapshot,
+    every i, batch in short.batches { long.batches.get(i) == batch },
+    0 <= moment <= short.batches.size
+  decreases moment
+  claim identical(Scene.at(short, moment), Scene.at(long, moment))
+
+  if moment > 0 { later_batches_change_nothing(short, long, moment - 1) }
+}
+
 // ## The same nodes are secret, whatever the texts are
 
 proof fn Retyping.keeps_validity(self, before: Capture, after: Capture) {
