@@ -68,14 +68,9 @@ pub proof fn cutting_keeps_batches(file: [u8], size: Size) {
 
   cutting_keeps_count(file[5..], size - 5)
   next = 5 + record_end(file[5..])
-  prove file[..size][next..] == file[next..][..size - next]
   cutting_keeps_records(file[next..], size - next)
   records = whole_records(file[next..])
   kept = whole_records(file[..size][next..])
-  prove whole.batches.size == records.size
-    and every i, batch in whole.batches { holds_batch(records[i], batch) }
-  prove cut.batches.size == kept.size
-    and every i, batch in cut.batches { holds_batch(kept[i], batch) }
   prove every i, batch in cut.batches { whole.batches.get(i) == batch } by {
     prove records[i] == kept[i]
     holds_one_batch(records[i], batch, whole.batches[i])
@@ -93,17 +88,7 @@ pub proof fn partial_changes_nothing_else(file: [u8]) {
     records = whole_records(file[5 + record_end(file[5..])..])
     prove whole.batches.size == records.size
       and every i, batch in whole.batches { holds_batch(records[i], batch) }
-    prove every i, record in records { batch_in(record) is not none } by {
-      prove holds_batch(records[i], whole.batches[i])
-    }
-
-    if decode(file, is_partial: true) returns same {
-      prove same.batches.size == records.size
-        and every i, batch in same.batches { holds_batch(records[i], batch) }
-      prove every i, batch in whole.batches { same.batches[i] == batch } by {
-        holds_one_batch(records[i], batch, same.batches[i])
-      }
-    }
+    prove every i, record in records { batch_in(record) is not none }
   }
 }
 

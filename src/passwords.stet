@@ -104,9 +104,6 @@ pub proof fn cutting_keeps_moments(file: [u8], size: Size, moment: Size) {
   capture_file.cutting_keeps_batches(file, size)
   recorded = capture_file.decode(file)
   kept = capture_file.decode(file[..size], is_partial: true)
-  prove kept.batches.size <= recorded.batches.size by {
-    prove kept.batches.last() == recorded.batches.get(kept.batches.size - 1)
-  }
 
   if moment <= cut.batches.size {
     later_batches_change_nothing(kept, recorded, moment)

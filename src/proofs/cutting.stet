@@ -55,7 +55,6 @@ proof fn cutting_keeps_records(bytes: [u8], size: Int) {
   if has_whole_record(bytes[..size]) {
     cutting_keeps_count(bytes, size)
     next = record_end(bytes)
-    prove bytes[..size][next..] == bytes[next..][..size - next]
     cutting_keeps_records(bytes[next..], size - next)
   }
 }

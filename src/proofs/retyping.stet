@@ -111,9 +111,7 @@ proof fn redacting_keeps_shape(before: Capture, after: Capture, moment: Int) {
   claim Scene.at(after, moment).has_shape_of(Scene.at(before, moment))
 
   retyping = Retyping.withholding
-  prove retyping.gives(before, after)
   retyping.survives_replay(before, after, moment)
-  retyping.keeps_shape(Scene.at(before, moment), Scene.at(after, moment))
 }
 
 proof fn later_batches_change_nothing(short: Capture, long: Capture, moment: Int) {
