@@ -61,8 +61,9 @@
 - What there is of an unfinished batch has to be sound. It's refused, in the same words as without
   `--partial`, if it has an unknown code, a text that isn't UTF-8 up to the cut, a list or a text
   that's too long for its body, changes that end before or after its body does, or a wrong byte in its
-  checksum. A record's count that's damaged so as to run past the end of the file passes for a cut
-  only if what follows it has none of those.
+  checksum.
+- A batch whose body and checksum are whole doesn't pass for an unfinished one, even if its count is
+  damaged so as to run past the end of the file.
 - The line on an unfinished batch comes first on standard error, whatever `--at` is, and even if the
   command then fails. It isn't printed if the file is refused.
 - A label counts even if it's hidden, but a hidden node inside it doesn't.

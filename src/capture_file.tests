@@ -171,3 +171,24 @@ test "a count that's grown to run past the end of the file doesn't pass for a cu
     }
   }
 }
+
+test "whatever a byte of a batch's count is changed to, it doesn't pass for a cut" (seed: u64) {
+  for capture in stories.captures(seed, 2) {
+    file = file_of(capture)
+    for moment in 0..capture.batches.size {
+      start = file_of(Capture { ..capture, batches: copy capture.batches[..moment] }).size
+      for change in 1..=255 {
+        var damaged = copy file
+        damaged[start] ^= u8(change)
+        expect is_refused(damaged, is_partial: true)
+      }
+    }
+  }
+}
+
+test "a count that runs on into its body doesn't pass for a cut, though the rest would" {
+  // With one bit flipped, this reads as the start of a node that has 9 children.
+  var file = file_of(Capture { snapshot: small, batches: [[:set(2, :children([9]))], []] })
+  file[encode(small).size] ^= 128
+  expect is_refused(file, is_partial: true)
+}

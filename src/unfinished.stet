@@ -14,6 +14,11 @@ fn read_unfinished(rest: [u8]) -> Unfinished? {
 
   if input.remaining() >= size + 4 { return none }
 
+  // A damaged count can run on into its own body, and what's left of that may look sound.
+  for count_size in 1..input.position() {
+    if starts_with_batch(rest[count_size..]) { return none }
+  }
+
   body = input.rest.first_items(size)
   checksum = input.rest[body.size..]
   if not crc.crc32(0, body).be_bytes().starts_with(checksum) { return none }
@@ -25,6 +30,13 @@ fn read_unfinished(rest: [u8]) -> Unfinished? {
   }
 
   skimmer.found
+}
+
+// Returns true if the bytes begin with a batch's whole body, and then its checksum.
+fn starts_with_batch(bytes: [u8]) -> Bool {
+  var input = cursor.new(bytes)
+  _ = read_batch(edit input) catch _ { return false }
+  bytes.be32(input.position()) == crc.crc32(0, bytes[..input.position()])
 }
 
 // Goes through a body that lacks its last `missing` bytes. It notes each role and each child as
