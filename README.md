@@ -36,6 +36,16 @@ Build it with `stet release -o out/axsnap`, and then try it on the example:
 | `focus CAPTURE` | Traces where focus goes, as modal dialogs open and close | |
 | `save CAPTURE --out FILE` | Saves the first faulty moment as a snapshot, which every command can read | That moment |
 
+Every command also takes `--partial`, to read a capture whose recorder was cut off in the middle of a
+batch:
+
+    $ head -c -3 examples/sign_in.axs > out/cut.axs
+    $ out/axsnap check out/cut.axs --partial --at 4
+    axsnap: left out batch 6, which is unfinished
+    axsnap: skipped 1 invalid batch
+    fault: #10 button has no name
+    1 fault
+
 It exits with 1 if `check` found something, `focus` found a bad return or `save` found no fault, with
 2 for a bad command line or capture, or a capture at `--out`, and with 3 if output couldn't be written
 or the file at `--out` couldn't be read.
@@ -83,11 +93,11 @@ and [examples/sign_in.py](examples/sign_in.py) made the example.
 - **Passwords.** The text of a password field, and of all that's inside it, is dropped as the capture
   is read, apart from the empty texts below. That covers every moment, even those when "show
   password" made it a plain field. It also covers whatever is ever put in a node that's ever inside
-  one. Every role and every list of children in the capture counts here, even in a rejected batch or
-  if a later change replaces it. So one bad batch can withhold a whole form, and hide some of its
-  unnamed controls, though `check` reports that batch. A list that a valid batch gives and then
-  replaces can do the same, with no report. A copy that the application put somewhere else isn't
-  recognized. The capture itself still has the text.
+  one. Every role and every list of children in the capture counts here, even in a rejected or
+  unfinished batch, or if a later change replaces it. So one bad batch can withhold a whole form, and
+  hide some of its unnamed controls, though `check` reports that batch. A list that a valid batch
+  gives and then replaces can do the same, with no report. A copy that the application put somewhere
+  else isn't recognized. The capture itself still has the text.
 - **Empty text inside a password field.** A capture can't say for sure which nodes echo what's typed.
   So an exactly empty text there stays empty, in reports and saved snapshots, unless any part of the
   capture, even a rejected batch, makes that node a `text` or a field. This has two limits. If a node
@@ -96,6 +106,13 @@ and [examples/sign_in.py](examples/sign_in.py) made the example.
   `text` node.
 - **Damaged files.** A damaged file is refused with the byte offset of its first damaged record. Take
   care in passing that message on, since the offset can give away a password's length.
+- **Unfinished batches.** With `--partial`, a file that ends partway through a batch is read up to its
+  last whole batch, or as just its snapshot. The unfinished one is never applied, even if only its
+  checksum is missing. It isn't a moment, isn't rejected and doesn't change the exit code, and `save`
+  writes an ordinary snapshot. The roles and children that it got as far as giving still count in what's
+  withheld, but a password field that only the lost bytes would have marked can't be recognized. A file
+  that ends in its header or its snapshot is refused just as it is without the option. So is one with
+  any other damage, so if `--partial` still says that a batch is cut short, more than that is wrong.
 - **Saving.** `save` never replaces the file that it read. Nor does it replace a file that begins with
   `AXSN`, or write through a link to one, unless that's a whole, valid snapshot with no batches. A
   recording with no batches can't be told from a saved snapshot, so it can be replaced. So can any
@@ -120,6 +137,11 @@ Claims are stated in terms that never run: [scene.stet](src/scene.stet) says wha
   field. Had those texts been different, the commands would get the very same capture, within the
   limits on empty text that are given above. Withholding them changes no batch's verdict, and gives
   no moment a new fault.
+- **Unfinished batches.** If `--partial` reads a file that was cut from a valid one, each moment has
+  the nodes, states and focus that it has in that one, though other texts may be withheld. Each whole
+  batch is kept, and the unfinished one isn't. The roles and children that were found in it count in
+  all that's proved of passwords. Finding them is only tested. The option gives the same capture for a
+  file that's read without it, and only lets another through by finding an unfinished batch.
 - **Every command,** even one that's added later, can only read a file through the function that takes
   the passwords out, or the one that answers whether it holds a capture. Neither prints anything, and
   only `save` can write a file. The build fails otherwise.
@@ -145,27 +167,29 @@ Claims are stated in terms that never run: [scene.stet](src/scene.stet) says wha
   proved not to panic. This sets no limit on time or memory.
 
 ### Where the proofs stop
-- They start from the decoded capture. That the bytes are decoded as FORMAT.md says, and that damaged
-  files are refused with no text in the message, is only tested.
+- Most start from the decoded capture. That the bytes are decoded as FORMAT.md says, and that damaged
+  files are refused with no text in the message, is only tested. So is that `--partial` accepts a cut
+  anywhere in a batch, and tells that from other damage.
 - Which characters can be heard is decided by one function, which `read`, `check` and the claims
   share. It's only tested, though on every character.
 - They say whether a node has a name, but not which words, and the trace's names are only tested. They
   don't cover the order of what's read or reported, the counts in a last line, which other nodes are
   read besides controls and the active dialog, or which reason a rejection gives.
 - That `tree` lists the nodes in the order by which the active dialog is chosen is only tested.
-- That `tree`, `read` and `check` pass on the moment that you asked for is only tested.
+- That `tree`, `read` and `check` pass on the moment that you asked for, and that each command passes
+  on `--partial`, is only tested.
 - They end at the values that are handed to the code that prints and writes. The wording, the exit
   codes and getting a snapshot's bytes onto the disk are only tested.
 
 ### Tested
 Against a slow, plain model, on generated captures that include icons, and invisible and non-ASCII
 text: what's withheld, rejections, names, the reading order, each moment's active dialog and faults,
-the trace's events and names, and the bytes that `save` writes for the first faulty moment. Also
-tested: that the printed trace agrees with `check --at` at every moment, that no report, trace,
-snapshot or refusal has a password, that withholding any texts never takes a name away, that a saved
-snapshot gives its moment's reports, that `save` does replace snapshots and other files, that no
-message has text from the file at `--out`, and that a crash or a power loss during `save` leaves the
-old file or the new one.
+the trace's events and names, the bytes that `save` writes for the first faulty moment, and what
+`--partial` reads and withholds for a cut at every byte. Also tested: that the printed trace agrees
+with `check --at` at every moment, that no report, trace, snapshot or refusal has a password, that
+withholding any texts never takes a name away, that a saved snapshot gives its moment's reports, that
+`save` does replace snapshots and other files, that no message has text from the file at `--out`, and
+that a crash or a power loss during `save` leaves the old file or the new one.
 
 ## Speed
 A capture with 300,000 nodes and 100,000 batches takes about half a second and 200 MB. A small batch
