@@ -127,59 +127,62 @@ Claims are stated in terms that never run: [scene.stet](src/scene.stet) says wha
 [secrets.stet](src/secrets.stet) what's secret.
 
 ### Proved, for every input
-- **Batches.** A snapshot or a batch is rejected just if the rules above say so, and the tree is
-  always a tree. Replaying a rejected batch changes neither the tree nor its faults, though the roles
-  and children that it gives count in what's withheld. An accepted one has the effect of all its
-  changes, in order.
+- **Batches.** A snapshot or a batch is rejected exactly when the rules above say so, and the tree is
+  always a tree. An accepted batch has the effect of all its changes, in order. A rejected one changes
+  neither the tree nor its faults, though its roles and children count in what's withheld.
 - **Passwords.** Exactly the texts that the rules above call secret are withheld, and nothing else in
-  the capture changes. So a node that's inside a password field at any moment, or would be if other
-  batches were accepted, keeps only its empty texts, and not even those if it's ever a `text` or a
-  field. Had those texts been different, the commands would get the very same capture, within the
-  limits on empty text that are given above. Withholding them changes no batch's verdict, and gives
-  no moment a new fault.
-- **Unfinished batches.** If `--partial` reads a file that was cut from a valid one, each moment has
-  the nodes, states and focus that it has in that one, though other texts may be withheld. Each whole
-  batch is kept, and the unfinished one isn't. The roles and children that were found in it count in
-  all that's proved of passwords. Finding them is only tested. The option gives the same capture for a
-  file that's read without it, and only lets another through by finding an unfinished batch.
-- **Every command,** even one that's added later, can only read a file through the function that takes
-  the passwords out, or the one that answers whether it holds a capture. Neither prints anything, and
-  only `save` can write a file. The build fails otherwise.
-- **Faults.** At each moment, `check` works from just the faults that the rules give, and finds each
-  one beginning and ending at the batch that causes it. It finds nothing just if no moment has a fault
-  and no batch is rejected, or with `--at`, if that moment has no fault.
-- **Dialogs.** `read`, `check`, `focus` and `save` all work from the active dialog that the rules give.
-  If no node is modal, then no dialog is open, none gives a fault, and `read` has the whole tree.
-- **Names.** `read` stops at the active dialog and every visible control in it, or with no such dialog,
-  at every visible control. It stops at nothing that's hidden, or outside the active dialog. Of its
-  stops, those that it finds to have no name are just those that `check` calls unnamed.
-- **The trace.** At each moment, `focus` finds just the dialogs that opened and closed, and judges each
-  return by the rules. It has news of the focus just if that has moved or its fault has changed, and
-  the fault is the one that `check` finds. It finds no bad return just if the capture has none.
+  the capture changes. That covers a node that's inside a password field at any moment, or would be if
+  other batches were accepted. Had other passwords been typed, the commands would get the very same
+  capture, within the limits on empty text that are given above. Withholding never changes whether a
+  batch is rejected, and never adds a fault. It can hide one, since withheld text counts as a name.
+- **Unfinished batches.** When `--partial` reads a file that was cut from a valid one, it keeps every
+  whole batch, and never applies the unfinished one. Each moment has the nodes, states and focus that
+  it has in the finished file. That doesn't go for texts: the cut file can show a password that only
+  the lost bytes would have marked. The roles and children that are found in the unfinished batch do
+  count in what's withheld. A file that can be read without the option reads the same with it.
+- **Files.** Every command, even one that's added later, gets a capture only after its passwords are
+  taken out. Any other look at a file's contents only tells whether it holds a capture. Only `save`
+  can write a file.
+- **Faults.** `check` finds exactly the faults that the rules give, and the batch at which each one
+  begins and ends. It passes a capture exactly when no moment has a fault and no batch is rejected.
+  With `--at`, it passes exactly when that moment has no fault.
+- **Dialogs.** `read`, `check`, `focus` and `save` all use the active dialog that the rules give. If no
+  node is modal, then no dialog is open, causes a fault or keeps `read` from any part of the tree.
+- **Reading.** `read` stops at the active dialog and every visible control in it, or with no such
+  dialog, at every visible control. It stops at nothing that's hidden, or outside the active dialog.
+  Wherever it stops, it agrees with `check` on whether that node is unnamed.
+- **The trace.** At each moment, `focus` finds exactly the dialogs that opened and closed, and judges
+  each return by the rules. It notices exactly when the focus moves or its fault changes, and that
+  fault is the one that `check` finds. It passes a capture exactly when there's no bad return.
 - **Saving.** Without `--at`, `save` picks the first faulty moment, and only says that there's none if
   that's so. The snapshot is valid by itself, and has that moment's root, focus and nodes, and so its
-  active dialog and its faults. A snapshot's bytes read back as the same snapshot. `save` only writes
-  after finding that its output isn't the file that it read, and isn't a capture that has batches, is
-  damaged or invalid, or has an unknown version. That supposes that no other program changes the file
-  meanwhile.
-- **No hangs.** Decoding, withholding, replay, the walk down a tree, finding faults, tracing focus and
-  working out names all end, whatever the file and its label links are. All but the last two are also
-  proved not to panic. This sets no limit on time or memory.
+  active dialog and its faults. Its bytes decode to the same snapshot. `save` never writes over the
+  file that it read, or over a capture that has batches, is damaged or invalid, or has an unknown
+  version, so long as no other program changes that file meanwhile.
+- **No hangs.** Whatever the file and its label links are, decoding it, withholding passwords,
+  replaying it, walking its tree and finding its faults all end, and never panic. Tracing focus and
+  working out names end too, but aren't proved not to panic. In `focus`, the search for a name's words
+  has a limit on its steps, which is checked on every call, and it would panic on passing that. None
+  of this limits time or memory.
 
 ### Where the proofs stop
-- Most start from the decoded capture. That the bytes are decoded as FORMAT.md says, and that damaged
-  files are refused with no text in the message, is only tested. So is that `--partial` accepts a cut
-  anywhere in a batch, and tells that from other damage.
-- Which characters can be heard is decided by one function, which `read`, `check` and the claims
-  share. It's only tested, though on every character.
-- They say whether a node has a name, but not which words, and the trace's names are only tested. They
-  don't cover the order of what's read or reported, the counts in a last line, which other nodes are
-  read besides controls and the active dialog, or which reason a rejection gives.
-- That `tree` lists the nodes in the order by which the active dialog is chosen is only tested.
-- That `tree`, `read` and `check` pass on the moment that you asked for, and that each command passes
-  on `--partial`, is only tested.
-- They end at the values that are handed to the code that prints and writes. The wording, the exit
-  codes and getting a snapshot's bytes onto the disk are only tested.
+These are only tested:
+- **Reading the bytes.** That they're decoded as FORMAT.md says, and that a damaged file is refused
+  with none of its text in the message. Most of the proofs start from the decoded capture.
+- **Recognizing a cut.** That `--partial` accepts a cut anywhere in a batch, and finds the roles and
+  children before the cut. Telling a cut from other damage sometimes fails: if several bytes at the
+  start of a batch are overwritten, it can pass for unfinished. Then every batch after it is left out
+  too, even one that marks a password field. See [REVIEWS.md](REVIEWS.md).
+- **The words of a name,** in `read` and in the trace. The proofs only say whether a node has a name.
+  They also trust the function that says which characters can be heard, which is tested on every
+  character.
+- **Order and detail.** The order of what's read or reported, and that `tree`'s order is the one by
+  which the active dialog is chosen. Which nodes are read besides controls and the active dialog, the
+  counts in a last line, and which reason a rejection gives.
+- **Options.** That `tree`, `read` and `check` use the moment that you asked for, and that each command
+  obeys `--partial`.
+- **Output.** That all that's found is printed, the wording, the exit codes, and getting a snapshot's
+  bytes onto the disk.
 
 ### Tested
 Against a slow, plain model, on generated captures that include icons, and invisible and non-ASCII
