@@ -90,3 +90,55 @@ README.md or NOTES.md names each of these, and I saw each happen.
    `heading` inside the field shows when it's empty.
 6. **`save` replaces a recording that has no batches,** with no warning, since it looks like a saved
    snapshot.
+
+## 2027-01-09, second review, at 837d8be
+No new bug, and six more gaps for the owner. The code hasn't changed since the review above, so its
+three bugs are still open. This one looked where that one didn't.
+
+### What I tried
+- Long histories against a new model: 1,200 captures of 300 batches each, starting with 6 to 400
+  nodes that are moved, reordered, replaced and put back. Every line of `check` and `focus` matched,
+  in order, as did `read` at four moments of each. Every reason given for a rejection was true.
+- `--partial` on batches with long texts, long lists and counts of several bytes. All 5,536 cuts were
+  read, and all 14,400 flips of one bit in a batch's first five bytes were refused.
+- A capture that's appended to, renamed over or rewritten while it's read. Each run read a whole
+  version of it, or refused it as busy.
+- `save` eight times at once onto one file, under a limit on file size, and killed 150 times. The file
+  was always a whole snapshot. A kill can leave a hidden temporary file, which the next `save` removes.
+- `save` through 4,000 drawn paths with `..`, linked folders and chains of links, and onto names that
+  are very long or aren't UTF-8. No capture was lost, and no other file was changed.
+- Odd values and orders of options, and `save` piped into `save` and then into `check`.
+- Speed with ids that might collide, 100,000 links on one control, labels that lose their users, and
+  500,000 nodes that come and go. Only two shapes were slow, and README.md allows for both. Growing a
+  chain 20,000 deep, a node at a time, took 15 s. Moving a node with a 1 MB text to another parent
+  4,000 times took 9 s, so whoever mends bug 2 above should try that too.
+
+### More gaps for the owner to decide on
+I saw each of these happen. README.md names 7, 8 and 11, but not the other three.
+
+7. **A rejected batch can hide a fault from `save` and `check --at`, and they don't mention the batch.**
+   Take a `password_field` #3, and beside it a button #4 that holds only an empty `text` node.
+   `check --at 0` finds that #4 has no name. Add the invalid batch `[set_children(3, [4])]`. Now it
+   prints `0 faults` and exits with 0, and `save` says `no moment has a fault`. You accepted this
+   "since `check` reports the batch", but only `check` with no `--at`, or `focus`, does so here. Should
+   the others say when a rejected batch has caused text to be withheld?
+8. **An icon-only "show password" button passes as named** if it's inside its field. With button #4
+   inside `password_field` #3, and the caption U+E001, `check` prints `0 faults` and exits with 0. So
+   it does if #4 only holds an empty `text` node. Many sign-in forms are built this way, so this is
+   the likeliest case of gap 4.
+9. **The tree's shape can give away a password's length, or that it's empty.** Say that an application
+   adds a `text` node to the field for each character. After `abc` is typed, `tree` prints three lines
+   of `text (withheld)` under it, and before that it prints none. Rule 1 in NOTES.md says that no report
+   tells whether the field is empty, but only texts are withheld. Should README.md warn of this, since
+   snapshots keep that shape and get passed on?
+10. **A whole batch that's lost from the middle of a file goes unnoticed,** since records aren't
+    numbered or chained. Take a `text_field` #3 and the batches `[set_text(3, "hunter2")]`,
+    `[set_role(3, "password_field")]` and `[focus(3)]`, and drop the second record. `check` passes, and
+    `read` prints `hunter2`, with no `--partial`. FORMAT.md doesn't count that as damage. It matters
+    only if a recorder can drop a batch, as when its queue is full.
+11. **A capture that reaches `--out` during a `save` is lost.** I wrote one there at 20 points of a
+    `save` that took 0.4 s. Seven times it was replaced, and `save` exited with 0. Should `save` look
+    again just before it replaces the file? That would narrow the gap, though not close it.
+12. **Memory is many times the file's size.** A 60 MB capture with 5,000,000 moves of focus among
+    three nodes took 1.2 GB in `check`, `focus` and `read`. A 4 GB file that isn't a capture was read
+    whole, in 10 s and 4 GB, before it was refused. How long can a real recording get?
