@@ -964,6 +964,52 @@ test "--partial still refuses a cut header or snapshot, and any other damage" wi
   })
 }
 
+const plain_field = Snapshot {
+  root: 1,
+  focus: 3,
+  nodes: [
+    Node { id: 1, role: :window, content: :shown("Sign in"), children: [2, 3], labels: [97, 40] },
+    Node { id: 2, role: :text, content: :shown("Password") },
+    Node { id: 3, role: :text_field, labels: [2] },
+  ],
+}
+
+const typing: List<Change> = [:set(3, :content(:shown("hunter2"))), :set(1, :labels([59, 40]))]
+
+test "--partial refuses damage that looks like a cut, if a whole batch follows it" with scenarios {
+  batches: List<List<Change>> = [
+    typing,
+    [:focus(3), :set(1, :labels([53, 40]))],
+    [:set(3, :role(:password_field)), :set(1, :labels([52, 40]))],
+    [:focus(none), :set(1, :labels([44, 40]))],
+  ]
+  whole = file_of(Capture { snapshot: plain_field, batches })
+
+  // Batch 2 now seems to give 30 label links, which run past the end of the file.
+  damaged = concat([whole[..119], [127, 1, 7, 0, 0, 0, 3, 30], whole[127..]])
+  refused = refusal("batch 2, from byte 119, is damaged: it's cut short")
+  with_tool(() => {
+    write_file("x", damaged[..171])  // This is where batch 3 ends.
+    for command in commands { expect run_command("{command} --partial") == refused }
+
+    write_file("x", damaged[..185])
+    expect run_command("save x --partial --at 1 --out out") == refused
+    expect read_file_bytes("out") is none
+  })
+}
+
+test "--partial doesn't take a run of zeros for a whole batch" with scenarios {
+  button = Node { id: 0, role: :button, content: :shown("Go") }
+  adding: List<Change> = [:focus(0), :put(button), :set(1, :children([2, 3, 0]))]
+  with_tool(() => {
+    write_file("x", file_of(Capture { snapshot: plain_field, batches: [typing, adding] })[..153])
+    expect run_command("check x --partial") == CommandResult {
+      stdout: "0 faults and 0 rejected batches in 2 moments\n",
+      stderr: left_out(2),
+    }
+  })
+}
+
 test "a password stays secret if only the unfinished batch says where it is" with scenarios {
   nodes: List<Node> = [
     Node { id: 1, role: :window, children: [2, 3] },
