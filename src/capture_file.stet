@@ -92,6 +92,13 @@ pub proof fn partial_changes_nothing_else(file: [u8]) {
   }
 }
 
+// However a file was damaged or cut, no whole batch begins anywhere in the part that's left out.
+pub proof fn no_whole_batch_is_left_out(file: [u8]) {
+  claim if decode(file, is_partial: true) succeeds {
+    not has_whole_batch(after_records(file[5 + record_end(file[5..])..]))
+  }
+}
+
 // ## The bytes of a snapshot
 // Each writer claims to append these. Each reader claims that if they come next, it returns the
 // same value and moves past them.
@@ -201,6 +208,7 @@ fn read_batches(start: Cursor, is_partial: Bool) -> (List<List<Change>>, Unfinis
     (result.1 is none) == ends_whole and (is_partial or ends_whole)
   }
 
+  claim if succeeds { not has_whole_batch(after_records(start.rest)) }
   claim if ends_whole and every record in records { batch_in(record) is not none } { succeeds }
 
   var input = start, batches = List<List<Change>>()

@@ -1,5 +1,6 @@
+import random
 import ./model
-import ./recorder { file_of, record }
+import ./recorder { batch_record, file_of, record }
 import ./stories
 
 const small = Snapshot {
@@ -191,4 +192,54 @@ test "a count that runs on into its body doesn't pass for a cut, though the rest
   var file = file_of(Capture { snapshot: small, batches: [[:set(2, :children([9]))], []] })
   file[encode(small).size] ^= 128
   expect is_refused(file, is_partial: true)
+}
+
+// ## Whole batches in what would be left out
+
+// The start of a batch that gives so many label links that any bytes may follow.
+const endless_links: List<u8> = [255, 255, 255, 127, 1, 7, 0, 0, 0, 1, 255, 255, 127]
+
+// Tries each position as the start of a capture's one batch.
+fn hides_batch(bytes: [u8]) -> Bool {
+  for start in 0..bytes.size {
+    var body = start
+    size = leb128.read(bytes, edit body) else continue
+    if size > u64(bytes.size) { continue }
+    candidate = bytes.slice(start, body + Int(size) + 4) else continue
+    if not is_refused(concat([encode(small), candidate])) { return true }
+  }
+
+  false
+}
+
+test "a whole batch is never left out, whatever is around it" (
+  before: List<u8>,
+  batch: List<Change>,
+  after: List<u8>,
+) {
+  expect not is_unfinished(concat([endless_links, before, batch_record(batch), after]))
+}
+
+test "a record of any length stops a cut from being read just if it's a whole batch" (seed: u64) {
+  var rng = random.new(seed)
+  text = "é".repeat(rng.below(1 << rng.below(13)))
+  body = concat([[1], recorder.change(:set(1, :content(:shown(text))))])
+  whole = record(body)
+  var flipped = copy whole
+  flipped[rng.below(whole.size)] ^= 1 << rng.below(8)
+  padded = concat([[0x81, 0x80, 0], record([0])[1..]])
+  noise = List.filled_by(rng.below(200), _ => u8(rng.below(1 << rng.below(9))))
+  for inner in [whole, padded, flipped, copy whole[..whole.size - 1], record(body + [0])] {
+    ending = concat([endless_links, noise, inner, noise[..rng.below(noise.size + 1)]])
+    expect is_unfinished(ending) == not hides_batch(ending)
+  }
+}
+
+test "a whole batch counts even inside a text" {
+  // Few records are UTF-8, so this takes the first that is.
+  records = List.filled_by(100, id => batch_record([:remove(Id(id))]))
+  inner = records.filter_map(bytes => copy try bytes.utf8())[0]
+  outer = batch_record([:set(1, :content(:shown("<{inner}>")))])
+  inner_end = outer.size - ">".size - 4
+  for size in 1..outer.size { expect is_unfinished(outer[..size]) == (size < inner_end) }
 }

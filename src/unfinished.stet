@@ -6,6 +6,7 @@ part of capture_file
 // has damage other than being cut short.
 fn read_unfinished(rest: [u8]) -> Unfinished? {
   claim if result is not none { not has_whole_record(rest) }
+  claim if result is not none { not has_whole_batch(rest) }
 
   var input = cursor.new(rest)
   size = input.varint_size() catch e {

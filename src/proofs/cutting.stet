@@ -24,6 +24,15 @@ spec fn after_records(bytes: [u8]) -> [u8] {
   if has_whole_record(bytes) { after_records(bytes[record_end(bytes)..]) } else { bytes }
 }
 
+// The bytes begin with a count, a body that decodes as a batch, and the right checksum.
+spec fn starts_with_whole_batch(bytes: [u8]) -> Bool {
+  has_whole_record(bytes) and batch_in(bytes[body_start(bytes)..record_end(bytes)]) is not none
+}
+
+spec fn has_whole_batch(bytes: [u8]) -> Bool {
+  any at in 0..bytes.size { starts_with_whole_batch(bytes[at..]) }
+}
+
 spec fn holds_batch(record: [u8], batch: [Change]) -> Bool {
   opaque
 
