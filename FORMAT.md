@@ -46,4 +46,5 @@ may be `modal`, but that only has an effect on a dialog.
 The whole file is refused if it ends inside a record, a checksum is wrong, a body has bytes left
 over, a text isn't UTF-8, or a byte has a value that isn't listed here. A file that's cut exactly
 between two records is a shorter capture. With `--partial`, so is one that ends inside a batch's
-record, if what there is of that record has no other damage.
+record, if what there is of that record has no other damage, and no whole `record(batch)` begins at
+any byte of it.

@@ -20,7 +20,8 @@
 5. A saved snapshot shows me the same tree, active dialog, names and faults as its moment did, with no
    need for the capture.
 6. A damaged file is refused, and is never shown as some other tree. `--partial` only lets through a
-   file that ends partway through a batch, and shows no other damage.
+   file that ends partway through a batch, and shows no other damage. It never leaves out a whole
+   batch, but damage with no whole batch after it can pass for a cut.
 7. `save` never replaces the file that it read, a capture that has batches, or a damaged one, and
    never leaves half a snapshot. No message has any text from the file at `--out`.
 8. Withholding text never makes a named control or dialog count as unnamed.

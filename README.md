@@ -112,7 +112,10 @@ and [examples/sign_in.py](examples/sign_in.py) made the example.
   writes an ordinary snapshot. The roles and children that it got as far as giving still count in what's
   withheld, but a password field that only the lost bytes would have marked can't be recognized. A file
   that ends in its header or its snapshot is refused just as it is without the option. So is one with
-  any other damage, so if `--partial` still says that a batch is cut short, more than that is wrong.
+  any other damage that shows, and one where a whole batch (a count, a body that decodes and the right
+  checksum) begins anywhere in what would be left out, even inside a text. So if `--partial` still
+  says that a batch is cut short, more than that is wrong. But damage with no whole batch after it can
+  still pass for a cut.
 - **Saving.** `save` never replaces the file that it read. Nor does it replace a file that begins with
   `AXSN`, or write through a link to one, unless that's a whole, valid snapshot with no batches. A
   recording with no batches can't be told from a saved snapshot, so it can be replaced. So can any
@@ -139,7 +142,8 @@ Claims are stated in terms that never run: [scene.stet](src/scene.stet) says wha
   whole batch, and never applies the unfinished one. Each moment has the nodes, states and focus that
   it has in the finished file. That doesn't go for texts: the cut file can show a password that only
   the lost bytes would have marked. The roles and children that are found in the unfinished batch do
-  count in what's withheld. A file that can be read without the option reads the same with it.
+  count in what's withheld. A file that can be read without the option reads the same with it. However
+  a file was damaged, no whole batch begins anywhere in what's left out.
 - **Files.** Every command, even one that's added later, gets a capture only after its passwords are
   taken out. Any other look at a file's contents only tells whether it holds a capture. Only `save`
   can write a file.
@@ -170,9 +174,8 @@ These are only tested:
 - **Reading the bytes.** That they're decoded as FORMAT.md says, and that a damaged file is refused
   with none of its text in the message. Most of the proofs start from the decoded capture.
 - **Recognizing a cut.** That `--partial` accepts a cut anywhere in a batch, and finds the roles and
-  children before the cut. Telling a cut from other damage sometimes fails: if several bytes at the
-  start of a batch are overwritten, it can pass for unfinished. Then every batch after it is left out
-  too, even one that marks a password field. See [REVIEWS.md](REVIEWS.md).
+  children before the cut, unless a whole batch lies inside it. Damage can't always be told from a
+  cut, as "Unfinished batches" in the rules says.
 - **The words of a name,** in `read` and in the trace. The proofs only say whether a node has a name.
   They also trust the function that says which characters can be heard, which is tested on every
   character.
@@ -205,3 +208,7 @@ A batch does take time for the depth of the nodes that it changes, and for their
 empties or fills. Hiding all of those 300,000 nodes takes about 65 ms each time. A batch that changes
 the active dialog, or moves what's around the focus, can take time for the depth of the focused node,
 and one that closes a dialog for the depth of its opener.
+
+`--partial` looks for a whole batch at every byte of an unfinished one, which takes 5 to 40 ms for each
+megabyte. It also reads through each record that it finds there with the right checksum, so a file
+that was forged to have thousands of those inside each other can be slow.

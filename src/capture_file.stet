@@ -5,6 +5,7 @@ import crc
 import cursor { Cursor }
 import leb128
 import ./capture { Capture, Change, Content, Id, Node, Role, Snapshot, State, Unfinished }
+import ./checksums { Checksums }
 
 pub const magic = "AXSN"
 const version: u8 = 1
@@ -228,12 +229,23 @@ fn read_batches(start: Cursor, is_partial: Bool) -> (List<List<Change>>, Unfinis
 }
 
 fn read_batch(edit input: Cursor) -> List<Change> {
+  claim if succeeds { may_be_batch(old input.rest) }
+
+  count = input.varint_size()
+  spec start = input.rest
   var changes = List<Change>()
-  for _ in 0..input.varint_size() { changes.push(read_change(edit input)) }
+  for i in 0..count {
+    invariant if i == 0 { input.rest == start } else { start.first() is some(0..=7) }
+
+    changes.push(read_change(edit input))
+  }
+
   changes
 }
 
 fn read_change(edit input: Cursor) -> Change {
+  claim if succeeds { (old input.rest).first() is some(0..=7) }
+
   match input.u8() {
     0 => :put(read_node(edit input))
     1 => :remove(input.be32())

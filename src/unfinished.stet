@@ -30,7 +30,44 @@ fn read_unfinished(rest: [u8]) -> Unfinished? {
     if not is_at_cut { return none }
   }
 
-  skimmer.found
+  // Damage can look just like a cut, but then there may be more batches after it.
+  if holds_whole_batch(rest) { none } else { skimmer.found }
+}
+
+// Returns true if a batch's whole record begins anywhere in the bytes.
+fn holds_whole_batch(bytes: [u8]) -> Bool {
+  claim result == has_whole_batch(bytes)
+
+  checksums = Checksums(bytes)
+  for at in 0..bytes.size {
+    if is_whole_batch_at(checksums, at) { return true }
+  }
+
+  false
+}
+
+// Nearly any byte can pass for a count, so this only goes through a body that has the right
+// checksum.
+fn is_whole_batch_at(checksums: Checksums, at: Size) -> Bool {
+  require at <= checksums.bytes.size
+  claim result == starts_with_whole_batch(checksums.bytes[at..])
+
+  var input = cursor.new(checksums.bytes[at..])
+  body = input.length_prefixed() catch _ { return false }
+  end = at + input.position()
+  if not may_be_batch(body) { return false }
+  if checksums.bytes.be32(end) != checksums.between(end - body.size, end) { return false }
+
+  var changes = cursor.new(body)
+  _ = read_batch(edit changes) catch _ { return false }
+  changes.is_at_end()
+}
+
+// Only looks at the body's count of changes, and at the first one's code.
+fn may_be_batch(body: [u8]) -> Bool {
+  var input = cursor.new(body)
+  count = input.varint_size() catch _ { return false }
+  count == 0 or input.rest.first() is some(0..=7)
 }
 
 // Returns true if the bytes begin with a batch's whole body, and then its checksum.

@@ -1,20 +1,22 @@
 #!/usr/bin/env python3
 """Runs each command of the built program on large and awkward captures, and checks the answers."""
 import os
+import struct
 import subprocess
 import sys
 import time
 
 sys.dont_write_bytecode = True
 sys.path.insert(0, os.path.join(os.path.dirname(os.path.abspath(__file__)), "..", "examples"))
-from recorder import FOCUSABLE, HIDDEN, MODAL, capture, focus, node, put, set_children, set_state, set_text
+from recorder import FOCUSABLE, HIDDEN, MODAL, capture, focus, node, put
+from recorder import set_children, set_labels, set_state, set_text
 
 SIZE = int(sys.argv[1]) if len(sys.argv) > 1 else 100_000
 
 
-def run(*args, exit_code=0):
+def run(*args, exit_code=0, seconds=60):
     start = time.monotonic()
-    done = subprocess.run([os.environ["PROGRAM"], *args], capture_output=True, timeout=60)
+    done = subprocess.run([os.environ["PROGRAM"], *args], capture_output=True, timeout=seconds)
     print(f"  {args[0]}: {time.monotonic() - start:.2f} s")
     assert done.returncode == exit_code, (args, done.returncode, done.stderr)
     assert b"hunter" not in done.stdout + done.stderr
@@ -67,6 +69,23 @@ assert run("check", "in", "--partial", exit_code=1)[-2:] == [
 assert run("focus", "in", "--partial")[-2:] == [f"0 bad returns in {SIZE + 2:,} moments", left_out]
 assert run("save", "in", "--partial", "--out", "out") == [left_out, f"axsnap: saved moment {SIZE + 1}"]
 assert run("read", "out") + [left_out] == run("read", "in", "--partial")
+
+# Many of these bytes can pass for the count of a record, and many of those records begin as a batch
+# does. Only the last case has a whole one.
+print("long unfinished batches")
+window = [node(0, "window")]
+whole_batch = capture(0, None, window, [[put(each) for each in nodes]])[len(capture(0, None, window)):]
+whole_batch += bytes(-len(whole_batch) % 4)
+for change, exit_code in [
+    (set_text(0, "lorem ipsum dolor sit amet " * 4 * SIZE), 0),
+    (set_text(0, "名a🔑\x01\x01\x01" * 10 * SIZE), 0),
+    (set_labels(0, [0xFFFF7F01, 0x01000000] * 10 * SIZE), 0),
+    (set_labels(0, struct.unpack(f">{len(whole_batch) // 4}I", whole_batch)), 2),
+]:
+    with open("in", "wb") as file:
+        file.write(capture(0, None, window, [[change]])[:-1])
+
+    run("check", "in", "--partial", exit_code=exit_code, seconds=10)
 
 # The same form's title counts the seconds, and then the window gets the focus.
 batches = [[set_text(0, f"Form ({second})")] for second in range(SIZE)] + [[focus(0)]]

@@ -20,6 +20,7 @@ spec fn whole_records(bytes: [u8]) -> [[u8]] {
 
 spec fn after_records(bytes: [u8]) -> [u8] {
   decreases bytes.size
+  claim result.size <= bytes.size
 
   if has_whole_record(bytes) { after_records(bytes[record_end(bytes)..]) } else { bytes }
 }
