@@ -105,12 +105,41 @@ DEEP_CROWDS = {"nested links in a dialog": (chain, [holding + [focus(MEMBERS[-1]
 DEEP_CASES = {name: DIALOG_CASES[name] for name in ["the window's text", "moving focus"]}
 DEEP_CASES["adding to the last child"] = CASES["adding to the last child"]
 
+# Here the crowd is of characters. No case sets a text or prints a name, so none should take time for
+# them, even if they have to be gone through to the end to find that they can't be heard.
+def long_texts(text):
+    nodes = [
+        node(WINDOW, "window", text, children=[HOLDER, LABEL, PANEL]),
+        node(HOLDER, "link", text, children=[LAST], labels=[LABEL]),
+        node(LAST, "text", text),
+        node(LABEL, "text", text),
+        node(PANEL, "dialog", text, state=MODAL),
+    ]
+    return nodes, []
+
+
+TEXT_CROWDS = {"words": long_texts("word " * SIZE), "icons": long_texts("\ue001 " * SIZE)}
+TEXT_CASES = {name: CASES[name] for name in ["moving the holder", "rejected batches"]}
+for name, id in {"window": WINDOW, "holder": HOLDER, "last child": LAST, "label": LABEL}.items():
+    for part in ["role", "labels"]:
+        TEXT_CASES[f"the {name}'s {part}"] = CASES[f"the {name}'s {part}"]
+
+for name, id in {"holder": HOLDER, "last child": LAST, "label": LABEL}.items():
+    TEXT_CASES[f"hiding the {name}"] = [set_state(id, HIDDEN)], [set_state(id, 0)]
+
+TEXT_CASES["the dialog's state"] = [set_state(PANEL, MODAL | DISABLED)], [set_state(PANEL, MODAL)]
+TEXT_CASES["adding to the last child"] = (
+    [put(node(NEW, "image")), set_children(LAST, [NEW])],
+    [remove(NEW), set_children(LAST, [])],
+)
+
 # `check` does all that `tree`, `read` and `save` do with a batch, and `focus` does all that `check`
 # does.
 TRIALS = [
     ("check", CROWDS, CASES),
     ("focus", DIALOG_CROWDS, DIALOG_CASES),
     ("focus", DEEP_CROWDS, DEEP_CASES),
+    ("focus", TEXT_CROWDS, TEXT_CASES),
 ]
 
 
