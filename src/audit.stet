@@ -6,10 +6,10 @@
 part proofs/audit
 
 import ./ancestry { is_top_down, with_ancestors }
+import ./captions { Captions }
 import ./capture { Capture, Change, Id, Node, Role, targets }
 import ./dialogs { Dialogs }
 import ./lenders { Lenders }
-import ./names { has_caption }
 import ./rules {
   has_fault, has_inner_text, has_own_text, is_faulty, is_field, is_hidden, is_marked_hidden,
   is_open_dialog,
@@ -30,8 +30,9 @@ pub data Findings {
   opened: List<Id> = [],
 }
 
-pub type Audit { pub readonly tree: Tree, dialogs: Dialogs, memory: Memory }
-  claim identical(@dialogs.scene, @tree.scene) and @memory.is_current(@tree.scene)
+pub type Audit { pub readonly tree: Tree, dialogs: Dialogs, captions: Captions, memory: Memory }
+  claim identical(@dialogs.scene, @tree.scene) and identical(@captions.scene, @tree.scene)
+  claim @memory.is_current(@tree.scene)
   // After any run of batches, it knows of every fault in the tree, and of nothing else.
   claim every fault: Fault { @memory.has(fault) == has_fault(@tree.scene, fault) }
   claim every id: Id { @memory.open.has(id) == is_open_dialog(@tree.scene, id) }
@@ -57,9 +58,10 @@ pub fn Audit.new(take tree: Tree) -> Audit {
   claim terminates
 
   var memory = Memory {}, dialogs = Dialogs(tree)
-  _ = memory.review(tree, edit dialogs, Set.of(tree.nodes.keys()))
+  captions = Captions(tree)
+  _ = memory.review(tree, captions, edit dialogs, Set.of(tree.nodes.keys()))
   proof memory.knows_the_faults(tree.scene)
-  Audit { tree, dialogs, memory }
+  Audit { tree, dialogs, captions, memory }
 }
 
 pub fn Audit.apply(edit self, batch: [Change]) -> Findings fails Rejection {
@@ -95,6 +97,7 @@ pub fn Audit.apply(edit self, batch: [Change]) -> Findings fails Rejection {
 
   moved = @tree.apply(batch)
   @dialogs.follow(@tree, batch, moved)
+  @captions.follow(@tree, batch)
   var touched = targets(batch)
   touched.extend(moved)
   proof {
@@ -102,7 +105,7 @@ pub fn Audit.apply(edit self, batch: [Change]) -> Findings fails Rejection {
     @memory.holds_elsewhere(before, @tree.scene, touched)
   }
 
-  findings = @memory.review(@tree, edit @dialogs, touched)
+  findings = @memory.review(@tree, @captions, edit @dialogs, touched)
   proof @memory.knows_the_faults(@tree.scene)
   prove if findings.began.first() is some(fault) {
     findings.began.has(fault) and has_fault(@tree.scene, fault)
@@ -154,10 +157,11 @@ pub fn Audit.open_dialogs(self) -> List<Id> {
 }
 
 pub fn Audit.has_name(self, node: Node) -> Bool {
+  proved require @tree.nodes.get(node.id) == node
   claim result == rules.has_name(@tree.scene, node)
 
   proof @memory.knows_the_faults(@tree.scene)
-  @memory.has_name(node)
+  @memory.has_name(@captions, node)
 }
 
 // A rejected batch doesn't make a faulty moment, since it leaves nothing in the tree to show.
@@ -189,7 +193,8 @@ pub fn first_faulty_moment(capture: Capture) -> Size? {
 
 // ## The rules
 
-fn Memory.naming_fault(self, tree: Tree, id: Id) -> Fault? {
+fn Memory.naming_fault(self, tree: Tree, captions: Captions, id: Id) -> Fault? {
+  proved require identical(captions.scene, tree.scene)
   claim result == naming_verdict(@hidden, @with_text, tree.scene, id)
 
   // No arrangement of label links can make this hang.
@@ -197,16 +202,18 @@ fn Memory.naming_fault(self, tree: Tree, id: Id) -> Fault? {
 
   node = try tree.nodes.get(id)
   needs_name = node.role.is_control() or node.is_modal_dialog()
-  if needs_name and not @hidden.has(id) and not @has_name(node) {
+  if needs_name and not @hidden.has(id) and not @has_name(captions, node) {
     :unnamed(id, node.role)
   } else {
     none
   }
 }
 
-fn Memory.has_name(self, node: Node) -> Bool {
+fn Memory.has_name(self, captions: Captions, node: Node) -> Bool {
+  proved require captions.scene.nodes.get(node.id) == node
+
   names_itself = if node.role.kind == :container {
-    has_caption(node)
+    captions.has(node)
   } else {
     @with_text.has(node.id)
   }
@@ -237,8 +244,15 @@ fn Memory.stranding(self, tree: Tree, edit dialogs: Dialogs, id: Id) -> Strandin
 // ## Catching up with a batch
 
 // `touched` has the nodes that were added, altered, moved or removed.
-fn Memory.review(edit self, tree: Tree, edit dialogs: Dialogs, touched: Set<Id>) -> Findings {
+fn Memory.review(
+  edit self,
+  tree: Tree,
+  captions: Captions,
+  edit dialogs: Dialogs,
+  touched: Set<Id>,
+) -> Findings {
   proved require @is_current_except(tree.scene, touched), identical(dialogs.scene, tree.scene)
+  proved require identical(captions.scene, tree.scene)
   claim @is_current(tree.scene) and result.tell(old self, self)
   claim identical(dialogs.scene, tree.scene)
   claim terminates
@@ -257,8 +271,8 @@ fn Memory.review(edit self, tree: Tree, edit dialogs: Dialogs, touched: Set<Id>)
     if touched.has(id) { @spread_hidden(tree, id, edit suspects) }
   }
 
-  @gather_text(tree, order, touched, edit suspects)
-  @judge(tree, edit dialogs, suspects)
+  @gather_text(tree, captions, order, touched, edit suspects)
+  @judge(tree, captions, edit dialogs, suspects)
 }
 
 // Notes the touched nodes' label links and what they lend, and forgets the nodes that are gone.
@@ -367,6 +381,7 @@ fn Memory.spread_hidden(edit self, tree: Tree, top: Id, edit suspects: Set<Id>) 
 fn Memory.gather_text(
   edit self,
   tree: Tree,
+  captions: Captions,
   order: [Id],
   touched: Set<Id>,
   edit suspects: Set<Id>,
@@ -376,7 +391,7 @@ fn Memory.gather_text(
     text_fits(@with_text, tree.scene, id) or is_stale(tree.scene, order, touched, touched, id)
   }
 
-  proved require @knows_links(tree.scene)
+  proved require @knows_links(tree.scene), identical(captions.scene, tree.scene)
   claim identical(@hidden, old @hidden) and @has_same_faults(old self)
   claim @trusts_others(tree.scene, suspects) and @knows_links(tree.scene)
   claim every id: Id { text_fits(@with_text, tree.scene, id) }
@@ -398,7 +413,8 @@ fn Memory.gather_text(
     if not stale.has(id) { continue }
     proof tree.scene.depth_follows_parent(id)
     spec before = @with_text
-    has_changed = @set_has_text(tree, id, @has_inner_text(tree, tree.node(id)), edit suspects)
+    has_text = @has_inner_text(tree, captions, tree.node(id))
+    has_changed = @set_has_text(tree, id, has_text, edit suspects)
     if has_changed { @note_lender(tree, id) }
     prove text_fits(@with_text, tree.scene, id)
     prove every other: Id {
@@ -415,12 +431,13 @@ fn Memory.gather_text(
   }
 }
 
-fn Memory.has_inner_text(self, tree: Tree, node: Node) -> Bool {
+fn Memory.has_inner_text(self, tree: Tree, captions: Captions, node: Node) -> Bool {
+  proved require identical(captions.scene, tree.scene)
   proved require tree.nodes.get(node.id) == node, @knows_links(tree.scene)
   claim result == text_verdict(@with_text, tree.scene, node.id)
 
   if node.role.kind == :field { return false }
-  @lenders.has_any_for(node.id) or has_caption(node)
+  @lenders.has_any_for(node.id) or captions.has(node)
 }
 
 // Returns true if that's a change, in which case the node and those that it labels become suspects.
@@ -476,9 +493,15 @@ fn set_member(edit ids: Set<Id>, id: Id, is_member: Bool) -> Bool {
   if is_member { ids.add(id) } else { ids.swap_remove(id) }
 }
 
-fn Memory.judge(edit self, tree: Tree, edit dialogs: Dialogs, suspects: Set<Id>) -> Findings {
+fn Memory.judge(
+  edit self,
+  tree: Tree,
+  captions: Captions,
+  edit dialogs: Dialogs,
+  suspects: Set<Id>,
+) -> Findings {
   proved require @trusts_others(tree.scene, suspects), @is_well_filed()
-  proved require identical(dialogs.scene, tree.scene)
+  proved require identical(dialogs.scene, tree.scene), identical(captions.scene, tree.scene)
   claim identical(dialogs.scene, tree.scene)
   claim identical(self, Memory {
     ..old self,
@@ -515,7 +538,7 @@ fn Memory.judge(edit self, tree: Tree, edit dialogs: Dialogs, suspects: Set<Id>)
 
     invariant findings.tell(old self, self)
 
-    fault = @naming_fault(tree, id)
+    fault = @naming_fault(tree, captions, id)
     before = if fault is some(found) { @unnamed.put(id, found) } else { @unnamed.swap_remove(id) }
     findings.compare(before, fault)
 

@@ -88,6 +88,14 @@ pub fn Change.target(self) -> Id? {
   }
 }
 
+// Returns the node whose text the change gives or takes away.
+pub fn Change.text_target(self) -> Id? {
+  match self {
+    :put(_) | :remove(_) | :set(_, :content(_)) => @target()
+    else => none
+  }
+}
+
 pub fn targets(batch: [Change]) -> Set<Id> {
   claim every id: Id {
     result.has(id) == any change in batch { change.target() == id }

@@ -8,7 +8,8 @@ import ./leads { Leads }
 import ./names { own_words }
 import ./tree { Tree }
 
-// `captions` has each node's own words, if it has any, with a space after the last.
+// `captions` has each node's own words, with a space after each. A text is split into them once for
+// each time that the capture gives it, or never while it's a field's value.
 pub type LiveNames { captions: Map<Id, Text>, leads: Leads }
 
 pub fn LiveNames.new(tree: Tree) -> LiveNames {
@@ -23,6 +24,10 @@ pub fn LiveNames.new(tree: Tree) -> LiveNames {
 // The tree has just accepted the batch.
 pub fn LiveNames.follow(edit self, tree: Tree, batch: [Change]) {
   claim terminates
+
+  for change in batch {
+    if change.text_target() is some(id) { _ = @captions.swap_remove(id) }
+  }
 
   @catch_up(tree, targets(batch).keys(), mentions(batch))
 }
@@ -63,21 +68,26 @@ fn LiveNames.add_inner_words(self, tree: Tree, node: Node, edit text: Text) {
 // Returns the deepest node that has all of this one's inner words, if there are any.
 fn LiveNames.source_of(self, node: Node) -> Id? {
   if node.role.kind == :field { return none }
-  if @captions.has(node.id) or @leads.count(node.id) > 1 {
+  if has_own_words(@captions, node) or @leads.count(node.id) > 1 {
     node.id
   } else {
     @leads.last_goal(node.id)
   }
 }
 
+fn has_own_words(captions: Map<Id, Text>, node: Node) -> Bool {
+  node.role.kind != :field and captions.get(node.id) is some(caption) and not caption.is_empty()
+}
+
 fn LiveNames.catch_up(edit self, tree: Tree, changed: [Id], mentioned: [Id]) {
   for id in changed {
-    _ = @captions.swap_remove(id)
-    words = own_words(tree.nodes.get(id) else continue)
-    if not words.is_empty() { @captions[id] = words.join(" ") + " " }
+    node = tree.nodes.get(id) else continue
+    if node.role.kind == :field or @captions.has(id) { continue }
+    words = own_words(node)
+    @captions[id] = if words.is_empty() { "" } else { words.join(" ") + " " }
   }
 
-  order = @leads.unsettle(tree, mentioned, node => @captions.has(node.id))
+  order = @leads.unsettle(tree, mentioned, node => has_own_words(@captions, node))
   for id in reverse order {
     node = tree.node(id)
     @leads.set(tree, id, if node.state.is_hidden { none } else { @source_of(node) })

@@ -143,6 +143,7 @@ fn judge_return(edit audit: Audit, opener: Id?) -> BadReturn? {
 }
 
 pub fn Tracer.name(self, node: Node) -> Name {
+  proved require @audit.tree.nodes.get(node.id) == node
   claim terminates
 
   if not @audit.has_name(node) { return :missing }
