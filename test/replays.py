@@ -43,3 +43,8 @@ try_case(
     [set_children(4, []), set_children(5, [2])],
     [set_children(5, []), set_children(4, [2])],
 )
+
+rows = range(10, 100_010)
+table = [node(1, "window", "Table", children=[2]), node(2, "list", children=rows)]
+table += [node(id, "text", "Row", state=HIDDEN) for id in rows]
+try_case("hiding a list of hidden rows", table, [set_state(2, HIDDEN)], [set_state(2, 0)])
