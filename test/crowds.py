@@ -105,6 +105,34 @@ DEEP_CROWDS = {"nested links in a dialog": (chain, [holding + [focus(MEMBERS[-1]
 DEEP_CASES = {name: DIALOG_CASES[name] for name in ["the window's text", "moving focus"]}
 DEEP_CASES["adding to the last child"] = CASES["adding to the last child"]
 
+# These crowds stay hidden, or have left the holder, whatever is hidden or shown around them.
+hiding = [set_state(id, HIDDEN) for id in MEMBERS]
+blink = [[set_state(HOLDER, HIDDEN)], [set_state(HOLDER, 0)]]
+hidden_users = form("list", [node(id, "button", labels=[WINDOW], state=HIDDEN) for id in MEMBERS])
+HIDDEN_CROWDS = {
+    "rows that were always hidden": (hidden_rows, []),
+    "fields that were hidden later": (fields, blink + [hiding]),
+    "buttons that are gone": (label_users, blink + [clearing]),
+    "hidden buttons named by the holder": (
+        hidden_users,
+        [[set_text(WINDOW, ""), set_text(LABEL, "")]],
+    ),
+}
+
+HIDDEN_CASES = {
+    "hiding the holder": blink,
+    "hiding the window": ([set_state(WINDOW, HIDDEN)], [set_state(WINDOW, 0)]),
+    "hiding the holder and its last child": (
+        [set_state(HOLDER, HIDDEN), set_state(LAST, HIDDEN)],
+        [set_state(HOLDER, 0), set_state(LAST, 0)],
+    ),
+    "moving the holder into a hidden panel": (
+        CASES["moving the holder"][0] + [set_state(PANEL, HIDDEN)],
+        CASES["moving the holder"][1],
+    ),
+}
+
+
 # Here the crowd is of characters. No case sets a text or prints a name, so none should take time for
 # them, even if they have to be gone through to the end to find that they can't be heard.
 def long_texts(text):
@@ -139,6 +167,7 @@ TRIALS = [
     ("check", CROWDS, CASES),
     ("focus", DIALOG_CROWDS, DIALOG_CASES),
     ("focus", DEEP_CROWDS, DEEP_CASES),
+    ("focus", HIDDEN_CROWDS, HIDDEN_CASES),
     ("focus", TEXT_CROWDS, TEXT_CASES),
 ]
 
