@@ -15,6 +15,7 @@ import ./rules {
   is_open_dialog,
 }
 import ./scene { Scene, is_valid }
+import ./shown_children { ShownChildren }
 import ./tree { Rejection, Tree }
 
 pub type Fault = unnamed(Id, Role) | stranded(Id, Stranding) | no_focus(dialog: Id)
@@ -30,9 +31,15 @@ pub data Findings {
   opened: List<Id> = [],
 }
 
-pub type Audit { pub readonly tree: Tree, dialogs: Dialogs, captions: Captions, memory: Memory }
+pub type Audit {
+  pub readonly tree: Tree,
+  dialogs: Dialogs,
+  captions: Captions,
+  shown: ShownChildren,
+  memory: Memory,
+}
   claim identical(@dialogs.scene, @tree.scene) and identical(@captions.scene, @tree.scene)
-  claim @memory.is_current(@tree.scene)
+  claim identical(@shown.scene, @tree.scene) and @memory.is_current(@tree.scene)
   // After any run of batches, it knows of every fault in the tree, and of nothing else.
   claim every fault: Fault { @memory.has(fault) == has_fault(@tree.scene, fault) }
   claim every id: Id { @memory.open.has(id) == is_open_dialog(@tree.scene, id) }
@@ -57,11 +64,11 @@ pub fn Audit.new(take tree: Tree) -> Audit {
   claim never panics
   claim terminates
 
-  var memory = Memory {}, dialogs = Dialogs(tree)
+  var memory = Memory {}, dialogs = Dialogs(tree), shown = ShownChildren(tree)
   captions = Captions(tree)
-  _ = memory.review(tree, captions, edit dialogs, Set.of(tree.nodes.keys()))
+  _ = memory.review(tree, captions, edit dialogs, edit shown, Set.of(tree.nodes.keys()))
   proof memory.knows_the_faults(tree.scene)
-  Audit { tree, dialogs, captions, memory }
+  Audit { tree, dialogs, captions, shown, memory }
 }
 
 pub fn Audit.apply(edit self, batch: [Change]) -> Findings fails Rejection {
@@ -105,7 +112,8 @@ pub fn Audit.apply(edit self, batch: [Change]) -> Findings fails Rejection {
     @memory.holds_elsewhere(before, @tree.scene, touched)
   }
 
-  findings = @memory.review(@tree, @captions, edit @dialogs, touched)
+  @shown.follow(@tree, touched)
+  findings = @memory.review(@tree, @captions, edit @dialogs, edit @shown, touched)
   proof @memory.knows_the_faults(@tree.scene)
   prove if findings.began.first() is some(fault) {
     findings.began.has(fault) and has_fault(@tree.scene, fault)
@@ -249,12 +257,13 @@ fn Memory.review(
   tree: Tree,
   captions: Captions,
   edit dialogs: Dialogs,
+  edit shown: ShownChildren,
   touched: Set<Id>,
 ) -> Findings {
   proved require @is_current_except(tree.scene, touched), identical(dialogs.scene, tree.scene)
-  proved require identical(captions.scene, tree.scene)
+  proved require identical(captions.scene, tree.scene), identical(shown.scene, tree.scene)
   claim @is_current(tree.scene) and result.tell(old self, self)
-  claim identical(dialogs.scene, tree.scene)
+  claim identical(dialogs.scene, tree.scene) and identical(shown.scene, tree.scene)
   claim terminates
 
   var suspects = copy touched
@@ -264,11 +273,12 @@ fn Memory.review(
   for done, id in order {
     invariant identical(self, Memory { ..start, hidden: @hidden })
       and @trusts_others(tree.scene, suspects)
+    invariant identical(shown.scene, tree.scene)
     invariant every other: Id {
       hidden_fits(@hidden, tree.scene, other) or is_due(order, done, touched, other)
     }
 
-    if touched.has(id) { @spread_hidden(tree, id, edit suspects) }
+    if touched.has(id) { @spread_hidden(tree, edit shown, id, edit suspects) }
   }
 
   @gather_text(tree, captions, order, touched, edit suspects)
@@ -337,8 +347,16 @@ fn note_labels(edit label_users: Map<Id, Set<Id>>, node: Node) {
 }
 
 // Updates `hidden` from `top` downward, as far as it changes.
-fn Memory.spread_hidden(edit self, tree: Tree, top: Id, edit suspects: Set<Id>) {
+fn Memory.spread_hidden(
+  edit self,
+  tree: Tree,
+  edit shown: ShownChildren,
+  top: Id,
+  edit suspects: Set<Id>,
+) {
   proved require tree.nodes.has(top), @trusts_others(tree.scene, suspects)
+  proved require identical(shown.scene, tree.scene)
+  claim identical(shown.scene, tree.scene)
   claim identical(self, Memory { ..old self, hidden: @hidden })
     and @trusts_others(tree.scene, suspects)
   claim every id: Id {
@@ -353,6 +371,7 @@ fn Memory.spread_hidden(edit self, tree: Tree, top: Id, edit suspects: Set<Id>) 
   while pending.pop() is some(id) {
     invariant identical(self, Memory { ..old self, hidden: @hidden })
       and @trusts_others(tree.scene, suspects)
+    invariant identical(shown.scene, tree.scene)
     invariant every other in pending { tree.nodes.has(other) }
     invariant every other: Id {
       if hidden_fits(old @hidden, tree.scene, other) or other == top {
@@ -368,11 +387,16 @@ fn Memory.spread_hidden(edit self, tree: Tree, top: Id, edit suspects: Set<Id>) 
       prove tree.scene.lists(id, child) == node.children.has(child)
     }
 
-    proof subtree_adds_up(tree.scene, id, node)
     is_inherited = tree.parents.get(id) is some(parent) and @hidden.has(parent)
     if set_member(edit @hidden, id, is_inherited or node.state.is_hidden) {
       suspects.add(id)
-      pending.extend(node.children)
+      children = shown.of(tree, node)
+      proof {
+        subtree_adds_up(tree.scene, id, node)
+        some_weigh_no_more(tree.scene, children, node.children)
+      }
+
+      pending.extend(children)
     }
   }
 }

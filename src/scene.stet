@@ -179,3 +179,12 @@ pub spec fn Scene.has_shape_of(self, other: Scene) -> Bool {
     }
   }
 }
+
+// Each node that wasn't touched is as it was before, and wasn't given another parent.
+pub spec fn Scene.keeps_others(self, before: Scene, touched: Set<Id>) -> Bool {
+  every id: Id {
+    touched.has(id)
+      or (@nodes.get(id) == before.nodes.get(id)
+        and (@parent(id) is none or @parent(id) == before.parent(id)))
+  }
+}

@@ -174,16 +174,22 @@ proof fn subtree_adds_up(scene: Scene, id: Id, node: Node) {
   }
 }
 
+proof fn some_weigh_no_more(scene: Scene, part: [Id], whole: [Id]) {
+  require part.all_distinct(id => id), every id in part { whole.has(id) }
+  decreases part.size
+  claim part.sum(id => subtree_size(scene, id)) <= whole.sum(id => subtree_size(scene, id))
+
+  if part.last() is some(last) and whole.find(last) is some(at) {
+    some_weigh_no_more(scene, part[..part.size - 1], whole.without(at))
+    sum_without(whole, at, id => subtree_size(scene, id))
+  }
+}
+
 // ## A batch only unsettles what's beside it
 
 proof fn Memory.holds_elsewhere(self, before: Scene, after: Scene, touched: Set<Id>) {
   require before.is_tree(), after.is_tree(), before.root == after.root, @is_current(before)
-  require every id: Id {
-    touched.has(id)
-      or (after.nodes.get(id) == before.nodes.get(id)
-        and (after.parent(id) is none or after.parent(id) == before.parent(id)))
-  }
-
+  require after.keeps_others(before, touched)
   claim @is_current_except(after, touched)
 
   prove every id: Id { touched.has(id) or after.parent(id) == before.parent(id) } by {
