@@ -205,8 +205,8 @@ its length, and not for the number of nodes that it's drawn from.
 
 A batch does take time for the depth of the nodes that it changes, for their links, and for the texts
 that it sets. Other texts cost nothing, however long they are, unless `focus` prints them. In `check`,
-`focus` and `save`, it also takes time for each node that it hides or shows, or whose label it
-empties or fills. Hiding all of those 300,000 nodes takes about 65 ms each time. A batch that changes
+`focus` and `save`, it also takes time for each node that it hides or shows, and for each
+visible control or open dialog whose label it empties or fills. Nodes that stay hidden cost nothing. Hiding all of those 300,000 nodes takes about 65 ms each time. A batch that changes
 the active dialog, or moves what's around the focus, can take time for the depth of the focused node,
 and one that closes a dialog for the depth of its opener.
 

@@ -49,7 +49,7 @@ type Memory {
   hidden: Set<Id> = Set(),                // hidden themselves, or inside a node that is
   with_text: Set<Id> = Set(),             // the nodes whose inner text has words, or is withheld
   lenders: Lenders = Lenders(),           // those of them that aren't hidden from their parents
-  label_users: Map<Id, Set<Id>> = Map(),  // the nodes that link to each label, and some that did
+  label_users: Map<Id, Set<Id>> = Map(),  // the nodes to judge again if each label changes
   open: Set<Id> = Set(),                  // the open dialogs
   unnamed: Map<Id, Fault> = Map(),
   focus_fault: Fault? = none,
@@ -135,8 +135,15 @@ pub fn Audit.faults(self) -> List<Fault> {
   claim never panics
   claim terminates
 
-  var faults = @memory.unnamed.keys().sorted().map(id => @memory.unnamed[id])
-  if @memory.focus_fault is some(fault) { faults.push(fault) }
+  @memory.faults()
+}
+
+fn Memory.faults(self) -> List<Fault> {
+  proved require @is_well_filed()
+  claim every fault: Fault { result.has(fault) == @has(fault) }
+
+  var faults = @unnamed.keys().sorted().map(id => @unnamed[id])
+  if @focus_fault is some(fault) { faults.push(fault) }
   faults
 }
 
@@ -209,24 +216,23 @@ fn Memory.naming_fault(self, tree: Tree, captions: Captions, id: Id) -> Fault? {
   claim terminates
 
   node = try tree.nodes.get(id)
-  needs_name = node.role.is_control() or node.is_modal_dialog()
-  if needs_name and not @hidden.has(id) and not @has_name(captions, node) {
-    :unnamed(id, node.role)
-  } else {
-    none
-  }
+  if @needs_name(node) and not @has_name(captions, node) { :unnamed(id, node.role) } else { none }
+}
+
+fn Memory.needs_name(self, node: Node) -> Bool {
+  (node.role.is_control() or node.is_modal_dialog()) and not @hidden.has(node.id)
 }
 
 fn Memory.has_name(self, captions: Captions, node: Node) -> Bool {
   proved require captions.scene.nodes.get(node.id) == node
 
-  names_itself = if node.role.kind == :container {
-    captions.has(node)
-  } else {
-    @with_text.has(node.id)
-  }
+  @names_itself(captions, node) or node.labels.any(label => @with_text.has(label))
+}
 
-  names_itself or node.labels.any(label => @with_text.has(label))
+fn Memory.names_itself(self, captions: Captions, node: Node) -> Bool {
+  proved require captions.scene.nodes.get(node.id) == node
+
+  if node.role.kind == :container { captions.has(node) } else { @with_text.has(node.id) }
 }
 
 fn Memory.find_focus_fault(self, tree: Tree, edit dialogs: Dialogs) -> Fault? {
@@ -285,11 +291,11 @@ fn Memory.review(
   @judge(tree, captions, edit dialogs, suspects)
 }
 
-// Notes the touched nodes' label links and what they lend, and forgets the nodes that are gone.
+// Notes what the touched nodes lend, and forgets the nodes that are gone.
 fn Memory.take_stock(edit self, tree: Tree, touched: Set<Id>, edit suspects: Set<Id>) {
   proved require @is_current_except(tree.scene, touched), identical(suspects, touched)
   claim @has_same_faults(old self) and @trusts_others(tree.scene, suspects)
-  claim @knows_links(tree.scene)
+  claim @knows_lenders(tree.scene)
   claim every id: Id {
     is_gone = touched.has(id) and not tree.nodes.has(id)
     @hidden.has(id) == ((old @hidden).has(id) and not is_gone)
@@ -300,10 +306,6 @@ fn Memory.take_stock(edit self, tree: Tree, touched: Set<Id>, edit suspects: Set
     invariant @has_same_faults(old self) and @trusts_others(tree.scene, suspects)
     invariant every other in touched { suspects.has(other) }
     invariant every other: Id {
-      _rest.has(other) or labels_are_noted(@label_users, tree.scene, other)
-    }
-
-    invariant every other: Id {
       _rest.has(other) or lender_fits(@lenders, @with_text, tree.scene, other)
     }
 
@@ -313,9 +315,7 @@ fn Memory.take_stock(edit self, tree: Tree, touched: Set<Id>, edit suspects: Set
         and @with_text.has(other) == ((old @with_text).has(other) and not is_gone)
     }
 
-    if tree.nodes.get(id) is some(node) {
-      note_labels(edit @label_users, node)
-    } else {
+    if not tree.nodes.has(id) {
       _ = set_member(edit @hidden, id, false)
       _ = @set_has_text(tree, id, false, edit suspects)
     }
@@ -333,17 +333,6 @@ fn Memory.note_lender(edit self, tree: Tree, id: Id) {
 
   lends = @with_text.has(id) and tree.nodes.get(id) is some(node) and not node.state.is_hidden
   @lenders.set(id, if lends { tree.parents.get(id) } else { none })
-}
-
-fn note_labels(edit label_users: Map<Id, Set<Id>>, node: Node) {
-  claim every label in node.labels { uses_label(label_users, node.id, label) }
-  claim every user: Id {
-    every label: Id {
-      if uses_label(old label_users, user, label) { uses_label(label_users, user, label) }
-    }
-  }
-
-  for label in node.labels { label_users.get_or_insert(label, Set()).add(node.id) }
 }
 
 // Updates `hidden` from `top` downward, as far as it changes.
@@ -415,15 +404,15 @@ fn Memory.gather_text(
     text_fits(@with_text, tree.scene, id) or is_stale(tree.scene, order, touched, touched, id)
   }
 
-  proved require @knows_links(tree.scene), identical(captions.scene, tree.scene)
+  proved require @knows_lenders(tree.scene), identical(captions.scene, tree.scene)
   claim identical(@hidden, old @hidden) and @has_same_faults(old self)
-  claim @trusts_others(tree.scene, suspects) and @knows_links(tree.scene)
+  claim @trusts_others(tree.scene, suspects) and @knows_lenders(tree.scene)
   claim every id: Id { text_fits(@with_text, tree.scene, id) }
 
   var stale = copy touched
   for left, id in reverse order {
     invariant identical(@hidden, old @hidden) and @has_same_faults(old self)
-    invariant @trusts_others(tree.scene, suspects) and @knows_links(tree.scene)
+    invariant @trusts_others(tree.scene, suspects) and @knows_lenders(tree.scene)
     invariant every other in touched { stale.has(other) }
     invariant every other: Id {
       text_fits(@with_text, tree.scene, other)
@@ -457,14 +446,14 @@ fn Memory.gather_text(
 
 fn Memory.has_inner_text(self, tree: Tree, captions: Captions, node: Node) -> Bool {
   proved require identical(captions.scene, tree.scene)
-  proved require tree.nodes.get(node.id) == node, @knows_links(tree.scene)
+  proved require tree.nodes.get(node.id) == node, @knows_lenders(tree.scene)
   claim result == text_verdict(@with_text, tree.scene, node.id)
 
   if node.role.kind == :field { return false }
   @lenders.has_any_for(node.id) or captions.has(node)
 }
 
-// Returns true if that's a change, in which case the node and those that it labels become suspects.
+// Returns true if that's a change, in which case the node and its users become suspects.
 fn Memory.set_has_text(
   edit self,
   tree: Tree,
@@ -475,12 +464,6 @@ fn Memory.set_has_text(
   proved require @trusts_others(tree.scene, suspects)
   claim identical(self, Memory { ..old self, with_text: @with_text, label_users: @label_users })
     and @trusts_others(tree.scene, suspects)
-  claim every other: Id {
-    if labels_are_noted(old @label_users, tree.scene, other) {
-      labels_are_noted(@label_users, tree.scene, other)
-    }
-  }
-
   claim result == ((old @with_text).has(id) != has_text)
   claim every other: Id {
     @with_text.has(other) == if other == id { has_text } else { (old @with_text).has(other) }
@@ -490,21 +473,8 @@ fn Memory.set_has_text(
 
   if not set_member(edit @with_text, id, has_text) { return false }
   suspects.add(id)
-  drop_past_users(edit @label_users, tree, id)
-  if @label_users.get(id) is some(users) { suspects.add_all(users) }
+  if @label_users.swap_remove(id) is some(users) { suspects.add_all(users) }
   true
-}
-
-// Forgets the nodes that no longer link to the label, so that each of them is only met once.
-fn drop_past_users(edit label_users: Map<Id, Set<Id>>, tree: Tree, label: Id) {
-  claim every id: Id {
-    if labels_are_noted(old label_users, tree.scene, id) {
-      labels_are_noted(label_users, tree.scene, id)
-    }
-  }
-
-  edit users = label_users.get(label) else return
-  users.retain(user => tree.nodes.get(user) is some(node) and node.labels.has(label))
 }
 
 // Returns true if the set changed.
@@ -529,19 +499,29 @@ fn Memory.judge(
   claim identical(dialogs.scene, tree.scene)
   claim identical(self, Memory {
     ..old self,
+    label_users: @label_users,
     open: @open,
     unnamed: @unnamed,
     focus_fault: @focus_fault,
   })
 
-  claim every id: Id { @naming_fits(tree.scene, id) }
+  claim every id: Id {
+    @naming_fits(tree.scene, id) and @watches_labels(tree.scene, id)
+  }
+
   claim @focus_fault == focus_verdict(@hidden, tree.scene)
   claim result.tell(old self, self)
 
   var findings = Findings {}
   ids = suspects.keys().sorted()
   for done, id in ids {
-    invariant identical(self, Memory { ..old self, open: @open, unnamed: @unnamed })
+    invariant identical(self, Memory {
+      ..old self,
+      label_users: @label_users,
+      open: @open,
+      unnamed: @unnamed,
+    })
+
     invariant every other: Id {
       @unnamed.get(other)
         == if ids[..done].has(other) {
@@ -560,8 +540,13 @@ fn Memory.judge(
         }
     }
 
+    invariant every other: Id {
+      @watches_labels(tree.scene, other) or (suspects.has(other) and not ids[..done].has(other))
+    }
+
     invariant findings.tell(old self, self)
 
+    @watch_labels(tree, captions, id)
     fault = @naming_fault(tree, captions, id)
     before = if fault is some(found) { @unnamed.put(id, found) } else { @unnamed.swap_remove(id) }
     findings.compare(before, fault)
@@ -575,6 +560,36 @@ fn Memory.judge(
   fault = @find_focus_fault(tree, edit dialogs)
   findings.compare(replace(edit @focus_fault, fault), fault)
   findings
+}
+
+// Makes the node a user of just the labels that could change the verdict on its name.
+fn Memory.watch_labels(edit self, tree: Tree, captions: Captions, id: Id) {
+  proved require identical(captions.scene, tree.scene)
+  claim identical(self, Memory { ..old self, label_users: @label_users })
+  claim every other: Id {
+    if other == id or (old self).watches_labels(tree.scene, other) {
+      @watches_labels(tree.scene, other)
+    }
+  }
+
+  node = tree.nodes.get(id) else return
+  if not @needs_name(node) or @names_itself(captions, node) { return }
+  if node.labels.first_where(label => @with_text.has(label)) is some(source) {
+    add_user(edit @label_users, id, [source])
+  } else {
+    add_user(edit @label_users, id, node.labels)
+  }
+}
+
+fn add_user(edit label_users: Map<Id, Set<Id>>, user: Id, labels: [Id]) {
+  claim every label in labels { uses_label(label_users, user, label) }
+  claim every other: Id {
+    every label: Id {
+      if uses_label(old label_users, other, label) { uses_label(label_users, other, label) }
+    }
+  }
+
+  for label in labels { label_users.get_or_insert(label, Set()).add(user) }
 }
 
 fn Findings.compare(edit self, before: Fault?, after: Fault?) {

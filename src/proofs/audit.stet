@@ -26,12 +26,18 @@ spec fn lender_fits(lenders: Lenders, with_text: Set<Id>, scene: Scene, id: Id) 
     == if with_text.has(id) and not is_marked_hidden(scene, id) { scene.parent(id) } else { none }
 }
 
+spec fn needs_name(hidden: Set<Id>, node: Node) -> Bool {
+  (rules.is_control(node.role) or node.is_modal_dialog()) and not hidden.has(node.id)
+}
+
+spec fn names_itself(with_text: Set<Id>, node: Node) -> Bool {
+  if node.role == :dialog { has_own_text(node) } else { with_text.has(node.id) }
+}
+
 spec fn naming_verdict(hidden: Set<Id>, with_text: Set<Id>, scene: Scene, id: Id) -> Fault? {
   node = try scene.nodes.get(id)
-  needs_name = rules.is_control(node.role) or node.is_modal_dialog()
-  names_itself = if node.role == :dialog { has_own_text(node) } else { with_text.has(id) }
-  is_named = names_itself or any label in node.labels { with_text.has(label) }
-  if needs_name and not hidden.has(id) and not is_named { :unnamed(id, node.role) } else { none }
+  is_named = names_itself(with_text, node) or any label in node.labels { with_text.has(label) }
+  if needs_name(hidden, node) and not is_named { :unnamed(id, node.role) } else { none }
 }
 
 spec fn open_verdict(hidden: Set<Id>, scene: Scene, id: Id) -> Bool {
@@ -60,25 +66,27 @@ spec fn uses_label(label_users: Map<Id, Set<Id>>, user: Id, label: Id) -> Bool {
   label_users.get(label) is some(users) and users.has(user)
 }
 
-spec fn labels_are_noted(label_users: Map<Id, Set<Id>>, scene: Scene, id: Id) -> Bool {
-  if scene.nodes.get(id) is some(node) {
-    every label in node.labels { uses_label(label_users, id, label) }
-  } else {
-    true
-  }
+// No label can change the verdict on this node's name without making it a suspect.
+spec fn Memory.watches_labels(self, scene: Scene, id: Id) -> Bool {
+  node = scene.nodes.get(id) else return true
+  not needs_name(@hidden, node)
+    or names_itself(@with_text, node)
+    or (any label in node.labels {
+      @with_text.has(label) and uses_label(@label_users, id, label)
+    })
+    or every label in node.labels { uses_label(@label_users, id, label) }
 }
 
-// It knows of each label link, and of each child that lends its text.
-spec fn Memory.knows_links(self, scene: Scene) -> Bool {
-  (every id: Id { labels_are_noted(@label_users, scene, id) })
-    and every id: Id { lender_fits(@lenders, @with_text, scene, id) }
+// It knows of each child that lends its text.
+spec fn Memory.knows_lenders(self, scene: Scene) -> Bool {
+  every id: Id { lender_fits(@lenders, @with_text, scene, id) }
 }
 
 spec fn Memory.is_current(self, scene: Scene) -> Bool {
   (every id: Id { hidden_fits(@hidden, scene, id) })
     and (every id: Id { text_fits(@with_text, scene, id) })
-    and (every id: Id { @naming_fits(scene, id) })
-    and @knows_links(scene)
+    and (every id: Id { @naming_fits(scene, id) and @watches_labels(scene, id) })
+    and @knows_lenders(scene)
     and @focus_fault == focus_verdict(@hidden, scene)
 }
 
@@ -108,7 +116,7 @@ spec fn Memory.is_well_filed(self) -> Bool {
 // Only the suspects need to be judged again.
 spec fn Memory.trusts_others(self, scene: Scene, suspects: Set<Id>) -> Bool {
   every id: Id {
-    suspects.has(id) or (@naming_fits(scene, id) and labels_are_noted(@label_users, scene, id))
+    suspects.has(id) or (@naming_fits(scene, id) and @watches_labels(scene, id))
   }
 }
 
@@ -201,8 +209,8 @@ proof fn Memory.holds_elsewhere(self, before: Scene, after: Scene, touched: Set<
       prove @naming_fits(before, id)
     }
 
-    prove every id: Id { touched.has(id) or labels_are_noted(@label_users, after, id) } by {
-      prove labels_are_noted(@label_users, before, id)
+    prove every id: Id { touched.has(id) or @watches_labels(after, id) } by {
+      prove @watches_labels(before, id)
     }
   }
 
