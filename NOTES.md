@@ -1,15 +1,15 @@
 # Notes
 
 ## Open questions about the spec
-- With `--partial`, a role or a child's id that was cut off can't count in what's withheld. So if
-  nothing else in the file makes a node a password field, or puts it in one, its text is shown, just as
-  when a file is cut between two batches. Is that enough for rule 1? The only sure way is to withhold
-  every text of such a file, which would leave little to look at, so I haven't.
+None.
 
 ## Rules that must always hold
 1. What I typed in a password field never shows up in a report, a trace of focus or a saved
-   snapshot, whichever batches were rejected or left out. Nor do they say whether a password field, or
-   a text node inside it, is empty.
+   snapshot, whichever batches were rejected or left out. Nor do they say whether the text of a password
+   field, or of a text node inside it, is empty. This has two limits. Only texts are withheld, so the
+   tree's shape can give away a password's length, or that it's empty, as when the application adds a
+   node for each character. And a password field that only lost bytes would have marked isn't
+   recognized, so its text is shown.
 2. A batch counts whole or not at all. It's judged by the tree that it ends with, and a bad one
    leaves the tree's shape, states and focus untouched. The roles and the lists of children that it
    gives still count in deciding what's withheld, and in nothing else.

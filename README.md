@@ -98,6 +98,10 @@ and [examples/sign_in.py](examples/sign_in.py) made the example.
   hide some of its unnamed controls, though `check` reports that batch. A list that a valid batch
   gives and then replaces can do the same, with no report. A copy that the application put somewhere
   else isn't recognized. The capture itself still has the text.
+- **The shape of a password field.** Only texts are withheld. Reports and saved snapshots keep every
+  node, so the tree's shape can give away a password's length, or that it's empty. If an application
+  adds a node to the field for each character, `tree` prints three lines of `text (withheld)` after you
+  type `abc`, and none before. Look at a snapshot's tree before you pass it on.
 - **Empty text inside a password field.** A capture can't say for sure which nodes echo what's typed.
   So an exactly empty text there stays empty, in reports and saved snapshots, unless any part of the
   capture, even a rejected batch, makes that node a `text` or a field. This has two limits. If a node
@@ -108,9 +112,10 @@ and [examples/sign_in.py](examples/sign_in.py) made the example.
   care in passing that message on, since the offset can give away a password's length.
 - **Unfinished batches.** With `--partial`, a file that ends partway through a batch is read up to its
   last whole batch, or as just its snapshot. The unfinished one is never applied, even if only its
-  checksum is missing. It isn't a moment, isn't rejected and doesn't change the exit code, and `save`
-  writes an ordinary snapshot. The roles and children that it got as far as giving still count in what's
-  withheld, but a password field that only the lost bytes would have marked can't be recognized. A file
+  checksum is missing. It isn't a moment, and isn't rejected, and `save` writes an ordinary
+  snapshot. The roles and children that it got as far as giving still count in what's withheld, even if
+  that hides a fault and so changes the exit code. But a password field that only the lost bytes would
+  have marked can't be recognized. A file
   that ends in its header or its snapshot is refused just as it is without the option. So is one with
   any other damage that shows, and one where a whole batch (a count, a body that decodes and the right
   checksum) begins anywhere in what would be left out, even inside a text. So if `--partial` still
@@ -135,9 +140,10 @@ Claims are stated in terms that never run: [scene.stet](src/scene.stet) says wha
   neither the tree nor its faults, though its roles and children count in what's withheld.
 - **Passwords.** Exactly the texts that the rules above call secret are withheld, and nothing else in
   the capture changes. That covers a node that's inside a password field at any moment, or would be if
-  other batches were accepted. Had other passwords been typed, the commands would get the very same
-  capture, within the limits on empty text that are given above. Withholding never changes whether a
-  batch is rejected, and never adds a fault. It can hide one, since withheld text counts as a name.
+  other batches were accepted. Had the same nodes held other passwords, the commands would get the
+  very same capture, within the limits on empty text that are given above. That says nothing of nodes
+  that come and go as you type. Withholding never changes whether a batch is rejected, and never adds a
+  fault. It can hide one, since withheld text counts as a name.
 - **Unfinished batches.** When `--partial` reads a file that was cut from a valid one, it keeps every
   whole batch, and never applies the unfinished one. Each moment has the nodes, states and focus that
   it has in the finished file. That doesn't go for texts: the cut file can show a password that only

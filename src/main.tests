@@ -571,6 +571,25 @@ test "a caption that's emptied inside a password field is found, and saved" with
   })
 }
 
+test "only texts are withheld, so a node for each character shows in the tree" with scenarios {
+  typed: List<Change> = [
+    :put(Node { id: 4, role: :text, content: :shown("a") }),
+    :put(Node { id: 5, role: :text, content: :shown("b") }),
+    :put(Node { id: 6, role: :text, content: :shown("c") }),
+    :set(3, :children([4, 5, 6])),
+  ]
+  snapshot = password_form([Node { id: 3, role: :password_field }])
+  before = "#1 window \"Sign in\"\n  #3 password_field (withheld), focused\n"
+  after = before + "    #4 text (withheld)\n    #5 text (withheld)\n    #6 text (withheld)\n"
+  with_tool(() => {
+    write_file("x", file_of(Capture { snapshot, batches: [typed] }))
+    expect run_command("tree x --at 0") == CommandResult { stdout: before }
+    expect run_command("tree x") == CommandResult { stdout: after }
+    expect run_command("save x --out out --at 1").exit_code == 0
+    expect run_command("tree out") == CommandResult { stdout: after }
+  })
+}
+
 test "a password isn't read out if the batch that put it in its field was rejected" with scenarios {
   nodes: List<Node> = [
     Node { id: 1, role: :window, content: :shown("Sign in"), children: [2, 3, 4] },
