@@ -5,7 +5,7 @@ import server/scenarios {
   CommandResult, check_all_or_nothing, check_concurrent, read_file, read_file_bytes, run_command,
   start_command, write_file,
 }
-import ./capture { Change, Node, Snapshot, State }
+import ./capture { Change, Id, Node, Snapshot, State }
 import ./model
 import ./recorder { file_of }
 import ./stories
@@ -433,6 +433,34 @@ test "an icon stays in the tree, in a field's value and in a saved snapshot" wit
     expect run_command("read x").stdout
       == "#1 button (unnamed)\n#2 text_field (unnamed), value \"\u{fffc} \u{2800}\"\n"
     expect run_command("save x --out out").exit_code == 0 and read_file_bytes("out") == file
+  })
+}
+
+test "a control that's shown while its list is hidden is checked once the list is shown"
+    with scenarios {
+  hidden = State { is_hidden: true }
+  nodes: List<Node> = [
+    Node { id: 1, role: :window, content: :shown("Sign in"), children: [2] },
+    Node { id: 2, role: :list, children: [3, 4, 5] },
+    Node { id: 3, role: :button, state: hidden },
+    Node { id: 4, role: :button, state: hidden },
+    Node { id: 5, role: :button },
+  ]
+  batches: List<List<Change>> = [
+    [:set(2, :state(hidden))],
+    [:set(4, :state(State {})), :set(5, :state(hidden))],
+    [:set(2, :state(State {}))],
+  ]
+  history = """
+    moment 0: fault: #5 button has no name
+    moment 1: ended: #5 button has no name
+    moment 3: fault: #4 button has no name
+    2 faults and 0 rejected batches in 4 moments
+
+    """
+  with_tool(() => {
+    write_file("x", file_of(Capture { snapshot: Snapshot { root: 1, nodes }, batches }))
+    expect run_command("check x") == CommandResult { exit_code: 1, stdout: history }
   })
 }
 
@@ -870,6 +898,94 @@ test "a damaged file prints no report, and its refusal has no password" with sce
       expect read_file_bytes("out") is none
     }
   )
+}
+
+// ## Withheld names
+
+fn unchecked(ids: Str) -> Text { "axsnap: withheld names weren't checked: {ids}\n" }
+
+const nothing_saved = "axsnap: no moment has a fault, so nothing was saved\n"
+const labeled_password = Node { ..password, content: :shown("hunter2"), children: [], labels: [2] }
+
+// A sign-in window that holds the label #2, the focused field #3, and then `beside`.
+fn labeled_form(beside: List<Id>, nodes: List<Node>) -> Snapshot {
+  window = Node { id: 1, role: :window, content: :shown("Sign in"), children: [2, 3] + beside }
+  Snapshot { root: 1, focus: 3, nodes: [window, Node { ..inner_label, id: 2 }] + nodes }
+}
+
+test "check says that it couldn't check an icon inside a password field" with scenarios {
+  icon = Node { id: 4, role: :button, content: :shown("\u{e001}") }
+  snapshot = labeled_form([], [Node { ..labeled_password, children: [4] }, icon])
+  with_tool(() => {
+    write_file("x", file_of(Capture { snapshot }))
+    expect run_command("check x") == CommandResult {
+      stdout: "0 faults and 0 rejected batches in 1 moment\n",
+      stderr: unchecked("#4"),
+    }
+
+    for command in ["tree x", "read x", "focus x"] { expect run_command(command).stderr == "" }
+  })
+}
+
+test "check and save say so if a rejected or unfinished batch hides an unnamed button"
+    with scenarios {
+  button: List<Node> = [Node { id: 4, role: :button, children: [5] }, Node { id: 5, role: :text }]
+  snapshot = labeled_form([4], [labeled_password] + button)
+  listing: List<Change> = [:set(3, :children([4]))]
+  twice = file_of(Capture { snapshot, batches: [listing, listing] })
+  with_tool(() => {
+    write_file("x", file_of(Capture { snapshot, batches: [listing] }))
+    expect run_command("check x --at 0")
+      == CommandResult { stdout: "0 faults\n", stderr: unchecked("#4") }
+    expect run_command("save x --out out")
+      == CommandResult { exit_code: 1, stderr: unchecked("#4") + nothing_saved }
+    expect run_command("save x --out out --at 0")
+      == CommandResult { stderr: "axsnap: saved moment 0\n" }
+
+    write_file("x", twice[..twice.size - 1])
+    expect run_command("check x --partial --at 1")
+      == CommandResult { stdout: "0 faults\n", stderr: left_out(2) + skipped + unchecked("#4") }
+    expect run_command("save x --partial --out out")
+      == CommandResult { exit_code: 1, stderr: left_out(2) + unchecked("#4") + nothing_saved }
+  })
+}
+
+test "check lists each withheld name once, whoever withheld it and whichever dialog is active"
+    with scenarios {
+  nodes: List<Node> = [
+    Node { id: 1, role: :window, content: :shown("Sign in"), children: [9, 3] },
+    Node { id: 9, role: :button, content: :withheld },
+    Node { ..password, labels: [4] },
+    inner_label,
+  ]
+  batches: List<List<Change>> = [
+    [
+      :put(Node { id: 5, role: :button, content: :shown("Show"), labels: [9] }),
+      :put(Node {
+        id: 6,
+        role: :button,
+        state: State { is_hidden: true },
+        content: :shown("Clear"),
+      }),
+      :set(3, :children([4, 5, 6])),
+      :set(9, :content(:shown("Go"))),
+    ],
+    [
+      :put(Node { id: 7, role: :dialog, state: modal, content: :withheld, children: [8, 10] }),
+      :put(Node { id: 8, role: :image, content: :withheld }),
+      :put(Node { id: 10, role: :button }),
+      :set(1, :children([9, 3, 7])),
+      :focus(10),
+    ],
+  ]
+  history = "moment 2: fault: #10 button has no name\n1 fault and 0 rejected batches in 3 moments\n"
+  with_tool(() => {
+    write_file("x", file_of(Capture { snapshot: Snapshot { root: 1, focus: 9, nodes }, batches }))
+    expect run_command("check x")
+      == CommandResult { exit_code: 1, stdout: history, stderr: unchecked("#3 #7 #9") }
+    expect run_command("check x --at 2").stderr == unchecked("#3 #7")
+    expect run_command("save x --out out") == CommandResult { stderr: "axsnap: saved moment 2\n" }
+  })
 }
 
 // ## Captures that were cut off
