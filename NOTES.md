@@ -31,6 +31,8 @@ None.
 11. With `--partial`, each moment has the same nodes, states and focus as it would have had if the
     recorder had finished. The unfinished batch is never applied.
 12. `--partial` changes no answer for a whole file, and without it an unfinished one is refused.
+13. `check` never passes a withheld name in silence, and nor does a `save` that finds no fault. The
+    line that lists them tells no more about my password than `read` does.
 
 ## Other rules
 - A password stays secret while "show password" makes its field a plain one, and even if the only

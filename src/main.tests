@@ -988,6 +988,52 @@ test "check lists each withheld name once, whoever withheld it and whichever dia
   })
 }
 
+fn unchecked_at(moments: [Snapshot]) -> Text {
+  ids = model.withheld_names(moments)
+  if ids.is_empty() { "" } else { unchecked(ids.map(id => "#{id}").join(" ")) }
+}
+
+test "check and save list the model's withheld names, and no other command does" (seed: u64)
+    with scenarios {
+  with_tool(
+    () => for capture in stories.secretive_captures(seed, 2) {
+      write_file("x", file_of(capture))
+      moments = model.moments(model.without_passwords(capture))
+      expect run_command("check x").stderr == unchecked_at(moments)
+
+      at = Int(seed % u64(moments.size))
+      expect run_command("check x --at {at}").stderr
+        == run_command("read x --at {at}").stderr + unchecked_at(moments[at..=at])
+
+      saving = run_command("save x --out out").stderr
+      if first_faulty(capture) is none {
+        expect saving == unchecked_at(moments) + nothing_saved
+      } else {
+        expect not saving.contains("withheld")
+      }
+
+      for command in ["tree x", "read x", "focus x", "save x --out out --at {at}"] {
+        expect not run_command(command).stderr.contains("withheld")
+      }
+    }
+  )
+}
+
+test "what check says doesn't depend on the passwords, or on whether they're empty" (seed: u64)
+    with scenarios {
+  story = stories.captures(seed, 1)[0]
+  holders = model.password_holders(story)
+  echoes = model.texts_and_fields(story).filter(id => holders.has(id))
+  with_tool(() => {
+    write_file("x", file_of(story))
+    expected = run_command("check x")
+    for typed in ["", " ", "hunter2"] {
+      write_file("x", file_of(model.retyped(story, echoes, :shown(typed))))
+      expect run_command("check x") == expected
+    }
+  })
+}
+
 // ## Captures that were cut off
 
 const mail = Capture {

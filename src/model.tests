@@ -277,11 +277,24 @@ pub fn reading_order(now: Snapshot) -> List<Id> {
   })
 }
 
+fn needs_name(now: Snapshot, node: Node) -> Bool {
+  is_open_dialog(now, node) or (is_control(node) and not is_hidden(now, node))
+}
+
+// Lists by id the visible controls and open dialogs whose name is withheld at any of these moments.
+pub fn withheld_names(moments: [Snapshot]) -> List<Id> {
+  ids = moments.flat_map(now => {
+    now.nodes.filter(node => needs_name(now, node) and name(now, node) == "?").map(node => node.id)
+  })
+
+  Set.of(ids).keys().sorted()
+}
+
 // Lists the unnamed controls and dialogs by id, and then any fault of the focus.
 pub fn faults(now: Snapshot) -> List<Fault> {
   var found = now.nodes
     .sorted_by(node => node.id)
-    .filter(node => is_open_dialog(now, node) or (is_control(node) and not is_hidden(now, node)))
+    .filter(node => needs_name(now, node))
     .filter(node => name(now, node) == "")
     .map(node => Fault.unnamed(node.id, node.role))
 

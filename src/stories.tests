@@ -18,6 +18,30 @@ pub fn some_ids(seed: u64) -> List<Id> {
   List.filled_by(id_count, id => Id(id)).filter(_ => rng.below(2) == 0)
 }
 
+// Returns captures whose recorder withheld about a third of the texts, so that the same node may
+// have words at one moment and not at the next.
+pub fn secretive_captures(seed: u64, count: Size) -> List<Capture> {
+  var rng = random.new(~seed), drawn = captures(seed, count)
+  for edit capture in drawn {
+    for edit node in capture.snapshot.nodes { may_withhold(edit rng, edit node.content) }
+    for edit batch in capture.batches {
+      for edit change in batch {
+        match edit change {
+          :put(node) => may_withhold(edit rng, edit node.content)
+          :set(_, :content(content)) => may_withhold(edit rng, edit content)
+          else => {}
+        }
+      }
+    }
+  }
+
+  drawn
+}
+
+fn may_withhold(edit rng: random.Rng, edit content: Content) {
+  if rng.below(3) == 0 { content = :withheld }
+}
+
 fn story(edit rng: random.Rng) -> Capture {
   var now = Snapshot { root: 0, nodes: [Node { id: 0, role: :window }] }
   for _ in 0..rng.below(10) { now = model.after(now, addition(edit rng, now)) else now }
