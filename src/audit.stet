@@ -6,10 +6,10 @@
 part proofs/audit
 
 import ./ancestry { is_top_down, with_ancestors }
-import ./captions { Captions }
+import ./captions { Captions, Wording, is_at_least, own_wording }
 import ./capture { Capture, Change, Id, Node, Role, targets }
 import ./dialogs { Dialogs }
-import ./lenders { Lenders }
+import ./lenders { Lenders, Loan }
 import ./rules {
   has_fault, has_inner_text, has_own_text, is_faulty, is_field, is_hidden, is_marked_hidden,
   is_open_dialog,
@@ -47,7 +47,7 @@ pub type Audit {
 // What's been worked out about the tree.
 type Memory {
   hidden: Set<Id> = Set(),                // hidden themselves, or inside a node that is
-  with_text: Set<Id> = Set(),             // the nodes whose inner text has words, or is withheld
+  with_text: Map<Id, Wording> = Map(),    // the nodes whose inner text has words, or is withheld
   lenders: Lenders = Lenders(),           // those of them that aren't hidden from their parents
   label_users: Map<Id, Set<Id>> = Map(),  // the nodes to judge again if each label changes
   open: Set<Id> = Set(),                  // the open dialogs
@@ -232,7 +232,11 @@ fn Memory.has_name(self, captions: Captions, node: Node) -> Bool {
 fn Memory.names_itself(self, captions: Captions, node: Node) -> Bool {
   proved require captions.scene.nodes.get(node.id) == node
 
-  if node.role.kind == :container { captions.has(node) } else { @with_text.has(node.id) }
+  if node.role.kind == :container {
+    captions.wording(node) is not none
+  } else {
+    @with_text.has(node.id)
+  }
 }
 
 fn Memory.find_focus_fault(self, tree: Tree, edit dialogs: Dialogs) -> Fault? {
@@ -299,7 +303,7 @@ fn Memory.take_stock(edit self, tree: Tree, touched: Set<Id>, edit suspects: Set
   claim every id: Id {
     is_gone = touched.has(id) and not tree.nodes.has(id)
     @hidden.has(id) == ((old @hidden).has(id) and not is_gone)
-      and @with_text.has(id) == ((old @with_text).has(id) and not is_gone)
+      and @with_text.get(id) == if is_gone { none } else { (old @with_text).get(id) }
   }
 
   for id in touched {
@@ -312,12 +316,12 @@ fn Memory.take_stock(edit self, tree: Tree, touched: Set<Id>, edit suspects: Set
     invariant every other: Id {
       is_gone = touched.has(other) and not _rest.has(other) and not tree.nodes.has(other)
       @hidden.has(other) == ((old @hidden).has(other) and not is_gone)
-        and @with_text.has(other) == ((old @with_text).has(other) and not is_gone)
+        and @with_text.get(other) == if is_gone { none } else { (old @with_text).get(other) }
     }
 
     if not tree.nodes.has(id) {
       _ = set_member(edit @hidden, id, false)
-      _ = @set_has_text(tree, id, false, edit suspects)
+      _ = @set_wording(tree, id, none, edit suspects)
     }
 
     @note_lender(tree, id)
@@ -328,11 +332,16 @@ fn Memory.note_lender(edit self, tree: Tree, id: Id) {
   claim identical(self, Memory { ..old self, lenders: @lenders })
   claim lender_fits(@lenders, @with_text, tree.scene, id)
   claim every other: Id {
-    other == id or @lenders.parents.get(other) == (old @lenders).parents.get(other)
+    other == id or @lenders.loans.get(other) == (old @lenders).loans.get(other)
   }
 
-  lends = @with_text.has(id) and tree.nodes.get(id) is some(node) and not node.state.is_hidden
-  @lenders.set(id, if lends { tree.parents.get(id) } else { none })
+  @lenders.set(id, @loan(tree, id))
+}
+
+fn Memory.loan(self, tree: Tree, id: Id) -> Loan? {
+  wording = try @with_text.get(id)
+  if (try tree.nodes.get(id)).state.is_hidden { return none }
+  Loan { parent: try tree.parents.get(id), wording }
 }
 
 // Updates `hidden` from `top` downward, as far as it changes.
@@ -426,8 +435,8 @@ fn Memory.gather_text(
     if not stale.has(id) { continue }
     proof tree.scene.depth_follows_parent(id)
     spec before = @with_text
-    has_text = @has_inner_text(tree, captions, tree.node(id))
-    has_changed = @set_has_text(tree, id, has_text, edit suspects)
+    wording = @inner_wording(tree, captions, tree.node(id))
+    has_changed = @set_wording(tree, id, wording, edit suspects)
     if has_changed { @note_lender(tree, id) }
     prove text_fits(@with_text, tree.scene, id)
     prove every other: Id {
@@ -444,36 +453,42 @@ fn Memory.gather_text(
   }
 }
 
-fn Memory.has_inner_text(self, tree: Tree, captions: Captions, node: Node) -> Bool {
+fn Memory.inner_wording(self, tree: Tree, captions: Captions, node: Node) -> Wording? {
   proved require identical(captions.scene, tree.scene)
   proved require tree.nodes.get(node.id) == node, @knows_lenders(tree.scene)
   claim result == text_verdict(@with_text, tree.scene, node.id)
 
-  if node.role.kind == :field { return false }
-  @lenders.has_any_for(node.id) or captions.has(node)
+  if node.role.kind == :field { return none }
+  own = captions.wording(node)
+  if own == :words or @lenders.has_any_for(node.id, :words) { return :words }
+  if @lenders.has_any_for(node.id, :withheld) { :withheld } else { own }
 }
 
 // Returns true if that's a change, in which case the node and its users become suspects.
-fn Memory.set_has_text(
+fn Memory.set_wording(
   edit self,
   tree: Tree,
   id: Id,
-  has_text: Bool,
+  wording: Wording?,
   edit suspects: Set<Id>,
 ) -> Bool {
   proved require @trusts_others(tree.scene, suspects)
   claim identical(self, Memory { ..old self, with_text: @with_text, label_users: @label_users })
     and @trusts_others(tree.scene, suspects)
-  claim result == ((old @with_text).has(id) != has_text)
+  claim result == ((old @with_text).get(id) != wording)
   claim every other: Id {
-    @with_text.has(other) == if other == id { has_text } else { (old @with_text).has(other) }
+    @with_text.get(other) == if other == id { wording } else { (old @with_text).get(other) }
   }
 
   claim every other in old suspects { suspects.has(other) }
 
-  if not set_member(edit @with_text, id, has_text) { return false }
+  before = if wording is some(now) { @with_text.put(id, now) } else { @with_text.swap_remove(id) }
+  if before == wording { return false }
   suspects.add(id)
-  if @label_users.swap_remove(id) is some(users) { suspects.add_all(users) }
+  if (before is none or wording is none) and @label_users.swap_remove(id) is some(users) {
+    suspects.add_all(users)
+  }
+
   true
 }
 

@@ -1,30 +1,41 @@
-// Follows a tree through its batches, and remembers which nodes have text of their own. A text is
+// Follows a tree through its batches, and remembers what each node's own text gives. A text is
 // gone through once for each time that the capture gives it, or never while it's a field's value.
 import ./capture { Change, Id, Node }
-import ./names { has_caption }
-import ./rules { has_own_text, is_field }
+import ./names { is_caption_withheld, own_words }
+import ./rules { has_own_text, has_own_words, is_field }
 import ./scene { Scene, touches }
 import ./tree { Tree }
 
-pub type Captions { known: Map<Id, Bool>, pub readonly scene: ProofOnly<Scene> }
+// What some text gives to a name. Where there's a choice, words count for more.
+pub type Wording = withheld | words
+
+pub fn is_at_least(wording: Wording?, least: Wording) -> Bool {
+  wording == :words or wording == least
+}
+
+pub spec fn own_wording(node: Node) -> Wording? {
+  if has_own_words(node) { :words } else if has_own_text(node) { :withheld } else { none }
+}
+
+pub type Captions { known: Map<Id, Wording?>, pub readonly scene: ProofOnly<Scene> }
   claim every id: Id {
     is_fresh(@known, @scene, id) and is_known(@known, @scene, id)
   }
 
 // An entry goes by its node's text alone, so it outlasts a change of role.
-spec fn is_fresh(known: Map<Id, Bool>, scene: Scene, id: Id) -> Bool {
+spec fn is_fresh(known: Map<Id, Wording?>, scene: Scene, id: Id) -> Bool {
   entry = known.get(id) else return true
-  scene.nodes.get(id) is some(node) and entry == has_own_text(Node { ..node, role: :text })
+  scene.nodes.get(id) is some(node) and entry == own_wording(Node { ..node, role: :text })
 }
 
-spec fn is_known(known: Map<Id, Bool>, scene: Scene, id: Id) -> Bool {
+spec fn is_known(known: Map<Id, Wording?>, scene: Scene, id: Id) -> Bool {
   if scene.nodes.get(id) is some(node) { known.has(id) or is_field(node.role) } else { true }
 }
 
 pub fn Captions.new(tree: Tree) -> Captions {
   claim identical(result.scene, tree.scene)
 
-  var known = Map<Id, Bool>()
+  var known = Map<Id, Wording?>()
   fill(edit known, tree, tree.nodes.keys())
   Captions { known, scene: tree.scene }
 }
@@ -46,14 +57,14 @@ pub fn Captions.follow(edit self, tree: Tree, batch: [Change]) {
   @scene = tree.scene
 }
 
-pub fn Captions.has(self, node: Node) -> Bool {
+pub fn Captions.wording(self, node: Node) -> Wording? {
   proved require @scene.nodes.get(node.id) == node
-  claim result == has_own_text(node)
+  claim result == own_wording(node)
 
-  node.role.kind != :field and @known.get(node.id) == true
+  if node.role.kind == :field { none } else { try @known.get(node.id) }
 }
 
-fn fill(edit known: Map<Id, Bool>, tree: Tree, ids: [Id]) {
+fn fill(edit known: Map<Id, Wording?>, tree: Tree, ids: [Id]) {
   proved require every id: Id {
     is_fresh(known, tree.scene, id) and (is_known(known, tree.scene, id) or ids.has(id))
   }
@@ -69,6 +80,13 @@ fn fill(edit known: Map<Id, Bool>, tree: Tree, ids: [Id]) {
     }
 
     node = tree.nodes.get(id) else continue
-    if node.role.kind != :field and not known.has(id) { known[id] = has_caption(node) }
+    if node.role.kind != :field and not known.has(id) { known[id] = read_wording(node) }
   }
+}
+
+fn read_wording(node: Node) -> Wording? {
+  claim result == own_wording(node)
+
+  if is_caption_withheld(node) { return :withheld }
+  if own_words(node).is_empty() { none } else { :words }
 }

@@ -143,12 +143,6 @@ fn lends_text(child: Node, parent: Node) -> Bool {
   not child.state.is_hidden and parent.role.kind != :field
 }
 
-pub fn has_caption(node: Node) -> Bool {
-  claim result == has_own_text(node)
-
-  is_caption_withheld(node) or not own_words(node).is_empty()
-}
-
 // Returns the words that a node adds to its own inner text.
 pub fn own_words(node: Node) -> List<Str> {
   if node.role.kind == :field { return [] }

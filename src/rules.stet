@@ -85,6 +85,26 @@ pub spec fn has_name(scene: Scene, node: Node) -> Bool {
     or if is_container(node.role) { has_own_text(node) } else { has_inner_text(scene, node.id) }
 }
 
+// These three are like those above, but text that was withheld doesn't count.
+pub spec fn has_own_words(node: Node) -> Bool { has_own_text(node) and node.content != :withheld }
+
+pub spec fn has_inner_words(scene: Scene, id: Id) -> Bool {
+  decreases scene.nodes.size() - (scene.depth(id) else 0)
+
+  node = scene.nodes.get(id) else return false
+  if is_field(node.role) { return false }
+  has_own_words(node) or any child: Id {
+    scene.step_up(child) == id
+      and not is_marked_hidden(scene, child)
+      and has_inner_words(scene, child)
+  }
+}
+
+pub spec fn has_spoken_name(scene: Scene, node: Node) -> Bool {
+  (any label in node.labels { has_inner_words(scene, label) })
+    or if is_container(node.role) { has_own_words(node) } else { has_inner_words(scene, node.id) }
+}
+
 // ## Faults
 
 pub spec fn is_unnamed(scene: Scene, id: Id) -> Bool {

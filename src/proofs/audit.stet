@@ -10,31 +10,47 @@ spec fn hidden_fits(hidden: Set<Id>, scene: Scene, id: Id) -> Bool {
     == (is_marked_hidden(scene, id) or (scene.parent(id) is some(parent) and hidden.has(parent)))
 }
 
-spec fn text_verdict(with_text: Set<Id>, scene: Scene, id: Id) -> Bool {
+spec fn text_verdict(with_text: Map<Id, Wording>, scene: Scene, id: Id) -> Wording? {
+  if draws_on(with_text, scene, id, :words) { return :words }
+  if draws_on(with_text, scene, id, :withheld) { :withheld } else { none }
+}
+
+spec fn draws_on(with_text: Map<Id, Wording>, scene: Scene, id: Id, wording: Wording) -> Bool {
   scene.nodes.get(id) is some(node)
     and not is_field(node.role)
-    and (has_own_text(node)
-      or any child in node.children { with_text.has(child) and not is_marked_hidden(scene, child) })
+    and (own_wording(node) == wording or any child in node.children {
+      with_text.get(child) == wording and not is_marked_hidden(scene, child)
+    })
 }
 
-spec fn text_fits(with_text: Set<Id>, scene: Scene, id: Id) -> Bool {
-  with_text.has(id) == text_verdict(with_text, scene, id)
+spec fn text_fits(with_text: Map<Id, Wording>, scene: Scene, id: Id) -> Bool {
+  with_text.get(id) == text_verdict(with_text, scene, id)
 }
 
-spec fn lender_fits(lenders: Lenders, with_text: Set<Id>, scene: Scene, id: Id) -> Bool {
-  lenders.parents.get(id)
-    == if with_text.has(id) and not is_marked_hidden(scene, id) { scene.parent(id) } else { none }
+spec fn lender_fits(lenders: Lenders, with_text: Map<Id, Wording>, scene: Scene, id: Id) -> Bool {
+  if with_text.get(id) is some(wording)
+      and scene.parent(id) is some(parent)
+      and not is_marked_hidden(scene, id) {
+    lenders.loans.get(id) == Loan { parent, wording }
+  } else {
+    not lenders.loans.has(id)
+  }
 }
 
 spec fn needs_name(hidden: Set<Id>, node: Node) -> Bool {
   (rules.is_control(node.role) or node.is_modal_dialog()) and not hidden.has(node.id)
 }
 
-spec fn names_itself(with_text: Set<Id>, node: Node) -> Bool {
+spec fn names_itself(with_text: Map<Id, Wording>, node: Node) -> Bool {
   if node.role == :dialog { has_own_text(node) } else { with_text.has(node.id) }
 }
 
-spec fn naming_verdict(hidden: Set<Id>, with_text: Set<Id>, scene: Scene, id: Id) -> Fault? {
+spec fn naming_verdict(
+  hidden: Set<Id>,
+  with_text: Map<Id, Wording>,
+  scene: Scene,
+  id: Id,
+) -> Fault? {
   node = try scene.nodes.get(id)
   is_named = names_itself(with_text, node) or any label in node.labels { with_text.has(label) }
   if needs_name(hidden, node) and not is_named { :unnamed(id, node.role) } else { none }
@@ -248,13 +264,17 @@ proof fn hidden_is_right(hidden: Set<Id>, scene: Scene, id: Id) {
   if scene.step_up(id) is some(parent) { hidden_is_right(hidden, scene, parent) }
 }
 
-proof fn text_is_right(with_text: Set<Id>, scene: Scene, id: Id) {
+proof fn text_is_right(with_text: Map<Id, Wording>, scene: Scene, id: Id) {
   require scene.is_tree(), every other: Id { text_fits(with_text, scene, other) }
   decreases scene.nodes.size() - (scene.depth(id) else 0)
   claim with_text.has(id) == has_inner_text(scene, id)
+  claim (with_text.get(id) == :words) == rules.has_inner_words(scene, id)
 
   prove every child: Id {
-    if scene.step_up(child) == id { with_text.has(child) == has_inner_text(scene, child) }
+    if scene.step_up(child) == id {
+      with_text.has(child) == has_inner_text(scene, child)
+        and (with_text.get(child) == :words) == rules.has_inner_words(scene, child)
+    }
   } by {
     text_is_right(with_text, scene, child)
   }
