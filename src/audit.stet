@@ -11,8 +11,8 @@ import ./capture { Capture, Change, Id, Node, Role, targets }
 import ./dialogs { Dialogs }
 import ./lenders { Lenders, Loan }
 import ./rules {
-  has_fault, has_inner_text, has_own_text, is_faulty, is_field, is_hidden, is_marked_hidden,
-  is_open_dialog,
+  had_withheld_name, has_fault, has_inner_text, has_withheld_name, is_faulty, is_field, is_hidden,
+  is_marked_hidden, is_open_dialog,
 }
 import ./scene { Scene, is_valid }
 import ./shown_children { ShownChildren }
@@ -43,17 +43,25 @@ pub type Audit {
   // After any run of batches, it knows of every fault in the tree, and of nothing else.
   claim every fault: Fault { @memory.has(fault) == has_fault(@tree.scene, fault) }
   claim every id: Id { @memory.open.has(id) == is_open_dialog(@tree.scene, id) }
+  claim every id: Id { @has_passed(id) or not has_withheld_name(@tree.scene, id) }
 
 // What's been worked out about the tree.
 type Memory {
-  hidden: Set<Id> = Set(),                // hidden themselves, or inside a node that is
-  with_text: Map<Id, Wording> = Map(),    // the nodes whose inner text has words, or is withheld
-  lenders: Lenders = Lenders(),           // those of them that aren't hidden from their parents
-  label_users: Map<Id, Set<Id>> = Map(),  // the nodes to judge again if each label changes
-  open: Set<Id> = Set(),                  // the open dialogs
+  hidden: Set<Id> = Set(),              // hidden themselves, or inside a node that is
+  with_text: Map<Id, Wording> = Map(),  // the nodes whose inner text has words, or is withheld
+  lenders: Lenders = Lenders(),         // those of them that aren't hidden from their parents
+  label_users: LabelUsers = Map(),
+  open: Set<Id> = Set(),  // the open dialogs
   unnamed: Map<Id, Fault> = Map(),
+  unchecked: Set<Id> = Set(),  // the nodes that have ever passed by a withheld name
   focus_fault: Fault? = none,
 }
+
+// The nodes to judge again if a label starts or stops giving at least that wording.
+type LabelUsers = Map<(Id, Wording), Set<Id>>
+
+// The node has passed by a withheld name, at some moment so far.
+pub spec fn Audit.has_passed(self, id: Id) -> Bool { @memory.unchecked.has(id) }
 
 spec fn Memory.has(self, fault: Fault) -> Bool {
   if fault is :unnamed(id, _) { @unnamed.get(id) == fault } else { @focus_fault == fault }
@@ -61,6 +69,7 @@ spec fn Memory.has(self, fault: Fault) -> Bool {
 
 pub fn Audit.new(take tree: Tree) -> Audit {
   claim identical(result.tree, tree)
+  claim every id: Id { result.has_passed(id) == has_withheld_name(tree.scene, id) }
   claim never panics
   claim terminates
 
@@ -92,6 +101,12 @@ pub fn Audit.apply(edit self, batch: [Change]) -> Findings fails Rejection {
     every id: Id {
       result.opened.has(id) == rules.opens(before, @tree.scene, id)
         and result.closed.has(id) == rules.opens(@tree.scene, before, id)
+    }
+  }
+
+  claim if succeeds {
+    every id: Id {
+      @has_passed(id) == ((old self).has_passed(id) or has_withheld_name(@tree.scene, id))
     }
   }
 
@@ -147,6 +162,14 @@ fn Memory.faults(self) -> List<Fault> {
   faults
 }
 
+// Lists by id the visible controls and open dialogs whose name has been withheld at any moment so
+// far.
+pub fn Audit.unchecked(self) -> List<Id> {
+  claim every id: Id { result.has(id) == @has_passed(id) }
+
+  @memory.unchecked.keys().sorted()
+}
+
 pub fn Audit.focus_fault(self) -> Fault? {
   claim every fault: Fault {
     (result == fault) == (has_fault(@tree.scene, fault) and fault is not :unnamed(_, _))
@@ -176,17 +199,21 @@ pub fn Audit.has_name(self, node: Node) -> Bool {
   claim result == rules.has_name(@tree.scene, node)
 
   proof @memory.knows_the_faults(@tree.scene)
-  @memory.has_name(@captions, node)
+  @memory.has_name(@captions, node, :withheld)
 }
 
+// If no moment has a fault, this has the nodes whose names couldn't be checked.
+pub type Search = faulty(moment: Size) | faultless(unchecked: List<Id>)
+
 // A rejected batch doesn't make a faulty moment, since it leaves nothing in the tree to show.
-pub fn first_faulty_moment(capture: Capture) -> Size? {
+pub fn first_faulty_moment(capture: Capture) -> Search {
+  spec last = capture.batches.size
   claim succeeds == is_valid(capture.snapshot)
   claim if succeeds {
-    if result is some(moment) {
-      rules.is_first_faulty(capture, moment)
-    } else {
-      rules.is_faultless_before(capture, capture.batches.size + 1)
+    match result {
+      :faulty(moment) => rules.is_first_faulty(capture, moment)
+      :faultless(unchecked) => rules.is_faultless_before(capture, last + 1)
+        and every id: Id { unchecked.has(id) == had_withheld_name(capture, last, id) }
     }
   }
 
@@ -194,16 +221,19 @@ pub fn first_faulty_moment(capture: Capture) -> Size? {
   claim terminates
 
   var audit = Audit(Tree(capture.snapshot))
-  if not audit.faults().is_empty() { return 0 }
+  if not audit.faults().is_empty() { return :faulty(0) }
   for index, batch in capture.batches {
     invariant identical(audit.tree.scene, Scene.at(capture, index))
       and rules.is_faultless_before(capture, index + 1)
+    invariant every id: Id {
+      audit.has_passed(id) == had_withheld_name(capture, index, id)
+    }
 
     findings = audit.apply(batch) catch _ { continue }
-    if not findings.began.is_empty() { return index + 1 }
+    if not findings.began.is_empty() { return :faulty(index + 1) }
   }
 
-  none
+  :faultless(audit.unchecked())
 }
 
 // ## The rules
@@ -216,28 +246,36 @@ fn Memory.naming_fault(self, tree: Tree, captions: Captions, id: Id) -> Fault? {
   claim terminates
 
   node = try tree.nodes.get(id)
-  if @needs_name(node) and not @has_name(captions, node) { :unnamed(id, node.role) } else { none }
+  if @needs_name(node) and not @has_name(captions, node, :withheld) {
+    :unnamed(id, node.role)
+  } else {
+    none
+  }
 }
 
 fn Memory.needs_name(self, node: Node) -> Bool {
   (node.role.is_control() or node.is_modal_dialog()) and not @hidden.has(node.id)
 }
 
-fn Memory.has_name(self, captions: Captions, node: Node) -> Bool {
+fn Memory.has_name(self, captions: Captions, node: Node, least: Wording) -> Bool {
   proved require captions.scene.nodes.get(node.id) == node
+  claim result == is_named(@with_text, node, least)
 
-  @names_itself(captions, node) or node.labels.any(label => @with_text.has(label))
+  @names_itself(captions, node, least) or node.labels.any(label => @gives(label, least))
 }
 
-fn Memory.names_itself(self, captions: Captions, node: Node) -> Bool {
+fn Memory.names_itself(self, captions: Captions, node: Node, least: Wording) -> Bool {
   proved require captions.scene.nodes.get(node.id) == node
+  claim result == names_itself(@with_text, node, least)
 
   if node.role.kind == :container {
-    captions.wording(node) is not none
+    is_at_least(captions.wording(node), least)
   } else {
-    @with_text.has(node.id)
+    @gives(node.id, least)
   }
 }
+
+fn Memory.gives(self, id: Id, least: Wording) -> Bool { is_at_least(@with_text.get(id), least) }
 
 fn Memory.find_focus_fault(self, tree: Tree, edit dialogs: Dialogs) -> Fault? {
   proved require identical(dialogs.scene, tree.scene)
@@ -273,6 +311,7 @@ fn Memory.review(
   proved require @is_current_except(tree.scene, touched), identical(dialogs.scene, tree.scene)
   proved require identical(captions.scene, tree.scene), identical(shown.scene, tree.scene)
   claim @is_current(tree.scene) and result.tell(old self, self)
+  claim @adds_withheld_names(old self, tree.scene)
   claim identical(dialogs.scene, tree.scene) and identical(shown.scene, tree.scene)
   claim terminates
 
@@ -292,6 +331,7 @@ fn Memory.review(
   }
 
   @gather_text(tree, captions, order, touched, edit suspects)
+  @watch_names(tree, captions, suspects)
   @judge(tree, captions, edit dialogs, suspects)
 }
 
@@ -485,8 +525,9 @@ fn Memory.set_wording(
   before = if wording is some(now) { @with_text.put(id, now) } else { @with_text.swap_remove(id) }
   if before == wording { return false }
   suspects.add(id)
-  if (before is none or wording is none) and @label_users.swap_remove(id) is some(users) {
-    suspects.add_all(users)
+  for least in [Wording.withheld, :words] {
+    if is_at_least(before, least) == is_at_least(wording, least) { continue }
+    if @label_users.swap_remove((id, least)) is some(users) { suspects.add_all(users) }
   }
 
   true
@@ -502,6 +543,76 @@ fn set_member(edit ids: Set<Id>, id: Id, is_member: Bool) -> Bool {
   if is_member { ids.add(id) } else { ids.swap_remove(id) }
 }
 
+// Notes the suspects whose names are withheld, and has each wait for a change to its labels.
+fn Memory.watch_names(edit self, tree: Tree, captions: Captions, suspects: Set<Id>) {
+  proved require @trusts_others(tree.scene, suspects), identical(captions.scene, tree.scene)
+  claim identical(self, Memory { ..old self, label_users: @label_users, unchecked: @unchecked })
+  claim every id: Id { @watches_labels(tree.scene, id) }
+  claim @adds_withheld_names(old self, tree.scene)
+
+  for id in suspects {
+    invariant identical(self, Memory {
+      ..old self,
+      label_users: @label_users,
+      unchecked: @unchecked,
+    })
+
+    invariant every other: Id { _rest.has(other) or @watches_labels(tree.scene, other) }
+    invariant every other: Id {
+      @unchecked.has(other)
+        == ((old @unchecked).has(other)
+          or (not _rest.has(other) and withheld_verdict(@hidden, @with_text, tree.scene, other)))
+    }
+
+    @watch_name(tree, captions, id)
+  }
+}
+
+// A node only becomes a user of the labels that could change what's said of it. So a label that's
+// withheld and shown by turns doesn't keep waking the same nodes.
+fn Memory.watch_name(edit self, tree: Tree, captions: Captions, id: Id) {
+  proved require identical(captions.scene, tree.scene)
+  claim identical(self, Memory { ..old self, label_users: @label_users, unchecked: @unchecked })
+  claim every other: Id {
+    @unchecked.has(other)
+      == ((old @unchecked).has(other)
+        or (other == id and withheld_verdict(@hidden, @with_text, tree.scene, id)))
+  }
+
+  claim every other: Id {
+    if other == id or (old self).watches_labels(tree.scene, other) {
+      @watches_labels(tree.scene, other)
+    }
+  }
+
+  node = tree.nodes.get(id) else return
+  if not @needs_name(node) { return }
+  if not @unchecked.has(id)
+      and not @has_name(captions, node, :words)
+      and @has_name(captions, node, :withheld) {
+    @unchecked.add(id)
+  }
+
+  least: Wording = if @unchecked.has(id) { :withheld } else { :words }
+  if @names_itself(captions, node, least) { return }
+  if node.labels.first_where(label => @gives(label, least)) is some(source) {
+    add_user(edit @label_users, id, [source], least)
+  } else {
+    add_user(edit @label_users, id, node.labels, :withheld)
+  }
+}
+
+fn add_user(edit label_users: LabelUsers, user: Id, labels: [Id], least: Wording) {
+  claim every label in labels { uses_label(label_users, user, (label, least)) }
+  claim every other: Id {
+    every key: (Id, Wording) {
+      if uses_label(old label_users, other, key) { uses_label(label_users, other, key) }
+    }
+  }
+
+  for label in labels { label_users.get_or_insert((label, least), Set()).add(user) }
+}
+
 fn Memory.judge(
   edit self,
   tree: Tree,
@@ -509,34 +620,24 @@ fn Memory.judge(
   edit dialogs: Dialogs,
   suspects: Set<Id>,
 ) -> Findings {
-  proved require @trusts_others(tree.scene, suspects), @is_well_filed()
+  proved require @is_well_filed(), every id: Id { suspects.has(id) or @naming_fits(tree.scene, id) }
   proved require identical(dialogs.scene, tree.scene), identical(captions.scene, tree.scene)
   claim identical(dialogs.scene, tree.scene)
   claim identical(self, Memory {
     ..old self,
-    label_users: @label_users,
     open: @open,
     unnamed: @unnamed,
     focus_fault: @focus_fault,
   })
 
-  claim every id: Id {
-    @naming_fits(tree.scene, id) and @watches_labels(tree.scene, id)
-  }
-
+  claim every id: Id { @naming_fits(tree.scene, id) }
   claim @focus_fault == focus_verdict(@hidden, tree.scene)
   claim result.tell(old self, self)
 
   var findings = Findings {}
   ids = suspects.keys().sorted()
   for done, id in ids {
-    invariant identical(self, Memory {
-      ..old self,
-      label_users: @label_users,
-      open: @open,
-      unnamed: @unnamed,
-    })
-
+    invariant identical(self, Memory { ..old self, open: @open, unnamed: @unnamed })
     invariant every other: Id {
       @unnamed.get(other)
         == if ids[..done].has(other) {
@@ -555,13 +656,8 @@ fn Memory.judge(
         }
     }
 
-    invariant every other: Id {
-      @watches_labels(tree.scene, other) or (suspects.has(other) and not ids[..done].has(other))
-    }
-
     invariant findings.tell(old self, self)
 
-    @watch_labels(tree, captions, id)
     fault = @naming_fault(tree, captions, id)
     before = if fault is some(found) { @unnamed.put(id, found) } else { @unnamed.swap_remove(id) }
     findings.compare(before, fault)
@@ -575,36 +671,6 @@ fn Memory.judge(
   fault = @find_focus_fault(tree, edit dialogs)
   findings.compare(replace(edit @focus_fault, fault), fault)
   findings
-}
-
-// Makes the node a user of just the labels that could change the verdict on its name.
-fn Memory.watch_labels(edit self, tree: Tree, captions: Captions, id: Id) {
-  proved require identical(captions.scene, tree.scene)
-  claim identical(self, Memory { ..old self, label_users: @label_users })
-  claim every other: Id {
-    if other == id or (old self).watches_labels(tree.scene, other) {
-      @watches_labels(tree.scene, other)
-    }
-  }
-
-  node = tree.nodes.get(id) else return
-  if not @needs_name(node) or @names_itself(captions, node) { return }
-  if node.labels.first_where(label => @with_text.has(label)) is some(source) {
-    add_user(edit @label_users, id, [source])
-  } else {
-    add_user(edit @label_users, id, node.labels)
-  }
-}
-
-fn add_user(edit label_users: Map<Id, Set<Id>>, user: Id, labels: [Id]) {
-  claim every label in labels { uses_label(label_users, user, label) }
-  claim every other: Id {
-    every label: Id {
-      if uses_label(old label_users, other, label) { uses_label(label_users, other, label) }
-    }
-  }
-
-  for label in labels { label_users.get_or_insert(label, Set()).add(user) }
 }
 
 fn Findings.compare(edit self, before: Fault?, after: Fault?) {

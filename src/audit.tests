@@ -77,8 +77,13 @@ test "focus has to be on or inside the active dialog, and the other reasons come
 
 test "at every moment, the faults and what became of them are the model's" (seed: u64) {
   for capture in stories.captures(seed, 50) {
-    expected = model.moments(capture).map(model.faults)
-    expect first_faulty_moment(capture) == expected.find_where(faults => not faults.is_empty())
+    moments = model.moments(capture)
+    expected = moments.map(model.faults)
+    expect first_faulty_moment(capture)
+      == match expected.find_where(faults => not faults.is_empty()) {
+        some(moment) => Search.faulty(moment)
+        none => :faultless(model.withheld_names(moments))
+      }
 
     var audit = Audit(Tree(capture.snapshot))
     expect audit.faults() == expected[0]
@@ -87,6 +92,36 @@ test "at every moment, the faults and what became of them are the model's" (seed
       expect audit.faults() == expected[i + 1]
       expect findings.began == expected[i + 1].filter(fault => not expected[i].has(fault))
       expect findings.ended == expected[i].filter(fault => not expected[i + 1].has(fault))
+    }
+  }
+}
+
+test "a name is noted once its last words are gone, whichever label had them" {
+  var audit = Audit(Tree(form))
+  _ = audit.apply([:set(3, :labels([4, 1])), :set(1, :content(:withheld))])
+  _ = audit.apply([:set(5, :content(:withheld)), :set(1, :content(:shown("Log in")))])
+  expect audit.unchecked() == []
+
+  _ = audit.apply([:set(1, :content(each(:withheld, :shown(""))))])
+  expect audit.unchecked() == [3]
+
+  _ = audit.apply([:set(5, :content(:shown("Email")))])
+  expect audit.unchecked() == [3]
+  expect audit.apply([:set(5, :state(hidden)), :set(1, :content(:shown("")))]).began
+    == [:unnamed(3, :text_field)]
+}
+
+test "at every moment, the withheld names so far and the faults are the model's" (seed: u64) {
+  for capture in stories.secretive_captures(seed, 30) {
+    moments = model.moments(capture)
+    var audit = Audit(Tree(capture.snapshot))
+    for moment, now in moments {
+      if capture.batches.get(moment - 1) is some(batch) {
+        _ = audit.apply(batch) catch _ {}
+      }
+
+      expect audit.unchecked() == model.withheld_names(moments[..=moment])
+      expect audit.faults() == model.faults(now)
     }
   }
 }

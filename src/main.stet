@@ -3,11 +3,11 @@ import cli
 import io
 import system
 import ./audit
-import ./capture { Capture, Snapshot }
+import ./capture { Capture, Id, Snapshot }
 import ./capture_file { DamagedRecord, HeaderError, magic }
 import ./passwords
 import ./report
-import ./rules { is_faultless_before, is_first_faulty }
+import ./rules { had_withheld_name, has_withheld_name, is_faultless_before, is_first_faulty }
 import ./scene { Scene, is_valid }
 import ./tree { Rejection, Tree, replay }
 
@@ -89,14 +89,8 @@ fn dispatch(command: Command, is_partial: Bool, print: fn(Str) fails io.Error) -
   match command {
     :tree(file, view) => report.outline(tree_at(open(file, is_partial), view.at), print)
     :read(file, view) => report.reading_order(tree_at(open(file, is_partial), view.at), print)
-    :check(file, options) => {
-      capture = open(file, is_partial)
-      is_clean = match options.at {
-        none => report.history(capture, print)
-        some(moment) => report.faults(tree_at(capture, moment), print)
-      }
-
-      if not is_clean { return exit_problems_found }
+    :check(file, options) => if not check(open(file, is_partial), options.at, print) {
+      return exit_problems_found
     }
     :focus(file) => if not report.focus_trace(open(file, is_partial), print) {
       return exit_problems_found
@@ -105,6 +99,34 @@ fn dispatch(command: Command, is_partial: Bool, print: fn(Str) fails io.Error) -
   }
 
   0
+}
+
+// Returns true if it finds nothing wrong.
+fn check(capture: Capture, at: Size?, print: fn(Str) fails io.Error) -> Bool {
+  // It always tells of just the withheld names, at that moment or else at any.
+  claim if succeeds {
+    any warn_of_unchecked(ids) returned _ {
+      every id: Id {
+        ids.has(id) == match at {
+          none => had_withheld_name(capture, capture.batches.size, id)
+          some(moment) => has_withheld_name(Scene.at(capture, moment), id)
+        }
+      }
+    }
+  }
+
+  verdict = match at {
+    none => report.history(capture, print)
+    some(moment) => report.faults(tree_at(capture, moment), print)
+  }
+
+  warn_of_unchecked(verdict.unchecked)
+  verdict.is_clean
+}
+
+fn warn_of_unchecked(ids: [Id]) {
+  if ids.is_empty() { return }
+  io.print_error("axsnap: withheld names weren't checked: {report.id_list(ids)}")
 }
 
 fn save(file: cli.File, is_partial: Bool, options: Save) {
@@ -139,6 +161,17 @@ fn save(file: cli.File, is_partial: Bool, options: Save) {
     any load returned capture { is_faultless_before(capture, capture.batches.size + 1) }
   }
 
+  // Nor does it say so without telling of just the withheld names.
+  claim if fails Stop(stop) and stop.exit_code == exit_nothing_to_save {
+    any load returned capture {
+      any warn_of_unchecked(ids) returned _ {
+        every id: Id {
+          ids.has(id) == had_withheld_name(capture, capture.batches.size, id)
+        }
+      }
+    }
+  }
+
   capture = open(file, is_partial)
   out = options.out.path()
   is_capture = io.is_same_file(file.path(), out) catch e { fail not_written(e) }
@@ -149,9 +182,15 @@ fn save(file: cli.File, is_partial: Bool, options: Save) {
     fail bad_input("--out holds a capture, so it wasn't replaced")
   }
 
-  moment = options.at else audit.first_faulty_moment(capture) else fail Stop {
-    exit_code: exit_nothing_to_save,
-    message: "no moment has a fault, so nothing was saved",
+  moment = options.at else match audit.first_faulty_moment(capture) {
+    :faulty(first) => first
+    :faultless(unchecked) => {
+      warn_of_unchecked(unchecked)
+      fail Stop {
+        exit_code: exit_nothing_to_save,
+        message: "no moment has a fault, so nothing was saved",
+      }
+    }
   }
 
   write_snapshot(out, tree_at(capture, moment).snapshot())

@@ -514,8 +514,11 @@ test "a password field is named by a label inside it" with scenarios {
     """
   with_tool(() => {
     write_file("x", file_of(Capture { snapshot }))
-    expect run_command("check x")
-      == CommandResult { stdout: "0 faults and 0 rejected batches in 1 moment\n" }
+    expect run_command("check x") == CommandResult {
+      stdout: "0 faults and 0 rejected batches in 1 moment\n",
+      stderr: unchecked("#3"),
+    }
+
     expect run_command("read x") == CommandResult { stdout: order }
 
     write_file("x", file_of(Capture { snapshot, batches: [[], [:focus(9)]] }))
@@ -590,7 +593,8 @@ test "a caption that's emptied inside a password field is found, and saved" with
     """
   with_tool(() => {
     write_file("x", file_of(capture))
-    expect run_command("check x") == CommandResult { exit_code: 1, stdout: history }
+    expect run_command("check x")
+      == CommandResult { exit_code: 1, stdout: history, stderr: unchecked("#3 #5") }
     expect run_command("save x --out out") == CommandResult { stderr: "axsnap: saved moment 1\n" }
     expect run_command("read out") == CommandResult { stdout: order }
     expect read_file_bytes("out") is some(saved)
@@ -678,9 +682,11 @@ test "a saved snapshot gives the reports of the moment that it came from" (seed:
       write_file("x", file_of(capture))
       moment = Int(seed % u64(capture.batches.size + 1))
       expect run_command("save x --out out --at {moment}").exit_code == 0
+      now = model.moments(model.without_passwords(capture))[moment]
       for command in ["tree", "read", "check"] {
+        stderr = if command == "check" { unchecked_at([now]) } else { "" }
         expect run_command("{command} out --at 0")
-          == CommandResult { ..run_command("{command} x --at {moment}"), stderr: "" }
+          == CommandResult { ..run_command("{command} x --at {moment}"), stderr }
       }
     }
   )
@@ -716,7 +722,7 @@ test "without --at, save writes the model's first faulty moment, or nothing" (se
       nodes = model.subtree(now, now.root).filter_map(id => model.find(now, id))
       expect read_file_bytes("out") == file_of(Capture { snapshot: Snapshot { ..now, nodes } })
       expect run_command("check out --at 0")
-        == CommandResult { ..run_command("check x --at {moment}"), stderr: "" }
+        == CommandResult { ..run_command("check x --at {moment}"), stderr: unchecked_at([now]) }
     }
   )
 }

@@ -3,7 +3,9 @@ import ./audit { Audit, Fault, Stranding }
 import ./capture { Capture, Content, Id, Node }
 import ./names { Name }
 import ./reading
-import ./rules { is_faultless_before, is_faulty, returns_well_until }
+import ./rules {
+  had_withheld_name, has_withheld_name, is_faultless_before, is_faulty, returns_well_until,
+}
 import ./scene { Scene }
 import ./tracer { BadReturn, Events, Tracer }
 import ./tree { Rejection, Tree }
@@ -44,22 +46,37 @@ pub fn reading_order<E>(tree: Tree, print: fn(Str) fails E) {
   })
 }
 
-// Prints the faults of one moment, and returns true if there are none.
-pub fn faults<E>(take tree: Tree, print: fn(Str) fails E) -> Bool {
-  claim if succeeds { result == not is_faulty(tree.scene) }
+// `unchecked` has the controls and dialogs that only passed since their names were withheld.
+pub data Verdict { is_clean: Bool, unchecked: List<Id> }
 
-  found = Audit(tree).faults()
+// Prints the faults of one moment, which is clean if there are none.
+pub fn faults<E>(take tree: Tree, print: fn(Str) fails E) -> Verdict {
+  claim if succeeds { result.is_clean == not is_faulty(tree.scene) }
+  claim if succeeds {
+    every id: Id {
+      result.unchecked.has(id) == has_withheld_name(tree.scene, id)
+    }
+  }
+
+  audit = Audit(tree)
+  found = audit.faults()
   for fault in found { print("fault: {fault_text(fault)}") }
   print(found.size.with_noun("fault", "faults"))
-  found.is_empty()
+  Verdict { is_clean: found.is_empty(), unchecked: audit.unchecked() }
 }
 
-// Prints when each fault begins and ends, and each batch that's rejected. Returns true if there was
-// nothing of either kind.
-pub fn history<E>(capture: Capture, print: fn(Str) fails E) -> Bool {
+// Prints when each fault begins and ends, and each batch that's rejected. The capture is clean if
+// there was nothing of either kind.
+pub fn history<E>(capture: Capture, print: fn(Str) fails E) -> Verdict {
   spec last = capture.batches.size
   claim if succeeds {
-    result == (is_faultless_before(capture, last + 1) and accepts_first(capture, last))
+    result.is_clean == (is_faultless_before(capture, last + 1) and accepts_first(capture, last))
+  }
+
+  claim if succeeds {
+    every id: Id {
+      result.unchecked.has(id) == had_withheld_name(capture, last, id)
+    }
   }
 
   var audit = Audit(Tree(capture.snapshot)), fault_count = 0, rejected_count = 0
@@ -74,6 +91,9 @@ pub fn history<E>(capture: Capture, print: fn(Str) fails E) -> Bool {
     invariant identical(audit.tree.scene, Scene.at(capture, index))
     invariant fault_count >= 0 and (fault_count == 0) == is_faultless_before(capture, index + 1)
     invariant rejected_count >= 0 and (rejected_count == 0) == accepts_first(capture, index)
+    invariant every id: Id {
+      audit.has_passed(id) == had_withheld_name(capture, index, id)
+    }
 
     moment = index + 1
 
@@ -96,7 +116,7 @@ pub fn history<E>(capture: Capture, print: fn(Str) fails E) -> Bool {
   rejected = rejected_count.with_noun("rejected batch", "rejected batches")
   moments = (capture.batches.size + 1).with_noun("moment", "moments")
   print("{found} and {rejected} in {moments}")
-  fault_count == 0 and rejected_count == 0
+  Verdict { is_clean: fault_count == 0 and rejected_count == 0, unchecked: audit.unchecked() }
 }
 
 spec fn accepts_first(capture: Capture, count: Int) -> Bool {
@@ -210,7 +230,7 @@ fn spoken_state(tree: Tree, node: Node) -> Text {
   text
 }
 
-fn id_list(ids: [Id]) -> Text { ids.map(id => "#{id}").join(" ") }
+pub fn id_list(ids: [Id]) -> Text { ids.map(id => "#{id}").join(" ") }
 
 fn content_text(content: Content) -> Text {
   match content {

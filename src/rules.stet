@@ -105,6 +105,19 @@ pub spec fn has_spoken_name(scene: Scene, node: Node) -> Bool {
     or if is_container(node.role) { has_own_words(node) } else { has_inner_words(scene, node.id) }
 }
 
+// It's a visible control or an open dialog, and would be unnamed but for text that was withheld.
+pub spec fn has_withheld_name(scene: Scene, id: Id) -> Bool {
+  scene.nodes.get(id) is some(node)
+    and (is_control(node.role) or is_open_dialog(scene, id))
+    and not is_hidden(scene, id)
+    and has_name(scene, node)
+    and not has_spoken_name(scene, node)
+}
+
+pub spec fn had_withheld_name(capture: Capture, last: Int, id: Id) -> Bool {
+  any moment in 0..=last { has_withheld_name(Scene.at(capture, moment), id) }
+}
+
 // ## Faults
 
 pub spec fn is_unnamed(scene: Scene, id: Id) -> Bool {

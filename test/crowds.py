@@ -133,6 +133,17 @@ HIDDEN_CASES = {
 }
 
 
+# A label that's withheld still names its users, so they don't have to be judged again and again.
+bare_users = form("list", [node(id, "button", labels=[LABEL]) for id in MEMBERS])
+spare_users = form("list", [node(id, "button", labels=[LABEL, LAST]) for id in MEMBERS])
+USER_CROWDS = {
+    "buttons with captions": (label_users, []),
+    "buttons with just the label": (bare_users, []),
+    "buttons with a second label": (spare_users, []),
+}
+USER_CASES = {"withholding the label": ([set_text(LABEL, None)], [set_text(LABEL, "Text")])}
+
+
 # Here the crowd is of characters. No case sets a text or prints a name, so none should take time for
 # them, even if they have to be gone through to the end to find that they can't be heard.
 def long_texts(text):
@@ -168,6 +179,7 @@ TRIALS = [
     ("focus", DIALOG_CROWDS, DIALOG_CASES),
     ("focus", DEEP_CROWDS, DEEP_CASES),
     ("focus", HIDDEN_CROWDS, HIDDEN_CASES),
+    ("check", USER_CROWDS, USER_CASES),
     ("focus", TEXT_CROWDS, TEXT_CASES),
 ]
 

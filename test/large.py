@@ -23,7 +23,7 @@ def run(*args, exit_code=0, seconds=60):
     return (done.stdout + done.stderr).decode().splitlines()
 
 
-def try_case(title, nodes, batches, stops, faults, first_faulty, rejected=0, bad_returns=0):
+def try_case(title, nodes, batches, stops, faults, first_faulty, rejected=0, bad_returns=0, withheld=()):
     """`stops` is the length of the last moment's reading order. No rejected batch follows a fault."""
     print(title)
     with open("in", "wb") as file:
@@ -32,7 +32,12 @@ def try_case(title, nodes, batches, stops, faults, first_faulty, rejected=0, bad
     skipped = [f"axsnap: skipped {rejected:,} invalid batches"] if rejected else []
     assert len(run("tree", "in")) == len(nodes) + len(skipped)
     assert len(run("read", "in")) == stops + len(skipped)
-    assert run("check", "in", exit_code=1)[-1].startswith(f"{faults:,} fault")
+    checked = run("check", "in", exit_code=1)
+    if withheld:
+        ids = " ".join(f"#{id}" for id in withheld)
+        assert checked.pop() == f"axsnap: withheld names weren't checked: {ids}"
+
+    assert checked[-1].startswith(f"{faults:,} fault")
     traced = run("focus", "in", exit_code=min(bad_returns, 1))
     assert traced[-1].startswith(f"{bad_returns:,} bad return")
     assert run("save", "in", "--out", "out") == skipped + [f"axsnap: saved moment {first_faulty}"]
@@ -109,7 +114,8 @@ nodes = [node(0, "window", children=[1]), node(2, "text", "hunter2")]
 nodes += [node(1, "password_field", "hunter2", children=[2, *buttons], labels=[2])]
 nodes += [node(id, "button", "Show") for id in buttons]
 batches = [[set_text(id, f"hunter{id}")] for id in buttons] + [[set_text(buttons[-1], "")]]
-try_case("a crowded password field", nodes, batches, stops=SIZE + 1, faults=1, first_faulty=SIZE + 1)
+try_case("a crowded password field", nodes, batches, stops=SIZE + 1, faults=1, first_faulty=SIZE + 1,
+         withheld=[1, *buttons])
 
 # Each rejected batch puts a text inside the one before, and the password field inside them all.
 # Then the password is typed in the last text, and the window gets the focus.
@@ -118,7 +124,8 @@ nodes = [node(0, "window", children=[1, *texts]), node(1, "password_field", labe
 nodes += [node(id, "text") for id in texts]
 batches = [[set_children(id - 1, [id, 1])] for id in texts]
 batches.append([set_text(texts[-1], "hunter2"), focus(0)])
-try_case("circles of lists", nodes, batches, SIZE + 1, faults=1, first_faulty=SIZE + 1, rejected=SIZE)
+try_case("circles of lists", nodes, batches, SIZE + 1, faults=1, first_faulty=SIZE + 1, rejected=SIZE,
+         withheld=[1])
 
 # Each dialog opens in turn and takes the focus. Then they close in the same order, and drop it.
 dialogs = range(1, SIZE + 1)

@@ -41,8 +41,16 @@ spec fn needs_name(hidden: Set<Id>, node: Node) -> Bool {
   (rules.is_control(node.role) or node.is_modal_dialog()) and not hidden.has(node.id)
 }
 
-spec fn names_itself(with_text: Map<Id, Wording>, node: Node) -> Bool {
-  if node.role == :dialog { has_own_text(node) } else { with_text.has(node.id) }
+spec fn names_itself(with_text: Map<Id, Wording>, node: Node, least: Wording) -> Bool {
+  is_at_least(
+    if rules.is_container(node.role) { own_wording(node) } else { with_text.get(node.id) },
+    least,
+  )
+}
+
+spec fn is_named(with_text: Map<Id, Wording>, node: Node, least: Wording) -> Bool {
+  names_itself(with_text, node, least)
+    or any label in node.labels { is_at_least(with_text.get(label), least) }
 }
 
 spec fn naming_verdict(
@@ -52,8 +60,30 @@ spec fn naming_verdict(
   id: Id,
 ) -> Fault? {
   node = try scene.nodes.get(id)
-  is_named = names_itself(with_text, node) or any label in node.labels { with_text.has(label) }
-  if needs_name(hidden, node) and not is_named { :unnamed(id, node.role) } else { none }
+  if needs_name(hidden, node) and not is_named(with_text, node, :withheld) {
+    :unnamed(id, node.role)
+  } else {
+    none
+  }
+}
+
+spec fn withheld_verdict(
+  hidden: Set<Id>,
+  with_text: Map<Id, Wording>,
+  scene: Scene,
+  id: Id,
+) -> Bool {
+  scene.nodes.get(id) is some(node)
+    and needs_name(hidden, node)
+    and is_named(with_text, node, :withheld)
+    and not is_named(with_text, node, :words)
+}
+
+spec fn Memory.adds_withheld_names(self, before: Memory, scene: Scene) -> Bool {
+  every id: Id {
+    @unchecked.has(id)
+      == (before.unchecked.has(id) or withheld_verdict(@hidden, @with_text, scene, id))
+  }
 }
 
 spec fn open_verdict(hidden: Set<Id>, scene: Scene, id: Id) -> Bool {
@@ -78,19 +108,23 @@ spec fn stranding_verdict(hidden: Set<Id>, scene: Scene, id: Id) -> Stranding? {
   if rules.is_in_reach(scene, id) { none } else { :outside(try rules.active_dialog(scene)) }
 }
 
-spec fn uses_label(label_users: Map<Id, Set<Id>>, user: Id, label: Id) -> Bool {
-  label_users.get(label) is some(users) and users.has(user)
+spec fn uses_label(label_users: LabelUsers, user: Id, key: (Id, Wording)) -> Bool {
+  label_users.get(key) is some(users) and users.has(user)
 }
 
-// No label can change the verdict on this node's name without making it a suspect.
+// No label can change what's said of this node's name without making it a suspect. Once a node has
+// been noted as unchecked, it no longer matters whether its name has words.
 spec fn Memory.watches_labels(self, scene: Scene, id: Id) -> Bool {
   node = scene.nodes.get(id) else return true
+  least: Wording = if @unchecked.has(id) { :withheld } else { :words }
   not needs_name(@hidden, node)
-    or names_itself(@with_text, node)
+    or names_itself(@with_text, node, least)
     or (any label in node.labels {
-      @with_text.has(label) and uses_label(@label_users, id, label)
+      is_at_least(@with_text.get(label), least) and uses_label(@label_users, id, (label, least))
     })
-    or every label in node.labels { uses_label(@label_users, id, label) }
+    or (not names_itself(@with_text, node, :withheld) and every label in node.labels {
+      not @with_text.has(label) and uses_label(@label_users, id, (label, :withheld))
+    })
 }
 
 // It knows of each child that lends its text.
@@ -138,6 +172,7 @@ spec fn Memory.trusts_others(self, scene: Scene, suspects: Set<Id>) -> Bool {
 
 spec fn Memory.has_same_faults(self, other: Memory) -> Bool {
   identical(@unnamed, other.unnamed)
+    and identical(@unchecked, other.unchecked)
     and identical(@open, other.open)
     and @focus_fault == other.focus_fault
 }
@@ -286,12 +321,18 @@ proof fn Memory.knows_the_faults(self, scene: Scene) {
   claim every id: Id { @open.has(id) == is_open_dialog(scene, id) }
   claim every id: Id { @hidden.has(id) == is_hidden(scene, id) }
   claim every id: Id { @with_text.has(id) == has_inner_text(scene, id) }
+  claim every id: Id {
+    withheld_verdict(@hidden, @with_text, scene, id) == has_withheld_name(scene, id)
+  }
 
   prove every id: Id { @hidden.has(id) == is_hidden(scene, id) } by {
     hidden_is_right(@hidden, scene, id)
   }
 
-  prove every id: Id { @with_text.has(id) == has_inner_text(scene, id) } by {
+  prove every id: Id {
+    @with_text.has(id) == has_inner_text(scene, id)
+      and (@with_text.get(id) == :words) == rules.has_inner_words(scene, id)
+  } by {
     text_is_right(@with_text, scene, id)
   }
 }
