@@ -43,7 +43,7 @@ pub type Audit {
   // After any run of batches, it knows of every fault in the tree, and of nothing else.
   claim every fault: Fault { @memory.has(fault) == has_fault(@tree.scene, fault) }
   claim every id: Id { @memory.open.has(id) == is_open_dialog(@tree.scene, id) }
-  claim every id: Id { @has_passed(id) or not has_withheld_name(@tree.scene, id) }
+  claim every id: Id { @is_unchecked(id) or not has_withheld_name(@tree.scene, id) }
 
 // What's been worked out about the tree.
 type Memory {
@@ -53,15 +53,15 @@ type Memory {
   label_users: LabelUsers = Map(),
   open: Set<Id> = Set(),  // the open dialogs
   unnamed: Map<Id, Fault> = Map(),
-  unchecked: Set<Id> = Set(),  // the nodes that have ever passed by a withheld name
+  unchecked: Set<Id> = Set(),  // the nodes that have had a withheld name
   focus_fault: Fault? = none,
 }
 
 // The nodes to judge again if a label starts or stops giving at least that wording.
 type LabelUsers = Map<(Id, Wording), Set<Id>>
 
-// The node has passed by a withheld name, at some moment so far.
-pub spec fn Audit.has_passed(self, id: Id) -> Bool { @memory.unchecked.has(id) }
+// At some moment so far, the node needed a name and had a withheld one.
+pub spec fn Audit.is_unchecked(self, id: Id) -> Bool { @memory.unchecked.has(id) }
 
 spec fn Memory.has(self, fault: Fault) -> Bool {
   if fault is :unnamed(id, _) { @unnamed.get(id) == fault } else { @focus_fault == fault }
@@ -69,14 +69,21 @@ spec fn Memory.has(self, fault: Fault) -> Bool {
 
 pub fn Audit.new(take tree: Tree) -> Audit {
   claim identical(result.tree, tree)
-  claim every id: Id { result.has_passed(id) == has_withheld_name(tree.scene, id) }
+  claim every id: Id { result.is_unchecked(id) == has_withheld_name(tree.scene, id) }
   claim never panics
   claim terminates
 
   var memory = Memory {}, dialogs = Dialogs(tree), shown = ShownChildren(tree)
   captions = Captions(tree)
   _ = memory.review(tree, captions, edit dialogs, edit shown, Set.of(tree.nodes.keys()))
+  prove every id: Id {
+    memory.unchecked.has(id) == has_withheld_name(tree.scene, id)
+  } by {
+    memory.knows_withheld_names(Memory {}, tree.scene)
+  }
+
   proof memory.knows_the_faults(tree.scene)
+
   Audit { tree, dialogs, captions, shown, memory }
 }
 
@@ -106,7 +113,7 @@ pub fn Audit.apply(edit self, batch: [Change]) -> Findings fails Rejection {
 
   claim if succeeds {
     every id: Id {
-      @has_passed(id) == ((old self).has_passed(id) or has_withheld_name(@tree.scene, id))
+      @is_unchecked(id) == ((old self).is_unchecked(id) or has_withheld_name(@tree.scene, id))
     }
   }
 
@@ -129,7 +136,11 @@ pub fn Audit.apply(edit self, batch: [Change]) -> Findings fails Rejection {
 
   @shown.follow(@tree, touched)
   findings = @memory.review(@tree, @captions, edit @dialogs, edit @shown, touched)
-  proof @memory.knows_the_faults(@tree.scene)
+  proof {
+    @memory.knows_the_faults(@tree.scene)
+    @memory.knows_withheld_names(old @memory, @tree.scene)
+  }
+
   prove if findings.began.first() is some(fault) {
     findings.began.has(fault) and has_fault(@tree.scene, fault)
   }
@@ -165,7 +176,7 @@ fn Memory.faults(self) -> List<Fault> {
 // Lists by id the visible controls and open dialogs whose name has been withheld at any moment so
 // far.
 pub fn Audit.unchecked(self) -> List<Id> {
-  claim every id: Id { result.has(id) == @has_passed(id) }
+  claim every id: Id { result.has(id) == @is_unchecked(id) }
 
   @memory.unchecked.keys().sorted()
 }
@@ -226,7 +237,7 @@ pub fn first_faulty_moment(capture: Capture) -> Search {
     invariant identical(audit.tree.scene, Scene.at(capture, index))
       and rules.is_faultless_before(capture, index + 1)
     invariant every id: Id {
-      audit.has_passed(id) == had_withheld_name(capture, index, id)
+      audit.is_unchecked(id) == had_withheld_name(capture, index, id)
     }
 
     findings = audit.apply(batch) catch _ { continue }
@@ -478,13 +489,7 @@ fn Memory.gather_text(
     wording = @inner_wording(tree, captions, tree.node(id))
     has_changed = @set_wording(tree, id, wording, edit suspects)
     if has_changed { @note_lender(tree, id) }
-    prove text_fits(@with_text, tree.scene, id)
-    prove every other: Id {
-      if text_fits(before, tree.scene, other)
-          and not (has_changed and tree.scene.lists(other, id)) {
-        text_fits(@with_text, tree.scene, other)
-      }
-    }
+    proof one_wording_changes(before, @with_text, tree.scene, id)
 
     // A touched node may have been hidden or shown, which changes what it lends to its parent.
     if (has_changed or touched.has(id)) and tree.parents.get(id) is some(parent) {
@@ -525,12 +530,26 @@ fn Memory.set_wording(
   before = if wording is some(now) { @with_text.put(id, now) } else { @with_text.swap_remove(id) }
   if before == wording { return false }
   suspects.add(id)
-  for least in [Wording.withheld, :words] {
-    if is_at_least(before, least) == is_at_least(wording, least) { continue }
-    if @label_users.swap_remove((id, least)) is some(users) { suspects.add_all(users) }
+  if before is none or wording is none { wake(edit @label_users, (id, :withheld), edit suspects) }
+  if before == :words or wording == :words { wake(edit @label_users, (id, :words), edit suspects) }
+  proof wakes_enough(old self, self, tree.scene, id, old suspects, suspects)
+  true
+}
+
+fn wake(edit label_users: LabelUsers, key: (Id, Wording), edit suspects: Set<Id>) {
+  claim every user: Id {
+    suspects.has(user) == ((old suspects).has(user) or uses_label(old label_users, user, key))
   }
 
-  true
+  claim every user: Id {
+    every other: (Id, Wording) {
+      if other != key {
+        uses_label(label_users, user, other) == uses_label(old label_users, user, other)
+      }
+    }
+  }
+
+  if label_users.swap_remove(key) is some(users) { suspects.add_all(users) }
 }
 
 // Returns true if the set changed.

@@ -92,7 +92,7 @@ pub fn history<E>(capture: Capture, print: fn(Str) fails E) -> Verdict {
     invariant fault_count >= 0 and (fault_count == 0) == is_faultless_before(capture, index + 1)
     invariant rejected_count >= 0 and (rejected_count == 0) == accepts_first(capture, index)
     invariant every id: Id {
-      audit.has_passed(id) == had_withheld_name(capture, index, id)
+      audit.is_unchecked(id) == had_withheld_name(capture, index, id)
     }
 
     moment = index + 1

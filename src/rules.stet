@@ -61,6 +61,8 @@ pub spec fn is_in_reach(scene: Scene, id: Id) -> Bool {
 
 // Text that was withheld counts, since it may have had words. A field's value never does.
 pub spec fn has_own_text(node: Node) -> Bool {
+  opaque
+
   not is_field(node.role) and match node.content {
     :shown(text) => not audible_words(text).is_empty()
     :withheld => true
@@ -107,6 +109,8 @@ pub spec fn has_spoken_name(scene: Scene, node: Node) -> Bool {
 
 // It's a visible control or an open dialog, and would be unnamed but for text that was withheld.
 pub spec fn has_withheld_name(scene: Scene, id: Id) -> Bool {
+  opaque
+
   scene.nodes.get(id) is some(node)
     and (is_control(node.role) or is_open_dialog(scene, id))
     and not is_hidden(scene, id)
@@ -114,8 +118,12 @@ pub spec fn has_withheld_name(scene: Scene, id: Id) -> Bool {
     and not has_spoken_name(scene, node)
 }
 
+// It has one at some moment up to `last`.
 pub spec fn had_withheld_name(capture: Capture, last: Int, id: Id) -> Bool {
-  any moment in 0..=last { has_withheld_name(Scene.at(capture, moment), id) }
+  decreases max(last + 1, 0)
+
+  last >= 0
+    and (has_withheld_name(Scene.at(capture, last), id) or had_withheld_name(capture, last - 1, id))
 }
 
 // ## Faults

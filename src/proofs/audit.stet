@@ -80,6 +80,8 @@ spec fn withheld_verdict(
 }
 
 spec fn Memory.adds_withheld_names(self, before: Memory, scene: Scene) -> Bool {
+  opaque
+
   every id: Id {
     @unchecked.has(id)
       == (before.unchecked.has(id) or withheld_verdict(@hidden, @with_text, scene, id))
@@ -289,6 +291,79 @@ proof fn Memory.holds_elsewhere(self, before: Scene, after: Scene, touched: Set<
   }
 }
 
+// A node's new wording only unsettles its parent's.
+proof fn one_wording_changes(
+  before: Map<Id, Wording>,
+  after: Map<Id, Wording>,
+  scene: Scene,
+  id: Id,
+) {
+  require scene.is_tree(), after.get(id) == text_verdict(before, scene, id)
+  require every other: Id { other == id or after.get(other) == before.get(other) }
+  claim every other: Id {
+    if other == id
+        or (text_fits(before, scene, other)
+          and (after.get(id) == before.get(id) or not scene.lists(other, id))) {
+      text_fits(after, scene, other)
+    }
+  }
+
+  scene.depth_follows_parent(id)
+  prove not scene.lists(id, id)
+  prove every other: Id {
+    if after.get(id) == before.get(id) or not scene.lists(other, id) {
+      text_verdict(after, scene, other) == text_verdict(before, scene, other)
+    }
+  } by {
+    if scene.nodes.get(other) is some(node) {
+      prove every child in node.children { after.get(child) == before.get(child) }
+    }
+  }
+}
+
+// A label's new wording only matters to itself, and to the users of the wordings that it passed.
+proof fn wakes_enough(
+  before: Memory,
+  after: Memory,
+  scene: Scene,
+  label: Id,
+  earlier: Set<Id>,
+  suspects: Set<Id>,
+) {
+  require scene.is_tree(), before.trusts_others(scene, earlier)
+  require suspects.has(label), every id in earlier { suspects.has(id) }
+  require identical(after, Memory {
+    ..before,
+    with_text: after.with_text,
+    label_users: after.label_users,
+  })
+
+  require every id: Id {
+    id == label or after.with_text.get(id) == before.with_text.get(id)
+  }
+
+  require every id: Id {
+    every key: (Id, Wording) {
+      if uses_label(before.label_users, id, key) and not suspects.has(id) {
+        uses_label(after.label_users, id, key)
+          and is_at_least(after.with_text.get(key.0), key.1)
+            == is_at_least(before.with_text.get(key.0), key.1)
+      }
+    }
+  }
+
+  claim after.trusts_others(scene, suspects)
+
+  prove every id: Id {
+    if not suspects.has(id) {
+      after.naming_fits(scene, id) and after.watches_labels(scene, id)
+    }
+  } by {
+    prove before.naming_fits(scene, id) and before.watches_labels(scene, id)
+    prove after.watches_labels(scene, id)
+  }
+}
+
 // ## If every entry fits, every entry is right
 
 proof fn hidden_is_right(hidden: Set<Id>, scene: Scene, id: Id) {
@@ -321,12 +396,20 @@ proof fn Memory.knows_the_faults(self, scene: Scene) {
   claim every id: Id { @open.has(id) == is_open_dialog(scene, id) }
   claim every id: Id { @hidden.has(id) == is_hidden(scene, id) }
   claim every id: Id { @with_text.has(id) == has_inner_text(scene, id) }
-  claim every id: Id {
-    withheld_verdict(@hidden, @with_text, scene, id) == has_withheld_name(scene, id)
-  }
 
   prove every id: Id { @hidden.has(id) == is_hidden(scene, id) } by {
     hidden_is_right(@hidden, scene, id)
+  }
+
+  prove every id: Id { @with_text.has(id) == has_inner_text(scene, id) } by {
+    text_is_right(@with_text, scene, id)
+  }
+}
+
+proof fn Memory.knows_withheld_names(self, before: Memory, scene: Scene) {
+  require scene.is_tree(), @is_current(scene), @adds_withheld_names(before, scene)
+  claim every id: Id {
+    @unchecked.has(id) == (before.unchecked.has(id) or has_withheld_name(scene, id))
   }
 
   prove every id: Id {
@@ -334,5 +417,15 @@ proof fn Memory.knows_the_faults(self, scene: Scene) {
       and (@with_text.get(id) == :words) == rules.has_inner_words(scene, id)
   } by {
     text_is_right(@with_text, scene, id)
+  }
+
+  prove every id: Id {
+    withheld_verdict(@hidden, @with_text, scene, id) == has_withheld_name(scene, id)
+  } by {
+    hidden_is_right(@hidden, scene, id)
+    if scene.nodes.get(id) is some(node) {
+      prove is_named(@with_text, node, :withheld) == rules.has_name(scene, node)
+      prove is_named(@with_text, node, :words) == rules.has_spoken_name(scene, node)
+    }
   }
 }
