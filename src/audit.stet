@@ -264,9 +264,9 @@ fn Memory.naming_fault(self, tree: Tree, captions: Captions, id: Id) -> Fault? {
   }
 }
 
-fn Memory.needs_name(self, node: Node) -> Bool {
-  (node.role.is_control() or node.is_modal_dialog()) and not @hidden.has(node.id)
-}
+fn may_need_name(node: Node) -> Bool { node.role.is_control() or node.is_modal_dialog() }
+
+fn Memory.needs_name(self, node: Node) -> Bool { may_need_name(node) and not @hidden.has(node.id) }
 
 fn Memory.has_name(self, captions: Captions, node: Node, least: Wording) -> Bool {
   proved require captions.scene.nodes.get(node.id) == node
@@ -438,7 +438,7 @@ fn Memory.spread_hidden(
 
     is_inherited = tree.parents.get(id) is some(parent) and @hidden.has(parent)
     if set_member(edit @hidden, id, is_inherited or node.state.is_hidden) {
-      suspects.add(id)
+      if may_need_name(node) { suspects.add(id) }
       children = shown.of(tree, node)
       proof {
         subtree_adds_up(tree.scene, id, node)
