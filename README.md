@@ -84,6 +84,12 @@ and [examples/sign_in.py](examples/sign_in.py) made the example.
   active dialog. Focus is *stranded* if it's on a node that's missing, hidden, disabled or unable to
   take focus, or else is neither the active dialog nor inside it. It's also a fault for nothing to have
   focus while a dialog is active.
+- **Unchecked names.** A name that's `(withheld)` can't be checked, so `check` says on standard error,
+  after any lines on left-out and skipped batches, `axsnap: withheld names weren't checked: #4 #7`. That
+  lists, once each and by rising id, every visible control and open dialog whose name is withheld at any
+  moment, or with `--at`, at that moment. It doesn't matter who withheld the text, or which dialog is
+  active. With none, there's no line. `save` prints it only when it finds no fault, just before saying
+  so. These aren't faults, and don't change the exit code.
 - **The trace.** At each moment, `focus` lists the dialogs that closed, and then those that opened. It
   says where focus is at moment 0, and again whenever it moves or its fault begins, ends or changes.
 - **Returns.** A dialog's *opener* had focus at the moment before it last opened. One that has been
@@ -91,13 +97,13 @@ and [examples/sign_in.py](examples/sign_in.py) made the example.
   focus, though focus there wouldn't be stranded, or else if nothing has focus. That isn't a fault, so
   `check` and `save` ignore it.
 - **Passwords.** The text of a password field, and of all that's inside it, is dropped as the capture
-  is read, apart from the empty texts below. That covers every moment, even those when "show
-  password" made it a plain field. It also covers whatever is ever put in a node that's ever inside
-  one. Every role and every list of children in the capture counts here, even in a rejected or
-  unfinished batch, or if a later change replaces it. So one bad batch can withhold a whole form, and
-  hide some of its unnamed controls, though `check` reports that batch. A list that a valid batch
-  gives and then replaces can do the same, with no report. A copy that the application put somewhere
-  else isn't recognized. The capture itself still has the text.
+  is read, apart from the empty texts below. That covers every moment, even those when "show password"
+  made it a plain field. It also covers whatever is ever put in a node that's ever inside one. Every
+  role and every list of children in the capture counts here, even in a rejected or unfinished batch,
+  or if a later change replaces it. So one bad batch can withhold a whole form, and hide some of its
+  unnamed controls, which `check` then lists as unchecked. So can a list that a valid batch gives and
+  then replaces. A copy that the application put somewhere else isn't recognized. The capture itself
+  still has the text.
 - **The shape of a password field.** Only texts are withheld. Reports and saved snapshots keep every
   node, so the tree's shape can give away a password's length, or that it's empty. If an application
   adds a node to the field for each character, `tree` prints three lines of `text (withheld)` after you
@@ -112,15 +118,14 @@ and [examples/sign_in.py](examples/sign_in.py) made the example.
   care in passing that message on, since the offset can give away a password's length.
 - **Unfinished batches.** With `--partial`, a file that ends partway through a batch is read up to its
   last whole batch, or as just its snapshot. The unfinished one is never applied, even if only its
-  checksum is missing. It isn't a moment, and isn't rejected, and `save` writes an ordinary
-  snapshot. The roles and children that it got as far as giving still count in what's withheld, even if
-  that hides a fault and so changes the exit code. But a password field that only the lost bytes would
-  have marked can't be recognized. A file
-  that ends in its header or its snapshot is refused just as it is without the option. So is one with
-  any other damage that shows, and one where a whole batch (a count, a body that decodes and the right
-  checksum) begins anywhere in what would be left out, even inside a text. So if `--partial` still
-  says that a batch is cut short, more than that is wrong. But damage with no whole batch after it can
-  still pass for a cut.
+  checksum is missing. It isn't a moment, and isn't rejected, and `save` writes an ordinary snapshot.
+  The roles and children that it got as far as giving still count in what's withheld, even if that
+  hides a fault and so changes the exit code. But a password field that only the lost bytes would have
+  marked can't be recognized. A file that ends in its header or its snapshot is refused just as it is
+  without the option. So is one with any other damage that shows, and one where a whole batch (a count,
+  a body that decodes and the right checksum) begins anywhere in what would be left out, even inside a
+  text. So if `--partial` still says that a batch is cut short, more than that is wrong. But damage
+  with no whole batch after it can still pass for a cut.
 - **Saving.** `save` never replaces the file that it read. Nor does it replace a file that begins with
   `AXSN`, or write through a link to one, unless that's a whole, valid snapshot with no batches. A
   recording with no batches can't be told from a saved snapshot, so it can be replaced. So can any
@@ -156,6 +161,9 @@ Claims are stated in terms that never run: [scene.stet](src/scene.stet) says wha
 - **Faults.** `check` finds exactly the faults that the rules give, and the batch at which each one
   begins and ends. It passes a capture exactly when no moment has a fault and no batch is rejected.
   With `--at`, it passes exactly when that moment has no fault.
+- **Unchecked names.** Whenever `check` finishes, or `save` finds no fault, it has handed exactly the
+  nodes that the rules give to the function that prints their line. They're worked out from the capture
+  with its passwords taken out, so they tell nothing that isn't in that.
 - **Dialogs.** `read`, `check`, `focus` and `save` all use the active dialog that the rules give. If no
   node is modal, then no dialog is open, causes a fault or keeps `read` from any part of the tree.
 - **Reading.** `read` stops at the active dialog and every visible control in it, or with no such
@@ -182,26 +190,27 @@ These are only tested:
 - **Recognizing a cut.** That `--partial` accepts a cut anywhere in a batch, and finds the roles and
   children before the cut, unless a whole batch lies inside it. Damage can't always be told from a
   cut, as "Unfinished batches" in the rules says.
-- **The words of a name,** in `read` and in the trace. The proofs only say whether a node has a name.
-  They also trust the function that says which characters can be heard, which is tested on every
-  character.
+- **The words of a name,** in `read` and in the trace. The proofs only say whether a node has a name,
+  and for `check` and `save`, whether it's withheld. That `read` calls the same names withheld is
+  tested. The proofs also trust the function that says which characters can be heard, which is tested
+  on every character.
 - **Order and detail.** The order of what's read or reported, and that `tree`'s order is the one by
   which the active dialog is chosen. Which nodes are read besides controls and the active dialog, the
   counts in a last line, and which reason a rejection gives.
 - **Options.** That `tree`, `read` and `check` use the moment that you asked for, and that each command
   obeys `--partial`.
-- **Output.** That all that's found is printed, the wording, the exit codes, and getting a snapshot's
-  bytes onto the disk.
+- **Output.** That all that's found is printed, that the line on unchecked names is printed at no other
+  time, the wording, the exit codes, and getting a snapshot's bytes onto the disk.
 
 ### Tested
 Against a slow, plain model, on generated captures that include icons, and invisible and non-ASCII
-text: what's withheld, rejections, names, the reading order, each moment's active dialog and faults,
-the trace's events and names, the bytes that `save` writes for the first faulty moment, and what
-`--partial` reads and withholds for a cut at every byte. Also tested: that the printed trace agrees
-with `check --at` at every moment, that no report, trace, snapshot or refusal has a password, that
-withholding any texts never takes a name away, that a saved snapshot gives its moment's reports, that
-`save` does replace snapshots and other files, that no message has text from the file at `--out`, and
-that a crash or a power loss during `save` leaves the old file or the new one.
+text: what's withheld, rejections, names, the reading order, each moment's active dialog, faults and
+unchecked names, the trace's events and names, the bytes that `save` writes for the first faulty
+moment, and what `--partial` reads and withholds for a cut at every byte. Also tested: that the printed
+trace agrees with `check --at` at every moment, that no report, trace, snapshot or refusal has a
+password, that withholding any texts never takes a name away, that a saved snapshot gives its moment's
+reports, that `save` does replace snapshots and other files, that no message has text from the file at
+`--out`, and that a crash or a power loss during `save` leaves the old file or the new one.
 
 ## Speed
 A capture with 300,000 nodes and 100,000 batches takes about half a second and 200 MB. A small batch
@@ -211,10 +220,11 @@ its length, and not for the number of nodes that it's drawn from.
 
 A batch does take time for the depth of the nodes that it changes, for their links, and for the texts
 that it sets. Other texts cost nothing, however long they are, unless `focus` prints them. In `check`,
-`focus` and `save`, it also takes time for each node that it hides or shows, and for each
-visible control or open dialog whose label it empties or fills. Nodes that stay hidden cost nothing. Hiding all of those 300,000 nodes takes about 65 ms each time. A batch that changes
-the active dialog, or moves what's around the focus, can take time for the depth of the focused node,
-and one that closes a dialog for the depth of its opener.
+`focus` and `save`, it also takes time for each node that it hides or shows, but not for those that stay
+hidden. Hiding all of those 300,000 nodes takes about 70 ms each time. It takes time for each visible
+control or open dialog whose label it empties or fills, or whose words it moves to another label by
+withholding the first. A batch that changes the active dialog, or moves what's around the focus, can
+take time for the depth of the focused node, and one that closes a dialog for the depth of its opener.
 
 `--partial` looks for a whole batch at every byte of an unfinished one, which takes 5 to 40 ms for each
 megabyte. It also reads through each record that it finds there with the right checksum, so a file

@@ -1,4 +1,4 @@
-// Follows a tree through its batches, and keeps track of its faults.
+// Follows a tree through its batches, and keeps track of its faults and its withheld names.
 //
 // Naming every control again after every batch would take minutes on a long capture of a large
 // window. So this remembers which nodes are hidden and which have inner text, and looks again only
@@ -50,8 +50,8 @@ type Memory {
   hidden: Set<Id> = Set(),              // hidden themselves, or inside a node that is
   with_text: Map<Id, Wording> = Map(),  // the nodes whose inner text has words, or is withheld
   lenders: Lenders = Lenders(),         // those of them that aren't hidden from their parents
-  label_users: LabelUsers = Map(),
-  open: Set<Id> = Set(),  // the open dialogs
+  label_users: LabelUsers = Map(),      // the nodes that are waiting for each label to change
+  open: Set<Id> = Set(),                // the open dialogs
   unnamed: Map<Id, Fault> = Map(),
   unchecked: Set<Id> = Set(),  // the nodes that have had a withheld name
   focus_fault: Fault? = none,
