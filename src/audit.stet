@@ -145,12 +145,6 @@ pub fn Audit.apply(edit self, batch: [Change]) -> Findings fails Rejection {
     findings.began.has(fault) and has_fault(@tree.scene, fault)
   }
 
-  prove if findings.began.is_empty() and not is_faulty(before) { not is_faulty(@tree.scene) } by {
-    prove every fault: Fault { not has_fault(@tree.scene, fault) } by {
-      prove not has_fault(before, fault) and not findings.began.has(fault)
-    }
-  }
-
   findings
 }
 

@@ -70,12 +70,6 @@ pub proof fn cutting_keeps_batches(file: [u8], size: Size) {
   cutting_keeps_count(file[5..], size - 5)
   next = 5 + record_end(file[5..])
   cutting_keeps_records(file[next..], size - next)
-  records = whole_records(file[next..])
-  kept = whole_records(file[..size][next..])
-  prove every i, batch in cut.batches { whole.batches.get(i) == batch } by {
-    prove records[i] == kept[i]
-    holds_one_batch(records[i], batch, whole.batches[i])
-  }
 }
 
 // `is_partial` changes no answer, except by finding an unfinished batch in a file that's refused.

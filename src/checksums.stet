@@ -32,6 +32,7 @@ pub fn Checksums.new(bytes: [u8]) -> Checksums {
 
   var sums: List<u32> = [0], factors: List<u32> = [one]
   for n in 0..bytes.size / block {
+    // The tables are right for the first n blocks.
     invariant are_tables(bytes, sums, factors, n)
 
     next = bytes[n * block..(n + 1) * block]
@@ -63,8 +64,9 @@ pub fn Checksums.between(self, start: Size, end: Size) -> u32 {
     crc.crc32_of_concatenation(0, @bytes[..first * block], blocks)
     difference_is_shifted(head, @sums[first], blocks)
     crc.crc32_of_concatenation(0, @bytes[start..first * block], blocks)
+
+    // So jumping over the blocks is the same as going through them.
     prove middle == crc32_of(0, @bytes[start..last * block])
-    crc.crc32_of_concatenation(0, @bytes[start..last * block], @bytes[last * block..end])
   }
 
   crc32(middle, @bytes[last * block..end])

@@ -90,8 +90,6 @@ fn catch_up(edit leads: Leads, tree: Tree, mentioned: [Id]) -> Id? {
       if mentioned.has(id) {
         last_goal_is_right(leads.by_child, tree.scene, node, none)
       } else {
-        prove every child in node.children { not order.has(child) }
-
         same_goals_among(old leads.by_child, leads.by_child, node.children)
       }
     }

@@ -181,6 +181,8 @@ pub proof fn like_scenes_have_same_faults(saved: Scene, original: Scene) {
   claim active_dialog(saved) == active_dialog(original)
 
   saved.is_tree_like(original)
+
+  // Neither has a fault that the other lacks.
   more_text_adds_no_fault(saved, original)
   more_text_adds_no_fault(original, saved)
   active_is_same(original, saved)

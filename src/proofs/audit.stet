@@ -242,7 +242,6 @@ proof fn some_weigh_no_more(scene: Scene, part: [Id], whole: [Id]) {
 
   if part.last() is some(last) and whole.find(last) is some(at) {
     some_weigh_no_more(scene, part[..part.size - 1], whole.without(at))
-    sum_without(whole, at, id => subtree_size(scene, id))
   }
 }
 
@@ -258,24 +257,14 @@ proof fn Memory.holds_elsewhere(self, before: Scene, after: Scene, touched: Set<
   }
 
   prove @trusts_others(after, touched) by {
-    prove every id: Id { touched.has(id) or @naming_fits(after, id) } by {
-      prove @naming_fits(before, id)
-    }
+    prove every id: Id { touched.has(id) or @naming_fits(after, id) }
 
-    prove every id: Id { touched.has(id) or @watches_labels(after, id) } by {
-      prove @watches_labels(before, id)
-    }
+    prove every id: Id { touched.has(id) or @watches_labels(after, id) }
   }
 
-  prove @is_well_filed() by {
-    prove every id: Id {
-      @unnamed.get(id) == naming_verdict(@hidden, @with_text, before, id)
-    }
-  }
+  prove @is_well_filed()
 
-  prove every id: Id { hidden_fits(@hidden, after, id) or touched.has(id) } by {
-    prove hidden_fits(@hidden, before, id)
-  }
+  prove every id: Id { hidden_fits(@hidden, after, id) or touched.has(id) }
 
   prove every id: Id {
     text_fits(@with_text, after, id)
@@ -305,18 +294,6 @@ proof fn one_wording_changes(
         or (text_fits(before, scene, other)
           and (after.get(id) == before.get(id) or not scene.lists(other, id))) {
       text_fits(after, scene, other)
-    }
-  }
-
-  scene.depth_follows_parent(id)
-  prove not scene.lists(id, id)
-  prove every other: Id {
-    if after.get(id) == before.get(id) or not scene.lists(other, id) {
-      text_verdict(after, scene, other) == text_verdict(before, scene, other)
-    }
-  } by {
-    if scene.nodes.get(other) is some(node) {
-      prove every child in node.children { after.get(child) == before.get(child) }
     }
   }
 }
@@ -360,7 +337,6 @@ proof fn wakes_enough(
     }
   } by {
     prove before.naming_fits(scene, id) and before.watches_labels(scene, id)
-    prove after.watches_labels(scene, id)
   }
 }
 
@@ -425,7 +401,6 @@ proof fn Memory.knows_withheld_names(self, before: Memory, scene: Scene) {
     hidden_is_right(@hidden, scene, id)
     if scene.nodes.get(id) is some(node) {
       prove is_named(@with_text, node, :withheld) == rules.has_name(scene, node)
-      prove is_named(@with_text, node, :words) == rules.has_spoken_name(scene, node)
     }
   }
 }

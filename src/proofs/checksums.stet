@@ -9,7 +9,6 @@ proof fn top_bit_gives_term(value: u32, bits: Int) {
   crc.top_bit_splits(value, polynomial)
   crc.shift_bits_xor(value & one, shifted(value <<% 1, 1), polynomial, bits)
   crc.shift_bits_add(value <<% 1, polynomial, 1, bits)
-  crc.shift_bits_zero(polynomial, bits)
 }
 
 proof fn difference_is_shifted(first: u32, second: u32, bytes: [u8]) {
@@ -27,13 +26,6 @@ proof fn registers_differ(first: u32, second: u32, bytes: [u8], count: Int) {
 
   if count > 0 {
     registers_differ(first, second, bytes, count - 1)
-    byte = u32(bytes[count - 1])
-    crc.shift_bits_xor(
-      Crc.register_after(first, polynomial, bytes, count - 1) ^ byte,
-      Crc.register_after(second, polynomial, bytes, count - 1) ^ byte,
-      polynomial,
-      8,
-    )
     crc.shift_bits_add(first ^ second, polynomial, 8 * (count - 1), 8)
   }
 }

@@ -50,11 +50,6 @@ fn batch_in(record: [u8]) -> List<Change>? {
   if input.is_at_end() { batch } else { none }
 }
 
-proof fn holds_one_batch(record: [u8], batch: [Change], other: [Change]) {
-  require holds_batch(record, batch), holds_batch(record, other)
-  claim batch == other
-}
-
 proof fn cutting_keeps_records(bytes: [u8], size: Int) {
   require 0 <= size <= bytes.size
   decreases size
