@@ -4,35 +4,28 @@
 None.
 
 ## Rules that must always hold
-1. What I typed in a password field never shows up in a report, a trace of focus or a saved
+1. What I typed in a password field never shows up in a report, a trace of focus, a message or a saved
    snapshot, whichever batches were rejected or left out. Nor do they say whether the text of a password
-   field, or of a text node inside it, is empty. This has two limits. Only texts are withheld, so the
-   tree's shape can give away a password's length, or that it's empty, as when the application adds a
-   node for each character. And a password field that only lost bytes would have marked isn't
-   recognized, so its text is shown.
-2. A batch counts whole or not at all. It's judged by the tree that it ends with, and a bad one
-   leaves the tree's shape, states and focus untouched. The roles and the lists of children that it
-   gives still count in deciding what's withheld, and in nothing else.
+   field, or of a text node inside it, is empty. The only exceptions are the limits on secrecy that
+   README.md lists.
+2. A batch counts whole or not at all. It's judged by the tree that it ends with. One that's rejected
+   or unfinished leaves every moment's nodes, states and focus untouched. The roles and the lists of
+   children that it gives still count in deciding what's withheld, and in nothing else.
 3. Labels that point at each other never hang the command.
 4. Every unnamed control or open dialog, every stranded focus and every active dialog with nothing
    focused is reported at the moment that it appears, and nothing else is called a fault, not even a
-   bad return. A node whose name is `(withheld)` isn't unnamed.
-5. A saved snapshot shows me the same tree, active dialog, names and faults as its moment did, with no
+   bad return. At every moment, the trace's latest line on where focus is gives the same focus fault
+   as `check --at`, or neither gives one.
+5. Withholding text never makes a named control or dialog count as unnamed. But `check` never passes a
+   withheld name in silence, and nor does a `save` that finds no fault. The line that lists those names
+   tells no more about my password than `read` does.
+6. A saved snapshot shows me the same tree, active dialog, names and faults as its moment did, with no
    need for the capture.
-6. A damaged file is refused, and is never shown as some other tree. `--partial` only lets through a
-   file that ends partway through a batch, and shows no other damage. It never leaves out a whole
-   batch, but damage with no whole batch after it can pass for a cut.
-7. `save` never replaces the file that it read, a capture that has batches, or a damaged one, and
+7. A damaged file is refused, and is never shown as some other tree. Only `--partial` lets through a
+   file that ends partway through a batch, and only if it shows no other damage. It never leaves out a
+   whole batch, but damage with no whole batch after it can pass for a cut.
+8. `save` never replaces the file that it read, a capture that has batches, or a damaged one, and
    never leaves half a snapshot. No message has any text from the file at `--out`.
-8. Withholding text never makes a named control or dialog count as unnamed.
-9. At every moment, the trace's latest line on where focus is agrees with `check --at`: it gives the
-   same focus fault, or neither gives one.
-10. Modal dialogs change no answer for a capture that has no modal node.
-11. With `--partial`, each moment has the same nodes, states and focus as it would have had if the
-    recorder had finished. The unfinished batch is never applied.
-12. `--partial` changes no answer for a whole file, and without it an unfinished one is refused.
-13. `check` never passes a withheld name in silence, and nor does a `save` that finds no fault. The
-    line that lists them tells no more about my password than `read` does.
 
 ## Other rules
 - A password stays secret while "show password" makes its field a plain one, and even if the only
