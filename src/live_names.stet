@@ -32,7 +32,7 @@ pub fn LiveNames.follow(edit self, tree: Tree, batch: [Change]) {
   @catch_up(tree, targets(batch).keys(), mentions(batch))
 }
 
-// Returns "" if the name has no words, as when it's missing or withheld.
+// Returns "" if the name has no words, as when it's withheld or the node is unnamed.
 pub fn LiveNames.words(self, tree: Tree, node: Node) -> Text {
   // No arrangement of label links can make this hang.
   claim terminates

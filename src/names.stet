@@ -12,8 +12,8 @@ import ./rules { has_inner_text, has_name, has_own_text, is_field }
 import ./scene { Scene }
 import ./tree { Row, are_rows_of, has_row, is_inside, row_is_placed }
 
-// `unknown` is for a name that has no words, but would draw on a text that was withheld.
-pub type Name = spoken(Text) | unknown | missing
+// A name is withheld if it has no words, but would draw on a text that was withheld.
+pub type Name = spoken(Text) | withheld | unnamed
 
 // The inner text of every node in one tree. Each piece of text is stored once, in a passage, and a
 // node's inner text is a span of that. So a name takes time for its length, and not for the number
@@ -94,7 +94,7 @@ fn add_words(edit passage: Text, words: [Str]) {
 // Label links come first. If they give no words, a container has its title, a field has nothing,
 // and any other node has its inner text.
 pub fn Names.name(self, node: Node) -> Name {
-  claim (result != :missing) == has_name(@scene, node)
+  claim (result != :unnamed) == has_name(@scene, node)
 
   // No arrangement of label links can make this hang.
   claim terminates
@@ -115,7 +115,7 @@ pub fn Names.name(self, node: Node) -> Name {
   }
 
   if not text.is_empty() { return :spoken(text.trim_suffix(" ")) }
-  if @draws_on_withheld(node) { :unknown } else { :missing }
+  if @draws_on_withheld(node) { :withheld } else { :unnamed }
 }
 
 fn Names.draws_on_withheld(self, node: Node) -> Bool {

@@ -36,7 +36,7 @@ test "a field's value is never a name, even by way of a label around it" {
   field = Node { id: 1, role: :text_field, content: :shown("ann"), children: [2], labels: [3] }
   expect first_name([field, text(2, "ann"), Node { ..text(3, "Email"), children: [1] }])
     == :spoken("Email")
-  expect first_name([Node { ..field, labels: [1] }, text(2, "ann")]) == :missing
+  expect first_name([Node { ..field, labels: [1] }, text(2, "ann")]) == :unnamed
 }
 
 test "circular links each give their target's text" {
@@ -45,12 +45,12 @@ test "circular links each give their target's text" {
   expect first_name([first, second]) == :spoken("two")
   expect first_name([second, first]) == :spoken("one")
   expect first_name([Node { ..first, labels: [1, 2] }, second]) == :spoken("one two")
-  expect first_name([first, second].map(node => Node { ..node, content: :shown("") })) == :missing
+  expect first_name([first, second].map(node => Node { ..node, content: :shown("") })) == :unnamed
 }
 
 test "text that can't be heard isn't a name" {
   silent = each("", " \t", "\u{a0}", "\u{200b}", "\u{0}", "\u{feff} \u{200e}")
-  expect first_name([Node { id: 1, role: :button, content: :shown(silent) }]) == :missing
+  expect first_name([Node { id: 1, role: :button, content: :shown(silent) }]) == :unnamed
 }
 
 // This goes by Unicode's tables, and not by the ranges that the code has.
@@ -71,24 +71,24 @@ test "every character is a word unless it's silent, and no word is cut up" {
   }
 }
 
-test "a withheld caption leaves the name unknown, but a withheld value doesn't" {
-  expect first_name([Node { id: 1, role: :button, content: :withheld }]) == :unknown
-  expect first_name([Node { id: 1, role: :password_field, content: :withheld }]) == :missing
+test "a withheld caption gives a withheld name, but a withheld value doesn't" {
+  expect first_name([Node { id: 1, role: :button, content: :withheld }]) == :withheld
+  expect first_name([Node { id: 1, role: :password_field, content: :withheld }]) == :unnamed
 }
 
-test "withheld text in a label or inside a control leaves its name unknown, unless it has words" {
+test "withheld text in a label or inside a control withholds its name, unless it has words" {
   secret = Node { id: 2, role: :text, content: :withheld }
   button =
     each(Node { id: 1, role: :button, labels: [2] }, Node { id: 1, role: :button, children: [2] })
-  expect first_name([button, secret]) == :unknown
+  expect first_name([button, secret]) == :withheld
   expect first_name([Node { ..button, content: :shown("OK") }, secret]) == :spoken("OK")
 }
 
 test "withheld text names nothing where words wouldn't" {
   secret = Node { id: 2, role: :text, content: :withheld }
   holder = Node { id: 1, role: :button, children: [2] }
-  expect first_name([holder, Node { ..secret, state: hidden }]) == :missing
-  expect first_name([Node { ..holder, role: each(Role.group, :text_field) }, secret]) == :missing
+  expect first_name([holder, Node { ..secret, state: hidden }]) == :unnamed
+  expect first_name([Node { ..holder, role: each(Role.group, :text_field) }, secret]) == :unnamed
 }
 
 test "every name is the model's" (seed: u64) {
@@ -97,8 +97,8 @@ test "every name is the model's" (seed: u64) {
     names = names_of(built)
     for node in now.nodes {
       expect names.name(node) == match model.name(now, node) {
-        "" => Name.missing
-        "?" => :unknown
+        "" => Name.unnamed
+        "?" => :withheld
         else => :spoken(model.name(now, node))
       }
     }
@@ -112,7 +112,7 @@ test "whichever texts are withheld, a node that had a name still has one" (seed:
       before = names_of(Tree(now))
       after = names_of(Tree(withheld[moment]))
       for i, node in now.nodes {
-        expect before.name(node) == :missing or after.name(withheld[moment].nodes[i]) != :missing
+        expect before.name(node) == :unnamed or after.name(withheld[moment].nodes[i]) != :unnamed
       }
     }
   }

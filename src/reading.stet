@@ -14,7 +14,7 @@ data Context { is_hidden: Bool = false, is_in_reach: Bool = false, is_read_whole
 pub fn each_stop<E>(tree: Tree, visit: fn(Node, Name) fails E) {
   // The nodes that are read with no name are just those in reach that `check` calls unnamed.
   claim before stop_at(node, name, _) {
-    tree.nodes.get(node.id) == node and (name == :missing) == is_unnamed(tree.scene, node.id)
+    tree.nodes.get(node.id) == node and (name == :unnamed) == is_unnamed(tree.scene, node.id)
   }
 
   claim if succeeds {
@@ -60,7 +60,7 @@ pub fn each_stop<E>(tree: Tree, visit: fn(Node, Name) fails E) {
     if outer.is_read_whole and not is_always_read { continue }
 
     name = names.name(node)
-    if is_always_read or name != :missing { stop_at(node, name, visit) }
+    if is_always_read or name != :unnamed { stop_at(node, name, visit) }
   }
 }
 

@@ -42,7 +42,7 @@ test "the order is the model's" (seed: u64) {
 
 fn read_as_unnamed(snapshot: Snapshot) -> List<Id> {
   var ids = List<Id>()
-  each_stop(Tree(snapshot), (node, name) => if name == :missing { ids.push(node.id) })
+  each_stop(Tree(snapshot), (node, name) => if name == :unnamed { ids.push(node.id) })
   ids.sorted()
 }
 

@@ -196,8 +196,8 @@ fn traced_node(tracer: Tracer, id: Id) -> Text {
 fn spoken_node(node: Node, name: Name) -> Text {
   "#{node.id} {node.role.name} " + match name {
     :spoken(text) => quoted(text)
-    :unknown => "(withheld)"
-    :missing => "(unnamed)"
+    :withheld => "(withheld)"
+    :unnamed => "(unnamed)"
   }
 }
 

@@ -146,7 +146,7 @@ pub fn Tracer.name(self, node: Node) -> Name {
   proved require @audit.tree.nodes.get(node.id) == node
   claim terminates
 
-  if not @audit.has_name(node) { return :missing }
+  if not @audit.has_name(node) { return :unnamed }
   words = @names.words(@audit.tree, node)
-  if words.is_empty() { :unknown } else { :spoken(words) }
+  if words.is_empty() { :withheld } else { :spoken(words) }
 }

@@ -67,8 +67,8 @@ test "at every moment, the events and the names are the model's" (seed: u64) {
       expect events == model.events(moments, i + 1)
       for node in moments[i + 1].nodes {
         expect tracer.name(node) == match model.name(moments[i + 1], node) {
-          "" => Name.missing
-          "?" => :unknown
+          "" => Name.unnamed
+          "?" => :withheld
           else => :spoken(model.name(moments[i + 1], node))
         }
       }
