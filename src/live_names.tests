@@ -43,8 +43,8 @@ test "at every moment, every name has the model's words" (seed: u64) {
       }
 
       for node in now.nodes {
-        expected = model.name(now, node)
-        expect names.words(tree, node) == if expected == "?" { "" } else { expected }
+        expected = if model.name(now, node) is :spoken(words) { copy words } else { "" }
+        expect names.words(tree, node) == expected
       }
     }
   }

@@ -1,6 +1,7 @@
 // A slow, obvious version of the rules. It uses the program's types, and none of its functions.
 import ./audit { Fault }
 import ./capture { Capture, Change, Content, Id, Node, Role, Snapshot, Unfinished }
+import ./names { Name }
 import ./recorder
 import ./tracer { BadReturn, Closing, Events, Whereabouts }
 
@@ -230,13 +231,13 @@ fn with_guessed_text(node: Node) -> Node {
   if node.content == :withheld { Node { ..node, content: :shown("guess") } } else { node }
 }
 
-// Returns "" if the node has no name, and "?" if it has no words but withheld text could give some.
-pub fn name(now: Snapshot, node: Node) -> Text {
+// A name with no words is withheld if some guess at the withheld texts would give it some.
+pub fn name(now: Snapshot, node: Node) -> Name {
   words = name_words(now, node)
-  if not words.is_empty() { return words.join(" ") }
+  if not words.is_empty() { return :spoken(words.join(" ")) }
 
   guessed = Snapshot { ..now, nodes: now.nodes.map(with_guessed_text) }
-  if name_words(guessed, with_guessed_text(node)).is_empty() { "" } else { "?" }
+  if name_words(guessed, with_guessed_text(node)).is_empty() { :unnamed } else { :withheld }
 }
 
 const plain_controls: List<Role> = [:button, :link, :checkbox, :radio_button, :menu_item, :tab]
@@ -273,7 +274,8 @@ pub fn reading_order(now: Snapshot) -> List<Id> {
     node = find(now, id) else panic("the tree is valid")
     stands_alone =
       ancestors(now, id).all(above => containers.has(above.role) or not ids.has(above.id))
-    not is_hidden(now, node) and (is_control(node) or (stands_alone and name(now, node) != ""))
+    not is_hidden(now, node)
+      and (is_control(node) or (stands_alone and name(now, node) != :unnamed))
   })
 }
 
@@ -284,7 +286,9 @@ fn needs_name(now: Snapshot, node: Node) -> Bool {
 // Lists by id the visible controls and open dialogs whose name is withheld at any of these moments.
 pub fn withheld_names(moments: [Snapshot]) -> List<Id> {
   ids = moments.flat_map(now => {
-    now.nodes.filter(node => needs_name(now, node) and name(now, node) == "?").map(node => node.id)
+    now.nodes
+      .filter(node => needs_name(now, node) and name(now, node) == :withheld)
+      .map(node => node.id)
   })
 
   Set.of(ids).keys().sorted()
@@ -295,7 +299,7 @@ pub fn faults(now: Snapshot) -> List<Fault> {
   var found = now.nodes
     .sorted_by(node => node.id)
     .filter(node => needs_name(now, node))
-    .filter(node => name(now, node) == "")
+    .filter(node => name(now, node) == :unnamed)
     .map(node => Fault.unnamed(node.id, node.role))
 
   if focus_fault(now) is some(fault) { found.push(fault) }

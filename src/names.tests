@@ -95,13 +95,7 @@ test "every name is the model's" (seed: u64) {
   for now in stories.captures(seed).flat_map(model.moments) {
     built = Tree(now)
     names = names_of(built)
-    for node in now.nodes {
-      expect names.name(node) == match model.name(now, node) {
-        "" => Name.unnamed
-        "?" => :withheld
-        else => :spoken(model.name(now, node))
-      }
-    }
+    for node in now.nodes { expect names.name(node) == model.name(now, node) }
   }
 }
 

@@ -66,11 +66,7 @@ test "at every moment, the events and the names are the model's" (seed: u64) {
       events = tracer.apply(batch) catch _ { Events {} }
       expect events == model.events(moments, i + 1)
       for node in moments[i + 1].nodes {
-        expect tracer.name(node) == match model.name(moments[i + 1], node) {
-          "" => Name.unnamed
-          "?" => :withheld
-          else => :spoken(model.name(moments[i + 1], node))
-        }
+        expect tracer.name(node) == model.name(moments[i + 1], node)
       }
     }
   }
