@@ -1,5 +1,6 @@
 import ./capture { Snapshot, State }
 import ./model
+import ./samples { disabled, hidden, hidden_modal, modal, text }
 import ./stories
 
 // A dialog has a focused field, which is labeled by a group outside it.
@@ -11,11 +12,9 @@ const form = Snapshot {
     Node { id: 2, role: :dialog, children: [3] },
     Node { id: 3, role: :text_field, labels: [4] },
     Node { id: 4, role: :group, children: [5] },
-    Node { id: 5, role: :text, content: :shown("Email") },
+    text(5, "Email"),
   ],
 }
-
-const hidden = State { is_hidden: true }
 
 fn faults_after(batch: [Change]) -> List<Fault> {
   var audit = Audit(Tree(form))
@@ -25,7 +24,7 @@ fn faults_after(batch: [Change]) -> List<Fault> {
 test "each way to strand focus is found" {
   expect faults_after([:remove(3), :set(2, :children([]))]) == [:stranded(3, :missing)]
   expect faults_after([:set(2, :state(hidden))]) == [:stranded(3, :hidden)]
-  expect faults_after([:set(3, :state(State { is_disabled: true }))]) == [:stranded(3, :disabled)]
+  expect faults_after([:set(3, :state(disabled))]) == [:stranded(3, :disabled)]
   expect faults_after([:focus(1)]) == [:stranded(1, :not_focusable)]
 }
 
@@ -49,8 +48,6 @@ test "a hidden control only needs a name once it's shown" {
   expect audit.apply([:set(3, :labels([5]))]) == Findings { ended: [:unnamed(3, :text_field)] }
 }
 
-const modal = State { is_modal: true }
-
 test "an open dialog needs a title or a label, whatever text is inside it" {
   unnamed: List<Fault> = [:unnamed(2, :dialog)]
   opening = Change.set(2, :state(modal))
@@ -61,7 +58,7 @@ test "an open dialog needs a title or a label, whatever text is inside it" {
 }
 
 test "only an open dialog needs a name" {
-  expect faults_after([:set(2, :state(State { ..modal, is_hidden: true })), :focus(none)]) == []
+  expect faults_after([:set(2, :state(hidden_modal)), :focus(none)]) == []
   expect faults_after([:set(2, :state(modal)), :set(2, :role(:group))]) == []
 }
 

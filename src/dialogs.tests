@@ -1,8 +1,7 @@
 import ./capture { Snapshot, State }
 import ./model
+import ./samples { hidden, modal }
 import ./stories
-
-const modal = State { is_modal: true }
 
 // The dialog 9 holds the dialog 3, and the group 5 holds the dialog 4.
 const stack = Snapshot {
@@ -24,7 +23,6 @@ fn active_after(batch: [Change]) -> Id? {
 }
 
 test "the active dialog is the open one that comes last in the tree" {
-  hidden = State { is_hidden: true }
   expect active_after([]) == 4
   expect active_after([:set(1, :children([5, 9]))]) == 3
   expect active_after([:set(5, :state(hidden))]) == 3

@@ -1,8 +1,7 @@
 import ./capture { Snapshot, State }
 import ./model
+import ./samples { hidden, text }
 import ./stories
-
-fn text(id: Id, words: Str) -> Node { Node { id, role: :text, content: :shown(words) } }
 
 // The link's words come from 2, from 4 by way of 3, and from 5.
 const link = Snapshot {
@@ -28,7 +27,7 @@ test "a name follows the nodes that it's drawn from" {
   expect words_after([:set(1, :children([5, 3, 2]))]) == "d b c a"
   expect words_after([:set(1, :children([2, 3])), :set(3, :children([5, 4]))]) == "a d b c"
   expect words_after([:set(3, :content(:shown("e"))), :set(2, :content(:withheld))]) == "e b c d"
-  expect words_after([:set(3, each(:role(:slider), :state(State { is_hidden: true })))]) == "a d"
+  expect words_after([:set(3, each(:role(:slider), :state(hidden)))]) == "a d"
   expect words_after([:set(1, :labels([5, 9, 1]))]) == "d a b c d"
   expect words_after([:set(1, :role(:dialog))]) == ""
 }

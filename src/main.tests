@@ -8,6 +8,7 @@ import server/scenarios {
 import ./capture { Change, Id, Node, Snapshot, State }
 import ./model
 import ./recorder { file_of }
+import ./samples { disabled, hidden, hidden_modal, modal, text }
 import ./stories
 
 const sign_in = Capture {
@@ -16,19 +17,19 @@ const sign_in = Capture {
     focus: 3,
     nodes: [
       Node { id: 1, role: :window, content: :shown("Sign in"), children: [2, 3, 4, 5, 7] },
-      Node { id: 2, role: :text, content: :shown("Email") },
+      text(2, "Email"),
       Node { id: 3, role: :text_field, labels: [2] },
-      Node { id: 4, role: :text, content: :shown("Password"), state: State { is_hidden: true } },
+      Node { id: 4, role: :text, content: :shown("Password"), state: hidden },
       Node { id: 5, role: :password_field, content: :shown("hunter2"), children: [6], labels: [4] },
-      Node { id: 6, role: :text, content: :shown("hunter2") },
+      text(6, "hunter2"),
       Node { id: 7, role: :button, children: [8] },
-      Node { id: 8, role: :text, content: :shown("Go") },
+      text(8, "Go"),
     ],
   },
   batches: [
     [:set(3, :content(:shown("ann"))), :set(5, :role(:text_field)), :focus(7)],
     [:set(2, :content(:shown("Name"))), :remove(8)],
-    [:remove(8), :set(7, :children([])), :set(7, :state(State { is_disabled: true }))],
+    [:remove(8), :set(7, :children([])), :set(7, :state(disabled))],
     [:remove(7), :set(1, :children([2, 3, 4, 5]))],
   ],
 }
@@ -151,8 +152,6 @@ test "check --at lists the faults of one moment" with scenarios {
   })
 }
 
-const modal = State { is_modal: true }
-
 // A dialog opens with the focus left behind it, and closes with the focus going nowhere.
 const confirm = Capture {
   snapshot: Snapshot {
@@ -161,13 +160,13 @@ const confirm = Capture {
     nodes: [
       Node { id: 1, role: :window, content: :shown("W5"), children: [2, 3] },
       Node { id: 2, role: :button, content: :shown("Delete") },
-      Node { id: 3, role: :text, content: :shown("Confirm") },
+      text(3, "Confirm"),
     ],
   },
   batches: [
     [
       :put(Node { id: 4, role: :dialog, state: modal, children: [6, 5], labels: [3] }),
-      :put(Node { id: 6, role: :text, content: :shown("Sure?") }),
+      :put(text(6, "Sure?")),
       :put(Node { id: 5, role: :button, content: :shown("OK") }),
       :set(1, :children([2, 3, 4])),
     ],
@@ -214,8 +213,8 @@ const two_dialogs = Capture {
   batches: [
     [:set(1, :children([4, 9, 2]))],
     [:focus(5)],
-    [:set(5, :state(State { is_disabled: true }))],
-    [:set(9, :state(State { ..modal, is_hidden: true })), :set(5, :state(State {}))],
+    [:set(5, :state(disabled))],
+    [:set(9, :state(hidden_modal)), :set(5, :state(State {}))],
     [:set(4, :state(State {})), :focus(none)],
   ],
 }
@@ -296,11 +295,10 @@ test "a dialog that's open from the start has no opener, but mustn't drop the fo
 }
 
 test "focus succeeds if every dialog gives it back, even with a rejected batch" with scenarios {
-  closed = State { ..modal, is_hidden: true }
   nodes: List<Node> = [
     Node { id: 1, role: :window, children: [2, 4] },
     Node { id: 2, role: :link, content: :shown("Log in") },
-    Node { id: 4, role: :dialog, state: closed, content: :shown("Password"), children: [5] },
+    Node { id: 4, role: :dialog, state: hidden_modal, content: :shown("Password"), children: [5] },
     Node { id: 5, role: :password_field, labels: [4] },
   ]
   help = Node {
@@ -313,9 +311,9 @@ test "focus succeeds if every dialog gives it back, even with a rejected batch" 
   batches: List<List<Change>> = [
     [:set(4, :state(modal)), :focus(5)],
     [:set(5, :content(:shown("hunter2")))],
-    [:set(4, :children([5, 7])), :set(4, :state(State { is_hidden: true })), :focus(none)],
+    [:set(4, :children([5, 7])), :set(4, :state(hidden)), :focus(none)],
     [:put(help), :set(4, :children([3, 5])), :focus(3)],
-    [:set(4, :state(closed)), :focus(2)],
+    [:set(4, :state(hidden_modal)), :focus(2)],
   ]
   lines = """
     moment 0: focus on #2 link "Log in"
@@ -438,7 +436,6 @@ test "an icon stays in the tree, in a field's value and in a saved snapshot" wit
 
 test "a control that's shown while its list is hidden is checked once the list is shown"
     with scenarios {
-  hidden = State { is_hidden: true }
   nodes: List<Node> = [
     Node { id: 1, role: :window, content: :shown("Sign in"), children: [2] },
     Node { id: 2, role: :list, children: [3, 4, 5] },
@@ -503,7 +500,7 @@ fn password_form(nodes: List<Node>) -> Snapshot {
 }
 
 const password = Node { id: 3, role: :password_field, content: :shown("hunter6"), children: [4] }
-const inner_label = Node { id: 4, role: :text, content: :shown("Password") }
+const inner_label = text(4, "Password")
 
 test "a password field is named by a label inside it" with scenarios {
   snapshot = password_form([Node { ..password, labels: [4] }, inner_label])
@@ -542,7 +539,7 @@ test "a password field with no label is unnamed, whatever is inside it" with sce
 test "a button with no caption is unnamed inside a password field" with scenarios {
   nodes: List<Node> = [
     Node { id: 1, role: :window, content: :shown("Sign in"), children: [2, 3] },
-    Node { id: 2, role: :text, content: :shown("Password") },
+    text(2, "Password"),
     Node { ..password, children: [4, 5], labels: [2] },
     Node { id: 4, role: :text },
     Node { id: 5, role: :button, children: [6] },
@@ -605,9 +602,9 @@ test "a caption that's emptied inside a password field is found, and saved" with
 
 test "only texts are withheld, so a node for each character shows in the tree" with scenarios {
   typed: List<Change> = [
-    :put(Node { id: 4, role: :text, content: :shown("a") }),
-    :put(Node { id: 5, role: :text, content: :shown("b") }),
-    :put(Node { id: 6, role: :text, content: :shown("c") }),
+    :put(text(4, "a")),
+    :put(text(5, "b")),
+    :put(text(6, "c")),
     :set(3, :children([4, 5, 6])),
   ]
   snapshot = password_form([Node { id: 3, role: :password_field }])
@@ -625,7 +622,7 @@ test "only texts are withheld, so a node for each character shows in the tree" w
 test "a password isn't read out if the batch that put it in its field was rejected" with scenarios {
   nodes: List<Node> = [
     Node { id: 1, role: :window, content: :shown("Sign in"), children: [2, 3, 4] },
-    Node { id: 2, role: :text, content: :shown("Password") },
+    text(2, "Password"),
     Node { id: 3, role: :password_field, content: :shown("h9"), labels: [2] },
     Node { id: 4, role: :text },
   ]
@@ -650,7 +647,7 @@ test "a password isn't saved if the batch that added its field was rejected" wit
   nodes: List<Node> = [
     Node { id: 1, role: :window, content: :shown("Sign in"), children: [2, 5] },
     Node { id: 2, role: :group, children: [4] },
-    Node { id: 4, role: :text, content: :shown("h5") },
+    text(4, "h5"),
     Node { id: 5, role: :button, content: :shown("Go") },
   ]
   batches: List<List<Change>> = [
@@ -967,12 +964,7 @@ test "check lists each withheld name once, whoever withheld it and whichever dia
   batches: List<List<Change>> = [
     [
       :put(Node { id: 5, role: :button, content: :shown("Show"), labels: [9] }),
-      :put(Node {
-        id: 6,
-        role: :button,
-        state: State { is_hidden: true },
-        content: :shown("Clear"),
-      }),
+      :put(Node { id: 6, role: :button, state: hidden, content: :shown("Clear") }),
       :set(3, :children([4, 5, 6])),
       :set(9, :content(:shown("Go"))),
     ],
@@ -1050,19 +1042,13 @@ const mail = Capture {
       Node { id: 1, role: :window, content: :shown("Mail"), children: [2, 3, 4], labels: [48, 40] },
       Node { id: 2, role: :button, content: :shown("Delete") },
       Node { id: 3, role: :text_field, content: :shown("ann"), labels: [2] },
-      Node {
-        id: 4,
-        role: :dialog,
-        state: State { ..modal, is_hidden: true },
-        content: :shown("Confirm"),
-        children: [5],
-      },
+      Node { id: 4, role: :dialog, state: hidden_modal, content: :shown("Confirm"), children: [5] },
       Node { id: 5, role: :button },
     ],
   },
   batches: [
     [:set(4, :state(modal)), :focus(5), :set(1, :labels([52, 40]))],
-    [:set(4, :state(State { ..modal, is_hidden: true })), :focus(none), :set(1, :labels([44, 40]))],
+    [:set(4, :state(hidden_modal)), :focus(none), :set(1, :labels([44, 40]))],
     [:focus(2), :set(1, :labels([49, 40]))],
   ],
 }
@@ -1156,7 +1142,7 @@ const plain_field = Snapshot {
   focus: 3,
   nodes: [
     Node { id: 1, role: :window, content: :shown("Sign in"), children: [2, 3], labels: [97, 40] },
-    Node { id: 2, role: :text, content: :shown("Password") },
+    text(2, "Password"),
     Node { id: 3, role: :text_field, labels: [2] },
   ],
 }
@@ -1201,7 +1187,7 @@ test "a password stays secret if only the unfinished batch says where it is" wit
   nodes: List<Node> = [
     Node { id: 1, role: :window, children: [2, 3] },
     Node { id: 2, role: :text_field, content: :shown("hunter2"), labels: [3] },
-    Node { id: 3, role: :text, content: :shown("hunter2") },
+    text(3, "hunter2"),
   ]
   field = Node { id: 2, role: :password_field, content: :shown("hunter22"), children: [3, 4] }
   whole =

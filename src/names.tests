@@ -1,11 +1,8 @@
 import ./capture { Role, Snapshot, State }
 import ./model
+import ./samples { hidden, text }
 import ./stories
 import ./tree { Tree }
-
-const hidden = State { is_hidden: true }
-
-fn text(id: Id, words: Str) -> Node { Node { id, role: :text, content: :shown(words) } }
 
 fn names_of(built: Tree) -> Names { Names(built.rows(), built.scene) }
 

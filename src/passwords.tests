@@ -1,5 +1,6 @@
 import ./model
 import ./recorder { file_of }
+import ./samples { text }
 import ./stories
 
 // 3 is inside the password field.
@@ -8,9 +9,9 @@ const form = Snapshot {
   nodes: [
     Node { id: 1, role: :window, content: :shown("Sign in"), children: [2, 4, 5] },
     Node { id: 2, role: :password_field, content: :shown("hunter2"), children: [3] },
-    Node { id: 3, role: :text, content: :shown("hunter2") },
+    text(3, "hunter2"),
     Node { id: 4, role: :text_field, content: :shown("ann") },
-    Node { id: 5, role: :text, content: :shown("Welcome") },
+    text(5, "Welcome"),
   ],
 }
 

@@ -1,6 +1,7 @@
 import ./audit { Audit, Fault }
 import ./capture { Id, Snapshot, State }
 import ./model
+import ./samples { hidden, modal, text }
 import ./stories
 
 fn order(snapshot: Snapshot) -> List<Id> {
@@ -12,10 +13,10 @@ fn order(snapshot: Snapshot) -> List<Id> {
 test "the order follows the children, and skips what's hidden, silent or already read" {
   nodes: List<Node> = [
     Node { id: 1, role: :group, children: [7, 2, 4, 9] },
-    Node { id: 2, role: :dialog, state: State { is_hidden: true }, children: [3] },
+    Node { id: 2, role: :dialog, state: hidden, children: [3] },
     Node { id: 3, role: :button, content: :shown("OK") },
     Node { id: 4, role: :heading, children: [5, 6] },
-    Node { id: 5, role: :text, content: :shown("See") },
+    text(5, "See"),
     Node { id: 6, role: :link, content: :shown("this") },
     Node { id: 7, role: :button },
     Node { id: 9, role: :image },
@@ -26,8 +27,8 @@ test "the order follows the children, and skips what's hidden, silent or already
 test "the active dialog is read part by part, even with no name and inside a button" {
   nodes: List<Node> = [
     Node { id: 1, role: :button, children: [2, 5] },
-    Node { id: 2, role: :dialog, state: State { is_modal: true }, children: [3, 4] },
-    Node { id: 3, role: :text, content: :shown("Sure?") },
+    Node { id: 2, role: :dialog, state: modal, children: [3, 4] },
+    text(3, "Sure?"),
     Node { id: 4, role: :button },
     Node { id: 5, role: :link },
   ]
@@ -65,7 +66,7 @@ test "read and check agree on any text, as a caption, a label or a child" (words
     Node { id: 2, role: :button, content: :shown(words) },
     Node { id: 3, role: :text_field, labels: [5] },
     Node { id: 4, role: :link, children: [5] },
-    Node { id: 5, role: :text, content: :shown(words) },
+    text(5, words),
   ]
   snapshot = Snapshot { root: 1, nodes }
   expect read_as_unnamed(snapshot) == reported_as_unnamed(snapshot)

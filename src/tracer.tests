@@ -1,9 +1,7 @@
 import ./capture { Snapshot, State }
 import ./model
+import ./samples { disabled, hidden_modal, modal }
 import ./stories
-
-const open = State { is_modal: true }
-const closed = State { is_modal: true, is_hidden: true }
 
 // The button 2 has focus. The closed dialogs 3 and 5 hold the buttons 4 and 6.
 const window = Snapshot {
@@ -12,9 +10,9 @@ const window = Snapshot {
   nodes: [
     Node { id: 1, role: :window, children: [2, 3, 5] },
     Node { id: 2, role: :button },
-    Node { id: 3, role: :dialog, state: closed, children: [4] },
+    Node { id: 3, role: :dialog, state: hidden_modal, children: [4] },
     Node { id: 4, role: :button },
-    Node { id: 5, role: :dialog, state: closed, children: [6] },
+    Node { id: 5, role: :dialog, state: hidden_modal, children: [6] },
     Node { id: 6, role: :button },
   ],
 }
@@ -29,10 +27,10 @@ fn returns(batches: List<List<Change>>) -> List<BadReturn?> {
   verdicts
 }
 
-const open_3: List<Change> = [:set(3, :state(open)), :focus(4)]
-const open_5: List<Change> = [:set(5, :state(open)), :focus(6)]
-const close_3 = Change.set(3, :state(closed))
-const close_5 = Change.set(5, :state(closed))
+const open_3: List<Change> = [:set(3, :state(modal)), :focus(4)]
+const open_5: List<Change> = [:set(5, :state(modal)), :focus(6)]
+const close_3 = Change.set(3, :state(hidden_modal))
+const close_5 = Change.set(5, :state(hidden_modal))
 
 test "focus has to go back to the opener" {
   expect returns([open_3, [close_3, :focus(2)]]) == [none]
@@ -41,7 +39,7 @@ test "focus has to go back to the opener" {
 }
 
 test "with no opener that can take it, focus only mustn't be dropped" {
-  spoiling = each(Change.focus(none), :focus(99), :set(2, :state(State { is_disabled: true })))
+  spoiling = each(Change.focus(none), :focus(99), :set(2, :state(disabled)))
   expect returns([[spoiling], open_3, [close_3, :focus(1)]]) == [none]
   expect returns([[spoiling], open_3, [close_3, :focus(none)]]) == [some(:dropped)]
 }
