@@ -6,47 +6,15 @@ import server/scenarios {
   start_command, write_file,
 }
 import ./capture { Change, Id, Node, Snapshot, State }
+import ./end_to_end/captures { confirm, sign_in, two_dialogs }
+import ./end_to_end/tool {
+  commands, first_faulty, left_out, nothing_saved, refusal, skipped, spared, unchecked,
+  unchecked_at, with_tool,
+}
 import ./model
 import ./recorder { file_of }
 import ./samples { disabled, hidden, hidden_modal, modal, text }
 import ./stories
-
-const sign_in = Capture {
-  snapshot: Snapshot {
-    root: 1,
-    focus: 3,
-    nodes: [
-      Node { id: 1, role: :window, content: :shown("Sign in"), children: [2, 3, 4, 5, 7] },
-      text(2, "Email"),
-      Node { id: 3, role: :text_field, labels: [2] },
-      Node { id: 4, role: :text, content: :shown("Password"), state: hidden },
-      Node { id: 5, role: :password_field, content: :shown("hunter2"), children: [6], labels: [4] },
-      text(6, "hunter2"),
-      Node { id: 7, role: :button, children: [8] },
-      text(8, "Go"),
-    ],
-  },
-  batches: [
-    [:set(3, :content(:shown("ann"))), :set(5, :role(:text_field)), :focus(7)],
-    [:set(2, :content(:shown("Name"))), :remove(8)],
-    [:remove(8), :set(7, :children([])), :set(7, :state(disabled))],
-    [:remove(7), :set(1, :children([2, 3, 4, 5]))],
-  ],
-}
-
-const skipped = "axsnap: skipped 1 invalid batch\n"
-
-// Runs a test's commands on a machine that has `sign_in` in the file "in".
-fn with_tool(scene: fn()) {
-  scenarios.run(main, autostart: false, () => {
-    write_file("in", file_of(sign_in))
-    scene()
-  })
-}
-
-fn refusal(message: Str) -> CommandResult {
-  CommandResult { exit_code: 2, stderr: "axsnap: {message}\n" }
-}
 
 test "tree prints any moment, and the last by default" with scenarios {
   first = """
@@ -152,30 +120,6 @@ test "check --at lists the faults of one moment" with scenarios {
   })
 }
 
-// A dialog opens with the focus left behind it, and closes with the focus going nowhere.
-const confirm = Capture {
-  snapshot: Snapshot {
-    root: 1,
-    focus: 2,
-    nodes: [
-      Node { id: 1, role: :window, content: :shown("W5"), children: [2, 3] },
-      Node { id: 2, role: :button, content: :shown("Delete") },
-      text(3, "Confirm"),
-    ],
-  },
-  batches: [
-    [
-      :put(Node { id: 4, role: :dialog, state: modal, children: [6, 5], labels: [3] }),
-      :put(text(6, "Sure?")),
-      :put(Node { id: 5, role: :button, content: :shown("OK") }),
-      :set(1, :children([2, 3, 4])),
-    ],
-    [:focus(5)],
-    [:set(5, :content(:shown("Yes")))],
-    [:remove(4), :remove(5), :remove(6), :set(1, :children([2, 3])), :focus(none)],
-  ],
-}
-
 test "focus that's left behind a dialog is found, and saved" with scenarios {
   history = """
     moment 1: fault: focus is stranded on #2, which is outside dialog #4
@@ -195,28 +139,6 @@ test "focus that's left behind a dialog is found, and saved" with scenarios {
     expect run_command("save x --out out") == CommandResult { stderr: "axsnap: saved moment 1\n" }
     expect run_command("read out") == CommandResult { stdout: order }
   })
-}
-
-// Two dialogs are open from the start. They change places, and then close one by one.
-const two_dialogs = Capture {
-  snapshot: Snapshot {
-    root: 1,
-    nodes: [
-      Node { id: 1, role: :window, content: :shown("W53"), children: [9, 4, 2] },
-      Node { id: 9, role: :dialog, state: modal, content: :shown("Edit"), children: [8] },
-      Node { id: 8, role: :button, content: :shown("Save") },
-      Node { id: 4, role: :dialog, state: modal, children: [5] },
-      Node { id: 5, role: :button, content: :shown("OK") },
-      Node { id: 2, role: :button, state: modal },
-    ],
-  },
-  batches: [
-    [:set(1, :children([4, 9, 2]))],
-    [:focus(5)],
-    [:set(5, :state(disabled))],
-    [:set(9, :state(hidden_modal)), :set(5, :state(State {}))],
-    [:set(4, :state(State {})), :focus(none)],
-  ],
 }
 
 test "check follows the active dialog as it changes" with scenarios {
@@ -689,11 +611,6 @@ test "a saved snapshot gives the reports of the moment that it came from" (seed:
   )
 }
 
-fn first_faulty(capture: Capture) -> Int? {
-  model.moments(model.without_passwords(capture))
-    .find_where(now => not model.faults(now).is_empty())
-}
-
 // Most drawn captures are faulty from the start, so this picks one of each kind: with no fault,
 // faulty at once, and faulty as late as can be found.
 fn varied_captures(seed: u64) -> List<Capture> {
@@ -745,11 +662,7 @@ test "no report or snapshot has a password" (seed: u64) with scenarios {
 test "save writes nothing if there's no fault, or nowhere safe to write" with scenarios {
   with_tool(() => {
     write_file("x", file_of(Capture { ..sign_in, batches: copy sign_in.batches[..2] }))
-    expect run_command("save x --out out") == CommandResult {
-      exit_code: 1,
-      stderr: "axsnap: no moment has a fault, so nothing was saved\n",
-    }
-
+    expect run_command("save x --out out") == CommandResult { exit_code: 1, stderr: nothing_saved }
     expect read_file("out") is none
 
     expect run_command("save in --out ./in") == refusal("--out is the capture itself")
@@ -769,8 +682,6 @@ const inbox = Capture {
   },
   batches: [[:set(1, :content(:shown("Inbox 21"))), :set(2, :content(:shown("")))]],
 }
-
-const spared = refusal("--out holds a capture, so it wasn't replaced")
 
 test "save doesn't replace another capture, even one that's cut short" with scenarios {
   whole = file_of(inbox)
@@ -896,7 +807,7 @@ test "a damaged file prints no report, and its refusal has no password" with sce
       var damaged = copy whole
       damaged[at] ^= 0x80
       write_file("x", damaged)
-      result = run_command(["tree x", "read x", "check x", "focus x", "save x --out out"][at % 5])
+      result = run_command(commands[at % commands.size])
       expect result.exit_code == 2 and result.stdout == "" and not result.stderr.contains("hunter")
       expect read_file_bytes("out") is none
     }
@@ -905,9 +816,6 @@ test "a damaged file prints no report, and its refusal has no password" with sce
 
 // ## Withheld names
 
-fn unchecked(ids: Str) -> Text { "axsnap: withheld names weren't checked: {ids}\n" }
-
-const nothing_saved = "axsnap: no moment has a fault, so nothing was saved\n"
 const labeled_password = Node { ..password, content: :shown("hunter2"), children: [], labels: [2] }
 
 // A sign-in window that holds the label #2, the focused field #3, and then `beside`.
@@ -986,11 +894,6 @@ test "check lists each withheld name once, whoever withheld it and whichever dia
   })
 }
 
-fn unchecked_at(moments: [Snapshot]) -> Text {
-  ids = model.withheld_names(moments)
-  if ids.is_empty() { "" } else { unchecked(ids.map(id => "#{id}").join(" ")) }
-}
-
 test "check and save list the model's withheld names, and no other command does" (seed: u64)
     with scenarios {
   with_tool(
@@ -1052,10 +955,6 @@ const mail = Capture {
     [:focus(2), :set(1, :labels([49, 40]))],
   ],
 }
-
-const commands: List<Text> = ["tree x", "read x", "check x", "focus x", "save x --out out"]
-
-fn left_out(batch: Int) -> Text { "axsnap: left out batch {batch}, which is unfinished\n" }
 
 test "--partial reads up to the last whole batch, wherever the next one is cut" with scenarios {
   whole = file_of(mail)
