@@ -6,7 +6,9 @@ import server/scenarios {
   start_command, write_file,
 }
 import ./capture { Change, Id, Node, Snapshot, State }
-import ./end_to_end/captures { confirm, sign_in, two_dialogs }
+import ./end_to_end/captures {
+  confirm, password_field, password_label, sign_in, sign_in_form, two_dialogs,
+}
 import ./end_to_end/tool {
   commands, first_faulty, left_out, nothing_saved, refusal, skipped, spared, unchecked,
   unchecked_at, with_tool,
@@ -257,10 +259,10 @@ test "focus succeeds if every dialog gives it back, even with a rejected batch" 
 }
 
 test "a dialog that's named by a password is withheld in the trace" with scenarios {
-  snapshot = password_form([
-    Node { ..password, children: [5], labels: [4] },
+  snapshot = sign_in_form([
+    Node { ..password_field, children: [5], labels: [4] },
     Node { id: 5, role: :dialog, state: modal, labels: [4], children: [4] },
-    Node { id: 4, role: :link, content: password.content },
+    Node { id: 4, role: :link, content: password_field.content },
   ])
   lines = """
     moment 0: opened: #5 dialog (withheld)
@@ -415,17 +417,9 @@ test "save writes the first faulty moment, with no password in it" with scenario
   })
 }
 
-// A sign-in window whose one child is the focused password field #3, the first of `nodes`.
-fn password_form(nodes: List<Node>) -> Snapshot {
-  window = Node { id: 1, role: :window, content: :shown("Sign in"), children: [3] }
-  Snapshot { root: 1, focus: 3, nodes: [window] + nodes }
-}
-
-const password = Node { id: 3, role: :password_field, content: :shown("hunter6"), children: [4] }
-const inner_label = text(4, "Password")
-
 test "a password field is named by a label inside it" with scenarios {
-  snapshot = password_form([Node { ..password, labels: [4] }, inner_label])
+  snapshot =
+    sign_in_form([Node { ..password_field, children: [4], labels: [4] }, text(4, "Password")])
   order = """
     #1 window "Sign in"
     #3 password_field (withheld), value (withheld), focused
@@ -446,7 +440,7 @@ test "a password field is named by a label inside it" with scenarios {
 }
 
 test "a password field with no label is unnamed, whatever is inside it" with scenarios {
-  snapshot = password_form([password, Node { ..inner_label, content: password.content }])
+  snapshot = sign_in_form([Node { ..password_field, children: [4] }, text(4, "hunter2")])
   history = """
     moment 0: fault: #3 password_field has no name
     1 fault and 0 rejected batches in 1 moment
@@ -459,14 +453,13 @@ test "a password field with no label is unnamed, whatever is inside it" with sce
 }
 
 test "a button with no caption is unnamed inside a password field" with scenarios {
-  nodes: List<Node> = [
-    Node { id: 1, role: :window, content: :shown("Sign in"), children: [2, 3] },
-    text(2, "Password"),
-    Node { ..password, children: [4, 5], labels: [2] },
+  snapshot = sign_in_form([
+    password_label,
+    Node { ..password_field, children: [4, 5], labels: [2] },
     Node { id: 4, role: :text },
     Node { id: 5, role: :button, children: [6] },
     Node { id: 6, role: :image },
-  ]
+  ])
   history = "moment 0: fault: #5 button has no name\n1 fault and 0 rejected batches in 1 moment\n"
   outline = """
     #1 window "Sign in"
@@ -478,7 +471,7 @@ test "a button with no caption is unnamed inside a password field" with scenario
 
     """
   with_tool(() => {
-    write_file("x", file_of(Capture { snapshot: Snapshot { root: 1, focus: 3, nodes } }))
+    write_file("x", file_of(Capture { snapshot }))
     expect run_command("check x") == CommandResult { exit_code: 1, stdout: history }
     expect run_command("tree x") == CommandResult { stdout: outline }
     expect run_command("read x").stdout.lines().last() == "#5 button (unnamed)"
@@ -487,9 +480,9 @@ test "a button with no caption is unnamed inside a password field" with scenario
 
 test "a caption that's emptied inside a password field is found, and saved" with scenarios {
   capture = Capture {
-    snapshot: password_form([
-      Node { ..password, children: [4, 5], labels: [4] },
-      inner_label,
+    snapshot: sign_in_form([
+      Node { ..password_field, children: [4, 5], labels: [4] },
+      text(4, "Password"),
       Node { id: 5, role: :button, content: :shown("Show") },
     ]),
     batches: [
@@ -529,7 +522,7 @@ test "only texts are withheld, so a node for each character shows in the tree" w
     :put(text(6, "c")),
     :set(3, :children([4, 5, 6])),
   ]
-  snapshot = password_form([Node { id: 3, role: :password_field }])
+  snapshot = sign_in_form([Node { id: 3, role: :password_field }])
   before = "#1 window \"Sign in\"\n  #3 password_field (withheld), focused\n"
   after = before + "    #4 text (withheld)\n    #5 text (withheld)\n    #6 text (withheld)\n"
   with_tool(() => {
@@ -542,12 +535,7 @@ test "only texts are withheld, so a node for each character shows in the tree" w
 }
 
 test "a password isn't read out if the batch that put it in its field was rejected" with scenarios {
-  nodes: List<Node> = [
-    Node { id: 1, role: :window, content: :shown("Sign in"), children: [2, 3, 4] },
-    text(2, "Password"),
-    Node { id: 3, role: :password_field, content: :shown("h9"), labels: [2] },
-    Node { id: 4, role: :text },
-  ]
+  snapshot = sign_in_form([password_label, Node { ..password_field, labels: [2] }, text(4, "")])
   batches: List<List<Change>> = [
     [:set(1, :children([2, 3, 99])), :set(3, :children([4])), :set(3, :content(:shown("hu3")))],
     [:set(4, :content(:shown("hunter12")))],
@@ -560,7 +548,7 @@ test "a password isn't read out if the batch that put it in its field was reject
 
     """
   with_tool(() => {
-    write_file("x", file_of(Capture { snapshot: Snapshot { root: 1, focus: 3, nodes }, batches }))
+    write_file("x", file_of(Capture { snapshot, batches }))
     expect run_command("read x") == CommandResult { stdout: order, stderr: skipped }
   })
 }
@@ -573,7 +561,7 @@ test "a password isn't saved if the batch that added its field was rejected" wit
     Node { id: 5, role: :button, content: :shown("Go") },
   ]
   batches: List<List<Change>> = [
-    [:put(Node { ..password, children: [2] }), :set(1, :children([3, 5, 99]))],
+    [:put(Node { ..password_field, children: [2] }), :set(1, :children([3, 5, 99]))],
     [:set(4, :content(:shown("hunter4"))), :set(5, :content(:shown("")))],
   ]
   draft = Snapshot { root: 1, nodes: [Node { id: 1, role: :window, content: :shown("Draft 2") }] }
@@ -816,17 +804,10 @@ test "a damaged file prints no report, and its refusal has no password" with sce
 
 // ## Withheld names
 
-const labeled_password = Node { ..password, content: :shown("hunter2"), children: [], labels: [2] }
-
-// A sign-in window that holds the label #2, the focused field #3, and then `beside`.
-fn labeled_form(beside: List<Id>, nodes: List<Node>) -> Snapshot {
-  window = Node { id: 1, role: :window, content: :shown("Sign in"), children: [2, 3] + beside }
-  Snapshot { root: 1, focus: 3, nodes: [window, Node { ..inner_label, id: 2 }] + nodes }
-}
-
 test "check says that it couldn't check an icon inside a password field" with scenarios {
   icon = Node { id: 4, role: :button, content: :shown("\u{e001}") }
-  snapshot = labeled_form([], [Node { ..labeled_password, children: [4] }, icon])
+  snapshot =
+    sign_in_form([password_label, Node { ..password_field, children: [4], labels: [2] }, icon])
   with_tool(() => {
     write_file("x", file_of(Capture { snapshot }))
     expect run_command("check x") == CommandResult {
@@ -840,8 +821,12 @@ test "check says that it couldn't check an icon inside a password field" with sc
 
 test "check and save say so if a rejected or unfinished batch hides an unnamed button"
     with scenarios {
-  button: List<Node> = [Node { id: 4, role: :button, children: [5] }, Node { id: 5, role: :text }]
-  snapshot = labeled_form([4], [labeled_password] + button)
+  snapshot = sign_in_form([
+    password_label,
+    Node { ..password_field, labels: [2] },
+    Node { id: 4, role: :button, children: [5] },
+    text(5, ""),
+  ])
   listing: List<Change> = [:set(3, :children([4]))]
   twice = file_of(Capture { snapshot, batches: [listing, listing] })
   with_tool(() => {
@@ -863,12 +848,11 @@ test "check and save say so if a rejected or unfinished batch hides an unnamed b
 
 test "check lists each withheld name once, whoever withheld it and whichever dialog is active"
     with scenarios {
-  nodes: List<Node> = [
-    Node { id: 1, role: :window, content: :shown("Sign in"), children: [9, 3] },
+  form = sign_in_form([
     Node { id: 9, role: :button, content: :withheld },
-    Node { ..password, labels: [4] },
-    inner_label,
-  ]
+    Node { ..password_field, children: [4], labels: [4] },
+    text(4, "Password"),
+  ])
   batches: List<List<Change>> = [
     [
       :put(Node { id: 5, role: :button, content: :shown("Show"), labels: [9] }),
@@ -886,7 +870,7 @@ test "check lists each withheld name once, whoever withheld it and whichever dia
   ]
   history = "moment 2: fault: #10 button has no name\n1 fault and 0 rejected batches in 3 moments\n"
   with_tool(() => {
-    write_file("x", file_of(Capture { snapshot: Snapshot { root: 1, focus: 9, nodes }, batches }))
+    write_file("x", file_of(Capture { snapshot: Snapshot { ..form, focus: 9 }, batches }))
     expect run_command("check x")
       == CommandResult { exit_code: 1, stdout: history, stderr: unchecked("#3 #7 #9") }
     expect run_command("check x --at 2").stderr == unchecked("#3 #7")
@@ -942,7 +926,7 @@ const mail = Capture {
     root: 1,
     focus: 2,
     nodes: [
-      Node { id: 1, role: :window, content: :shown("Mail"), children: [2, 3, 4], labels: [48, 40] },
+      Node { id: 1, role: :window, content: :shown("Mail"), children: [2, 3, 4] },
       Node { id: 2, role: :button, content: :shown("Delete") },
       Node { id: 3, role: :text_field, content: :shown("ann"), labels: [2] },
       Node { id: 4, role: :dialog, state: hidden_modal, content: :shown("Confirm"), children: [5] },
@@ -950,10 +934,30 @@ const mail = Capture {
     ],
   },
   batches: [
-    [:set(4, :state(modal)), :focus(5), :set(1, :labels([52, 40]))],
-    [:set(4, :state(hidden_modal)), :focus(none), :set(1, :labels([44, 40]))],
-    [:focus(2), :set(1, :labels([49, 40]))],
+    [:set(4, :state(modal)), :focus(5)],
+    [:set(4, :state(hidden_modal)), :focus(none)],
+    [:focus(2)],
   ],
+}
+
+// Returns the offset of a batch's record in the capture's file. The first batch is number 1.
+fn start_of(capture: Capture, batch: Size) -> Size {
+  file_of(Capture { ..capture, batches: copy capture.batches[..batch - 1] }).size
+}
+
+// Returns the file of a recorder that was cut off halfway through this batch.
+fn cut_in(capture: Capture, batch: Size) -> List<u8> {
+  middle = (start_of(capture, batch) + start_of(capture, batch + 1)) / 2
+  copy file_of(capture)[..middle]
+}
+
+fn overwritten(take file: List<u8>, start: Size, bytes: [u8]) -> List<u8> {
+  for i, byte in bytes { file[start + i] = byte }
+  file
+}
+
+fn damaged_batch(capture: Capture, batch: Size, damage: Str) -> CommandResult {
+  refusal("batch {batch}, from byte {start_of(capture, batch)}, is damaged: {damage}")
 }
 
 test "--partial reads up to the last whole batch, wherever the next one is cut" with scenarios {
@@ -978,22 +982,22 @@ test "--partial reads up to the last whole batch, wherever the next one is cut" 
 
     """
   with_tool(() => {
-    write_file("x", whole[..182])
+    write_file("x", cut_in(mail, 3))
     expect run_command("check x --partial")
       == CommandResult { exit_code: 1, stdout: history, stderr: left_out(3) }
-    expect run_command("check x") == refusal("batch 3, from byte 178, is damaged: it's cut short")
+    expect run_command("check x") == damaged_batch(mail, 3, "it's cut short")
 
-    write_file("x", whole[..200])  // Only the checksum is missing.
+    write_file("x", whole[..whole.size - 4])  // Only the checksum is missing.
     expect run_command("read x --partial") == CommandResult { stdout: order, stderr: left_out(3) }
 
-    write_file("x", whole[..151])  // There's just the count.
+    write_file("x", whole[..start_of(mail, 2) + 1])  // There's just the count.
     expect run_command("focus x --partial") == CommandResult { stdout: lines, stderr: left_out(2) }
   })
 }
 
 test "an unfinished batch isn't a moment" with scenarios {
   with_tool(() => {
-    write_file("x", file_of(mail)[..125])
+    write_file("x", cut_in(mail, 1))
     expect run_command("tree x --partial --at 1") == CommandResult {
       exit_code: 2,
       stderr: left_out(1) + "axsnap: there's no moment 1: the last is 0\n",
@@ -1002,84 +1006,77 @@ test "an unfinished batch isn't a moment" with scenarios {
 }
 
 test "save --partial writes an ordinary snapshot, and still spares a cut capture" with scenarios {
-  whole = file_of(mail)
   with_tool(() => {
-    write_file("x", whole[..182])
+    write_file("x", cut_in(mail, 3))
     expect run_command("save x --partial --out out")
       == CommandResult { stderr: left_out(3) + "axsnap: saved moment 1\n" }
     expect run_command("read out")
       == CommandResult { stdout: "#4 dialog \"Confirm\", modal\n#5 button (unnamed), focused\n" }
 
-    write_file("cut", whole[..125])  // This has no whole batch.
+    write_file("cut", cut_in(mail, 1))  // This has no whole batch.
     expect run_command("save in --partial --out cut") == spared
-    expect read_file_bytes("cut") == whole[..125]
+    expect read_file_bytes("cut") == cut_in(mail, 1)
   })
 }
 
 test "--partial still refuses a cut header or snapshot, and any other damage" with scenarios {
-  cut = copy file_of(mail)[..182]
+  cut = cut_in(mail, 3)
   with_tool(() => {
-    write_file("x", cut[..4])
+    write_file("x", cut[.."AXSN".size])
     expect run_command("read x --partial") == refusal("x has an unknown format version")
-    write_file("x", cut[..30])
+    write_file("x", cut[..start_of(mail, 1) / 2])
     expect run_command("read x --partial")
       == refusal("the snapshot, from byte 5, is damaged: it's cut short")
 
-    write_file("x", concat([cut[..125], [9], cut[126..]]))
-    expect run_command("check x --partial")
-      == refusal("batch 1, from byte 118, is damaged: its checksum is wrong")
+    write_file("x", overwritten(cut, cut_in(mail, 1).size, [9]))
+    expect run_command("check x --partial") == damaged_batch(mail, 1, "its checksum is wrong")
 
     // The first batch's count now runs past the end of the file.
-    write_file("x", concat([cut[..118], [91], cut[119..]]))
-    expect run_command("check x --partial")
-      == refusal("batch 1, from byte 118, is damaged: it's cut short")
+    write_file("x", overwritten(cut, start_of(mail, 1), [u8(cut.size - start_of(mail, 1))]))
+    expect run_command("check x --partial") == damaged_batch(mail, 1, "it's cut short")
   })
 }
 
-const plain_field = Snapshot {
-  root: 1,
-  focus: 3,
-  nodes: [
-    Node { id: 1, role: :window, content: :shown("Sign in"), children: [2, 3], labels: [97, 40] },
-    text(2, "Password"),
-    Node { id: 3, role: :text_field, labels: [2] },
-  ],
-}
-
-const typing: List<Change> = [:set(3, :content(:shown("hunter2"))), :set(1, :labels([59, 40]))]
+const plain_form = sign_in_form([password_label, Node { id: 3, role: :text_field, labels: [2] }])
+const typing: List<Change> = [:set(3, :content(:shown("hunter2")))]
 
 test "--partial refuses damage that looks like a cut, if a whole batch follows it" with scenarios {
-  batches: List<List<Change>> = [
-    typing,
-    [:focus(3), :set(1, :labels([53, 40]))],
-    [:set(3, :role(:password_field)), :set(1, :labels([52, 40]))],
-    [:focus(none), :set(1, :labels([44, 40]))],
-  ]
-  whole = file_of(Capture { snapshot: plain_field, batches })
+  capture = Capture {
+    snapshot: plain_form,
+    batches: [typing, [:focus(3)], [:set(3, :role(:password_field))], [:focus(none)]],
+  }
 
   // Batch 2 now seems to give 30 label links, which run past the end of the file.
-  damaged = concat([whole[..119], [127, 1, 7, 0, 0, 0, 3, 30], whole[127..]])
-  refused = refusal("batch 2, from byte 119, is damaged: it's cut short")
+  damaged = overwritten(file_of(capture), start_of(capture, 2), [127, 1, 7, 0, 0, 0, 3, 30])
+  refused = damaged_batch(capture, 2, "it's cut short")
   with_tool(() => {
-    write_file("x", damaged[..171])  // This is where batch 3 ends.
+    write_file("x", damaged[..start_of(capture, 4)])
     for command in commands { expect run_command("{command} --partial") == refused }
 
-    write_file("x", damaged[..185])
+    write_file("x", damaged[..cut_in(capture, 4).size])
     expect run_command("save x --partial --at 1 --out out") == refused
     expect read_file_bytes("out") is none
+
+    // It's only the whole batch 3 that gives the damage away.
+    write_file("x", damaged[..cut_in(capture, 3).size])
+    expect run_command("check x --partial").stderr == left_out(2)
   })
 }
 
 test "--partial doesn't take a run of zeros for a whole batch" with scenarios {
   button = Node { id: 0, role: :button, content: :shown("Go") }
   adding: List<Change> = [:focus(0), :put(button), :set(1, :children([2, 3, 0]))]
-  with_tool(() => {
-    write_file("x", file_of(Capture { snapshot: plain_field, batches: [typing, adding] })[..153])
-    expect run_command("check x --partial") == CommandResult {
-      stdout: "0 faults and 0 rejected batches in 2 moments\n",
-      stderr: left_out(2),
+  capture = Capture { snapshot: plain_form, batches: [typing, adding] }
+  whole = file_of(capture)
+  with_tool(
+    () => for size in start_of(capture, 2) + 1..whole.size {
+      write_file("x", whole[..size])
+      expect run_command("check x --partial") == CommandResult {
+        stdout: "0 faults and 0 rejected batches in 2 moments\n",
+        stderr: left_out(2),
+      }
     }
-  })
+  )
 }
 
 test "a password stays secret if only the unfinished batch says where it is" with scenarios {

@@ -71,3 +71,13 @@ pub const two_dialogs = Capture {
     [:set(4, :state(State {})), :focus(none)],
   ],
 }
+
+pub const password_label = text(2, "Password")
+pub const password_field = Node { id: 3, role: :password_field, content: :shown("hunter2") }
+
+// Puts the nodes that have no parent in the window #1, in order, and gives #3 the focus.
+pub fn sign_in_form(nodes: List<Node>) -> Snapshot {
+  top = nodes.map(node => node.id).filter(id => not nodes.any(node => node.children.has(id)))
+  window = Node { id: 1, role: :window, content: :shown("Sign in"), children: top }
+  Snapshot { root: 1, focus: 3, nodes: [window] + nodes }
+}
