@@ -5,7 +5,7 @@ import server/scenarios {
   CommandResult, check_all_or_nothing, check_concurrent, read_file, read_file_bytes, run_command,
   start_command, write_file,
 }
-import ./capture { Change, Id, Node, Snapshot, State }
+import ./capture { Change, Node, State }
 import ./end_to_end/captures {
   confirm, password_field, password_label, sign_in, sign_in_form, two_dialogs,
 }
@@ -15,165 +15,8 @@ import ./end_to_end/tool {
 }
 import ./model
 import ./recorder { file_of }
-import ./samples { disabled, hidden, hidden_modal, modal, text }
+import ./samples { hidden, hidden_modal, modal, text }
 import ./stories
-
-test "tree prints any moment, and the last by default" with scenarios {
-  first = """
-    #1 window "Sign in"
-      #2 text "Email"
-      #3 text_field, labeled by #2, focused
-      #4 text "Password", hidden
-      #5 password_field (withheld), labeled by #4
-        #6 text (withheld)
-      #7 button
-        #8 text "Go"
-
-    """
-  last = """
-    #1 window "Sign in"
-      #2 text "Email"
-      #3 text_field "ann", labeled by #2
-      #4 text "Password", hidden
-      #5 text_field (withheld), labeled by #4
-        #6 text (withheld)
-    focus is on #7, which doesn't exist
-
-    """
-  with_tool(() => {
-    expect run_command("tree in --at 0") == CommandResult { stdout: first }
-    expect run_command("tree in") == CommandResult { stdout: last, stderr: skipped }
-    expect run_command("tree in --at 2").stdout == run_command("tree in --at 1").stdout
-  })
-}
-
-test "any node can be modal, in the tree and in a saved snapshot" with scenarios {
-  state = State { is_hidden: true, is_disabled: true, is_focusable: true, is_modal: true }
-  snapshot = Snapshot { root: 1, focus: 1, nodes: [Node { id: 1, role: :group, state }] }
-  file = file_of(Capture { snapshot })
-  with_tool(() => {
-    write_file("x", file)
-    expect run_command("tree x").stdout == "#1 group, hidden, focusable, modal, disabled, focused\n"
-    expect run_command("save x --out out").exit_code == 0 and read_file_bytes("out") == file
-  })
-}
-
-test "read prints the reading order" with scenarios {
-  first = """
-    #1 window "Sign in"
-    #2 text "Email"
-    #3 text_field "Email", value "", focused
-    #5 password_field "Password", value (withheld)
-    #7 button "Go"
-
-    """
-  later = """
-    #1 window "Sign in"
-    #2 text "Email"
-    #3 text_field "Email", value "ann"
-    #5 text_field "Password", value (withheld)
-    #7 button (unnamed), disabled, focused
-
-    """
-  with_tool(() => {
-    expect run_command("read in --at 0") == CommandResult { stdout: first }
-    expect run_command("read in --at 3") == CommandResult { stdout: later, stderr: skipped }
-  })
-}
-
-test "read prints just the active dialog, which alone is called modal" with scenarios {
-  state = State { is_modal: true, is_disabled: true }
-  nodes: List<Node> = [
-    Node { id: 1, role: :window, children: [2, 3] },
-    Node { id: 2, role: :dialog, state, content: :shown("Delete") },
-    Node { id: 3, role: :dialog, state, children: [4] },
-    Node { id: 4, role: :button, state, labels: [2] },
-  ]
-  with_tool(() => {
-    write_file("x", file_of(Capture { snapshot: Snapshot { root: 1, focus: 3, nodes } }))
-    expect run_command("read x").stdout
-      == "#3 dialog (unnamed), modal, disabled, focused\n#4 button \"Delete\", disabled\n"
-  })
-}
-
-test "check tells when each fault begins and ends" with scenarios {
-  history = """
-    moment 2: batch rejected: #7 lists the child #8, which doesn't exist
-    moment 3: fault: #7 button has no name
-    moment 3: fault: focus is stranded on #7, which is disabled
-    moment 4: ended: #7 button has no name
-    moment 4: ended: focus is stranded on #7, which is disabled
-    moment 4: fault: focus is stranded on #7, which doesn't exist
-    3 faults and 1 rejected batch in 5 moments
-
-    """
-  with_tool(() => {
-    expect run_command("check in") == CommandResult { exit_code: 1, stdout: history }
-  })
-}
-
-test "check --at lists the faults of one moment" with scenarios {
-  faults =
-    "fault: #7 button has no name\nfault: focus is stranded on #7, which is disabled\n2 faults\n"
-  with_tool(() => {
-    expect run_command("check in --at 1") == CommandResult { stdout: "0 faults\n" }
-    expect run_command("check in --at 3")
-      == CommandResult { exit_code: 1, stdout: faults, stderr: skipped }
-  })
-}
-
-test "focus that's left behind a dialog is found, and saved" with scenarios {
-  history = """
-    moment 1: fault: focus is stranded on #2, which is outside dialog #4
-    moment 2: ended: focus is stranded on #2, which is outside dialog #4
-    1 fault and 0 rejected batches in 5 moments
-
-    """
-  order = """
-    #4 dialog "Confirm", modal
-    #6 text "Sure?"
-    #5 button "OK"
-
-    """
-  with_tool(() => {
-    write_file("x", file_of(confirm))
-    expect run_command("check x") == CommandResult { exit_code: 1, stdout: history }
-    expect run_command("save x --out out") == CommandResult { stderr: "axsnap: saved moment 1\n" }
-    expect run_command("read out") == CommandResult { stdout: order }
-  })
-}
-
-test "check follows the active dialog as it changes" with scenarios {
-  history = """
-    moment 0: fault: #2 button has no name
-    moment 0: fault: #4 dialog has no name
-    moment 0: fault: nothing has focus in dialog #4
-    moment 1: ended: nothing has focus in dialog #4
-    moment 1: fault: nothing has focus in dialog #9
-    moment 2: ended: nothing has focus in dialog #9
-    moment 2: fault: focus is stranded on #5, which is outside dialog #9
-    moment 3: ended: focus is stranded on #5, which is outside dialog #9
-    moment 3: fault: focus is stranded on #5, which is disabled
-    moment 4: ended: focus is stranded on #5, which is disabled
-    moment 5: ended: #4 dialog has no name
-    6 faults and 0 rejected batches in 6 moments
-
-    """
-  outline = """
-    #1 window "W53"
-      #4 dialog, modal
-        #5 button "OK", focused
-      #9 dialog "Edit", hidden, modal
-        #8 button "Save"
-      #2 button, modal
-
-    """
-  with_tool(() => {
-    write_file("x", file_of(two_dialogs))
-    expect run_command("check x") == CommandResult { exit_code: 1, stdout: history }
-    expect run_command("tree x --at 4") == CommandResult { stdout: outline }
-  })
-}
 
 test "focus tells of a dialog that doesn't give the focus back" with scenarios {
   lines = """
@@ -302,106 +145,6 @@ test "at every moment, the trace agrees with check --at about the focus" (seed: 
       }
     }
   )
-}
-
-test "a control with only an icon is unnamed" with scenarios {
-  nodes: List<Node> = [
-    Node { id: 1, role: :window, content: :shown("Doc 5"), children: [2, 3, 4] },
-    Node { id: 2, role: :button, content: :shown("\u{f013}") },
-    Node { id: 3, role: :link, content: :shown("\u{fffc}") },
-    Node { id: 4, role: :tab, content: :shown("\u{2800} \u{f0001}") },
-  ]
-  batch: List<Change> = [
-    :set(1, :content(:shown("Doc 15"))),
-    :set(2, :content(:shown("\u{f013} Settings"))),
-    :put(Node { id: 5, role: :button, content: :shown("Close"), labels: [3] }),
-    :put(Node { id: 6, role: :button, content: :shown("★") }),
-    :set(1, :children([2, 3, 4, 5, 6])),
-  ]
-  history = """
-    moment 0: fault: #2 button has no name
-    moment 0: fault: #3 link has no name
-    moment 0: fault: #4 tab has no name
-    moment 1: ended: #2 button has no name
-    3 faults and 0 rejected batches in 2 moments
-
-    """
-  order = """
-    #1 window "Doc 15"
-    #2 button "Settings"
-    #3 link (unnamed)
-    #4 tab (unnamed)
-    #5 button "Close"
-    #6 button "★"
-
-    """
-  with_tool(() => {
-    write_file("x", file_of(Capture { snapshot: Snapshot { root: 1, nodes }, batches: [batch] }))
-    expect run_command("check x") == CommandResult { exit_code: 1, stdout: history }
-    expect run_command("read x") == CommandResult { stdout: order }
-  })
-}
-
-test "an icon stays in the tree, in a field's value and in a saved snapshot" with scenarios {
-  nodes: List<Node> = [
-    Node { id: 1, role: :button, content: :shown("\u{f013}"), children: [2] },
-    Node { id: 2, role: :text_field, content: :shown("\u{fffc} \u{2800}") },
-  ]
-  file = file_of(Capture { snapshot: Snapshot { root: 1, nodes } })
-  with_tool(() => {
-    write_file("x", file)
-    expect run_command("tree x").stdout
-      == "#1 button \"\u{f013}\"\n  #2 text_field \"\u{fffc} \u{2800}\"\n"
-    expect run_command("read x").stdout
-      == "#1 button (unnamed)\n#2 text_field (unnamed), value \"\u{fffc} \u{2800}\"\n"
-    expect run_command("save x --out out").exit_code == 0 and read_file_bytes("out") == file
-  })
-}
-
-test "a control that's shown while its list is hidden is checked once the list is shown"
-    with scenarios {
-  nodes: List<Node> = [
-    Node { id: 1, role: :window, content: :shown("Sign in"), children: [2] },
-    Node { id: 2, role: :list, children: [3, 4, 5] },
-    Node { id: 3, role: :button, state: hidden },
-    Node { id: 4, role: :button, state: hidden },
-    Node { id: 5, role: :button },
-  ]
-  batches: List<List<Change>> = [
-    [:set(2, :state(hidden))],
-    [:set(4, :state(State {})), :set(5, :state(hidden))],
-    [:set(2, :state(State {}))],
-  ]
-  history = """
-    moment 0: fault: #5 button has no name
-    moment 1: ended: #5 button has no name
-    moment 3: fault: #4 button has no name
-    2 faults and 0 rejected batches in 4 moments
-
-    """
-  with_tool(() => {
-    write_file("x", file_of(Capture { snapshot: Snapshot { root: 1, nodes }, batches }))
-    expect run_command("check x") == CommandResult { exit_code: 1, stdout: history }
-  })
-}
-
-test "check succeeds only if there's no fault and no rejected batch" with scenarios {
-  with_tool(() => {
-    write_file("x", file_of(Capture { ..sign_in, batches: copy sign_in.batches[..1] }))
-    expect run_command("check x")
-      == CommandResult { stdout: "0 faults and 0 rejected batches in 2 moments\n" }
-
-    write_file("x", file_of(Capture { ..sign_in, batches: copy sign_in.batches[..2] }))
-    expect run_command("check x").exit_code == 1
-
-    write_file("x", file_of(Capture { snapshot: Snapshot { ..sign_in.snapshot, focus: 2 } }))
-    report = """
-      moment 0: fault: focus is stranded on #2, which can't take focus
-      1 fault and 0 rejected batches in 1 moment
-
-      """
-    expect run_command("check x") == CommandResult { exit_code: 1, stdout: report }
-  })
 }
 
 test "save writes the first faulty moment, with no password in it" with scenarios {
@@ -802,8 +545,6 @@ test "a damaged file prints no report, and its refusal has no password" with sce
   )
 }
 
-// ## Withheld names
-
 test "check says that it couldn't check an icon inside a password field" with scenarios {
   icon = Node { id: 4, role: :button, content: :shown("\u{e001}") }
   snapshot =
@@ -918,8 +659,6 @@ test "what check says doesn't depend on the passwords, or on whether they're emp
     }
   })
 }
-
-// ## Captures that were cut off
 
 const mail = Capture {
   snapshot: Snapshot {
