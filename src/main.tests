@@ -1,8 +1,10 @@
 // How the tool stops on bad input or lost output. end_to_end/ has the other tests of the real main.
 import server/scenarios { run_command, start_command, write_file }
+import ./capture { Node }
 import ./end_to_end/captures { sign_in }
 import ./end_to_end/tool { refusal, with_tool }
 import ./recorder { file_of }
+import ./samples { text }
 
 test "bad input is refused with its reason" with scenarios {
   with_tool(() => {
@@ -33,5 +35,13 @@ test "a reader that goes away ends the tool with 141" with scenarios {
     process = start_command("tree in")
     process.close_output()
     expect process.wait_for_exit(1m) == 141
+  })
+}
+
+test "a snapshot that defines an id twice is refused" with scenarios {
+  nodes: List<Node> = [Node { id: 1, role: :window, children: [4] }, text(4, "Hi"), text(4, "Ho")]
+  with_tool(() => {
+    write_file("x", file_of(Capture { snapshot: Snapshot { root: 1, nodes } }))
+    expect run_command("read x") == refusal("the snapshot is invalid: #4 is defined twice")
   })
 }

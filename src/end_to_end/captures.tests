@@ -81,3 +81,25 @@ pub fn sign_in_form(nodes: List<Node>) -> Snapshot {
   window = Node { id: 1, role: :window, content: :shown("Sign in"), children: top }
   Snapshot { root: 1, focus: 3, nodes: [window] + nodes }
 }
+
+// Two buttons share two labels, which are withheld by turns, then both at once, and then emptied.
+pub const shared_labels = Capture {
+  snapshot: Snapshot {
+    root: 1,
+    focus: 4,
+    nodes: [
+      Node { id: 1, role: :window, content: :shown("W"), children: [2, 3, 4, 5] },
+      text(2, "A"),
+      text(3, "B"),
+      Node { id: 4, role: :button, labels: [2, 3] },
+      Node { id: 5, role: :button, content: :shown("OK"), labels: [2, 3] },
+    ],
+  },
+  batches: [
+    [:set(2, :content(:withheld)), :focus(5)],
+    [:set(2, :content(:shown("A"))), :set(3, :content(:withheld)), :focus(4)],
+    [:set(2, :content(:withheld)), :focus(5)],
+    [:focus(4)],
+    [:set(2, :content(:shown(""))), :set(3, :content(:shown("")))],
+  ],
+}

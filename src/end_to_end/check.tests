@@ -2,7 +2,7 @@
 import server/scenarios { CommandResult, run_command, write_file }
 import ../capture { Capture, Change, Node, Snapshot, State }
 import ../recorder { file_of }
-import ../samples { hidden }
+import ../samples { hidden, text }
 import ./captures { confirm, sign_in, two_dialogs }
 import ./tool { skipped, with_tool }
 
@@ -165,6 +165,66 @@ test "a control that's shown while its list is hidden is checked once the list i
     """
   with_tool(() => {
     write_file("x", file_of(Capture { snapshot: Snapshot { root: 1, nodes }, batches }))
+    expect run_command("check x") == CommandResult { exit_code: 1, stdout: history }
+  })
+}
+
+const grouped_button: List<Node> = [
+  Node { id: 1, role: :window, content: :shown("W"), children: [2, 4] },
+  Node { id: 2, role: :group, children: [3] },
+  Node { id: 3, role: :button, content: :shown("Go") },
+  text(4, "Hi"),
+]
+
+test "check says why each batch is rejected, and only judges a batch by its result" with scenarios {
+  emptying = Change.set(3, :content(:shown("")))
+  capture = Capture {
+    snapshot: Snapshot { root: 1, focus: 3, nodes: grouped_button },
+    batches: [
+      [emptying, :remove(9)],
+      [:put(text(9, "x"))],
+      [:set(4, :children([3]))],
+      [:put(Node { id: 9, role: :group, children: [9] })],
+      [:set(3, :children([2])), :set(2, :children([])), :set(1, :children([3, 4])), emptying],
+    ],
+  }
+
+  history = """
+    moment 1: batch rejected: it changes #9, which doesn't exist
+    moment 2: batch rejected: #9 has no parent
+    moment 3: batch rejected: #3 is listed as a child twice
+    moment 4: batch rejected: #9 is inside itself
+    moment 5: fault: #3 button has no name
+    1 fault and 4 rejected batches in 6 moments
+
+    """
+  with_tool(() => {
+    write_file("x", file_of(capture))
+    expect run_command("check x") == CommandResult { exit_code: 1, stdout: history }
+  })
+}
+
+test "an unnamed control that changes its role is a new fault" with scenarios {
+  capture = Capture {
+    snapshot: Snapshot { root: 1, focus: 2, nodes: grouped_button },
+    batches: [
+      [:set(2, :state(State { is_focusable: true })), :set(3, :content(:shown("")))],
+      [:set(3, :role(:link)), :focus(9)],
+    ],
+  }
+
+  history = """
+    moment 0: fault: focus is stranded on #2, which can't take focus
+    moment 1: ended: focus is stranded on #2, which can't take focus
+    moment 1: fault: #3 button has no name
+    moment 2: ended: #3 button has no name
+    moment 2: fault: #3 link has no name
+    moment 2: fault: focus is stranded on #9, which doesn't exist
+    4 faults and 0 rejected batches in 3 moments
+
+    """
+  with_tool(() => {
+    write_file("x", file_of(capture))
     expect run_command("check x") == CommandResult { exit_code: 1, stdout: history }
   })
 }

@@ -2,9 +2,9 @@
 import server/scenarios { CommandResult, run_command, write_file }
 import ../capture { Capture, Change, Node, Snapshot, State }
 import ../recorder { file_of }
-import ../samples { hidden, hidden_modal, modal }
+import ../samples { hidden, hidden_modal, modal, text }
 import ../stories
-import ./captures { confirm, two_dialogs }
+import ./captures { confirm, shared_labels, two_dialogs }
 import ./tool { with_tool }
 
 test "focus tells of a dialog that doesn't give the focus back" with scenarios {
@@ -115,4 +115,46 @@ test "at every moment, the trace agrees with check --at about the focus" (seed: 
       }
     }
   )
+}
+
+test "a text that's set while its node is a field gives a name once it isn't" with scenarios {
+  nodes: List<Node> = [
+    Node { id: 1, role: :window, content: :shown("W"), children: [2, 3, 4] },
+    Node { id: 2, role: :button, labels: [4] },
+    Node { id: 3, role: :link, labels: [4] },
+    text(4, "Old"),
+  ]
+  batches: List<List<Change>> = [
+    [:set(4, :role(:text_field)), :focus(3)],
+    [:set(4, :content(:shown(" New  name"))), :focus(2)],
+    [:set(4, :role(:text)), :focus(3)],
+  ]
+  lines = """
+    moment 0: focus on #2 button "Old"
+    moment 1: focus on #3 link (unnamed)
+    moment 2: focus on #2 button (unnamed)
+    moment 3: focus on #3 link "New name"
+    0 bad returns in 4 moments
+
+    """
+  with_tool(() => {
+    write_file("x", file_of(Capture { snapshot: Snapshot { root: 1, focus: 2, nodes }, batches }))
+    expect run_command("focus x") == CommandResult { stdout: lines }
+  })
+}
+
+test "a traced name has the words of the labels that aren't withheld" with scenarios {
+  lines = """
+    moment 0: focus on #4 button "A B"
+    moment 1: focus on #5 button "B"
+    moment 2: focus on #4 button "A"
+    moment 3: focus on #5 button "OK"
+    moment 4: focus on #4 button (withheld)
+    0 bad returns in 6 moments
+
+    """
+  with_tool(() => {
+    write_file("x", file_of(shared_labels))
+    expect run_command("focus x") == CommandResult { stdout: lines }
+  })
 }

@@ -2,6 +2,7 @@
 import server/scenarios { CommandResult, read_file_bytes, run_command, write_file }
 import ../capture { Capture, Node, Snapshot, State }
 import ../recorder { file_of }
+import ../samples { hidden, text }
 import ./tool { skipped, with_tool }
 
 test "tree prints any moment, and the last by default" with scenarios {
@@ -95,5 +96,44 @@ test "an icon stays in the tree, in a field's value and in a saved snapshot" wit
     expect run_command("read x").stdout
       == "#1 button (unnamed)\n#2 text_field (unnamed), value \"\u{fffc} \u{2800}\"\n"
     expect run_command("save x --out out").exit_code == 0 and read_file_bytes("out") == file
+  })
+}
+
+test "read follows labels that point at each other, are hidden or hold their field" with scenarios {
+  nodes: List<Node> = [
+    Node { id: 1, role: :window, content: :shown("W"), children: [2, 3, 4, 5] },
+    Node { id: 2, role: :button, content: :shown("one"), labels: [3] },
+    Node { id: 3, role: :button, content: :shown("two"), labels: [2, 4] },
+    Node { ..text(4, "x"), state: hidden },
+    Node { ..text(5, "To"), children: [6] },
+    Node { id: 6, role: :text_field, content: :shown("ann"), labels: [5] },
+  ]
+  order = """
+    #1 window "W"
+    #2 button "two"
+    #3 button "one x"
+    #5 text "To"
+    #6 text_field "To", value "ann"
+
+    """
+  with_tool(() => {
+    write_file("x", file_of(Capture { snapshot: Snapshot { root: 1, nodes } }))
+    expect run_command("read x") == CommandResult { stdout: order }
+  })
+}
+
+test "tree escapes texts, and shows links and focus that lead nowhere" with scenarios {
+  nodes: List<Node> = [
+    Node { id: 1, role: :window, content: :shown("W"), children: [2], labels: [8, 7] },
+    text(2, "say \"hi\"\\\n\u{1b}[2J"),
+  ]
+  outline = [
+    `#1 window "W", labeled by #8 #7`,
+    `  #2 text "say \"hi\"\\\n\u{1b}[2J"`,
+    "focus is on #9, which doesn't exist\n",
+  ].join("\n")
+  with_tool(() => {
+    write_file("x", file_of(Capture { snapshot: Snapshot { root: 1, focus: 9, nodes } }))
+    expect run_command("tree x") == CommandResult { stdout: outline }
   })
 }

@@ -5,7 +5,7 @@ import ../model
 import ../recorder { file_of }
 import ../samples { hidden, modal, text }
 import ../stories
-import ./captures { password_field, password_label, sign_in_form }
+import ./captures { password_field, password_label, shared_labels, sign_in_form }
 import ./tool { first_faulty, left_out, nothing_saved, skipped, unchecked, unchecked_at, with_tool }
 
 test "check says that it couldn't check an icon inside a password field" with scenarios {
@@ -106,4 +106,14 @@ test "check and save list the model's withheld names, and no other command does"
       }
     }
   )
+}
+
+test "a name is unchecked once all its labels are withheld, unless it has a caption"
+    with scenarios {
+  history = "moment 5: fault: #4 button has no name\n1 fault and 0 rejected batches in 6 moments\n"
+  with_tool(() => {
+    write_file("x", file_of(shared_labels))
+    expect run_command("check x")
+      == CommandResult { exit_code: 1, stdout: history, stderr: unchecked("#4") }
+  })
 }
