@@ -1,221 +1,365 @@
-#!/usr/bin/env python3
-"""Checks that a small batch is quick, however many other nodes are beside the ones that it changes.
+#!/usr/bin/env -S python3 -B
+"""Checks that a small batch is quick, however much is beside the nodes that it changes.
 
-Each case repeats a few small batches next to a crowd of nodes. It has to take about as long as the
-crowd with empty batches does. Work that grew with the crowd would take hundreds of times as long.
+A *crowd* is a snapshot with very many nodes or characters, and any batches that set it up. A *case*
+is a few small batches, which end by undoing themselves. A *trial* repeats cases beside crowds.
 """
 import math
-import os
-import resource
-import subprocess
 import sys
+from enum import IntEnum
 
-sys.dont_write_bytecode = True
-sys.path.insert(0, os.path.join(os.path.dirname(os.path.abspath(__file__)), "..", "examples"))
-from recorder import DISABLED, FOCUSABLE, HIDDEN, MODAL, capture, focus, node, put, remove
+from harness import capture_of, records, run, write_input
+from recorder import DISABLED, FOCUSABLE, HIDDEN, MODAL, focus, node, put, remove
 from recorder import set_children, set_labels, set_role, set_state, set_text
 
 SIZE = 100_000
-WINDOW, HOLDER, LAST, LABEL, PANEL, NEW = range(6)
 MEMBERS = range(10, 10 + SIZE)
+OPEN = MODAL | FOCUSABLE
+
+# The ids that cases change. The holder has the crowd's members, and then one last child.
+Part = IntEnum("Part", dict(WINDOW=0, HOLDER=1, LAST=2, LABEL=3, PANEL=4, NEW=5, FIRST=MEMBERS[0]))
+WINDOW, HOLDER, LAST, LABEL, PANEL, NEW, FIRST = Part
 
 
-def form(holder_role, members):
-    """The holder has the crowd, and then one more child."""
-    return members + [
+# ## Crowds
+# Each returns the start of a capture.
+
+def form(holder_role, members, *batches):
+    nodes = members + [
         node(WINDOW, "window", "Form", children=[HOLDER, LABEL, PANEL]),
         node(HOLDER, holder_role, children=[*MEMBERS, LAST], labels=[LABEL]),
         node(LAST, "text", "Last"),
         node(LABEL, "text", "Label"),
         node(PANEL, "group"),
     ]
+    return capture_of(nodes, batches)
 
 
-# Each crowd has a snapshot's nodes, and any batches that come before the case's own.
-fields = form("list", [node(id, "text_field") for id in MEMBERS])
-hidden_rows = form("link", [node(id, "text", "Row", state=HIDDEN) for id in MEMBERS])
-secret_rows = form("password_field", [node(id, "text", "*") for id in MEMBERS])
-label_users = form("list", [node(id, "button", "OK", labels=[LABEL]) for id in MEMBERS])
-clearing = [set_children(HOLDER, [LAST])] + [remove(id) for id in MEMBERS]
-CROWDS = {
-    "fields": (fields, []),
-    "hidden rows": (hidden_rows, []),
-    "rows in a password field": (secret_rows, []),
-    "buttons that are gone": (label_users, [clearing]),
-}
+def many(role, text="", **properties):
+    return [node(id, role, text, **properties) for id in MEMBERS]
 
-# Each case is a batch and the one that undoes it. None of them hides, shows or renames the crowd.
-CASES = {}
-for name, id in {"window": WINDOW, "holder": HOLDER, "last child": LAST, "label": LABEL}.items():
-    CASES[f"the {name}'s text"] = [set_text(id, "")], [set_text(id, "Text")]
-    CASES[f"the {name}'s role"] = [set_role(id, "slider")], [set_role(id, "heading")]
-    CASES[f"the {name}'s state"] = [set_state(id, DISABLED), focus(id)], [set_state(id, 0)]
-    CASES[f"the {name}'s labels"] = [set_labels(id, [LAST])], [set_labels(id, [])]
 
-CASES["hiding the last child"] = [set_state(LAST, HIDDEN)], [set_state(LAST, 0)]
-CASES["adding to the last child"] = (
-    [put(node(NEW, "text", "New")), put(node(LAST, "group", children=[NEW]))],
-    [remove(NEW), set_children(LAST, [])],
-)
-CASES["moving the holder"] = (
-    [set_children(WINDOW, [LABEL, PANEL]), set_children(PANEL, [HOLDER])],
-    [set_children(WINDOW, [HOLDER, LABEL, PANEL]), set_children(PANEL, [])],
-)
-CASES["rejected batches"] = [remove(HOLDER)], [set_children(HOLDER, [])]
+CLEAR_HOLDER = [set_children(HOLDER, [LAST])] + [remove(id) for id in MEMBERS]
+BLINK_HOLDER = [set_state(HOLDER, HIDDEN)], [set_state(HOLDER, 0)]
 
 # With dialogs, the holder can take focus, and the panel is open unless a case closes it.
-OPEN = MODAL | FOCUSABLE
-opening = [set_state(HOLDER, FOCUSABLE), set_role(PANEL, "dialog"), set_state(PANEL, OPEN)]
-holding = [set_role(HOLDER, "dialog"), set_state(HOLDER, OPEN), set_state(LAST, FOCUSABLE)]
-dialogs = form("list", [node(id, "dialog", "Alert", state=OPEN) for id in MEMBERS])
-DIALOG_CROWDS = {
-    "open dialogs": (dialogs, [opening]),
-    "fields in a dialog": (fields, [holding]),
-    "hidden rows beside a dialog": (hidden_rows, [opening]),
-    "withheld rows beside a dialog": (secret_rows, [opening + [set_role(HOLDER, "link")]]),
-}
-
-DIALOG_CASES = {
-    name: CASES[name]
-    for name in ["the window's text", "the holder's text", "moving the holder", "rejected batches"]
-}
-DIALOG_CASES["moving focus"] = [focus(MEMBERS[0])], [focus(MEMBERS[-1])]
-DIALOG_CASES["naming the holder by its last child"] = (
-    [set_labels(HOLDER, []), set_state(PANEL, 0), set_text(LAST, "Text"), focus(HOLDER)],
-    [set_text(LAST, ""), focus(None)],
-    [focus(HOLDER)],
-    [focus(None)],
-)
-for name, id in {"holder": HOLDER, "first child": MEMBERS[0], "last child": LAST}.items():
-    DIALOG_CASES[f"opening the {name}"] = (
-        [set_state(PANEL, 0), set_role(id, "dialog"), set_state(id, OPEN), focus(id)],
-        [set_state(id, FOCUSABLE), focus(MEMBERS[-1])],
-    )
-
-DIALOG_CASES["adding a dialog"] = (
-    [put(node(NEW, "dialog", labels=[LAST], state=OPEN)), set_children(LAST, [NEW]), focus(NEW)],
-    [remove(NEW), set_children(LAST, []), focus(HOLDER)],
-)
-
-# The holder is a dialog, whose links are each inside the one before. The deepest has the focus.
-links = [node(id, "link", children=[id + 1]) for id in MEMBERS[:-1]]
-links += [node(MEMBERS[-1], "link", "Go"), node(HOLDER, "group", children=[MEMBERS[0], LAST])]
-chain = links + [node(WINDOW, "window", children=[HOLDER]), node(LAST, "text", "Last")]
-DEEP_CROWDS = {"nested links in a dialog": (chain, [holding + [focus(MEMBERS[-1])]])}
-DEEP_CASES = {name: DIALOG_CASES[name] for name in ["the window's text", "moving focus"]}
-DEEP_CASES["adding to the last child"] = CASES["adding to the last child"]
-
-# These crowds stay hidden, or have left the holder, whatever is hidden or shown around them.
-hiding = [set_state(id, HIDDEN) for id in MEMBERS]
-blink = [[set_state(HOLDER, HIDDEN)], [set_state(HOLDER, 0)]]
-hidden_users = form("list", [node(id, "button", labels=[WINDOW], state=HIDDEN) for id in MEMBERS])
-HIDDEN_CROWDS = {
-    "rows that were always hidden": (hidden_rows, []),
-    "fields that were hidden later": (fields, blink + [hiding]),
-    "buttons that are gone": (label_users, blink + [clearing]),
-    "hidden buttons named by the holder": (
-        hidden_users,
-        [[set_text(WINDOW, ""), set_text(LABEL, "")]],
-    ),
-}
-
-HIDDEN_CASES = {
-    "hiding the holder": blink,
-    "hiding the window": ([set_state(WINDOW, HIDDEN)], [set_state(WINDOW, 0)]),
-    "hiding the holder and its last child": (
-        [set_state(HOLDER, HIDDEN), set_state(LAST, HIDDEN)],
-        [set_state(HOLDER, 0), set_state(LAST, 0)],
-    ),
-    "moving the holder into a hidden panel": (
-        CASES["moving the holder"][0] + [set_state(PANEL, HIDDEN)],
-        CASES["moving the holder"][1],
-    ),
-}
+OPEN_PANEL = [set_state(HOLDER, FOCUSABLE), set_role(PANEL, "dialog"), set_state(PANEL, OPEN)]
+OPEN_HOLDER = [set_role(HOLDER, "dialog"), set_state(HOLDER, OPEN), set_state(LAST, FOCUSABLE)]
 
 
-# A label that's withheld still names its users, so they don't have to be judged again and again.
-bare_users = form("list", [node(id, "button", labels=[LABEL]) for id in MEMBERS])
-spare_users = form("list", [node(id, "button", labels=[LABEL, LAST]) for id in MEMBERS])
-USER_CROWDS = {
-    "buttons with captions": (label_users, []),
-    "buttons with just the label": (bare_users, []),
-    "buttons with a second label": (spare_users, []),
-}
-USER_CASES = {"withholding the label": ([set_text(LABEL, None)], [set_text(LABEL, "Text")])}
+def fields():
+    return form("list", many("text_field"))
 
 
-# Here the crowd is of characters. No case sets a text or prints a name, so none should take time for
-# them, even if they have to be gone through to the end to find that they can't be heard.
-def long_texts(text):
-    nodes = [
+def hidden_rows():
+    return form("link", many("text", "Row", state=HIDDEN))
+
+
+def rows_in_a_password_field():
+    return form("password_field", many("text", "*"))
+
+
+def buttons_that_are_gone():
+    return form("list", many("button", "OK", labels=[LABEL]), CLEAR_HOLDER)
+
+
+def open_dialogs():
+    return form("list", many("dialog", "Alert", state=OPEN), OPEN_PANEL)
+
+
+def fields_in_a_dialog():
+    return form("list", many("text_field"), OPEN_HOLDER)
+
+
+def hidden_rows_beside_a_dialog():
+    return form("link", many("text", "Row", state=HIDDEN), OPEN_PANEL)
+
+
+def withheld_rows_beside_a_dialog():
+    return form("password_field", many("text", "*"), OPEN_PANEL + [set_role(HOLDER, "link")])
+
+
+def nested_links_in_a_dialog():
+    """The holder is a dialog, whose links are each inside the one before. The deepest has the focus."""
+    nodes = [node(id, "link", children=[id + 1]) for id in MEMBERS[:-1]] + [
+        node(MEMBERS[-1], "link", "Go"),
+        node(HOLDER, "group", children=[FIRST, LAST]),
+        node(WINDOW, "window", children=[HOLDER]),
+        node(LAST, "text", "Last"),
+    ]
+    return capture_of(nodes, [OPEN_HOLDER + [focus(MEMBERS[-1])]])
+
+
+def fields_that_were_hidden_later():
+    return form("list", many("text_field"), *BLINK_HOLDER, [set_state(id, HIDDEN) for id in MEMBERS])
+
+
+def buttons_that_were_shown_and_are_gone():
+    return form("list", many("button", "OK", labels=[LABEL]), *BLINK_HOLDER, CLEAR_HOLDER)
+
+
+def hidden_buttons_named_by_the_holder():
+    """Their label is the window, whose only text is that of the holder's last child."""
+    buttons = many("button", labels=[WINDOW], state=HIDDEN)
+    return form("list", buttons, [set_text(WINDOW, ""), set_text(LABEL, "")])
+
+
+def buttons_with_captions():
+    return form("list", many("button", "OK", labels=[LABEL]))
+
+
+def buttons_with_one_label():
+    return form("list", many("button", labels=[LABEL]))
+
+
+def buttons_with_two_labels():
+    return form("list", many("button", labels=[LABEL, LAST]))
+
+
+def form_of_long_texts(text):
+    return capture_of([
         node(WINDOW, "window", text, children=[HOLDER, LABEL, PANEL]),
         node(HOLDER, "link", text, children=[LAST], labels=[LABEL]),
         node(LAST, "text", text),
         node(LABEL, "text", text),
         node(PANEL, "dialog", text, state=MODAL),
+    ])
+
+
+def many_words():
+    return form_of_long_texts("word " * SIZE)
+
+
+def many_icons():
+    """These have to be gone through to the end, to find that they can't be heard."""
+    return form_of_long_texts("\ue001 " * SIZE)
+
+
+def a_document():
+    """The holder is a text of 1 MB with a caret in it, and there are two groups to put it in."""
+    return capture_of([
+        node(WINDOW, "window", "Editor", children=[LABEL, PANEL]),
+        node(HOLDER, "text", "lorem ipsum dolor sit amet " * 40_000, children=[LAST]),
+        node(LAST, "image"),
+        node(LABEL, "group", children=[HOLDER]),
+        node(PANEL, "group"),
+    ])
+
+
+def a_table_of_hidden_rows():
+    nodes = [node(WINDOW, "window", "Table", children=[HOLDER]), node(HOLDER, "list", children=MEMBERS)]
+    return capture_of(nodes + many("text", "Row", state=HIDDEN))
+
+
+# ## Cases
+# Each returns its title, and then its batches.
+
+def changing_text(id):
+    return f"{id.name}'s text", [set_text(id, "")], [set_text(id, "Text")]
+
+
+def withholding_text(id):
+    return f"withholding {id.name}", [set_text(id, None)], [set_text(id, "Text")]
+
+
+def changing_role(id):
+    return f"{id.name}'s role", [set_role(id, "slider")], [set_role(id, "heading")]
+
+
+def changing_labels(id):
+    return f"{id.name}'s labels", [set_labels(id, [LAST])], [set_labels(id, [])]
+
+
+def disabling_with_focus(id):
+    return f"disabling {id.name}", [set_state(id, DISABLED), focus(id)], [set_state(id, 0)]
+
+
+def disabling_dialog(id):
+    return f"disabling the dialog {id.name}", [set_state(id, MODAL | DISABLED)], [set_state(id, MODAL)]
+
+
+def hiding(*ids):
+    title = "hiding " + " and ".join(id.name for id in ids)
+    return title, [set_state(id, HIDDEN) for id in ids], [set_state(id, 0) for id in ids]
+
+
+def opening(id):
+    return (
+        f"opening {id.name}",
+        [set_state(PANEL, 0), set_role(id, "dialog"), set_state(id, OPEN), focus(id)],
+        [set_state(id, FOCUSABLE), focus(MEMBERS[-1])],
+    )
+
+
+def adding_a_text():
+    return (
+        "replacing LAST with a group that has a text",
+        [put(node(NEW, "text", "New")), put(node(LAST, "group", children=[NEW]))],
+        [remove(NEW), set_children(LAST, [])],
+    )
+
+
+def adding_an_image():
+    return (
+        "adding an image to LAST",
+        [put(node(NEW, "image")), set_children(LAST, [NEW])],
+        [remove(NEW), set_children(LAST, [])],
+    )
+
+
+def adding_a_dialog():
+    return (
+        "adding a dialog to LAST",
+        [put(node(NEW, "dialog", labels=[LAST], state=OPEN)), set_children(LAST, [NEW]), focus(NEW)],
+        [remove(NEW), set_children(LAST, []), focus(HOLDER)],
+    )
+
+
+def moving_the_holder(hides_panel=False):
+    hide = [set_state(PANEL, HIDDEN)] if hides_panel else []
+    return (
+        "moving HOLDER into PANEL" + ", which is hidden" * hides_panel,
+        [set_children(WINDOW, [LABEL, PANEL]), set_children(PANEL, [HOLDER]), *hide],
+        [set_children(WINDOW, [HOLDER, LABEL, PANEL]), set_children(PANEL, [])],
+    )
+
+
+def moving_the_holder_between(home, away):
+    return (
+        f"moving HOLDER from {home.name} to {away.name}",
+        [set_children(home, []), set_children(away, [HOLDER])],
+        [set_children(away, []), set_children(home, [HOLDER])],
+    )
+
+
+def moving_focus():
+    return "moving focus", [focus(FIRST)], [focus(MEMBERS[-1])]
+
+
+def naming_the_holder():
+    return (
+        "naming HOLDER by LAST",
+        [set_labels(HOLDER, []), set_state(PANEL, 0), set_text(LAST, "Text"), focus(HOLDER)],
+        [set_text(LAST, ""), focus(None)],
+        [focus(HOLDER)],
+        [focus(None)],
+    )
+
+
+def rejected_batches():
+    return "rejected batches", [remove(HOLDER)], [set_children(HOLDER, [])]
+
+
+# ## Trials
+
+slow_cases = []
+
+
+def write_case(start, batches, count):
+    write_input(start + records(batches) * (count // len(batches)))
+
+
+def seconds_to_finish(command, cpu_limit=60):
+    """Returns None if the command is stopped at the limit."""
+    done = run(command, "in", cpu_limit=cpu_limit)
+    if done.exit_code < 0:
+        return None
+
+    assert done.exit_code in (0, 1) and done.stdout.endswith(" moments\n"), done.stderr
+    return done.seconds
+
+
+def as_quick_as_empty_batches(commands, crowds, cases):
+    """Each case has to take about as long as the crowd with empty batches does. Work that grew with
+    the crowd would take hundreds of times as long."""
+    for crowd in crowds:
+        start = crowd()
+        write_case(start, [[]], SIZE)
+        limits = {command: 1 + math.ceil(10 * seconds_to_finish(command)) for command in commands}
+        for title, *batches in cases:
+            write_case(start, batches, SIZE)
+            for command, limit in limits.items():
+                if seconds_to_finish(command, limit) is None:
+                    slow_cases.append(f"{command}: {title}, with {crowd.__name__}: over {limit} s")
+
+
+def under_a_second(crowd, cases):
+    """20,000 batches that cause no fault have to take under a second. These once took a minute."""
+    answers = [
+        (["check"], 0, "0 faults and 0 rejected batches in 20,001 moments\n"),
+        (["focus"], 0, "moment 0: nothing has focus\n0 bad returns in 20,001 moments\n"),
+        (["save", "--out", "out"], 1, "axsnap: no moment has a fault, so nothing was saved\n"),
     ]
-    return nodes, []
+    start = crowd()
+    for title, *batches in cases:
+        write_case(start, batches, 20_000)
+        for args, exit_code, output in answers:
+            done = run(*args, "in", timeout=20)
+            assert (done.exit_code, done.stdout + done.stderr) == (exit_code, output), (title, done)
+            if done.seconds >= 1:
+                slow_cases.append(f"{args[0]}: {title}, with {crowd.__name__}: {done.seconds:.1f} s")
 
 
-TEXT_CROWDS = {"words": long_texts("word " * SIZE), "icons": long_texts("\ue001 " * SIZE)}
-TEXT_CASES = {name: CASES[name] for name in ["moving the holder", "rejected batches"]}
-for name, id in {"window": WINDOW, "holder": HOLDER, "last child": LAST, "label": LABEL}.items():
-    for part in ["role", "labels"]:
-        TEXT_CASES[f"the {name}'s {part}"] = CASES[f"the {name}'s {part}"]
+def on_each_part(*cases):
+    return [case(id) for case in cases for id in [WINDOW, HOLDER, LAST, LABEL]]
 
-for name, id in {"holder": HOLDER, "last child": LAST, "label": LABEL}.items():
-    TEXT_CASES[f"hiding the {name}"] = [set_state(id, HIDDEN)], [set_state(id, 0)]
-
-TEXT_CASES["the dialog's state"] = [set_state(PANEL, MODAL | DISABLED)], [set_state(PANEL, MODAL)]
-TEXT_CASES["adding to the last child"] = (
-    [put(node(NEW, "image")), set_children(LAST, [NEW])],
-    [remove(NEW), set_children(LAST, [])],
-)
 
 # `check` does all that `tree`, `read` and `save` do with a batch, and `focus` does all that `check`
 # does.
-TRIALS = [
-    ("check", CROWDS, CASES),
-    ("focus", DIALOG_CROWDS, DIALOG_CASES),
-    ("focus", DEEP_CROWDS, DEEP_CASES),
-    ("focus", HIDDEN_CROWDS, HIDDEN_CASES),
-    ("check", USER_CROWDS, USER_CASES),
-    ("focus", TEXT_CROWDS, TEXT_CASES),
-]
 
+# None of these cases hides, shows or renames the crowd.
+as_quick_as_empty_batches(
+    ["check"],
+    [fields, hidden_rows, rows_in_a_password_field, buttons_that_are_gone],
+    on_each_part(changing_text, changing_role, disabling_with_focus, changing_labels)
+    + [hiding(LAST), adding_a_text(), moving_the_holder(), rejected_batches()],
+)
 
-def file_with(start, batches):
-    """Adds SIZE batches to a capture, by repeating these."""
-    empty = capture(0, None, [])
-    return start + capture(0, None, [], batches)[len(empty):] * (SIZE // len(batches))
+# Dialogs open and close, and the trace prints names.
+as_quick_as_empty_batches(
+    ["focus"],
+    [open_dialogs, fields_in_a_dialog, hidden_rows_beside_a_dialog, withheld_rows_beside_a_dialog],
+    [changing_text(WINDOW), changing_text(HOLDER), moving_the_holder(), rejected_batches()]
+    + [moving_focus(), naming_the_holder(), adding_a_dialog()]
+    + [opening(HOLDER), opening(FIRST), opening(LAST)],
+)
 
+# The focus is very deep inside the active dialog.
+as_quick_as_empty_batches(
+    ["focus"],
+    [nested_links_in_a_dialog],
+    [changing_text(WINDOW), moving_focus(), adding_a_text()],
+)
 
-def seconds_to_run(command, contents, limit):
-    """Returns the processor time that a command takes, or None if it's stopped at the limit."""
-    with open("in", "wb") as file:
-        file.write(contents)
+# These crowds stay hidden, or have left the holder, whatever is hidden or shown around them.
+as_quick_as_empty_batches(
+    ["focus"],
+    [
+        hidden_rows,
+        fields_that_were_hidden_later,
+        buttons_that_were_shown_and_are_gone,
+        hidden_buttons_named_by_the_holder,
+    ],
+    [hiding(HOLDER), hiding(WINDOW), hiding(HOLDER, LAST), moving_the_holder(hides_panel=True)],
+)
+under_a_second(a_table_of_hidden_rows, [hiding(HOLDER)])
 
-    before = os.times().children_user
-    done = subprocess.run(
-        [os.environ["PROGRAM"], command, "in"],
-        capture_output=True,
-        preexec_fn=lambda: resource.setrlimit(resource.RLIMIT_CPU, (limit, limit)),
-    )
-    if done.returncode < 0:
-        return None
+# A label that's withheld still names its users, so they don't have to be judged again and again.
+as_quick_as_empty_batches(
+    ["check"],
+    [buttons_with_captions, buttons_with_one_label, buttons_with_two_labels],
+    [withholding_text(LABEL)],
+)
 
-    assert done.returncode in (0, 1) and done.stdout.endswith(b" moments\n"), done.stderr
-    return os.times().children_user - before
-
-
-slow_cases = []
-for command, crowds, cases in TRIALS:
-    for crowd, (nodes, first_batches) in crowds.items():
-        start = capture(WINDOW, None, nodes, first_batches)
-        limit = 1 + math.ceil(10 * seconds_to_run(command, file_with(start, [[]]), limit=60))
-        for case, batches in cases.items():
-            if seconds_to_run(command, file_with(start, batches), limit) is None:
-                slow_cases.append(f"{command}: {case}, with {SIZE:,} {crowd}: stopped after {limit} s")
+# No case here sets a text or prints a name, so none should take time for the long texts.
+as_quick_as_empty_batches(
+    ["focus"],
+    [many_words, many_icons],
+    on_each_part(changing_role, changing_labels)
+    + [hiding(HOLDER), hiding(LAST), hiding(LABEL), disabling_dialog(PANEL)]
+    + [adding_an_image(), moving_the_holder(), rejected_batches()],
+)
+under_a_second(a_document, [hiding(LAST), hiding(HOLDER), moving_the_holder_between(LABEL, PANEL)])
 
 if slow_cases:
     sys.exit("\n".join(slow_cases))
