@@ -6,7 +6,7 @@
 part proofs/audit
 
 import ./ancestry { is_top_down, with_ancestors }
-import ./captions { Captions, Wording, is_at_least, own_wording }
+import ./own_texts { OwnTexts, Wording, is_at_least, own_wording }
 import ./capture { Capture, Change, Id, Node, Role, targets }
 import ./dialogs { Dialogs }
 import ./lenders { Lenders, Loan }
@@ -34,11 +34,11 @@ pub data Findings {
 pub type Audit {
   pub readonly tree: Tree,
   dialogs: Dialogs,
-  captions: Captions,
+  pub readonly own_texts: OwnTexts,
   shown: ShownChildren,
   memory: Memory,
 }
-  claim identical(@dialogs.scene, @tree.scene) and identical(@captions.scene, @tree.scene)
+  claim identical(@dialogs.scene, @tree.scene) and identical(@own_texts.scene, @tree.scene)
   claim identical(@shown.scene, @tree.scene) and @memory.is_current(@tree.scene)
   // After any run of batches, it knows of every fault in the tree, and of nothing else.
   claim every fault: Fault { @memory.has(fault) == has_fault(@tree.scene, fault) }
@@ -67,15 +67,15 @@ spec fn Memory.has(self, fault: Fault) -> Bool {
   if fault is :unnamed(id, _) { @unnamed.get(id) == fault } else { @focus_fault == fault }
 }
 
-pub fn Audit.new(take tree: Tree) -> Audit {
+pub fn Audit.new(take tree: Tree, keeps_words: Bool = false) -> Audit {
   claim identical(result.tree, tree)
   claim every id: Id { result.is_unchecked(id) == has_withheld_name(tree.scene, id) }
   claim never panics
   claim terminates
 
   var memory = Memory {}, dialogs = Dialogs(tree), shown = ShownChildren(tree)
-  captions = Captions(tree)
-  _ = memory.review(tree, captions, edit dialogs, edit shown, Set.of(tree.nodes.keys()))
+  own_texts = OwnTexts(tree, keeps_words)
+  _ = memory.review(tree, own_texts, edit dialogs, edit shown, Set.of(tree.nodes.keys()))
   prove every id: Id {
     memory.unchecked.has(id) == has_withheld_name(tree.scene, id)
   } by {
@@ -84,7 +84,7 @@ pub fn Audit.new(take tree: Tree) -> Audit {
 
   proof memory.knows_the_faults(tree.scene)
 
-  Audit { tree, dialogs, captions, shown, memory }
+  Audit { tree, dialogs, own_texts, shown, memory }
 }
 
 pub fn Audit.apply(edit self, batch: [Change]) -> Findings fails Rejection {
@@ -126,7 +126,7 @@ pub fn Audit.apply(edit self, batch: [Change]) -> Findings fails Rejection {
 
   moved = @tree.apply(batch)
   @dialogs.follow(@tree, batch, moved)
-  @captions.follow(@tree, batch)
+  @own_texts.follow(@tree, batch)
   var touched = targets(batch)
   touched.extend(moved)
   proof {
@@ -135,7 +135,7 @@ pub fn Audit.apply(edit self, batch: [Change]) -> Findings fails Rejection {
   }
 
   @shown.follow(@tree, touched)
-  findings = @memory.review(@tree, @captions, edit @dialogs, edit @shown, touched)
+  findings = @memory.review(@tree, @own_texts, edit @dialogs, edit @shown, touched)
   proof {
     @memory.knows_the_faults(@tree.scene)
     @memory.knows_withheld_names(old @memory, @tree.scene)
@@ -204,7 +204,7 @@ pub fn Audit.has_name(self, node: Node) -> Bool {
   claim result == rules.has_name(@tree.scene, node)
 
   proof @memory.knows_the_faults(@tree.scene)
-  @memory.has_name(@captions, node, :withheld)
+  @memory.has_name(@own_texts, node, :withheld)
 }
 
 // If no moment has a fault, this has the nodes whose names couldn't be checked.
@@ -243,15 +243,15 @@ pub fn first_faulty_moment(capture: Capture) -> Search {
 
 // ## The rules
 
-fn Memory.naming_fault(self, tree: Tree, captions: Captions, id: Id) -> Fault? {
-  proved require identical(captions.scene, tree.scene)
+fn Memory.naming_fault(self, tree: Tree, own_texts: OwnTexts, id: Id) -> Fault? {
+  proved require identical(own_texts.scene, tree.scene)
   claim result == naming_verdict(@hidden, @with_text, tree.scene, id)
 
   // No arrangement of label links can make this hang.
   claim terminates
 
   node = try tree.nodes.get(id)
-  if @needs_name(node) and not @has_name(captions, node, :withheld) {
+  if @needs_name(node) and not @has_name(own_texts, node, :withheld) {
     :unnamed(id, node.role)
   } else {
     none
@@ -262,19 +262,19 @@ fn may_need_name(node: Node) -> Bool { node.role.is_control() or node.is_modal_d
 
 fn Memory.needs_name(self, node: Node) -> Bool { may_need_name(node) and not @hidden.has(node.id) }
 
-fn Memory.has_name(self, captions: Captions, node: Node, least: Wording) -> Bool {
-  proved require captions.scene.nodes.get(node.id) == node
+fn Memory.has_name(self, own_texts: OwnTexts, node: Node, least: Wording) -> Bool {
+  proved require own_texts.scene.nodes.get(node.id) == node
   claim result == is_named(@with_text, node, least)
 
-  @names_itself(captions, node, least) or node.labels.any(label => @gives(label, least))
+  @names_itself(own_texts, node, least) or node.labels.any(label => @gives(label, least))
 }
 
-fn Memory.names_itself(self, captions: Captions, node: Node, least: Wording) -> Bool {
-  proved require captions.scene.nodes.get(node.id) == node
+fn Memory.names_itself(self, own_texts: OwnTexts, node: Node, least: Wording) -> Bool {
+  proved require own_texts.scene.nodes.get(node.id) == node
   claim result == names_itself(@with_text, node, least)
 
   if node.role.kind == :container {
-    is_at_least(captions.wording(node), least)
+    is_at_least(own_texts.wording(node), least)
   } else {
     @gives(node.id, least)
   }
@@ -308,13 +308,13 @@ fn Memory.stranding(self, tree: Tree, edit dialogs: Dialogs, id: Id) -> Strandin
 fn Memory.review(
   edit self,
   tree: Tree,
-  captions: Captions,
+  own_texts: OwnTexts,
   edit dialogs: Dialogs,
   edit shown: ShownChildren,
   touched: Set<Id>,
 ) -> Findings {
   proved require @is_current_except(tree.scene, touched), identical(dialogs.scene, tree.scene)
-  proved require identical(captions.scene, tree.scene), identical(shown.scene, tree.scene)
+  proved require identical(own_texts.scene, tree.scene), identical(shown.scene, tree.scene)
   claim @is_current(tree.scene) and result.tell(old self, self)
   claim @adds_withheld_names(old self, tree.scene)
   claim identical(dialogs.scene, tree.scene) and identical(shown.scene, tree.scene)
@@ -335,9 +335,9 @@ fn Memory.review(
     if touched.has(id) { @spread_hidden(tree, edit shown, id, edit suspects) }
   }
 
-  @gather_text(tree, captions, order, touched, edit suspects)
-  @watch_names(tree, captions, suspects)
-  @judge(tree, captions, edit dialogs, suspects)
+  @gather_text(tree, own_texts, order, touched, edit suspects)
+  @watch_names(tree, own_texts, suspects)
+  @judge(tree, own_texts, edit dialogs, suspects)
 }
 
 // Notes what the touched nodes lend, and forgets the nodes that are gone.
@@ -448,7 +448,7 @@ fn Memory.spread_hidden(
 fn Memory.gather_text(
   edit self,
   tree: Tree,
-  captions: Captions,
+  own_texts: OwnTexts,
   order: [Id],
   touched: Set<Id>,
   edit suspects: Set<Id>,
@@ -458,7 +458,7 @@ fn Memory.gather_text(
     text_fits(@with_text, tree.scene, id) or is_stale(tree.scene, order, touched, touched, id)
   }
 
-  proved require @knows_lenders(tree.scene), identical(captions.scene, tree.scene)
+  proved require @knows_lenders(tree.scene), identical(own_texts.scene, tree.scene)
   claim identical(@hidden, old @hidden) and @has_same_faults(old self)
   claim @trusts_others(tree.scene, suspects) and @knows_lenders(tree.scene)
   claim every id: Id { text_fits(@with_text, tree.scene, id) }
@@ -480,7 +480,7 @@ fn Memory.gather_text(
     if not stale.has(id) { continue }
     proof tree.scene.depth_follows_parent(id)
     spec before = @with_text
-    wording = @inner_wording(tree, captions, tree.node(id))
+    wording = @inner_wording(tree, own_texts, tree.node(id))
     has_changed = @set_wording(tree, id, wording, edit suspects)
     if has_changed { @note_lender(tree, id) }
     proof one_wording_changes(before, @with_text, tree.scene, id)
@@ -492,13 +492,13 @@ fn Memory.gather_text(
   }
 }
 
-fn Memory.inner_wording(self, tree: Tree, captions: Captions, node: Node) -> Wording? {
-  proved require identical(captions.scene, tree.scene)
+fn Memory.inner_wording(self, tree: Tree, own_texts: OwnTexts, node: Node) -> Wording? {
+  proved require identical(own_texts.scene, tree.scene)
   proved require tree.nodes.get(node.id) == node, @knows_lenders(tree.scene)
   claim result == text_verdict(@with_text, tree.scene, node.id)
 
   if node.role.kind == :field { return none }
-  own = captions.wording(node)
+  own = own_texts.wording(node)
   if own == :words or @lenders.has_any_for(node.id, :words) { return :words }
   if @lenders.has_any_for(node.id, :withheld) { :withheld } else { own }
 }
@@ -557,8 +557,8 @@ fn set_member(edit ids: Set<Id>, id: Id, is_member: Bool) -> Bool {
 }
 
 // Notes the suspects whose names are withheld, and has each wait for a change to its labels.
-fn Memory.watch_names(edit self, tree: Tree, captions: Captions, suspects: Set<Id>) {
-  proved require @trusts_others(tree.scene, suspects), identical(captions.scene, tree.scene)
+fn Memory.watch_names(edit self, tree: Tree, own_texts: OwnTexts, suspects: Set<Id>) {
+  proved require @trusts_others(tree.scene, suspects), identical(own_texts.scene, tree.scene)
   claim identical(self, Memory { ..old self, label_users: @label_users, unchecked: @unchecked })
   claim every id: Id { @watches_labels(tree.scene, id) }
   claim @adds_withheld_names(old self, tree.scene)
@@ -577,14 +577,14 @@ fn Memory.watch_names(edit self, tree: Tree, captions: Captions, suspects: Set<I
           or (not _rest.has(other) and withheld_verdict(@hidden, @with_text, tree.scene, other)))
     }
 
-    @watch_name(tree, captions, id)
+    @watch_name(tree, own_texts, id)
   }
 }
 
 // A node only becomes a user of the labels that could change what's said of it. So a label that's
 // withheld and shown by turns doesn't keep waking the same nodes.
-fn Memory.watch_name(edit self, tree: Tree, captions: Captions, id: Id) {
-  proved require identical(captions.scene, tree.scene)
+fn Memory.watch_name(edit self, tree: Tree, own_texts: OwnTexts, id: Id) {
+  proved require identical(own_texts.scene, tree.scene)
   claim identical(self, Memory { ..old self, label_users: @label_users, unchecked: @unchecked })
   claim every other: Id {
     @unchecked.has(other)
@@ -601,13 +601,13 @@ fn Memory.watch_name(edit self, tree: Tree, captions: Captions, id: Id) {
   node = tree.nodes.get(id) else return
   if not @needs_name(node) { return }
   if not @unchecked.has(id)
-      and not @has_name(captions, node, :words)
-      and @has_name(captions, node, :withheld) {
+      and not @has_name(own_texts, node, :words)
+      and @has_name(own_texts, node, :withheld) {
     @unchecked.add(id)
   }
 
   least: Wording = if @unchecked.has(id) { :withheld } else { :words }
-  if @names_itself(captions, node, least) { return }
+  if @names_itself(own_texts, node, least) { return }
   if node.labels.first_where(label => @gives(label, least)) is some(source) {
     add_user(edit @label_users, id, [source], least)
   } else {
@@ -629,12 +629,12 @@ fn add_user(edit label_users: LabelUsers, user: Id, labels: [Id], least: Wording
 fn Memory.judge(
   edit self,
   tree: Tree,
-  captions: Captions,
+  own_texts: OwnTexts,
   edit dialogs: Dialogs,
   suspects: Set<Id>,
 ) -> Findings {
   proved require @is_well_filed(), every id: Id { suspects.has(id) or @naming_fits(tree.scene, id) }
-  proved require identical(dialogs.scene, tree.scene), identical(captions.scene, tree.scene)
+  proved require identical(dialogs.scene, tree.scene), identical(own_texts.scene, tree.scene)
   claim identical(dialogs.scene, tree.scene)
   claim identical(self, Memory {
     ..old self,
@@ -671,7 +671,7 @@ fn Memory.judge(
 
     invariant findings.tell(old self, self)
 
-    fault = @naming_fault(tree, captions, id)
+    fault = @naming_fault(tree, own_texts, id)
     before = if fault is some(found) { @unnamed.put(id, found) } else { @unnamed.swap_remove(id) }
     findings.compare(before, fault)
 

@@ -1,6 +1,6 @@
 // The nodes that lend their inner text to a parent. They're counted for each parent, so that asking
 // whether it has any doesn't take a look at all its children.
-import ./captions { Wording }
+import ./own_texts { Wording }
 import ./capture { Id }
 
 pub data Loan { parent: Id, wording: Wording }

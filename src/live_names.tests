@@ -16,10 +16,13 @@ const link = Snapshot {
 }
 
 fn words_after(batch: [Change]) -> Text {
-  var tree = Tree(link), names = LiveNames(tree)
+  var tree = Tree(link)
+  var own_texts = OwnTexts(tree, keeps_words: true)
+  var names = LiveNames(tree, own_texts)
   tree.apply(batch)
-  names.follow(tree, batch)
-  names.words(tree, tree.node(1))
+  own_texts.follow(tree, batch)
+  names.follow(tree, own_texts, batch)
+  names.words(tree, own_texts, tree.node(1))
 }
 
 test "a name follows the nodes that it's drawn from" {
@@ -34,16 +37,19 @@ test "a name follows the nodes that it's drawn from" {
 
 test "at every moment, every name has the model's words" (seed: u64) {
   for capture in stories.captures(seed, 50) {
-    var tree = Tree(capture.snapshot), names = LiveNames(tree)
+    var tree = Tree(capture.snapshot)
+    var own_texts = OwnTexts(tree, keeps_words: true)
+    var names = LiveNames(tree, own_texts)
     for moment, now in model.moments(capture) {
       if capture.batches.get(moment - 1) is some(batch) {
         tree.apply(batch) catch _ { continue }
-        names.follow(tree, batch)
+        own_texts.follow(tree, batch)
+        names.follow(tree, own_texts, batch)
       }
 
       for node in now.nodes {
         expected = if model.name(now, node) is :spoken(words) { copy words } else { "" }
-        expect names.words(tree, node) == expected
+        expect names.words(tree, own_texts, node) == expected
       }
     }
   }

@@ -48,7 +48,7 @@ pub fn Names.new(rows: [Row], scene: ProofOnly<Scene>) -> Names {
 
     start = passages[passage].size
     add_words(edit passages[passage], own_words(row.node))
-    has_withheld = is_caption_withheld(row.node)
+    has_withheld = is_own_text_withheld(row.node)
     span = Span { passage, start, end: passages[passage].size, has_withheld }
     proof layout_goes_on(scene, rows, spans, before, span, passages)
     spans.push(span)
@@ -120,7 +120,7 @@ pub fn Names.name(self, node: Node) -> Name {
 
 fn Names.draws_on_withheld(self, node: Node) -> Bool {
   if node.labels.any(label => @has_withheld(label)) { return true }
-  if node.role.kind == :container { is_caption_withheld(node) } else { @has_withheld(node.id) }
+  if node.role.kind == :container { is_own_text_withheld(node) } else { @has_withheld(node.id) }
 }
 
 // Returns true if some of the node's inner text was withheld.
@@ -158,7 +158,7 @@ pub fn audible_words(text: Str) -> List<Str> {
   unicode.words(text).filter(word => word.chars.any(is_audible))
 }
 
-pub fn is_caption_withheld(node: Node) -> Bool {
+pub fn is_own_text_withheld(node: Node) -> Bool {
   node.content == :withheld and node.role.kind != :field
 }
 

@@ -32,8 +32,9 @@ pub fn Tracer.new(take tree: Tree) -> Tracer {
   claim identical(result.audit.tree, tree) and result.openers.is_empty()
   claim terminates
 
-  names = LiveNames(tree)
-  Tracer { audit: Audit(tree), openers: Map(), names }
+  audit = Audit(tree, keeps_words: true)
+  names = LiveNames(audit.tree, audit.own_texts)
+  Tracer { audit, openers: Map(), names }
 }
 
 // At moment 0, everything is new.
@@ -99,7 +100,7 @@ pub fn Tracer.apply(edit self, batch: [Change]) -> Events fails Rejection {
 
   earlier = @whereabouts()
   findings = @audit.apply(batch)
-  @names.follow(@audit.tree, batch)
+  @names.follow(@audit.tree, @audit.own_texts, batch)
 
   var closed = List<Closing>()
   for dialog in findings.closed {
@@ -147,6 +148,6 @@ pub fn Tracer.name(self, node: Node) -> Name {
   claim terminates
 
   if not @audit.has_name(node) { return :unnamed }
-  words = @names.words(@audit.tree, node)
+  words = @names.words(@audit.tree, @audit.own_texts, node)
   if words.is_empty() { :withheld } else { :spoken(words) }
 }
