@@ -135,3 +135,6 @@ pub fn mentions(batch: [Change]) -> List<Id> {
 pub fn Role.is_control(self) -> Bool { @kind is :control | :field }
 
 pub fn Node.is_modal_dialog(self) -> Bool { @role == :dialog and @state.is_modal }
+
+// It needs one whenever it's visible.
+pub fn Node.may_need_name(self) -> Bool { @role.is_control() or @is_modal_dialog() }

@@ -249,7 +249,7 @@ fn ancestors(now: Snapshot, id: Id) -> List<Node> {
   [above] + ancestors(now, above.id)
 }
 
-fn is_hidden(now: Snapshot, node: Node) -> Bool {
+pub fn is_hidden(now: Snapshot, node: Node) -> Bool {
   node.state.is_hidden or ancestors(now, node.id).any(above => above.state.is_hidden)
 }
 
