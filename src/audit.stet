@@ -9,6 +9,7 @@ import ./ancestry { is_top_down, with_ancestors }
 import ./own_texts { OwnTexts, Wording, is_at_least, own_wording }
 import ./capture { Capture, Change, Id, Node, Role, targets }
 import ./dialogs { Dialogs }
+import ./faults { Fault, Stranding }
 import ./lenders { Lenders, Loan }
 import ./rules {
   had_withheld_name, has_fault, has_inner_text, has_withheld_name, is_faulty, is_field, is_hidden,
@@ -17,11 +18,6 @@ import ./rules {
 import ./scene { Scene, is_valid }
 import ./shown_children { ShownChildren }
 import ./tree { Rejection, Tree }
-
-pub type Fault = unnamed(Id, Role) | stranded(Id, Stranding) | no_focus(dialog: Id)
-
-// Why the node that has focus shouldn't have it.
-pub type Stranding = missing | hidden | disabled | not_focusable | outside(dialog: Id)
 
 // What a batch did to the faults and the dialogs.
 pub data Findings {

@@ -1,6 +1,6 @@
 // A slow, obvious version of the rules. It uses the program's types, and none of its functions.
-import ./audit { Fault }
 import ./capture { Capture, Change, Content, Id, Node, Role, Snapshot, Unfinished }
+import ./faults { Fault }
 import ./names { Name }
 import ./recorder
 import ./tracer { BadReturn, Closing, Events, Whereabouts }

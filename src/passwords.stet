@@ -1,7 +1,6 @@
 // Takes the passwords out of a capture as it's read, so that no later code has one to show.
 part secrets, proofs/passwords, proofs/retyping
 
-import ./audit { Fault }
 import ./capture { Capture, Change, Content, Id, Node, Role, Snapshot, targets }
 import ./capture_file
 import ./rules { has_fault }

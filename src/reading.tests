@@ -1,4 +1,4 @@
-import ./audit { Audit, Fault }
+import ./audit { Audit }
 import ./capture { Id, Snapshot, State }
 import ./model
 import ./samples { hidden, modal, text }

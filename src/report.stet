@@ -1,6 +1,7 @@
 // The wording of the reports. Each one passes its lines to `print`, since there may be very many.
-import ./audit { Audit, Fault, Stranding }
+import ./audit { Audit }
 import ./capture { Capture, Content, Id, Node }
+import ./faults { Fault, Stranding }
 import ./names { Name }
 import ./reading
 import ./rules {
@@ -131,7 +132,7 @@ pub fn focus_trace<E>(capture: Capture, print: fn(Str) fails E) -> Bool {
   var tracer = Tracer(Tree(capture.snapshot)), bad_count = 0
   print_events(tracer, 0, tracer.first_events(), print)
   for index, batch in capture.batches {
-    invariant identical(tracer.audit.tree.scene, Scene.at(capture, index))
+    invariant identical(tracer.live.tree.scene, Scene.at(capture, index))
     invariant every id: Id { tracer.openers.get(id) == rules.opener(capture, index, id) }
     invariant bad_count >= 0 and (bad_count == 0) == returns_well_until(capture, index)
 
@@ -157,7 +158,7 @@ pub fn focus_trace<E>(capture: Capture, print: fn(Str) fails E) -> Bool {
 }
 
 fn print_events<E>(tracer: Tracer, moment: Int, events: Events, print: fn(Str) fails E) {
-  proved require every id in events.opened { tracer.audit.tree.nodes.has(id) }
+  proved require every id in events.opened { tracer.live.tree.nodes.has(id) }
   proved require events.focus is none or events.focus == tracer.whereabouts()
 
   for closing in events.closed {
@@ -170,6 +171,8 @@ fn print_events<E>(tracer: Tracer, moment: Int, events: Events, print: fn(Str) f
   text = if whereabouts.fault is some(fault) {
     fault_text(fault)
   } else if whereabouts.focus is some(id) {
+    // Focus on a missing node would be a fault, so this one exists.
+    prove not rules.has_fault(tracer.live.tree.scene, :stranded(id, :missing))
     "focus on {traced_node(tracer, id)}"
   } else {
     "nothing has focus"
@@ -187,9 +190,9 @@ fn return_text(bad_return: BadReturn?) -> Text {
 }
 
 fn traced_node(tracer: Tracer, id: Id) -> Text {
-  proved require tracer.audit.tree.nodes.has(id)
+  proved require tracer.live.tree.nodes.has(id)
 
-  node = tracer.audit.tree.node(id)
+  node = tracer.live.tree.node(id)
   spoken_node(node, tracer.name(node))
 }
 

@@ -2,8 +2,8 @@
 // afresh, and share nothing with the code but the splitting of a text into words.
 part proofs/rules
 
-import ./audit { Fault, Stranding }
 import ./capture { Capture, Id, Node, Role }
+import ./faults { Fault, Stranding }
 import ./names { audible_words }
 import ./scene { Scene }
 import ./tracer { BadReturn }

@@ -32,6 +32,12 @@ pub fn Touched.all(tree: Tree) -> Touched {
   Touched(tree, Set.of(tree.nodes.keys()))
 }
 
+pub fn Touched.into_ids(take self) -> Set<Id> {
+  claim identical(result, @ids)
+
+  @ids
+}
+
 pub spec fn Touched.are_all(self) -> Bool {
   every id: Id { @ids.has(id) == @scene.nodes.has(id) }
 }

@@ -162,6 +162,14 @@ def withholding_text(id):
     return f"withholding {id.name}", [set_text(id, None)], [set_text(id, "Text")]
 
 
+def withholding_by_turns(first, second):
+    return (
+        f"withholding {first.name} and {second.name} by turns",
+        [set_text(first, None), set_text(second, "Text")],
+        [set_text(first, "Text"), set_text(second, None)],
+    )
+
+
 def changing_role(id):
     return f"{id.name}'s role", [set_role(id, "slider")], [set_role(id, "heading")]
 
@@ -304,8 +312,7 @@ def on_each_part(*cases):
     return [case(id) for case in cases for id in [WINDOW, HOLDER, LAST, LABEL]]
 
 
-# `check` does all that `tree`, `read` and `save` do with a batch, and `focus` does all that `check`
-# does.
+# `check` does all that `tree`, `read` and `save` do with a batch.
 
 # None of these cases hides, shows or renames the crowd.
 as_quick_as_empty_batches(
@@ -317,7 +324,7 @@ as_quick_as_empty_batches(
 
 # Dialogs open and close, and the trace prints names.
 as_quick_as_empty_batches(
-    ["focus"],
+    ["check", "focus"],
     [open_dialogs, fields_in_a_dialog, hidden_rows_beside_a_dialog, withheld_rows_beside_a_dialog],
     [changing_text(WINDOW), changing_text(HOLDER), moving_the_holder(), rejected_batches()]
     + [moving_focus(), naming_the_holder(), adding_a_dialog()]
@@ -326,14 +333,14 @@ as_quick_as_empty_batches(
 
 # The focus is very deep inside the active dialog.
 as_quick_as_empty_batches(
-    ["focus"],
+    ["check", "focus"],
     [nested_links_in_a_dialog],
     [changing_text(WINDOW), moving_focus(), adding_a_text()],
 )
 
 # These crowds stay hidden, or have left the holder, whatever is hidden or shown around them.
 as_quick_as_empty_batches(
-    ["focus"],
+    ["check", "focus"],
     [
         hidden_rows,
         fields_that_were_hidden_later,
@@ -351,9 +358,16 @@ as_quick_as_empty_batches(
     [withholding_text(LABEL)],
 )
 
-# No case here sets a text or prints a name, so none should take time for the long texts.
+# `focus` doesn't judge a label's users at all.
 as_quick_as_empty_batches(
     ["focus"],
+    [buttons_with_two_labels],
+    [withholding_by_turns(LABEL, LAST), changing_text(LABEL)],
+)
+
+# No case here sets a text or prints a name, so none should take time for the long texts.
+as_quick_as_empty_batches(
+    ["check", "focus"],
     [many_words, many_icons],
     on_each_part(changing_role, changing_labels)
     + [hiding(HOLDER), hiding(LAST), hiding(LABEL), disabling_dialog(PANEL)]
