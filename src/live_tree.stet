@@ -97,6 +97,17 @@ pub fn LiveTree.is_open_dialog(self, id: Id) -> Bool {
 
 // ## Names
 
+// Returns true for a visible control or an open dialog.
+pub fn LiveTree.needs_name(self, node: Node) -> Bool {
+  claim result == needs_name(@tree.scene, node)
+
+  node.may_need_name() and not @visibility.is_hidden(node.id)
+}
+
+pub spec fn needs_name(scene: Scene, node: Node) -> Bool {
+  node.may_need_name() and not is_hidden(scene, node.id)
+}
+
 // A name that's withheld counts.
 pub fn LiveTree.has_name(self, node: Node) -> Bool {
   proved require @tree.nodes.get(node.id) == node
@@ -106,6 +117,13 @@ pub fn LiveTree.has_name(self, node: Node) -> Bool {
   claim terminates
 
   @names_itself(node, :any_text) or node.labels.any(label => @gives(label, :any_text))
+}
+
+pub fn LiveTree.has_spoken_name(self, node: Node) -> Bool {
+  proved require @tree.nodes.get(node.id) == node
+  claim result == rules.has_spoken_name(@tree.scene, node)
+
+  @names_itself(node, :words) or node.labels.any(label => @gives(label, :words))
 }
 
 // Returns true if the node's name would meet the need even with no labels.

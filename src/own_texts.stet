@@ -9,10 +9,6 @@ import ./tree { Tree }
 // What some text gives to a name. Where there's a choice, words count for more.
 pub type Wording = withheld | words
 
-pub fn is_at_least(wording: Wording?, least: Wording) -> Bool {
-  wording == :words or wording == least
-}
-
 pub spec fn own_wording(node: Node) -> Wording? {
   if has_own_words(node) { :words } else if has_own_text(node) { :withheld } else { none }
 }

@@ -89,7 +89,7 @@ pub fn history<E>(capture: Capture, print: fn(Str) fails E) -> Verdict {
   }
 
   for index, batch in capture.batches {
-    invariant identical(audit.tree.scene, Scene.at(capture, index))
+    invariant identical(audit.live.tree.scene, Scene.at(capture, index))
     invariant fault_count >= 0 and (fault_count == 0) == is_faultless_before(capture, index + 1)
     invariant rejected_count >= 0 and (rejected_count == 0) == accepts_first(capture, index)
     invariant every id: Id {
@@ -171,8 +171,6 @@ fn print_events<E>(tracer: Tracer, moment: Int, events: Events, print: fn(Str) f
   text = if whereabouts.fault is some(fault) {
     fault_text(fault)
   } else if whereabouts.focus is some(id) {
-    // Focus on a missing node would be a fault, so this one exists.
-    prove not rules.has_fault(tracer.live.tree.scene, :stranded(id, :missing))
     "focus on {traced_node(tracer, id)}"
   } else {
     "nothing has focus"

@@ -107,6 +107,16 @@ pub spec fn has_spoken_name(scene: Scene, node: Node) -> Bool {
     or if is_container(node.role) { has_own_words(node) } else { has_inner_words(scene, node.id) }
 }
 
+pub proof fn spoken_name_is_name(scene: Scene, node: Node) {
+  claim if has_spoken_name(scene, node) { has_name(scene, node) }
+
+  prove every id: Id {
+    if has_inner_words(scene, id) { has_inner_text(scene, id) }
+  } by {
+    inner_words_are_text(scene, id)
+  }
+}
+
 // It's a visible control or an open dialog, and would be unnamed but for text that was withheld.
 pub spec fn has_withheld_name(scene: Scene, id: Id) -> Bool {
   opaque

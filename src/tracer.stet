@@ -59,6 +59,11 @@ pub fn Tracer.first_events(self) -> Events {
 
 pub fn Tracer.whereabouts(self) -> Whereabouts {
   claim result.are_true(@live.tree.scene)
+  claim if result.focus is some(id) and result.fault is none { @live.tree.nodes.has(id) } by {
+    if result.focus is some(id) {
+      prove not has_fault(@live.tree.scene, :stranded(id, :missing))
+    }
+  }
 
   Whereabouts { focus: @live.tree.focus, fault: @live.focus_fault }
 }

@@ -95,3 +95,14 @@ pub proof fn more_text_adds_no_fault(before: Scene, after: Scene) {
     if active_dialog(before) is some(dialog) { within_is_same(before, after, id, dialog) }
   }
 }
+
+proof fn inner_words_are_text(scene: Scene, id: Id) {
+  decreases scene.nodes.size() - (scene.depth(id) else 0)
+  claim if has_inner_words(scene, id) { has_inner_text(scene, id) }
+
+  prove every child: Id {
+    if scene.step_up(child) == id and has_inner_words(scene, child) { has_inner_text(scene, child) }
+  } by {
+    inner_words_are_text(scene, child)
+  }
+}
