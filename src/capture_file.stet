@@ -9,6 +9,11 @@ import ./checksums { Checksums }
 
 pub const magic = "AXSN"
 const version: u8 = 1
+const header_size = magic.size + 1  // The version is the last byte.
+const checksum_size = 4
+
+// The first byte of a change is its position here, so add new ones at the end.
+type ChangeCode = put | remove | focus | role | state | content | children | labels
 
 pub type HeaderError = not_a_capture | unknown_version
 
@@ -35,7 +40,7 @@ pub fn decode(file: [u8], is_partial: Bool = false) -> Capture fails HeaderError
   if file.get(magic.size) != version { fail HeaderError.unknown_version }
 
   var input = cursor.new(file)
-  _ = input.bytes(magic.size + 1) catch _ { panic("the header was just read") }
+  _ = input.bytes(header_size) catch _ { panic("the header was just read") }
   snapshot = read_record(edit input, 0, body => read_snapshot(edit body))
   (batches, unfinished) = read_batches(input, is_partial)
   Capture { snapshot, batches, unfinished }
@@ -67,8 +72,8 @@ pub proof fn cutting_keeps_batches(file: [u8], size: Size) {
   claim cut.snapshot == whole.snapshot
   claim every i, batch in cut.batches { whole.batches.get(i) == batch }
 
-  cutting_keeps_count(file[5..], size - 5)
-  next = 5 + record_end(file[5..])
+  cutting_keeps_count(file[header_size..], size - header_size)
+  next = header_size + record_end(file[header_size..])
   cutting_keeps_records(file[next..], size - next)
 }
 
@@ -80,9 +85,9 @@ pub proof fn partial_changes_nothing_else(file: [u8]) {
   }
 
   if decode(file) returns whole {
-    records = whole_records(file[5 + record_end(file[5..])..])
+    records = whole_records(file[header_size + record_end(file[header_size..])..])
     prove whole.batches.size == records.size
-      and every i, batch in whole.batches { holds_batch(records[i], batch) }
+      and every i, batch in whole.batches { decodes_to(records[i], batch) }
     prove every i, record in records { batch_in(record) is not none }
   }
 }
@@ -90,7 +95,7 @@ pub proof fn partial_changes_nothing_else(file: [u8]) {
 // However a file was damaged or cut, no whole batch begins anywhere in the part that's left out.
 pub proof fn no_whole_batch_is_left_out(file: [u8]) {
   claim if decode(file, is_partial: true) succeeds {
-    not has_whole_batch(after_records(file[5 + record_end(file[5..])..]))
+    not has_whole_batch(after_records(file[header_size + record_end(file[header_size..])..]))
   }
 }
 
@@ -195,7 +200,7 @@ fn read_batches(start: Cursor, is_partial: Bool) -> (List<List<Change>>, Unfinis
 
   // Each whole record gives a batch, and nothing else does.
   claim if succeeds {
-    result.0.size == records.size and every i, batch in result.0 { holds_batch(records[i], batch) }
+    result.0.size == records.size and every i, batch in result.0 { decodes_to(records[i], batch) }
   }
 
   // Whatever follows those is an unfinished batch.
@@ -210,7 +215,7 @@ fn read_batches(start: Cursor, is_partial: Bool) -> (List<List<Change>>, Unfinis
   while not input.is_at_end() {
     invariant batches.size <= records.size and records[batches.size..] == whole_records(input.rest)
     invariant after_records(input.rest) == after_records(start.rest)
-    invariant every i, batch in batches { holds_batch(records[i], batch) }
+    invariant every i, batch in batches { decodes_to(records[i], batch) }
 
     if is_partial and read_unfinished(input.rest) is some(unfinished) {
       return (batches, unfinished)
@@ -223,13 +228,14 @@ fn read_batches(start: Cursor, is_partial: Bool) -> (List<List<Change>>, Unfinis
 }
 
 fn read_batch(edit input: Cursor) -> List<Change> {
-  claim if succeeds { may_be_batch(old input.rest) }
+  // The search for a whole batch skips each body that fails this test, so no batch may fail it.
+  claim if succeeds { has_known_first_change(old input.rest) }
 
   count = input.varint_size()
   spec start = input.rest
   var changes = List<Change>()
   for i in 0..count {
-    invariant if i == 0 { input.rest == start } else { start.first() is some(0..=7) }
+    invariant if i == 0 { input.rest == start } else { starts_with_code(start) }
 
     changes.push(read_change(edit input))
   }
@@ -238,19 +244,26 @@ fn read_batch(edit input: Cursor) -> List<Change> {
 }
 
 fn read_change(edit input: Cursor) -> Change {
-  claim if succeeds { (old input.rest).first() is some(0..=7) }
+  claim if succeeds { starts_with_code(old input.rest) }
 
-  match input.u8() {
-    0 => :put(read_node(edit input))
-    1 => :remove(input.be32())
-    2 => :focus(read_focus(edit input))
-    3 => :set(input.be32(), :role(read_role(edit input)))
-    4 => :set(input.be32(), :state(read_state(edit input)))
-    5 => :set(input.be32(), :content(read_content(edit input)))
-    6 => :set(input.be32(), :children(read_ids(edit input)))
-    7 => :set(input.be32(), :labels(read_ids(edit input)))
-    else => fail Damage.unknown_code
+  match read_code(edit input) {
+    :put => :put(read_node(edit input))
+    :remove => :remove(input.be32())
+    :focus => :focus(read_focus(edit input))
+    :role => :set(input.be32(), :role(read_role(edit input)))
+    :state => :set(input.be32(), :state(read_state(edit input)))
+    :content => :set(input.be32(), :content(read_content(edit input)))
+    :children => :set(input.be32(), :children(read_ids(edit input)))
+    :labels => :set(input.be32(), :labels(read_ids(edit input)))
   }
+}
+
+fn read_code(edit input: Cursor) -> ChangeCode {
+  ChangeCode.all.get(input.u8()) else fail Damage.unknown_code
+}
+
+fn starts_with_code(bytes: [u8]) -> Bool {
+  bytes.first() is some(byte) and byte < ChangeCode.all.size
 }
 
 fn read_node(edit input: Cursor) -> Node {

@@ -5,7 +5,7 @@ part of capture_file
 // `rest` is the file from the start of a batch's record. Returns none if that record is whole, or
 // has damage other than being cut short.
 fn read_unfinished(rest: [u8]) -> Unfinished? {
-  claim if result is not none { not has_whole_record(rest) }
+  claim if result is not none { not starts_with_record(rest) }
   claim if result is not none { not has_whole_batch(rest) }
 
   var input = cursor.new(rest)
@@ -13,49 +13,67 @@ fn read_unfinished(rest: [u8]) -> Unfinished? {
     return if e.kind == :truncated { Unfinished {} } else { none }
   }
 
-  if input.remaining() >= size + 4 { return none }
-
-  // A damaged count can run on into its own body, and what's left of that may look sound.
-  for count_size in 1..input.position() {
-    if starts_with_batch(rest[count_size..]) { return none }
-  }
+  if input.remaining() >= size + checksum_size { return none }
+  if count_runs_into_body(rest, input.position()) { return none }
 
   body = input.rest.first_items(size)
-  checksum = input.rest[body.size..]
-  if not crc.crc32(0, body).be_bytes().starts_with(checksum) { return none }
-
-  var skimmer = Skimmer { input: cursor.new(body), missing: size - body.size }
-  skimmer.skim_batch() catch e {
-    is_at_cut = skimmer.missing > 0 and e is cursor.Error(error) and error.kind == :truncated
-    if not is_at_cut { return none }
-  }
+  if not checksum_fits_so_far(body, input.rest[body.size..]) { return none }
+  found = try skim(body, missing: size - body.size)
 
   // Damage can look just like a cut, but then there may be more batches after it.
-  if holds_whole_batch(rest) { none } else { skimmer.found }
+  if find_whole_batch(rest) is none { found } else { none }
 }
 
-// Returns true if a batch's whole record begins anywhere in the bytes.
-fn holds_whole_batch(bytes: [u8]) -> Bool {
-  claim result == has_whole_batch(bytes)
+// ## A count that's damaged, or a checksum that's wrong
 
-  checksums = Checksums(bytes)
-  for at in 0..bytes.size {
-    if is_whole_batch_at(checksums, at) { return true }
+// A damaged count can run on into its own body, and what's left of that may look sound. Then the
+// real body begins somewhere in the bytes that were read as the count.
+fn count_runs_into_body(record: [u8], count_size: Size) -> Bool {
+  require count_size <= record.size
+
+  for start in 1..count_size {
+    if starts_with_body_and_checksum(record[start..]) { return true }
   }
 
   false
 }
 
-// Nearly any byte can pass for a count, so this only goes through a body that has the right
-// checksum.
-fn is_whole_batch_at(checksums: Checksums, at: Size) -> Bool {
+// There's no count to go by, so the body ends where its changes do.
+fn starts_with_body_and_checksum(bytes: [u8]) -> Bool {
+  var input = cursor.new(bytes)
+  _ = read_batch(edit input) catch _ { return false }
+  bytes.be32(input.position()) == crc.crc32(0, bytes[..input.position()])
+}
+
+// `checksum` has as many of its bytes as come before the cut, which may be none.
+fn checksum_fits_so_far(body: [u8], checksum: [u8]) -> Bool {
+  crc.crc32(0, body).be_bytes().starts_with(checksum)
+}
+
+// ## A whole batch in what would be left out
+
+// Returns the first offset at which a batch's whole record begins, trying every byte.
+fn find_whole_batch(bytes: [u8]) -> Size? {
+  claim (result is not none) == has_whole_batch(bytes)
+
+  checksums = Checksums(bytes)
+  for at in 0..bytes.size {
+    if is_sound_record_at(checksums, at) { return at }
+  }
+
+  none
+}
+
+// Nearly any byte can pass for a count, so the cheap tests come first, and a body is only decoded
+// if it has the right checksum.
+fn is_sound_record_at(checksums: Checksums, at: Size) -> Bool {
   require at <= checksums.bytes.size
   claim result == starts_with_whole_batch(checksums.bytes[at..])
 
   var input = cursor.new(checksums.bytes[at..])
   body = input.length_prefixed() catch _ { return false }
   end = at + input.position()
-  if not may_be_batch(body) { return false }
+  if not has_known_first_change(body) { return false }
   if checksums.bytes.be32(end) != checksums.between(end - body.size, end) { return false }
 
   var changes = cursor.new(body)
@@ -63,22 +81,29 @@ fn is_whole_batch_at(checksums: Checksums, at: Size) -> Bool {
   changes.is_at_end()
 }
 
-// Only looks at the body's count of changes, and at the first one's code.
-fn may_be_batch(body: [u8]) -> Bool {
+// Only looks at the body's count of changes, and at the first one's code, if there is one.
+fn has_known_first_change(body: [u8]) -> Bool {
   var input = cursor.new(body)
   count = input.varint_size() catch _ { return false }
-  count == 0 or input.rest.first() is some(0..=7)
+  count == 0 or starts_with_code(input.rest)
 }
 
-// Returns true if the bytes begin with a batch's whole body, and then its checksum.
-fn starts_with_batch(bytes: [u8]) -> Bool {
-  var input = cursor.new(bytes)
-  _ = read_batch(edit input) catch _ { return false }
-  bytes.be32(input.position()) == crc.crc32(0, bytes[..input.position()])
+// ## A body that's unsound before the cut
+
+// Returns the roles and the children in a body that lacks its last `missing` bytes, or none if
+// anything but the cut is wrong with it.
+fn skim(body: [u8], missing: Size) -> Unfinished? {
+  var skimmer = Skimmer { input: cursor.new(body), missing }
+  skimmer.skim_batch() catch e {
+    is_at_cut = missing > 0 and e is cursor.Error(error) and error.kind == :truncated
+    if not is_at_cut { return none }
+  }
+
+  skimmer.found
 }
 
-// Goes through a body that lacks its last `missing` bytes. It notes each role and each child as
-// soon as it's read, since the change that gives it may be the one that's cut.
+// It notes each role and each child as soon as it's read, since the change that gives it may be the
+// one that's cut.
 type Skimmer { input: Cursor, missing: Size, found: Unfinished = Unfinished {} }
 
 // How many more bytes the body was to have.
@@ -91,22 +116,21 @@ fn Skimmer.skim_batch(edit self) {
 }
 
 fn Skimmer.skim_change(edit self) {
-  match @input.u8() {
-    0 => @skim_node()
-    1 => _ = @input.be32()
-    2 => _ = read_focus(edit @input)
-    3 => @note_role(@input.be32())
-    4 => _ = (@input.be32(), read_state(edit @input))
-    5 => {
+  match read_code(edit @input) {
+    :put => @skim_node()
+    :remove => _ = @input.be32()
+    :focus => _ = read_focus(edit @input)
+    :role => @note_role(@input.be32())
+    :state => _ = (@input.be32(), read_state(edit @input))
+    :content => {
       _ = @input.be32()
       @skip_content()
     }
-    6 => @note_children(@input.be32())
-    7 => {
+    :children => @note_children(@input.be32())
+    :labels => {
       _ = @input.be32()
       @skip_labels()
     }
-    else => fail Damage.unknown_code
   }
 }
 

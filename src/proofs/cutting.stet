@@ -6,7 +6,7 @@ spec fn body_start(bytes: [u8]) -> Int { leb128.end(bytes, 0) }
 spec fn record_end(bytes: [u8]) -> Int { body_start(bytes) + Int(leb128.first(bytes)) + 4 }
 
 // The bytes begin with a count, that many bytes of body, and a checksum.
-spec fn has_whole_record(bytes: [u8]) -> Bool {
+spec fn starts_with_record(bytes: [u8]) -> Bool {
   body_start(bytes) > 0 and record_end(bytes) <= bytes.size
 }
 
@@ -14,7 +14,7 @@ spec fn has_whole_record(bytes: [u8]) -> Bool {
 spec fn whole_records(bytes: [u8]) -> [[u8]] {
   decreases bytes.size
 
-  if not has_whole_record(bytes) { return [] }
+  if not starts_with_record(bytes) { return [] }
   [bytes[body_start(bytes)..record_end(bytes)]] + whole_records(bytes[record_end(bytes)..])
 }
 
@@ -22,19 +22,19 @@ spec fn after_records(bytes: [u8]) -> [u8] {
   decreases bytes.size
   claim result.size <= bytes.size
 
-  if has_whole_record(bytes) { after_records(bytes[record_end(bytes)..]) } else { bytes }
+  if starts_with_record(bytes) { after_records(bytes[record_end(bytes)..]) } else { bytes }
 }
 
 // The bytes begin with a count, a body that decodes as a batch, and the right checksum.
 spec fn starts_with_whole_batch(bytes: [u8]) -> Bool {
-  has_whole_record(bytes) and batch_in(bytes[body_start(bytes)..record_end(bytes)]) is not none
+  starts_with_record(bytes) and batch_in(bytes[body_start(bytes)..record_end(bytes)]) is not none
 }
 
 spec fn has_whole_batch(bytes: [u8]) -> Bool {
   any at in 0..bytes.size { starts_with_whole_batch(bytes[at..]) }
 }
 
-spec fn holds_batch(record: [u8], batch: [Change]) -> Bool {
+spec fn decodes_to(record: [u8], batch: [Change]) -> Bool {
   opaque
 
   batch_in(record) is some(read) and read == batch
@@ -57,7 +57,7 @@ proof fn cutting_keeps_records(bytes: [u8], size: Int) {
   spec kept = whole_records(bytes[..size])
   claim kept.size <= whole_records(bytes).size and whole_records(bytes)[..kept.size] == kept
 
-  if has_whole_record(bytes[..size]) {
+  if starts_with_record(bytes[..size]) {
     cutting_keeps_count(bytes, size)
     next = record_end(bytes)
     cutting_keeps_records(bytes[next..], size - next)
