@@ -11,10 +11,11 @@ import ./rules { had_withheld_name, has_withheld_name, is_faultless_before, is_f
 import ./scene { Scene, is_valid }
 import ./tree { Rejection, Tree, replay }
 
-// Every command, even one that's added later, can only read a file by way of `load`, which gives it
-// the capture with the passwords taken out, or `holds_capture`, which gives it just a yes or a no.
-claim never uses files except [load, holds_capture, io.is_same_file, io.save_or_print]
-claim never uses Stdin except [load]
+// Every command, even one that's added later, can only read a file by way of `load_quietly`, which
+// gives it the capture with the passwords taken out, or `holds_capture`, which gives it just a yes
+// or a no.
+claim never uses files except [load_quietly, holds_capture, io.is_same_file, io.save_or_print]
+claim never uses Stdin except [load_quietly]
 claim never uses capture_file.decode except [passwords.decode_without_passwords]
 
 // Only `save` writes a file, so its claims cover all that's written.
@@ -87,12 +88,13 @@ fn run(command: Command, is_partial: Bool) -> u8 {
 
 fn dispatch(command: Command, is_partial: Bool, print: fn(Str) fails io.Error) -> u8 {
   match command {
-    :tree(file, view) => report.outline(tree_at(open(file, is_partial), view.at), print)
-    :read(file, view) => report.reading_order(tree_at(open(file, is_partial), view.at), print)
-    :check(file, options) => if not check(open(file, is_partial), options.at, print) {
+    :tree(file, view) => report.outline(tree_at(load_and_warn(file, is_partial), view.at), print)
+    :read(file, view) =>
+      report.reading_order(tree_at(load_and_warn(file, is_partial), view.at), print)
+    :check(file, options) => if not check(load_and_warn(file, is_partial), options.at, print) {
       return exit_problems_found
     }
-    :focus(file) => if not report.focus_trace(open(file, is_partial), print) {
+    :focus(file) => if not report.focus_trace(load_and_warn(file, is_partial), print) {
       return exit_problems_found
     }
     :save(file, options) => save(file, is_partial, options)
@@ -145,7 +147,7 @@ fn save(file: cli.File, is_partial: Bool, options: Save) {
 
   // What's saved is the moment that was asked for, or else the first faulty one.
   claim before write_snapshot(_, snapshot) {
-    any load returned capture {
+    any load_quietly returned capture {
       any moment: Size {
         (if options.at is some(at) { moment == at } else { is_first_faulty(capture, moment) })
           and shows_moment(snapshot, capture, moment)
@@ -158,12 +160,12 @@ fn save(file: cli.File, is_partial: Bool, options: Save) {
 
   // It never says that there's nothing to save if some moment has a fault.
   claim if fails Stop(stop) and stop.exit_code == exit_nothing_to_save {
-    any load returned capture { is_faultless_before(capture, capture.batches.size + 1) }
+    any load_quietly returned capture { is_faultless_before(capture, capture.batches.size + 1) }
   }
 
   // Nor does it say so without telling of just the withheld names.
   claim if fails Stop(stop) and stop.exit_code == exit_nothing_to_save {
-    any load returned capture {
+    any load_quietly returned capture {
       any warn_of_unchecked(ids) returned _ {
         every id: Id {
           ids.has(id) == had_withheld_name(capture, capture.batches.size, id)
@@ -172,7 +174,7 @@ fn save(file: cli.File, is_partial: Bool, options: Save) {
     }
   }
 
-  capture = open(file, is_partial)
+  capture = load_and_warn(file, is_partial)
   out = options.out.path()
   is_capture = io.is_same_file(file.path(), out) catch e { fail not_written(e) }
   if is_capture { fail bad_input("--out is the capture itself") }
@@ -249,9 +251,9 @@ fn write_snapshot(out: Path, snapshot: Snapshot) {
 
 fn not_written(error: io.Error) -> Stop { Stop { exit_code: exit_not_written, message: "{error}" } }
 
-// Loads a capture, and says if a batch was left out.
-fn open(file: cli.File, is_partial: Bool) -> Capture {
-  capture = load(file, is_partial)
+// Warns if an unfinished batch was left out.
+fn load_and_warn(file: cli.File, is_partial: Bool) -> Capture {
+  capture = load_quietly(file, is_partial)
   if capture.unfinished is not none {
     io.print_error("axsnap: left out batch {capture.batches.size + 1}, which is unfinished")
   }
@@ -259,7 +261,8 @@ fn open(file: cli.File, is_partial: Bool) -> Capture {
   capture
 }
 
-fn load(file: cli.File, is_partial: Bool) -> Capture {
+// This is the one function that sees the input's bytes, so it's kept from printing anything.
+fn load_quietly(file: cli.File, is_partial: Bool) -> Capture {
   // The result is the file's capture with its passwords taken out, and nothing is printed or saved.
   claim if succeeds {
     any io.Reader.read_all returned contents {
