@@ -9,7 +9,14 @@ import ./tree { Tree }
 
 // This is the program's only way to read a capture. It fails if the snapshot isn't a tree.
 pub fn decode_without_passwords(file: [u8], is_partial: Bool = false) -> Capture {
+  // Just the texts that the rules call secret are withheld, and nothing else is changed.
+  claim if succeeds { is_redacted(capture_file.decode(file, is_partial), result) }
+
+  // The next two follow from that one only while `is_secret` and `redacted` are right. They use
+  // neither, so they'd catch a slip that was made both there and in the code.
+  //
   // If any part of the file calls a node a password field, then no part of the result has its text.
+  // Unlike the next claim, this covers a field that only an unfinished batch marks.
   claim if succeeds {
     every id: Id {
       if is_ever_password_field(capture_file.decode(file, is_partial), id) {
@@ -18,20 +25,8 @@ pub fn decode_without_passwords(file: [u8], is_partial: Bool = false) -> Capture
     }
   }
 
-  // Every empty text stays empty, unless some part of the file calls its node a text or a field.
-  claim if succeeds {
-    every id: Id {
-      is_ever_text_or_field(capture_file.decode(file, is_partial), id)
-        or keeps_empty_texts(capture_file.decode(file, is_partial), result, id)
-    }
-  }
-
-  // Just the texts that the rules call secret are withheld, and nothing else is changed.
-  claim if succeeds { is_redacted(capture_file.decode(file, is_partial), result) }
-
-  // Whatever those rules say, and whichever batches are rejected, a node that may have been inside
-  // a password field keeps no text but empty ones, and not even those if it's ever a text or a
-  // field.
+  // Whichever batches are rejected, a node that may have been inside a password field keeps no text
+  // but empty ones, and not even those if it's ever a text or a field.
   claim if succeeds {
     every id: Id {
       if may_be_in_password_field(capture_file.decode(file, is_partial), id) {

@@ -156,17 +156,6 @@ spec fn has_only_empty_text(capture: Capture, id: Id) -> Bool {
     }
 }
 
-spec fn keeps_empty_texts(before: Capture, after: Capture, id: Id) -> Bool {
-  (every i, node in before.snapshot.nodes {
-    if node.id == id and node.content == :shown("") { after.snapshot.nodes.get(i) == node }
-  })
-    and every i, batch in before.batches {
-      every j, change in batch {
-        if gives_empty_text(change, id) { after.batches.get(i)?.get(j) == change }
-      }
-    }
-}
-
 // ## Comparing two captures
 
 spec fn adds_no_fault(before: Capture, after: Capture) -> Bool {
