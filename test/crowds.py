@@ -2,10 +2,15 @@
 """Checks that a small batch is quick, however much is beside the nodes that it changes.
 
 A *crowd* is a snapshot with very many nodes or characters, and any batches that set it up. A *case*
-is a few small batches, which end by undoing themselves. A *trial* repeats cases beside crowds.
+is a few small batches, which end by undoing themselves. A *trial* repeats cases beside crowds,
+under a limit on their time.
 """
 import math
+import os
 import sys
+import tempfile
+from collections import namedtuple
+from concurrent.futures import ProcessPoolExecutor
 from enum import IntEnum
 
 from harness import capture_of, records, run, write_input
@@ -258,10 +263,12 @@ def rejected_batches():
     return "rejected batches", [remove(HOLDER)], [set_children(HOLDER, [])]
 
 
-# ## Trials
+def on_each_part(*cases):
+    return [case(id) for case in cases for id in [WINDOW, HOLDER, LAST, LABEL]]
 
-slow_cases = []
 
+# ## Limits
+# Each tries the cases beside one crowd, and returns a line for each run that was too slow.
 
 def write_case(start, batches, count):
     write_input(start + records(batches) * (count // len(batches)))
@@ -277,103 +284,124 @@ def seconds_to_finish(command, cpu_limit=60):
     return done.seconds
 
 
-def as_quick_as_empty_batches(commands, crowds, cases):
+def as_quick_as_empty_batches(commands, crowd, cases):
     """Each case has to take about as long as the crowd with empty batches does. Work that grew with
     the crowd would take hundreds of times as long."""
-    for crowd in crowds:
-        start = crowd()
-        write_case(start, [[]], SIZE)
-        limits = {command: 1 + math.ceil(10 * seconds_to_finish(command)) for command in commands}
-        for title, *batches in cases:
-            write_case(start, batches, SIZE)
-            for command, limit in limits.items():
-                if seconds_to_finish(command, limit) is None:
-                    slow_cases.append(f"{command}: {title}, with {crowd.__name__}: over {limit} s")
+    start, slow = crowd(), []
+    write_case(start, [[]], SIZE)
+    limits = {command: 1 + math.ceil(10 * seconds_to_finish(command)) for command in commands}
+    for title, *batches in cases:
+        write_case(start, batches, SIZE)
+        for command, limit in limits.items():
+            if seconds_to_finish(command, limit) is None:
+                slow.append(f"{command}: {title}, with {crowd.__name__}: stopped after {limit} s")
+    return slow
 
 
-def under_a_second(crowd, cases):
+def under_a_second(commands, crowd, cases):
     """20,000 batches that cause no fault have to take under a second. These once took a minute."""
-    answers = [
-        (["check"], 0, "0 faults and 0 rejected batches in 20,001 moments\n"),
-        (["focus"], 0, "moment 0: nothing has focus\n0 bad returns in 20,001 moments\n"),
-        (["save", "--out", "out"], 1, "axsnap: no moment has a fault, so nothing was saved\n"),
-    ]
-    start = crowd()
+    answers = {
+        "check": (0, "0 faults and 0 rejected batches in 20,001 moments\n"),
+        "focus": (0, "moment 0: nothing has focus\n0 bad returns in 20,001 moments\n"),
+        "save --out out": (1, "axsnap: no moment has a fault, so nothing was saved\n"),
+    }
+    start, slow = crowd(), []
     for title, *batches in cases:
         write_case(start, batches, 20_000)
-        for args, exit_code, output in answers:
-            done = run(*args, "in", timeout=20)
-            assert (done.exit_code, done.stdout + done.stderr) == (exit_code, output), (title, done)
+        for command in commands:
+            done = run(*command.split(), "in", timeout=20)
+            assert (done.exit_code, done.stdout + done.stderr) == answers[command], (title, done)
             if done.seconds >= 1:
-                slow_cases.append(f"{args[0]}: {title}, with {crowd.__name__}: {done.seconds:.1f} s")
+                slow.append(f"{command}: {title}, with {crowd.__name__}: took {done.seconds:.1f} s")
+    return slow
 
 
-def on_each_part(*cases):
-    return [case(id) for case in cases for id in [WINDOW, HOLDER, LAST, LABEL]]
-
-
+# ## Trials
 # `check` does all that `tree`, `read` and `save` do with a batch.
 
-# None of these cases hides, shows or renames the crowd.
-as_quick_as_empty_batches(
-    ["check"],
-    [fields, hidden_rows, rows_in_a_password_field, buttons_that_are_gone],
-    on_each_part(changing_text, changing_role, disabling_with_focus, changing_labels)
-    + [hiding(LAST), adding_a_text(), moving_the_holder(), rejected_batches()],
-)
+Trial = namedtuple("Trial", "commands crowds cases limit", defaults=[as_quick_as_empty_batches])
 
-# Dialogs open and close, and the trace prints names.
-as_quick_as_empty_batches(
-    ["check", "focus"],
-    [open_dialogs, fields_in_a_dialog, hidden_rows_beside_a_dialog, withheld_rows_beside_a_dialog],
-    [changing_text(WINDOW), changing_text(HOLDER), moving_the_holder(), rejected_batches()]
-    + [moving_focus(), naming_the_holder(), adding_a_dialog()]
-    + [opening(HOLDER), opening(FIRST), opening(LAST)],
-)
+TRIALS = [
+    # None of these cases hides, shows or renames the crowd.
+    Trial(
+        ["check"],
+        [fields, hidden_rows, rows_in_a_password_field, buttons_that_are_gone],
+        on_each_part(changing_text, changing_role, disabling_with_focus, changing_labels)
+        + [hiding(LAST), adding_a_text(), moving_the_holder(), rejected_batches()],
+    ),
+    # Dialogs open and close, and the trace prints names.
+    Trial(
+        ["check", "focus"],
+        [open_dialogs, fields_in_a_dialog, hidden_rows_beside_a_dialog, withheld_rows_beside_a_dialog],
+        [changing_text(WINDOW), changing_text(HOLDER), moving_the_holder(), rejected_batches()]
+        + [moving_focus(), naming_the_holder(), adding_a_dialog()]
+        + [opening(HOLDER), opening(FIRST), opening(LAST)],
+    ),
+    # The focus is very deep inside the active dialog.
+    Trial(
+        ["check", "focus"],
+        [nested_links_in_a_dialog],
+        [changing_text(WINDOW), moving_focus(), adding_a_text()],
+    ),
+    # These crowds stay hidden, or have left the holder, whatever is hidden or shown around them.
+    Trial(
+        ["check", "focus"],
+        [
+            hidden_rows,
+            fields_that_were_hidden_later,
+            buttons_that_were_shown_and_are_gone,
+            hidden_buttons_named_by_the_holder,
+        ],
+        [hiding(HOLDER), hiding(WINDOW), hiding(HOLDER, LAST), moving_the_holder(hides_panel=True)],
+    ),
+    Trial(
+        ["check", "focus", "save --out out"],
+        [a_table_of_hidden_rows],
+        [hiding(HOLDER)],
+        limit=under_a_second,
+    ),
+    # A label that's withheld still names its users, so they don't have to be judged again and again.
+    Trial(
+        ["check"],
+        [buttons_with_captions, buttons_with_one_label, buttons_with_two_labels],
+        [withholding_text(LABEL)],
+    ),
+    # `focus` doesn't judge a label's users at all.
+    Trial(
+        ["focus"],
+        [buttons_with_one_label, buttons_with_two_labels],
+        [withholding_by_turns(LABEL, LAST), changing_text(LABEL)],
+    ),
+    # No case here sets a text or prints a name, so none should take time for the long texts.
+    Trial(
+        ["check", "focus"],
+        [many_words, many_icons],
+        on_each_part(changing_role, changing_labels)
+        + [hiding(HOLDER), hiding(LAST), hiding(LABEL), disabling_dialog(PANEL)]
+        + [adding_an_image(), moving_the_holder(), rejected_batches()],
+    ),
+    Trial(
+        ["check", "focus", "save --out out"],
+        [a_document],
+        [hiding(LAST), hiding(HOLDER), moving_the_holder_between(LABEL, PANEL)],
+        limit=under_a_second,
+    ),
+]
 
-# The focus is very deep inside the active dialog.
-as_quick_as_empty_batches(
-    ["check", "focus"],
-    [nested_links_in_a_dialog],
-    [changing_text(WINDOW), moving_focus(), adding_a_text()],
-)
 
-# These crowds stay hidden, or have left the holder, whatever is hidden or shown around them.
-as_quick_as_empty_batches(
-    ["check", "focus"],
-    [
-        hidden_rows,
-        fields_that_were_hidden_later,
-        buttons_that_were_shown_and_are_gone,
-        hidden_buttons_named_by_the_holder,
-    ],
-    [hiding(HOLDER), hiding(WINDOW), hiding(HOLDER, LAST), moving_the_holder(hides_panel=True)],
-)
-under_a_second(a_table_of_hidden_rows, [hiding(HOLDER)])
+def enter_own_folder():
+    os.chdir(tempfile.mkdtemp(dir="."))
 
-# A label that's withheld still names its users, so they don't have to be judged again and again.
-as_quick_as_empty_batches(
-    ["check"],
-    [buttons_with_captions, buttons_with_one_label, buttons_with_two_labels],
-    [withholding_text(LABEL)],
-)
 
-# `focus` doesn't judge a label's users at all.
-as_quick_as_empty_batches(
-    ["focus"],
-    [buttons_with_two_labels],
-    [withholding_by_turns(LABEL, LAST), changing_text(LABEL)],
-)
+if __name__ == "__main__":
+    # The limits are on the processor's time, so a few crowds can be tried at once.
+    with ProcessPoolExecutor(3, initializer=enter_own_folder) as pool:
+        jobs = [
+            pool.submit(trial.limit, trial.commands, crowd, trial.cases)
+            for trial in TRIALS
+            for crowd in trial.crowds
+        ]
+        slow_runs = [line for job in jobs for line in job.result()]
 
-# No case here sets a text or prints a name, so none should take time for the long texts.
-as_quick_as_empty_batches(
-    ["check", "focus"],
-    [many_words, many_icons],
-    on_each_part(changing_role, changing_labels)
-    + [hiding(HOLDER), hiding(LAST), hiding(LABEL), disabling_dialog(PANEL)]
-    + [adding_an_image(), moving_the_holder(), rejected_batches()],
-)
-under_a_second(a_document, [hiding(LAST), hiding(HOLDER), moving_the_holder_between(LABEL, PANEL)])
-
-if slow_cases:
-    sys.exit("\n".join(slow_cases))
+    if slow_runs:
+        sys.exit("\n".join(slow_runs))
