@@ -52,13 +52,14 @@ or the file at `--out` couldn't be read.
 
 Here's the trace of a modal dialog that leaves the focus behind it, and then doesn't give it back:
 
+    $ out/axsnap focus examples/confirm.axs
     moment 0: focus on #2 button "Delete"
-    moment 1: opened: #4 dialog "Confirm"
-    moment 1: focus is stranded on #2, which is outside dialog #4
-    moment 2: focus on #5 button "OK"
-    moment 4: closed: #4 dialog, but focus didn't return to #2
-    moment 4: nothing has focus
-    1 bad return in 5 moments
+    moment 1: opened: #3 dialog "Confirm"
+    moment 1: focus is stranded on #2, which is outside dialog #3
+    moment 2: focus on #4 button "OK"
+    moment 3: closed: #3 dialog, but focus didn't return to #2
+    moment 3: nothing has focus
+    1 bad return in 4 moments
 
 [FORMAT.md](FORMAT.md) describes the file. [examples/recorder.py](examples/recorder.py) writes it,
 and [examples/sign_in.py](examples/sign_in.py) made the example.

@@ -20,7 +20,8 @@ expect_text() {
   grep -qF -- "$2" "$1" || { echo "expected '$2' in $1, but got: $(cat "$1")"; exit 1; }
 }
 
-# The example's file is what its script writes.
+# Each example's file is what its script writes.
+python3 -B "$examples/confirm.py" | cmp - "$examples/confirm.axs"
 python3 -B "$examples/sign_in.py" > in
 cmp in "$examples/sign_in.axs"
 
