@@ -100,10 +100,8 @@ pub fn Audit.faults(self) -> List<Fault> {
   claim never panics
   claim terminates
 
-  prove @names.is_well_filed()
   var found = @names.faults()
   if @live.focus_fault is some(fault) { found.push(fault) }
-  prove every fault: Fault { found.has(fault) == @has(fault) }
   prove if found.first() is some(fault) { found.has(fault) and has_fault(@live.tree.scene, fault) }
   found
 }

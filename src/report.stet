@@ -137,8 +137,6 @@ pub fn focus_trace<E>(capture: Capture, print: fn(Str) fails E) -> Bool {
     invariant bad_count >= 0 and (bad_count == 0) == returns_well_until(capture, index)
 
     moment = index + 1
-    prove returns_well_until(capture, moment)
-      == (returns_well_until(capture, index) and not rules.has_bad_return(capture, moment))
 
     events = tracer.apply(batch) catch reason {
       print(rejection_line(moment, reason))

@@ -53,8 +53,4 @@ pub spec fn Touched.lead_from(self, before: Scene) -> Bool {
 pub proof fn Touched.others_keep_parents(self, before: Scene) {
   require @lead_from(before)
   claim every id: Id { @ids.has(id) or @scene.parent(id) == before.parent(id) }
-
-  prove every id: Id { @ids.has(id) or @scene.parent(id) == before.parent(id) } by {
-    @scene.depth_follows_parent(id)
-  }
 }

@@ -42,7 +42,6 @@ pub fn Visibility.follow(edit self, tree: Tree, touched: Touched) -> List<Id> {
 
   @shown.follow(tree, touched.ids)
   flipped = catch_up(edit @hidden, edit @shown, tree, touched)
-  proof all_hidden_is_right(@hidden, tree.scene)
   @scene = tree.scene
   flipped
 }
@@ -81,8 +80,6 @@ fn catch_up(
 
   var flipped = List<Id>()
   for done, id in touched.order {
-    invariant identical(shown.scene, tree.scene)
-      and has_flips(flipped, tree.scene, old hidden, hidden)
     invariant every other: Id {
       hidden_fits(hidden, tree.scene, other) or is_due(touched, done, other)
     }

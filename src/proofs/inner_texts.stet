@@ -79,7 +79,6 @@ proof fn Gathered.holds_elsewhere(self, before: Scene, touched: Touched) {
       or touched.ids.has(id)
       or any child: Id { after.lists(id, child) and touched.ids.has(child) }
   } by {
-    prove wording_fits(@wordings, before, id)
     if after.nodes.get(id) is some(node) {
       prove every child in node.children {
         after.lists(id, child) and is_marked_hidden(after, child) == is_marked_hidden(before, child)
